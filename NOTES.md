@@ -1,0 +1,15 @@
+# Notes
+
+## Open questions about the spec
+- **Where does a walk end?** An exit is one point, the middle of its doorway. Measuring to the nearest jamb would give slightly shorter walks.
+- **How wide is a person?** A walker has no width, so any gap wider than zero is a way through, and a route may touch a wall. To allow for clearance, draw the furniture larger.
+- **Which limits apply?** There are two for the whole floor: one with every exit open, and one with an exit closed. If the second isn't given, the first applies to both. Rooms can't have limits of their own.
+- **May a floor have only one exit?** It's checked like any other, so closing that exit leaves every point unreachable, and the plan fails.
+
+## Rules that must always hold
+1. No route goes through a wall or a piece of furniture, or slips through a joint where two of them meet.
+2. The fast sight-line test gives exactly the plain one's answer, for any whole-number coordinates.
+3. The distance given for a point is its shortest walk to an open exit, and rounding never makes it look shorter.
+4. Closing an exit never shortens a walk, and nobody is sent to the exit that's closed.
+5. Every sampled point that is unreachable or over the limit is reported, and no other point is.
+6. A plan passes only if something was sampled, and nothing was reported.
