@@ -1,0 +1,81 @@
+// Exact geometry on whole numbers.
+
+// With this limit, a difference of two coordinates fits in a 32-bit lane, and a cross product of
+// two differences fits in a 64-bit one.
+pub const max_coordinate = 1_000_000_000
+
+pub type Coordinate = i32 where -max_coordinate <= it <= max_coordinate
+
+// x grows to the right and y grows upward.
+pub data Point { x: Coordinate, y: Coordinate }
+
+pub data Segment { from: Point, to: Point }
+
+// An upright rectangle that includes its edges.
+pub data Bounds { low: Point, high: Point }
+
+pub fn Point.new(x: Int, y: Int) -> Point { Point { x: Coordinate(x), y: Coordinate(y) } }
+
+pub Point is Shown {
+  fn text(self) -> Text { "{@x},{@y}" }
+}
+
+// Positive if `point` is to the left of the line through `from` and `to`, negative if it's to the
+// right, and zero if it's on the line.
+pub inline fn side(from: Point, to: Point, point: Point) -> Int {
+  Int(to.x - from.x) * Int(point.y - from.y) - Int(to.y - from.y) * Int(point.x - from.x)
+}
+
+pub fn Bounds.around(points: [Point]) -> Bounds {
+  require not points.is_empty()
+
+  var low = points[0], high = points[0]
+  for point in points {
+    low = Point { x: min(low.x, point.x), y: min(low.y, point.y) }
+    high = Point { x: max(high.x, point.x), y: max(high.y, point.y) }
+  }
+
+  Bounds { low, high }
+}
+
+pub fn Bounds.width(self) -> Int { @high.x - @low.x }
+
+pub fn Bounds.height(self) -> Int { @high.y - @low.y }
+
+// The four corners, counterclockwise.
+pub fn Bounds.corners(self) -> [Point; 4] {
+  [@low, Point { x: @high.x, y: @low.y }, @high, Point { x: @low.x, y: @high.y }]
+}
+
+pub fn Segment.has(self, point: Point) -> Bool {
+  side(@from, @to, point) == 0
+    and min(@from.x, @to.x) <= point.x <= max(@from.x, @to.x)
+    and min(@from.y, @to.y) <= point.y <= max(@from.y, @to.y)
+}
+
+// Whether the two points are on opposite sides of this segment's line, with neither on it.
+pub fn Segment.separates(self, first: Point, second: Point) -> Bool {
+  side(@from, @to, first).sign() * side(@from, @to, second).sign() < 0
+}
+
+// Whether the two segments cross at a point that's at neither one's end.
+pub fn Segment.crosses(self, other: Segment) -> Bool {
+  @separates(other.from, other.to) and other.separates(@from, @to)
+}
+
+// Whether the two segments have any point in common.
+pub fn Segment.touches(self, other: Segment) -> Bool {
+  @crosses(other) or @has(other.from) or @has(other.to) or other.has(@from) or other.has(@to)
+}
+
+pub fn Segment.is_in_line_with(self, other: Segment) -> Bool {
+  side(@from, @to, other.from) == 0 and side(@from, @to, other.to) == 0
+}
+
+// The edges of a closed outline.
+pub fn edges(outline: [Point]) -> List<Segment> {
+  List.filled_by(outline.size, i => Segment {
+    from: outline[i],
+    to: outline[(i + 1) % outline.size],
+  })
+}
