@@ -1,0 +1,91 @@
+// The rule for when one place can be walked to from another in a straight line.
+//
+// Walls have no thickness, and shortest routes brush past their ends and run along them, so it
+// isn't enough to ask whether a line crosses a wall. Instead, picture the line moved a hair to its
+// left, and a hair to its right. A moved line never meets a wall's end, so it can't pass through a
+// joint. A sight line is clear if either of the moved lines is.
+import ./geometry { Point, Segment, side }
+
+// Which of the two moved lines something applies to.
+pub data Sides { left: Bool, right: Bool }
+
+pub fn Sides.with_those_of(self, other: Sides) -> Sides {
+  Sides { left: @left or other.left, right: @right or other.right }
+}
+
+pub fn Sides.are_both(self) -> Bool { @left and @right }
+
+// The sides of a line that a wall blocks, between the line's ends. A wall that touches one of those
+// ends is left to `Corner.blocked_sides`.
+pub fn blocked_sides(wall: Segment, line: Segment) -> Sides {
+  if not wall.separates(line.from, line.to) { return Sides { left: false, right: false } }
+
+  start = side(line.from, line.to, wall.from)
+  end = side(line.from, line.to, wall.to)
+  Sides { left: (start > 0) != (end > 0), right: (start < 0) != (end < 0) }
+}
+
+// If a line passes through the joint of two walls, with one on each side of it, it's blocked.
+pub proof fn joints_are_closed(line: Segment, joint: Point, left_end: Point, right_end: Point) {
+  require side(line.from, line.to, joint) == 0
+  require side(line.from, line.to, left_end) > 0, side(line.from, line.to, right_end) < 0
+  require is_between(line.from.x, joint.x, line.to.x) or is_between(line.from.y, joint.y, line.to.y)
+
+  claim blocked_sides(Segment { from: joint, to: left_end }, line).left
+  claim blocked_sides(Segment { from: left_end, to: joint }, line).left
+  claim blocked_sides(Segment { from: joint, to: right_end }, line).right
+  claim blocked_sides(Segment { from: right_end, to: joint }, line).right
+}
+
+spec fn is_between(first: Int, middle: Int, last: Int) -> Bool {
+  first < middle < last or last < middle < first
+}
+
+// A place where a sight line starts or ends. The walls that meet at `at` fill a wedge of less than
+// a half turn, counterclockwise from the direction of `first` to that of `last`. The walker stands
+// outside that wedge.
+pub data Corner { at: Point, first: Point, last: Point }
+
+// A place that can be left in any direction.
+pub fn Corner.in_the_open(at: Point) -> Corner { Corner { at, first: at, last: at } }
+
+// The corner that these walls make at a point. There's none if they leave no opening of more than
+// a half turn, as at a T or in a straight run, since no shortest route bends at such a place.
+pub fn Corner.among(walls: [Segment], at: Point) -> Corner? {
+  var ends = List<Point>()
+  for wall in walls {
+    if not wall.has(at) { continue }
+    if wall.from != at { ends.push(wall.from) }
+    if wall.to != at { ends.push(wall.to) }
+  }
+
+  var first = try ends.first()
+  var last = first
+  for end in ends {
+    if side(at, first, end) < 0 { first = end }
+    if side(at, last, end) > 0 { last = end }
+  }
+
+  fit_in_wedge = ends.all(end => is_within_half_turn(at, first, end))
+  if fit_in_wedge { Corner { at, first, last } } else { none }
+}
+
+// Whether `end` is less than a half turn counterclockwise from `first`, as seen from `at`.
+fn is_within_half_turn(at: Point, first: Point, end: Point) -> Bool {
+  turn = side(at, first, end)
+  turn > 0 or (turn == 0 and not Segment { from: first, to: end }.has(at))
+}
+
+// The sides of a line from this corner that start inside its wedge.
+fn Corner.blocked_sides(self, toward: Point) -> Sides {
+  from_first = side(@at, @first, toward)
+  from_last = side(@at, @last, toward)
+  Sides { left: from_first >= 0 and from_last < 0, right: from_first > 0 and from_last <= 0 }
+}
+
+// The sides of the line between two corners that are blocked by those corners' own walls.
+pub fn blocked_at_ends(from: Corner, to: Corner) -> Sides {
+  looking_back = to.blocked_sides(from.at)
+  at_far_end = Sides { left: looking_back.right, right: looking_back.left }
+  from.blocked_sides(to.at).with_those_of(at_far_end)
+}
