@@ -42,6 +42,10 @@ pub fn Bounds.width(self) -> Int { @high.x - @low.x }
 
 pub fn Bounds.height(self) -> Int { @high.y - @low.y }
 
+pub fn Bounds.has(self, point: Point) -> Bool {
+  @low.x <= point.x <= @high.x and @low.y <= point.y <= @high.y
+}
+
 // The four corners, counterclockwise.
 pub fn Bounds.corners(self) -> [Point; 4] {
   [@low, Point { x: @high.x, y: @low.y }, @high, Point { x: @low.x, y: @high.y }]

@@ -1,0 +1,47 @@
+// Random drawings for the tests. They're made on a small lattice, so that walls often meet,
+// overlap and line up.
+import random
+import ./geometry { Point, Segment, max_coordinate }
+
+pub const lattice = 8
+
+// Where the lattice is put. `vast` spans every coordinate, and `vast_and_rough` then moves points
+// by one unit, which makes the nearest misses that there are.
+pub type Scale = small | in_a_far_corner | vast | vast_and_rough
+
+pub fn any_point(edit rng: random.Rng, scale: Scale) -> Point {
+  Point(any_coordinate(edit rng, scale), any_coordinate(edit rng, scale))
+}
+
+fn any_coordinate(edit rng: random.Rng, scale: Scale) -> Int {
+  exact = scaled(rng.below(lattice + 1), scale)
+  if scale is :vast_and_rough { exact - exact.sign() * rng.below(2) } else { exact }
+}
+
+fn scaled(step: Int, scale: Scale) -> Int {
+  match scale {
+    :small => step
+    :in_a_far_corner => max_coordinate - lattice + step
+    :vast | :vast_and_rough => 2 * max_coordinate / lattice * step - max_coordinate
+  }
+}
+
+// A square room with `count` walls in it, half of which go on from the one before.
+pub fn any_walls(edit rng: random.Rng, scale: Scale, count: Int) -> List<Segment> {
+  (low, high) = (scaled(0, scale), scaled(lattice, scale))
+  var walls =
+    geometry.edges(geometry.Bounds { low: Point(low, low), high: Point(high, high) }.corners())
+  while walls.size < 4 + count {
+    from = if rng.chance(0.5) { walls[walls.size - 1].to } else { any_point(edit rng, scale) }
+    var to = any_point(edit rng, scale)
+    match rng.below(3) {
+      0 => to.x = from.x
+      1 => to.y = from.y
+      else => {}
+    }
+
+    if from != to { walls.push(Segment { from, to }) }
+  }
+
+  walls
+}
