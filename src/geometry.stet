@@ -16,6 +16,8 @@ pub data Bounds { low: Point, high: Point }
 
 pub fn Point.new(x: Int, y: Int) -> Point { Point { x: Coordinate(x), y: Coordinate(y) } }
 
+pub Point is Ordered
+
 pub Point is Shown {
   fn text(self) -> Text { "{@x},{@y}" }
 }
@@ -49,6 +51,10 @@ pub fn Bounds.has(self, point: Point) -> Bool {
 // The four corners, counterclockwise.
 pub fn Bounds.corners(self) -> [Point; 4] {
   [@low, Point { x: @high.x, y: @low.y }, @high, Point { x: @low.x, y: @high.y }]
+}
+
+pub fn Segment.ends_from_bottom(self) -> (Point, Point) {
+  if @from.y <= @to.y { (@from, @to) } else { (@to, @from) }
 }
 
 pub fn Segment.has(self, point: Point) -> Bool {

@@ -1,0 +1,40 @@
+// Closed outlines, of the floor or of a piece of furniture.
+import ./geometry { Bounds, Point, Segment, side }
+
+// An outline that has an inside, and never meets itself.
+pub type Outline { pub readonly edges: List<Segment>, pub readonly bounds: Bounds }
+
+// Two points are the opposite corners of a rectangle. More are joined in order, and the last one
+// may repeat the first. Returns none if they enclose nothing, or if the outline meets itself.
+pub fn Outline.of(points: [Point]) -> Outline? {
+  if points.size < 2 { return none }
+
+  bounds = Bounds.around(points)
+  corners: List<Point> = if points.size == 2 { copy bounds.corners()[..] } else { copy points }
+  edges = geometry.edges(corners).filter(edge => edge.from != edge.to)
+  if edges.all(edge => edge.is_in_line_with(edges[0])) or meets_itself(edges) { return none }
+  Outline { edges, bounds }
+}
+
+fn meets_itself(edges: [Segment]) -> Bool {
+  for index, edge in edges {
+    // Neighbors share an end, and the last edge is the first one's neighbor.
+    end = if index == 0 { edges.size - 1 } else { edges.size }
+    for other in index + 2..end {
+      if edge.touches(edges[other]) { return true }
+    }
+  }
+
+  false
+}
+
+// Whether the point is inside the outline or on it.
+pub fn Outline.covers(self, point: Point) -> Bool {
+  @edges.any(edge => edge.has(point)) or @edges.count(edge => passes_right_of(edge, point)) % 2 == 1
+}
+
+// An edge includes its lower end and not its upper one, so a joint counts once.
+fn passes_right_of(edge: Segment, point: Point) -> Bool {
+  (low, high) = edge.ends_from_bottom()
+  low.y <= point.y < high.y and side(low, high, point) > 0
+}
