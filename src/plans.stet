@@ -1,0 +1,215 @@
+// Reads a floor plan. README.md describes the format.
+import ./doors
+import ./geometry { Point, Segment, max_coordinate }
+import ./outlines { Outline }
+
+// A limit or the grid's spacing, in the plan's unit.
+pub type Distance = Int where 1 <= it <= 1_000_000_000_000
+
+pub data Exit { name: Text, at: Point }
+
+pub data Plan {
+  unit: Text,
+  floor: Outline,
+  walls: List<Segment>,  // The doors have been cut from these.
+  furniture: List<Outline>,
+  doors: List<Segment>,
+  exits: List<Exit>,
+  limit: Distance,
+  limit_closed: Distance,
+  spacing: Distance,
+}
+
+// Everything that a route can't cross. An exit doesn't open the wall that it's on, so no route
+// leaves by one exit and comes back by another.
+pub fn Plan.barriers(self) -> List<Segment> {
+  var barriers = @floor.edges + @walls
+  for piece in @furniture { barriers.extend(piece.edges) }
+  barriers
+}
+
+// `line` is none if the mistake is something that's missing.
+pub data Mistake { line: Int?, message: Text }
+
+pub fn read(text: Str) -> Plan {
+  var draft = Draft {}
+  for index, line in text.trim_prefix("\u{feff}").lines() {
+    words = line.cut('#').0.words().list()
+    if words.is_empty() { continue }
+    draft.add(Line { number: index + 1, keyword: words[0], words: words[1..] })
+  }
+
+  draft.finish()
+}
+
+type Line { number: Int, keyword: Str, words: [Str] }
+
+fn Line.mistake(self, message: Str) -> Mistake { Mistake { line: @number, message } }
+
+fn Line.point(self, word: Str) -> Point {
+  (before, after) = word.cut(',')
+  (some(x), some(y)) = (before.to_int(), after?.to_int()) else fail @mistake(
+    "expected a point as two whole numbers, such as 1200,-350, but found \"{word}\""
+  )
+
+  if min(x, y) < -max_coordinate or max(x, y) > max_coordinate {
+    fail @mistake("a coordinate must be within {max_coordinate.with_commas()} of zero")
+  }
+
+  Point(x, y)
+}
+
+fn Line.points(self) -> List<Point> { @words.map(word => @point(word)) }
+
+fn Line.outline(self) -> Outline {
+  Outline.of(@points())
+    else fail @mistake("an outline must enclose an area, and not touch or cross itself")
+}
+
+fn Line.distance(self) -> Distance {
+  if @words is [word] and word.to_int() is some(number) and Distance.of(number) is some(distance) {
+    return distance
+  }
+
+  fail @mistake("{@keyword} needs one whole number, from 1 to 1,000,000,000,000")
+}
+
+fn Line.name(self, words: [Str]) -> Text {
+  name = words.join(" ")
+  if name.is_empty() { fail @mistake("{@keyword} needs a name") }
+  if name.char_list().any(character => character.is_unsafe_to_print()) {
+    fail @mistake("a name can't have control characters")
+  }
+
+  name
+}
+
+fn Line.set_once<T>(self, edit setting: T?, take value: T) {
+  if setting is not none { fail @mistake("{@keyword} is given twice") }
+  setting = value
+}
+
+// Lines may come in any order, so doors and exits keep their line numbers until all have been read.
+type Draft {
+  unit: Text? = none,
+  floor: Outline? = none,
+  walls: List<Segment> = [],
+  furniture: List<Outline> = [],
+  doors: List<(Int, Segment)> = [],
+  exits: List<(Int, Exit)> = [],
+  limit: Distance? = none,
+  limit_closed: Distance? = none,
+  spacing: Distance? = none,
+}
+
+fn Draft.add(edit self, line: Line) {
+  match line.keyword {
+    "unit" => line.set_once(edit @unit, line.name(line.words))
+    "floor" => line.set_once(edit @floor, line.outline())
+    "wall" => @add_wall(line)
+    "furniture" => @furniture.push(line.outline())
+    "door" => @add_door(line)
+    "exit" => @add_exit(line)
+    "limit" => line.set_once(edit @limit, line.distance())
+    "limit-closed" => line.set_once(edit @limit_closed, line.distance())
+    "grid" => line.set_once(edit @spacing, line.distance())
+    else => fail line.mistake("\"{line.keyword}\" isn't one of {keywords}")
+  }
+}
+
+const keywords = "unit, floor, wall, furniture, door, exit, limit, limit-closed and grid"
+
+fn Draft.add_wall(edit self, line: Line) {
+  var points = line.points()
+  points.dedup()
+  if points.size < 2 {
+    fail line.mistake("a wall needs at least two different points")
+  }
+
+  for index in 1..points.size {
+    @walls.push(Segment { from: points[index - 1], to: points[index] })
+  }
+}
+
+fn Draft.add_door(edit self, line: Line) {
+  points = line.points()
+  if points.size != 2 or points[0] == points[1] {
+    fail line.mistake("a door needs two different points")
+  }
+
+  @doors.push((line.number, Segment { from: points[0], to: points[1] }))
+}
+
+fn Draft.add_exit(edit self, line: Line) {
+  last = line.words.last() else fail line.mistake("exit needs a name and a point")
+  exit = Exit { at: line.point(last), name: line.name(line.words[..line.words.size - 1]) }
+
+  // A twin would stay open when this exit is closed.
+  if @exits.any(((_, other)) => other.name == exit.name or other.at == exit.at) {
+    fail line.mistake("another exit has the same name or the same place")
+  }
+
+  @exits.push((line.number, exit))
+}
+
+fn missing(keyword: Str) -> Mistake {
+  Mistake { line: none, message: "the plan has no {keyword} line" }
+}
+
+fn Draft.finish(self) -> Plan {
+  limit = @limit else fail missing("limit")
+  var plan = Plan {
+    unit: @unit else "units",
+    floor: @floor else fail missing("floor"),
+    walls: @walls,
+    furniture: @furniture,
+    doors: @doors.map(((_, door)) => door),
+    exits: @exits.map(((_, exit)) => exit),
+    limit,
+    limit_closed: @limit_closed else limit,
+    spacing: @spacing else fail missing("grid"),
+  }
+
+  if plan.exits.is_empty() { fail missing("exit") }
+
+  uncut = plan.barriers()
+  for (line, door) in @doors {
+    if door_problem(door, plan.floor, @walls, uncut) is some(message) {
+      fail Mistake { line, message }
+    }
+
+    doors.cut(edit plan.walls, door)
+  }
+
+  for (line, exit) in @exits {
+    if exit_problem(exit.at, plan) is some(message) { fail Mistake { line, message } }
+  }
+
+  plan
+}
+
+fn door_problem(door: Segment, floor: Outline, walls: [Segment], barriers: [Segment]) -> Text? {
+  if floor.edges.any(edge => doors.lies_along(door, edge)) {
+    return "a door can't be on the floor's outline: if it's a way out, make it an exit"
+  }
+
+  if walls.any(wall => doors.lies_along(door, wall)) { return none }
+  if [door.from, door.to].all(end => barriers.any(barrier => barrier.has(end))) { return none }
+  "a door must lie exactly along a wall, or span a gap between walls"
+}
+
+fn exit_problem(at: Point, plan: Plan) -> Text? {
+  if not plan.floor.covers(at) {
+    return "an exit must be on the floor's outline, or inside it"
+  }
+
+  // An exit on a joint could be reached from every room that meets there.
+  wall = try plan.walls.first_where(wall => wall.has(at))
+  if (plan.floor.edges + plan.walls).any(
+    other => other.has(at) and not other.is_in_line_with(wall)
+  ) {
+    return "an exit can't be on a joint between walls: put it in the middle of its doorway"
+  }
+
+  none
+}
