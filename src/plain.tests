@@ -1,5 +1,6 @@
 // Slow and obvious versions, for the tests to compare the program with.
 import ./geometry { Point, Segment }
+import ./lengths
 import ./sight { Corner }
 
 // Tests the line against every wall, one at a time.
@@ -15,4 +16,42 @@ pub fn is_clear(walls: [Segment], from: Corner, to: Corner) -> Bool {
 
 pub fn wall(x1: Int, y1: Int, x2: Int, y2: Int) -> Segment {
   Segment { from: Point(x1, y1), to: Point(x2, y2) }
+}
+
+// Every corner from which one exit can be reached, with the length of its shortest walk there.
+pub fn corner_walks(walls: [Segment], exit: Point) -> List<(Corner, Int)> {
+  ends = Set.of(walls.map(wall => wall.from) + walls.map(wall => wall.to)).keys()
+  corners = ends.filter_map(end => Corner.among(walls, end))
+  start = (Corner.in_the_open(exit), 0)
+  var reached: List<(Corner, Int)> = [start]
+  loop {
+    var next: List<(Corner, Int)> = [start]
+    for corner in corners {
+      if walk_length(walls, reached, corner) is some(length) { next.push((corner, length)) }
+    }
+
+    if next == reached { return reached }
+    reached = next
+  }
+}
+
+// The minimum over all the visible corners.
+pub fn walk_length(walls: [Segment], reached: [(Corner, Int)], from: Corner) -> Int? {
+  visible = reached.filter(((corner, _)) => is_clear(walls, from, corner))
+  visible.map(((corner, length)) => length + lengths.between(from.at, corner.at)).min()
+}
+
+// The shortest of the walks to each exit, leaving out the one that's closed.
+pub fn shortest(by_exit: [Int?], closed: u32?) -> Int? {
+  var open = List<Int>()
+  for exit, length in by_exit {
+    if u32(exit) != closed and length is some(known) { open.push(known) }
+  }
+
+  open.min()
+}
+
+// No exit closed, and then each one in turn.
+pub fn closures(exit_count: Size) -> List<u32?> {
+  List.filled_by(exit_count + 1, index => if index == 0 { none } else { u32(index - 1) })
 }
