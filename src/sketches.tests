@@ -2,6 +2,8 @@
 // overlap and line up.
 import random
 import ./geometry { Point, Segment, max_coordinate }
+import ./outlines { Outline }
+import ./plans { Exit, Plan }
 
 pub const lattice = 8
 
@@ -44,4 +46,32 @@ pub fn any_walls(edit rng: random.Rng, scale: Scale, count: Int) -> List<Segment
   }
 
   walls
+}
+
+fn any_outline(edit rng: random.Rng, scale: Scale, max_points: Int) -> Outline {
+  loop {
+    points = List.filled_by(rng.between(2, max_points), _ => any_point(edit rng, scale))
+    if Outline.of(points) is some(outline) { return outline }
+  }
+}
+
+// A floor that may have any shape, with walls, furniture and exits that may be anywhere.
+pub fn any_plan(edit rng: random.Rng, scale: Scale, max_walls: Int) -> Plan {
+  walls = any_walls(edit rng, scale, rng.between(0, max_walls))
+  room = Outline.of([walls[0].from, walls[2].from]) else panic("the room is a square")
+  step = scaled(1, scale) - scaled(0, scale)
+  Plan {
+    unit: "units",
+    floor: if rng.chance(0.5) { room } else { any_outline(edit rng, scale, 7) },
+    walls,
+    furniture: List.filled_by(rng.below(3), _ => any_outline(edit rng, scale, 4)),
+    doors: [],
+    exits: List.filled_by(rng.between(1, 3), i => Exit {
+      name: "E{i}",
+      at: any_point(edit rng, scale),
+    }),
+    limit: step * rng.between(1, 12),
+    limit_closed: step * rng.between(1, 16),
+    spacing: max(step * rng.between(1, 4) / 2, 1),
+  }
 }

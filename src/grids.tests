@@ -1,0 +1,24 @@
+import random
+import ./sketches { Scale }
+
+test "points are at the middles of the grid's squares" {
+  grid = Grid(Bounds { low: Point(-10, 0), high: Point(15, 20) }, 10)
+  expect List.filled_by(grid.count(), index => "{grid.point(index)}").join(" ")
+    == "-5,5 5,5 15,5 -5,15 5,15 15,15"
+  expect Grid(Bounds { low: Point(0, 0), high: Point(4, 20) }, 10).count() == 0
+}
+
+test "standing room matches a test of each point" (seed: u32, scale: Scale) {
+  var rng = random.new(seed)
+  plan = sketches.any_plan(edit rng, scale, 6)
+  grid = Grid(plan.floor.bounds, plan.spacing)
+  barriers = plan.barriers()
+  expected = List.filled_by(grid.count(), index => {
+    point = grid.point(index)
+    plan.floor.covers(point)
+      and not plan.furniture.any(piece => piece.covers(point))
+      and not barriers.any(barrier => barrier.has(point))
+  })
+
+  expect grid.standing_room(plan) == expected
+}
