@@ -44,6 +44,8 @@ pub fn Bounds.width(self) -> Int { @high.x - @low.x }
 
 pub fn Bounds.height(self) -> Int { @high.y - @low.y }
 
+pub fn Bounds.middle(self) -> Point { Point(@low.x + @width() / 2, @low.y + @height() / 2) }
+
 pub fn Bounds.has(self, point: Point) -> Bool {
   @low.x <= point.x <= @high.x and @low.y <= point.y <= @high.y
 }
