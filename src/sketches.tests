@@ -9,7 +9,7 @@ pub const lattice = 8
 
 // Where the lattice is put. `vast` spans every coordinate, and `vast_and_rough` then moves points
 // by one unit, which makes the nearest misses that there are.
-pub type Scale = small | in_a_far_corner | vast | vast_and_rough
+pub type Scale = small | roomy | in_a_far_corner | vast | vast_and_rough
 
 pub fn any_point(edit rng: random.Rng, scale: Scale) -> Point {
   Point(any_coordinate(edit rng, scale), any_coordinate(edit rng, scale))
@@ -23,6 +23,7 @@ fn any_coordinate(edit rng: random.Rng, scale: Scale) -> Int {
 fn scaled(step: Int, scale: Scale) -> Int {
   match scale {
     :small => step
+    :roomy => 1_000_000 * step
     :in_a_far_corner => max_coordinate - lattice + step
     :vast | :vast_and_rough => 2 * max_coordinate / lattice * step - max_coordinate
   }

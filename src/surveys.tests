@@ -1,4 +1,5 @@
 import random
+import ./cautious { Walker }
 import ./plain
 import ./sketches { Scale }
 
@@ -28,4 +29,31 @@ test "so does a grid of several patches" (seed: u32) {
   var plan = sketches.any_plan(edit rng, :vast, 5)
   plan.spacing = 2 * geometry.max_coordinate / 40
   expect_plain_lengths(plan)
+}
+
+test "no walk is shorter or longer than one that never touches a wall" (seed: u32) {
+  set_time_limit(120s)
+  var rng = random.new(seed)
+  plan = sketches.any_plan(edit rng, :roomy, 10)
+  survey = Survey(plan)
+  walls = plan.barriers()
+  walkers = plan.exits.map(exit => Walker(walls, exit.at))
+  for index, is_sampled in survey.is_sampled {
+    if not is_sampled { continue }
+
+    by_exit = walkers.map(walker => walker.length_from(survey.grid.point(index)))
+    for closed in plain.closures(plan.exits.size) {
+      var expected = F64.infinity()
+      for exit, length in by_exit {
+        if u32(exit) != closed { expected = min(expected, length) }
+      }
+
+      found = survey.choices[index].shortest(closed)
+      expect (found is none) == (expected == F64.infinity())
+      if found is some(walk) {
+        units = F64(walk.length) / 1024.0
+        expect expected - cautious.detour_per_wall * F64(walls.size) <= units <= expected + 0.1
+      }
+    }
+  }
 }
