@@ -1,0 +1,60 @@
+// The report that's printed.
+import unicode
+import ./checks { Check, Run }
+import ./inspections { Inspection }
+import ./lengths { whole_units }
+
+// The check's longest walk, and then all the points that fail it, a run on each line.
+pub fn details<E>(inspection: Inspection, check: Check, print: fn([u8]) fails E) {
+  Inspection { plan, survey, .. } = inspection
+  print("{inspection.title(check)}\n")
+  if check.longest.first() is some(escape) {
+    route = survey.routes.follow(survey.grid.point(escape.index), escape.walk)
+    length = whole_units(escape.walk.length)
+    print("  longest walk  {length} {plan.unit} to {plan.exits[escape.walk.exit].name}: ")
+    print(route.map(point => "{point}").join(" > ") + "\n")
+  }
+
+  for run in check.runs { print(run_line(inspection, check, run)) }
+  print("\n")
+}
+
+fn run_line(inspection: Inspection, check: Check, run: Run) -> Text {
+  Inspection { plan, survey, .. } = inspection
+  count = run.end - run.first
+  (first, last) = (survey.grid.point(run.first), survey.grid.point(run.end - 1))
+  points = if count == 1 { "{first}" } else { "{first} to {last} ({count} points)" }
+  match run.fault {
+    :unreachable => "  unreachable   {points}\n"
+    :over_limit => {
+      walks = survey.choices[run.first..run.end].filter_map(here => here.shortest(check.closed))
+      longest = walks.map(walk => walk.length).max() else panic("a run isn't empty")
+      "  over limit    {points}, up to {whole_units(longest)} {plan.unit}\n"
+    }
+  }
+}
+
+// A row for each check, and the verdict.
+pub fn summary(inspection: Inspection) -> Text {
+  Inspection { plan, survey, checks } = inspection
+  var rows: List<List<Text>> = [
+    ["Check", "Limit", "Longest", "Over limit", "Unreachable", "Result"],
+  ]
+  for check in checks {
+    longest = check.longest.first().map(escape => "{whole_units(escape.walk.length)}")
+    rows.push([
+      inspection.title(check),
+      "{check.limit}",
+      longest else "-",
+      "{check.count(:over_limit)}",
+      "{check.count(:unreachable)}",
+      if check.passes() { "pass" } else { "FAIL" },
+    ])
+  }
+
+  sampled = survey.is_sampled.count(is_sampled => is_sampled).with_noun("point", "points")
+  failed = checks.count(check => not check.passes())
+  verdict = if inspection.passes() { "PASS" } else { "FAIL in {failed} of {checks.size} checks" }
+  results = unicode.format_table(rows, [:left, :right, :right, :right, :right])
+  "{results}\n{verdict}: {sampled} sampled, {plan.spacing} {plan.unit} apart.\n"
+}
