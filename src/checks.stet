@@ -37,7 +37,7 @@ pub fn Check.count(self, fault: Fault) -> Int {
   @runs.sum(run => if run.fault == fault { run.end - run.first } else { 0 })
 }
 
-fn fault_of(walk: Walk?, limit: Distance) -> Fault? {
+pub fn fault_of(walk: Walk?, limit: Distance) -> Fault? {
   length = walk?.length else return :unreachable
   if length > limit * ticks_per_unit { :over_limit } else { none }
 }

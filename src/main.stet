@@ -1,4 +1,4 @@
-// escape [PLAN] [--summary]
+// escape [PLAN] [--summary] [--svg FILE]
 //
 // Exits with 0 if the plan passes, 1 if it fails, 2 if it can't be checked, and 3 if output was
 // lost.
@@ -6,6 +6,7 @@ import cli
 import io
 import system
 import ./inspections { Inspection }
+import ./picture
 import ./plans { Mistake }
 import ./report
 
@@ -13,6 +14,7 @@ import ./report
 // closed.
 data Options {
   plan: cli.File?,
+  svg: cli.File?,                       // draw the longest walks in this file
   summary: Bool,                        // print only the table of results
   max_points: PointCount = 25_000_000,  // refuse a larger grid, since each point takes 50 bytes
 }
@@ -20,16 +22,25 @@ data Options {
 type PointCount = Int where it >= 1
 
 Options is cli.Cli {
-  plan as "PLAN", summary as "-s --summary", max_points as "--max-points N"
+  plan as "PLAN", svg as "--svg FILE", summary as "-s --summary", max_points as "--max-points N"
 }
 
 fn inspect(options: Options) -> Inspection {
+  if options.plan is some(plan)
+      and options.svg is some(svg)
+      and io.is_same_file(plan.path(), svg.path()) {
+    fail Mistake { line: none, message: "the picture would overwrite the plan" }
+  }
+
   bytes = io.reader_or_stdin(options.plan?.path()).read_all()
   text = bytes.utf8() else fail Mistake { line: none, message: "the plan isn't UTF-8 text" }
   Inspection(plans.read(text), options.max_points)
 }
 
 fn publish(inspection: Inspection, options: Options) {
+  // The picture comes first, so that it's saved even if the report is piped to `head`.
+  if options.svg is some(svg) { io.save(svg.path(), picture.draw(inspection)) }
+
   io.with_stdout(print => {
     if not options.summary {
       for check in inspection.checks { report.details(inspection, check, print) }

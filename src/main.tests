@@ -1,5 +1,5 @@
 // These tests run the real main on a simulated machine.
-import server/scenarios { CommandResult, run_command }
+import server/scenarios { CommandResult, read_file, run_command }
 
 // A hall with a screen across most of it, and a closet that has no door.
 const hall = """
@@ -102,5 +102,15 @@ test "a plan that can't be checked is refused" with scenarios {
     expect run_command("", input: widest.replace("grid 2", "grid 1")) == refusal(
       "the grid has 4,000,000,004,000,000,001 points: space it wider, or raise --max-points"
     )
+  })
+}
+
+test "the picture is saved, but never over the plan" with scenarios {
+  with_tool(() => {
+    expect run_command("hall --svg hall.svg") == run_command("hall")
+    expect (read_file("hall.svg") else "").contains("West closed")
+    expect run_command("hall --svg ./hall") == refusal("the picture would overwrite the plan")
+    expect read_file("hall") == hall
+    expect run_command("corridor --svg missing/corridor.svg").exit_code == 3
   })
 }

@@ -21,7 +21,8 @@ expect_text() {
 }
 
 # The store room is 3 m square, so it holds 15 by 15 points, and nobody can get out of it.
-expect_exit 1 "$PROGRAM" "$office"
+expect_exit 1 "$PROGRAM" "$office" --svg office.svg
+python3 -c 'import xml.dom.minidom as dom; dom.parse("office.svg")'
 expect_text out 'unreachable   100,100 to 2900,100 (15 points)'
 expect_text out ' 225  FAIL'
 

@@ -1,0 +1,210 @@
+// Draws an inspection as SVG, with a panel for each check, one below another.
+import markup
+import ./checks { Check }
+import ./geometry { Bounds, Point, Segment }
+import ./grids { Grid }
+import ./inspections { Inspection }
+import ./lengths { ticks_per_unit, whole_units }
+import ./outlines { Outline }
+import ./plans { Distance, Plan }
+import ./walks { Walk }
+
+// These are in pixels.
+const page_width = 1200.0
+const max_plan_height = 900.0
+const margin = 50.0
+const header_height = 110.0
+
+// The color of a sampled point. The first four are quarters of the limit.
+table Shade      | color: Str | meaning: Str {
+  first_quarter  | "#eef7f0"  | "up to ¼ of the limit"
+  second_quarter | "#d3ebdd"  | "up to ½"
+  third_quarter  | "#b0d9cd"  | "up to ¾"
+  last_quarter   | "#f6e7a8"  | "up to the limit"
+  over_limit     | "#f08a72"  | "over the limit"
+  unreachable    | "#7b4a9e"  | "unreachable"
+}
+
+fn shade_of(walk: Walk?, limit: Distance) -> Shade {
+  match checks.fault_of(walk, limit) {
+    some(:unreachable) => :unreachable
+    some(:over_limit) => :over_limit
+    none => {
+      length = walk?.length else panic("a point with no fault has a walk")
+      Shade.all[max(length - 1, 0) * 4 / (limit * ticks_per_unit)]
+    }
+  }
+}
+
+// Where the plan is within a panel. `scale` is in pixels to the unit.
+type Frame { bounds: Bounds, scale: F64 }
+
+fn Frame.new(bounds: Bounds) -> Frame {
+  to_fit_width = (page_width - 2.0 * margin) / F64(bounds.width())
+  Frame { bounds, scale: min(to_fit_width, max_plan_height / F64(bounds.height())) }
+}
+
+fn Frame.panel_height(self) -> F64 {
+  (header_height + F64(@bounds.height()) * @scale + margin).ceil()
+}
+
+fn Frame.x(self, x: Int) -> F64 { margin + F64(x - @bounds.low.x) * @scale }
+
+fn Frame.y(self, y: Int) -> F64 { header_height + F64(@bounds.high.y - y) * @scale }
+
+fn Frame.place(self, point: Point) -> Text { "{@x(point.x).to_fixed(2)},{@y(point.y).to_fixed(2)}" }
+
+fn Frame.path(self, points: [Point]) -> Text { "M" + points.map(point => @place(point)).join("L") }
+
+fn Frame.lines(self, segments: [Segment]) -> Text {
+  segments.map(segment => @path([segment.from, segment.to])).join("")
+}
+
+fn Frame.polygon(self, outline: Outline) -> Text {
+  @path(outline.edges.map(edge => edge.from)) + "Z"
+}
+
+pub fn draw(inspection: Inspection) -> Text {
+  plan = inspection.plan
+  frame = Frame(plan.floor.bounds)
+  var panels = List<Html>()
+  for number, check in inspection.checks {
+    top = F64(number) * frame.panel_height()
+    panels.push("<g transform='translate(0 {top})'>{panel(inspection, check, frame)}</g>")
+  }
+
+  height = F64(panels.size) * frame.panel_height()
+  svg: Html = """
+    <svg xmlns="http://www.w3.org/2000/svg" width="{page_width}" height="{height}" viewBox="0 0 {page_width} {height}"
+      font-family="sans-serif" font-size="14" stroke-linejoin="round">
+    <rect width="100%" height="100%" fill="white"/>
+    <defs>{shared_parts(plan, frame)}</defs>
+    {panels}</svg>
+
+    """
+  svg.xml()
+}
+
+// What every panel shows.
+fn shared_parts(plan: Plan, frame: Frame) -> Html {
+  furniture: List<Html> = plan.furniture.map(piece => path_element(frame.polygon(piece)))
+  var legend = List<Html>()
+  for shade in Shade.all {
+    left = margin + 175.0 * F64(Int(shade))
+    legend.push("""
+      <rect x="{left}" y="58" width="16" height="16" fill="{shade.color}" stroke="#889"/>
+      <text x="{left + 22.0}" y="71" fill="#445">{shade.meaning}</text>
+      """)
+  }
+
+  """
+    <clipPath id="floor">{path_element(frame.polygon(plan.floor))}</clipPath>
+    <g id="plan">{legend}
+    <g fill="#cfd2d8" stroke="#6b7080" stroke-width="0.8">{furniture}</g>
+    <path d="{frame.lines(plan.doors)}" stroke="#a06a2c" stroke-dasharray="2 3"/>
+    <path d="{frame.lines(plan.walls)}" stroke="#222633" stroke-width="2" stroke-linecap="round"/>
+    <path d="{frame.polygon(plan.floor)}" fill="none" stroke="#222633" stroke-width="3"/>
+    </g>
+    """
+}
+
+fn path_element(path: Str) -> Html { "<path d='{path}'/>" }
+
+fn panel(inspection: Inspection, check: Check, frame: Frame) -> Html {
+  (verdict, color) = if check.passes() { ("pass", "#157a3c") } else { ("FAIL", "#c4281c") }
+  """
+    <text x="{margin}" y="42" font-size="22" font-weight="bold">{inspection.title(check)}:
+    <tspan dx="8" fill="{color}">{verdict}</tspan>
+    <tspan dx="12" font-size="15" font-weight="normal">limit {check.limit} {inspection.plan.unit}</tspan></text>
+    <g clip-path="url(#floor)">{shaded_floor(inspection, check, frame)}</g>
+    <use href="#plan"/>
+    {longest_walks(inspection, check, frame)}
+    {exit_signs(inspection.plan, check, frame)}
+    """
+}
+
+// Each point is a square, and neighbors of one shade are drawn as a single stroke.
+fn shaded_floor(inspection: Inspection, check: Check, frame: Frame) -> Html {
+  survey = inspection.survey
+  Grid { columns, rows } = survey.grid
+  var strokes: List<Text> = List.filled(Shade.all.size, "")
+  for row in 0..rows.count {
+    shades = List.filled_by(
+      columns.count,
+      column => shade_at(inspection, check, survey.grid.index(column, row)),
+    )
+    var column = 0
+    for run in shades.chunks_by(shade => shade) {
+      if run[0] is some(shade) { strokes[Int(shade)].add("M{column} {row}h{run.size}") }
+      column += run.size
+    }
+  }
+
+  var paths = List<Html>()
+  for shade in Shade.all {
+    paths.push("<path d='{strokes[Int(shade)]}' stroke='{shade.color}'/>")
+  }
+
+  step = F64(columns.spacing) * frame.scale
+  (left, bottom) = (frame.x(columns.at(0)) - step / 2.0, frame.y(rows.at(0)))
+  """
+    <g transform="matrix({step} 0 0 {-step} {left} {bottom})" shape-rendering="crispEdges">{paths}</g>
+    """
+}
+
+fn shade_at(inspection: Inspection, check: Check, index: Int) -> Shade? {
+  if not inspection.survey.is_sampled[index] { return none }
+  shade_of(inspection.survey.choices[index].shortest(check.closed), check.limit)
+}
+
+// The longest walk to each exit. The very longest is drawn last and heaviest. These walks often
+// start side by side, so only that one has a label at its start.
+fn longest_walks(inspection: Inspection, check: Check, frame: Frame) -> List<Html> {
+  survey = inspection.survey
+  var drawn = List<Html>()
+  for rank, escape in reverse check.longest {
+    start = survey.grid.point(escape.index)
+    route = frame.path(survey.routes.follow(start, escape.walk))
+    color = if checks.fault_of(escape.walk, check.limit) is none { "#1554c0" } else { "#b3140a" }
+    (width, label) = if rank == 0 {
+      (4, length_label(escape.walk, inspection.plan))
+    } else {
+      (2, "")
+    }
+
+    drawn.push("""
+      <path d="{route}" fill="none" stroke="{color}" stroke-width="{width}"/>
+      {marker(start, 5, label, color, frame)}
+      """)
+  }
+
+  drawn
+}
+
+fn exit_signs(plan: Plan, check: Check, frame: Frame) -> List<Html> {
+  var signs = List<Html>()
+  for index, exit in plan.exits {
+    if check.closed == u32(index) {
+      signs.push(marker(exit.at, 8, "{exit.name} (closed)", "#222633", frame))
+    } else {
+      longest = check.longest.first_where(escape => escape.walk.exit == u32(index))
+      usage = longest.map(escape => "up to {length_label(escape.walk, plan)}") else "unused"
+      signs.push(marker(exit.at, 8, "{exit.name} ({usage})", "#157a3c", frame))
+    }
+  }
+
+  signs
+}
+
+fn length_label(walk: Walk, plan: Plan) -> Text { "{whole_units(walk.length)} {plan.unit}" }
+
+// A dot, with a label on the side that has more of the page.
+fn marker(at: Point, radius: Int, label: Str, color: Str, frame: Frame) -> Html {
+  (anchor, gap) = if frame.x(at.x) < page_width / 2.0 { ("start", 12) } else { ("end", -12) }
+  """
+    <g transform="translate({frame.place(at)})" fill="{color}" stroke="white">
+    <circle r="{radius}" stroke-width="2"/>
+    <text x="{gap}" y="-8" text-anchor="{anchor}" font-weight="bold" stroke-width="4" paint-order="stroke">{label}</text>
+    </g>
+    """
+}

@@ -1,0 +1,46 @@
+import random
+import ./sketches { Scale }
+
+// This is drawn at 100 pixels to the unit, with its top left corner at 50,110.
+const hall = """
+  floor 0,0 11,4
+  wall 4,0 4,3
+  wall 10,0 10,2 11,2
+  exit <West> & co 0,1
+  exit East 11,3
+  limit 6
+  limit-closed 20
+  grid 1
+  """
+
+fn panels_of(text: Str) -> List<Text> {
+  svg = draw(Inspection(plans.read(text), 1000))
+  copy svg.split_text("<g transform='translate(0 ").map(part => "{part}")[1..]
+}
+
+test "each check has a panel, with its longest walk" {
+  panels = panels_of(hall)
+  expect panels.size == 3
+  expect panels[1].contains("&lt;West&gt; &amp; co (closed)")
+  expect panels[1].contains("East (up to 11 units)")
+  expect panels[1].contains(`"M150.00,410.00L450.00,210.00L1150.00,210.00" fill="none"`)
+}
+
+test "failing points are shaded where they are" {
+  panels = panels_of(hall.replace("grid 1", "grid 2").replace("10,0 10,2", "8,0 8,2"))
+  expect panels[0].contains("matrix(200 0 0 -200 50 410)")
+  expect panels[0].contains("d='M4 0h1' stroke='{Shade.unreachable.color}'")
+  expect panels[0].contains("d='M2 0h1' stroke='{Shade.over_limit.color}'")
+  expect panels[1].contains("d='' stroke='{Shade.over_limit.color}'")
+}
+
+test "a walk is shaded by its share of the limit" {
+  shades = [0, 1024, 1025, 4096, 4097].map(length => shade_of(Walk { length, exit: 0, via: 0 }, 4))
+  expect shades == [:first_quarter, :first_quarter, :second_quarter, :last_quarter, :over_limit]
+}
+
+test "any plan can be drawn" (seed: u32, scale: Scale) {
+  var rng = random.new(seed)
+  inspection = Inspection(sketches.any_plan(edit rng, scale, 8), 1000) catch _ { return }
+  expect draw(inspection).count("<use ") == inspection.checks.size
+}
