@@ -1,0 +1,82 @@
+#!/usr/bin/env python3
+"""Runs the built program, $PROGRAM, on large plans whose answers are known."""
+import math
+import os
+import subprocess
+import time
+
+
+def offices(side):
+    """A block of side × side rooms, each 10 m square, with two doors and four desks.
+
+    One room in the top row has no doors."""
+    size = side * 10000
+    lines = [f"floor 0,0 {size},{size}", "limit 900000", "grid 200"]
+    lines += ["exit W 0,5000", "exit S 15000,0", f"exit E {size},5000", f"exit N 5000,{size}"]
+    for at in range(10000, size, 10000):
+        lines += [f"wall {at},0 {at},{size}", f"wall 0,{at} {size},{at}"]
+    for x in range(0, size, 10000):
+        for y in range(0, size, 10000):
+            if (x, y) == (size - 10000, size - 10000):
+                continue
+            shift = (x * 7 + y * 13) // 10000 % 8 * 1000
+            if x > 0:
+                lines.append(f"door {x},{y + 500 + shift} {x},{y + 1400 + shift}")
+            if y > 0:
+                lines.append(f"door {x + 8400 - shift},{y} {x + 9300 - shift},{y}")
+            for left in (x + 2000, x + 6000):
+                for bottom in (y + 2000, y + 6000):
+                    lines.append(f"furniture {left},{bottom} {left + 1600},{bottom + 800}")
+    return lines
+
+
+def hall(side):
+    """An open hall with side × side columns, where most corners can see each other."""
+    size = side * 5000
+    lines = [f"floor 0,0 {size},{size}", "limit 900000", "grid 200"]
+    lines += ["exit W 0,100", f"exit E {size},100"]
+    for x in range(2400, size, 5000):
+        for y in range(2400, size, 5000):
+            lines.append(f"furniture {x},{y} {x + 200},{y + 200}")
+    return lines
+
+
+def switchback(count):
+    """Walls from the bottom and the top in turn, across the whole range of coordinates."""
+    far, step = 10**9, 2 * 10**9 // (count + 1)
+    lines = [f"floor {-far},{-far} {far},{far}", f"limit {10**12}", f"grid {step}"]
+    lines.append(f"exit Only {-far},0")
+    for number in range(1, count + 1):
+        x, sign = -far + number * step, (-1) ** number
+        lines.append(f"wall {x},{sign * far} {x},{-sign * far // 2}")
+    return lines
+
+
+def check(name, lines):
+    """Returns the exit code, and the limit, longest, over limit and unreachable of each check."""
+    start = time.monotonic()
+    run = subprocess.run(
+        [os.environ["PROGRAM"], "--summary"], input="\n".join(lines), capture_output=True, text=True
+    )
+    assert run.stderr == "", run.stderr
+    output = run.stdout.splitlines()
+    print(f"{name}: {time.monotonic() - start:.2f} s. {output[-1]}")
+    return run.returncode, [row.split()[-5:-1] for row in output[1:-2]]
+
+
+if __name__ == "__main__":
+    code, rows = check("900 rooms", offices(30))
+    assert code == 1 and [row[2:] for row in rows] == [["0", "2500"]] * 5, rows
+    assert all(int(row[1]) >= int(rows[0][1]) for row in rows), rows
+
+    # With one exit closed, the longest walk is the hall's diagonal, and a little for the columns.
+    code, rows = check("900 columns", hall(30))
+    diagonal = math.hypot(149900, 149800)
+    assert code == 0 and all(diagonal <= int(row[1]) <= diagonal + 100 for row in rows[1:]), rows
+
+    # The longest walk is to the first wall's end, then from end to end, and on to the far corner.
+    code, rows = check("799 switchbacks", switchback(799))
+    step = 2_500_000
+    walk = math.hypot(step, 5e8) + 798 * math.hypot(step, 1e9) + math.hypot(step / 2, 15e8 - step / 2)
+    assert code == 1 and 0 <= int(rows[0][1]) - walk < 2, (rows, walk)
+    assert rows[1][1:] == ["-", "0", "640000"], rows
