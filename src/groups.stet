@@ -38,6 +38,15 @@ pub fn Shadow.covers_all(self, bounds: Bounds) -> Bool {
   bounds.corners().all(corner => @covers(corner))
 }
 
+// Looks for one wall that hides all of `bounds`, and becomes that wall's shadow if there is one.
+pub simd fn Shadow.move_over(edit self, bounds: Bounds, obstacles: Obstacles) -> Bool {
+  eye = @eye
+  line = Segment { from: eye, to: bounds.middle() }
+  found = obstacles.find_crossing(line, wall => Shadow.of(wall, eye).covers_all(bounds))
+  if found is some(wall) { self = Shadow.of(wall, eye) }
+  found is not none
+}
+
 // Sets of members are masks, with a bit for each lane.
 pub type Group {
   pub readonly members: List<Corner>,

@@ -1,7 +1,7 @@
 // Tests a sight line against all of a plan's walls, eight at a time. The edges of the floor and of
 // the furniture count as walls here.
 import ./cells { Cells }
-import ./geometry { Bounds, Coordinate, Point, Segment, side }
+import ./geometry { Bounds, Coordinate, Point, Segment, max_coordinate, side }
 import ./sight { Corner, Sides }
 
 const lanes = 8
@@ -88,9 +88,21 @@ pub fn Obstacles.new(walls: [Segment]) -> Obstacles {
   }
 
   // Corners that are close on the plan stay close in the list.
-  places = Set.of(ends).keys().sorted_by(at => cells.holding(at))
+  var places = Set.of(ends).keys()
+  places.sort_by_int(at => z_order(at))
   corners = places.filter_map(at => Corner.among(walls_in[cells.holding(at)], at))
   Obstacles { cells, first_block, blocks, corners }
+}
+
+// A point's position on a curve that fills each square of the plan before it goes on to the next.
+fn z_order(point: Point) -> Int {
+  (x, y) = (point.x + max_coordinate, point.y + max_coordinate)
+  var position = 0
+  for bit in 0..31 {
+    position |= (Int((x >> bit) & 1) | (Int((y >> bit) & 1) << 1)) << (2 * bit)
+  }
+
+  position
 }
 
 // `behind` names a wall that crosses the line outright, and is among the first that it meets. If no
@@ -118,4 +130,32 @@ pub simd fn Obstacles.look(self, from: Corner, to: Corner) -> Sight {
   if crossing is some(wall) { return :behind(wall) }
   blocked = Sides { left: left != 0, right: right != 0 }
   if blocked.with_those_of(sight.blocked_at_ends(from, to)).are_both() { :pinched } else { :clear }
+}
+
+// The first wall found that crosses the line outright, and that `accepts` returns true for.
+pub inline fn Obstacles.find_crossing(
+  self,
+  line: Segment,
+  accepts: fn(Segment) -> Bool,
+) -> Segment? {
+  var found: Segment? = none
+  @cells.walk(line, cell => {
+    for block in @blocks[@first_block[cell]..@first_block[cell + 1]] {
+      (on_left, on_right) = block.blockers(line)
+      var crossing = on_left & on_right
+      while crossing != 0 {
+        wall = block.wall(crossing.trailing_zeros())
+        if accepts(wall) {
+          found = wall
+          return true
+        }
+
+        crossing &= crossing - 1
+      }
+    }
+
+    false
+  })
+
+  found
 }

@@ -1,9 +1,9 @@
 // Extends the corners' routes to every sampled point, by taking the minimum over the corners that
 // it can see.
 //
-// Most corners are hidden from any one point, or too far round to be of use. So the grid is taken
-// in patches, for which whole corners are ruled out, and each patch in tiles of 8 by 8 points, one
-// for each lane of a group.
+// Most corners are hidden from any one point, or too far round to be of use. So each band of rows
+// is halved until it's in square patches, and hidden corners are dropped along the way. A patch is
+// then taken in tiles of 8 by 8 points, one for each lane of a group.
 import masks
 import ./geometry { Bounds, Point }
 import ./grids { Grid }
@@ -43,24 +43,66 @@ type Scene { grid: Grid, is_sampled: [Bool], obstacles: read Obstacles, routes: 
 // A band is one row of patches. `first` is the index of its first point.
 fn Scene.survey_band(self, first: Int, edit band: [Choices]) {
   var shadows = @routes.places.map(place => Shadow.empty(place.at))
-  for left in 0..@grid.columns.count by patch_side {
-    var tiles = @tiles_of_patch(left, first / @grid.columns.count)
-    if tiles.is_empty() { continue }
+  var with_a_way_out = List<u32>()
+  for place, choices in @routes.choices {
+    if choices.shortest(none) is not none { with_a_way_out.push(u32(place)) }
+  }
 
-    bounds = Bounds.around(
-      tiles.map(tile => tile.group.bounds.low) + tiles.map(tile => tile.group.bounds.high)
-    )
-    leads = @leads_near(bounds, edit shadows)
-    for edit tile in tiles {
-      tile.try_leads(leads, @routes.places, @obstacles, edit shadows)
-      for lane, index in tile.indexes { band[index - first] = tile.choices[lane] }
-    }
+  bottom = first / @grid.columns.count
+  whole = Area {
+    left: 0,
+    right: @grid.columns.count,
+    bottom,
+    top: bottom + band.size / @grid.columns.count,
+  }
+
+  @survey_area(whole, with_a_way_out, edit shadows, edit band)
+}
+
+// Some columns of a band. `right` and `top` are just past the last column and row.
+type Area { left: Int, right: Int, bottom: Int, top: Int }
+
+fn Scene.survey_area(
+  self,
+  area: Area,
+  places: [u32],
+  edit shadows: [Shadow],
+  edit band: [Choices],
+) {
+  bounds = Bounds {
+    low: @grid.point(@grid.index(area.left, area.bottom)),
+    high: @grid.point(@grid.index(area.right - 1, area.top - 1)),
+  }
+
+  patches = (area.right - area.left).ceil_div(patch_side)
+  var in_view = List<u32>()
+  for place in places {
+    edit shadow = shadows[place]
+    if shadow.covers_all(bounds) { continue }
+
+    // One wall seldom hides more than a patch, and a search that finds none is slow.
+    if patches == 1 and shadow.move_over(bounds, @obstacles) { continue }
+    in_view.push(place)
+  }
+
+  if patches > 1 {
+    middle = area.left + patches / 2 * patch_side
+    @survey_area(Area { ..area, right: middle }, in_view, edit shadows, edit band)
+    @survey_area(Area { ..area, left: middle }, in_view, edit shadows, edit band)
+    return
+  }
+
+  leads = @leads_from(in_view, bounds.middle())
+  first = @grid.index(0, area.bottom)
+  var tiles = @tiles_of(area)
+  for edit tile in tiles {
+    tile.try_leads(leads, @routes.places, @obstacles, edit shadows)
+    for lane, index in tile.indexes { band[index - first] = tile.choices[lane] }
   }
 }
 
-fn Scene.tiles_of_patch(self, left: Int, bottom: Int) -> List<Tile> {
-  right = min(left + patch_side, @grid.columns.count)
-  top = min(bottom + patch_side, @grid.rows.count)
+fn Scene.tiles_of(self, patch: Area) -> List<Tile> {
+  Area { left, right, bottom, top } = patch
   var tiles = List<Tile>()
   for tile_bottom in bottom..top by tile_side {
     for tile_left in left..right by tile_side {
@@ -79,28 +121,19 @@ fn Scene.tiles_of_patch(self, left: Int, bottom: Int) -> List<Tile> {
   tiles
 }
 
-// The walks from each place that no one wall was found to hide from all of `bounds`. They're in
-// order of their promise, so that the first few leave little for the rest to gain.
-fn Scene.leads_near(self, bounds: Bounds, edit shadows: [Shadow]) -> List<Lead> {
-  middle = Corner.in_the_open(bounds.middle())
+// The walks from these places, with the most promising for `middle` first, so that the first few
+// leave little for the rest to gain.
+fn Scene.leads_from(self, places: [u32], middle: Point) -> List<Lead> {
   var leads = List<Lead>()
-  for index, place in @routes.places {
-    edit shadow = shadows[index]
-    if shadow.covers_all(bounds) { continue }
-
-    choices = @routes.choices[index]
-    best = choices.shortest(none) else continue
-    if @obstacles.look(place, middle) is :behind(wall) {
-      shadow = Shadow.of(wall, place.at)
-      if shadow.covers_all(bounds) { continue }
-    }
-
-    leads.push(Lead { place: u32(index), walk: best })
-    if choices.shortest(best.exit) is some(walk) { leads.push(Lead { place: u32(index), walk }) }
+  for place in places {
+    choices = @routes.choices[place]
+    best = choices.shortest(none) else panic("each place has a way out")
+    leads.push(Lead { place, walk: best })
+    if choices.shortest(best.exit) is some(walk) { leads.push(Lead { place, walk }) }
   }
 
   leads.sort_by_int(
-    lead => lead.walk.length + lengths.between(@routes.places[lead.place].at, middle.at)
+    lead => lead.walk.length + lengths.between(@routes.places[lead.place].at, middle)
   )
   leads
 }

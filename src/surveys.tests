@@ -31,6 +31,13 @@ test "so does a grid of several patches" (seed: u32) {
   expect_plain_lengths(plan)
 }
 
+const office: Str = embed "../examples/office.plan"
+
+test "so does the example office" {
+  set_time_limit(120s)
+  expect_plain_lengths(plans.read(office.replace("grid 200", "grid 500")))
+}
+
 test "no walk is shorter or longer than one that never touches a wall" (seed: u32) {
   set_time_limit(120s)
   var rng = random.new(seed)
