@@ -13,3 +13,12 @@
 4. Closing an exit never shortens a walk, and nobody is sent to the exit that's closed.
 5. Every sampled point that is unreachable or over the limit is reported, and no other point is.
 6. A plan passes only if something was sampled, and nothing was reported.
+
+## Other rules
+- The grid starts half a step in from the floor's leftmost and lowest points. A point that's exactly on a wall, or in or on furniture, isn't sampled.
+- A walk of exactly the limit passes.
+- An outline may not touch or cross itself. Walls and furniture may overlap each other and the floor's outline.
+- A door must lie exactly along a wall, or have both ends on walls or furniture. It's always open, never cuts furniture, and can't be on the floor's outline.
+- An exit is on the floor's outline or inside it, and not where a wall joins another wall or the outline. No two exits share a name or a place.
+- An exit on an inner wall can be reached from both sides, but isn't a way through. Closing an exit only stops walks from ending there.
+- The picture has the longest walk to each open exit, and is never saved over the plan's file.
