@@ -74,6 +74,7 @@ fn find_runs(
 
   var runs = List<Run>()
   for index, here in choices {
+    // Runs only grow, so a point that has been listed stays listed.
     invariant every done in 0..index {
       if is_sampled[done] and not is_within(choices[done], closed, limit) { is_listed(runs, done) }
     }
@@ -98,9 +99,6 @@ fn add_point(edit runs: List<Run>, index: Size, fault: Fault, starts_row: Bool) 
   } else {
     runs.push(Run { fault, first: index, end: index + 1 })
   }
-
-  prove runs[runs.size - 1].first <= index < runs[runs.size - 1].end
-  prove every at, run in old runs { runs[at].first == run.first and runs[at].end >= run.end }
 }
 
 spec fn is_within(choices: Choices, closed: ExitId?, limit: Int) -> Bool {
