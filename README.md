@@ -40,16 +40,16 @@ grid 250                            # the distance between sampled points
 ## How it works
 Every line between two corners is tested, in exact integers, against the walls along it, eight at a time (src/sight.stet has the rule, and src/obstacles.stet the vector code). A search outward from the exits then finds each corner's walks to its two nearest exits, which is enough to answer for any one being closed (src/routes.stet). Each sampled point takes the minimum over the corners that it can see, in tiles of 64 points (src/surveys.stet).
 
-On four cores, a floor of 900 furnished rooms, with 18,000 corners and 2.1 million points, takes about a second. A point takes 50 bytes, so a grid of over 25 million is refused unless you raise `--max-points`.
+On four cores, a floor of 900 furnished rooms, with 18,000 corners and 2.1 million points, takes about a second. A point takes about 40 bytes, so a grid of over 25 million is refused unless you raise `--max-points`.
 
 ## What's proved
 - Each lane of the vector test gives the plain rule's answer for its wall, at any coordinates.
-- By that rule, a line through the joint of two walls, one on each side of it, is blocked. A point in a wall's shadow, which is skipped, really is hidden.
+- By that rule, a line through the joint of two walls, one on each side of it, is blocked. So is a line to any point in a wall's shadow.
 - A straight leg's length is the true length rounded up to 1/1024 of a unit, and a printed length is rounded up to a whole one.
 - Whichever exit is closed, the two walks kept for a point give the shortest of all those that were found for it. Closing an exit never shortens that walk, and it never leads to the closed exit.
 - Given those walks, a check's list has every sampled point that's unreachable or over the limit, and no other.
 
 ## What's only tested
-- That the right walls are tested for each line, and that the shortest walks are found. On random plans full of joints and overlaps, sight lines and distances match a plain version exactly.
+- That the right walls are tested for each line, that only hidden or useless corners are skipped, and that the shortest walks are found. On random plans full of joints and overlaps, sight lines and distances match a plain version exactly.
 - That a whole route never slips through a joint, as it turns at one or runs along a wall. Distances are compared with those of a walker who never touches a wall.
 - Reading the plan, cutting doors, choosing the sampled points, giving each check its limit, the verdict, the printed report and the picture.

@@ -14,9 +14,10 @@ import ./report
 // closed.
 data Options {
   plan: cli.File?,
-  svg: cli.File?,                       // draw the longest walks in this file
-  summary: Bool,                        // print only the table of results
-  max_points: PointCount = 25_000_000,  // refuse a larger grid, since each point takes 50 bytes
+  svg: cli.File?,  // draw the longest walks in this file
+  summary: Bool,   // print only the table of results
+  // refuse a larger grid, since each point takes about 40 bytes
+  max_points: PointCount = 25_000_000,
 }
 
 type PointCount = Int where it >= 1
