@@ -1,8 +1,34 @@
+import random
 import ./plain { wall }
+import ./sketches { Scale }
 
-fn after_cut(take walls: List<Segment>, door: Segment) -> List<Segment> {
-  cut(edit walls, door)
-  walls
+fn after_cut(walls: [Segment], door: Segment) -> List<Segment> {
+  var cutter = Cutter(walls)
+  _ = cutter.cut(door)
+  cutter.standing_walls()
+}
+
+fn plain_cut(edit walls: List<Segment>, door: Segment) {
+  opened = walls.filter(wall => lies_along(door, wall))
+  walls.retain(wall => not lies_along(door, wall))
+  (door_start, door_end) = ends_in_order(door)
+  for wall in opened {
+    (wall_start, wall_end) = ends_in_order(wall)
+    if wall_start < door_start { walls.push(Segment { from: wall_start, to: door_start }) }
+    if door_end < wall_end { walls.push(Segment { from: door_end, to: wall_end }) }
+  }
+}
+
+test "many doors leave the same walls as the plain version" (seed: u32, scale: Scale) {
+  var rng = random.new(seed)
+  walls = sketches.any_walls(edit rng, scale, 40)
+  var cutter = Cutter(walls), expected = copy walls
+  for door in sketches.any_walls(edit rng, scale, 40)[3..] {
+    expect cutter.cut(door) == walls.any(wall => lies_along(door, wall))
+    plain_cut(edit expected, door)
+  }
+
+  expect cutter.standing_walls() == expected
 }
 
 test "a door opens every wall that it lies along" {

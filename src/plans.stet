@@ -172,15 +172,7 @@ fn Draft.finish(self) -> Plan {
 
   if plan.exits.is_empty() { fail missing("exit") }
 
-  uncut = plan.barriers()
-  for (line, door) in @doors {
-    if door_problem(door, plan.floor, @walls, uncut) is some(message) {
-      fail Mistake { line, message }
-    }
-
-    doors.cut(edit plan.walls, door)
-  }
-
+  plan.walls = @cut_doors(plan)
   for (line, exit) in @exits {
     if exit_problem(exit.at, plan) is some(message) { fail Mistake { line, message } }
   }
@@ -188,14 +180,34 @@ fn Draft.finish(self) -> Plan {
   plan
 }
 
-fn door_problem(door: Segment, floor: Outline, walls: [Segment], barriers: [Segment]) -> Text? {
-  if floor.edges.any(edge => doors.lies_along(door, edge)) {
-    return "a door can't be on the floor's outline: if it's a way out, make it an exit"
+// The walls that are left.
+fn Draft.cut_doors(self, uncut: Plan) -> List<Segment> {
+  var cutter = doors.Cutter(@walls), barriers = List<Segment>(), ends = Set<Point>()
+  for (line, door) in @doors {
+    if uncut.floor.edges.any(edge => doors.lies_along(door, edge)) {
+      fail Mistake {
+        line,
+        message: "a door can't be on the floor's outline: if it's a way out, make it an exit",
+      }
+    }
+
+    if cutter.cut(door) { continue }
+
+    // A gap is usually between the ends of two walls, which are quick to look up.
+    if barriers.is_empty() {
+      barriers = uncut.barriers()
+      for wall in @walls { ends.extend([wall.from, wall.to]) }
+    }
+
+    if not [door.from, door.to].all(end => ends.has(end) or barriers.any(wall => wall.has(end))) {
+      fail Mistake {
+        line,
+        message: "a door must lie exactly along a wall, or span a gap between walls",
+      }
+    }
   }
 
-  if walls.any(wall => doors.lies_along(door, wall)) { return none }
-  if [door.from, door.to].all(end => barriers.any(barrier => barrier.has(end))) { return none }
-  "a door must lie exactly along a wall, or span a gap between walls"
+  cutter.standing_walls()
 }
 
 fn exit_problem(at: Point, plan: Plan) -> Text? {
