@@ -55,6 +55,8 @@ pub fn Bounds.corners(self) -> [Point; 4] {
   [@low, Point { x: @high.x, y: @low.y }, @high, Point { x: @low.x, y: @high.y }]
 }
 
+pub fn Segment.reversed(self) -> Segment { Segment { from: @to, to: @from } }
+
 pub fn Segment.ends_from_bottom(self) -> (Point, Point) {
   if @from.y <= @to.y { (@from, @to) } else { (@to, @from) }
 }
@@ -90,4 +92,30 @@ pub fn edges(outline: [Point]) -> List<Segment> {
     from: outline[i],
     to: outline[(i + 1) % outline.size],
   })
+}
+
+// An offset can be a little longer than any that's between two points.
+pub const max_offset = 2 * max_coordinate + 2
+
+pub type Difference = i32 where -max_offset <= it <= max_offset
+
+// The way from one point to another, or just a direction.
+pub data Offset { x: Difference, y: Difference }
+
+pub inline fn Point.offset_to(self, other: Point) -> Offset {
+  Offset { x: other.x - @x, y: other.y - @y }
+}
+
+pub inline fn Offset.reversed(self) -> Offset { Offset { x: -@x, y: -@y } }
+
+// Positive if `second` is less than a half turn counterclockwise from `first`, negative if it's
+// less than that clockwise, and zero if they're in line.
+pub inline fn turn(first: Offset, second: Offset) -> Int {
+  Int(first.x) * Int(second.y) - Int(first.y) * Int(second.x)
+}
+
+// Whether `direction` is `first`, or comes after it and before `last`, going counterclockwise.
+// Those two are less than a half turn apart.
+pub inline fn is_in_wedge(direction: Offset, first: Offset, last: Offset) -> Bool {
+  (turn(first, direction) >= 0) & (turn(direction, last) > 0)
 }

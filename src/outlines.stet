@@ -2,7 +2,11 @@
 import ./geometry { Bounds, Point, Segment, side }
 
 // An outline that has an inside, and never meets itself.
-pub type Outline { pub readonly edges: List<Segment>, pub readonly bounds: Bounds }
+pub type Outline {
+  pub readonly edges: List<Segment>,
+  pub readonly bounds: Bounds,
+  pub readonly is_clockwise: Bool,
+}
 
 // Two points are the opposite corners of a rectangle. More are joined in order, and the last one
 // may repeat the first. Returns none if they enclose nothing, or if the outline meets itself.
@@ -13,7 +17,22 @@ pub fn Outline.of(points: [Point]) -> Outline? {
   corners: List<Point> = if points.size == 2 { copy bounds.corners()[..] } else { copy points }
   edges = geometry.edges(corners).filter(edge => edge.from != edge.to)
   if edges.all(edge => edge.is_in_line_with(edges[0])) or meets_itself(edges) { return none }
-  Outline { edges, bounds }
+
+  // An outline always turns toward its inside at its least point.
+  least = edges.find_min_by(edge => edge.to) else panic("it encloses something")
+  Outline { is_clockwise: turn_after(edges, least) < 0, edges, bounds }
+}
+
+// Positive if the outline turns left at the end of this edge, and negative if it turns right.
+fn turn_after(edges: [Segment], index: Int) -> Int {
+  next = if index + 1 == edges.size { 0 } else { index + 1 }
+  side(edges[index].from, edges[index].to, edges[next].to)
+}
+
+// Whether the outline has a corner at this point whose inside is less than a half turn.
+pub fn Outline.juts_out_at(self, point: Point) -> Bool {
+  index = @edges.find_where(edge => edge.to == point) else return false
+  if @is_clockwise { turn_after(@edges, index) < 0 } else { turn_after(@edges, index) > 0 }
 }
 
 fn meets_itself(edges: [Segment]) -> Bool {

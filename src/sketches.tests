@@ -49,7 +49,7 @@ pub fn any_walls(edit rng: random.Rng, scale: Scale, count: Int) -> List<Segment
   walls
 }
 
-fn any_outline(edit rng: random.Rng, scale: Scale, max_points: Int) -> Outline {
+pub fn any_outline(edit rng: random.Rng, scale: Scale, max_points: Int) -> Outline {
   loop {
     points = List.filled_by(rng.between(2, max_points), _ => any_point(edit rng, scale))
     if Outline.of(points) is some(outline) { return outline }

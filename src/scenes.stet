@@ -1,0 +1,139 @@
+// Everything that sight lines run between or into, filed so that beams can find it.
+import parallel
+import ./geometry { Bounds, Point, Segment, max_coordinate, side }
+import ./outlines { Outline }
+import ./sight { Corner }
+import ./strips { Axis, PointTable, Strips, WallTable }
+
+pub data Filing { strips: Strips, walls: WallTable, places: PointTable }
+
+// The edges of the floor and of the furniture count as walls here. The furniture's come last, from
+// `first_solid` on, and have its outside on their left. They can only be seen from that side, but
+// for a place that `is_enclosed`.
+//
+// The places are the exits, in the plan's order, and then the corners.
+pub type Scene {
+  pub readonly walls: List<Segment>,
+  pub readonly first_solid: Size,
+  pub readonly places: List<Corner>,
+  pub readonly exit_count: Size,
+  pub readonly is_enclosed: List<Bool>,
+  filings: List<Filing>,
+}
+
+pub fn Scene.new(take walls: List<Segment>, furniture: [Outline], exits: [Point]) -> Scene {
+  require not walls.is_empty()
+
+  first_solid = walls.size
+  walls.reserve_exact(furniture.sum(piece => piece.edges.size))
+  for piece in furniture {
+    for edge in piece.edges {
+      walls.push(if piece.is_clockwise { edge } else { edge.reversed() })
+    }
+  }
+
+  var ends = List<Point>()
+  ends.reserve_exact(walls.size + first_solid)
+  for wall in walls { ends.push(wall.from) }
+  for wall in walls[..first_solid] { ends.push(wall.to) }
+  around_ends = Bounds.around(ends)
+  bounds = Bounds.around([around_ends.low, around_ends.high] + exits)
+  layouts = Axis.all.map(axis => Strips(axis, bounds, walls.size))
+
+  // Corners that are close on the plan stay close in the list.
+  (_, tables) = parallel.both_complete(
+    () => {
+      ends.sort_by_int(at => z_order(at))
+      ends.dedup()
+    },
+    () => parallel.map(layouts, layout => WallTable(layout, walls)),
+  )
+
+  var places = exits.map(exit => Corner.in_the_open(exit))
+  places.reserve_exact(ends.size)
+  batches = ends.chunks(1024).list()
+  for corners in parallel.map(batches, batch => corners_at(batch, layouts[0], tables[0])) {
+    places.extend(corners)
+  }
+
+  points = places.map(place => place.at)
+  var filings = List<Filing>()
+  for axis, filed in take tables {
+    strips = layouts[axis]
+    filings.push(Filing { strips, walls: filed, places: PointTable(strips, points) })
+  }
+
+  is_enclosed = enclosed_places(furniture, filings[0], exits.size, places.size)
+  Scene { walls, first_solid, places, exit_count: exits.size, is_enclosed, filings }
+}
+
+pub inline fn Scene.filing(self, axis: Axis) -> read Filing { @filings[Int(axis)] }
+
+// Visits each place that's exactly at a point within the plan's bounds.
+pub inline fn Scene.each_place_at(self, point: Point, visit: fn(u32)) {
+  Filing { strips, places, .. } = @filing(:x)
+  cell = strips.cell_holding(point)
+  (first, end) = places.rows(cell, cell)
+  for row in first..end {
+    if places.point(row) == point { visit(places.number[row]) }
+  }
+}
+
+// A point's position on a curve that fills each square of the plan before it goes on to the next.
+fn z_order(point: Point) -> Int {
+  spread_bits(point.x + max_coordinate) | (spread_bits(point.y + max_coordinate) << 1)
+}
+
+// Moves each of 31 bits to twice its position.
+fn spread_bits(number: Int) -> Int {
+  var bits = number & 0x7fff_ffff
+  bits = (bits | (bits << 16)) & 0x0000_ffff_0000_ffff
+  bits = (bits | (bits << 8)) & 0x00ff_00ff_00ff_00ff
+  bits = (bits | (bits << 4)) & 0x0f0f_0f0f_0f0f_0f0f
+  bits = (bits | (bits << 2)) & 0x3333_3333_3333_3333
+  (bits | (bits << 1)) & 0x1555_5555_5555_5555
+}
+
+fn corners_at(ends: [Point], strips: Strips, walls: WallTable) -> List<Corner> {
+  var corners = List<Corner>(), nearby = List<Segment>()
+  for at in ends {
+    cell = strips.cell_holding(at)
+    (first, end) = walls.rows(cell, cell)
+    nearby.clear()
+    for row in first..end {
+      wall = walls.wall(row)
+      if side(wall.from, wall.to, at) == 0 { nearby.push(wall) }
+    }
+
+    if Corner.among(nearby, at) is some(corner) { corners.push(corner) }
+  }
+
+  corners
+}
+
+// For each place, whether it may be able to see the inside of a piece of furniture.
+fn enclosed_places(
+  furniture: [Outline],
+  filing: Filing,
+  exit_count: Size,
+  place_count: Size,
+) -> List<Bool> {
+  Filing { strips, places, .. } = filing
+  var is_enclosed = List.filled(place_count, false)
+  for piece in furniture {
+    Bounds { low, high } = piece.bounds
+    for strip in strips.holding(low.x)..=strips.holding(high.x) {
+      (first, end) = places.rows(strips.cell(strip, low.y), strips.cell(strip, high.y))
+      for row in first..end {
+        (at, number) = (places.point(row), places.number[row])
+        if not piece.bounds.has(at) { continue }
+
+        // A corner's wedge shuts out what's inside the piece that juts out there.
+        if number >= exit_count and piece.juts_out_at(at) { continue }
+        if piece.covers(at) { is_enclosed[number] = true }
+      }
+    }
+  }
+
+  is_enclosed
+}

@@ -1,0 +1,46 @@
+import random
+import ./sketches { Scale }
+
+type WallCount = Int where 0 <= it <= 40
+
+test "every corner is found, once" (seed: u32, scale: Scale, count: WallCount) {
+  var rng = random.new(seed)
+  walls = sketches.any_walls(edit rng, scale, count)
+  furniture = List.filled_by(rng.below(4), _ => sketches.any_outline(edit rng, scale, 5))
+  barriers = walls + furniture.flat_map(piece => copy piece.edges)
+  ends = Set.of(barriers.flat_map(wall => copy [wall.from, wall.to][..])).keys()
+  expected = ends.filter(end => Corner.among(barriers, end) is not none)
+  scene = Scene(walls, furniture, [])
+  expect scene.places.map(corner => corner.at).sorted() == expected.sorted()
+
+  // Either of two walls in line may stand for the side of a wedge.
+  for corner in scene.places {
+    Corner { at, first, last } = Corner.among(barriers, corner.at) else panic("it's expected")
+    expect side(at, first, corner.first) == 0 and side(at, last, corner.last) == 0
+    expect (side(at, first, last) > 0) == (side(at, corner.first, corner.last) > 0)
+  }
+}
+
+test "a place is enclosed if it's in furniture, or on it and facing in" {
+  room = geometry.edges([Point(0, 0), Point(9, 0), Point(9, 9), Point(0, 9)])
+  ell = [Point(1, 1), Point(7, 1), Point(7, 4), Point(4, 4), Point(4, 7), Point(1, 7)]
+  piece = Outline.of(each(copy ell[..], ell.reversed())) else panic("it's an outline")
+  scene = Scene(room, [piece], [Point(2, 2), Point(7, 1), Point(6, 6)])
+  var enclosed = List<Point>()
+  for number, place in scene.places {
+    if scene.is_enclosed[number] { enclosed.push(place.at) }
+  }
+
+  expect enclosed == [Point(2, 2), Point(7, 1), Point(4, 4)]
+  expect scene.walls[scene.first_solid..].has(Segment { from: Point(7, 1), to: Point(1, 1) })
+}
+
+test "z order takes a bit from each coordinate in turn" (point: Point) {
+  (x, y) = (point.x + max_coordinate, point.y + max_coordinate)
+  var position = 0
+  for bit in 0..31 {
+    position |= (Int((x >> bit) & 1) | (Int((y >> bit) & 1) << 1)) << (2 * bit)
+  }
+
+  expect z_order(point) == position
+}
