@@ -1,9 +1,9 @@
 // The shortest routes from every corner to its two nearest exits.
 import ./geometry { Point }
 import ./lengths
-import ./obstacles { Obstacles }
+import ./scenes { Scene }
 import ./sight { Corner }
-import ./sight_lines
+import ./sight_lines { SightLines, each_bit, group_size }
 import ./walks { Choices, Walk }
 
 // The places are the exits, in the plan's order, and then the corners. Each has its own choices.
@@ -15,11 +15,10 @@ pub data Lead { place: u32, walk: Walk }
 fn is_shorter(first: Lead, second: Lead) -> Bool { first.walk.length < second.walk.length }
 
 // This is Dijkstra's search, run outward from all the exits at once.
-pub fn Routes.new(obstacles: Obstacles, exits: [Point]) -> Routes {
-  places = exits.map(exit => Corner.in_the_open(exit)) + obstacles.corners
-  neighbors = sight_lines.among(places, obstacles)
+pub fn Routes.new(scene: Scene, lines: SightLines) -> Routes {
+  places = scene.places
   var choices = List.filled(places.size, Choices()), frontier = Heap<Lead>()
-  for index in 0..exits.size {
+  for index in 0..scene.exit_count {
     exit = u32(index)
     walk = Walk { length: 0, exit, via: exit }
     _ = choices[exit].offer(walk)
@@ -30,16 +29,18 @@ pub fn Routes.new(obstacles: Obstacles, exits: [Point]) -> Routes {
     Lead { place, walk } = lead
     if choices[place].to(walk.exit) != walk { continue }  // It has since been beaten.
 
-    for neighbor in neighbors[place] {
+    lines.each_group(place, (group, seen) => each_bit(seen, lane => {
+      neighbor = group * group_size + lane
+
       // An exit can be seen from both sides of its wall, so no route may go on through one.
-      if neighbor < exits.size { continue }
+      if neighbor < scene.exit_count { return }
 
       leg = lengths.between(places[neighbor].at, places[place].at)
       longer = Walk { length: walk.length + leg, exit: walk.exit, via: place }
       if choices[neighbor].offer(longer) {
-        frontier.push(Lead { place: neighbor, walk: longer }, is_shorter)
+        frontier.push(Lead { place: u32(neighbor), walk: longer }, is_shorter)
       }
-    }
+    }))
   }
 
   Routes { places, choices }

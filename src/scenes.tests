@@ -9,16 +9,9 @@ test "every corner is found, once" (seed: u32, scale: Scale, count: WallCount) {
   furniture = List.filled_by(rng.below(4), _ => sketches.any_outline(edit rng, scale, 5))
   barriers = walls + furniture.flat_map(piece => copy piece.edges)
   ends = Set.of(barriers.flat_map(wall => copy [wall.from, wall.to][..])).keys()
-  expected = ends.filter(end => Corner.among(barriers, end) is not none)
-  scene = Scene(walls, furniture, [])
-  expect scene.places.map(corner => corner.at).sorted() == expected.sorted()
-
-  // Either of two walls in line may stand for the side of a wedge.
-  for corner in scene.places {
-    Corner { at, first, last } = Corner.among(barriers, corner.at) else panic("it's expected")
-    expect side(at, first, corner.first) == 0 and side(at, last, corner.last) == 0
-    expect (side(at, first, last) > 0) == (side(at, corner.first, corner.last) > 0)
-  }
+  expected = ends.filter_map(end => Corner.among(barriers, end))
+  corners = Scene(walls, furniture, []).places
+  expect corners.size == expected.size and expected.all(corner => corners.has(corner))
 }
 
 test "a place is enclosed if it's in furniture, or on it and facing in" {

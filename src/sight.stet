@@ -62,8 +62,9 @@ pub fn Corner.among(walls: [Segment], at: Point) -> Corner? {
   var first = try ends.first()
   var last = first
   for end in ends {
-    if side(at, first, end) < 0 { first = end }
-    if side(at, last, end) > 0 { last = end }
+    // Of two walls in line, the shorter is taken, so that their order doesn't matter.
+    if side(at, first, end) < 0 or Segment { from: at, to: first }.has(end) { first = end }
+    if side(at, last, end) > 0 or Segment { from: at, to: last }.has(end) { last = end }
   }
 
   fit_in_wedge = ends.all(end => is_within_half_turn(at, first, end))
@@ -83,9 +84,13 @@ fn Corner.blocked_sides(self, toward: Point) -> Sides {
   Sides { left: from_first >= 0 and from_last < 0, right: from_first > 0 and from_last <= 0 }
 }
 
+// The sides of a line to a corner that are blocked by that corner's own walls.
+pub fn blocked_at_far_end(from: Point, to: Corner) -> Sides {
+  looking_back = to.blocked_sides(from)
+  Sides { left: looking_back.right, right: looking_back.left }
+}
+
 // The sides of the line between two corners that are blocked by those corners' own walls.
 pub fn blocked_at_ends(from: Corner, to: Corner) -> Sides {
-  looking_back = to.blocked_sides(from.at)
-  at_far_end = Sides { left: looking_back.right, right: looking_back.left }
-  from.blocked_sides(to.at).with_those_of(at_far_end)
+  from.blocked_sides(to.at).with_those_of(blocked_at_far_end(from.at, to))
 }

@@ -12,7 +12,9 @@ import ./lengths { ticks_per_unit }
 import ./obstacles { Obstacles }
 import ./plans { Plan }
 import ./routes { Lead, Routes }
+import ./scenes
 import ./sight { Corner }
+import ./sight_lines { SightLines }
 import ./walks { Choices, Walk }
 
 const tile_side = 8
@@ -25,7 +27,9 @@ pub fn Survey.new(plan: Plan) -> Survey {
   grid = Grid(plan.floor.bounds, plan.spacing)
   is_sampled = grid.standing_room(plan)
   obstacles = Obstacles(plan.barriers())
-  routes = Routes(obstacles, plan.exits.map(exit => exit.at))
+  sights =
+    scenes.Scene(plan.floor.edges + plan.walls, plan.furniture, plan.exits.map(exit => exit.at))
+  routes = Routes(sights, SightLines(sights))
   var choices = List.filled(grid.count(), Choices())
   if grid.count() > 0 {
     scene = Scene { grid, is_sampled, obstacles, routes }

@@ -1,0 +1,281 @@
+// Follows a beam of sight outward from one place, a strip at a time. The walls in its way are found
+// eight at a time, and split it at their ends. So the work grows with what can be seen, and not
+// with the size of the plan.
+//
+// Whether a wall is in the way is always decided in exact integers. Floats only choose which rows
+// to look at, with a margin.
+import masks
+import ./geometry { Offset, Point, Segment, is_in_wedge, max_offset, side, turn }
+import ./scenes { Scene }
+import ./sight { Corner }
+import ./strips { Axis, WallTable, lanes, whole }
+
+// A quarter of the compass, counterclockwise from `start`. No two points are exactly in line with
+// a start, so a sight line is always strictly within one heading.
+pub table Heading | axis: Axis | sign: Int | start: Offset {
+  east            | :x         | 1         | Offset { x: max_offset, y: 1 - max_offset }
+  north           | :y         | 1         | Offset { x: max_offset - 1, y: max_offset }
+  west            | :x         | -1        | Offset { x: -max_offset, y: max_offset - 1 }
+  south           | :y         | -1        | Offset { x: 1 - max_offset, y: -max_offset }
+}
+
+pub inline fn Heading.next(self) -> Heading { Heading.all[(Int(self) + 1) % 4] }
+
+// The heading that a direction is in. It's east for the offset that goes nowhere.
+fn Heading.of(direction: Offset) -> Heading {
+  is_south_or_west = turn(Heading.east.start, direction) < 0
+  is_north_or_west = turn(Heading.north.start, direction) >= 0
+  Heading.all[Int(is_north_or_west != is_south_or_west) + 2 * Int(is_south_or_west)]
+}
+
+// An offset as (how far ahead, how far along the strips).
+pub inline fn Heading.split(self, offset: Offset) -> (Int, Int) {
+  (across, along) = @axis.split(offset.x, offset.y)
+  (across * @sign, along)
+}
+
+// The directions counterclockwise from `right` to `left`. It's a full turn if they're the same.
+pub data Arc { right: Offset, left: Offset }
+
+// The directions in which a place can be left.
+pub fn Arc.open_at(place: Corner) -> Arc {
+  if place.first == place.at {
+    return Arc { right: Heading.east.start, left: Heading.east.start }
+  }
+
+  Arc { right: place.at.offset_to(place.last), left: place.at.offset_to(place.first) }
+}
+
+// Visits the arc's part in each heading that it passes through.
+pub inline fn Arc.each_part(self, visit: fn(Heading, Arc)) {
+  var heading = Heading.of(@right), right = @right
+  loop {
+    end = heading.next().start
+    is_last = (turn(right, @left) > 0) & (turn(@left, end) >= 0)
+    visit(heading, Arc { right, left: if is_last { @left } else { end } })
+    if is_last { return }
+    (heading, right) = (heading.next(), end)
+  }
+}
+
+// A wall as it's seen from the eye, going from its right end to its left one.
+pub data Face { wall: Segment, right: Offset, left: Offset }
+
+inline fn Face.of(wall: Segment, eye: Point) -> Face {
+  Face { wall, right: eye.offset_to(wall.from), left: eye.offset_to(wall.to) }
+}
+
+// Whether the face covers any direction that's strictly within the arc.
+inline fn Face.meets(self, arc: Arc) -> Bool {
+  is_in_wedge(arc.right, @right, @left) | is_in_wedge(@right, arc.right, arc.left)
+}
+
+// Whether this face is nowhere farther than the other, in the directions that both cover.
+inline fn Face.hides(self, other: Face) -> Bool {
+  (near, far) = (@wall, other.wall)
+  ((side(near.from, near.to, far.from) <= 0) & (side(near.from, near.to, far.to) <= 0))
+    | ((side(far.from, far.to, near.from) >= 0) & (side(far.from, far.to, near.to) >= 0))
+}
+
+// How far ahead a direction that the face covers meets it. This is never too little.
+pub inline fn Face.distance(self, heading: Heading, direction: Offset) -> F64 {
+  share = F64(turn(@right, @left)) / F64(turn(direction, @wall.from.offset_to(@wall.to)))
+  share * F64(heading.split(direction).0) * (1.0 + 1e-12)
+}
+
+// A face that runs right across a beam. A beam has more than one only where walls cross, and
+// `next` is then the position of another.
+type Stop { face: Face, next: Size? }
+
+// Nothing is in a beam's way before `strip`, but for its stops.
+pub type Beam { pub readonly arc: Arc, strip: Int, stop: Size? }
+
+// A beam on its way across one strip, whose near and far edges are `ahead` of the eye.
+pub data Crossing { beam: Beam, heading: Heading, ahead: Int, first_cell: Int, last_cell: Int }
+
+// Its lists are reused from one beam to the next.
+pub type Tracer {
+  waiting: List<Beam> = [],
+  parts: List<(Beam, Size)> = [],
+  faces: List<Face> = [],
+  stops: List<Stop> = [],
+}
+
+pub fn Tracer.new() -> Tracer { Tracer {} }
+
+// The faces that run right across a beam.
+pub inline fn Tracer.each_stop(self, beam: Beam, visit: fn(Face)) {
+  var next = beam.stop
+  while next is some(at) {
+    visit(@stops[at].face)
+    next = @stops[at].next
+  }
+}
+
+// The faces that the beam meets in the strip that it's crossing.
+pub inline fn Tracer.faces_met(self) -> [Face] { @faces }
+
+// Follows every direction of an arc that's within one heading.
+// - `goes_on` is called as a beam crosses a strip, and returns whether to follow it past there.
+// - `ends` is called with each beam that's followed no further, and how far ahead it was followed.
+//   These beams make up the whole arc, unless `wants_ends` is false.
+pub inline fn Tracer.trace(
+  edit self,
+  scene: Scene,
+  place: Size,
+  heading: Heading,
+  arc: Arc,
+  wants_ends: Bool,
+  goes_on: fn(Tracer, Crossing) -> Bool,
+  ends: fn(Tracer, Beam, Int),
+) {
+  filing = scene.filing(heading.axis)
+  eye = scene.places[place].at
+  (eye_across, eye_along) = heading.axis.split(eye.x, eye.y)
+  first_solid = if scene.is_enclosed[place] { u32.max_value() } else { u32(scene.first_solid) }
+  (step, far_edge) = (heading.sign, Int(heading.sign > 0))
+  last_strip = far_edge * (filing.strips.count - 1)
+  @stops.clear()
+  @waiting.push(Beam { arc, strip: filing.strips.holding(eye_across), stop: none })
+  while @waiting.pop() is some(waiting) {
+    var beam = waiting
+    (right, left) = (slope(heading, beam.arc.right), slope(heading, beam.arc.left))
+    (low, high) = if right < left { (right, left) } else { (left, right) }
+    var behind = max((filing.strips.edge(beam.strip + 1 - far_edge) - eye_across) * step, 0)
+    loop {
+      ahead = (filing.strips.edge(beam.strip + far_edge) - eye_across) * step
+      lowest = low * F64(if low < 0.0 { ahead } else { behind })
+      highest = high * F64(if high > 0.0 { ahead } else { behind })
+      first_cell = filing.strips.cell(beam.strip, eye_along + whole(lowest) - 2)
+      last_cell = filing.strips.cell(beam.strip, eye_along + whole(highest) + 2)
+      @find_faces(
+        filing.walls,
+        filing.walls.rows(first_cell, last_cell),
+        eye,
+        beam.arc,
+        first_solid,
+      )
+      is_followed = goes_on(self, Crossing { beam, heading, ahead, first_cell, last_cell })
+        & (beam.strip != last_strip)
+      beam.strip += step
+      if is_followed & @faces.is_empty() & (beam.stop is none) {
+        behind = ahead
+        continue
+      }
+
+      @parts.push((beam, 0))
+      while @parts.pop() is some((part, first_face)) {
+        rest = @split(part, first_face, heading, if wants_ends { 0 } else { ahead }) else continue
+        if is_followed and not @is_stopped(rest, heading, ahead) {
+          @waiting.push(rest)
+        } else if wants_ends {
+          ends(self, rest, ahead)
+        }
+      }
+
+      break
+    }
+  }
+}
+
+inline fn slope(heading: Heading, direction: Offset) -> F64 {
+  (ahead, along) = heading.split(direction)
+  F64(along) / F64(ahead)
+}
+
+inline fn Tracer.find_faces(
+  edit self,
+  walls: WallTable,
+  rows: (Int, Int),
+  eye: Point,
+  arc: Arc,
+  first_solid: u32,
+) {
+  @faces.clear()
+  var row = rows.0
+  while row < rows.1 {
+    (from_x, from_y) = (walls.from_x[row..row + lanes], walls.from_y[row..row + lanes])
+    (to_x, to_y) = (walls.to_x[row..row + lanes], walls.to_y[row..row + lanes])
+    numbers = walls.number[row..row + lanes]
+    var met: u8 = 0, reversed: u8 = 0
+    for lane in 0..lanes {
+      from = eye.offset_to(Point { x: from_x[lane], y: from_y[lane] })
+      to = eye.offset_to(Point { x: to_x[lane], y: to_y[lane] })
+      facing = turn(from, to)
+      (from_right, to_right) = (turn(arc.right, from), turn(arc.right, to))
+      (from_left, to_left) = (turn(from, arc.left), turn(to, arc.left))
+      front = (facing > 0)
+        & (((from_right <= 0) & (to_right > 0)) | ((from_right >= 0) & (from_left > 0)))
+      back = (facing < 0)
+        & (numbers[lane] < first_solid)
+        & (((to_right <= 0) & (from_right > 0)) | ((to_right >= 0) & (to_left > 0)))
+      met |= if front | back { u8(1) << lane } else { 0 }
+      reversed |= if facing < 0 { u8(1) << lane } else { 0 }
+    }
+
+    var rest = u64(met) & first_lanes(rows.1 - row)
+    while rest != 0 {
+      lane = masks.first_set_bit(rest) & 7
+      rest = masks.clear_first_set_bit(rest)
+      wall = walls.wall(row + lane)
+      @faces.push(Face.of(if ((reversed >> lane) & 1) == 1 { wall.reversed() } else { wall }, eye))
+    }
+
+    row += lanes
+  }
+}
+
+// A mask of the first `count` lanes, or all of them.
+pub inline fn first_lanes(count: Int) -> u64 { (u64(1) << min(count, lanes)) - 1 }
+
+// Splits off the sides of a beam at the ends of each face, from `first_face` on, and returns what's
+// left in the middle. That's none if it's stopped by a face that's wholly nearer than
+// `drop_before`.
+inline fn Tracer.split(
+  edit self,
+  part: Beam,
+  first_face: Size,
+  heading: Heading,
+  drop_before: Int,
+) -> Beam? {
+  var beam = part
+  for index in first_face..@faces.size {
+    face = @faces[index]
+    if not face.meets(beam.arc) { continue }
+
+    var is_hidden = false
+    @each_stop(beam, stop => { is_hidden = is_hidden | stop.hides(face) })
+    if is_hidden { continue }
+
+    if turn(beam.arc.right, face.right) > 0 {
+      @parts.push((Beam { ..beam, arc: Arc { ..beam.arc, left: face.right } }, index + 1))
+      beam.arc.right = face.right
+    }
+
+    if turn(face.left, beam.arc.left) > 0 {
+      @parts.push((Beam { ..beam, arc: Arc { ..beam.arc, right: face.left } }, index + 1))
+      beam.arc.left = face.left
+    }
+
+    if max(heading.split(face.right).0, heading.split(face.left).0) < drop_before { return none }
+
+    var next = beam.stop
+    if next is some(at) and face.hides(@stops[at].face) { next = @stops[at].next }
+    beam.stop = @stops.size
+    @stops.push(Stop { face, next })
+  }
+
+  beam
+}
+
+// Whether one face stops all of the beam before it's this far ahead.
+inline fn Tracer.is_stopped(self, beam: Beam, heading: Heading, ahead: Int) -> Bool {
+  var is_stopped = false
+  @each_stop(beam, stop => {
+    is_stopped = is_stopped
+      | ((stop.distance(heading, beam.arc.right) < F64(ahead))
+        & (stop.distance(heading, beam.arc.left) < F64(ahead)))
+  })
+
+  is_stopped
+}
