@@ -12,11 +12,11 @@ import ./strips { Axis, WallTable, lanes, whole }
 
 // A quarter of the compass, counterclockwise from `start`. No two points are exactly in line with
 // a start, so a sight line is always strictly within one heading.
-pub table Heading | axis: Axis | sign: Int | start: Offset {
-  east            | :x         | 1         | Offset { x: max_offset, y: 1 - max_offset }
-  north           | :y         | 1         | Offset { x: max_offset - 1, y: max_offset }
-  west            | :x         | -1        | Offset { x: -max_offset, y: max_offset - 1 }
-  south           | :y         | -1        | Offset { x: 1 - max_offset, y: -max_offset }
+pub table Heading | axis: Axis | sign: Int | leftward: Offset       | start: Offset {
+  east            | :x         | 1         | Offset { x: 0, y: 1 }  | Offset { x: max_offset, y: 1 - max_offset }
+  north           | :y         | 1         | Offset { x: -1, y: 0 } | Offset { x: max_offset - 1, y: max_offset }
+  west            | :x         | -1        | Offset { x: 0, y: -1 } | Offset { x: -max_offset, y: max_offset - 1 }
+  south           | :y         | -1        | Offset { x: 1, y: 0 }  | Offset { x: 1 - max_offset, y: -max_offset }
 }
 
 pub inline fn Heading.next(self) -> Heading { Heading.all[(Int(self) + 1) % 4] }
@@ -78,7 +78,7 @@ inline fn Face.hides(self, other: Face) -> Bool {
 }
 
 // How far ahead a direction that the face covers meets it. This is never too little.
-pub inline fn Face.distance(self, heading: Heading, direction: Offset) -> F64 {
+inline fn Face.distance(self, heading: Heading, direction: Offset) -> F64 {
   share = F64(turn(@right, @left)) / F64(turn(direction, @wall.from.offset_to(@wall.to)))
   share * F64(heading.split(direction).0) * (1.0 + 1e-12)
 }
@@ -90,8 +90,8 @@ type Stop { face: Face, next: Size? }
 // Nothing is in a beam's way before `strip`, but for its stops.
 pub type Beam { pub readonly arc: Arc, strip: Int, stop: Size? }
 
-// A beam on its way across one strip, whose near and far edges are `ahead` of the eye.
-pub data Crossing { beam: Beam, heading: Heading, ahead: Int, first_cell: Int, last_cell: Int }
+// A beam on its way across one strip, and the cells that it may touch there.
+pub data Crossing { beam: Beam, heading: Heading, first_cell: Int, last_cell: Int }
 
 // Its lists are reused from one beam to the next.
 pub type Tracer {
@@ -116,7 +116,8 @@ pub inline fn Tracer.each_stop(self, beam: Beam, visit: fn(Face)) {
 pub inline fn Tracer.faces_met(self) -> [Face] { @faces }
 
 // Follows every direction of an arc that's within one heading.
-// - `goes_on` is called as a beam crosses a strip, and returns whether to follow it past there.
+// - `crosses` is called as a beam crosses each strip.
+// - `is_spent` says whether to give up on an arc that has no wall in it for so far ahead.
 // - `ends` is called with each beam that's followed no further, and how far ahead it was followed.
 //   These beams make up the whole arc, unless `wants_ends` is false.
 pub inline fn Tracer.trace(
@@ -126,7 +127,8 @@ pub inline fn Tracer.trace(
   heading: Heading,
   arc: Arc,
   wants_ends: Bool,
-  goes_on: fn(Tracer, Crossing) -> Bool,
+  crosses: fn(Tracer, Crossing),
+  is_spent: fn(Arc, Int) -> Bool,
   ends: fn(Tracer, Beam, Int),
 ) {
   filing = scene.filing(heading.axis)
@@ -148,17 +150,17 @@ pub inline fn Tracer.trace(
       highest = high * F64(if high > 0.0 { ahead } else { behind })
       first_cell = filing.strips.cell(beam.strip, eye_along + whole(lowest) - 2)
       last_cell = filing.strips.cell(beam.strip, eye_along + whole(highest) + 2)
-      @find_faces(
-        filing.walls,
-        filing.walls.rows(first_cell, last_cell),
-        eye,
-        beam.arc,
-        first_solid,
-      )
-      is_followed = goes_on(self, Crossing { beam, heading, ahead, first_cell, last_cell })
-        & (beam.strip != last_strip)
+      rows = filing.walls.rows(first_cell, last_cell)
+      @find_faces(filing.walls, rows, eye, beam.arc, first_solid, wants_edge_on: wants_ends)
+      crosses(self, Crossing { beam, heading, first_cell, last_cell })
+      is_last = beam.strip == last_strip
       beam.strip += step
-      if is_followed & @faces.is_empty() & (beam.stop is none) {
+      if @faces.is_empty() & (beam.stop is none) {
+        if is_last or is_spent(beam.arc, ahead) {
+          ends(self, beam, ahead)
+          break
+        }
+
         behind = ahead
         continue
       }
@@ -166,11 +168,14 @@ pub inline fn Tracer.trace(
       @parts.push((beam, 0))
       while @parts.pop() is some((part, first_face)) {
         rest = @split(part, first_face, heading, if wants_ends { 0 } else { ahead }) else continue
-        if is_followed and not @is_stopped(rest, heading, ahead) {
-          @waiting.push(rest)
-        } else if wants_ends {
-          ends(self, rest, ahead)
-        }
+        is_over = is_last
+          or if rest.stop is none {
+            is_spent(rest.arc, ahead)
+          } else {
+            @is_stopped(rest, heading, ahead)
+          }
+
+        if is_over { ends(self, rest, ahead) } else { @waiting.push(rest) }
       }
 
       break
@@ -190,6 +195,7 @@ inline fn Tracer.find_faces(
   eye: Point,
   arc: Arc,
   first_solid: u32,
+  wants_edge_on: Bool,
 ) {
   @faces.clear()
   var row = rows.0
@@ -209,8 +215,10 @@ inline fn Tracer.find_faces(
       back = (facing < 0)
         & (numbers[lane] < first_solid)
         & (((to_right <= 0) & (from_right > 0)) | ((to_right >= 0) & (to_left > 0)))
-      met |= if front | back { u8(1) << lane } else { 0 }
-      reversed |= if facing < 0 { u8(1) << lane } else { 0 }
+      (has_from, has_to) = ((from_right > 0) & (from_left > 0), (to_right > 0) & (to_left > 0))
+      edge_on = wants_edge_on & (facing == 0) & (has_from | has_to)
+      met |= if front | back | edge_on { u8(1) << lane } else { 0 }
+      reversed |= if back | (edge_on & has_to) { u8(1) << lane } else { 0 }
     }
 
     var rest = u64(met) & first_lanes(rows.1 - row)
@@ -241,6 +249,17 @@ inline fn Tracer.split(
   var beam = part
   for index in first_face..@faces.size {
     face = @faces[index]
+
+    // A wall that's seen edge on hides nothing, but one side of it can't be seen from the other.
+    if turn(face.right, face.left) == 0 {
+      if turn(beam.arc.right, face.right) > 0 and turn(face.right, beam.arc.left) > 0 {
+        @parts.push((Beam { ..beam, arc: Arc { ..beam.arc, left: face.right } }, index + 1))
+        beam.arc.right = face.right
+      }
+
+      continue
+    }
+
     if not face.meets(beam.arc) { continue }
 
     var is_hidden = false

@@ -18,6 +18,12 @@ fn Axis.count_below(self, coordinate: Int) -> Size {
   (coordinate - @first).ceil_div(@spacing).clamp(0, @count)
 }
 
+// How far a coordinate is from the nearest point, if the points went on forever.
+fn Axis.distance_from(self, coordinate: Int) -> Int {
+  past = (coordinate - @first).floor_mod(@spacing)
+  min(past, @spacing - past)
+}
+
 // Points are numbered a row at a time, from the bottom left.
 pub data Grid { columns: Axis, rows: Axis }
 
@@ -34,6 +40,12 @@ pub fn Grid.index(self, column: Int, row: Int) -> Int { row * @columns.count + c
 
 pub fn Grid.point(self, index: Int) -> Point {
   Point(@columns.at(index % @columns.count), @rows.at(index / @columns.count))
+}
+
+// No point of the grid is nearer to this one than the result, unless it's the very same.
+pub fn Grid.clearance(self, point: Point) -> F64 {
+  (across, up) = (F64(@columns.distance_from(point.x)), F64(@rows.distance_from(point.y)))
+  if across + up == 0.0 { F64(@columns.spacing) } else { (across * across + up * up).sqrt() }
 }
 
 // For each point, whether someone could stand there: on the floor, and not in a wall or furniture.

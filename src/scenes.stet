@@ -69,14 +69,31 @@ pub fn Scene.new(take walls: List<Segment>, furniture: [Outline], exits: [Point]
 
 pub inline fn Scene.filing(self, axis: Axis) -> read Filing { @filings[Int(axis)] }
 
-// Visits each place that's exactly at a point within the plan's bounds.
-pub inline fn Scene.each_place_at(self, point: Point, visit: fn(u32)) {
+// Visits each place that's exactly at a position, which may be outside the plan.
+pub inline fn Scene.each_place_at(self, x: Int, y: Int, visit: fn(u32)) {
   Filing { strips, places, .. } = @filing(:x)
-  cell = strips.cell_holding(point)
+  cell = strips.cell(strips.nearest(x), y)
   (first, end) = places.rows(cell, cell)
   for row in first..end {
-    if places.point(row) == point { visit(places.number[row]) }
+    if (places.x[row] == x) & (places.y[row] == y) { visit(places.number[row]) }
   }
+}
+
+// No other place is nearer to this one than the result, which is at most `enough`.
+pub inline fn Scene.clearance(self, place: Size, enough: Int) -> Int {
+  Filing { strips, places, .. } = @filing(:x)
+  at = @places[place].at
+  reach = min(enough, strips.cell_length())
+  var clearance = reach
+  for strip in strips.nearest(at.x - reach)..=strips.nearest(at.x + reach) {
+    (first, end) = places.rows(strips.cell(strip, at.y - reach), strips.cell(strip, at.y + reach))
+    for row in first..end {
+      apart = max(Int(places.x[row] - at.x).abs(), Int(places.y[row] - at.y).abs())
+      clearance = min(clearance, if places.number[row] == place { reach } else { apart })
+    }
+  }
+
+  clearance
 }
 
 // A point's position on a curve that fills each square of the plan before it goes on to the next.

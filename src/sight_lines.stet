@@ -33,6 +33,13 @@ pub inline fn SightLines.each_group(self, place: Size, visit: fn(Size, u16)) {
   }
 }
 
+// How many others a place can see.
+pub inline fn SightLines.count(self, place: Size) -> Int {
+  View { others, rows } = @views[place / group_size]
+  first = place % group_size * others.size
+  rows[first..first + others.size].sum(seen => seen.count_ones())
+}
+
 pub inline fn each_bit(mask: u64, visit: fn(Int)) {
   var rest = mask
   while rest != 0 {
@@ -112,7 +119,7 @@ simd fn Looker.look_from_group(
   for place in group * group_size..min((group + 1) * group_size, scene.places.size) {
     eye = scene.places[place]
     if place < scene.exit_count {
-      scene.each_place_at(eye.at, other => if other != place { @note(place, other) })
+      scene.each_place_at(eye.at.x, eye.at.y, other => if other != place { @note(place, other) })
     }
 
     Arc.open_at(eye).each_part((heading, arc) => {
@@ -122,12 +129,10 @@ simd fn Looker.look_from_group(
         place,
         heading,
         arc,
-        false,
-        (so_far, crossing) => {
-          @look_across(scene, place, so_far, crossing)
-          true
-        },
-        (_, _, _) => {},
+        wants_ends: false,
+        crosses: (so_far, crossing) => @look_across(scene, place, so_far, crossing),
+        is_spent: (_, _) => false,
+        ends: (_, _, _) => {},
       )
     })
   }

@@ -16,7 +16,7 @@ fn expect_plain_sight_lines(scene: Scene) {
       each_bit(seen, lane => found.push(group * group_size + lane))
     })
 
-    expect found == expected
+    expect found == expected and lines.count(index) == expected.size
   }
 }
 

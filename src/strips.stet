@@ -53,6 +53,10 @@ pub fn Strips.new(axis: Axis, bounds: Bounds, wall_count: Int) -> Strips {
 
 pub inline fn Strips.holding(self, across: Int) -> Int { (across - @start) >> @shift }
 
+pub inline fn Strips.nearest(self, across: Int) -> Int { @holding(min(max(across, @start), @end)) }
+
+pub inline fn Strips.cell_length(self) -> Int { 1 << @cell_shift }
+
 // Where a strip starts. The one after the last starts at the edge of the plan.
 pub inline fn Strips.edge(self, strip: Int) -> Int { min(@start + (strip << @shift), @end) }
 

@@ -35,6 +35,11 @@ pub proof fn nobody_is_sent_to_a_closed_exit(choices: Choices, closed: ExitId) {
   claim if choices.shortest(closed) is some(walk) { walk.exit != closed }
 }
 
+// The best walk if `rank` is 0, and otherwise the backup.
+pub fn Choices.ranked(self, rank: Int) -> Walk? {
+  if rank == 0 { @best } else { @backup }
+}
+
 // The walk that's kept for this exit, if it's one of the nearest two.
 pub fn Choices.to(self, exit: ExitId) -> Walk? {
   if @best?.exit == exit { @best } else if @backup?.exit == exit { @backup } else { none }

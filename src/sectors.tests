@@ -1,0 +1,60 @@
+import random
+import ./plain
+import ./plans { Plan }
+import ./sketches { Scale }
+
+// A point is in the sector of every walk that's of use to it, and only of those that it can see.
+fn expect_right_sectors(plan: Plan) {
+  grid = Grid(plan.floor.bounds, plan.spacing)
+  scene = Scene(plan.floor.edges + plan.walls, plan.furniture, plan.exits.map(exit => exit.at))
+  lines = SightLines(scene)
+  routes = Routes(scene, lines)
+  batches = find(scene, lines, routes, grid)
+  for index, is_sampled in grid.standing_room(plan) {
+    if not is_sampled { continue }
+
+    point = grid.point(index)
+    var covering = Set<Int>()
+    for batch in batches {
+      for sector in batch.sectors {
+        var is_inside = true
+        offset = scene.places[sector.place()].at.offset_to(point)
+        batch.each_half_plane(sector, half => if half.depth(offset) < 0 { is_inside = false })
+        if is_inside { covering.add(sector.lead) }
+      }
+    }
+
+    var visible = Map<Int, Walk>(), choices = walks.Choices()
+    for place, corner in scene.places {
+      if not plain.is_clear(scene.walls, Corner.in_the_open(point), corner) { continue }
+      for rank in 0..2 {
+        onward = routes.choices[place].ranked(rank) else break
+        walk = Walk { ..onward, length: onward.length + lengths.between(point, corner.at) }
+        visible[2 * place + rank] = walk
+        _ = choices.offer(walk)
+      }
+    }
+
+    for lead in covering { expect visible.has(lead) }
+    for lead, walk in visible {
+      if walk.length <= (choices.length_to_beat(walk.exit) else walk.length) {
+        expect covering.has(lead)
+      }
+    }
+  }
+}
+
+test "sectors have all the useful walks, and only visible ones" (seed: u32, scale: Scale) {
+  var rng = random.new(seed)
+  expect_right_sectors(sketches.any_plan(edit rng, scale, 16))
+}
+
+test "a corner on the edge of a strip doesn't end a beam that's inside its wedge" {
+  var rng = random.new(2624)
+  expect_right_sectors(sketches.any_plan(edit rng, :in_a_far_corner, 16))
+}
+
+test "nor does one that's on the other side of a wall that's seen edge on" {
+  var rng = random.new(16_711_685)
+  expect_right_sectors(sketches.any_plan(edit rng, :roomy, 16))
+}
