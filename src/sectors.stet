@@ -7,7 +7,7 @@
 // other walk could have.
 import parallel
 import ./beams { Arc, Beam, Heading, Tracer }
-import ./geometry { Difference, Offset, Point, turn }
+import ./geometry { Coordinate, Difference, Offset, Point, max_coordinate, turn }
 import ./grids { Grid }
 import ./lengths { ticks_per_unit }
 import ./routes { Routes }
@@ -23,14 +23,58 @@ pub data HalfPlane { along: Offset, level: Int }
 // It's positive inside, zero on the line and negative outside.
 pub inline fn HalfPlane.depth(self, offset: Offset) -> Int { turn(@along, offset) - @level }
 
+// A range of y, with both of its ends.
+pub data Heights { low: Coordinate, high: Coordinate }
+
+pub inline fn Heights.meets(self, low: Int, high: Int) -> Bool { (@low <= high) & (low <= @high) }
+
 // A triangle, edges and all, with one corner at a place. `lead` is twice the place's position, plus
 // one if it's for the place's backup walk. Where walls cross, the batch's `cuts` trim it further.
-pub data Sector { lead: u32, arc: Arc, stop: HalfPlane, first_cut: u32, end_cut: u32 }
+pub data Sector {
+  lead: u32,
+  arc: Arc,
+  stop: HalfPlane,
+  first_cut: u32,
+  end_cut: u32,
+  heights: Heights,
+}
 
 pub inline fn Sector.place(self) -> Size { @lead / 2 }
 
+// The offset at which a direction leaves a half-plane, to well within a unit.
+inline fn HalfPlane.reach(self, direction: Offset) -> (F64, F64) {
+  scale = F64(@level) / F64(turn(@along, direction))
+  (F64(direction.x) * scale, F64(direction.y) * scale)
+}
+
+// A range of x that has all of the sector between two heights. `eye` is where its place is.
+pub inline fn Sector.span(self, eye: Point, low: Int, high: Int) -> (F64, F64) {
+  (bottom, top) = (F64(low - eye.y) - 0.5, F64(high - eye.y) + 0.5)
+  (right, left) = (@stop.reach(@arc.right), @stop.reach(@arc.left))
+  var least = F64.infinity(), most = -F64.infinity()
+  for (from, to) in [((0.0, 0.0), right), (right, left), (left, (0.0, 0.0))] {
+    (start, end) = (max(min(from.1, to.1), bottom), min(max(from.1, to.1), top))
+    if start > end { continue }
+
+    slope = (to.0 - from.0) / (to.1 - from.1)
+    (first, last) = if from.1 == to.1 {
+      (from.0, to.0)
+    } else {
+      (from.0 + (start - from.1) * slope, from.0 + (end - from.1) * slope)
+    }
+
+    (least, most) = (min(least, min(first, last)), max(most, max(first, last)))
+  }
+
+  (F64(eye.x) + least - 0.5, F64(eye.x) + most + 0.5)
+}
+
 // The sectors of some places that are next to each other in the list, in order.
-pub data Batch { sectors: List<Sector> = [], cuts: List<HalfPlane> = [] }
+pub data Batch {
+  sectors: List<Sector> = [],
+  cuts: List<HalfPlane> = [],
+  heights: Heights = Heights { low: max_coordinate, high: -max_coordinate },
+}
 
 // A point is in a sector if it's in all of these.
 pub inline fn Batch.each_half_plane(self, sector: Sector, visit: fn(HalfPlane)) {
@@ -77,6 +121,7 @@ simd fn Batch.new(
             ),
             ends: (so_far, beam, ahead) => batch.add(
               u32(2 * place + rank),
+              corner.at,
               so_far,
               beam,
               heading,
@@ -95,6 +140,7 @@ simd fn Batch.new(
 inline fn Batch.add(
   edit self,
   lead: u32,
+  eye: Point,
   tracer: Tracer,
   beam: Beam,
   heading: Heading,
@@ -112,7 +158,14 @@ inline fn Batch.add(
     HalfPlane { along: heading.leftward, level: -ahead }
   }
 
-  @sectors.push(Sector { lead, arc: beam.arc, stop, first_cut, end_cut: u32(@cuts.size) })
+  (right, left) = (stop.reach(beam.arc.right).1, stop.reach(beam.arc.left).1)
+  heights = Heights {
+    low: Coordinate(max(eye.y + whole(min(min(right, left), 0.0)) - 1, -max_coordinate)),
+    high: Coordinate(min(eye.y + whole(max(max(right, left), 0.0)) + 1, max_coordinate)),
+  }
+
+  @heights = Heights { low: min(@heights.low, heights.low), high: max(@heights.high, heights.high) }
+  @sectors.push(Sector { lead, arc: beam.arc, stop, first_cut, end_cut: u32(@cuts.size), heights })
 }
 
 // A walk that turns at a corner without wrapping around it can be made shorter by cutting across.

@@ -1,24 +1,15 @@
 // Extends the corners' routes to every sampled point, by taking the minimum over the corners that
-// it can see.
-//
-// Most corners are hidden from any one point, or too far round to be of use. So each band of rows
-// is halved until it's in square patches, and hidden corners are dropped along the way. A patch is
-// then taken in tiles of 8 by 8 points, one for each lane of a group.
-import masks
-import ./geometry { Bounds, Point }
+// it can see. The grid is taken in bands, each of which is one row of patches.
+import ./geometry { Point }
 import ./grids { Grid }
-import ./groups { Group, Shadow, group_size }
-import ./lengths { ticks_per_unit }
-import ./obstacles { Obstacles }
+import ./lengths
+import ./patches { Area, Patch, Stencil, patch_side }
 import ./plans { Plan }
-import ./routes { Lead, Routes }
-import ./scenes
-import ./sight { Corner }
+import ./routes { Routes }
+import ./scenes { Scene }
+import ./sectors { Batch }
 import ./sight_lines { SightLines }
 import ./walks { Choices, Walk }
-
-const tile_side = 8
-const patch_side = 32
 
 // `is_sampled` and `choices` have an item for each point of the grid.
 pub data Survey { grid: Grid, routes: Routes, is_sampled: List<Bool>, choices: List<Choices> }
@@ -26,181 +17,106 @@ pub data Survey { grid: Grid, routes: Routes, is_sampled: List<Bool>, choices: L
 pub fn Survey.new(plan: Plan) -> Survey {
   grid = Grid(plan.floor.bounds, plan.spacing)
   is_sampled = grid.standing_room(plan)
-  obstacles = Obstacles(plan.barriers())
-  sights =
-    scenes.Scene(plan.floor.edges + plan.walls, plan.furniture, plan.exits.map(exit => exit.at))
-  routes = Routes(sights, SightLines(sights))
+  scene = Scene(plan.floor.edges + plan.walls, plan.furniture, plan.exits.map(exit => exit.at))
+  lines = SightLines(scene)
+  routes = Routes(scene, lines)
+  batches = sectors.find(scene, lines, routes, grid)
   var choices = List.filled(grid.count(), Choices())
   if grid.count() > 0 {
-    scene = Scene { grid, is_sampled, obstacles, routes }
     choices.parallel_chunks(grid.columns.count * patch_side, (first, edit band) => {
-      scene.survey_band(first, edit band)
+      survey_band(grid, routes, batches, first / grid.columns.count, (area, patch) => {
+        for row in 0..area.rows {
+          for column in 0..area.columns {
+            index = grid.index(area.left + column, row)
+            if not is_sampled[first + index] { continue }
+            for rank in 0..2 {
+              if patch.ranked(row * patch_side + column, rank) is some(walk) {
+                _ = band[index].offer(walk)
+              }
+            }
+          }
+        }
+      })
     })
   }
 
   Survey { grid, routes, is_sampled, choices }
 }
 
-// What every band reads.
-type Scene { grid: Grid, is_sampled: [Bool], obstacles: read Obstacles, routes: read Routes }
+// Where to find a sector.
+type Listing { batch: u32, sector: u32 }
 
-// A band is one row of patches. `first` is the index of its first point.
-fn Scene.survey_band(self, first: Int, edit band: [Choices]) {
-  var shadows = @routes.places.map(place => Shadow.empty(place.at))
-  var with_a_way_out = List<u32>()
-  for place, choices in @routes.choices {
-    if choices.shortest(none) is not none { with_a_way_out.push(u32(place)) }
-  }
+// Visits the patches that start at a row, from left to right.
+fn survey_band(grid: Grid, routes: Routes, batches: [Batch], bottom: Int, visit: fn(Area, Patch)) {
+  var listings = List.filled(grid.columns.count.ceil_div(patch_side), List<Listing>())
+  (low, high) = (grid.rows.at(bottom), grid.rows.at(min(bottom + patch_side, grid.rows.count) - 1))
+  per_patch = 1.0 / F64(patch_side * grid.columns.spacing)
+  for number, batch in batches {
+    if not batch.heights.meets(low, high) { continue }
+    for index, sector in batch.sectors {
+      if not sector.heights.meets(low, high) { continue }
 
-  bottom = first / @grid.columns.count
-  whole = Area {
-    left: 0,
-    right: @grid.columns.count,
-    bottom,
-    top: bottom + band.size / @grid.columns.count,
-  }
-
-  @survey_area(whole, with_a_way_out, edit shadows, edit band)
-}
-
-// Some columns of a band. `right` and `top` are just past the last column and row.
-type Area { left: Int, right: Int, bottom: Int, top: Int }
-
-fn Scene.survey_area(
-  self,
-  area: Area,
-  places: [u32],
-  edit shadows: [Shadow],
-  edit band: [Choices],
-) {
-  bounds = Bounds {
-    low: @grid.point(@grid.index(area.left, area.bottom)),
-    high: @grid.point(@grid.index(area.right - 1, area.top - 1)),
-  }
-
-  patches = (area.right - area.left).ceil_div(patch_side)
-  var in_view = List<u32>()
-  for place in places {
-    edit shadow = shadows[place]
-    if shadow.covers_all(bounds) { continue }
-
-    // One wall seldom hides more than a patch, and a search that finds none is slow.
-    if patches == 1 and shadow.move_over(bounds, @obstacles) { continue }
-    in_view.push(place)
-  }
-
-  if patches > 1 {
-    middle = area.left + patches / 2 * patch_side
-    @survey_area(Area { ..area, right: middle }, in_view, edit shadows, edit band)
-    @survey_area(Area { ..area, left: middle }, in_view, edit shadows, edit band)
-    return
-  }
-
-  leads = @leads_from(in_view, bounds.middle())
-  first = @grid.index(0, area.bottom)
-  var tiles = @tiles_of(area)
-  for edit tile in tiles {
-    tile.try_leads(leads, @routes.places, @obstacles, edit shadows)
-    for lane, index in tile.indexes { band[index - first] = tile.choices[lane] }
-  }
-}
-
-fn Scene.tiles_of(self, patch: Area) -> List<Tile> {
-  Area { left, right, bottom, top } = patch
-  var tiles = List<Tile>()
-  for tile_bottom in bottom..top by tile_side {
-    for tile_left in left..right by tile_side {
-      var indexes = List<Int>()
-      for row in tile_bottom..min(tile_bottom + tile_side, top) {
-        for column in tile_left..min(tile_left + tile_side, right) {
-          index = @grid.index(column, row)
-          if @is_sampled[index] { indexes.push(index) }
-        }
+      (left, right) = sector.span(routes.places[sector.place()].at, low, high)
+      first = ((left - F64(grid.columns.at(0))) * per_patch).to_int_clamped(0, listings.size)
+      last = ((right - F64(grid.columns.at(0))) * per_patch).to_int_clamped(0, listings.size - 1)
+      for column in first..=last {
+        listings[column].push(Listing { batch: u32(number), sector: u32(index) })
       }
-
-      if not indexes.is_empty() { tiles.push(Tile(indexes, @grid)) }
     }
   }
 
-  tiles
-}
-
-// The walks from these places, with the most promising for `middle` first, so that the first few
-// leave little for the rest to gain.
-fn Scene.leads_from(self, places: [u32], middle: Point) -> List<Lead> {
-  var leads = List<Lead>()
-  for place in places {
-    choices = @routes.choices[place]
-    best = choices.shortest(none) else panic("each place has a way out")
-    leads.push(Lead { place, walk: best })
-    if choices.shortest(best.exit) is some(walk) { leads.push(Lead { place, walk }) }
+  var patch = Box.of(Patch()), leads = List<Lead>()
+  for column, listed in listings {
+    area = Area(grid, column * patch_side, bottom)
+    fill(edit patch.value, area, listed, routes, batches, edit leads)
+    visit(area, patch.value)
   }
-
-  leads.sort_by_int(
-    lead => lead.walk.length + lengths.between(@routes.places[lead.place].at, middle)
-  )
-  leads
 }
 
-// Up to 64 sampled points, with their indexes in the grid. The last three fields repeat what their
-// choices say, in rows for `could_gain`.
-type Tile {
-  indexes: List<Int>,
-  group: Group,
-  choices: [Choices; group_size] = [Choices(); group_size],
-  best_exit: [u32; group_size] = [0; group_size],
-  best_length: [F64; group_size] = [F64.infinity(); group_size],
-  backup_length: [F64; group_size] = [F64.infinity(); group_size],
-}
+// A walk from a place, and the points that it may be of use to.
+type Lead { promise: Int, corner: Point, walk: Walk, stencil: Stencil }
 
-fn Tile.new(take indexes: List<Int>, grid: Grid) -> Tile {
-  Tile { group: Group(indexes.map(index => Corner.in_the_open(grid.point(index)))), indexes }
-}
-
-simd fn Tile.try_leads(
-  edit self,
-  leads: [Lead],
-  places: [Corner],
-  obstacles: Obstacles,
-  edit shadows: [Shadow],
+simd fn fill(
+  edit patch: Patch,
+  area: Area,
+  listings: [Listing],
+  routes: Routes,
+  batches: [Batch],
+  edit leads: List<Lead>,
 ) {
-  for lead in leads {
-    edit shadow = shadows[lead.place]
-    if shadow.covers_all(@group.bounds) { continue }
-
-    place = places[lead.place]
-    wanted = @could_gain(place.at, lead.walk) & @group.everyone()
-    if wanted == 0 { continue }
-
-    visible = @group.visible(wanted, place, obstacles, edit shadow)
-    groups.each_lane(visible, lane => {
-      length = lengths.between(@group.members[lane].at, place.at) + lead.walk.length
-      @offer(lane, Walk { length, exit: lead.walk.exit, via: lead.place })
+  leads.clear()
+  var last_lead: u32? = none
+  middle = area.middle()
+  var whole = [u32(0); patch_side]
+  for row in 0..area.rows { whole[row] = u32.max_value() >> (patch_side - area.columns) }
+  for listing in listings {
+    batch = batches[listing.batch]
+    sector = batch.sectors[listing.sector]
+    corner = routes.places[sector.place()].at
+    var stencil = whole, has_points = true
+    batch.each_half_plane(sector, half => {
+      has_points = has_points and area.trim(edit stencil, corner, half)
     })
+
+    if not has_points { continue }
+
+    if last_lead == sector.lead {
+      edit lead = leads[leads.size - 1]
+      for row in 0..patch_side { lead.stencil[row] |= stencil[row] }
+    } else {
+      last_lead = sector.lead
+      walk = routes.choices[sector.place()].ranked(sector.lead % 2) else panic("it has a sector")
+      promise = walk.length + lengths.between(corner, middle)
+      leads.push(Lead { promise, corner, walk: Walk { ..walk, via: u32(sector.place()) }, stencil })
+    }
+  }
+
+  // Of two equal walks, a point keeps the one that's shorter from the middle of its patch.
+  var order = List.filled_by(leads.size, index => (leads[index].promise, index))
+  order.sort_by_int(((promise, _)) => promise)
+  patch.clear()
+  for (_, index) in order {
+    lead = leads[index]
+    patch.offer(area, lead.stencil, lead.corner, lead.walk)
   }
 }
-
-// The lanes for which going to `at` and taking this walk might be of use, if nothing is in the way.
-inline fn Tile.could_gain(self, at: Point, walk: Walk) -> u64 {
-  onward = F64(walk.length) / F64(ticks_per_unit)
-  masks.bitmask_x64(lane => {
-    to_beat = if @best_exit[lane] == walk.exit { @best_length[lane] } else { @backup_length[lane] }
-    spare = to_beat - onward
-    across = F64(@group.x[lane] - at.x)
-    up = F64(@group.y[lane] - at.y)
-    (spare > 0.0) & (across * across + up * up < spare * spare)
-  })
-}
-
-fn Tile.offer(edit self, lane: Int, walk: Walk) {
-  edit choices = @choices[lane]
-  if not choices.offer(walk) { return }
-
-  best = choices.shortest(none) else panic("a walk was just kept")
-  @best_exit[lane] = best.exit
-  @best_length[lane] = generous_units(best)
-  if choices.shortest(best.exit) is some(backup) { @backup_length[lane] = generous_units(backup) }
-}
-
-// The margin is far more than a float's rounding, so `could_gain` never misses a shorter walk.
-fn generous_units(walk: Walk) -> F64 { F64(walk.length) / F64(ticks_per_unit) * (1.0 + 1e-12) }

@@ -1,6 +1,7 @@
 import random
 import ./cautious { Walker }
 import ./plain
+import ./sight { Corner }
 import ./sketches { Scale }
 
 fn expect_plain_lengths(plan: Plan) {
