@@ -48,33 +48,72 @@ pub fn Grid.clearance(self, point: Point) -> F64 {
   if across + up == 0.0 { F64(@columns.spacing) } else { (across * across + up * up).sqrt() }
 }
 
-// For each point, whether someone could stand there: on the floor, and not in a wall or furniture.
-pub fn Grid.standing_room(self, plan: Plan) -> List<Bool> {
-  var is_free = List.filled(@count(), false)
-  @fill(edit is_free, plan.floor, true)
-  for piece in plan.furniture { @fill(edit is_free, piece, false) }
-  for barrier in plan.barriers() { @clear_along(edit is_free, barrier) }
-  is_free
+// A set of the grid's points, with a bit for each. A row starts a new word.
+pub type PointSet { words_per_row: Int, words: List<u32> }
+
+// The 32 points from a column that's a multiple of 32.
+pub inline fn PointSet.word(self, column: Int, row: Int) -> u32 {
+  @words[row * @words_per_row + column / 32]
+}
+
+pub fn PointSet.count(self) -> Int { @words.sum(word => word.count_ones()) }
+
+// Adds or removes the points of a row from `first` up to `end`.
+fn PointSet.set(edit self, row: Int, first: Int, end: Int, value: Bool) {
+  var column = first
+  while column < end {
+    count = min(end - column, 32 - column % 32)
+    bits = u32(((1 << count) - 1) << (column % 32))
+    edit word = @words[row * @words_per_row + column / 32]
+    word = if value { word | bits } else { word & ~bits }
+    column += count
+  }
+}
+
+// The points where someone could stand: on the floor, and not in a wall or furniture.
+pub fn Grid.standing_room(self, plan: Plan) -> PointSet {
+  words_per_row = @columns.count.ceil_div(32)
+  var free = PointSet { words_per_row, words: List.filled(words_per_row * @rows.count, u32(0)) }
+  if @count() == 0 { return free }
+
+  var crossings = List<(Int, Int)>()
+  @fill(edit free, plan.floor, true, edit crossings)
+  for piece in plan.furniture {
+    @fill(edit free, piece, false, edit crossings)
+    for edge in piece.edges { @clear_along(edit free, edge) }
+  }
+
+  for edge in plan.floor.edges { @clear_along(edit free, edge) }
+  for wall in plan.walls { @clear_along(edit free, wall) }
+  free
 }
 
 // Sets the points inside an outline. Those that are exactly on it may be set or not.
-fn Grid.fill(self, edit is_free: [Bool], outline: Outline, value: Bool) {
-  var crossings = List<Int>()
+fn Grid.fill(
+  self,
+  edit free: PointSet,
+  outline: Outline,
+  value: Bool,
+  edit crossings: List<(Int, Int)>,
+) {
+  crossings.clear()
   for edge in outline.edges {
     (low, high) = edge.ends_from_bottom()
     for row in @rows.count_below(low.y)..@rows.count_below(high.y) {
       x = low.x + ((@rows.at(row) - low.y) * (high.x - low.x)).ceil_div(high.y - low.y)
-      crossings.push(@index(@columns.count_below(x), row))
+      crossings.push((row, @columns.count_below(x)))
     }
   }
 
   // Each row goes in and out of the outline the same number of times.
   crossings.sort()
-  for pair in crossings.chunks(2) { is_free[pair[0]..pair[1]].fill(value) }
+  for pair in crossings.chunks(2) { free.set(pair[0].0, pair[0].1, pair[1].1, value) }
 }
 
-fn Grid.clear_along(self, edit is_free: [Bool], wall: Segment) {
+fn Grid.clear_along(self, edit free: PointSet, wall: Segment) {
   (low, high) = wall.ends_from_bottom()
+  if low.x == high.x and @columns.distance_from(low.x) > 0 { return }
+
   for row in @rows.count_below(low.y)..@rows.count_below(high.y + 1) {
     // If the wall meets this row between whole numbers, left ends up past right.
     (left, right) = if low.y == high.y {
@@ -84,8 +123,6 @@ fn Grid.clear_along(self, edit is_free: [Bool], wall: Segment) {
       (low.x + scaled.ceil_div(high.y - low.y), low.x + scaled.floor_div(high.y - low.y))
     }
 
-    for column in @columns.count_below(left)..@columns.count_below(right + 1) {
-      is_free[@index(column, row)] = false
-    }
+    free.set(row, @columns.count_below(left), @columns.count_below(right + 1), false)
   }
 }

@@ -1,4 +1,5 @@
 import random
+import ./plain
 import ./sketches { Scale }
 
 test "points are at the middles of the grid's squares" {
@@ -11,7 +12,7 @@ test "points are at the middles of the grid's squares" {
 test "standing room matches a test of each point" (seed: u32, scale: Scale) {
   var rng = random.new(seed)
   plan = sketches.any_plan(edit rng, scale, 6)
-  grid = Grid(plan.floor.bounds, plan.spacing)
+  grid = Grid(plan.floor.bounds, max(plan.spacing / each(1, 5), 1))
   barriers = plan.barriers()
   expected = List.filled_by(grid.count(), index => {
     point = grid.point(index)
@@ -20,5 +21,7 @@ test "standing room matches a test of each point" (seed: u32, scale: Scale) {
       and not barriers.any(barrier => barrier.has(point))
   })
 
-  expect grid.standing_room(plan) == expected
+  room = grid.standing_room(plan)
+  expect plain.members(room, grid) == expected
+  expect room.count() == expected.count(is_free => is_free)
 }

@@ -1,18 +1,27 @@
 // A whole inspection of one plan.
+import parallel
 import ./checks { Check }
 import ./grids { Grid }
 import ./plans { Mistake, Plan }
+import ./routes { Routes }
+import ./shades { Shading }
 import ./surveys { Survey }
+import ./tallies { Tally }
 
-// The first check has every exit open, and each of the others has one closed.
+// The first check has every exit open, and each of the others has one closed. There's a shading for
+// each band of the grid, if the inspection is to be drawn.
 pub type Inspection {
   pub readonly plan: Plan,
-  pub readonly survey: Survey,
+  pub readonly grid: Grid,
+  pub readonly sampled_count: Int,
+  pub readonly routes: Routes,
   pub readonly checks: List<Check>,
+  pub readonly shadings: List<Shading>,
 }
 
-pub fn Inspection.new(take plan: Plan, max_points: Int) -> Inspection {
-  points = Grid(plan.floor.bounds, plan.spacing).count()
+pub fn Inspection.new(take plan: Plan, max_points: Int, is_drawn: Bool) -> Inspection {
+  grid = Grid(plan.floor.bounds, plan.spacing)
+  points = grid.count()
   if points > max_points {
     fail Mistake {
       line: none,
@@ -22,11 +31,35 @@ pub fn Inspection.new(take plan: Plan, max_points: Int) -> Inspection {
 
   // With no points to fail, any plan would pass.
   survey = Survey(plan)
-  if not survey.is_sampled.has(true) {
+  sampled_count = survey.sampled.count()
+  if sampled_count == 0 {
     fail Mistake { line: none, message: "no point of the grid is on open floor: space it closer" }
   }
 
-  Inspection { checks: checks.run_all(plan, survey), plan, survey }
+  bands = parallel.filled_by(survey.band_count(), band => {
+    var tally = Tally(plan, grid), shading = Shading(plan)
+    survey.each_patch(band, (area, patch) => {
+      tally.add(area, patch)
+      if is_drawn { shading.add(area, patch) }
+    })
+
+    (tally, shading)
+  })
+
+  var tallies = List<Tally>(), shadings = List<Shading>()
+  for (tally, shading) in take bands {
+    tallies.push(tally)
+    if is_drawn { shadings.push(shading) }
+  }
+
+  Inspection {
+    checks: checks.run_all(plan, grid, tallies),
+    plan,
+    grid,
+    sampled_count,
+    routes: survey.routes,
+    shadings,
+  }
 }
 
 pub fn Inspection.passes(self) -> Bool { @checks.all(check => check.passes()) }

@@ -35,7 +35,7 @@ fn inspect(options: Options) -> Inspection {
 
   bytes = io.reader_or_stdin(options.plan?.path()).read_all()
   text = bytes.utf8() else fail Mistake { line: none, message: "the plan isn't UTF-8 text" }
-  Inspection(plans.read(text), options.max_points)
+  Inspection(plans.read(text), options.max_points, is_drawn: options.svg is not none)
 }
 
 fn publish(inspection: Inspection, options: Options) {

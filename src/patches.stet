@@ -17,6 +17,9 @@ pub type Stencil = [u32; patch_side]
 // The length that stands for no walk at all.
 pub const no_way = Int.max_value()
 
+// The length that stands for a point that isn't sampled. No walk can beat it.
+pub const not_sampled = -1
+
 // A walk's exit and first turn are kept together in one lane, as its tag.
 const no_tag = -1
 
@@ -96,10 +99,14 @@ pub type Patch {
 
 pub fn Patch.new() -> Patch { Patch {} }
 
-pub inline fn Patch.clear(edit self) {
-  for at in 0..patch_size {
-    (@best[at], @backup[at]) = (no_way, no_way)
-    (@best_tag[at], @backup_tag[at]) = (no_tag, no_tag)
+pub inline fn Patch.reset(edit self, sampled: Stencil) {
+  for row in 0..patch_side {
+    for column in 0..patch_side {
+      at = row * patch_side + column
+      length = if (Int(sampled[row]) & (1 << column)) != 0 { no_way } else { not_sampled }
+      (@best[at], @backup[at]) = (length, length)
+      (@best_tag[at], @backup_tag[at]) = (no_tag, no_tag)
+    }
   }
 }
 
@@ -111,7 +118,7 @@ pub fn Patch.ranked(self, at: Int, rank: Int) -> Walk? {
     (@backup[at], @backup_tag[at])
   }
 
-  if length == no_way { return none }
+  if tag == no_tag { return none }
   Walk { length, exit: u32(exit_in(tag)), via: u32(tag & 0x7fff_ffff) }
 }
 
@@ -156,7 +163,10 @@ pub inline fn Patch.offer(edit self, area: Area, stencil: Stencil, corner: Point
 // The float's root may have been rounded down to a whole number, which the fused product shows.
 inline fn rounded_up_root(square: F64) -> Int {
   root = square.sqrt().ceil()
-  (if root.mul_add(root, -square) < 0.0 { root + 1.0 } else { root }).to_int_clamped(0, 1 << 42)
+  exact = if root.mul_add(root, -square) < 0.0 { root + 1.0 } else { root }
+
+  // Adding 2^52 leaves a whole number in the low bits, which vectors can read.
+  Int((exact + F64(1 << 52)).bits() & ((1 << 52) - 1))
 }
 
 fn Patch.offer_from_afar(edit self, area: Area, stencil: Stencil, corner: Point, onward: Walk) {

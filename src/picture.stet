@@ -4,9 +4,11 @@ import ./checks { Check }
 import ./geometry { Bounds, Point, Segment }
 import ./grids { Grid }
 import ./inspections { Inspection }
-import ./lengths { ticks_per_unit, whole_units }
+import ./lengths { whole_units }
 import ./outlines { Outline }
-import ./plans { Distance, Plan }
+import ./patches { patch_side }
+import ./plans { Plan }
+import ./shades { Palette, Shade }
 import ./walks { Walk }
 
 // These are in pixels.
@@ -14,27 +16,6 @@ const page_width = 1200.0
 const max_plan_height = 900.0
 const margin = 50.0
 const header_height = 110.0
-
-// The color of a sampled point. The first four are quarters of the limit.
-table Shade      | color: Str | meaning: Str {
-  first_quarter  | "#eef7f0"  | "up to ¼ of the limit"
-  second_quarter | "#d3ebdd"  | "up to ½"
-  third_quarter  | "#b0d9cd"  | "up to ¾"
-  last_quarter   | "#f6e7a8"  | "up to the limit"
-  over_limit     | "#f08a72"  | "over the limit"
-  unreachable    | "#7b4a9e"  | "unreachable"
-}
-
-fn shade_of(walk: Walk?, limit: Distance) -> Shade {
-  match checks.fault_of(walk, limit) {
-    some(:unreachable) => :unreachable
-    some(:over_limit) => :over_limit
-    none => {
-      length = walk?.length else panic("a point with no fault has a walk")
-      Shade.all[max(length - 1, 0) * 4 / (limit * ticks_per_unit)]
-    }
-  }
-}
 
 // Where the plan is within a panel. `scale` is in pixels to the unit.
 type Frame { bounds: Bounds, scale: F64 }
@@ -125,19 +106,14 @@ fn panel(inspection: Inspection, check: Check, frame: Frame) -> Html {
 
 // Each point is a square, and neighbors of one shade are drawn as a single stroke.
 fn shaded_floor(inspection: Inspection, check: Check, frame: Frame) -> Html {
-  survey = inspection.survey
-  Grid { columns, rows } = survey.grid
+  Grid { columns, rows } = inspection.grid
+  palette: Palette = if check.closed is some(exit) { :closed(exit) } else { :all_open }
   var strokes: List<Text> = List.filled(Shade.all.size, "")
   for row in 0..rows.count {
-    shades = List.filled_by(
-      columns.count,
-      column => shade_at(inspection, check, survey.grid.index(column, row)),
-    )
-    var column = 0
-    for run in shades.chunks_by(shade => shade) {
-      if run[0] is some(shade) { strokes[Int(shade)].add("M{column} {row}h{run.size}") }
-      column += run.size
-    }
+    shading = inspection.shadings[row / patch_side]
+    shading.each_run(row % patch_side, columns.count, palette, (shade, column, size) => {
+      strokes[Int(shade)].add("M{column} {row}h{size}")
+    })
   }
 
   var paths = List<Html>()
@@ -152,20 +128,19 @@ fn shaded_floor(inspection: Inspection, check: Check, frame: Frame) -> Html {
     """
 }
 
-fn shade_at(inspection: Inspection, check: Check, index: Int) -> Shade? {
-  if not inspection.survey.is_sampled[index] { return none }
-  shade_of(inspection.survey.choices[index].shortest(check.closed), check.limit)
-}
-
 // The longest walk to each exit. The very longest is drawn last and heaviest. These walks often
 // start side by side, so only that one has a label at its start.
 fn longest_walks(inspection: Inspection, check: Check, frame: Frame) -> List<Html> {
-  survey = inspection.survey
   var drawn = List<Html>()
   for rank, escape in reverse check.longest {
-    start = survey.grid.point(escape.index)
-    route = frame.path(survey.routes.follow(start, escape.walk))
-    color = if checks.fault_of(escape.walk, check.limit) is none { "#1554c0" } else { "#b3140a" }
+    start = inspection.grid.point(escape.index)
+    route = frame.path(inspection.routes.follow(start, escape.walk))
+    color = if checks.fault_of(escape.walk.length, check.limit) is none {
+      "#1554c0"
+    } else {
+      "#b3140a"
+    }
+
     (width, label) = if rank == 0 {
       (4, length_label(escape.walk, inspection.plan))
     } else {

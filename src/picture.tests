@@ -14,7 +14,7 @@ const hall = """
   """
 
 fn panels_of(text: Str) -> List<Text> {
-  svg = draw(Inspection(plans.read(text), 1000))
+  svg = draw(Inspection(plans.read(text), 1000, is_drawn: true))
   copy svg.split_text("<g transform='translate(0 ").map(part => "{part}")[1..]
 }
 
@@ -34,13 +34,11 @@ test "failing points are shaded where they are" {
   expect panels[1].contains("d='' stroke='{Shade.over_limit.color}'")
 }
 
-test "a walk is shaded by its share of the limit" {
-  shades = [0, 1024, 1025, 4096, 4097].map(length => shade_of(Walk { length, exit: 0, via: 0 }, 4))
-  expect shades == [:first_quarter, :first_quarter, :second_quarter, :last_quarter, :over_limit]
-}
-
 test "any plan can be drawn" (seed: u32, scale: Scale) {
   var rng = random.new(seed)
-  inspection = Inspection(sketches.any_plan(edit rng, scale, 8), 1000) catch _ { return }
+  inspection = Inspection(sketches.any_plan(edit rng, scale, 8), 1000, is_drawn: true) catch _ {
+    return
+  }
+
   expect draw(inspection).count("<use ") == inspection.checks.size
 }

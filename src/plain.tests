@@ -1,5 +1,6 @@
 // Slow and obvious versions, for the tests to compare the program with.
 import ./geometry { Point, Segment }
+import ./grids { Grid, PointSet }
 import ./lengths
 import ./sight { Corner }
 
@@ -54,4 +55,12 @@ pub fn shortest(by_exit: [Int?], closed: u32?) -> Int? {
 // No exit closed, and then each one in turn.
 pub fn closures(exit_count: Size) -> List<u32?> {
   List.filled_by(exit_count + 1, index => if index == 0 { none } else { u32(index - 1) })
+}
+
+// For each point of the grid, whether it's in the set.
+pub fn members(set: PointSet, grid: Grid) -> List<Bool> {
+  List.filled_by(grid.count(), index => {
+    (column, row) = (index % grid.columns.count, index / grid.columns.count)
+    ((set.word(column - column % 32, row) >> (column % 32)) & 1) == 1
+  })
 }

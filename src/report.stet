@@ -6,37 +6,33 @@ import ./lengths { whole_units }
 
 // The check's longest walk, and then all the points that fail it, a run on each line.
 pub fn details<E>(inspection: Inspection, check: Check, print: fn([u8]) fails E) {
-  Inspection { plan, survey, .. } = inspection
+  Inspection { plan, grid, routes, .. } = inspection
   print("{inspection.title(check)}\n")
   if check.longest.first() is some(escape) {
-    route = survey.routes.follow(survey.grid.point(escape.index), escape.walk)
+    route = routes.follow(grid.point(escape.index), escape.walk)
     length = whole_units(escape.walk.length)
     print("  longest walk  {length} {plan.unit} to {plan.exits[escape.walk.exit].name}: ")
     print(route.map(point => "{point}").join(" > ") + "\n")
   }
 
-  for run in check.runs { print(run_line(inspection, check, run)) }
+  for run in check.runs { print(run_line(inspection, run)) }
   print("\n")
 }
 
-fn run_line(inspection: Inspection, check: Check, run: Run) -> Text {
-  Inspection { plan, survey, .. } = inspection
+fn run_line(inspection: Inspection, run: Run) -> Text {
+  Inspection { plan, grid, .. } = inspection
   count = run.end - run.first
-  (first, last) = (survey.grid.point(run.first), survey.grid.point(run.end - 1))
+  (first, last) = (grid.point(run.first), grid.point(run.end - 1))
   points = if count == 1 { "{first}" } else { "{first} to {last} ({count} points)" }
   match run.fault {
     :unreachable => "  unreachable   {points}\n"
-    :over_limit => {
-      walks = survey.choices[run.first..run.end].filter_map(here => here.shortest(check.closed))
-      longest = walks.map(walk => walk.length).max() else panic("a run isn't empty")
-      "  over limit    {points}, up to {whole_units(longest)} {plan.unit}\n"
-    }
+    :over_limit => "  over limit    {points}, up to {whole_units(run.longest)} {plan.unit}\n"
   }
 }
 
 // A row for each check, and the verdict.
 pub fn summary(inspection: Inspection) -> Text {
-  Inspection { plan, survey, checks } = inspection
+  Inspection { plan, checks, .. } = inspection
   var rows: List<List<Text>> = [
     ["Check", "Limit", "Longest", "Over limit", "Unreachable", "Result"],
   ]
@@ -52,7 +48,7 @@ pub fn summary(inspection: Inspection) -> Text {
     ])
   }
 
-  sampled = survey.is_sampled.count(is_sampled => is_sampled).with_noun("point", "points")
+  sampled = inspection.sampled_count.with_noun("point", "points")
   failed = checks.count(check => not check.passes())
   verdict = if inspection.passes() { "PASS" } else { "FAIL in {failed} of {checks.size} checks" }
   results = unicode.format_table(rows, [:left, :right, :right, :right, :right])

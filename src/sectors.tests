@@ -10,7 +10,7 @@ fn expect_right_sectors(plan: Plan) {
   lines = SightLines(scene)
   routes = Routes(scene, lines)
   batches = find(scene, lines, routes, grid)
-  for index, is_sampled in grid.standing_room(plan) {
+  for index, is_sampled in plain.members(grid.standing_room(plan), grid) {
     if not is_sampled { continue }
 
     point = grid.point(index)

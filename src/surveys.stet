@@ -1,7 +1,8 @@
 // Extends the corners' routes to every sampled point, by taking the minimum over the corners that
 // it can see. The grid is taken in bands, each of which is one row of patches.
+import parallel
 import ./geometry { Point }
-import ./grids { Grid }
+import ./grids { Grid, PointSet }
 import ./lengths
 import ./patches { Area, Patch, Stencil, patch_side }
 import ./plans { Plan }
@@ -9,45 +10,35 @@ import ./routes { Routes }
 import ./scenes { Scene }
 import ./sectors { Batch }
 import ./sight_lines { SightLines }
-import ./walks { Choices, Walk }
+import ./walks { Walk }
 
-// `is_sampled` and `choices` have an item for each point of the grid.
-pub data Survey { grid: Grid, routes: Routes, is_sampled: List<Bool>, choices: List<Choices> }
+pub type Survey {
+  pub readonly grid: Grid,
+  pub readonly sampled: PointSet,
+  pub readonly routes: Routes,
+  batches: List<Batch>,
+}
 
 pub fn Survey.new(plan: Plan) -> Survey {
   grid = Grid(plan.floor.bounds, plan.spacing)
-  is_sampled = grid.standing_room(plan)
   scene = Scene(plan.floor.edges + plan.walls, plan.furniture, plan.exits.map(exit => exit.at))
   lines = SightLines(scene)
-  routes = Routes(scene, lines)
-  batches = sectors.find(scene, lines, routes, grid)
-  var choices = List.filled(grid.count(), Choices())
-  if grid.count() > 0 {
-    choices.parallel_chunks(grid.columns.count * patch_side, (first, edit band) => {
-      survey_band(grid, routes, batches, first / grid.columns.count, (area, patch) => {
-        for row in 0..area.rows {
-          for column in 0..area.columns {
-            index = grid.index(area.left + column, row)
-            if not is_sampled[first + index] { continue }
-            for rank in 0..2 {
-              if patch.ranked(row * patch_side + column, rank) is some(walk) {
-                _ = band[index].offer(walk)
-              }
-            }
-          }
-        }
-      })
-    })
-  }
+  (routes, sampled) =
+    parallel.both_complete(() => Routes(scene, lines), () => grid.standing_room(plan))
+  Survey { batches: sectors.find(scene, lines, routes, grid), grid, sampled, routes }
+}
 
-  Survey { grid, routes, is_sampled, choices }
+pub fn Survey.band_count(self) -> Int {
+  if @grid.count() == 0 { 0 } else { @grid.rows.count.ceil_div(patch_side) }
 }
 
 // Where to find a sector.
 type Listing { batch: u32, sector: u32 }
 
-// Visits the patches that start at a row, from left to right.
-fn survey_band(grid: Grid, routes: Routes, batches: [Batch], bottom: Int, visit: fn(Area, Patch)) {
+// Visits a band's patches from left to right, with the choices of all their points.
+pub fn Survey.each_patch(self, band: Int, visit: fn(Area, Patch)) {
+  Survey { grid, routes, batches, .. } = self
+  bottom = band * patch_side
   var listings = List.filled(grid.columns.count.ceil_div(patch_side), List<Listing>())
   (low, high) = (grid.rows.at(bottom), grid.rows.at(min(bottom + patch_side, grid.rows.count) - 1))
   per_patch = 1.0 / F64(patch_side * grid.columns.spacing)
@@ -68,7 +59,7 @@ fn survey_band(grid: Grid, routes: Routes, batches: [Batch], bottom: Int, visit:
   var patch = Box.of(Patch()), leads = List<Lead>()
   for column, listed in listings {
     area = Area(grid, column * patch_side, bottom)
-    fill(edit patch.value, area, listed, routes, batches, edit leads)
+    @fill(edit patch.value, area, listed, edit leads)
     visit(area, patch.value)
   }
 }
@@ -76,24 +67,24 @@ fn survey_band(grid: Grid, routes: Routes, batches: [Batch], bottom: Int, visit:
 // A walk from a place, and the points that it may be of use to.
 type Lead { promise: Int, corner: Point, walk: Walk, stencil: Stencil }
 
-simd fn fill(
+simd fn Survey.fill(
+  self,
   edit patch: Patch,
   area: Area,
   listings: [Listing],
-  routes: Routes,
-  batches: [Batch],
   edit leads: List<Lead>,
 ) {
+  Survey { routes, batches, .. } = self
   leads.clear()
   var last_lead: u32? = none
   middle = area.middle()
-  var whole = [u32(0); patch_side]
-  for row in 0..area.rows { whole[row] = u32.max_value() >> (patch_side - area.columns) }
+  var sampled = [u32(0); patch_side]
+  for row in 0..area.rows { sampled[row] = @sampled.word(area.left, area.bottom + row) }
   for listing in listings {
     batch = batches[listing.batch]
     sector = batch.sectors[listing.sector]
     corner = routes.places[sector.place()].at
-    var stencil = whole, has_points = true
+    var stencil = sampled, has_points = true
     batch.each_half_plane(sector, half => {
       has_points = has_points and area.trim(edit stencil, corner, half)
     })
@@ -114,7 +105,7 @@ simd fn fill(
   // Of two equal walks, a point keeps the one that's shorter from the middle of its patch.
   var order = List.filled_by(leads.size, index => (leads[index].promise, index))
   order.sort_by_int(((promise, _)) => promise)
-  patch.clear()
+  patch.reset(sampled)
   for (_, index) in order {
     lead = leads[index]
     patch.offer(area, lead.stencil, lead.corner, lead.walk)

@@ -1,6 +1,7 @@
 import random
 import ./cautious { Walker }
 import ./plain
+import ./samples
 import ./sight { Corner }
 import ./sketches { Scale }
 
@@ -8,13 +9,11 @@ fn expect_plain_lengths(plan: Plan) {
   survey = Survey(plan)
   walls = plan.barriers()
   searches = plan.exits.map(exit => plain.corner_walks(walls, exit.at))
-  for index, is_sampled in survey.is_sampled {
-    if not is_sampled { continue }
-
+  for (index, choices) in samples.of(survey) {
     start = Corner.in_the_open(survey.grid.point(index))
     by_exit = searches.map(reached => plain.walk_length(walls, reached, start))
     for closed in plain.closures(plan.exits.size) {
-      expect survey.choices[index].shortest(closed)?.length == plain.shortest(by_exit, closed)
+      expect choices.shortest(closed)?.length == plain.shortest(by_exit, closed)
     }
   }
 }
@@ -46,9 +45,7 @@ test "no walk is shorter or longer than one that never touches a wall" (seed: u3
   survey = Survey(plan)
   walls = plan.barriers()
   walkers = plan.exits.map(exit => Walker(walls, exit.at))
-  for index, is_sampled in survey.is_sampled {
-    if not is_sampled { continue }
-
+  for (index, choices) in samples.of(survey) {
     by_exit = walkers.map(walker => walker.length_from(survey.grid.point(index)))
     for closed in plain.closures(plan.exits.size) {
       var expected = F64.infinity()
@@ -56,7 +53,7 @@ test "no walk is shorter or longer than one that never touches a wall" (seed: u3
         if u32(exit) != closed { expected = min(expected, length) }
       }
 
-      found = survey.choices[index].shortest(closed)
+      found = choices.shortest(closed)
       expect (found is none) == (expected == F64.infinity())
       if found is some(walk) {
         units = F64(walk.length) / 1024.0
