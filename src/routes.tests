@@ -1,15 +1,9 @@
 import random
-import ./geometry { Segment }
 import ./plain { wall }
 import ./sketches { Scale }
 
 type WallCount = Int where 0 <= it <= 14
 type ExitCount = Int where 1 <= it <= 4
-
-fn routes_among(walls: [Segment], exits: [Point]) -> Routes {
-  scene = Scene(walls, [], exits)
-  Routes(scene, SightLines(scene))
-}
 
 test "routes match a separate search for each exit" (
   seed: u32,
@@ -20,10 +14,11 @@ test "routes match a separate search for each exit" (
   var rng = random.new(seed)
   walls = sketches.any_walls(edit rng, scale, wall_count)
   exits = List.filled_by(exit_count, _ => sketches.any_point(edit rng, scale))
-  routes = routes_among(walls, exits)
+  scene = Scene(walls, [], exits)
+  routes = Routes(scene, SightLines(scene))
   searches = exits.map(exit => plain.corner_walks(walls, exit))
   for place in exit_count..routes.places.size {
-    corner = routes.places[place]
+    corner = scene.places[place]
     by_exit = searches.map(reached => reached.first_where(((other, _)) => other == corner)?.1)
     for closed in plain.closures(exit_count) {
       found = routes.choices[place].shortest(closed)
@@ -40,8 +35,9 @@ test "routes match a separate search for each exit" (
 test "an exit in a wall isn't a way through it" {
   room = geometry.edges([Point(0, 0), Point(9, 0), Point(9, 9), Point(0, 9)])
   walls = room + [wall(4, 0, 4, 9), wall(9, 5, 7, 5)]
-  routes = routes_among(walls, [Point(0, 5), Point(4, 5)])
-  tip = routes.places.find_where(place => place.at == Point(7, 5)) else panic("it's a corner")
+  scene = Scene(walls, [], [Point(0, 5), Point(4, 5)])
+  routes = Routes(scene, SightLines(scene))
+  tip = routes.places.find(Point(7, 5)) else panic("it's a corner")
   expect routes.choices[tip].shortest(none) == Walk { length: 3 * 1024, exit: 1, via: 1 }
   expect routes.choices[tip].shortest(1) is none
 }

@@ -47,7 +47,7 @@ pub fn Survey.each_patch(self, band: Int, visit: fn(Area, Patch)) {
     for index, sector in batch.sectors {
       if not sector.heights.meets(low, high) { continue }
 
-      (left, right) = sector.span(routes.places[sector.place()].at, low, high)
+      (left, right) = sector.span(routes.places[sector.place()], low, high)
       first = ((left - F64(grid.columns.at(0))) * per_patch).to_int_clamped(0, listings.size)
       last = ((right - F64(grid.columns.at(0))) * per_patch).to_int_clamped(0, listings.size - 1)
       for column in first..=last {
@@ -83,7 +83,7 @@ simd fn Survey.fill(
   for listing in listings {
     batch = batches[listing.batch]
     sector = batch.sectors[listing.sector]
-    corner = routes.places[sector.place()].at
+    corner = routes.places[sector.place()]
     var stencil = sampled, has_points = true
     batch.each_half_plane(sector, half => {
       has_points = has_points and area.trim(edit stencil, corner, half)
