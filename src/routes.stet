@@ -1,5 +1,6 @@
 // The shortest routes from every corner to its two nearest exits.
 import masks
+import parallel
 import ./geometry { Coordinate, Point }
 import ./lengths { Ticks, ticks_per_unit }
 import ./scenes { Scene }
@@ -42,46 +43,185 @@ inline fn Targets.update(edit self, lane: Int, choices: Choices) {
 
 inline fn units(length: Ticks) -> F32 { F32(length) / F32(ticks_per_unit) }
 
-// The margin is more than the floats' rounding, so `could_gain` never misses a shorter walk.
+// The margin is more than the floats' rounding, so `could_gain` never misses a walk that's as
+// short.
 inline fn generous_units(length: Ticks) -> F32 { units(length) * 1.000002 }
 
+const places_per_region = 2048
+
+pub fn Routes.new(scene: Scene, lines: SightLines) -> Routes {
+  Routes.by_regions(scene, lines, places_per_region)
+}
+
 // This is Dijkstra's search, run outward from all the exits at once.
-pub simd fn Routes.new(scene: Scene, lines: SightLines) -> Routes {
+//
+// Of two equal walks, a corner keeps the one with the longer first leg. If those are equal too, as
+// on a symmetrical floor, it keeps whichever a single search finds first. So a search by regions is
+// only used if it ends with no such tie.
+fn Routes.by_regions(scene: Scene, lines: SightLines, region_size: Int) -> Routes {
   places = scene.places.map(place => place.at)
-  var choices = List.filled(places.size, Choices()), frontier = Heap<Lead>()
-  for index in 0..scene.exit_count {
-    exit = u32(index)
-    _ = choices[exit].offer(Walk { length: 0, exit, via: exit })
-    frontier.push(Lead { length: 0, exit, place: exit }, is_shorter)
+  var regions = search(scene, places, lines, max(region_size, places.size.ceil_div(max_regions)))
+  if regions.size > 1 and regions.any(region => region.has_tie()) {
+    regions = search(scene, places, lines, places.size)
   }
 
-  // An exit can be seen from both sides of its wall, so no route may go on through one.
-  var groups = List.filled(places.size.ceil_div(group_size), Targets {})
-  for place in scene.exit_count..places.size {
-    edit targets = groups[place / group_size]
-    lane = place % group_size
-    (targets.x[lane], targets.y[lane]) = (places[place].x, places[place].y)
+  var choices = List<Choices>()
+  choices.reserve_exact(places.size)
+  for region in take regions { choices.extend(region.choices) }
+  Routes { places, choices }
+}
+
+// A set of regions is a u64.
+const max_regions = 64
+
+// The regions take turns to search a little farther, side by side, and to pass on the walks that
+// other regions can see. One of those may beat a walk that has already been extended, and is then
+// extended in its turn.
+fn search(scene: Scene, places: [Point], lines: SightLines, least_size: Int) -> List<Region> {
+  size = max(least_size, 1).round_up(group_size)
+  var regions = parallel.filled_by(places.size.ceil_div(size), number => {
+    Region(places, scene.exit_count, number * size, size)
+  })
+
+  stride = if regions.size > 1 { 4 * scene.strip_width() * ticks_per_unit } else { 1 << 62 }
+  var news = List<(Lead, u64)>(), horizon = 0
+  loop {
+    waiting = regions.filter_map(region => region.frontier.peek()?.length)
+    if waiting.is_empty() and news.is_empty() { return regions }
+
+    horizon = max(horizon, (waiting.min() else 0) + stride)
+    regions.parallel_each(
+      (number, edit region) => region.advance(number, places, lines, news, horizon)
+    )
+    news.clear()
+    for region in regions { news.extend(region.news) }
+  }
+}
+
+// The search among the places from `first` on. `news` has the walks that it last extended, each
+// with the other regions that can see its start. `ties` has the places and lengths at which two
+// walks couldn't be told apart.
+type Region {
+  first: Size,
+  size: Size,
+  choices: List<Choices>,
+  groups: List<Targets>,
+  frontier: Heap<Lead> = Heap(),
+  news: List<(Lead, u64)> = [],
+  ties: List<(Size, Ticks)> = [],
+}
+
+fn Region.new(places: [Point], exit_count: Size, first: Size, size: Size) -> Region {
+  count = min(size, places.size - first)
+  var region = Region {
+    first,
+    size,
+    choices: List.filled(count, Choices()),
+    groups: List.filled(count.ceil_div(group_size), Targets {}),
+  }
+
+  for index, at in places[first..first + count] {
+    // An exit can be seen from both sides of its wall, so no route may go on through one.
+    if first + index < exit_count {
+      exit = u32(first + index)
+      _ = region.choices[index].offer(Walk { length: 0, exit, via: exit })
+      region.frontier.push(Lead { length: 0, exit, place: exit }, is_shorter)
+      continue
+    }
+
+    edit targets = region.groups[index / group_size]
+    lane = index % group_size
+    (targets.x[lane], targets.y[lane]) = (at.x, at.y)
     (targets.best[lane], targets.backup[lane]) = (F32.infinity(), F32.infinity())
   }
 
-  while frontier.pop(is_shorter) is some(lead) {
-    Lead { length, exit, place } = lead
-    if choices[place].to(exit)?.length != length { continue }  // It has since been beaten.
+  region
+}
 
-    (at, onward) = (places[place], units(length))
-    lines.each_group(place, (group, seen) => {
-      each_bit(seen & groups[group].could_gain(at, exit, onward), lane => {
-        neighbor = group * group_size + lane
-        longer = length + lengths.between(places[neighbor], at)
-        if choices[neighbor].offer(Walk { length: longer, exit, via: place }) {
-          groups[group].update(lane, choices[neighbor])
-          frontier.push(Lead { length: longer, exit, place: u32(neighbor) }, is_shorter)
-        }
-      })
-    })
+simd fn Region.advance(
+  edit self,
+  number: Int,
+  places: [Point],
+  lines: SightLines,
+  news: [(Lead, u64)],
+  horizon: Ticks,
+) {
+  for (lead, audience) in news {
+    if ((audience >> number) & 1) == 1 { _ = @extend(lead, places, lines) }
   }
 
-  Routes { places, choices }
+  @news.clear()
+  while @frontier.peek() is some(next) and next.length < horizon {
+    lead = @frontier.pop(is_shorter) else panic("it was just seen")
+
+    // It's been beaten.
+    if @choices[lead.place - @first].to(lead.exit)?.length != lead.length { continue }
+
+    audience = @extend(lead, places, lines)
+    if audience != 0 { @news.push((lead, audience)) }
+  }
+}
+
+// Offers a walk to each of this region's places that can see its start, and returns the other
+// regions that have such places.
+inline fn Region.extend(edit self, lead: Lead, places: [Point], lines: SightLines) -> u64 {
+  Lead { length, exit, place } = lead
+  (at, onward) = (places[place], units(length))
+  var audience: u64 = 0
+  lines.each_group(place, (group, seen) => {
+    own = group - @first / group_size
+    if own < 0 or own >= @groups.size {
+      audience |= u64(1) << Int(u32(group * group_size) / u32(@size))
+      return
+    }
+
+    each_bit(seen & @groups[own].could_gain(at, exit, onward), lane => {
+      (index, neighbor) = (own * group_size + lane, group * group_size + lane)
+      walk = Walk { length: length + lengths.between(places[neighbor], at), exit, via: place }
+      if @offer(index, walk, places) {
+        @groups[own].update(lane, @choices[index])
+        @frontier.push(Lead { length: walk.length, exit, place: u32(neighbor) }, is_shorter)
+      }
+    })
+  })
+
+  audience
+}
+
+// Returns whether the walk was kept, and is new to the places that can see this one.
+inline fn Region.offer(edit self, index: Size, walk: Walk, places: [Point]) -> Bool {
+  edit choices = @choices[index]
+  if choices.ranked(0)?.length != walk.length and choices.ranked(1)?.length != walk.length {
+    return choices.offer(walk)
+  }
+
+  @break_tie(index, walk, places)
+}
+
+fn Region.break_tie(edit self, index: Size, walk: Walk, places: [Point]) -> Bool {
+  before = copy @choices[index]
+  start = places[@first + index]
+  var walks = [0, 1].filter_map(rank => before.ranked(rank))
+  leg = lengths.between(start, places[walk.via])
+  for other in walks {
+    if other != walk
+        and other.length == walk.length
+        and lengths.between(start, places[other.via]) == leg {
+      @ties.push((index, walk.length))
+    }
+  }
+
+  walks.push(walk)
+  walks.sort_by(other => (other.length, -lengths.between(start, places[other.via])))
+  var after = Choices()
+  for other in walks { _ = after.offer(other) }
+  @choices[index] = after
+  @groups[index / group_size].update(index % group_size, after)
+  after.to(walk.exit)?.length != before.to(walk.exit)?.length
+}
+
+fn Region.has_tie(self) -> Bool {
+  @ties.any(((index, length)) => [0, 1].any(rank => @choices[index].ranked(rank)?.length == length))
 }
 
 // The points of a walk, from its start, by each corner where it turns, to its exit.

@@ -41,3 +41,35 @@ test "an exit in a wall isn't a way through it" {
   expect routes.choices[tip].shortest(none) == Walk { length: 3 * 1024, exit: 1, via: 1 }
   expect routes.choices[tip].shortest(1) is none
 }
+
+// The plain search, which tries every neighbor of every corner.
+fn plain_choices(scene: Scene) -> List<Choices> {
+  var choices = List.filled(scene.places.size, Choices()), frontier = Heap<Lead>()
+  for index in 0..scene.exit_count {
+    exit = u32(index)
+    _ = choices[exit].offer(Walk { length: 0, exit, via: exit })
+    frontier.push(Lead { length: 0, exit, place: exit }, is_shorter)
+  }
+
+  while frontier.pop(is_shorter) is some(Lead { length, exit, place }) {
+    if choices[place].to(exit)?.length != length { continue }
+
+    for neighbor in scene.exit_count..scene.places.size {
+      (from, to) = (scene.places[place], scene.places[neighbor])
+      if neighbor == place or not plain.is_clear(scene.walls, from, to) { continue }
+
+      walk = Walk { length: length + lengths.between(from.at, to.at), exit, via: place }
+      if choices[neighbor].offer(walk) {
+        frontier.push(Lead { length: walk.length, exit, place: u32(neighbor) }, is_shorter)
+      }
+    }
+  }
+
+  choices
+}
+
+test "a search by regions keeps the very same walks as the plain one" (seed: u32, scale: Scale) {
+  var rng = random.new(seed)
+  scene = Scene.of(sketches.any_open_plan(edit rng, scale))
+  expect Routes.by_regions(scene, SightLines(scene), group_size).choices == plain_choices(scene)
+}

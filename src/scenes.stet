@@ -2,6 +2,7 @@
 import parallel
 import ./geometry { Bounds, Point, Segment, max_coordinate, side }
 import ./outlines { Outline }
+import ./plans { Plan }
 import ./sight { Corner }
 import ./strips { Axis, PointTable, Strips, WallTable }
 
@@ -19,6 +20,10 @@ pub type Scene {
   pub readonly exit_count: Size,
   pub readonly is_enclosed: List<Bool>,
   filings: List<Filing>,
+}
+
+pub fn Scene.of(plan: Plan) -> Scene {
+  Scene(plan.floor.edges + plan.walls, plan.furniture, plan.exits.map(exit => exit.at))
 }
 
 pub fn Scene.new(take walls: List<Segment>, furniture: [Outline], exits: [Point]) -> Scene {
@@ -68,6 +73,9 @@ pub fn Scene.new(take walls: List<Segment>, furniture: [Outline], exits: [Point]
 }
 
 pub inline fn Scene.filing(self, axis: Axis) -> read Filing { @filings[Int(axis)] }
+
+// A distance within which there are usually a few walls.
+pub fn Scene.strip_width(self) -> Int { @filing(:x).strips.width() }
 
 // Visits each place that's exactly at a position, which may be outside the plan.
 pub inline fn Scene.each_place_at(self, x: Int, y: Int, visit: fn(u32)) {

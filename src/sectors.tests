@@ -6,7 +6,7 @@ import ./sketches { Scale }
 // A point is in the sector of every walk that's of use to it, and only of those that it can see.
 fn expect_right_sectors(plan: Plan) {
   grid = Grid(plan.floor.bounds, plan.spacing)
-  scene = Scene(plan.floor.edges + plan.walls, plan.furniture, plan.exits.map(exit => exit.at))
+  scene = Scene.of(plan)
   lines = SightLines(scene)
   routes = Routes(scene, lines)
   batches = find(scene, lines, routes, grid)
@@ -47,6 +47,12 @@ fn expect_right_sectors(plan: Plan) {
 test "sectors have all the useful walks, and only visible ones" (seed: u32, scale: Scale) {
   var rng = random.new(seed)
   expect_right_sectors(sketches.any_plan(edit rng, scale, 16))
+}
+
+test "so they do among many small obstacles" (seed: u32, scale: Scale) {
+  set_time_limit(120s)
+  var rng = random.new(seed)
+  expect_right_sectors(sketches.any_open_plan(edit rng, scale))
 }
 
 test "a corner on the edge of a strip doesn't end a beam that's inside its wedge" {

@@ -27,3 +27,8 @@ test "every pair matches the plain version" (seed: u32, scale: Scale, count: Wal
   exits = List.filled_by(extra % 140, _ => sketches.any_point(edit rng, scale))
   expect_plain_sight_lines(Scene(walls, furniture, exits))
 }
+
+test "so does every pair among many small obstacles" (seed: u32, scale: Scale) {
+  var rng = random.new(seed)
+  expect_plain_sight_lines(Scene.of(sketches.any_open_plan(edit rng, scale)))
+}

@@ -76,3 +76,40 @@ pub fn any_plan(edit rng: random.Rng, scale: Scale, max_walls: Int) -> Plan {
     spacing: max(step * rng.between(1, 4) / 2, 1),
   }
 }
+
+// Short walls and small desks on a finer lattice, so that there are many corners and long routes.
+pub fn any_open_plan(edit rng: random.Rng, scale: Scale) -> Plan {
+  steps = 8 * lattice
+  step = max((scaled(1, scale) - scaled(0, scale)) / 8, 1)
+  low = min(scaled(0, scale), max_coordinate - steps * step)
+  floor = Outline.of([Point(low, low), Point(low + steps * step, low + steps * step)])
+  var walls = List<Segment>(), furniture = List<Outline>()
+  for _ in 0..rng.between(4, 24) {
+    (x, y) = (rng.below(steps - 12), rng.below(steps - 12))
+    points = List.filled_by(rng.between(2, 3), _ => {
+      rough = if scale is :vast_and_rough { rng.below(2) } else { 0 }
+      Point(low + (x + rng.below(13)) * step + rough, low + (y + rng.below(13)) * step)
+    })
+
+    if rng.chance(0.6) and Outline.of(points) is some(piece) {
+      furniture.push(piece)
+    } else if points[0] != points[1] {
+      walls.push(Segment { from: points[0], to: points[1] })
+    }
+  }
+
+  Plan {
+    unit: "units",
+    floor: floor else panic("the floor is a square"),
+    walls,
+    furniture,
+    doors: [],
+    exits: List.filled_by(rng.between(1, 4), i => Exit {
+      name: "E{i}",
+      at: Point(low + rng.below(steps + 1) * step, low + rng.below(steps + 1) * step),
+    }),
+    limit: step * rng.between(1, steps),
+    limit_closed: step * rng.between(1, steps),
+    spacing: step * rng.between(3, 8),
+  }
+}

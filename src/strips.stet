@@ -55,6 +55,8 @@ pub inline fn Strips.holding(self, across: Int) -> Int { (across - @start) >> @s
 
 pub inline fn Strips.nearest(self, across: Int) -> Int { @holding(min(max(across, @start), @end)) }
 
+pub fn Strips.width(self) -> Int { 1 << @shift }
+
 pub inline fn Strips.cell_length(self) -> Int { 1 << @cell_shift }
 
 // Where a strip starts. The one after the last starts at the edge of the plan.

@@ -21,7 +21,7 @@ pub type Survey {
 
 pub fn Survey.new(plan: Plan) -> Survey {
   grid = Grid(plan.floor.bounds, plan.spacing)
-  scene = Scene(plan.floor.edges + plan.walls, plan.furniture, plan.exits.map(exit => exit.at))
+  scene = Scene.of(plan)
   lines = SightLines(scene)
   (routes, sampled) =
     parallel.both_complete(() => Routes(scene, lines), () => grid.standing_room(plan))
