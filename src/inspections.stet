@@ -43,6 +43,7 @@ pub fn Inspection.new(take plan: Plan, max_points: Int, is_drawn: Bool) -> Inspe
       if is_drawn { shading.add(area, patch) }
     })
 
+    shading.finish()
     (tally, shading)
   })
 

@@ -3,10 +3,12 @@
 // Exits with 0 if the plan passes, 1 if it fails, 2 if it can't be checked, and 3 if output was
 // lost.
 import cli
+import cores
+import file_changes
 import io
 import system
 import ./inspections { Inspection }
-import ./picture
+import ./picture { Picture, picture_end }
 import ./plans { Mistake }
 import ./report
 
@@ -38,9 +40,29 @@ fn inspect(options: Options) -> Inspection {
   Inspection(plans.read(text), options.max_points, is_drawn: options.svg is not none)
 }
 
+fn save_picture(inspection: Inspection, path: Path) {
+  drawing = Picture(inspection)
+  numbers = List.filled_by(inspection.checks.size, number => number)
+  file_changes.save_by_writer(path, (edit file) => {
+    file.add(drawing.start)
+    file = cores.fold(
+      numbers,
+      :in_order,
+      file.take(),
+      number => drawing.panel(number),
+      (edit out, take panel) => drawing.write_panel(panel, piece => out.add(piece)),
+    )
+
+    file.add(picture_end)
+  }) catch io.Error { reason: :invalid, .. } {
+    // A device, such as /dev/null, can only be saved to whole.
+    io.save(path, picture.draw(inspection))
+  }
+}
+
 fn publish(inspection: Inspection, options: Options) {
   // The picture comes first, so that it's saved even if the report is piped to `head`.
-  if options.svg is some(svg) { io.save(svg.path(), picture.draw(inspection)) }
+  if options.svg is some(svg) { save_picture(inspection, svg.path()) }
 
   io.with_stdout(print => {
     if not options.summary {

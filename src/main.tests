@@ -1,5 +1,5 @@
 // These tests run the real main on a simulated machine.
-import server/scenarios { CommandResult, read_file, run_command }
+import server/scenarios { CommandResult, read_file, read_file_bytes, run_command }
 
 // A hall with a screen across most of it, and a closet that has no door.
 const hall = """
@@ -109,6 +109,8 @@ test "the picture is saved, but never over the plan" with scenarios {
   with_tool(() => {
     expect run_command("hall --svg hall.svg") == run_command("hall")
     expect (read_file("hall.svg") else "").contains("West closed")
+    expect read_file_bytes("hall.svg")
+      == picture.draw(Inspection(plans.read(hall), 12, is_drawn: true))
     expect run_command("hall --svg ./hall") == refusal("the picture would overwrite the plan")
     expect read_file("hall") == hall
     expect run_command("corridor --svg missing/corridor.svg").exit_code == 3

@@ -6,9 +6,9 @@ import ./grids { Grid }
 import ./inspections { Inspection }
 import ./lengths { whole_units }
 import ./outlines { Outline }
-import ./patches { patch_side }
 import ./plans { Plan }
-import ./shades { Palette, Shade }
+import ./shades { Shade }
+import ./strokes { Painter, Painting }
 import ./walks { Walk }
 
 // These are in pixels.
@@ -45,25 +45,82 @@ fn Frame.polygon(self, outline: Outline) -> Text {
   @path(outline.edges.map(edge => edge.from)) + "Z"
 }
 
-pub fn draw(inspection: Inspection) -> Text {
-  plan = inspection.plan
-  frame = Frame(plan.floor.bounds)
-  var panels = List<Html>()
-  for number, check in inspection.checks {
-    top = F64(number) * frame.panel_height()
-    panels.push("<g transform='translate(0 {top})'>{panel(inspection, check, frame)}</g>")
-  }
+// A large floor's picture is too big to hold whole. It's written as its start, then each panel in
+// order, and then its end. The panels can be drawn side by side.
+pub type Picture {
+  inspection: read Inspection,
+  frame: Frame,
+  painter: Painter,
+  pub readonly start: Text,
+}
 
-  height = F64(panels.size) * frame.panel_height()
-  svg: Html = """
+pub const picture_end = "</svg>\n"
+
+pub fn Picture.new(inspection: Inspection) -> Picture {
+  Inspection { plan, grid, shadings, .. } = inspection
+  frame = Frame(plan.floor.bounds)
+  height = F64(inspection.checks.size) * frame.panel_height()
+  start: Html = """
     <svg xmlns="http://www.w3.org/2000/svg" width="{page_width}" height="{height}" viewBox="0 0 {page_width} {height}"
       font-family="sans-serif" font-size="14" stroke-linejoin="round">
     <rect width="100%" height="100%" fill="white"/>
     <defs>{shared_parts(plan, frame)}</defs>
-    {panels}</svg>
 
     """
-  svg.xml()
+  Picture {
+    inspection,
+    frame,
+    painter: Painter(grid, shadings, plan.exits.size),
+    start: start.xml(),
+  }
+}
+
+// The shaded floor goes between what's `under` it and what's `over` it.
+pub type Panel { under: Text, painting: Painting, over: Text }
+
+pub fn Picture.panel(self, number: Size) -> Panel {
+  Picture { inspection, frame, .. } = self
+  check = inspection.checks[number]
+  (verdict, color) = if check.passes() { ("pass", "#157a3c") } else { ("FAIL", "#c4281c") }
+  Grid { columns, rows } = inspection.grid
+  step = F64(columns.spacing) * frame.scale
+  (left, bottom) = (frame.x(columns.at(0)) - step / 2.0, frame.y(rows.at(0)))
+  under: Html = """
+    <g transform='translate(0 {F64(number) * frame.panel_height()})'><text x="{margin}" y="42" font-size="22" font-weight="bold">{inspection.title(check)}:
+    <tspan dx="8" fill="{color}">{verdict}</tspan>
+    <tspan dx="12" font-size="15" font-weight="normal">limit {check.limit} {inspection.plan.unit}</tspan></text>
+    <g clip-path="url(#floor)"><g transform="matrix({step} 0 0 {-step} {left} {bottom})" shape-rendering="crispEdges">
+    """
+  over: Html = """
+    </g></g>
+    <use href="#plan"/>
+    {longest_walks(inspection, check, frame)}
+    {exit_signs(inspection.plan, check, frame)}</g>
+    """
+  Panel { under: under.xml(), painting: @painter.paint(check.closed), over: over.xml() }
+}
+
+pub fn Picture.write_panel<E>(self, panel: Panel, add: fn([u8]) fails E) {
+  add(panel.under)
+  for shade in Shade.all {
+    add("<path d='")
+    @painter.write(panel.painting, shade, add)
+    add("' stroke='{shade.color}'/>")
+  }
+
+  add(panel.over)
+}
+
+// The whole picture at once, for an output that can't take it in pieces.
+pub fn draw(inspection: Inspection) -> List<u8> {
+  picture = Picture(inspection)
+  var svg = copy picture.start.bytes
+  for number in 0..inspection.checks.size {
+    picture.write_panel(picture.panel(number), piece => svg.extend(piece))
+  }
+
+  svg.extend(picture_end)
+  svg
 }
 
 // What every panel shows.
@@ -90,43 +147,6 @@ fn shared_parts(plan: Plan, frame: Frame) -> Html {
 }
 
 fn path_element(path: Str) -> Html { "<path d='{path}'/>" }
-
-fn panel(inspection: Inspection, check: Check, frame: Frame) -> Html {
-  (verdict, color) = if check.passes() { ("pass", "#157a3c") } else { ("FAIL", "#c4281c") }
-  """
-    <text x="{margin}" y="42" font-size="22" font-weight="bold">{inspection.title(check)}:
-    <tspan dx="8" fill="{color}">{verdict}</tspan>
-    <tspan dx="12" font-size="15" font-weight="normal">limit {check.limit} {inspection.plan.unit}</tspan></text>
-    <g clip-path="url(#floor)">{shaded_floor(inspection, check, frame)}</g>
-    <use href="#plan"/>
-    {longest_walks(inspection, check, frame)}
-    {exit_signs(inspection.plan, check, frame)}
-    """
-}
-
-// Each point is a square, and neighbors of one shade are drawn as a single stroke.
-fn shaded_floor(inspection: Inspection, check: Check, frame: Frame) -> Html {
-  Grid { columns, rows } = inspection.grid
-  palette: Palette = if check.closed is some(exit) { :closed(exit) } else { :all_open }
-  var strokes: List<Text> = List.filled(Shade.all.size, "")
-  for row in 0..rows.count {
-    shading = inspection.shadings[row / patch_side]
-    shading.each_run(row % patch_side, columns.count, palette, (shade, column, size) => {
-      strokes[Int(shade)].add("M{column} {row}h{size}")
-    })
-  }
-
-  var paths = List<Html>()
-  for shade in Shade.all {
-    paths.push("<path d='{strokes[Int(shade)]}' stroke='{shade.color}'/>")
-  }
-
-  step = F64(columns.spacing) * frame.scale
-  (left, bottom) = (frame.x(columns.at(0)) - step / 2.0, frame.y(rows.at(0)))
-  """
-    <g transform="matrix({step} 0 0 {-step} {left} {bottom})" shape-rendering="crispEdges">{paths}</g>
-    """
-}
 
 // The longest walk to each exit. The very longest is drawn last and heaviest. These walks often
 // start side by side, so only that one has a label at its start.

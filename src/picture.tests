@@ -13,8 +13,10 @@ const hall = """
   grid 1
   """
 
+fn drawn(inspection: Inspection) -> Text { draw(inspection).into_text() else panic("it's UTF-8") }
+
 fn panels_of(text: Str) -> List<Text> {
-  svg = draw(Inspection(plans.read(text), 1000, is_drawn: true))
+  svg = drawn(Inspection(plans.read(text), 1000, is_drawn: true))
   copy svg.split_text("<g transform='translate(0 ").map(part => "{part}")[1..]
 }
 
@@ -40,5 +42,5 @@ test "any plan can be drawn" (seed: u32, scale: Scale) {
     return
   }
 
-  expect draw(inspection).count("<use ") == inspection.checks.size
+  expect drawn(inspection).count("<use ") == inspection.checks.size
 }

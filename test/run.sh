@@ -26,6 +26,9 @@ python3 -c 'import xml.dom.minidom as dom; dom.parse("office.svg")'
 expect_text out 'unreachable   100,100 to 2900,100 (15 points)'
 expect_text out ' 225  FAIL'
 
+# A device can't be written in pieces, as a file is.
+expect_exit 1 "$PROGRAM" "$office" --svg /dev/null
+
 # With its cabinet moved, and more generous limits, the office passes.
 sed -e '/^furniture 600,3000/d' -e 's/^\(limit[a-z-]*\) .*/\1 60000/' "$office" > mended.plan
 expect_exit 0 "$PROGRAM" mended.plan --summary
