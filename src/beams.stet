@@ -22,7 +22,7 @@ pub table Heading | axis: Axis | sign: Int | leftward: Offset       | start: Off
 pub inline fn Heading.next(self) -> Heading { Heading.all[(Int(self) + 1) % 4] }
 
 // The heading that a direction is in. It's east for the offset that goes nowhere.
-fn Heading.of(direction: Offset) -> Heading {
+pub inline fn Heading.of(direction: Offset) -> Heading {
   is_south_or_west = turn(Heading.east.start, direction) < 0
   is_north_or_west = turn(Heading.north.start, direction) >= 0
   Heading.all[Int(is_north_or_west != is_south_or_west) + 2 * Int(is_south_or_west)]
@@ -59,10 +59,10 @@ pub inline fn Arc.each_part(self, visit: fn(Heading, Arc)) {
 }
 
 // A wall as it's seen from the eye, going from its right end to its left one.
-pub data Face { wall: Segment, right: Offset, left: Offset }
+pub data Face { wall: Segment, number: u32, right: Offset, left: Offset }
 
-inline fn Face.of(wall: Segment, eye: Point) -> Face {
-  Face { wall, right: eye.offset_to(wall.from), left: eye.offset_to(wall.to) }
+inline fn Face.of(wall: Segment, number: u32, eye: Point) -> Face {
+  Face { wall, number, right: eye.offset_to(wall.from), left: eye.offset_to(wall.to) }
 }
 
 // Whether the face covers any direction that's strictly within the arc.
@@ -183,7 +183,8 @@ pub inline fn Tracer.trace(
   }
 }
 
-inline fn slope(heading: Heading, direction: Offset) -> F64 {
+// How far a direction goes along the strips, for each unit ahead.
+pub inline fn slope(heading: Heading, direction: Offset) -> F64 {
   (ahead, along) = heading.split(direction)
   F64(along) / F64(ahead)
 }
@@ -226,7 +227,8 @@ inline fn Tracer.find_faces(
       lane = masks.first_set_bit(rest) & 7
       rest = masks.clear_first_set_bit(rest)
       wall = walls.wall(row + lane)
-      @faces.push(Face.of(if ((reversed >> lane) & 1) == 1 { wall.reversed() } else { wall }, eye))
+      facing_eye = if ((reversed >> lane) & 1) == 1 { wall.reversed() } else { wall }
+      @faces.push(Face.of(facing_eye, numbers[lane], eye))
     }
 
     row += lanes

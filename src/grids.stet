@@ -14,7 +14,7 @@ fn Axis.new(low: Int, high: Int, spacing: Distance) -> Axis {
 pub fn Axis.at(self, position: Int) -> Int { @first + position * @spacing }
 
 // How many of the points are below a coordinate.
-fn Axis.count_below(self, coordinate: Int) -> Size {
+pub fn Axis.count_below(self, coordinate: Int) -> Size {
   (coordinate - @first).ceil_div(@spacing).clamp(0, @count)
 }
 

@@ -3,16 +3,13 @@ import masks
 import ./geometry { Offset, Point }
 import ./grids { Grid }
 import ./lengths { Ticks, ticks_per_unit }
-import ./sectors { HalfPlane }
 import ./sight_lines { each_bit }
+import ./stencils { Stencil }
 import ./strips { lanes }
 import ./walks { Choices, ExitId, Walk }
 
 pub const patch_side = 32
 pub const patch_size = patch_side * patch_side
-
-// A set of a patch's points, with a bit for each column of each row.
-pub type Stencil = [u32; patch_side]
 
 // The length that stands for no walk at all.
 pub const no_way = Int.max_value()
@@ -47,46 +44,6 @@ pub inline fn Area.point(self, column: Int, row: Int) -> Point {
 
 pub fn Area.middle(self) -> Point {
   geometry.Bounds { low: @origin, high: @point(@columns - 1, @rows - 1) }.middle()
-}
-
-// Floats hold a half-plane's depths well enough to find exact columns, while they're below this.
-const max_float_depth = 1e15
-
-// Removes the points that aren't in a half-plane around `eye`. Returns false if that's all of them.
-pub inline fn Area.trim(self, edit stencil: Stencil, eye: Point, half: HalfPlane) -> Bool {
-  depth = half.depth(eye.offset_to(@origin))
-  (per_column, per_row) = (-Int(half.along.y) * @spacing, Int(half.along.x) * @spacing)
-  (across, up) = (per_column * (@columns - 1), per_row * (@rows - 1))
-  if depth + min(across, 0) + min(up, 0) >= 0 { return true }
-  if depth + max(across, 0) + max(up, 0) < 0 { return false }
-
-  // Each row starts with a run of columns that are all in, or else all out.
-  flip = if per_column > 0 { u32.max_value() } else { 0 }
-  (start, rise) = if per_column > 0 { (-1 - depth, -per_row) } else { (depth, per_row) }
-  fall = per_column.abs()
-  if F64(start).abs() + F64(rise).abs() * F64(patch_side) < max_float_depth {
-    // The half keeps each quotient well away from a whole number.
-    scale = 1.0 / max(F64(fall), 0.01)
-    (first, step) = ((F64(start) + 0.5) * scale + 1.0, F64(rise) * scale)
-    var counts = [i32(0); patch_side]
-    for row in 0..patch_side {
-      counts[row] = i32((first + F64(i32(row)) * step).to_int_clamped(0, patch_side))
-    }
-
-    for row in 0..patch_side { stencil[row] &= first_columns(counts[row]) ^ flip }
-  } else {
-    for row in 0..@rows {
-      in_row = start + row * rise
-      count = if in_row < 0 { 0 } else if fall == 0 { patch_side } else { in_row / fall + 1 }
-      stencil[row] &= first_columns(i32(min(count, patch_side))) ^ flip
-    }
-  }
-
-  true
-}
-
-inline fn first_columns(count: i32) -> u32 {
-  if count >= patch_side { u32.max_value() } else { ~(u32.max_value() <<% Int(count & 31)) }
 }
 
 // Each point's choices, a row at a time, as the lengths and tags of its best and backup walks.
@@ -133,31 +90,47 @@ pub inline fn Patch.offer(edit self, area: Area, stencil: Stencil, corner: Point
     return
   }
 
-  (left, bottom) = (F64(x) * F64(ticks_per_unit), F64(y) * F64(ticks_per_unit))
-  step = F64(area.spacing) * F64(ticks_per_unit)
-  (tag, rest) = (tag_of(onward), Int(onward.length))
-  for quarter in 0..patch_side / lanes {
-    var across = [0.0; lanes]
-    for lane in 0..lanes {
-      distance = left + F64(quarter * lanes + lane) * step
-      across[lane] = distance * distance
-    }
+  // These are the squares of how far each column and row is from the corner, in ticks.
+  var across = [0.0; patch_side], up = [0.0; patch_side]
+  for line in 0..patch_side {
+    past = F64(i32(line)) * F64(area.spacing)
+    (dx, dy) = ((F64(x) + past) * F64(ticks_per_unit), (F64(y) + past) * F64(ticks_per_unit))
+    (across[line], up[line]) = (dx * dx, dy * dy)
+  }
 
-    rows = masks.bitmask_x32(row => (stencil[row] & (u32(0xff) << (quarter * lanes))) != 0)
-    each_bit(rows, bit => {
-      row = bit & 31
-      up = bottom + F64(row) * step
+  (tag, rest) = (tag_of(onward), Int(onward.length))
+  for half in 0..2 {
+    low = masks.bitmask_x32(row => (stencil[row] & (u32(0xff) << (16 * half))) != 0)
+    high = masks.bitmask_x32(row => (stencil[row] & (u32(0xff00) << (16 * half))) != 0)
+    each_bit(u64(low) | (u64(high) << 32), bit => {
+      (row, column) = (bit & 31, 16 * half + ((bit >> 2) & 8))
+      var squares = [0.0; lanes]
+      for lane in 0..lanes { squares[lane] = across[column + lane] + up[row] }
+      first = row * patch_side + column
+      wanted = (stencil[row] >> column) & @could_gain(first, squares, rest, tag)
+      if wanted == 0 { return }
+
       var legs = [0; lanes]
-      for lane in 0..lanes { legs[lane] = rounded_up_root(across[lane] + up * up) }
-      @offer_lanes(
-        row * patch_side + quarter * lanes,
-        stencil[row] >> (quarter * lanes),
-        legs,
-        rest,
-        tag,
-      )
+      for lane in 0..lanes { legs[lane] = rounded_up_root(squares[lane]) }
+      @offer_lanes(first, wanted, legs, rest, tag)
     })
   }
+}
+
+// The lanes for which a leg with this square might be of use. One that is has a whole tick to
+// spare, which is far more than the floats' rounding.
+inline fn Patch.could_gain(self, first: Int, squares: [F64; lanes], rest: Int, tag: Int) -> u32 {
+  require 0 <= first <= patch_size - lanes
+
+  var gains: u8 = 0
+  for lane in 0..lanes {
+    (best, backup) = (@best[first + lane], @backup[first + lane])
+    to_beat = if exit_in(@best_tag[first + lane]) == exit_in(tag) { best } else { backup }
+    spare = F64(to_beat -% rest)
+    gains |= if squares[lane] < spare * spare.abs() { u8(1) << lane } else { 0 }
+  }
+
+  gains
 }
 
 // The float's root may have been rounded down to a whole number, which the fused product shows.

@@ -6,8 +6,8 @@
 // leg of a walk is rounded up by as much as a tick, so "sure" allows a tick for every leg that the
 // other walk could have.
 import parallel
-import ./beams { Arc, Beam, Heading, Tracer }
-import ./geometry { Coordinate, Difference, Offset, Point, max_coordinate, turn }
+import ./beams { Arc, Beam, Heading, Tracer, slope }
+import ./geometry { Coordinate, Difference, Offset, Point, Segment, max_coordinate, turn }
 import ./grids { Grid }
 import ./lengths { ticks_per_unit }
 import ./routes { Routes }
@@ -23,65 +23,67 @@ pub data HalfPlane { along: Offset, level: Int }
 // It's positive inside, zero on the line and negative outside.
 pub inline fn HalfPlane.depth(self, offset: Offset) -> Int { turn(@along, offset) - @level }
 
+// What's behind a wall is outside.
+inline fn HalfPlane.before(wall: Segment, eye: Point) -> HalfPlane {
+  along = wall.from.offset_to(wall.to)
+  level = turn(along, eye.offset_to(wall.from))
+  HalfPlane { along: if level < 0 { along } else { along.reversed() }, level: -level.abs() }
+}
+
+// The y of the offset at which a direction leaves a half-plane, to within a unit.
+inline fn HalfPlane.rise(self, direction: Offset) -> Int {
+  whole(F64(direction.y) * F64(@level) / F64(turn(@along, direction)))
+}
+
 // A range of y, with both of its ends.
-pub data Heights { low: Coordinate, high: Coordinate }
+pub data Heights { low: Coordinate = max_coordinate, high: Coordinate = -max_coordinate }
 
-pub inline fn Heights.meets(self, low: Int, high: Int) -> Bool { (@low <= high) & (low <= @high) }
-
-// A triangle, edges and all, with one corner at a place. `lead` is twice the place's position, plus
-// one if it's for the place's backup walk. Where walls cross, the batch's `cuts` trim it further.
-pub data Sector {
-  lead: u32,
-  arc: Arc,
-  stop: HalfPlane,
-  first_cut: u32,
-  end_cut: u32,
-  heights: Heights,
+pub inline fn Heights.meets(self, other: Heights) -> Bool {
+  (@low <= other.high) & (other.low <= @high)
 }
 
-pub inline fn Sector.place(self) -> Size { @lead / 2 }
-
-// The offset at which a direction leaves a half-plane, to well within a unit.
-inline fn HalfPlane.reach(self, direction: Offset) -> (F64, F64) {
-  scale = F64(@level) / F64(turn(@along, direction))
-  (F64(direction.x) * scale, F64(direction.y) * scale)
+inline fn Heights.with_those_of(self, other: Heights) -> Heights {
+  Heights { low: min(@low, other.low), high: max(@high, other.high) }
 }
 
-// A range of x that has all of the sector between two heights. `eye` is where its place is.
-pub inline fn Sector.span(self, eye: Point, low: Int, high: Int) -> (F64, F64) {
-  (bottom, top) = (F64(low - eye.y) - 0.5, F64(high - eye.y) + 0.5)
-  (right, left) = (@stop.reach(@arc.right), @stop.reach(@arc.left))
-  var least = F64.infinity(), most = -F64.infinity()
-  for (from, to) in [((0.0, 0.0), right), (right, left), (left, (0.0, 0.0))] {
-    (start, end) = (max(min(from.1, to.1), bottom), min(max(from.1, to.1), top))
-    if start > end { continue }
+// A triangle, edges and all, with one corner at a place. `stop` is the number of the wall along its
+// far edge. If it's negative, that edge is in the batch's `cuts`, at `-1 - stop`.
+pub data Sector { arc: Arc, stop: i32, heights: Heights }
 
-    slope = (to.0 - from.0) / (to.1 - from.1)
-    (first, last) = if from.1 == to.1 {
-      (from.0, to.0)
-    } else {
-      (from.0 + (start - from.1) * slope, from.0 + (end - from.1) * slope)
-    }
+// A sector that ends in the open has one of these. Where walls cross it has several, one after
+// another, and isn't quite a triangle.
+type Cut { half: HalfPlane, is_last: Bool }
 
-    (least, most) = (min(least, min(first, last)), max(most, max(first, last)))
-  }
+// The sectors of a place's best walk if `rank` is 0, and otherwise of its backup.
+pub data Fan { place: u32, rank: u8, first: u32, end: u32, heights: Heights = Heights {} }
 
-  (F64(eye.x) + least - 0.5, F64(eye.x) + most + 0.5)
+// The fans of some places that are next to each other in the list, in order.
+pub type Batch {
+  pub readonly fans: List<Fan> = [],
+  pub readonly sectors: List<Sector> = [],
+  pub readonly heights: Heights = Heights {},
+  cuts: List<Cut> = [],
 }
 
-// The sectors of some places that are next to each other in the list, in order.
-pub data Batch {
-  sectors: List<Sector> = [],
-  cuts: List<HalfPlane> = [],
-  heights: Heights = Heights { low: max_coordinate, high: -max_coordinate },
-}
-
-// A point is in a sector if it's in all of these.
-pub inline fn Batch.each_half_plane(self, sector: Sector, visit: fn(HalfPlane)) {
+// A point is in a sector if it's in all of these. `eye` is where the sector's place is.
+pub inline fn Batch.each_half_plane(
+  self,
+  sector: Sector,
+  eye: Point,
+  walls: [Segment],
+  visit: fn(HalfPlane),
+) {
   visit(HalfPlane { along: sector.arc.right, level: 0 })
   visit(HalfPlane { along: sector.arc.left.reversed(), level: 0 })
-  visit(sector.stop)
-  for cut in @cuts[sector.first_cut..sector.end_cut] { visit(cut) }
+  if sector.stop >= 0 {
+    visit(HalfPlane.before(walls[sector.stop], eye))
+    return
+  }
+
+  for cut in @cuts[-1 - sector.stop..] {
+    visit(cut.half)
+    if cut.is_last { break }
+  }
 }
 
 const places_per_batch = 128
@@ -105,6 +107,8 @@ simd fn Batch.new(
     slack = slack_at(place, scene, lines, grid)
     for rank in 0..2 {
       walk = routes.choices[place].ranked(rank) else break
+      first_sector = u32(batch.sectors.size)
+      var fan = Fan { place: u32(place), rank: u8(rank), first: first_sector, end: first_sector }
       arcs.clear()
       add_useful_arcs(edit arcs, corner, scene.places[walk.via].at, slack)
       for useful in arcs {
@@ -120,7 +124,7 @@ simd fn Batch.new(
               scene, routes, corner.at, walk, heading, clear, ahead,
             ),
             ends: (so_far, beam, ahead) => batch.add(
-              u32(2 * place + rank),
+              edit fan,
               corner.at,
               so_far,
               beam,
@@ -130,42 +134,69 @@ simd fn Batch.new(
           )
         })
       }
+
+      if fan.end > fan.first { batch.fans.push(fan) }
+      batch.heights = batch.heights.with_those_of(fan.heights)
     }
   }
 
+  batch.fans.shrink_to_fit()
   batch.sectors.shrink_to_fit()
+  batch.cuts.shrink_to_fit()
   batch
 }
 
 inline fn Batch.add(
   edit self,
-  lead: u32,
+  edit fan: Fan,
   eye: Point,
   tracer: Tracer,
   beam: Beam,
   heading: Heading,
   ahead: Int,
 ) {
-  first_cut = u32(@cuts.size)
+  var half = HalfPlane { along: heading.leftward, level: -ahead }, stop: i32 = 0, stop_count = 0
+  first_cut = @cuts.size
   tracer.each_stop(beam, face => {
-    along = face.wall.from.offset_to(face.wall.to)
-    @cuts.push(HalfPlane { along, level: turn(along, face.right) })
+    if stop_count > 0 { @cuts.push(Cut { half, is_last: false }) }
+    (half, stop) = (HalfPlane.before(face.wall, eye), i32(face.number))
+    stop_count += 1
   })
 
-  stop = if @cuts.size > first_cut {
-    @cuts.remove(@cuts.size - 1)
-  } else {
-    HalfPlane { along: heading.leftward, level: -ahead }
+  if stop_count != 1 {
+    stop = i32(-1 - first_cut)
+    @cuts.push(Cut { half, is_last: true })
   }
 
-  (right, left) = (stop.reach(beam.arc.right).1, stop.reach(beam.arc.left).1)
-  heights = Heights {
-    low: Coordinate(max(eye.y + whole(min(min(right, left), 0.0)) - 1, -max_coordinate)),
-    high: Coordinate(min(eye.y + whole(max(max(right, left), 0.0)) + 1, max_coordinate)),
+  (right, left) = (half.rise(beam.arc.right), half.rise(beam.arc.left))
+  var sector = Sector {
+    arc: beam.arc,
+    stop,
+    heights: Heights {
+      low: Coordinate(max(eye.y + min(min(right, left), 0) - 1, -max_coordinate)),
+      high: Coordinate(min(eye.y + max(max(right, left), 0) + 1, max_coordinate)),
+    },
   }
 
-  @heights = Heights { low: min(@heights.low, heights.low), high: max(@heights.high, heights.high) }
-  @sectors.push(Sector { lead, arc: beam.arc, stop, first_cut, end_cut: u32(@cuts.size), heights })
+  fan.heights = fan.heights.with_those_of(sector.heights)
+
+  // A beam is often split by something that turns out to be hidden, or that's only seen edge on.
+  for edit recent in @sectors[max(fan.first, Int(fan.end) - 4)..] {
+    if recent.stop != stop { continue }
+    if recent.arc.left == sector.arc.right {
+      recent.arc.left = sector.arc.left
+    } else if recent.arc.right == sector.arc.left {
+      recent.arc.right = sector.arc.right
+    } else {
+      continue
+    }
+
+    recent.heights = recent.heights.with_those_of(sector.heights)
+    return
+  }
+
+  @sectors.push(sector)
+  fan.end += 1
 }
 
 // A walk that turns at a corner without wrapping around it can be made shorter by cutting across.
@@ -213,8 +244,8 @@ inline fn rotated(direction: Offset, cos: F64, sin: F64) -> Offset {
 }
 
 // Whether a corner on one edge of a clear beam offers a shorter walk from all across the beam, this
-// far ahead. If so, it does from everywhere beyond. The points for which it does are a convex set,
-// so it's enough to try the beam's two edges.
+// far ahead. If so, it does from everywhere beyond. Its head start only grows away from the eye and
+// toward its own edge, so it's enough to try one point on the other edge.
 inline fn is_beaten(
   scene: Scene,
   routes: Routes,
@@ -224,9 +255,13 @@ inline fn is_beaten(
   arc: Arc,
   ahead: Int,
 ) -> Bool {
-  for edge in [arc.right, arc.left] {
+  (right, left) = (slope(heading, arc.right), slope(heading, arc.left))
+  least_slope = if right * left > 0.0 { min(right.abs(), left.abs()) } else { 0.0 }
+  radius = F64(ahead) * (1.0 + least_slope * least_slope).sqrt() * (1.0 - 1e-12)
+  for (edge, other_slope) in [(arc.right, left), (arc.left, right)] {
     // The walls of a corner that's exactly this far ahead may not have been met yet.
-    if heading.split(edge).0 >= ahead { continue }
+    (rival_ahead, rival_along) = heading.split(edge)
+    if rival_ahead >= ahead { continue }
 
     var to_beat: Int? = none
     scene.each_place_at(Int(eye.x) + edge.x, Int(eye.y) + edge.y, rival => {
@@ -234,21 +269,15 @@ inline fn is_beaten(
     })
 
     length = to_beat else continue
-    handicap = F64(max(length + scene.places.size + 2 - walk.length, 0)) / F64(ticks_per_unit)
-    if head_start(edge, heading, arc.right, ahead) > handicap
-        and head_start(edge, heading, arc.left, ahead) > handicap {
+    forward = radius / (1.0 + other_slope * other_slope).sqrt()
+    (across, along) = (forward - F64(rival_ahead), forward * other_slope - F64(rival_along))
+    head_start = radius - (across * across + along * along).sqrt()
+
+    // One of these ticks is for the floats' rounding.
+    if head_start * F64(ticks_per_unit) > F64(length + scene.places.size + 2 - walk.length) {
       return true
     }
   }
 
   false
-}
-
-// How much nearer the rival is than the eye, to the point that's this far ahead in a direction.
-// This is never too much.
-inline fn head_start(rival: Offset, heading: Heading, direction: Offset, ahead: Int) -> F64 {
-  scale = F64(ahead) / F64(heading.split(direction).0)
-  (x, y) = (F64(direction.x) * scale, F64(direction.y) * scale)
-  (across, up) = (x - F64(rival.x), y - F64(rival.y))
-  (x * x + y * y).sqrt() * (1.0 - 1e-12) - (across * across + up * up).sqrt()
 }

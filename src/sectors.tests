@@ -16,11 +16,20 @@ fn expect_right_sectors(plan: Plan) {
     point = grid.point(index)
     var covering = Set<Int>()
     for batch in batches {
-      for sector in batch.sectors {
-        var is_inside = true
-        offset = scene.places[sector.place()].at.offset_to(point)
-        batch.each_half_plane(sector, half => if half.depth(offset) < 0 { is_inside = false })
-        if is_inside { covering.add(sector.lead) }
+      for fan in batch.fans {
+        eye = scene.places[fan.place].at
+        for sector in batch.sectors[fan.first..fan.end] {
+          var is_inside = true
+          batch.each_half_plane(sector, eye, scene.walls, half => {
+            if half.depth(eye.offset_to(point)) < 0 { is_inside = false }
+          })
+
+          if not is_inside { continue }
+          covering.add(2 * fan.place + fan.rank)
+          expect [sector.heights, fan.heights, batch.heights].all(
+            heights => heights.low <= point.y <= heights.high
+          )
+        }
       }
     }
 
