@@ -204,13 +204,21 @@ inline fn Tracer.find_faces(
     (from_x, from_y) = (walls.from_x[row..row + lanes], walls.from_y[row..row + lanes])
     (to_x, to_y) = (walls.to_x[row..row + lanes], walls.to_y[row..row + lanes])
     numbers = walls.number[row..row + lanes]
-    var met: u8 = 0, reversed: u8 = 0
+
+    // Keeping these in rows has the compiler build a version for AVX-512 too.
+    var turns = [[0; lanes]; 5]
     for lane in 0..lanes {
       from = eye.offset_to(Point { x: from_x[lane], y: from_y[lane] })
       to = eye.offset_to(Point { x: to_x[lane], y: to_y[lane] })
-      facing = turn(from, to)
-      (from_right, to_right) = (turn(arc.right, from), turn(arc.right, to))
-      (from_left, to_left) = (turn(from, arc.left), turn(to, arc.left))
+      turns[0][lane] = turn(from, to)
+      (turns[1][lane], turns[2][lane]) = (turn(arc.right, from), turn(arc.right, to))
+      (turns[3][lane], turns[4][lane]) = (turn(from, arc.left), turn(to, arc.left))
+    }
+
+    var met: u8 = 0, reversed: u8 = 0
+    for lane in 0..lanes {
+      (facing, from_right, to_right) = (turns[0][lane], turns[1][lane], turns[2][lane])
+      (from_left, to_left) = (turns[3][lane], turns[4][lane])
       front = (facing > 0)
         & (((from_right <= 0) & (to_right > 0)) | ((from_right >= 0) & (from_left > 0)))
       back = (facing < 0)

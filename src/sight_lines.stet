@@ -152,17 +152,18 @@ inline fn Looker.look_across(
   places = scene.filing(crossing.heading.axis).places
   (first, end) = places.rows(crossing.first_cell, crossing.last_cell)
   for row in first..end by lanes {
-    (xs, ys) = (places.x[row..row + lanes], places.y[row..row + lanes])
-    var x: Row = [0; lanes], y: Row = [0; lanes]
-    for lane in 0..lanes { (x[lane], y[lane]) = (xs[lane], ys[lane]) }
+    (x, y) = (places.x[row..row + lanes], places.y[row..row + lanes])
 
     // A line along the edge of the beam has only one of its sides in the beam.
-    var left: u8 = 0, right: u8 = 0
+    var from_right = [0; lanes], to_left = [0; lanes], left: u8 = 0, right: u8 = 0
     for lane in 0..lanes {
       line = eye.offset_to(Point { x: x[lane], y: y[lane] })
-      (from_right, to_left) = (turn(arc.right, line), turn(line, arc.left))
-      left |= if (from_right >= 0) & (to_left > 0) { u8(1) << lane } else { 0 }
-      right |= if (from_right > 0) & (to_left >= 0) { u8(1) << lane } else { 0 }
+      (from_right[lane], to_left[lane]) = (turn(arc.right, line), turn(line, arc.left))
+    }
+
+    for lane in 0..lanes {
+      left |= if (from_right[lane] >= 0) & (to_left[lane] > 0) { u8(1) << lane } else { 0 }
+      right |= if (from_right[lane] > 0) & (to_left[lane] >= 0) { u8(1) << lane } else { 0 }
     }
 
     in_range = first_lanes(end - row)
@@ -188,16 +189,21 @@ inline fn Looker.look_across(
   }
 }
 
-type Row = [Coordinate; lanes]
-
 // A bit for each point whose line from the eye has its left side blocked by the face, and likewise
 // its right.
-inline fn blocked_lanes(face: Face, eye: Point, x: Row, y: Row) -> (u8, u8) {
-  var left: u8 = 0, right: u8 = 0
+inline fn blocked_lanes(face: Face, eye: Point, x: [Coordinate], y: [Coordinate]) -> (u8, u8) {
+  require x.size == lanes, y.size == lanes
+
+  var depths = [0; lanes], starts = [0; lanes], ends = [0; lanes]
   for lane in 0..lanes {
     point = Point { x: x[lane], y: y[lane] }
-    is_behind = side(face.wall.from, face.wall.to, point) < 0
-    (start, end) = (side(eye, face.wall.from, point), side(eye, face.wall.to, point))
+    depths[lane] = side(face.wall.from, face.wall.to, point)
+    (starts[lane], ends[lane]) = (side(eye, face.wall.from, point), side(eye, face.wall.to, point))
+  }
+
+  var left: u8 = 0, right: u8 = 0
+  for lane in 0..lanes {
+    (is_behind, start, end) = (depths[lane] < 0, starts[lane], ends[lane])
     left |= if is_behind & (start >= 0) & (end < 0) { u8(1) << lane } else { 0 }
     right |= if is_behind & (start > 0) & (end <= 0) { u8(1) << lane } else { 0 }
   }
