@@ -80,7 +80,7 @@ const max_regions = 64
 fn search(scene: Scene, places: [Point], lines: SightLines, least_size: Int) -> List<Region> {
   size = max(least_size, 1).round_up(group_size)
   var regions = parallel.filled_by(places.size.ceil_div(size), number => {
-    Region(places, scene.exit_count, number * size, size)
+    Region(places, lines, scene.exit_count, number * size, size)
   })
 
   stride = if regions.size > 1 { 4 * scene.strip_width() * ticks_per_unit } else { 1 << 62 }
@@ -98,26 +98,39 @@ fn search(scene: Scene, places: [Point], lines: SightLines, least_size: Int) -> 
   }
 }
 
-// The search among the places from `first` on. `news` has the walks that it last extended, each
-// with the other regions that can see its start. `ties` has the places and lengths at which two
-// walks couldn't be told apart.
+// The search among the places from `first` on. Each of its groups has an audience, of the other
+// regions that can see it. `news` has the walks that it last extended, with their audiences. `ties`
+// has the places and lengths at which two walks couldn't be told apart.
 type Region {
   first: Size,
-  size: Size,
   choices: List<Choices>,
   groups: List<Targets>,
+  audiences: List<u64>,
   frontier: Heap<Lead> = Heap(),
   news: List<(Lead, u64)> = [],
   ties: List<(Size, Ticks)> = [],
 }
 
-fn Region.new(places: [Point], exit_count: Size, first: Size, size: Size) -> Region {
+fn Region.new(
+  places: [Point],
+  lines: SightLines,
+  exit_count: Size,
+  first: Size,
+  size: Size,
+) -> Region {
   count = min(size, places.size - first)
   var region = Region {
     first,
-    size,
     choices: List.filled(count, Choices()),
     groups: List.filled(count.ceil_div(group_size), Targets {}),
+    audiences: List.filled_by(count.ceil_div(group_size), own => {
+      var audience: u64 = 0
+      for group in lines.groups_seen_by(first / group_size + own) {
+        audience |= u64(1) << Int(group / u32(size / group_size))
+      }
+
+      audience & ~(u64(1) << (first / size))
+    }),
   }
 
   for index, at in places[first..first + count] {
@@ -146,8 +159,10 @@ simd fn Region.advance(
   news: [(Lead, u64)],
   horizon: Ticks,
 ) {
-  for (lead, audience) in news {
-    if ((audience >> number) & 1) == 1 { _ = @extend(lead, places, lines) }
+  heard = news.filter(((_, audience)) => ((audience >> number) & 1) == 1)
+  for index, (lead, _) in heard {
+    if heard.get(index + 2) is some((later, _)) { lines.prefetch(later.place) }
+    @extend(lead, places, lines)
   }
 
   @news.clear()
@@ -157,24 +172,20 @@ simd fn Region.advance(
     // It's been beaten.
     if @choices[lead.place - @first].to(lead.exit)?.length != lead.length { continue }
 
-    audience = @extend(lead, places, lines)
+    if @frontier.peek() is some(later) { lines.prefetch(later.place) }
+    @extend(lead, places, lines)
+    audience = @audiences[(lead.place - @first) / group_size]
     if audience != 0 { @news.push((lead, audience)) }
   }
 }
 
-// Offers a walk to each of this region's places that can see its start, and returns the other
-// regions that have such places.
-inline fn Region.extend(edit self, lead: Lead, places: [Point], lines: SightLines) -> u64 {
+// Offers a walk to each of this region's places that can see its start.
+inline fn Region.extend(edit self, lead: Lead, places: [Point], lines: SightLines) {
   Lead { length, exit, place } = lead
   (at, onward) = (places[place], units(length))
-  var audience: u64 = 0
-  lines.each_group(place, (group, seen) => {
-    own = group - @first / group_size
-    if own < 0 or own >= @groups.size {
-      audience |= u64(1) << Int(u32(group * group_size) / u32(@size))
-      return
-    }
-
+  first_group = @first / group_size
+  lines.each_group(place, first_group, first_group + @groups.size, (group, seen) => {
+    own = group - first_group
     each_bit(seen & @groups[own].could_gain(at, exit, onward), lane => {
       (index, neighbor) = (own * group_size + lane, group * group_size + lane)
       walk = Walk { length: length + lengths.between(places[neighbor], at), exit, via: place }
@@ -184,8 +195,6 @@ inline fn Region.extend(edit self, lead: Lead, places: [Point], lines: SightLine
       }
     })
   })
-
-  audience
 }
 
 // Returns whether the walk was kept, and is new to the places that can see this one.

@@ -20,17 +20,37 @@ type View { others: List<u32>, rows: List<u16> }
 
 pub type SightLines { views: List<View> }
 
-// Visits each group that has places in sight of this one, in order, with a bit for each of those.
-pub inline fn SightLines.each_group(self, place: Size, visit: fn(Size, u16)) {
+// The groups that have a place in sight of any in this one, in order.
+pub inline fn SightLines.groups_seen_by(self, group: Size) -> [u32] { @views[group].others }
+
+// Visits each group from `first` up to `end` that has places in sight of this one, in order, with a
+// bit for each of those.
+pub inline fn SightLines.each_group(
+  self,
+  place: Size,
+  first: Size,
+  end: Size,
+  visit: fn(Size, u16),
+) {
   View { others, rows } = @views[place / group_size]
-  first = place % group_size * others.size
-  for start in 0..others.size by 32 {
-    row = rows[first + start..first + start + 32]
-    in_sight = u64(masks.bitmask_x32(lane => row[lane] != 0))
-    each_bit(in_sight & ((u64(1) << min(others.size - start, 32)) - 1), lane => {
-      visit(others[start + lane], row[lane])
+  offset = place % group_size * others.size
+  (from, to) =
+    (others.partition_point(other => other < first), others.partition_point(other => other < end))
+  for start in from..to by 64 {
+    row = rows[offset + start..offset + start + 64]
+    in_sight = masks.bitmask_x64(lane => row[lane] != 0)
+    each_bit(in_sight & (u64.max_value() >> max(start + 64 - to, 0)), lane => {
+      visit(others[start + lane], row[lane & 63])
     })
   }
+}
+
+// Starts to fetch what `each_group` reads.
+pub inline fn SightLines.prefetch(self, place: Size) {
+  View { others, rows } = @views[place / group_size]
+  for start in 0..others.size by 16 { others.prefetch(start) }
+  offset = place % group_size * others.size
+  for start in offset..offset + others.size + 64 by 32 { rows.prefetch(start) }
 }
 
 // How many others a place can see.
@@ -87,7 +107,7 @@ simd fn View.new(forward: [List<Block>], group: Size, seen_by: [(u32, u32)]) -> 
   var others = forward[group].map(block => block.other) + seen_by.map(((other, _)) => other)
   others.sort()
   others.dedup()
-  var rows = List.filled(others.size * group_size + 32, u16(0))
+  var rows = List.filled(others.size * group_size + 64, u16(0))
   for block in forward[group] {
     column = others.partition_point(other => other < block.other)
     for place in 0..group_size { rows[place * others.size + column] = block.rows[place] }

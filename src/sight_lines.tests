@@ -12,9 +12,13 @@ fn expect_plain_sight_lines(scene: Scene) {
       if other != index and plain.is_clear(scene.walls, from, to) { expected.push(other) }
     }
 
-    lines.each_group(index, (group, seen) => {
-      each_bit(seen, lane => found.push(group * group_size + lane))
-    })
+    middle = index % 5
+    for (first, end) in [(0, middle), (middle, scene.places.size + middle)] {
+      lines.each_group(index, first, end, (group, seen) => {
+        expect lines.groups_seen_by(index / group_size).has(u32(group))
+        each_bit(seen, lane => found.push(group * group_size + lane))
+      })
+    }
 
     expect found == expected and lines.count(index) == expected.size
   }
