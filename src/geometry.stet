@@ -31,13 +31,16 @@ pub inline fn side(from: Point, to: Point, point: Point) -> Int {
 pub fn Bounds.around(points: [Point]) -> Bounds {
   require not points.is_empty()
 
-  var low = points[0], high = points[0]
-  for point in points {
-    low = Point { x: min(low.x, point.x), y: min(low.y, point.y) }
-    high = Point { x: max(high.x, point.x), y: max(high.y, point.y) }
-  }
+  var bounds = Bounds { low: points[0], high: points[0] }
+  for point in points { bounds = bounds.including(point) }
+  bounds
+}
 
-  Bounds { low, high }
+pub inline fn Bounds.including(self, point: Point) -> Bounds {
+  Bounds {
+    low: Point { x: min(@low.x, point.x), y: min(@low.y, point.y) },
+    high: Point { x: max(@high.x, point.x), y: max(@high.y, point.y) },
+  }
 }
 
 pub fn Bounds.width(self) -> Int { @high.x - @low.x }

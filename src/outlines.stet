@@ -14,8 +14,13 @@ pub fn Outline.of(points: [Point]) -> Outline? {
   if points.size < 2 { return none }
 
   bounds = Bounds.around(points)
-  corners: List<Point> = if points.size == 2 { copy bounds.corners()[..] } else { copy points }
-  edges = geometry.edges(corners).filter(edge => edge.from != edge.to)
+  var edges = if points.size == 2 {
+    geometry.edges(bounds.corners())
+  } else {
+    geometry.edges(points)
+  }
+
+  edges.retain(edge => edge.from != edge.to)
   if edges.all(edge => edge.is_in_line_with(edges[0])) or meets_itself(edges) { return none }
 
   // An outline always turns toward its inside at its least point.

@@ -1,4 +1,5 @@
 // Reads a floor plan. README.md describes the format.
+import parallel
 import ./doors
 import ./geometry { Point, Segment, max_coordinate }
 import ./outlines { Outline }
@@ -31,15 +32,52 @@ pub fn Plan.barriers(self) -> List<Segment> {
 // `line` is none if the mistake is something that's missing.
 pub data Mistake { line: Int?, message: Text }
 
+const lines_per_batch = 512
+
+// Each line is understood by itself, side by side with the others, and then they're put together in
+// order.
 pub fn read(text: Str) -> Plan {
+  lines = text.trim_prefix("\u{feff}").lines()
+  batches = parallel.filled_by(lines.size.ceil_div(lines_per_batch), batch => {
+    statements_in(lines, batch * lines_per_batch)
+  })
+
   var draft = Draft {}
-  for index, line in text.trim_prefix("\u{feff}").lines() {
-    words = line.cut('#').0.words().list()
-    if words.is_empty() { continue }
-    draft.add(Line { number: index + 1, keyword: words[0], words: words[1..] })
+  for statements in take batches {
+    for (number, statement) in take statements { draft.add(number, statement) }
   }
 
   draft.finish()
+}
+
+type Statement =
+  | unit(Text)
+  | floor(Outline)
+  | wall(Segment)
+  | furniture(Outline)
+  | door(Segment)
+  | exit(Exit)
+  | limit(Distance)
+  | limit_closed(Distance)
+  | grid(Distance)
+  | mistake(Mistake)
+
+// What one batch of lines says, with their numbers, as far as its first mistake.
+fn statements_in(lines: [Str], first: Size) -> List<(Int, Statement)> {
+  var statements = List<(Int, Statement)>(), words = List<Str>()
+  for index in first..min(first + lines_per_batch, lines.size) {
+    words.clear()
+    for word in lines[index].cut('#').0.words() { words.push(word) }
+    if words.is_empty() { continue }
+
+    line = Line { number: index + 1, keyword: words[0], words: words[1..] }
+    line.each_statement(statement => statements.push((line.number, statement))) catch mistake {
+      statements.push((line.number, :mistake(mistake)))
+      break
+    }
+  }
+
+  statements
 }
 
 type Line { number: Int, keyword: Str, words: [Str] }
@@ -84,9 +122,47 @@ fn Line.name(self, words: [Str]) -> Text {
   name
 }
 
-fn Line.set_once<T>(self, edit setting: T?, take value: T) {
-  if setting is not none { fail @mistake("{@keyword} is given twice") }
-  setting = value
+fn Line.each_statement(self, add: fn(take Statement)) {
+  match @keyword {
+    "unit" => add(:unit(@name(@words)))
+    "floor" => add(:floor(@outline()))
+    "wall" => {
+      points = @wall_points()
+      for index in 1..points.size {
+        add(:wall(Segment { from: points[index - 1], to: points[index] }))
+      }
+    }
+    "furniture" => add(:furniture(@outline()))
+    "door" => add(:door(@door()))
+    "exit" => add(:exit(@exit()))
+    "limit" => add(:limit(@distance()))
+    "limit-closed" => add(:limit_closed(@distance()))
+    "grid" => add(:grid(@distance()))
+    else => fail @mistake("\"{@keyword}\" isn't one of {keywords}")
+  }
+}
+
+const keywords = "unit, floor, wall, furniture, door, exit, limit, limit-closed and grid"
+
+fn Line.wall_points(self) -> List<Point> {
+  var points = @points()
+  points.dedup()
+  if points.size < 2 { fail @mistake("a wall needs at least two different points") }
+  points
+}
+
+fn Line.door(self) -> Segment {
+  points = @points()
+  if points.size != 2 or points[0] == points[1] {
+    fail @mistake("a door needs two different points")
+  }
+
+  Segment { from: points[0], to: points[1] }
+}
+
+fn Line.exit(self) -> Exit {
+  last = @words.last() else fail @mistake("exit needs a name and a point")
+  Exit { at: @point(last), name: @name(@words[..@words.size - 1]) }
 }
 
 // Lines may come in any order, so doors and exits keep their line numbers until all have been read.
@@ -102,67 +178,46 @@ type Draft {
   spacing: Distance? = none,
 }
 
-fn Draft.add(edit self, line: Line) {
-  match line.keyword {
-    "unit" => line.set_once(edit @unit, line.name(line.words))
-    "floor" => line.set_once(edit @floor, line.outline())
-    "wall" => @add_wall(line)
-    "furniture" => @furniture.push(line.outline())
-    "door" => @add_door(line)
-    "exit" => @add_exit(line)
-    "limit" => line.set_once(edit @limit, line.distance())
-    "limit-closed" => line.set_once(edit @limit_closed, line.distance())
-    "grid" => line.set_once(edit @spacing, line.distance())
-    else => fail line.mistake("\"{line.keyword}\" isn't one of {keywords}")
+fn Draft.add(edit self, line: Int, take statement: Statement) {
+  match take statement {
+    :unit(name) => set_once(edit @unit, name, line, "unit")
+    :floor(outline) => set_once(edit @floor, outline, line, "floor")
+    :wall(wall) => @walls.push(wall)
+    :furniture(piece) => @furniture.push(piece)
+    :door(door) => @doors.push((line, door))
+    :exit(exit) => @add_exit(line, exit)
+    :limit(limit) => set_once(edit @limit, limit, line, "limit")
+    :limit_closed(limit) => set_once(edit @limit_closed, limit, line, "limit-closed")
+    :grid(spacing) => set_once(edit @spacing, spacing, line, "grid")
+    :mistake(mistake) => fail mistake
   }
 }
 
-const keywords = "unit, floor, wall, furniture, door, exit, limit, limit-closed and grid"
-
-fn Draft.add_wall(edit self, line: Line) {
-  var points = line.points()
-  points.dedup()
-  if points.size < 2 {
-    fail line.mistake("a wall needs at least two different points")
-  }
-
-  for index in 1..points.size {
-    @walls.push(Segment { from: points[index - 1], to: points[index] })
-  }
+fn set_once<T>(edit setting: T?, take value: T, line: Int, keyword: Str) {
+  if setting is not none { fail Mistake { line, message: "{keyword} is given twice" } }
+  setting = value
 }
 
-fn Draft.add_door(edit self, line: Line) {
-  points = line.points()
-  if points.size != 2 or points[0] == points[1] {
-    fail line.mistake("a door needs two different points")
-  }
-
-  @doors.push((line.number, Segment { from: points[0], to: points[1] }))
-}
-
-fn Draft.add_exit(edit self, line: Line) {
-  last = line.words.last() else fail line.mistake("exit needs a name and a point")
-  exit = Exit { at: line.point(last), name: line.name(line.words[..line.words.size - 1]) }
-
+fn Draft.add_exit(edit self, line: Int, take exit: Exit) {
   // A twin would stay open when this exit is closed.
   if @exits.any(((_, other)) => other.name == exit.name or other.at == exit.at) {
-    fail line.mistake("another exit has the same name or the same place")
+    fail Mistake { line, message: "another exit has the same name or the same place" }
   }
 
-  @exits.push((line.number, exit))
+  @exits.push((line, exit))
 }
 
 fn missing(keyword: Str) -> Mistake {
   Mistake { line: none, message: "the plan has no {keyword} line" }
 }
 
-fn Draft.finish(self) -> Plan {
+fn Draft.finish(take self) -> Plan {
   limit = @limit else fail missing("limit")
   var plan = Plan {
     unit: @unit else "units",
     floor: @floor else fail missing("floor"),
     walls: @walls,
-    furniture: @furniture,
+    furniture: @furniture.take(),
     doors: @doors.map(((_, door)) => door),
     exits: @exits.map(((_, exit)) => exit),
     limit,
@@ -173,8 +228,8 @@ fn Draft.finish(self) -> Plan {
   if plan.exits.is_empty() { fail missing("exit") }
 
   plan.walls = @cut_doors(plan)
-  for (line, exit) in @exits {
-    if exit_problem(exit.at, plan) is some(message) { fail Mistake { line, message } }
+  for index, problem in parallel.map(plan.exits, exit => exit_problem(exit.at, plan)) {
+    if problem is some(message) { fail Mistake { line: @exits[index].0, message } }
   }
 
   plan

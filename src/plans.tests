@@ -67,3 +67,10 @@ test "a plan needs a floor, an exit, a limit and a grid" {
   keyword = each("floor", "exit", "limit", "grid")
   expect complaint(room.replace(keyword, "#")) == "0: the plan has no {keyword} line"
 }
+
+test "the first mistake is the one that's reported, however far apart they are" {
+  gap = "furniture 1,1 2,2\n".repeat(2 * lines_per_batch)
+  (first, second) = each(("grid 3", "wal"), ("wal", "grid 3"), ("exit A 99,0", "exit B 0,99"))
+  line = 5 + 2 * lines_per_batch
+  expect complaint_about("{gap}{first}\n{gap}{second}").starts_with("{line}: ")
+}

@@ -47,7 +47,7 @@ inline fn units(length: Ticks) -> F32 { F32(length) / F32(ticks_per_unit) }
 // short.
 inline fn generous_units(length: Ticks) -> F32 { units(length) * 1.000002 }
 
-const places_per_region = 2048
+const places_per_region = 1024
 
 pub fn Routes.new(scene: Scene, lines: SightLines) -> Routes {
   Routes.by_regions(scene, lines, places_per_region)

@@ -1,5 +1,6 @@
 // Everything that sight lines run between or into, filed so that beams can find it.
 import parallel
+import sorted/numbers
 import ./geometry { Bounds, Point, Segment, max_coordinate, side }
 import ./outlines { Outline }
 import ./plans { Plan }
@@ -37,20 +38,12 @@ pub fn Scene.new(take walls: List<Segment>, furniture: [Outline], exits: [Point]
     }
   }
 
-  var ends = List<Point>()
-  ends.reserve_exact(walls.size + first_solid)
-  for wall in walls { ends.push(wall.from) }
-  for wall in walls[..first_solid] { ends.push(wall.to) }
-  around_ends = Bounds.around(ends)
-  bounds = Bounds.around([around_ends.low, around_ends.high] + exits)
+  var bounds = Bounds.around([walls[0].from] + exits)
+  for wall in walls { bounds = bounds.including(wall.from).including(wall.to) }
   layouts = Axis.all.map(axis => Strips(axis, bounds, walls.size))
 
-  // Corners that are close on the plan stay close in the list.
-  (_, tables) = parallel.both_complete(
-    () => {
-      ends.sort_by_int(at => z_order(at))
-      ends.dedup()
-    },
+  var (ends, tables) = parallel.both_complete(
+    () => ends_in_z_order(walls, first_solid),
     () => parallel.map(layouts, layout => WallTable(layout, walls)),
   )
 
@@ -63,12 +56,16 @@ pub fn Scene.new(take walls: List<Segment>, furniture: [Outline], exits: [Point]
 
   points = places.map(place => place.at)
   var filings = List<Filing>()
-  for axis, filed in take tables {
-    strips = layouts[axis]
-    filings.push(Filing { strips, walls: filed, places: PointTable(strips, points) })
+  for axis, filed in take parallel.map(layouts, layout => PointTable(layout, points)) {
+    filings.push(Filing { strips: layouts[axis], walls: tables.remove(0), places: filed })
   }
 
-  is_enclosed = enclosed_places(furniture, filings[0], exits.size, places.size)
+  var is_enclosed = List.filled(places.size, false)
+  pieces = furniture.chunks(1024).list()
+  for enclosed in parallel.map(pieces, batch => enclosed_places(batch, filings[0], exits.size)) {
+    for number in enclosed { is_enclosed[number] = true }
+  }
+
   Scene { walls, first_solid, places, exit_count: exits.size, is_enclosed, filings }
 }
 
@@ -104,9 +101,35 @@ pub inline fn Scene.clearance(self, place: Size, enough: Int) -> Int {
   clearance
 }
 
+// The z order of each place where a wall ends, once each. So corners that are close on the plan are
+// close in the list. An edge of furniture ends where another starts.
+fn ends_in_z_order(walls: [Segment], first_solid: Size) -> List<Int> {
+  var ends = List<Int>()
+  ends.reserve_exact(walls.size + first_solid)
+  for wall in walls { ends.push(z_order(wall.from)) }
+  for wall in walls[..first_solid] { ends.push(z_order(wall.to)) }
+  numbers.sort_ints(edit ends)
+  ends.dedup()
+  ends
+}
+
 // A point's position on a curve that fills each square of the plan before it goes on to the next.
 fn z_order(point: Point) -> Int {
   spread_bits(point.x + max_coordinate) | (spread_bits(point.y + max_coordinate) << 1)
+}
+
+fn from_z_order(position: Int) -> Point {
+  Point(gather_bits(position) - max_coordinate, gather_bits(position >> 1) - max_coordinate)
+}
+
+// Moves each even bit to half its position.
+fn gather_bits(number: Int) -> Int {
+  var bits = number & 0x1555_5555_5555_5555
+  bits = (bits | (bits >> 1)) & 0x3333_3333_3333_3333
+  bits = (bits | (bits >> 2)) & 0x0f0f_0f0f_0f0f_0f0f
+  bits = (bits | (bits >> 4)) & 0x00ff_00ff_00ff_00ff
+  bits = (bits | (bits >> 8)) & 0x0000_ffff_0000_ffff
+  (bits | (bits >> 16)) & 0x7fff_ffff
 }
 
 // Moves each of 31 bits to twice its position.
@@ -119,9 +142,10 @@ fn spread_bits(number: Int) -> Int {
   (bits | (bits << 1)) & 0x1555_5555_5555_5555
 }
 
-fn corners_at(ends: [Point], strips: Strips, walls: WallTable) -> List<Corner> {
+fn corners_at(ends: [Int], strips: Strips, walls: WallTable) -> List<Corner> {
   var corners = List<Corner>(), nearby = List<Segment>()
-  for at in ends {
+  for position in ends {
+    at = from_z_order(position)
     cell = strips.cell_holding(at)
     (first, end) = walls.rows(cell, cell)
     nearby.clear()
@@ -136,15 +160,10 @@ fn corners_at(ends: [Point], strips: Strips, walls: WallTable) -> List<Corner> {
   corners
 }
 
-// For each place, whether it may be able to see the inside of a piece of furniture.
-fn enclosed_places(
-  furniture: [Outline],
-  filing: Filing,
-  exit_count: Size,
-  place_count: Size,
-) -> List<Bool> {
+// The places that may be able to see the inside of a piece of furniture.
+fn enclosed_places(furniture: [Outline], filing: Filing, exit_count: Size) -> List<u32> {
   Filing { strips, places, .. } = filing
-  var is_enclosed = List.filled(place_count, false)
+  var enclosed = List<u32>()
   for piece in furniture {
     Bounds { low, high } = piece.bounds
     for strip in strips.holding(low.x)..=strips.holding(high.x) {
@@ -155,10 +174,10 @@ fn enclosed_places(
 
         // A corner's wedge shuts out what's inside the piece that juts out there.
         if number >= exit_count and piece.juts_out_at(at) { continue }
-        if piece.covers(at) { is_enclosed[number] = true }
+        if piece.covers(at) { enclosed.push(number) }
       }
     }
   }
 
-  is_enclosed
+  enclosed
 }

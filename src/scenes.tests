@@ -35,5 +35,5 @@ test "z order takes a bit from each coordinate in turn" (point: Point) {
     position |= (Int((x >> bit) & 1) | (Int((y >> bit) & 1) << 1)) << (2 * bit)
   }
 
-  expect z_order(point) == position
+  expect z_order(point) == position and from_z_order(position) == point
 }
