@@ -9,7 +9,7 @@ import io
 import system
 import ./inspections { Inspection }
 import ./picture { Picture, picture_end }
-import ./plans { Mistake }
+import ./plans { Mistake, Plan }
 import ./report
 
 // Checks the walking distance to an exit from all over a floor plan, and again with each exit
@@ -35,9 +35,12 @@ fn inspect(options: Options) -> Inspection {
     fail Mistake { line: none, message: "the picture would overwrite the plan" }
   }
 
-  bytes = io.reader_or_stdin(options.plan?.path()).read_all()
-  text = bytes.utf8() else fail Mistake { line: none, message: "the plan isn't UTF-8 text" }
-  Inspection(plans.read(text), options.max_points, is_drawn: options.svg is not none)
+  Inspection(read_plan(options.plan?.path()), options.max_points, is_drawn: options.svg is not none)
+}
+
+fn read_plan(path: Path?) -> Plan {
+  bytes = io.reader_or_stdin(path).read_all()
+  plans.read(bytes.utf8() else fail Mistake { line: none, message: "the plan isn't UTF-8 text" })
 }
 
 fn save_picture(inspection: Inspection, path: Path) {

@@ -7,8 +7,13 @@ import ./scenes { Scene }
 import ./sight_lines { SightLines, each_bit, group_size }
 import ./walks { Choices, ExitId, Walk }
 
-// The places are the exits, in the plan's order, and then the corners. Each has its own choices.
-pub type Routes { pub readonly places: List<Point>, pub readonly choices: List<Choices> }
+// The places are the exits, in the plan's order, and then the corners. Each has its own choices,
+// and a count of the other places that it can see.
+pub type Routes {
+  pub readonly places: List<Point>,
+  pub readonly choices: List<Choices>,
+  pub readonly sight_counts: List<u32>,
+}
 
 // A walk that's waiting to be extended, and the position of the place where it starts.
 type Lead { length: Ticks, exit: ExitId, place: u32 }
@@ -49,26 +54,26 @@ inline fn generous_units(length: Ticks) -> F32 { units(length) * 1.000002 }
 
 const places_per_region = 1024
 
-pub fn Routes.new(scene: Scene, lines: SightLines) -> Routes {
-  Routes.by_regions(scene, lines, places_per_region)
-}
+pub fn Routes.new(scene: Scene) -> Routes { Routes.by_regions(scene, places_per_region) }
 
 // This is Dijkstra's search, run outward from all the exits at once.
 //
 // Of two equal walks, a corner keeps the one with the longer first leg. If those are equal too, as
 // on a symmetrical floor, it keeps whichever a single search finds first. So a search by regions is
 // only used if it ends with no such tie.
-fn Routes.by_regions(scene: Scene, lines: SightLines, region_size: Int) -> Routes {
+fn Routes.by_regions(scene: Scene, region_size: Int) -> Routes {
+  lines = SightLines(scene)
   places = scene.places.map(place => place.at)
   var regions = search(scene, places, lines, max(region_size, places.size.ceil_div(max_regions)))
   if regions.size > 1 and regions.any(region => region.has_tie()) {
     regions = search(scene, places, lines, places.size)
   }
 
+  sight_counts = lines.into_counts()
   var choices = List<Choices>()
   choices.reserve_exact(places.size)
   for region in take regions { choices.extend(region.choices) }
-  Routes { places, choices }
+  Routes { places, choices, sight_counts }
 }
 
 // A set of regions is a u64.

@@ -15,7 +15,7 @@ test "routes match a separate search for each exit" (
   walls = sketches.any_walls(edit rng, scale, wall_count)
   exits = List.filled_by(exit_count, _ => sketches.any_point(edit rng, scale))
   scene = Scene(walls, [], exits)
-  routes = Routes(scene, SightLines(scene))
+  routes = Routes(scene)
   searches = exits.map(exit => plain.corner_walks(walls, exit))
   for place in exit_count..routes.places.size {
     corner = scene.places[place]
@@ -36,7 +36,7 @@ test "an exit in a wall isn't a way through it" {
   room = geometry.edges([Point(0, 0), Point(9, 0), Point(9, 9), Point(0, 9)])
   walls = room + [wall(4, 0, 4, 9), wall(9, 5, 7, 5)]
   scene = Scene(walls, [], [Point(0, 5), Point(4, 5)])
-  routes = Routes(scene, SightLines(scene))
+  routes = Routes(scene)
   tip = routes.places.find(Point(7, 5)) else panic("it's a corner")
   expect routes.choices[tip].shortest(none) == Walk { length: 3 * 1024, exit: 1, via: 1 }
   expect routes.choices[tip].shortest(1) is none
@@ -71,5 +71,5 @@ fn plain_choices(scene: Scene) -> List<Choices> {
 test "a search by regions keeps the very same walks as the plain one" (seed: u32, scale: Scale) {
   var rng = random.new(seed)
   scene = Scene.of(sketches.any_open_plan(edit rng, scale))
-  expect Routes.by_regions(scene, SightLines(scene), group_size).choices == plain_choices(scene)
+  expect Routes.by_regions(scene, group_size).choices == plain_choices(scene)
 }

@@ -13,7 +13,6 @@ import ./lengths { ticks_per_unit }
 import ./routes { Routes }
 import ./scenes { Scene }
 import ./sight { Corner }
-import ./sight_lines { SightLines }
 import ./strips { whole }
 import ./walks { Walk }
 
@@ -88,23 +87,17 @@ pub inline fn Batch.each_half_plane(
 
 const places_per_batch = 128
 
-pub fn find(scene: Scene, lines: SightLines, routes: Routes, grid: Grid) -> List<Batch> {
+pub fn find(scene: Scene, routes: Routes, grid: Grid) -> List<Batch> {
   parallel.filled_by(scene.places.size.ceil_div(places_per_batch), number => {
-    Batch.new(scene, lines, routes, grid, number * places_per_batch)
+    Batch.new(scene, routes, grid, number * places_per_batch)
   })
 }
 
-simd fn Batch.new(
-  scene: Scene,
-  lines: SightLines,
-  routes: Routes,
-  grid: Grid,
-  first: Size,
-) -> Batch {
+simd fn Batch.new(scene: Scene, routes: Routes, grid: Grid, first: Size) -> Batch {
   var batch = Batch {}, tracer = Tracer(), arcs = List<Arc>()
   for place in first..min(first + places_per_batch, scene.places.size) {
     corner = scene.places[place]
-    slack = slack_at(place, scene, lines, grid)
+    slack = slack_at(place, scene, routes, grid)
     for rank in 0..2 {
       walk = routes.choices[place].ranked(rank) else break
       first_sector = u32(batch.sectors.size)
@@ -203,10 +196,10 @@ inline fn Batch.add(
 // If it turns by the angle t, and can be cut from `a` before the corner to `b` after it, that saves
 // at least (1 - cos t) / (1/a + 1/b). This returns the 1 - cos t at which the saving is sure to be
 // more than is lost by rounding. The shorter walk only gains turns at places that the corner sees.
-inline fn slack_at(place: Size, scene: Scene, lines: SightLines, grid: Grid) -> F64 {
+inline fn slack_at(place: Size, scene: Scene, routes: Routes, grid: Grid) -> F64 {
   after = F64(scene.clearance(place, 4 * grid.columns.spacing))
   before = min(grid.clearance(scene.places[place].at), after)
-  F64(lines.count(place) + 2) / F64(ticks_per_unit) * (1.0 / before + 1.0 / after)
+  F64(Int(routes.sight_counts[place]) + 2) / F64(ticks_per_unit) * (1.0 / before + 1.0 / after)
 }
 
 // The directions from which a walk wraps around the corner on its way to `via`, or nearly does.

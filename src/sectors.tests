@@ -7,9 +7,8 @@ import ./sketches { Scale }
 fn expect_right_sectors(plan: Plan) {
   grid = Grid(plan.floor.bounds, plan.spacing)
   scene = Scene.of(plan)
-  lines = SightLines(scene)
-  routes = Routes(scene, lines)
-  batches = find(scene, lines, routes, grid)
+  routes = Routes(scene)
+  batches = find(scene, routes, grid)
   for index, is_sampled in plain.members(grid.standing_room(plan), grid) {
     if not is_sampled { continue }
 

@@ -52,21 +52,29 @@ pub fn Shading.new(plan: Plan) -> Shading {
 pub simd fn Shading.add(edit self, area: Area, patch: Patch) {
   @rows.grow_to(area.rows, List<Change>())
   (limit, limit_closed) = (@limit, @limit_closed)
-  var tones = [0; patch_side + 1]
-  for row in 0..area.rows {
-    edit changes = @rows[row]
-    tones[0] = changes.last().map(last => (Int(last.exit) << 9) | last.levels) else -1
-    first = (row & 31) * patch_side
+
+  // A tone is a point's levels and its exit in one number. Each row's come after its last before.
+  var tones = [0; patch_side * (patch_side + 1)]
+  for row in 0..patch_side {
+    var found = [0; patch_side]
     for column in 0..patch_side {
-      (best, backup) = (patch.best[first + column], patch.backup[first + column])
-      tones[column + 1] = (exit_in(patch.best_tag[first + column]) << 9)
+      at = row * patch_side + column
+      (best, backup) = (patch.best[at], patch.backup[at])
+      found[column] = (exit_in(patch.best_tag[at]) << 9)
         | level_of(best, limit)
         | (level_of(best, limit_closed) << 3)
         | (level_of(backup, limit_closed) << 6)
     }
 
-    each_bit(masks.bitmask_x32(column => tones[column + 1] != tones[column]), column => {
-      tone = tones[column + 1]
+    for column in 0..patch_side { tones[row * (patch_side + 1) + 1 + column] = found[column] }
+  }
+
+  for row in 0..area.rows {
+    edit changes = @rows[row]
+    edit in_row = tones[row * (patch_side + 1)..(row + 1) * (patch_side + 1)]
+    in_row[0] = changes.last().map(last => (Int(last.exit) << 9) | last.levels) else -1
+    each_bit(masks.bitmask_x32(column => in_row[column + 1] != in_row[column]), column => {
+      tone = in_row[column + 1]
       changes.push(Change {
         column: u32(area.left + column),
         levels: u16(tone & 511),

@@ -18,7 +18,7 @@ type Block { other: u32, rows: [u16; group_size] = [0; group_size] }
 // all of its second place's, and so on. They're followed by a spare vector's worth.
 type View { others: List<u32>, rows: List<u16> }
 
-pub type SightLines { views: List<View> }
+pub type SightLines { views: List<View>, counts: List<u32> }
 
 // The groups that have a place in sight of any in this one, in order.
 pub inline fn SightLines.groups_seen_by(self, group: Size) -> [u32] { @views[group].others }
@@ -53,12 +53,8 @@ pub inline fn SightLines.prefetch(self, place: Size) {
   for start in offset..offset + others.size + 64 by 32 { rows.prefetch(start) }
 }
 
-// How many others a place can see.
-pub inline fn SightLines.count(self, place: Size) -> Int {
-  View { others, rows } = @views[place / group_size]
-  first = place % group_size * others.size
-  rows[first..first + others.size].sum(seen => seen.count_ones())
-}
+// How many others each place can see.
+pub fn SightLines.into_counts(take self) -> List<u32> { @counts.take() }
 
 pub inline fn each_bit(mask: u64, visit: fn(Int)) {
   var rest = mask
@@ -95,10 +91,20 @@ pub fn SightLines.new(scene: Scene) -> SightLines {
     }
   }
 
-  SightLines {
-    views: parallel.filled_by(group_count, group => {
-      View(forward, group, seen_by[starts[group]..starts[group + 1]])
-    }),
+  var views = List.filled(group_count, View { others: [], rows: [] })
+  var counts = List.filled(scene.places.size, u32(0))
+  parallel.each_index(group_count, group => {
+    views[group] = View(forward, group, seen_by[starts[group]..starts[group + 1]])
+    views[group].count(edit counts.chunk_up_to(group, group_size))
+  })
+
+  SightLines { views, counts }
+}
+
+simd fn View.count(self, edit counts: [u32]) {
+  for place, edit count in counts {
+    row = @rows[place * @others.size..(place + 1) * @others.size]
+    count = u32(row.sum(seen => seen.count_ones()))
   }
 }
 

@@ -20,7 +20,7 @@ fn expect_plain_sight_lines(scene: Scene) {
       })
     }
 
-    expect found == expected and lines.count(index) == expected.size
+    expect found == expected and lines.counts[index] == expected.size
   }
 }
 

@@ -9,7 +9,6 @@ import ./plans { Plan }
 import ./routes { Routes }
 import ./scenes { Scene }
 import ./sectors { Batch, Heights }
-import ./sight_lines { SightLines }
 import ./stencils { Band, Stencil }
 import ./walks { Walk }
 
@@ -23,17 +22,9 @@ pub type Survey {
 
 pub fn Survey.new(plan: Plan) -> Survey {
   grid = Grid(plan.floor.bounds, plan.spacing)
-  scene = Scene.of(plan)
-  lines = SightLines(scene)
-  (routes, sampled) =
-    parallel.both_complete(() => Routes(scene, lines), () => grid.standing_room(plan))
-  Survey {
-    batches: sectors.find(scene, lines, routes, grid),
-    grid,
-    sampled,
-    routes,
-    walls: scene.walls,
-  }
+  (scene, sampled) = parallel.both_complete(() => Scene.of(plan), () => grid.standing_room(plan))
+  routes = Routes(scene)
+  Survey { batches: sectors.find(scene, routes, grid), grid, sampled, routes, walls: scene.walls }
 }
 
 pub fn Survey.band_count(self) -> Int {
