@@ -1,5 +1,6 @@
 // Draws an inspection as SVG, with a panel for each check, one below another.
 import markup
+import parallel
 import ./checks { Check }
 import ./geometry { Bounds, Point, Segment }
 import ./grids { Grid }
@@ -33,12 +34,47 @@ fn Frame.x(self, x: Int) -> F64 { margin + F64(x - @bounds.low.x) * @scale }
 
 fn Frame.y(self, y: Int) -> F64 { header_height + F64(@bounds.high.y - y) * @scale }
 
-fn Frame.place(self, point: Point) -> Text { "{@x(point.x).to_fixed(2)},{@y(point.y).to_fixed(2)}" }
+fn Frame.add_place(self, edit text: Text, point: Point) {
+  add_pixels(edit text, @x(point.x))
+  text.push(',')
+  add_pixels(edit text, @y(point.y))
+}
 
-fn Frame.path(self, points: [Point]) -> Text { "M" + points.map(point => @place(point)).join("L") }
+// This is `to_fixed(2)`, which is left to decide anything that's near a half.
+fn add_pixels(edit text: Text, pixels: F64) {
+  nearest = (pixels * 100.0).round_half_even()
+  if (pixels * 100.0 - nearest).abs() < 0.499 and nearest.to_int(1, 1 << 30) is some(hundredths) {
+    text.add_int(hundredths / 100)
+    text.push('.')
+    text.add_padded(hundredths % 100, 2)
+  } else {
+    text.add(pixels.to_fixed(2))
+  }
+}
+
+fn Frame.place(self, point: Point) -> Text {
+  var text = ""
+  @add_place(edit text, point)
+  text
+}
+
+fn Frame.add_path(self, edit text: Text, points: [Point]) {
+  for index, point in points {
+    text.push(if index == 0 { 'M' } else { 'L' })
+    @add_place(edit text, point)
+  }
+}
+
+fn Frame.path(self, points: [Point]) -> Text {
+  var text = ""
+  @add_path(edit text, points)
+  text
+}
 
 fn Frame.lines(self, segments: [Segment]) -> Text {
-  segments.map(segment => @path([segment.from, segment.to])).join("")
+  var text = ""
+  for segment in segments { @add_path(edit text, [segment.from, segment.to]) }
+  text
 }
 
 fn Frame.polygon(self, outline: Outline) -> Text {
@@ -59,20 +95,24 @@ pub const picture_end = "</svg>\n"
 pub fn Picture.new(inspection: Inspection) -> Picture {
   Inspection { plan, grid, shadings, .. } = inspection
   frame = Frame(plan.floor.bounds)
-  height = F64(inspection.checks.size) * frame.panel_height()
-  start: Html = """
+  (painter, start) = parallel.both_complete(
+    () => Painter(grid, shadings, plan.exits.size),
+    () => opening(plan, frame, inspection.checks.size),
+  )
+
+  Picture { inspection, frame, painter, start }
+}
+
+fn opening(plan: Plan, frame: Frame, panel_count: Size) -> Text {
+  height = F64(panel_count) * frame.panel_height()
+  svg: Html = """
     <svg xmlns="http://www.w3.org/2000/svg" width="{page_width}" height="{height}" viewBox="0 0 {page_width} {height}"
       font-family="sans-serif" font-size="14" stroke-linejoin="round">
     <rect width="100%" height="100%" fill="white"/>
     <defs>{shared_parts(plan, frame)}</defs>
 
     """
-  Picture {
-    inspection,
-    frame,
-    painter: Painter(grid, shadings, plan.exits.size),
-    start: start.xml(),
-  }
+  svg.xml()
 }
 
 // The shaded floor goes between what's `under` it and what's `over` it.
@@ -97,7 +137,11 @@ pub fn Picture.panel(self, number: Size) -> Panel {
     {longest_walks(inspection, check, frame)}
     {exit_signs(inspection.plan, check, frame)}</g>
     """
-  Panel { under: under.xml(), painting: @painter.paint(check.closed), over: over.xml() }
+  Panel {
+    under: under.xml(),
+    painting: @painter.paint(inspection.shadings, check.closed),
+    over: over.xml(),
+  }
 }
 
 pub fn Picture.write_panel<E>(self, panel: Panel, add: fn([u8]) fails E) {

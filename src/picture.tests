@@ -44,3 +44,10 @@ test "any plan can be drawn" (seed: u32, scale: Scale) {
 
   expect drawn(inspection).count("<use ") == inspection.checks.size
 }
+
+test "a position is written with two places" (float: F64, thousandths: i32) {
+  pixels = each(float, F64(thousandths % 2_000_000) / 1000.0, 0.125, -0.001, 0.0)
+  var text = ""
+  add_pixels(edit text, pixels)
+  expect text == pixels.to_fixed(2)
+}

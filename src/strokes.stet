@@ -15,49 +15,49 @@ const shade_count = 6
 // Some whole rows, with the path data for each shade.
 pub type Strokes { paths: [List<u8>; shade_count] }
 
-// The strokes of a band, and where in each path each of its rows ends.
-type Band { strokes: Strokes, row_ends: List<[Size; shade_count]> }
+// Consecutive rows, and where each starts in each path, and then where the last one ends.
+type Sheet { strokes: Strokes, starts: List<[Size; shade_count]> = [[0; shade_count]] }
 
-// `rows_by_exit` has a range of rows that holds all the points that each exit is the nearest to.
-pub type Painter {
-  grid: Grid,
-  shadings: [Shading],
-  undisturbed: Band,
-  rows_by_exit: List<(Size, Size)>,
-}
-
-pub fn Painter.new(grid: Grid, shadings: [Shading], exit_count: Size) -> Painter {
-  var undisturbed = Band { strokes: Strokes(), row_ends: [[0; shade_count]] }
-  var rows_by_exit = List.filled(exit_count, (grid.rows.count, Size(0)))
+// The whole floor, whose bands are written side by side.
+fn Sheet.new(grid: Grid, shadings: [Shading], palette: Palette) -> Sheet {
   bands = parallel.filled_by(shadings.size, number => {
-    var band = Band { strokes: Strokes(), row_ends: [] }
+    var band = Sheet { strokes: Strokes() }
     for row in number * patch_side..min((number + 1) * patch_side, grid.rows.count) {
-      band.strokes.add_row(grid, shadings, row, :undisturbed)
-      band.row_ends.push(band.strokes.sizes())
+      band.strokes.add_row(grid, shadings, row, palette)
+      band.starts.push(band.strokes.sizes())
     }
 
     band
   })
 
-  for shade in 0..shade_count {
-    undisturbed.strokes.paths[shade].reserve_exact(
-      bands.sum(band => band.strokes.paths[shade].size)
-    )
+  var sheet = Sheet { strokes: Strokes() }
+  for shade, edit path in sheet.strokes.paths {
+    path.reserve_exact(bands.sum(band => band.strokes.paths[shade].size))
   }
 
   for band in take bands {
-    before = undisturbed.strokes.sizes()
-    for shade in 0..shade_count {
-      undisturbed.strokes.paths[shade].extend(band.strokes.paths[shade])
-    }
-
-    for ends in band.row_ends {
-      var moved = ends
+    before = sheet.strokes.sizes()
+    for shade, edit path in sheet.strokes.paths { path.extend(band.strokes.paths[shade]) }
+    for start in band.starts[1..] {
+      var moved = start
       for shade in 0..shade_count { moved[shade] += before[shade] }
-      undisturbed.row_ends.push(moved)
+      sheet.starts.push(moved)
     }
   }
 
+  sheet
+}
+
+// `rows_by_exit` has a range of rows that holds all the points that each exit is the nearest to.
+pub type Painter {
+  grid: Grid,
+  all_open: Strokes,
+  undisturbed: Sheet,
+  rows_by_exit: List<(Size, Size)>,
+}
+
+pub fn Painter.new(grid: Grid, shadings: [Shading], exit_count: Size) -> Painter {
+  var rows_by_exit = List.filled(exit_count, (grid.rows.count, grid.rows.count))
   for number, shading in shadings {
     for exit, (first, end) in shading.rows_by_exit {
       edit rows = rows_by_exit[exit]
@@ -65,27 +65,33 @@ pub fn Painter.new(grid: Grid, shadings: [Shading], exit_count: Size) -> Painter
     }
   }
 
-  Painter { grid, shadings, undisturbed, rows_by_exit }
+  all_open = Sheet(grid, shadings, :all_open).strokes
+  Painter { grid, all_open, undisturbed: Sheet(grid, shadings, :undisturbed), rows_by_exit }
 }
 
-// The rows from `first` up to `end` have all that's different about one check.
-pub type Painting { first: Size, end: Size, strokes: Strokes }
+// What's different about one check.
+pub type Painting = all_open | closed(ExitId, Strokes)
 
-pub fn Painter.paint(self, closed: ExitId?) -> Painting {
-  palette: Palette = if closed is some(exit) { :closed(exit) } else { :all_open }
-  (first, end) = if closed is some(exit) { @rows_by_exit[exit] } else { (0, @grid.rows.count) }
+pub fn Painter.paint(self, shadings: [Shading], closed: ExitId?) -> Painting {
+  exit = closed else return :all_open
+  (first, end) = @rows_by_exit[exit]
   var strokes = Strokes()
-  for row in first..end { strokes.add_row(@grid, @shadings, row, palette) }
-  Painting { first, end: max(first, end), strokes }
+  for row in first..end { strokes.add_row(@grid, shadings, row, :closed(exit)) }
+  :closed(exit, strokes)
 }
 
 // Passes on the path data for one shade of the whole floor.
 pub fn Painter.write<E>(self, painting: Painting, shade: Shade, add: fn([u8]) fails E) {
-  Band { strokes, row_ends } = @undisturbed
-  path = strokes.paths[Int(shade)]
-  add(path[..row_ends[painting.first][Int(shade)]])
-  add(painting.strokes.paths[Int(shade)])
-  add(path[row_ends[painting.end][Int(shade)]..])
+  match painting {
+    :all_open => add(@all_open.paths[Int(shade)])
+    :closed(exit, strokes) => {
+      (first, end) = @rows_by_exit[exit]
+      path = @undisturbed.strokes.paths[Int(shade)]
+      add(path[..@undisturbed.starts[first][Int(shade)]])
+      add(strokes.paths[Int(shade)])
+      add(path[@undisturbed.starts[end][Int(shade)]..])
+    }
+  }
 }
 
 fn Strokes.new() -> Strokes { Strokes { paths: [List<u8>(); shade_count] } }

@@ -24,7 +24,7 @@ test "sharing rows between checks gives the same paths as writing each in full" 
       )
     }
 
-    painting = painter.paint(check.closed)
+    painting = painter.paint(shadings, check.closed)
     for shade in Shade.all {
       var path = List<u8>()
       painter.write(painting, shade, piece => path.extend(piece))
