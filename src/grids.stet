@@ -1,4 +1,5 @@
 // Chooses the points of the floor that are sampled.
+import sorted/numbers
 import ./geometry { Bounds, Point, Segment }
 import ./outlines { Outline }
 import ./plans { Distance, Plan }
@@ -76,7 +77,7 @@ pub fn Grid.standing_room(self, plan: Plan) -> PointSet {
   var free = PointSet { words_per_row, words: List.filled(words_per_row * @rows.count, u32(0)) }
   if @count() == 0 { return free }
 
-  var crossings = List<(Int, Int)>()
+  var crossings = List<Int>()
   @fill(edit free, plan.floor, true, edit crossings)
   for piece in plan.furniture {
     @fill(edit free, piece, false, edit crossings)
@@ -88,26 +89,23 @@ pub fn Grid.standing_room(self, plan: Plan) -> PointSet {
   free
 }
 
-// Sets the points inside an outline. Those that are exactly on it may be set or not.
-fn Grid.fill(
-  self,
-  edit free: PointSet,
-  outline: Outline,
-  value: Bool,
-  edit crossings: List<(Int, Int)>,
-) {
+// Sets the points inside an outline. Those that are exactly on it may be set or not. `crossings` is
+// scratch space, for a row and a column in each number.
+fn Grid.fill(self, edit free: PointSet, outline: Outline, value: Bool, edit crossings: List<Int>) {
   crossings.clear()
   for edge in outline.edges {
     (low, high) = edge.ends_from_bottom()
     for row in @rows.count_below(low.y)..@rows.count_below(high.y) {
       x = low.x + ((@rows.at(row) - low.y) * (high.x - low.x)).ceil_div(high.y - low.y)
-      crossings.push((row, @columns.count_below(x)))
+      crossings.push((row << 32) | @columns.count_below(x))
     }
   }
 
   // Each row goes in and out of the outline the same number of times.
-  crossings.sort()
-  for pair in crossings.chunks(2) { free.set(pair[0].0, pair[0].1, pair[1].1, value) }
+  numbers.sort_ints(edit crossings)
+  for pair in crossings.chunks(2) {
+    free.set(pair[0] >> 32, pair[0] & 0xffff_ffff, pair[1] & 0xffff_ffff, value)
+  }
 }
 
 fn Grid.clear_along(self, edit free: PointSet, wall: Segment) {

@@ -35,13 +35,12 @@ pub type Palette = all_open | undisturbed | closed(ExitId)
 // with every exit open, and for their best and backup walks with one closed.
 type Change { column: u32, levels: u16, exit: i32 }
 
-// The shades of one band. `rows_by_exit` has a range of its rows for each exit that's the nearest
-// to any of its points.
+// The shades of one band, and the exits that are the nearest to any of its points.
 pub type Shading {
   limit: Distance,
   limit_closed: Distance,
   rows: List<List<Change>> = [],
-  pub readonly rows_by_exit: Map<ExitId, (Size, Size)> = Map(),
+  pub readonly exits: Set<ExitId> = Set(),
 }
 
 pub fn Shading.new(plan: Plan) -> Shading {
@@ -86,14 +85,14 @@ pub simd fn Shading.add(edit self, area: Area, patch: Patch) {
 
 // Call this after the last patch.
 pub fn Shading.finish(edit self) {
-  for row, edit changes in @rows {
+  for edit changes in @rows {
     changes.shrink_to_fit()
     var last = -1
     for change in changes {
       if (change.exit == last) | (change.exit < 0) { continue }
 
       last = change.exit
-      @rows_by_exit.get_or_insert(u32(last), (row, row)).1 = row + 1
+      @exits.add(u32(last))
     }
   }
 }
