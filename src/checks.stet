@@ -52,18 +52,18 @@ spec fn has_fault(length: Int, limit: Int, fault: Fault) -> Bool {
 
 fn find_runs(stretches: [Stretch], columns: Size, closed: ExitId?, limit: Distance) -> List<Run> {
   // Every point of a stretch that's unreachable or over the limit is in a run.
-  tested claim every stretch in stretches {
-    stretch.longest(closed) <= limit * ticks_per_unit
-      or every index in stretch.first..stretch.end { is_listed(result, index) }
-  }
+  claim every stretch in stretches { is_dealt_with(stretch, closed, limit, result) }
 
   // Every point in a run is in a stretch that has that run's fault.
-  tested claim every run in result {
+  claim every run in result {
     every index in run.first..run.end { is_at_fault(stretches, index, closed, limit, run.fault) }
   }
 
   var runs = List<Run>()
-  for stretch in stretches {
+  for index, stretch in stretches {
+    // Runs only grow, so a point that has been listed stays listed.
+    invariant every done in stretches[..index] { is_dealt_with(done, closed, limit, runs) }
+
     longest = stretch.longest(closed)
     fault = fault_of(longest, limit) else continue
     run = Run { fault, first: stretch.first, end: stretch.end, longest }
@@ -74,8 +74,8 @@ fn find_runs(stretches: [Stretch], columns: Size, closed: ExitId?, limit: Distan
 }
 
 fn add_run(edit runs: List<Run>, run: Run, starts_row: Bool) {
-  tested claim every index in run.first..run.end { is_listed(runs, index) }
-  tested claim every other: Int {
+  claim every index in run.first..run.end { is_listed(runs, index) }
+  claim every other: Int {
     if is_listed(old runs, other) { is_listed(runs, other) }
   }
 
@@ -87,6 +87,11 @@ fn add_run(edit runs: List<Run>, run: Run, starts_row: Bool) {
   } else {
     runs.push(run)
   }
+}
+
+spec fn is_dealt_with(stretch: Stretch, closed: ExitId?, limit: Int, runs: [Run]) -> Bool {
+  stretch.longest(closed) <= limit * ticks_per_unit
+    or every index in stretch.first..stretch.end { is_listed(runs, index) }
 }
 
 spec fn is_listed(runs: [Run], index: Int) -> Bool {

@@ -158,6 +158,17 @@ fn Patch.offer_from_afar(edit self, area: Area, stencil: Stencil, corner: Point,
   }
 }
 
+// The backup is no shorter than the best, and is to another exit.
+spec fn Patch.is_in_order(self, at: Int) -> Bool {
+  @best[at] <= @backup[at]
+    and (@backup_tag[at] == no_tag or exit_in(@best_tag[at]) != exit_in(@backup_tag[at]))
+}
+
+// The length of a point's walk while an exit is closed.
+spec fn Patch.shortest(self, at: Int, closed: Int) -> Int {
+  if exit_in(@best_tag[at]) == closed { @backup[at] } else { @best[at] }
+}
+
 // This is `Choices.offer`, for each of the wanted lanes.
 inline fn Patch.offer_lanes(
   edit self,
@@ -168,6 +179,20 @@ inline fn Patch.offer_lanes(
   tag: Int,
 ) {
   require 0 <= first <= patch_size - lanes
+
+  // Whichever exit is closed, a wanted point's walk is the shorter of its old one and the new.
+  claim every lane in 0..lanes {
+    if (old self).is_in_order(first + lane) {
+      @is_in_order(first + lane) and every closed: Int {
+        @shortest(first + lane, closed)
+          == if (Int(wanted) & (1 << lane)) != 0 and exit_in(tag) != closed {
+            min((old self).shortest(first + lane, closed), legs[lane] + rest)
+          } else {
+            (old self).shortest(first + lane, closed)
+          }
+      }
+    }
+  }
 
   var best = [0; lanes], backup = [0; lanes], best_tag = [0; lanes], backup_tag = [0; lanes]
   for lane in 0..lanes {

@@ -3,7 +3,7 @@
 import masks
 import parallel
 import ./beams { Arc, Beam, Crossing, Face, Heading, Tracer, first_lanes }
-import ./geometry { Coordinate, Point, side, turn }
+import ./geometry { Coordinate, Point, Segment, side, turn }
 import ./scenes { Scene }
 import ./sight { Corner, Sides }
 import ./strips { lanes }
@@ -219,6 +219,14 @@ inline fn Looker.look_across(
 // its right.
 inline fn blocked_lanes(face: Face, eye: Point, x: [Coordinate], y: [Coordinate]) -> (u8, u8) {
   require x.size == lanes, y.size == lanes
+
+  // For a wall that faces the eye, each lane has the plain rule's answer.
+  claim if side(eye, face.wall.from, face.wall.to) > 0 {
+    every lane in 0..lanes {
+      sight.blocked_sides(face.wall, Segment { from: eye, to: Point { x: x[lane], y: y[lane] } })
+        == Sides { left: ((result.0 >> lane) & 1) == 1, right: ((result.1 >> lane) & 1) == 1 }
+    }
+  }
 
   var depths = [0; lanes], starts = [0; lanes], ends = [0; lanes]
   for lane in 0..lanes {
