@@ -18,7 +18,7 @@ data Options {
   plan: cli.File?,
   svg: cli.File?,  // draw the longest walks in this file
   summary: Bool,   // print only the table of results
-  // refuse a larger grid, since each point takes about 40 bytes
+  // refuse a larger grid, which is usually a mistake in the spacing
   max_points: PointCount = 25_000_000,
 }
 

@@ -174,7 +174,7 @@ simd fn Region.advance(
   while @frontier.peek() is some(next) and next.length < horizon {
     lead = @frontier.pop(is_shorter) else panic("it was just seen")
 
-    // It's been beaten.
+    // It may have been beaten since it was found.
     if @choices[lead.place - @first].to(lead.exit)?.length != lead.length { continue }
 
     if @frontier.peek() is some(later) { lines.prefetch(later.place) }

@@ -3,7 +3,6 @@
 //
 // Closing an exit only changes the bands where it's somebody's nearest. So the other bands are
 // written once, and shared by all the checks.
-import arrays
 import parallel
 import ./grids { Grid }
 import ./patches { patch_side }
@@ -27,8 +26,13 @@ fn Sheet.new(grid: Grid, shadings: [Shading], palette: Palette) -> Sheet {
   }
 
   for band in take bands {
-    for shade, edit path in sheet.strokes.paths { path.extend(band.paths[shade]) }
-    sheet.starts.push(arrays.map(sheet.strokes.paths, path => path.size))
+    var ends = [Size(0); shade_count]
+    for shade, edit path in sheet.strokes.paths {
+      path.extend(band.paths[shade])
+      ends[shade] = path.size
+    }
+
+    sheet.starts.push(ends)
   }
 
   sheet
