@@ -4,6 +4,7 @@ import ./checks { Check }
 import ./grids { Grid }
 import ./plans { Mistake, Plan }
 import ./routes { Routes }
+import ./scenes { Scene }
 import ./shades { Shading }
 import ./surveys { Survey }
 import ./tallies { Tally }
@@ -53,14 +54,18 @@ pub fn Inspection.new(take plan: Plan, max_points: Int, is_drawn: Bool) -> Inspe
     if is_drawn { shadings.push(shading) }
   }
 
-  Inspection {
-    checks: checks.run_all(plan, grid, tallies),
-    plan,
-    grid,
-    sampled_count,
-    routes: survey.routes,
-    shadings,
+  results = checks.run_all(plan, grid, tallies)
+  var routes = survey.into_routes()
+
+  // The report shows each check's longest walk, and the picture shows its longest to each exit.
+  shown = if is_drawn { plan.exits.size } else { 1 }
+  if results.any(
+    check => check.longest.first_items(shown).any(escape => routes.pass_a_fork(escape.walk))
+  ) {
+    routes = Routes.exact(Scene.of(plan))
   }
+
+  Inspection { plan, grid, sampled_count, routes, checks: results, shadings }
 }
 
 pub fn Inspection.passes(self) -> Bool { @checks.all(check => check.passes()) }

@@ -8,11 +8,13 @@ import ./sight_lines { SightLines, each_bit, group_size }
 import ./walks { Choices, ExitId, Walk }
 
 // The places are the exits, in the plan's order, and then the corners. Each has its own choices,
-// and a count of the other places that it can see.
+// and a count of the other places that it can see. `forks` has the places and lengths of walks that
+// might make for another corner in `Routes.exact`.
 pub type Routes {
   pub readonly places: List<Point>,
   pub readonly choices: List<Choices>,
   pub readonly sight_counts: List<u32>,
+  forks: Set<(Size, Ticks)>,
 }
 
 // A walk that's waiting to be extended, and the position of the place where it starts.
@@ -54,26 +56,32 @@ inline fn generous_units(length: Ticks) -> F32 { units(length) * 1.000002 }
 
 const places_per_region = 1024
 
-pub fn Routes.new(scene: Scene) -> Routes { Routes.by_regions(scene, places_per_region) }
-
-// This is Dijkstra's search, run outward from all the exits at once.
+// This is Dijkstra's search, run outward from all the exits at once, in regions side by side.
 //
 // Of two equal walks, a corner keeps the one with the longer first leg. If those are equal too, as
-// on a symmetrical floor, it keeps whichever a single search finds first. So a search by regions is
-// only used if it ends with no such tie.
+// around a desk that's square on to an exit, the rule is to keep whichever a single search finds
+// first. That search is slow, so it's put off unless the tie is between two exits. These routes
+// have the same lengths and exits as its, and the same turns wherever they don't `pass_a_fork`.
+pub fn Routes.new(scene: Scene) -> Routes { Routes.by_regions(scene, places_per_region) }
+
+// The routes of a single search, which have no forks.
+pub fn Routes.exact(scene: Scene) -> Routes { Routes.by_regions(scene, scene.places.size) }
+
 fn Routes.by_regions(scene: Scene, region_size: Int) -> Routes {
   lines = SightLines(scene)
   places = scene.places.map(place => place.at)
   var regions = search(scene, places, lines, max(region_size, places.size.ceil_div(max_regions)))
-  if regions.size > 1 and regions.any(region => region.has_tie()) {
+  var ties = if regions.size > 1 { regions.flat_map(region => region.lasting_ties()) } else { [] }
+  if ties.any(tie => tie.is_between_exits) {
     regions = search(scene, places, lines, places.size)
+    ties.clear()
   }
 
   sight_counts = lines.into_counts()
   var choices = List<Choices>()
   choices.reserve_exact(places.size)
   for region in take regions { choices.extend(region.choices) }
-  Routes { places, choices, sight_counts }
+  Routes { places, choices, sight_counts, forks: Set.of(ties.map(tie => (tie.place, tie.length))) }
 }
 
 // A set of regions is a u64.
@@ -103,9 +111,11 @@ fn search(scene: Scene, places: [Point], lines: SightLines, least_size: Int) -> 
   }
 }
 
+// Two walks of this length from this place couldn't be told apart.
+type Tie { place: Size, length: Ticks, is_between_exits: Bool }
+
 // The search among the places from `first` on. Each of its groups has an audience, of the other
-// regions that can see it. `news` has the walks that it last extended, with their audiences. `ties`
-// has the places and lengths at which two walks couldn't be told apart.
+// regions that can see it. `news` has the walks that it last extended, with their audiences.
 type Region {
   first: Size,
   choices: List<Choices>,
@@ -113,7 +123,7 @@ type Region {
   audiences: List<u64>,
   frontier: Heap<Lead> = Heap(),
   news: List<(Lead, u64)> = [],
-  ties: List<(Size, Ticks)> = [],
+  ties: List<Tie> = [],
 }
 
 fn Region.new(
@@ -221,7 +231,11 @@ fn Region.break_tie(edit self, index: Size, walk: Walk, places: [Point]) -> Bool
     if other != walk
         and other.length == walk.length
         and lengths.between(start, places[other.via]) == leg {
-      @ties.push((index, walk.length))
+      @ties.push(Tie {
+        place: @first + index,
+        length: walk.length,
+        is_between_exits: other.exit != walk.exit,
+      })
     }
   }
 
@@ -234,17 +248,35 @@ fn Region.break_tie(edit self, index: Size, walk: Walk, places: [Point]) -> Bool
   after.to(walk.exit)?.length != before.to(walk.exit)?.length
 }
 
-fn Region.has_tie(self) -> Bool {
-  @ties.any(((index, length)) => [0, 1].any(rank => @choices[index].ranked(rank)?.length == length))
+// The ties that no shorter walks have since settled.
+fn Region.lasting_ties(self) -> List<Tie> {
+  @ties.filter(
+    tie => [0, 1].any(rank => @choices[tie.place - @first].ranked(rank)?.length == tie.length)
+  )
+}
+
+// Visits each place where a walk turns, and then its exit, with the walk from there on.
+inline fn Routes.each_turn(self, walk: Walk, visit: fn(Size, Walk)) {
+  var place = walk.via
+  loop {
+    onward = @choices[place].to(walk.exit) else panic("a walk is kept once others build on it")
+    visit(place, onward)
+    if place == walk.exit { return }
+    place = onward.via
+  }
 }
 
 // The points of a walk, from its start, by each corner where it turns, to its exit.
 pub fn Routes.follow(self, start: Point, walk: Walk) -> List<Point> {
-  var points: List<Point> = [start], place = walk.via
-  loop {
-    points.push(@places[place])
-    if place == walk.exit { return points }
-    onward = @choices[place].to(walk.exit) else panic("a walk is kept once others build on it")
-    place = onward.via
-  }
+  var points: List<Point> = [start]
+  @each_turn(walk, (place, _) => points.push(@places[place]))
+  points
+}
+
+pub fn Routes.pass_a_fork(self, walk: Walk) -> Bool {
+  if @forks.is_empty() { return false }
+
+  var is_forked = false
+  @each_turn(walk, (place, onward) => if @forks.has((place, onward.length)) { is_forked = true })
+  is_forked
 }

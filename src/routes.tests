@@ -1,5 +1,6 @@
 import random
 import ./plain { wall }
+import ./plans
 import ./sketches { Scale }
 
 type WallCount = Int where 0 <= it <= 14
@@ -68,8 +69,41 @@ fn plain_choices(scene: Scene) -> List<Choices> {
   choices
 }
 
-test "a search by regions keeps the very same walks as the plain one" (seed: u32, scale: Scale) {
+fn expect_plain_routes(scene: Scene) {
+  expected = plain_choices(scene)
+  exact = Routes.exact(scene)
+  expect exact.choices == expected and exact.forks.is_empty()
+
+  // A search by regions may only differ in where it turns at a fork.
+  routes = Routes.by_regions(scene, group_size)
+  for place, choices in routes.choices {
+    for rank in 0..2 {
+      (found, wanted) = (choices.ranked(rank), expected[place].ranked(rank))
+      expect found?.length == wanted?.length and found?.exit == wanted?.exit
+
+      walk = Walk { ..(found else break), via: u32(place) }
+      start = routes.places[place]
+      expect routes.pass_a_fork(walk) or routes.follow(start, walk) == exact.follow(start, walk)
+    }
+  }
+}
+
+test "both searches keep the very same walks as the plain one" (seed: u32, scale: Scale) {
   var rng = random.new(seed)
-  scene = Scene.of(sketches.any_open_plan(edit rng, scale))
-  expect Routes.by_regions(scene, group_size).choices == plain_choices(scene)
+  expect_plain_routes(Scene.of(sketches.any_open_plan(edit rng, scale)))
+}
+
+test "so they do on a symmetrical floor, which is full of ties" {
+  desks = List.filled_by(
+    25,
+    i => "furniture {2 + i % 5 * 6},{2 + i / 5 * 6} {4 + i % 5 * 6},{4 + i / 5 * 6}",
+  )
+  exits = each("exit S 15,0", "exit S 15,0\nexit N 15,30", "exit S 15,0\nexit W 0,15\nexit E 30,15")
+  scene = Scene.of(
+    plans.read(
+      "floor 0,0 30,30\nlimit 9\ngrid 1\nwall 15,6 15,7\nwall 5,15 6,15\n{exits}\n{desks.join("\n")}"
+    )
+  )
+  expect_plain_routes(scene)
+  expect Routes.by_regions(scene, group_size).forks.is_empty() == (scene.exit_count > 1)
 }

@@ -15,7 +15,7 @@ import ./walks { Walk }
 pub type Survey {
   pub readonly grid: Grid,
   pub readonly sampled: PointSet,
-  pub readonly routes: Routes,
+  routes: Routes,
   walls: List<Segment>,
   batches: List<Batch>,
 }
@@ -26,6 +26,8 @@ pub fn Survey.new(plan: Plan) -> Survey {
   routes = Routes(scene)
   Survey { batches: sectors.find(scene, routes, grid), grid, sampled, routes, walls: scene.walls }
 }
+
+pub fn Survey.into_routes(take self) -> Routes { take @routes }
 
 pub fn Survey.band_count(self) -> Int {
   if @grid.count() == 0 { 0 } else { @grid.rows.count.ceil_div(patch_side) }
