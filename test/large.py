@@ -1,9 +1,15 @@
 #!/usr/bin/env python3
 """Runs the built program, $PROGRAM, on large plans whose answers are known."""
+import hashlib
 import math
 import os
 import subprocess
+import sys
 import time
+
+sys.dont_write_bytecode = True
+sys.path.insert(0, os.path.join(os.path.dirname(os.path.abspath(__file__)), "..", "bench"))
+import floors
 
 
 def offices(side):
@@ -64,6 +70,19 @@ def check(name, lines):
     return run.returncode, [row.split()[-5:-1] for row in output[1:-2]]
 
 
+def digests(lines):
+    """Returns the start of the SHA-256 of the full report, and of the picture."""
+    command, plan = [os.environ["PROGRAM"]], "\n".join(lines).encode()
+    plain = subprocess.run(command, input=plan, capture_output=True)
+    drawn = subprocess.run(command + ["--svg", "floor.svg"], input=plan, capture_output=True)
+    assert (plain.returncode, plain.stderr) == (drawn.returncode, drawn.stderr) == (1, b"")
+    assert plain.stdout == drawn.stdout
+    with open("floor.svg", "rb") as picture:
+        outputs = [plain.stdout, picture.read()]
+    os.remove("floor.svg")
+    return [hashlib.sha256(output).hexdigest()[:16] for output in outputs]
+
+
 if __name__ == "__main__":
     code, rows = check("900 rooms", offices(30))
     assert code == 1 and [row[2:] for row in rows] == [["0", "2500"]] * 5, rows
@@ -80,3 +99,7 @@ if __name__ == "__main__":
     walk = math.hypot(step, 5e8) + 798 * math.hypot(step, 1e9) + math.hypot(step / 2, 15e8 - step / 2)
     assert code == 1 and 0 <= int(rows[0][1]) - walk < 2, (rows, walk)
     assert rows[1][1:] == ["-", "0", "640000"], rows
+
+    # These are what the program wrote before it was tuned, when it tested each point's lines singly.
+    assert digests(floors.office(50)) == ["4d630673506a0751", "e8c1d4ae1a53345b"]
+    assert digests(floors.hall(30)) == ["cac0842eb823a9b8", "d66073c98d5aeb90"]
