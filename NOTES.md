@@ -17,6 +17,7 @@
 ## Other rules
 - The grid starts half a step in from the floor's leftmost and lowest points. A point that's exactly on a wall, or in or on furniture, isn't sampled.
 - A walk of exactly the limit passes.
+- Of two walks that are exactly as long, either may be shown, but a plan always gets the same one, on any number of cores.
 - An outline may not touch or cross itself. Walls and furniture may overlap each other and the floor's outline.
 - A door must lie exactly along a wall, or have both ends on walls or furniture. It's always open, never cuts furniture, and can't be on the floor's outline.
 - An exit is on the floor's outline or inside it, and not where a wall joins another wall or the outline. No two exits share a name or a place.

@@ -38,18 +38,30 @@ grid 250                            # the distance between sampled points
 - Only the grid's points are checked. The worst spot in a room may be between them, so choose a spacing that's well below the size of the smallest room.
 
 ## How it works
-Every line between two corners is tested, in exact integers, against the walls along it, eight at a time (src/sight.stet has the rule, and src/obstacles.stet the vector code). A search outward from the exits then finds each corner's walks to its two nearest exits, which is enough to answer for any one being closed (src/routes.stet). Each sampled point takes the minimum over the corners that it can see, in tiles of 64 points (src/surveys.stet).
+1. Every line between two corners is decided, in exact integers. Beams go out from each corner and split at the walls in their way, and the corners that they reach are tested against those walls, eight at a time. Any other corner is behind a wall that stopped a beam. src/sight.stet has the rule, and src/beams.stet and src/sight_lines.stet the vector code.
+2. A search outward from the exits finds each corner's walks to its two nearest exits, which is enough to answer for any one being closed (src/routes.stet).
+3. Each sampled point takes the minimum over the corners that it can see. The floor that's in sight of a corner is found as triangles, leaving out directions in which another walk is sure to be shorter (src/sectors.stet). The points in those are taken in patches of 32 by 32 (src/surveys.stet), and only what the report and the picture need is kept.
 
-On four cores, a floor of 900 furnished rooms, with 18,000 corners and 2.1 million points, takes about a second. A point takes about 40 bytes, so a grid of over 25 million is refused unless you raise `--max-points`.
+These times are for the full report, on four cores with AVX-512. Without it they're about a quarter longer. `python3 bench/floors.py FOLDER` writes the two plans.
+
+| Floor | Corners | Points | Report | With the picture |
+|-|-|-|-|-|
+| 2,500 furnished rooms, 100 exits | 50,000 | 5.9 million | 0.13 s, 32 MB | 0.23 s, 36 MB |
+| An open hall of desks, 36 exits | 14,000 | 2.1 million | 0.10 s, 23 MB | 0.11 s, 24 MB |
+
+The first floor's picture is 143 MB, and its extra time goes on writing that to the disk. A symmetrical floor can take up to about twice as long, since ties between equal walks are settled on one core. A grid of over 25 million points is refused unless you raise `--max-points`.
 
 ## What's proved
-- Each lane of the vector test gives the plain rule's answer for its wall, at any coordinates.
-- By that rule, a line through the joint of two walls, one on each side of it, is blocked. So is a line to any point in a wall's shadow.
-- A straight leg's length is the true length rounded up to 1/1024 of a unit, and a printed length is rounded up to a whole one.
-- Whichever exit is closed, the two walks kept for a point give the shortest of all those that were found for it. Closing an exit never shortens that walk, and it never leads to the closed exit.
-- Given those walks, a check's list has every sampled point that's unreachable or over the limit, and no other.
+- Each lane of the vector test gives the plain rule's answer for its corner, against a wall that faces the eye, at any coordinates.
+- By that rule, a line through the joint of two walls, one on each side of it, is blocked.
+- The length of a leg between two corners is the true length rounded up to 1/1024 of a unit, and a printed length is rounded up to a whole one.
+- Whichever exit is closed, the two walks kept for a corner give the shortest of all those that were offered to it. Closing an exit never shortens that walk, and it never leads to the closed exit.
+- The vector step that offers a walk to a sampled point keeps its two walks in order and to different exits, and leaves it the shorter of the new walk and its old one, whichever exit is closed.
+- Given the stretches of failing points that were found, a check's list has every point of those that are unreachable or over its limit, and no other.
 
 ## What's only tested
-- That the right walls are tested for each line, that only hidden or useless corners are skipped, and that the shortest walks are found. On random plans full of joints and overlaps, sight lines and distances match a plain version exactly.
+- That beams meet the right walls and reach every corner in sight, that only hidden or useless corners are skipped for a point, and that the shortest walks are found. On random plans full of joints and overlaps, sight lines and distances match a plain version exactly.
 - That a whole route never slips through a joint, as it turns at one or runs along a wall. Distances are compared with those of a walker who never touches a wall.
+- The length of a sampled point's first leg, which is worked out in floats, and matches the proved one.
+- Finding the stretches of failing points, and each check's longest walks.
 - Reading the plan, cutting doors, choosing the sampled points, giving each check its limit, the verdict, the printed report and the picture.
