@@ -53,12 +53,33 @@ pub type Patch {
   pub readonly best_tag: [Int; patch_size] = [no_tag; patch_size],
   pub readonly backup_tag: [Int; patch_size] = [no_tag; patch_size],
 }
+  claim every at in 0..patch_size { @is_in_order(at) }
+
+// The backup is no shorter than the best, and is to another exit. A point that isn't sampled has
+// neither.
+spec fn Patch.is_in_order(self, at: Int) -> Bool {
+  not_sampled <= @best[at] <= @backup[at]
+    and (@best[at] == not_sampled) == (@backup[at] == not_sampled)
+    and (@backup_tag[at] == no_tag or exit_in(@best_tag[at]) != exit_in(@backup_tag[at]))
+}
+
+// The length of a point's walk while the given exit is closed.
+pub spec fn Patch.shortest(self, at: Int, closed: ExitId?) -> Int {
+  if closed is some(exit) and exit == exit_in(@best_tag[at]) { @backup[at] } else { @best[at] }
+}
 
 pub fn Patch.new() -> Patch { Patch {} }
 
 pub inline fn Patch.reset(edit self, sampled: Stencil) {
+  // A sampled point starts with no way out, and nothing is left of the last patch.
+  claim every at in 0..patch_size { @is_blank(at, sampled) }
+
   for row in 0..patch_side {
+    invariant every at in 0..row * patch_side { @is_blank(at, sampled) }
+
     for column in 0..patch_side {
+      invariant every done in 0..row * patch_side + column { @is_blank(done, sampled) }
+
       at = row * patch_side + column
       length = if (Int(sampled[row]) & (1 << column)) != 0 { no_way } else { not_sampled }
       (@best[at], @backup[at]) = (length, length)
@@ -66,6 +87,20 @@ pub inline fn Patch.reset(edit self, sampled: Stencil) {
     }
   }
 }
+
+spec fn Patch.is_blank(self, at: Int, sampled: Stencil) -> Bool {
+  length = if is_in(sampled, at) { no_way } else { not_sampled }
+  @best[at] == length
+    and @backup[at] == length
+    and @best_tag[at] == no_tag
+    and @backup_tag[at] == no_tag
+}
+
+pub spec fn is_in(stencil: Stencil, at: Int) -> Bool {
+  has_lane(stencil[at / patch_side], at % patch_side)
+}
+
+spec fn has_lane(mask: u32, lane: Int) -> Bool { (Int(mask) & (1 << lane)) != 0 }
 
 // A point's best walk if `rank` is 0, and otherwise its backup.
 pub fn Patch.ranked(self, at: Int, rank: Int) -> Walk? {
@@ -158,15 +193,15 @@ fn Patch.offer_from_afar(edit self, area: Area, stencil: Stencil, corner: Point,
   }
 }
 
-// The backup is no shorter than the best, and is to another exit.
-spec fn Patch.is_in_order(self, at: Int) -> Bool {
-  @best[at] <= @backup[at]
-    and (@backup_tag[at] == no_tag or exit_in(@best_tag[at]) != exit_in(@backup_tag[at]))
+spec fn leads_out(exit: Int, closed: ExitId?) -> Bool {
+  not (closed is some(shut) and shut == exit)
 }
 
-// The length of a point's walk while an exit is closed.
-spec fn Patch.shortest(self, at: Int, closed: Int) -> Int {
-  if exit_in(@best_tag[at]) == closed { @backup[at] } else { @best[at] }
+spec fn Patch.is_alike_at(self, other: Patch, at: Int) -> Bool {
+  @best[at] == other.best[at]
+    and @backup[at] == other.backup[at]
+    and @best_tag[at] == other.best_tag[at]
+    and @backup_tag[at] == other.backup_tag[at]
 }
 
 // This is `Choices.offer`, for each of the wanted lanes.
@@ -179,20 +214,22 @@ inline fn Patch.offer_lanes(
   tag: Int,
 ) {
   require 0 <= first <= patch_size - lanes
+  proved require rest >= 0, every leg in legs { leg >= 0 }
 
   // Whichever exit is closed, a wanted point's walk is the shorter of its old one and the new.
   claim every lane in 0..lanes {
-    if (old self).is_in_order(first + lane) {
-      @is_in_order(first + lane) and every closed: Int {
-        @shortest(first + lane, closed)
-          == if (Int(wanted) & (1 << lane)) != 0 and exit_in(tag) != closed {
-            min((old self).shortest(first + lane, closed), legs[lane] + rest)
-          } else {
-            (old self).shortest(first + lane, closed)
-          }
-      }
+    every closed: ExitId? {
+      @shortest(first + lane, closed)
+        == if has_lane(wanted, lane) and leads_out(exit_in(tag), closed) {
+          min((old self).shortest(first + lane, closed), legs[lane] + rest)
+        } else {
+          (old self).shortest(first + lane, closed)
+        }
     }
   }
+
+  // All the other points are left alone.
+  claim every at in 0..patch_size { first <= at < first + lanes or @is_alike_at(old self, at) }
 
   var best = [0; lanes], backup = [0; lanes], best_tag = [0; lanes], backup_tag = [0; lanes]
   for lane in 0..lanes {
