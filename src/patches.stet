@@ -1,8 +1,8 @@
 // Finds the two shortest walks from each point of a square of the grid, eight points at a time.
 import masks
-import ./geometry { Offset, Point }
+import ./geometry { Coordinate, Point }
 import ./grids { Grid }
-import ./lengths { Ticks, ticks_per_unit }
+import ./lengths
 import ./sight_lines { each_bit }
 import ./stencils { Stencil }
 import ./strips { lanes }
@@ -24,26 +24,50 @@ inline fn tag_of(walk: Walk) -> Int { (Int(walk.exit) << 31) | walk.via }
 
 pub inline fn exit_in(tag: Int) -> Int { tag >> 31 }
 
-// Where a patch is. One at the top or the right of the grid may not be full.
-pub data Area { left: Int, bottom: Int, columns: Int, rows: Int, origin: Point, spacing: Int }
+// Where a patch is, and the coordinates of its columns and rows. One at the top or the right of the
+// grid may not be full, and then repeats its last ones.
+pub data Area {
+  left: Int,
+  bottom: Int,
+  columns: Int,
+  rows: Int,
+  x: [Coordinate; patch_side],
+  y: [Coordinate; patch_side],
+}
 
 pub fn Area.new(grid: Grid, left: Int, bottom: Int) -> Area {
-  Area {
-    left,
-    bottom,
-    columns: min(grid.columns.count - left, patch_side),
-    rows: min(grid.rows.count - bottom, patch_side),
-    origin: Point(grid.columns.at(left), grid.rows.at(bottom)),
-    spacing: grid.columns.spacing,
+  columns = min(grid.columns.count - left, patch_side)
+  rows = min(grid.rows.count - bottom, patch_side)
+  var x = [Coordinate(0); patch_side], y = [Coordinate(0); patch_side]
+  for line in 0..patch_side {
+    x[line] = Coordinate(grid.columns.at(left + min(line, columns - 1)))
+    y[line] = Coordinate(grid.rows.at(bottom + min(line, rows - 1)))
   }
+
+  Area { left, bottom, columns, rows, x, y }
 }
 
 pub inline fn Area.point(self, column: Int, row: Int) -> Point {
-  Point(@origin.x + column * @spacing, @origin.y + row * @spacing)
+  Point { x: @x[column], y: @y[row] }
+}
+
+inline fn Area.is_near(self, corner: Point) -> Bool {
+  claim if result {
+    every row in 0..patch_side {
+      every column in 0..patch_side { lengths.is_short(corner, @point(column, row)) }
+    }
+  }
+
+  var reach: u32 = 0
+  for line in 0..patch_side {
+    reach = max(reach, max((@x[line] - corner.x).abs(), (@y[line] - corner.y).abs()))
+  }
+
+  reach <= lengths.short_reach
 }
 
 pub fn Area.middle(self) -> Point {
-  geometry.Bounds { low: @origin, high: @point(@columns - 1, @rows - 1) }.middle()
+  geometry.Bounds { low: @point(0, 0), high: @point(@columns - 1, @rows - 1) }.middle()
 }
 
 // Each point's choices, a row at a time, as the lengths and tags of its best and backup walks.
@@ -114,83 +138,60 @@ pub fn Patch.ranked(self, at: Int, rank: Int) -> Walk? {
   Walk { length, exit: u32(exit_in(tag)), via: u32(tag & 0x7fff_ffff) }
 }
 
-// Below this, the square of a leg's length is exact as a float.
-const max_float_leg = 1 << 26
-
 // Offers each point of a stencil the walk that goes straight to `corner`, and on from there.
 pub inline fn Patch.offer(edit self, area: Area, stencil: Stencil, corner: Point, onward: Walk) {
-  Offset { x, y } = corner.offset_to(area.origin)
-  if max(Int(x).abs(), Int(y).abs()) + patch_side * area.spacing >= max_float_leg {
-    @offer_from_afar(area, stencil, corner, onward)
-    return
-  }
-
-  // These are the squares of how far each column and row is from the corner, in ticks.
-  var across = [0.0; patch_side], up = [0.0; patch_side]
-  for line in 0..patch_side {
-    past = F64(i32(line)) * F64(area.spacing)
-    (dx, dy) = ((F64(x) + past) * F64(ticks_per_unit), (F64(y) + past) * F64(ticks_per_unit))
-    (across[line], up[line]) = (dx * dx, dy * dy)
-  }
-
+  is_near = area.is_near(corner)
   (tag, rest) = (tag_of(onward), Int(onward.length))
   for half in 0..2 {
     low = masks.bitmask_x32(row => (stencil[row] & (u32(0xff) << (16 * half))) != 0)
     high = masks.bitmask_x32(row => (stencil[row] & (u32(0xff00) << (16 * half))) != 0)
     each_bit(u64(low) | (u64(high) << 32), bit => {
       (row, column) = (bit & 31, 16 * half + ((bit >> 2) & 8))
-      var squares = [0.0; lanes]
-      for lane in 0..lanes { squares[lane] = across[column + lane] + up[row] }
+      (x, y) = (area.x[column..column + lanes], area.y[row])
       first = row * patch_side + column
-      wanted = (stencil[row] >> column) & @could_gain(first, squares, rest, tag)
+      wanted = (stencil[row] >> column) & @could_gain(first, x, y, corner, rest, tag)
       if wanted == 0 { return }
 
       var legs = [0; lanes]
-      for lane in 0..lanes { legs[lane] = rounded_up_root(squares[lane]) }
+      if is_near {
+        for lane in 0..lanes {
+          legs[lane] = lengths.of_short(corner, Point { x: x[lane], y })
+        }
+      } else {
+        for lane in 0..lanes {
+          legs[lane] = lengths.of_long(corner, Point { x: x[lane], y })
+        }
+      }
+
       @offer_lanes(first, wanted, legs, rest, tag)
     })
   }
 }
 
-// The lanes for which a leg with this square might be of use. One that is has a whole tick to
-// spare, which is far more than the floats' rounding.
-inline fn Patch.could_gain(self, first: Int, squares: [F64; lanes], rest: Int, tag: Int) -> u32 {
-  require 0 <= first <= patch_size - lanes
+// The lanes for which a leg with this square might be of use.
+inline fn Patch.could_gain(
+  self,
+  first: Int,
+  x: [Coordinate],
+  y: Coordinate,
+  corner: Point,
+  rest: Int,
+  tag: Int,
+) -> u32 {
+  require 0 <= first <= patch_size - lanes, x.size == lanes
 
   var gains: u8 = 0
   for lane in 0..lanes {
     (best, backup) = (@best[first + lane], @backup[first + lane])
     to_beat = if exit_in(@best_tag[first + lane]) == exit_in(tag) { best } else { backup }
-    spare = F64(to_beat -% rest)
-    gains |= if squares[lane] < spare * spare.abs() { u8(1) << lane } else { 0 }
+    gains |= if lengths.may_be_under(corner, Point { x: x[lane], y }, to_beat -% rest) {
+      u8(1) << lane
+    } else {
+      0
+    }
   }
 
   gains
-}
-
-// The float's root may have been rounded down to a whole number, which the fused product shows.
-inline fn rounded_up_root(square: F64) -> Int {
-  root = square.sqrt().ceil()
-  exact = if root.mul_add(root, -square) < 0.0 { root + 1.0 } else { root }
-
-  // Adding 2^52 leaves a whole number in the low bits, which vectors can read.
-  Int((exact + F64(1 << 52)).bits() & ((1 << 52) - 1))
-}
-
-fn Patch.offer_from_afar(edit self, area: Area, stencil: Stencil, corner: Point, onward: Walk) {
-  for row in 0..area.rows {
-    for first in 0..area.columns by lanes {
-      wanted = (stencil[row] >> first) & 0xff
-      if wanted == 0 { continue }
-
-      var legs = [0; lanes]
-      each_bit(wanted, lane => {
-        legs[lane] = lengths.between(area.point(first + lane, row), corner)
-      })
-
-      @offer_lanes(row * patch_side + first, wanted, legs, onward.length, tag_of(onward))
-    }
-  }
 }
 
 spec fn leads_out(exit: Int, closed: ExitId?) -> Bool {
