@@ -3,7 +3,6 @@ import masks
 import ./geometry { Coordinate, Point }
 import ./grids { Grid }
 import ./lengths
-import ./sight_lines { each_bit }
 import ./stencils { Stencil }
 import ./strips { lanes }
 import ./walks { Choices, ExitId, Walk }
@@ -20,7 +19,12 @@ pub const not_sampled = -1
 // A walk's exit and first turn are kept together in one lane, as its tag.
 const no_tag = -1
 
-inline fn tag_of(walk: Walk) -> Int { (Int(walk.exit) << 31) | walk.via }
+inline fn tag_of(walk: Walk) -> Int {
+  require walk.via < 1 << 31
+  claim exit_in(result) == walk.exit
+
+  (Int(walk.exit) << 31) | walk.via
+}
 
 pub inline fn exit_in(tag: Int) -> Int { tag >> 31 }
 
@@ -140,35 +144,138 @@ pub fn Patch.ranked(self, at: Int, rank: Int) -> Walk? {
 
 // Offers each point of a stencil the walk that goes straight to `corner`, and on from there.
 pub inline fn Patch.offer(edit self, area: Area, stencil: Stencil, corner: Point, onward: Walk) {
-  is_near = area.is_near(corner)
-  (tag, rest) = (tag_of(onward), Int(onward.length))
-  for half in 0..2 {
-    low = masks.bitmask_x32(row => (stencil[row] & (u32(0xff) << (16 * half))) != 0)
-    high = masks.bitmask_x32(row => (stencil[row] & (u32(0xff00) << (16 * half))) != 0)
-    each_bit(u64(low) | (u64(high) << 32), bit => {
-      (row, column) = (bit & 31, 16 * half + ((bit >> 2) & 8))
-      (x, y) = (area.x[column..column + lanes], area.y[row])
-      first = row * patch_side + column
-      wanted = (stencil[row] >> column) & @could_gain(first, x, y, corner, rest, tag)
-      if wanted == 0 { return }
+  // Whichever exit is closed, each of those points is left the shorter of that walk and its old
+  // one. The other points keep theirs.
+  claim every at in 0..patch_size {
+    if is_in(stencil, at) {
+      @has_taken(old self, at, onward.exit, length_by(area, at, corner, onward))
+    } else {
+      @has_kept(old self, at)
+    }
+  }
 
-      var legs = [0; lanes]
-      if is_near {
-        for lane in 0..lanes {
-          legs[lane] = lengths.of_short(corner, Point { x: x[lane], y })
-        }
+  is_near = area.is_near(corner)
+  for half in 0..2 {
+    invariant every at in 0..patch_size {
+      if is_in(stencil, at) and at % patch_side < 16 * half {
+        @has_taken(old self, at, onward.exit, length_by(area, at, corner, onward))
       } else {
-        for lane in 0..lanes {
-          legs[lane] = lengths.of_long(corner, Point { x: x[lane], y })
+        @has_kept(old self, at)
+      }
+    }
+
+    var blocks = blocks_in(stencil, half)
+    spec var from = 0
+    while blocks != 0 {
+      invariant 0 <= from <= 64
+      invariant every bit in 0..64 {
+        has_bit(blocks, bit) == (bit >= from and has_bit(blocks_in(stencil, half), bit))
+      }
+
+      invariant every at in 0..patch_size {
+        if is_in(stencil, at) and block_of(at) < 64 * half + from {
+          @has_taken(old self, at, onward.exit, length_by(area, at, corner, onward))
+        } else {
+          @has_kept(old self, at)
         }
       }
 
-      @offer_lanes(first, wanted, legs, rest, tag)
-    })
+      bit = masks.first_set_bit(blocks)
+      blocks = masks.clear_first_set_bit(blocks)
+      (row, column) = (bit % 32, 16 * half + bit / 32 * lanes)
+      @offer_block(area, row, column, stencil[row] >> column, corner, onward, is_near)
+      spec from = bit + 1
+    }
   }
 }
 
-// The lanes for which a leg with this square might be of use.
+// The length of the walk from a point that goes straight to `corner`, and on from there.
+pub spec fn length_by(area: Area, at: Int, corner: Point, onward: Walk) -> Int {
+  lengths.leg(corner, area.point(at % patch_side, at / patch_side)) + onward.length
+}
+
+// A point has the shorter of its walk before and one to this exit, whichever exit is closed.
+pub spec fn Patch.has_taken(self, before: Patch, at: Int, exit: Int, length: Int) -> Bool {
+  every closed: ExitId? {
+    known = before.shortest(at, closed)
+    @shortest(at, closed) == if leads_out(exit, closed) { min(known, length) } else { known }
+  }
+}
+
+pub spec fn Patch.has_kept(self, before: Patch, at: Int) -> Bool {
+  every closed: ExitId? { @shortest(at, closed) == before.shortest(at, closed) }
+}
+
+// A block is a vector's worth of points in a row. They're numbered up each column of blocks.
+spec fn block_of(at: Int) -> Int { at % patch_side / lanes * patch_side + at / patch_side }
+
+// A bit for each block in one half of a stencil that has any points.
+inline fn blocks_in(stencil: Stencil, half: Int) -> u64 {
+  require 0 <= half < 2
+  claim every at in 0..patch_size {
+    if is_in(stencil, at) and at % patch_side / 16 == half {
+      has_bit(result, block_of(at) - 64 * half)
+    }
+  }
+
+  low = masks.bitmask_x32(row => (stencil[row] & (u32(0xff) << (16 * half))) != 0)
+  high = masks.bitmask_x32(row => (stencil[row] & (u32(0xff00) << (16 * half))) != 0)
+  u64(low) | (u64(high) << 32)
+}
+
+// The same for the wanted lanes of the block that starts at a row and a column.
+inline fn Patch.offer_block(
+  edit self,
+  area: Area,
+  row: Int,
+  column: Int,
+  wanted: u32,
+  corner: Point,
+  onward: Walk,
+  is_near: Bool,
+) {
+  require 0 <= row < patch_side, 0 <= column <= patch_side - lanes
+  proved require if is_near { area.is_near(corner) }
+  claim every at in 0..patch_size {
+    lane = at - (row * patch_side + column)
+    if 0 <= lane < lanes and has_lane(wanted, lane) {
+      @has_taken(old self, at, onward.exit, length_by(area, at, corner, onward))
+    } else {
+      @has_kept(old self, at)
+    }
+  }
+
+  (x, y) = (area.x[column..column + lanes], area.y[row])
+  (first, tag, rest) = (row * patch_side + column, tag_of(onward), Int(onward.length))
+  useful = wanted & @could_gain(first, x, y, corner, rest, tag)
+  if useful == 0 { return }
+
+  @offer_lanes(first, useful, legs_to(corner, x, y, is_near), rest, tag)
+}
+
+inline fn legs_to(corner: Point, x: [Coordinate], y: Coordinate, is_near: Bool) -> [Int; lanes] {
+  require x.size == lanes
+  proved require if is_near {
+    every lane in 0..lanes { lengths.is_short(corner, Point { x: x[lane], y }) }
+  }
+
+  claim every lane in 0..lanes { result[lane] == lengths.leg(corner, Point { x: x[lane], y }) }
+
+  var legs = [0; lanes]
+  if is_near {
+    for lane in 0..lanes {
+      legs[lane] = lengths.of_short(corner, Point { x: x[lane], y })
+    }
+  } else {
+    for lane in 0..lanes {
+      legs[lane] = lengths.of_long(corner, Point { x: x[lane], y })
+    }
+  }
+
+  legs
+}
+
+// The lanes for which a walk by this corner might be of use.
 inline fn Patch.could_gain(
   self,
   first: Int,
@@ -179,12 +286,19 @@ inline fn Patch.could_gain(
   tag: Int,
 ) -> u32 {
   require 0 <= first <= patch_size - lanes, x.size == lanes
+  proved require rest >= 0
+
+  // No lane is left out that the walk would be of use to.
+  claim every lane in 0..lanes {
+    if lengths.leg(corner, Point { x: x[lane], y }) + rest < @to_beat(first + lane, tag) {
+      has_lane(result, lane)
+    }
+  }
 
   var gains: u8 = 0
   for lane in 0..lanes {
-    (best, backup) = (@best[first + lane], @backup[first + lane])
-    to_beat = if exit_in(@best_tag[first + lane]) == exit_in(tag) { best } else { backup }
-    gains |= if lengths.may_be_under(corner, Point { x: x[lane], y }, to_beat -% rest) {
+    spare = @to_beat(first + lane, tag) -% rest
+    gains |= if lengths.may_be_under(corner, Point { x: x[lane], y }, spare) {
       u8(1) << lane
     } else {
       0
@@ -192,6 +306,12 @@ inline fn Patch.could_gain(
   }
 
   gains
+}
+
+// This is `Choices.length_to_beat`.
+inline fn Patch.to_beat(self, at: Int, tag: Int) -> Int {
+  (best, backup) = (@best[at], @backup[at])
+  if exit_in(@best_tag[at]) == exit_in(tag) { best } else { backup }
 }
 
 spec fn leads_out(exit: Int, closed: ExitId?) -> Bool {
