@@ -40,6 +40,11 @@ pub data Area {
 }
 
 pub fn Area.new(grid: Grid, left: Int, bottom: Int) -> Area {
+  claim result.left == left, result.columns == min(grid.columns.count - left, patch_side)
+  claim result.bottom == bottom, result.rows == min(grid.rows.count - bottom, patch_side)
+  claim every column in 0..result.columns { result.x[column] == grid.columns.at(left + column) }
+  claim every row in 0..result.rows { result.y[row] == grid.rows.at(bottom + row) }
+
   columns = min(grid.columns.count - left, patch_side)
   rows = min(grid.rows.count - bottom, patch_side)
   var x = [Coordinate(0); patch_side], y = [Coordinate(0); patch_side]
@@ -191,7 +196,8 @@ pub inline fn Patch.offer(edit self, area: Area, stencil: Stencil, corner: Point
 
 // The length of the walk from a point that goes straight to `corner`, and on from there.
 pub spec fn length_by(area: Area, at: Int, corner: Point, onward: Walk) -> Int {
-  lengths.leg(corner, area.point(at % patch_side, at / patch_side)) + onward.length
+  point = Point { x: area.x[at % patch_side], y: area.y[at / patch_side] }
+  lengths.leg(corner, point) + onward.length
 }
 
 // A point has the shorter of its walk before and one to this exit, whichever exit is closed.

@@ -4,13 +4,13 @@ import parallel
 import ./geometry { Coordinate, Point, Segment }
 import ./grids { Grid, PointSet }
 import ./lengths
-import ./patches { Area, Patch, patch_side }
+import ./patches { Area, Patch, is_in, no_way, not_sampled, patch_side, patch_size }
 import ./plans { Plan }
 import ./routes { Routes }
 import ./scenes { Scene }
 import ./sectors { Batch, Heights }
 import ./stencils { Band, Stencil }
-import ./walks { Walk }
+import ./walks { ExitId, Walk }
 
 pub type Survey {
   pub readonly grid: Grid,
@@ -44,7 +44,7 @@ pub simd fn Survey.each_patch(self, band: Int, visit: fn(Area, Patch)) {
   (leads, by_patch) = @leads_in(band * patch_side)
   for column, listed in by_patch {
     area = Area(@grid, column * patch_side, band * patch_side)
-    @fill(edit patch.value, area, leads, listed)
+    @fill(edit patch.value, area, @sampled_in(area), leads, listed)
     visit(area, patch.value)
   }
 }
@@ -85,9 +85,28 @@ inline fn Survey.leads_in(self, bottom: Int) -> (List<Lead>, List<List<u32>>) {
   (leads, by_patch)
 }
 
-inline fn Survey.fill(self, edit patch: Patch, area: Area, leads: [Lead], listed: [u32]) {
-  var sampled = [u32(0); patch_side]
-  for row in 0..area.rows { sampled[row] = @sampled.word(area.left, area.bottom + row) }
+inline fn Survey.fill(
+  self,
+  edit patch: Patch,
+  area: Area,
+  sampled: Stencil,
+  leads: [Lead],
+  listed: [u32],
+) {
+  // Whichever exit is closed, a sampled point gets the shortest walk that any lead gives it.
+  claim every at in 0..patch_size {
+    every closed: ExitId? {
+      length = patch.shortest(at, closed)
+      if is_in(sampled, at) {
+        (every index in listed { length <= @length_by(leads, index, area, at, closed) })
+          and (length == no_way
+            or any index in listed { length == @length_by(leads, index, area, at, closed) })
+      } else {
+        length == not_sampled
+      }
+    }
+  }
+
   patch.reset(sampled)
 
   // The most promising go first, and leave little for the rest to gain. So of two equal walks, a
@@ -98,11 +117,53 @@ inline fn Survey.fill(self, edit patch: Patch, area: Area, leads: [Lead], listed
     (onward.length + lengths.between(corner, middle), index)
   })
 
+  prove every i in 0..listed.size { order[i].1 == listed[i] }
   order.sort_by_int(((promise, _)) => promise)
-  for (_, index) in order {
+  prove every entry in order { listed.has(entry.1) }
+  prove every index in listed {
+    any entry in order { entry.1 == index }
+  }
+
+  for done, (_, index) in order {
+    invariant every at in 0..patch_size {
+      every closed: ExitId? {
+        length = patch.shortest(at, closed)
+        if is_in(sampled, at) {
+          (every i in 0..done { length <= @length_by(leads, order[i].1, area, at, closed) })
+            and (length == no_way
+              or any i in 0..done { length == @length_by(leads, order[i].1, area, at, closed) })
+        } else {
+          length == not_sampled
+        }
+      }
+    }
+
     (corner, onward) = @start_of(leads[index])
     patch.offer(area, leads[index].stencil, corner, onward)
   }
+}
+
+inline fn Survey.sampled_in(self, area: Area) -> Stencil {
+  var sampled = [u32(0); patch_side]
+  for row in 0..area.rows { sampled[row] = @sampled.word(area.left, area.bottom + row) }
+  sampled
+}
+
+// The length of a point's walk by one of the leads, or `no_way` if that gives it none.
+spec fn Survey.length_by(
+  self,
+  leads: [Lead],
+  index: Int,
+  area: Area,
+  at: Int,
+  closed: ExitId?,
+) -> Int {
+  lead = leads.get(index) else return no_way
+  corner = @routes.places.get(lead.place) else return no_way
+  choices = @routes.choices.get(lead.place) else return no_way
+  onward = choices.ranked(lead.rank) else return no_way
+  if onward.exit == closed or not is_in(lead.stencil, at) { return no_way }
+  patches.length_by(area, at, corner, onward)
 }
 
 // Where a lead's place is, and its walk for someone who makes for that place.
