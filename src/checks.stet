@@ -2,9 +2,10 @@
 import parallel
 import ./grids { Grid }
 import ./lengths { Ticks, ticks_per_unit }
+import ./listings { Stretch }
 import ./patches { no_way }
 import ./plans { Distance, Plan }
-import ./tallies { Escape, Records, Stretch, Tally }
+import ./tallies { Escape, Records, Tally }
 import ./walks { ExitId }
 
 pub type Fault = over_limit | unreachable
@@ -20,7 +21,7 @@ pub data Check { closed: ExitId?, limit: Distance, runs: List<Run>, longest: Lis
 pub fn run_all(plan: Plan, grid: Grid, take tallies: List<Tally>) -> List<Check> {
   var stretches = List<Stretch>(), records = Records()
   for tally in take tallies {
-    for row in tally.rows { stretches.extend(row) }
+    for row in tally.rows { stretches.extend(row.stretches) }
     records.add_all(tally.records)
   }
 

@@ -1,5 +1,6 @@
 import random
 import ./inspections { Inspection }
+import ./listings { Limits }
 import ./plain
 import ./samples
 import ./surveys { Survey }
@@ -30,7 +31,7 @@ test "each faulty point is in one run, and no run leaves its row" (seed: u32, sc
   survey = Survey(plan)
   points = samples.of(survey)
   checks = run_all(plan, survey.grid, List.filled_by(survey.band_count(), band => {
-    var tally = Tally(plan, survey.grid)
+    var tally = Tally(Limits.of(plan), survey.grid, band)
     survey.each_patch(band, (area, patch) => tally.add(area, patch))
     tally
   }))

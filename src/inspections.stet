@@ -2,6 +2,8 @@
 import parallel
 import ./checks { Check }
 import ./grids { Grid }
+import ./listings { Limits }
+import ./patches { patch_side }
 import ./plans { Mistake, Plan }
 import ./routes { Routes }
 import ./scenes { Scene }
@@ -37,16 +39,8 @@ pub fn Inspection.new(take plan: Plan, max_points: Int, is_drawn: Bool) -> Inspe
     fail Mistake { line: none, message: "no point of the grid is on open floor: space it closer" }
   }
 
-  bands = parallel.filled_by(survey.band_count(), band => {
-    var tally = Tally(plan, grid), shading = Shading(plan)
-    survey.each_patch(band, (area, patch) => {
-      tally.add(area, patch)
-      if is_drawn { shading.add(area, patch) }
-    })
-
-    shading.finish()
-    (tally, shading)
-  })
+  bands =
+    parallel.filled_by(survey.band_count(), band => inspect_band(plan, survey, band, is_drawn))
 
   var tallies = List<Tally>(), shadings = List<Shading>()
   for (tally, shading) in take bands {
@@ -66,6 +60,27 @@ pub fn Inspection.new(take plan: Plan, max_points: Int, is_drawn: Bool) -> Inspe
   }
 
   Inspection { plan, grid, sampled_count, routes, checks: results, shadings }
+}
+
+fn inspect_band(plan: Plan, survey: Survey, band: Size, is_drawn: Bool) -> (Tally, Shading) {
+  // The tally has had every point of the band.
+  claim result.0.grid == survey.grid, result.0.limits == Limits.of(plan)
+  claim result.0.bottom == band * patch_side, result.0.has_reached(survey.grid.columns.count)
+
+  var tally = Tally(Limits.of(plan), survey.grid, band), shading = Shading(plan)
+  spec var done = 0
+  survey.each_patch(band, (area, patch) => {
+    invariant tally.grid == survey.grid, tally.limits == Limits.of(plan)
+    invariant tally.bottom == band * patch_side
+    invariant tally.has_reached(min(done * patch_side, survey.grid.columns.count))
+
+    tally.add(area, patch)
+    if is_drawn { shading.add(area, patch) }
+    spec done += 1
+  })
+
+  shading.finish()
+  (tally, shading)
 }
 
 pub fn Inspection.passes(self) -> Bool { @checks.all(check => check.passes()) }

@@ -42,9 +42,9 @@ type Lead { place: u32, rank: u8, stencil: Stencil }
 pub simd fn Survey.each_patch(self, band: Int, visit: fn(Area, Patch)) {
   var patch = Box.of(Patch())
   (leads, by_patch) = @leads_in(band * patch_side)
-  for column, listed in by_patch {
+  for column in 0..@grid.columns.count.ceil_div(patch_side) {
     area = Area(@grid, column * patch_side, band * patch_side)
-    @fill(edit patch.value, area, @sampled_in(area), leads, listed)
+    @fill(edit patch.value, area, @sampled_in(area), leads, by_patch[column])
     visit(area, patch.value)
   }
 }

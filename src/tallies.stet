@@ -1,9 +1,9 @@
 // Keeps what the checks need from each patch, so that no point's walks have to be kept.
 import masks
 import ./grids { Grid }
-import ./lengths { Ticks, ticks_per_unit }
+import ./lengths { Ticks }
+import ./listings { Limits, Listing, samples_in }
 import ./patches { Area, Patch, exit_in, no_way, not_sampled, patch_side, patch_size }
-import ./plans { Plan }
 import ./walks { ExitId, Walk }
 
 // A sampled point's index, and its walk.
@@ -39,31 +39,38 @@ pub fn Records.longest(self, closed: ExitId?) -> List<Escape> {
   usable.escapes.values().sorted_by(escape => (-escape.walk.length, escape.index))
 }
 
-// Neighbors in one row of the grid that have the same nearest exit, and fare alike in every check.
-// `best` and `backup` are the longest of those walks, and `end` is just past the last index.
-pub data Stretch { first: Size, end: Size, exit: Int, best: Ticks, backup: Ticks } where first < end
-
-pub fn Stretch.longest(self, closed: ExitId?) -> Ticks {
-  if closed is some(exit) and exit == @exit { @backup } else { @best }
-}
-
-// What's kept about one band. Its `rows` have all the points that fail any check.
+// What's kept about one band, which starts at the row `bottom`.
 pub type Tally {
-  columns: Int,
-  limit: Ticks,
-  limit_closed: Ticks,
-  pub readonly rows: List<List<Stretch>>,
+  pub readonly grid: Grid,
+  pub readonly limits: Limits,
+  pub readonly bottom: Int,
+  pub readonly rows: List<Listing>,
   pub readonly records: Records,
 }
-
-pub fn Tally.new(plan: Plan, grid: Grid) -> Tally {
-  Tally {
-    columns: grid.columns.count,
-    limit: plan.limit * ticks_per_unit,
-    limit_closed: plan.limit_closed * ticks_per_unit,
-    rows: List.filled(patch_side, List<Stretch>()),
-    records: Records(),
+  // There's a listing for each of its rows.
+  claim @bottom >= 0, @rows.size == min(@grid.rows.count - @bottom, patch_side)
+  claim every row, listing in @rows {
+    listing.limits == @limits
+      and listing.columns == @grid.columns.count
+      and listing.first == (@bottom + row) * @grid.columns.count
   }
+
+// Whether all the points before this column have been added, and no others.
+pub spec fn Tally.has_reached(self, column: Int) -> Bool {
+  every listing in @rows { listing.samples.size == column }
+}
+
+pub fn Tally.new(limits: Limits, grid: Grid, band: Size) -> Tally {
+  require band * patch_side < grid.rows.count
+  claim result.grid == grid, result.limits == limits, result.bottom == band * patch_side
+  claim result.has_reached(0)
+
+  bottom = band * patch_side
+  rows = List.filled_by(min(grid.rows.count - bottom, patch_side), row => {
+    Listing(limits, grid.columns.count, grid.index(0, bottom + row))
+  })
+
+  Tally { grid, limits, bottom, rows, records: Records() }
 }
 
 // A number for a point's two nearest exits. It's 0 if it has none.
@@ -73,8 +80,33 @@ inline fn pair_at(patch: Patch, at: Int) -> Int {
 
 // Patches are added from left to right.
 pub simd fn Tally.add(edit self, area: Area, patch: Patch) {
+  // It's the next patch of this band.
+  proved require area.bottom == @bottom, area.rows == @rows.size, @has_reached(area.left)
+  proved require 0 <= area.columns <= patch_side, area.left + area.columns <= @grid.columns.count
+
+  // Each of its points goes to the listing of its own row.
+  claim @grid == old @grid, @limits == old @limits, @bottom == old @bottom
+  claim every row, listing in @rows {
+    listing.samples == (old @rows)[row].samples + samples_in(patch, row, area.columns)
+  }
+
+  @records.add_patch(@grid, area, patch)
+  for row in 0..area.rows {
+    invariant @rows.size == old @rows.size
+    invariant every other, listing in @rows {
+      listing.extends(
+        (old @rows)[other],
+        if other < row { samples_in(patch, other, area.columns) } else { [] },
+      )
+    }
+
+    @rows[row].add_row(patch, row, area.columns)
+  }
+}
+
+inline fn Records.add_patch(edit self, grid: Grid, area: Area, patch: Patch) {
   // Each pass takes the points with one pair of exits, and finds the next pair down.
-  var pair = 0, has_faults = false
+  var pair = 0
   for at in 0..patch_size { pair = max(pair, pair_at(patch, at)) }
   while pair >= 0 {
     var best = not_sampled, backup = not_sampled, next = -1
@@ -86,26 +118,22 @@ pub simd fn Tally.add(edit self, area: Area, patch: Patch) {
       next = max(next, if (here < pair) & (its_best != not_sampled) { here } else { -1 })
     }
 
-    has_faults = has_faults or best > @limit or backup > @limit_closed
     if not_sampled < best < no_way {
       exit = u32((pair >> 32) - 1)
-      @note(area, patch, pair, none, exit, best)
+      @note(grid, area, patch, pair, none, exit, best)
       if backup < no_way {
-        @note(area, patch, pair, exit, u32((pair & 0xffff_ffff) - 1), backup)
+        @note(grid, area, patch, pair, exit, u32((pair & 0xffff_ffff) - 1), backup)
       }
     }
 
     pair = next
   }
-
-  if has_faults {
-    for row in 0..area.rows { @add_faults(area, patch, row) }
-  }
 }
 
 // Records the first point that has this pair of exits and this walk, if that could be a record.
-inline fn Tally.note(
+inline fn Records.note(
   edit self,
+  grid: Grid,
   area: Area,
   patch: Patch,
   pair: Int,
@@ -113,7 +141,7 @@ inline fn Tally.note(
   exit: ExitId,
   length: Ticks,
 ) {
-  if @records.escapes.get((closed, exit)) is some(known) and known.walk.length > length { return }
+  if @escapes.get((closed, exit)) is some(known) and known.walk.length > length { return }
 
   lengths = if closed is none { patch.best[..] } else { patch.backup[..] }
   for row in 0..patch_side {
@@ -124,49 +152,11 @@ inline fn Tally.note(
       column = masks.first_set_bit(found)
       if pair_at(patch, first + column) == pair {
         walk = patch.ranked(first + column, Int(closed is not none)) else panic("it has a length")
-        @records.add(closed, Escape { index: @index(area, column, row), walk })
+        @add(closed, Escape { index: grid.index(area.left + column, area.bottom + row), walk })
         return
       }
 
       found = masks.clear_first_set_bit(found)
     }
-  }
-}
-
-inline fn Tally.index(self, area: Area, column: Int, row: Int) -> Size {
-  (area.bottom + row) * @columns + area.left + column
-}
-
-// A number that's the same for two points if they fare alike in every check, and 0 if they pass.
-inline fn Tally.outcome(self, best: Int, backup: Int) -> Int {
-  Int(best > @limit)
-    + 2 * (Int(best > @limit_closed) + Int(best == no_way))
-    + 8 * (Int(backup > @limit_closed) + Int(backup == no_way))
-}
-
-inline fn Tally.add_faults(edit self, area: Area, patch: Patch, row: Int) {
-  for column in 0..area.columns {
-    at = row * patch_side + column
-    (best, backup, exit) = (patch.best[at], patch.backup[at], exit_in(patch.best_tag[at]))
-    outcome = @outcome(best, backup)
-    if outcome == 0 { continue }
-
-    index = @index(area, column, row)
-    var stretch = Stretch { first: index, end: index + 1, exit, best, backup }
-    if @rows[row].last() is some(last)
-        and last.end == index
-        and last.exit == exit
-        and @outcome(last.best, last.backup) == outcome {
-      stretch = Stretch {
-        ..stretch,
-        first: last.first,
-        best: max(best, last.best),
-        backup: max(backup, last.backup),
-      }
-
-      @rows[row].pop()
-    }
-
-    @rows[row].push(stretch)
   }
 }
