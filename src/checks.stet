@@ -1,10 +1,9 @@
 // Judges the sampled points against the limits, with every exit open and then with each closed.
 import parallel
-import ./grids { Grid }
 import ./lengths { Ticks, ticks_per_unit }
-import ./listings { Stretch }
-import ./patches { no_way }
-import ./plans { Distance, Plan }
+import ./listings { Limits, Listing, Sample, Stretch, is_in_stretch }
+import ./patches { no_way, patch_side }
+import ./plans { Distance }
 import ./tallies { Escape, Records, Tally }
 import ./walks { ExitId }
 
@@ -17,19 +16,62 @@ pub data Run { fault: Fault, first: Size, end: Size, longest: Ticks } where firs
 // `longest` has the longest walk to each exit that any point uses, with the very longest first.
 pub data Check { closed: ExitId?, limit: Distance, runs: List<Run>, longest: List<Escape> }
 
-// There's a tally for each band of the grid, in order.
-pub fn run_all(plan: Plan, grid: Grid, take tallies: List<Tally>) -> List<Check> {
-  var stretches = List<Stretch>(), records = Records()
-  for tally in take tallies {
-    for row in tally.rows { stretches.extend(row.stretches) }
-    records.add_all(tally.records)
+// The runs list exactly the points that are unreachable or over the limit. `samples` has all of the
+// grid's points, in order.
+pub spec fn lists_exactly(
+  runs: [Run],
+  samples: [Sample],
+  columns: Int,
+  closed: ExitId?,
+  limit: Int,
+) -> Bool {
+  (every index, sample in samples {
+    sample.shortest(closed) <= limit * ticks_per_unit or is_listed(runs, index)
+  })
+    and (every run in runs { is_true_of(run, samples, columns, closed, limit) })
+    and are_in_order(runs)
+}
+
+pub spec fn is_listed(runs: [Run], index: Int) -> Bool {
+  any run in runs { run.first <= index < run.end }
+}
+
+// Each of its points has its fault, has a walk that's no longer than it says, and is in its row.
+spec fn is_true_of(run: Run, samples: [Sample], columns: Int, closed: ExitId?, limit: Int) -> Bool {
+  columns > 0 and run.end <= samples.size and every index in run.first..run.end {
+    length = samples[index].shortest(closed)
+    has_fault(length, limit, run.fault)
+      and length <= run.longest
+      and (index == run.first or index % columns != 0)
+  }
+}
+
+spec fn has_fault(length: Int, limit: Int, fault: Fault) -> Bool {
+  match fault {
+    :unreachable => length == no_way
+    :over_limit => limit * ticks_per_unit < length < no_way
+  }
+}
+
+// So no point is listed twice.
+spec fn are_in_order(runs: [Run]) -> Bool {
+  every later in 0..runs.size {
+    every earlier in 0..later { runs[earlier].end <= runs[later].first }
+  }
+}
+
+// The first check has every exit open, and each of the others has the next exit closed.
+pub fn run_all(exit_count: Size, listing: Listing, records: Records) -> List<Check> {
+  proved require listing.first == 0
+  claim result.size == exit_count + 1
+  claim every check in result {
+    lists_exactly(check.runs, listing.samples, listing.columns, check.closed, check.limit)
   }
 
-  parallel.filled_by(plan.exits.size + 1, number => {
+  parallel.filled_by(exit_count + 1, number => {
     closed: ExitId? = if number == 0 { none } else { u32(number - 1) }
-    limit = if closed is none { plan.limit } else { plan.limit_closed }
-    runs = find_runs(stretches, grid.columns.count, closed, limit)
-    Check { closed, limit, runs, longest: records.longest(closed) }
+    limit = listing.limits.while_closed(closed)
+    Check { closed, limit, runs: find_runs(listing, closed), longest: records.longest(closed) }
   })
 }
 
@@ -44,31 +86,32 @@ pub fn fault_of(length: Ticks, limit: Distance) -> Fault? {
   if length > limit * ticks_per_unit { :over_limit } else { none }
 }
 
-spec fn has_fault(length: Int, limit: Int, fault: Fault) -> Bool {
-  match fault {
-    :unreachable => length == no_way
-    :over_limit => limit * ticks_per_unit < length < no_way
-  }
-}
+fn find_runs(listing: Listing, closed: ExitId?) -> List<Run> {
+  proved require listing.first == 0
+  claim lists_exactly(
+    result,
+    listing.samples,
+    listing.columns,
+    closed,
+    listing.limits.while_closed(closed),
+  )
 
-fn find_runs(stretches: [Stretch], columns: Size, closed: ExitId?, limit: Distance) -> List<Run> {
-  // Every point of a stretch that's unreachable or over the limit is in a run.
-  claim every stretch in stretches { is_dealt_with(stretch, closed, limit, result) }
-
-  // Every point in a run is in a stretch that has that run's fault.
-  claim every run in result {
-    every index in run.first..run.end { is_at_fault(stretches, index, closed, limit, run.fault) }
-  }
-
+  limit = listing.limits.while_closed(closed)
   var runs = List<Run>()
-  for index, stretch in stretches {
-    // Runs only grow, so a point that has been listed stays listed.
-    invariant every done in stretches[..index] { is_dealt_with(done, closed, limit, runs) }
+  for index, stretch in listing.stretches {
+    invariant every done in listing.stretches[..index] { is_dealt_with(done, closed, limit, runs) }
+    invariant every run in runs {
+      is_true_of(run, listing.samples, listing.columns, closed, limit)
+    }
+
+    invariant are_in_order(runs)
+    invariant every run in runs { index > 0 and run.end <= listing.stretches[index - 1].end }
 
     longest = stretch.longest(closed)
     fault = fault_of(longest, limit) else continue
     run = Run { fault, first: stretch.first, end: stretch.end, longest }
-    add_run(edit runs, run, starts_row: stretch.first % columns == 0)
+    prove is_true_of(run, listing.samples, listing.columns, closed, limit)
+    add_run(edit runs, run, starts_row: stretch.first % listing.columns == 0)
   }
 
   runs
@@ -93,20 +136,4 @@ fn add_run(edit runs: List<Run>, run: Run, starts_row: Bool) {
 spec fn is_dealt_with(stretch: Stretch, closed: ExitId?, limit: Int, runs: [Run]) -> Bool {
   stretch.longest(closed) <= limit * ticks_per_unit
     or every index in stretch.first..stretch.end { is_listed(runs, index) }
-}
-
-spec fn is_listed(runs: [Run], index: Int) -> Bool {
-  any run in runs { run.first <= index < run.end }
-}
-
-spec fn is_at_fault(
-  stretches: [Stretch],
-  index: Int,
-  closed: ExitId?,
-  limit: Int,
-  fault: Fault,
-) -> Bool {
-  any stretch in stretches {
-    stretch.first <= index < stretch.end and has_fault(stretch.longest(closed), limit, fault)
-  }
 }

@@ -1,6 +1,5 @@
 import random
 import ./inspections { Inspection }
-import ./listings { Limits }
 import ./plain
 import ./samples
 import ./surveys { Survey }
@@ -30,12 +29,9 @@ test "each faulty point is in one run, and no run leaves its row" (seed: u32, sc
   plan.spacing = max(plan.spacing / each(1, 4), 1)
   survey = Survey(plan)
   points = samples.of(survey)
-  checks = run_all(plan, survey.grid, List.filled_by(survey.band_count(), band => {
-    var tally = Tally(Limits.of(plan), survey.grid, band)
-    survey.each_patch(band, (area, patch) => tally.add(area, patch))
-    tally
-  }))
+  if points.is_empty() { return }
 
+  checks = Inspection(plan, 1_000_000, is_drawn: false).checks
   expect checks.map(check => check.closed) == plain.closures(plan.exits.size)
   for check in checks {
     limit = if check.closed is none { plan.limit } else { plan.limit_closed }

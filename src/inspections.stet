@@ -42,13 +42,17 @@ pub fn Inspection.new(take plan: Plan, max_points: Int, is_drawn: Bool) -> Inspe
   bands =
     parallel.filled_by(survey.band_count(), band => inspect_band(plan, survey, band, is_drawn))
 
-  var tallies = List<Tally>(), shadings = List<Shading>()
-  for (tally, shading) in take bands {
-    tallies.push(tally)
+  var tallied = List<Tally>(), shadings = List<Shading>()
+  for band, (tally, shading) in take bands {
+    invariant tallied.size == band
+    invariant every done, each in tallied { each.is_whole(Limits.of(plan), survey.grid, done) }
+
+    tallied.push(tally)
     if is_drawn { shadings.push(shading) }
   }
 
-  results = checks.run_all(plan, grid, tallies)
+  (listing, records) = tallies.join(Limits.of(plan), survey.grid, tallied)
+  results = checks.run_all(plan.exits.size, listing, records)
   var routes = survey.into_routes()
 
   // The report shows each check's longest walk, and the picture shows its longest to each exit.
@@ -63,9 +67,7 @@ pub fn Inspection.new(take plan: Plan, max_points: Int, is_drawn: Bool) -> Inspe
 }
 
 fn inspect_band(plan: Plan, survey: Survey, band: Size, is_drawn: Bool) -> (Tally, Shading) {
-  // The tally has had every point of the band.
-  claim result.0.grid == survey.grid, result.0.limits == Limits.of(plan)
-  claim result.0.bottom == band * patch_side, result.0.has_reached(survey.grid.columns.count)
+  claim result.0.is_whole(Limits.of(plan), survey.grid, band)
 
   var tally = Tally(Limits.of(plan), survey.grid, band), shading = Shading(plan)
   spec var done = 0

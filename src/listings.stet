@@ -10,6 +10,10 @@ pub fn Limits.of(plan: Plan) -> Limits {
   Limits { all_open: plan.limit, one_closed: plan.limit_closed }
 }
 
+pub fn Limits.while_closed(self, closed: ExitId?) -> Distance {
+  if closed is none { @all_open } else { @one_closed }
+}
+
 // What the survey found at a point: its two walks' lengths, and its nearest exit. Only proofs keep
 // these.
 pub spec data Sample { best: Int, backup: Int, exit: Int }

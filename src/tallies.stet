@@ -104,6 +104,41 @@ pub simd fn Tally.add(edit self, area: Area, patch: Patch) {
   }
 }
 
+// Puts together the tallies of all the grid's bands.
+pub fn join(limits: Limits, grid: Grid, take tallies: List<Tally>) -> (Listing, Records) {
+  proved require tallies.size == grid.rows.count.ceil_div(patch_side)
+  proved require every band, tally in tallies { tally.is_whole(limits, grid, band) }
+
+  // The listing has every point of the grid.
+  claim result.0.limits == limits, result.0.columns == grid.columns.count
+  claim result.0.first == 0, result.0.end == grid.rows.count * grid.columns.count
+
+  var listing = Listing(limits, grid.columns.count, 0), records = Records()
+  for band, tally in take tallies {
+    invariant listing.limits == limits, listing.columns == grid.columns.count, listing.first == 0
+    invariant listing.end == min(band * patch_side, grid.rows.count) * grid.columns.count
+
+    for row, next in tally.rows {
+      invariant listing.limits == limits, listing.columns == grid.columns.count, listing.first == 0
+      invariant listing.end == (band * patch_side + row) * grid.columns.count
+
+      listing.append(next)
+    }
+
+    records.add_all(tally.records)
+  }
+
+  (listing, records)
+}
+
+// It has had every point of this band.
+pub spec fn Tally.is_whole(self, limits: Limits, grid: Grid, band: Int) -> Bool {
+  @grid == grid
+    and @limits == limits
+    and @bottom == band * patch_side
+    and @has_reached(grid.columns.count)
+}
+
 inline fn Records.add_patch(edit self, grid: Grid, area: Area, patch: Patch) {
   // Each pass takes the points with one pair of exits, and finds the next pair down.
   var pair = 0
