@@ -64,6 +64,13 @@ spec fn are_in_order(runs: [Run]) -> Bool {
 pub fn run_all(exit_count: Size, listing: Listing, records: Records) -> List<Check> {
   proved require listing.first == 0
   claim result.size == exit_count + 1
+  claim result[0].closed is none, result[0].limit == listing.limits.all_open
+  claim every exit in 0..exit_count {
+    result[exit + 1].closed is some(closed)
+      and closed == exit
+      and result[exit + 1].limit == listing.limits.one_closed
+  }
+
   claim every check in result {
     lists_exactly(check.runs, listing.samples, listing.columns, check.closed, check.limit)
   }

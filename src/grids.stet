@@ -57,8 +57,6 @@ pub inline fn PointSet.word(self, column: Int, row: Int) -> u32 {
   @words[row * @words_per_row + column / 32]
 }
 
-pub fn PointSet.count(self) -> Int { @words.sum(word => word.count_ones()) }
-
 // Adds or removes the points of a row from `first` up to `end`.
 fn PointSet.set(edit self, row: Int, first: Int, end: Int, value: Bool) {
   var column = first

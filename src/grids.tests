@@ -23,5 +23,5 @@ test "standing room matches a test of each point" (seed: u32, scale: Scale) {
 
   room = grid.standing_room(plan)
   expect plain.members(room, grid) == expected
-  expect room.count() == expected.count(is_free => is_free)
+  expect room.words.sum(word => word.count_ones()) == expected.count(is_free => is_free)
 }

@@ -1,8 +1,9 @@
 // A whole inspection of one plan.
 import parallel
-import ./checks { Check }
+import ./checks { Check, lists_exactly }
 import ./grids { Grid }
-import ./listings { Limits }
+import ./lengths { ticks_per_unit }
+import ./listings { Limits, Sample }
 import ./patches { patch_side }
 import ./plans { Mistake, Plan }
 import ./routes { Routes }
@@ -10,6 +11,7 @@ import ./scenes { Scene }
 import ./shades { Shading }
 import ./surveys { Survey }
 import ./tallies { Tally }
+import ./walks { ExitId }
 
 // The first check has every exit open, and each of the others has one closed. There's a shading for
 // each band of the grid, if the inspection is to be drawn.
@@ -20,9 +22,30 @@ pub type Inspection {
   pub readonly routes: Routes,
   pub readonly checks: List<Check>,
   pub readonly shadings: List<Shading>,
+  samples: ProofOnly<List<Sample>>,
 }
+  // Every point of the grid was surveyed, and at least one of them was sampled.
+  claim @samples.size == @grid.rows.count * @grid.columns.count
+  claim @sampled_count == @samples.count(sample => sample.is_sampled()), @sampled_count > 0
+
+  // Each check has the right closed exit, and the plan's limit for that.
+  claim @checks.size == @plan.exits.size + 1
+  claim @checks[0].closed is none, @checks[0].limit == @plan.limit
+  claim every exit in 0..@plan.exits.size {
+    check = @checks[exit + 1]
+    check.closed is some(closed) and closed == exit and check.limit == @plan.limit_closed
+  }
+
+  // Each check lists exactly the points that fail it.
+  claim every check in @checks {
+    lists_exactly(check.runs, @samples, @grid.columns.count, check.closed, check.limit)
+  }
 
 pub fn Inspection.new(take plan: Plan, max_points: Int, is_drawn: Bool) -> Inspection {
+  claim if succeeds {
+    identical(result.plan, plan) and result.grid == Grid(plan.floor.bounds, plan.spacing)
+  }
+
   grid = Grid(plan.floor.bounds, plan.spacing)
   points = grid.count()
   if points > max_points {
@@ -32,13 +55,9 @@ pub fn Inspection.new(take plan: Plan, max_points: Int, is_drawn: Bool) -> Inspe
     }
   }
 
-  // With no points to fail, any plan would pass.
-  survey = Survey(plan)
-  sampled_count = survey.sampled.count()
-  if sampled_count == 0 {
-    fail Mistake { line: none, message: "no point of the grid is on open floor: space it closer" }
-  }
+  if points == 0 { fail nothing_sampled() }
 
+  survey = Survey(plan)
   bands =
     parallel.filled_by(survey.band_count(), band => inspect_band(plan, survey, band, is_drawn))
 
@@ -52,6 +71,8 @@ pub fn Inspection.new(take plan: Plan, max_points: Int, is_drawn: Bool) -> Inspe
   }
 
   (listing, records) = tallies.join(Limits.of(plan), survey.grid, tallied)
+  if listing.sampled_count == 0 { fail nothing_sampled() }
+
   results = checks.run_all(plan.exits.size, listing, records)
   var routes = survey.into_routes()
 
@@ -63,7 +84,20 @@ pub fn Inspection.new(take plan: Plan, max_points: Int, is_drawn: Bool) -> Inspe
     routes = Routes.exact(Scene.of(plan))
   }
 
-  Inspection { plan, grid, sampled_count, routes, checks: results, shadings }
+  Inspection {
+    plan,
+    grid,
+    sampled_count: listing.sampled_count,
+    routes,
+    checks: results,
+    shadings,
+    samples: listing.samples,
+  }
+}
+
+// With no points to fail, any plan would pass.
+fn nothing_sampled() -> Mistake {
+  Mistake { line: none, message: "no point of the grid is on open floor: space it closer" }
 }
 
 fn inspect_band(plan: Plan, survey: Survey, band: Size, is_drawn: Bool) -> (Tally, Shading) {
@@ -85,7 +119,49 @@ fn inspect_band(plan: Plan, survey: Survey, band: Size, is_drawn: Bool) -> (Tall
   (tally, shading)
 }
 
-pub fn Inspection.passes(self) -> Bool { @checks.all(check => check.passes()) }
+pub fn Inspection.passes(self) -> Bool {
+  claim result == every check in @checks { check.runs.is_empty() }
+  claim result == @is_safe()
+
+  prove every check in @checks {
+    check.runs.is_empty() == is_within(@samples, check.closed, check.limit)
+  } by {
+    if not check.runs.is_empty() {
+      prove @samples[check.runs[0].first].shortest(check.closed) > check.limit * ticks_per_unit
+    }
+  }
+
+  prove any sample in @samples { sample.is_sampled() }
+  prove every check in @checks {
+    if check.closed is some(exit) {
+      exit < @plan.exits.size and check.limit == @plan.limit_closed
+    } else {
+      check.limit == @plan.limit
+    }
+  }
+
+  prove every exit: ExitId {
+    if exit < @plan.exits.size {
+      @checks[exit + 1].closed == exit and @checks[exit + 1].limit == @plan.limit_closed
+    }
+  }
+
+  @checks.all(check => check.passes())
+}
+
+// Something was sampled, and every sampled point has a walk that's within the plan's limits, with
+// all the exits open and with any one of them closed.
+pub spec fn Inspection.is_safe(self) -> Bool {
+  (any sample in @samples { sample.is_sampled() })
+    and is_within(@samples, none, @plan.limit)
+    and every exit: ExitId {
+      exit >= @plan.exits.size or is_within(@samples, exit, @plan.limit_closed)
+    }
+}
+
+spec fn is_within(samples: [Sample], closed: ExitId?, limit: Int) -> Bool {
+  every sample in samples { sample.shortest(closed) <= limit * ticks_per_unit }
+}
 
 pub fn Inspection.title(self, check: Check) -> Text {
   if check.closed is some(exit) { "{@plan.exits[exit].name} closed" } else { "All exits open" }

@@ -81,10 +81,12 @@ pub type Listing {
   pub readonly columns: Size,
   pub readonly first: Size,
   pub readonly end: Size,
+  pub readonly sampled_count: Int = 0,
   pub readonly stretches: List<Stretch> = [],
   pub readonly samples: ProofOnly<List<Sample>> = proof_only([]),
 }
   claim @columns > 0, @end == @first + @samples.size
+  claim @sampled_count == @samples.count(sample => sample.is_sampled())
 
   // The stretches are in order, and don't overlap.
   claim every stretch in @stretches { @first <= stretch.first and stretch.end <= @end }
@@ -139,6 +141,7 @@ pub inline fn Listing.add_row(edit self, patch: Patch, row: Int, count: Int) {
   }
 
   if @limits.outcome(best, backup) == 0 {
+    @sampled_count += patch.best[start..start + count].count(length => length != not_sampled)
     @end += count
     @samples = proof_only(@samples + samples_in(patch, row, count))
     return
@@ -175,6 +178,7 @@ inline fn Listing.add_point(edit self, best: Int, backup: Int, exit: Int) {
     }
   }
 
+  @sampled_count += Int(best != not_sampled)
   @end += 1
   @samples = proof_only(@samples + [Sample { best, backup, exit }])
 }
@@ -190,6 +194,7 @@ pub fn Listing.append(edit self, next: Listing) {
   claim @extends(old self, next.samples)
 
   @stretches.extend(next.stretches)
+  @sampled_count += next.sampled_count
   @end = next.end
   @samples = proof_only(@samples + next.samples)
 }

@@ -81,6 +81,15 @@ fn complain(exit_code: u8, message: Str) -> u8 {
 }
 
 fn main() -> u8 {
+  // Once a plan has been inspected, it exits with 0 only if that's safe, and 1 only if it isn't.
+  claim every inspect returned inspection {
+    result == 3 or result == if inspection.is_safe() { 0 } else { 1 }
+  }
+
+  // It never exits with 0 for a plan that couldn't be checked, or whose report was lost.
+  claim if inspect failed _ { result == 2 }
+  claim if publish failed _ { result == 3 }
+
   options = cli.read<Options>("escape") catch e { return cli.report(e) }
   inspection = inspect(options) catch e {
     return match e {

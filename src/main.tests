@@ -82,7 +82,12 @@ test "a floor with one exit fails when that's closed" with scenarios {
 }
 
 test "a plan with nothing to sample doesn't pass" with scenarios {
-  text = each(corridor + "furniture 0,0 10,2", corridor.replace("grid 2", "grid 100"))
+  text = each(
+    corridor + "furniture 0,0 10,2",
+    corridor.replace("grid 2", "grid 100"),
+    "floor 0,0 2,100\nexit West 0,1\nlimit 5\ngrid 10",  // It has rows, but no columns.
+  )
+
   with_tool(() => {
     expect run_command("", input: text)
       == refusal("no point of the grid is on open floor: space it closer")

@@ -212,6 +212,11 @@ fn missing(keyword: Str) -> Mistake {
 }
 
 fn Draft.finish(take self) -> Plan {
+  // Each limit is the one that was given, and the first stands in for a missing second.
+  claim if succeeds {
+    @limit == result.limit and result.limit_closed == (@limit_closed else result.limit)
+  }
+
   limit = @limit else fail missing("limit")
   var plan = Plan {
     unit: @unit else "units",

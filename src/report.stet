@@ -49,8 +49,15 @@ pub fn summary(inspection: Inspection) -> Text {
   }
 
   sampled = inspection.sampled_count.with_noun("point", "points")
-  failed = checks.count(check => not check.passes())
-  verdict = if inspection.passes() { "PASS" } else { "FAIL in {failed} of {checks.size} checks" }
   results = unicode.format_table(rows, [:left, :right, :right, :right, :right])
-  "{results}\n{verdict}: {sampled} sampled, {plan.spacing} {plan.unit} apart.\n"
+  "{results}\n{verdict(inspection)}: {sampled} sampled, {plan.spacing} {plan.unit} apart.\n"
+}
+
+fn verdict(inspection: Inspection) -> Text {
+  claim result.starts_with(if inspection.is_safe() { "PASS" } else { "FAIL" })
+
+  if inspection.passes() { return "PASS" }
+
+  failed = inspection.checks.count(check => not check.passes())
+  "FAIL in {failed} of {inspection.checks.size} checks"
 }

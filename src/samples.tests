@@ -1,5 +1,6 @@
 // Spells out a survey, which the program never holds all at once.
 import ./patches { not_sampled, patch_side }
+import ./plain
 import ./surveys { Survey }
 import ./walks { Choices }
 
@@ -24,6 +25,8 @@ pub fn of(survey: Survey) -> List<(Int, Choices)> {
   }
 
   samples.sort_by_int(((index, _)) => index)
-  expect samples.size == survey.sampled.count()
+  is_sampled = plain.members(survey.sampled, survey.grid)
+  expect samples.size == is_sampled.count(is_in => is_in)
+  expect samples.all(((index, _)) => is_sampled[index])
   samples
 }
