@@ -73,6 +73,7 @@ pub fn run_all(exit_count: Size, listing: Listing, records: Records) -> List<Che
 
   claim every check in result {
     lists_exactly(check.runs, listing.samples, listing.columns, check.closed, check.limit)
+      and every escape in check.longest { escape.walk.exit != check.closed }
   }
 
   parallel.filled_by(exit_count + 1, number => {

@@ -101,6 +101,11 @@ pub spec fn Patch.shortest(self, at: Int, closed: ExitId?) -> Int {
   if closed is some(exit) and exit == exit_in(@best_tag[at]) { @backup[at] } else { @best[at] }
 }
 
+pub proof fn closing_an_exit_never_shortens_a_walk(patch: Patch, at: Int, closed: ExitId) {
+  require 0 <= at < patch_size
+  claim patch.shortest(at, none) <= patch.shortest(at, closed)
+}
+
 pub fn Patch.new() -> Patch { Patch {} }
 
 pub inline fn Patch.reset(edit self, sampled: Stencil) {

@@ -13,6 +13,7 @@ pub data Escape { index: Size, walk: Walk }
 // other one. The key is that other exit, and the walk's own. Of equal walks, the first point's is
 // kept.
 pub type Records { escapes: Map<(ExitId?, ExitId), Escape> }
+  claim every key, escape in @escapes { escape.walk.exit == key.1 }
 
 pub fn Records.new() -> Records { Records { escapes: Map() } }
 
@@ -31,8 +32,13 @@ pub fn Records.add_all(edit self, other: Records) {
 
 // The longest walk to each exit that any point uses, with the very longest first.
 pub fn Records.longest(self, closed: ExitId?) -> List<Escape> {
+  // No walk that's shown leads to the closed exit.
+  claim every escape in result { escape.walk.exit != closed }
+
   var usable = Records()
   for (nearest, exit), escape in @escapes {
+    invariant every _, kept in usable.escapes { kept.walk.exit != closed }
+
     if exit != closed and (nearest is none or nearest == closed) { usable.add(none, escape) }
   }
 
