@@ -65,6 +65,13 @@ inline fn Face.of(wall: Segment, number: u32, eye: Point) -> Face {
   Face { wall, number, right: eye.offset_to(wall.from), left: eye.offset_to(wall.to) }
 }
 
+// Its offsets are from this eye, and it isn't seen from behind or edge on.
+pub spec fn Face.faces(self, eye: Point) -> Bool {
+  @right == eye.offset_to(@wall.from)
+    and @left == eye.offset_to(@wall.to)
+    and turn(@right, @left) > 0
+}
+
 // Whether the face covers any direction that's strictly within the arc.
 inline fn Face.meets(self, arc: Arc) -> Bool {
   is_in_wedge(arc.right, @right, @left) | is_in_wedge(@right, arc.right, arc.left)
@@ -91,7 +98,7 @@ type Stop { face: Face, next: Size? }
 pub type Beam { pub readonly arc: Arc, strip: Int, stop: Size? }
 
 // A beam on its way across one strip, and the cells that it may touch there.
-pub data Crossing { beam: Beam, heading: Heading, first_cell: Int, last_cell: Int }
+pub data Crossing { eye: Point, beam: Beam, heading: Heading, first_cell: Int, last_cell: Int }
 
 // Its lists are reused from one beam to the next.
 pub type Tracer {
@@ -102,6 +109,15 @@ pub type Tracer {
 }
 
 pub fn Tracer.new() -> Tracer { Tracer {} }
+
+// Every face that it has met, and every stop, faces the eye.
+pub spec fn Tracer.all_face(self, eye: Point) -> Bool {
+  (every face in @faces { face.faces(eye) }) and stops_face(@stops, eye)
+}
+
+spec fn stops_face(stops: [Stop], eye: Point) -> Bool {
+  every stop in stops { stop.face.faces(eye) }
+}
 
 // The faces that run right across a beam.
 pub inline fn Tracer.each_stop(self, beam: Beam, visit: fn(Face)) {
@@ -140,11 +156,15 @@ pub inline fn Tracer.trace(
   @stops.clear()
   @waiting.push(Beam { arc, strip: filing.strips.holding(eye_across), stop: none })
   while @waiting.pop() is some(waiting) {
+    invariant stops_face(@stops, eye)
+
     var beam = waiting
     (right, left) = (slope(heading, beam.arc.right), slope(heading, beam.arc.left))
     (low, high) = if right < left { (right, left) } else { (left, right) }
     var behind = max((filing.strips.edge(beam.strip + 1 - far_edge) - eye_across) * step, 0)
     loop {
+      invariant stops_face(@stops, eye)
+
       ahead = (filing.strips.edge(beam.strip + far_edge) - eye_across) * step
       lowest = low * F64(if low < 0.0 { ahead } else { behind })
       highest = high * F64(if high > 0.0 { ahead } else { behind })
@@ -152,7 +172,10 @@ pub inline fn Tracer.trace(
       last_cell = filing.strips.cell(beam.strip, eye_along + whole(highest) + 2)
       rows = filing.walls.rows(first_cell, last_cell)
       @find_faces(filing.walls, rows, eye, beam.arc, first_solid, wants_edge_on: wants_ends)
-      crosses(self, Crossing { beam, heading, first_cell, last_cell })
+      if not wants_ends {
+        crosses(self, Crossing { eye, beam, heading, first_cell, last_cell })
+      }
+
       is_last = beam.strip == last_strip
       beam.strip += step
       if @faces.is_empty() & (beam.stop is none) {
@@ -167,7 +190,10 @@ pub inline fn Tracer.trace(
 
       @parts.push((beam, 0))
       while @parts.pop() is some((part, first_face)) {
-        rest = @split(part, first_face, heading, if wants_ends { 0 } else { ahead }) else continue
+        invariant stops_face(@stops, eye), are_seen_from(@faces, eye)
+
+        rest =
+          @split(part, first_face, eye, heading, if wants_ends { 0 } else { ahead }) else continue
         is_over = is_last
           or if rest.stop is none {
             is_spent(rest.arc, ahead)
@@ -198,49 +224,91 @@ inline fn Tracer.find_faces(
   first_solid: u32,
   wants_edge_on: Bool,
 ) {
+  claim are_seen_from(@faces, eye)
+  claim wants_edge_on or every face in @faces { face.faces(eye) }
+
   @faces.clear()
   var row = rows.0
   while row < rows.1 {
-    (from_x, from_y) = (walls.from_x[row..row + lanes], walls.from_y[row..row + lanes])
-    (to_x, to_y) = (walls.to_x[row..row + lanes], walls.to_y[row..row + lanes])
-    numbers = walls.number[row..row + lanes]
-
-    // Keeping these in rows has the compiler build a version for AVX-512 too.
-    var turns = [[0; lanes]; 5]
-    for lane in 0..lanes {
-      from = eye.offset_to(Point { x: from_x[lane], y: from_y[lane] })
-      to = eye.offset_to(Point { x: to_x[lane], y: to_y[lane] })
-      turns[0][lane] = turn(from, to)
-      (turns[1][lane], turns[2][lane]) = (turn(arc.right, from), turn(arc.right, to))
-      (turns[3][lane], turns[4][lane]) = (turn(from, arc.left), turn(to, arc.left))
+    invariant every face in @faces {
+      face.faces(eye) or (wants_edge_on and turn(face.right, face.left) == 0)
     }
 
-    var met: u8 = 0, reversed: u8 = 0
-    for lane in 0..lanes {
-      (facing, from_right, to_right) = (turns[0][lane], turns[1][lane], turns[2][lane])
-      (from_left, to_left) = (turns[3][lane], turns[4][lane])
-      front = (facing > 0)
-        & (((from_right <= 0) & (to_right > 0)) | ((from_right >= 0) & (from_left > 0)))
-      back = (facing < 0)
-        & (numbers[lane] < first_solid)
-        & (((to_right <= 0) & (from_right > 0)) | ((to_right >= 0) & (to_left > 0)))
-      (has_from, has_to) = ((from_right > 0) & (from_left > 0), (to_right > 0) & (to_left > 0))
-      edge_on = wants_edge_on & (facing == 0) & (has_from | has_to)
-      met |= if front | back | edge_on { u8(1) << lane } else { 0 }
-      reversed |= if back | (edge_on & has_to) { u8(1) << lane } else { 0 }
-    }
-
+    (met, reversed) = lanes_met(walls, row, eye, arc, first_solid, wants_edge_on)
     var rest = u64(met) & first_lanes(rows.1 - row)
     while rest != 0 {
+      invariant every bit in 0..64 {
+        if has_bit(rest, bit) { bit < lanes and has_bit(met, bit) }
+      }
+
+      invariant every face in @faces {
+        face.faces(eye) or (wants_edge_on and turn(face.right, face.left) == 0)
+      }
+
       lane = masks.first_set_bit(rest) & 7
       rest = masks.clear_first_set_bit(rest)
       wall = walls.wall(row + lane)
       facing_eye = if ((reversed >> lane) & 1) == 1 { wall.reversed() } else { wall }
-      @faces.push(Face.of(facing_eye, numbers[lane], eye))
+      @faces.push(Face.of(facing_eye, walls.number[row + lane], eye))
     }
 
     row += lanes
   }
+}
+
+// A bit for each wall from `row` on that's in the arc, and one for each of those that has to be
+// reversed to face the eye.
+inline fn lanes_met(
+  walls: WallTable,
+  row: Int,
+  eye: Point,
+  arc: Arc,
+  first_solid: u32,
+  wants_edge_on: Bool,
+) -> (u8, u8) {
+  claim every lane in 0..lanes {
+    wall = walls.wall(row + lane)
+    facing = turn(eye.offset_to(wall.from), eye.offset_to(wall.to))
+    if has_bit(result.0, lane) {
+      if facing == 0 { wants_edge_on } else { has_bit(result.1, lane) == (facing < 0) }
+    }
+  }
+
+  (from_x, from_y) = (walls.from_x[row..row + lanes], walls.from_y[row..row + lanes])
+  (to_x, to_y) = (walls.to_x[row..row + lanes], walls.to_y[row..row + lanes])
+  numbers = walls.number[row..row + lanes]
+
+  // Keeping these in rows has the compiler build a version for AVX-512 too.
+  var turns = [[0; lanes]; 5]
+  for lane in 0..lanes {
+    from = eye.offset_to(Point { x: from_x[lane], y: from_y[lane] })
+    to = eye.offset_to(Point { x: to_x[lane], y: to_y[lane] })
+    turns[0][lane] = turn(from, to)
+    (turns[1][lane], turns[2][lane]) = (turn(arc.right, from), turn(arc.right, to))
+    (turns[3][lane], turns[4][lane]) = (turn(from, arc.left), turn(to, arc.left))
+  }
+
+  var met: u8 = 0, reversed: u8 = 0
+  for lane in 0..lanes {
+    (facing, from_right, to_right) = (turns[0][lane], turns[1][lane], turns[2][lane])
+    (from_left, to_left) = (turns[3][lane], turns[4][lane])
+    front =
+      (facing > 0) & (((from_right <= 0) & (to_right > 0)) | ((from_right >= 0) & (from_left > 0)))
+    back = (facing < 0)
+      & (numbers[lane] < first_solid)
+      & (((to_right <= 0) & (from_right > 0)) | ((to_right >= 0) & (to_left > 0)))
+    (has_from, has_to) = ((from_right > 0) & (from_left > 0), (to_right > 0) & (to_left > 0))
+    edge_on = wants_edge_on & (facing == 0) & (has_from | has_to)
+    met |= if front | back | edge_on { u8(1) << lane } else { 0 }
+    reversed |= if back | (edge_on & has_to) { u8(1) << lane } else { 0 }
+  }
+
+  (met, reversed)
+}
+
+// Each one faces the eye, or is edge on to it.
+spec fn are_seen_from(faces: [Face], eye: Point) -> Bool {
+  every face in faces { face.faces(eye) or turn(face.right, face.left) == 0 }
 }
 
 // A mask of the first `count` lanes, or all of them.
@@ -253,9 +321,13 @@ inline fn Tracer.split(
   edit self,
   part: Beam,
   first_face: Size,
+  eye: Point,
   heading: Heading,
   drop_before: Int,
 ) -> Beam? {
+  proved require stops_face(@stops, eye), are_seen_from(@faces, eye)
+  claim stops_face(@stops, eye), @faces == old @faces
+
   var beam = part
   for index in first_face..@faces.size {
     face = @faces[index]

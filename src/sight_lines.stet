@@ -173,8 +173,9 @@ inline fn Looker.look_across(
   tracer: Tracer,
   crossing: Crossing,
 ) {
-  eye = scene.places[place].at
-  arc = crossing.beam.arc
+  proved require tracer.all_face(crossing.eye)
+
+  (eye, arc) = (crossing.eye, crossing.beam.arc)
   places = scene.filing(crossing.heading.axis).places
   (first, end) = places.rows(crossing.first_cell, crossing.last_cell)
   for row in first..end by lanes {
@@ -219,13 +220,12 @@ inline fn Looker.look_across(
 // its right.
 inline fn blocked_lanes(face: Face, eye: Point, x: [Coordinate], y: [Coordinate]) -> (u8, u8) {
   require x.size == lanes, y.size == lanes
+  proved require face.faces(eye)
 
-  // For a wall that faces the eye, each lane has the plain rule's answer.
-  claim if side(eye, face.wall.from, face.wall.to) > 0 {
-    every lane in 0..lanes {
-      sight.blocked_sides(face.wall, Segment { from: eye, to: Point { x: x[lane], y: y[lane] } })
-        == Sides { left: ((result.0 >> lane) & 1) == 1, right: ((result.1 >> lane) & 1) == 1 }
-    }
+  // Each lane has the plain rule's answer.
+  claim every lane in 0..lanes {
+    sight.blocked_sides(face.wall, Segment { from: eye, to: Point { x: x[lane], y: y[lane] } })
+      == Sides { left: ((result.0 >> lane) & 1) == 1, right: ((result.1 >> lane) & 1) == 1 }
   }
 
   var depths = [0; lanes], starts = [0; lanes], ends = [0; lanes]
