@@ -4,6 +4,8 @@
 //
 // Whether a wall is in the way is always decided in exact integers. Floats only choose which rows
 // to look at, with a margin.
+part beam_proofs
+
 import masks
 import ./geometry { Offset, Point, Segment, is_in_wedge, max_offset, side, turn }
 import ./scenes { Scene }
@@ -84,10 +86,10 @@ inline fn Face.hides(self, other: Face) -> Bool {
     | ((side(far.from, far.to, near.from) >= 0) & (side(far.from, far.to, near.to) >= 0))
 }
 
-// How far ahead a direction that the face covers meets it. This is never too little.
-inline fn Face.distance(self, heading: Heading, direction: Offset) -> F64 {
-  share = F64(turn(@right, @left)) / F64(turn(direction, @wall.from.offset_to(@wall.to)))
-  share * F64(heading.split(direction).0) * (1.0 + 1e-12)
+// Whether a direction that the face covers meets it before it's this far ahead.
+inline fn Face.is_nearer(self, heading: Heading, direction: Offset, ahead: Int) -> Bool {
+  along = turn(direction, @wall.from.offset_to(@wall.to))
+  i128(turn(@right, @left)) * heading.split(direction).0 < i128(along) * ahead
 }
 
 // A face that runs right across a beam. A beam has more than one only where walls cross, and
@@ -192,8 +194,7 @@ pub inline fn Tracer.trace(
       while @parts.pop() is some((part, first_face)) {
         invariant stops_face(@stops, eye), are_seen_from(@faces, eye)
 
-        rest =
-          @split(part, first_face, eye, heading, if wants_ends { 0 } else { ahead }) else continue
+        rest = @split(part, first_face, heading, if wants_ends { 0 } else { ahead }) else continue
         is_over = is_last
           or if rest.stop is none {
             is_spent(rest.arc, ahead)
@@ -321,22 +322,41 @@ inline fn Tracer.split(
   edit self,
   part: Beam,
   first_face: Size,
-  eye: Point,
   heading: Heading,
   drop_before: Int,
 ) -> Beam? {
-  proved require stops_face(@stops, eye), are_seen_from(@faces, eye)
-  claim stops_face(@stops, eye), @faces == old @faces
+  proved require every face in @faces { turn(face.right, face.left) >= 0 }
+
+  claim @has_grown_from(old self, part.strip)
+
+  // Each ray of the beam is in the middle or in a side, or else one of the faces blocks it.
+  claim every ray: Ray {
+    if part.carries(old @stops, ray) and ray.reaches(heading, drop_before) {
+      (result is some(rest) and rest.carries(@stops, ray))
+        or is_carried(@parts[old @parts.size..], @stops, ray)
+        or any face in @faces { face.blocks(ray) }
+    }
+  }
+
+  claim still_cover(old @stops, @stops)
+  claim if result is some(rest) { rest.strip == part.strip }
 
   var beam = part
   for index in first_face..@faces.size {
+    invariant @has_grown_from(old self, part.strip), beam.strip == part.strip
+    invariant still_cover(old @stops, @stops)
+    invariant every ray: Ray {
+      if part.carries(old @stops, ray) {
+        beam.carries(@stops, ray) or is_carried(@parts[old @parts.size..], @stops, ray)
+      }
+    }
+
     face = @faces[index]
 
     // A wall that's seen edge on hides nothing, but one side of it can't be seen from the other.
     if turn(face.right, face.left) == 0 {
       if turn(beam.arc.right, face.right) > 0 and turn(face.right, beam.arc.left) > 0 {
-        @parts.push((Beam { ..beam, arc: Arc { ..beam.arc, left: face.right } }, index + 1))
-        beam.arc.right = face.right
+        @split_off_right(edit beam, face.right, index + 1)
       }
 
       continue
@@ -348,35 +368,102 @@ inline fn Tracer.split(
     @each_stop(beam, stop => { is_hidden = is_hidden | stop.hides(face) })
     if is_hidden { continue }
 
-    if turn(beam.arc.right, face.right) > 0 {
-      @parts.push((Beam { ..beam, arc: Arc { ..beam.arc, left: face.right } }, index + 1))
-      beam.arc.right = face.right
+    if turn(beam.arc.right, face.right) > 0 { @split_off_right(edit beam, face.right, index + 1) }
+
+    if turn(face.left, beam.arc.left) > 0 { @split_off_left(edit beam, face.left, index + 1) }
+
+    prove every ray: Ray {
+      if beam.arc.has(ray) { face.covers(ray) }
+    } by {
+      covers_arc(face, beam.arc, ray)
     }
 
-    if turn(face.left, beam.arc.left) > 0 {
-      @parts.push((Beam { ..beam, arc: Arc { ..beam.arc, right: face.left } }, index + 1))
-      beam.arc.left = face.left
+    if max(heading.split(face.right).0, heading.split(face.left).0) < drop_before {
+      prove every ray: Ray {
+        if beam.arc.has(ray) and ray.reaches(heading, drop_before) { face.blocks(ray) }
+      } by {
+        blocks_past_ends(face, heading, ray)
+      }
+
+      return none
     }
 
-    if max(heading.split(face.right).0, heading.split(face.left).0) < drop_before { return none }
-
-    var next = beam.stop
-    if next is some(at) and face.hides(@stops[at].face) { next = @stops[at].next }
-    beam.stop = @stops.size
-    @stops.push(Stop { face, next })
+    add_stop(edit @stops, edit beam, face)
   }
 
   beam
 }
 
+inline fn Tracer.split_off_right(edit self, edit beam: Beam, at: Offset, next_face: Size) {
+  @parts.push((Beam { ..beam, arc: Arc { ..beam.arc, left: at } }, next_face))
+  beam.arc.right = at
+}
+
+inline fn Tracer.split_off_left(edit self, edit beam: Beam, at: Offset, next_face: Size) {
+  @parts.push((Beam { ..beam, arc: Arc { ..beam.arc, right: at } }, next_face))
+  beam.arc.left = at
+}
+
+// The new stop takes the place of the beam's last one, if it hides that.
+inline fn add_stop(edit stops: List<Stop>, edit beam: Beam, face: Face) {
+  claim stops.size == old stops.size + 1,
+    (old stops).is_prefix_of(stops),
+    stops[old stops.size].face == face
+  claim beam.arc == old beam.arc, beam.strip == old beam.strip
+  claim every ray: Ray {
+    if (old beam).carries(old stops, ray) and face.covers(ray) { beam.carries(stops, ray) }
+  }
+
+  claim still_cover(old stops, stops)
+
+  var next = beam.stop
+  if next is some(at) and face.hides(stops[at].face) { next = stops[at].next }
+  beam.stop = stops.size
+  stops.push(Stop { face, next })
+  prove every ray: Ray {
+    every first: Size? {
+      if all_cover(old stops, first, ray) { all_cover(stops, first, ray) }
+    }
+  } by {
+    stops_last(old stops, stops, first, ray)
+  }
+}
+
 // Whether one face stops all of the beam before it's this far ahead.
 inline fn Tracer.is_stopped(self, beam: Beam, heading: Heading, ahead: Int) -> Bool {
-  var is_stopped = false
-  @each_stop(beam, stop => {
-    is_stopped = is_stopped
-      | ((stop.distance(heading, beam.arc.right) < F64(ahead))
-        & (stop.distance(heading, beam.arc.left) < F64(ahead)))
-  })
+  proved require every stop in @stops { stop.face.is_whole() }
 
-  is_stopped
+  // Each of its rays that goes that far is then blocked by one of the stops.
+  claim every ray: Ray {
+    if result and beam.carries(@stops, ray) and ray.reaches(heading, ahead) {
+      any stop in @stops { stop.face.blocks(ray) }
+    }
+  }
+
+  var next = beam.stop
+  while next is some(at) {
+    invariant every ray: Ray {
+      if beam.carries(@stops, ray) { all_cover(@stops, next, ray) }
+    }
+
+    face = @stops[at].face
+    if face.is_nearer(heading, beam.arc.right, ahead)
+        & face.is_nearer(heading, beam.arc.left, ahead) {
+      prove every ray: Ray {
+        if face.covers(ray) and beam.arc.has(ray) and ray.reaches(heading, ahead) {
+          face.blocks(ray)
+        }
+      } by {
+        prove face.margin(heading, beam.arc.right, ahead) > 0
+        prove face.margin(heading, beam.arc.left, ahead) > 0
+        blocks_past_edges(face, heading, beam.arc, ahead, ray)
+      }
+
+      return true
+    }
+
+    next = @stops[at].next
+  }
+
+  false
 }

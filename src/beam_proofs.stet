@@ -1,0 +1,161 @@
+// Why nothing that's in sight is lost when a beam is split or stopped.
+part of beams
+
+// One side of a sight line, which is the line moved a hair to its left or its right.
+pub spec data Ray { line: Offset, is_left: Bool }
+
+pub spec fn Ray.is_between(self, right: Offset, left: Offset) -> Bool {
+  if @is_left {
+    turn(right, @line) >= 0 and turn(@line, left) > 0
+  } else {
+    turn(right, @line) > 0 and turn(@line, left) >= 0
+  }
+}
+
+// The arc is less than a half turn, and the ray is in it.
+pub spec fn Arc.has(self, ray: Ray) -> Bool {
+  turn(@right, @left) > 0 and ray.is_between(@right, @left)
+}
+
+// The ray ends ahead of the eye, by at least this much.
+pub spec fn Ray.reaches(self, heading: Heading, distance: Int) -> Bool {
+  heading.split(@line).0 >= max(distance, 1)
+}
+
+spec fn Face.covers(self, ray: Ray) -> Bool { Arc { right: @right, left: @left }.has(ray) }
+
+// The ray goes through the face, and ends behind it.
+spec fn Face.blocks(self, ray: Ray) -> Bool {
+  @covers(ray) and turn(@right, ray.line) + turn(ray.line, @left) > turn(@right, @left)
+}
+
+// The ray is in the beam, and each of the beam's stops runs across it.
+spec fn Beam.carries(self, stops: [Stop], ray: Ray) -> Bool {
+  @arc.has(ray) and all_cover(stops, @stop, ray)
+}
+
+spec fn all_cover(stops: [Stop], first: Size?, ray: Ray) -> Bool {
+  decreases if first is some(at) { at + 1 } else { 0 }
+
+  at = first else return true
+  stop = stops.get(at) else return false
+  stop.face.covers(ray)
+    and (stop.next is none
+      or (stop.next is some(next) and next < at and all_cover(stops, next, ray)))
+}
+
+proof fn stops_last(stops: [Stop], more: [Stop], first: Size?, ray: Ray) {
+  require stops.is_prefix_of(more)
+  claim if all_cover(stops, first, ray) { all_cover(more, first, ray) }
+  decreases if first is some(at) { at + 1 } else { 0 }
+
+  if first is some(at) and stops.get(at) is some(stop) and stop.next is some(next) and next < at {
+    stops_last(stops, more, next, ray)
+  }
+}
+
+// Any direction is a mix of two others, by these weights.
+proof fn mixes(a: Offset, b: Offset, c: Offset, d: Offset) {
+  claim turn(a, b) * turn(c, d) == turn(c, b) * turn(a, d) + turn(a, c) * turn(b, d)
+}
+
+proof fn has_sign_of_mix(weight: Int, value: Int, p: Int, x: Int, q: Int, y: Int) {
+  require weight > 0, weight * value == p * x + q * y
+  claim if p >= 0 and q >= 0 and x >= 0 and y >= 0 {
+    value >= 0 and (value > 0) == ((p > 0 and x > 0) or (q > 0 and y > 0))
+  }
+}
+
+// A face covers every ray of an arc that's between its ends.
+proof fn covers_arc(face: Face, arc: Arc, ray: Ray) {
+  require turn(face.right, face.left) > 0, arc.has(ray)
+  require is_in_wedge(arc.right, face.right, face.left), turn(arc.left, face.left) >= 0
+  claim face.covers(ray)
+
+  (r, l, d, from, to) = (arc.right, arc.left, ray.line, face.right, face.left)
+  mixes(r, to, l, from)
+  has_sign_of_mix(
+    turn(r, to),
+    turn(from, l),
+    turn(l, to),
+    turn(from, r),
+    turn(r, l),
+    turn(from, to),
+  )
+  mixes(r, l, d, from)
+  has_sign_of_mix(turn(r, l), turn(from, d), turn(d, l), turn(from, r), turn(r, d), turn(from, l))
+  mixes(r, l, d, to)
+  has_sign_of_mix(turn(r, l), turn(d, to), turn(d, l), turn(r, to), turn(r, d), turn(l, to))
+}
+
+// A face blocks a ray that it covers, if the ray goes farther ahead than both of its ends.
+proof fn blocks_past_ends(face: Face, heading: Heading, ray: Ray) {
+  require face.covers(ray)
+  require ray.reaches(heading, max(heading.split(face.right).0, heading.split(face.left).0) + 1)
+  claim face.blocks(ray)
+
+  (d, from, to) = (ray.line, face.right, face.left)
+  far = heading.split(d).0
+  prove turn(from, to) * far
+      == turn(d, to) * heading.split(from).0 + turn(from, d) * heading.split(to).0 by {
+    cases heading
+  }
+
+  mul_monotonic(heading.split(from).0, far - 1, turn(d, to))
+  mul_monotonic(heading.split(to).0, far - 1, turn(from, d))
+  prove turn(from, to) * far < (turn(d, to) + turn(from, d)) * far
+}
+
+// It's positive if a direction meets the face before it's so far ahead.
+spec fn Face.margin(self, heading: Heading, direction: Offset, ahead: Int) -> Int {
+  (turn(@right, direction) + turn(direction, @left)) * ahead
+    - turn(@right, @left) * heading.split(direction).0
+}
+
+// A face blocks a ray that it covers, if it's nearer than the ray's end along both edges of its
+// arc.
+proof fn blocks_past_edges(face: Face, heading: Heading, arc: Arc, ahead: Int, ray: Ray) {
+  require face.covers(ray), arc.has(ray), ray.reaches(heading, ahead)
+  require face.margin(heading, arc.right, ahead) > 0, face.margin(heading, arc.left, ahead) > 0
+  claim face.blocks(ray)
+
+  (r, l, d) = (arc.right, arc.left, ray.line)
+  (at_right, at_left, at_ray) =
+    (face.margin(heading, r, ahead), face.margin(heading, l, ahead), face.margin(heading, d, ahead))
+  prove turn(r, l) * at_ray == turn(d, l) * at_right + turn(r, d) * at_left by { cases heading }
+  has_sign_of_mix(turn(r, l), at_ray, turn(d, l), at_right, turn(r, d), at_left)
+  (far, share) = (heading.split(d).0, turn(face.right, d) + turn(d, face.left))
+  mul_monotonic(ahead, far, share)
+  prove turn(face.right, face.left) * far < share * far
+}
+
+// Its offsets are to the ends of its wall, from some one place.
+spec fn Face.is_whole(self) -> Bool {
+  Int(@wall.to.x) - @wall.from.x == Int(@left.x) - @right.x
+    and Int(@wall.to.y) - @wall.from.y == Int(@left.y) - @right.y
+}
+
+spec fn still_cover(before: [Stop], after: [Stop]) -> Bool {
+  every ray: Ray {
+    every first: Size? {
+      if all_cover(before, first, ray) { all_cover(after, first, ray) }
+    }
+  }
+}
+
+spec fn is_carried(parts: [(Beam, Size)], stops: [Stop], ray: Ray) -> Bool {
+  any part in parts { part.0.carries(stops, ray) }
+}
+
+// It only has more parts, which are at this strip, and more stops, which are among its faces.
+spec fn Tracer.has_grown_from(self, before: Tracer, strip: Int) -> Bool {
+  @faces == before.faces
+    and @waiting == before.waiting
+    and before.parts.is_prefix_of(@parts)
+    and before.stops.is_prefix_of(@stops)
+    and (every at in before.parts.size..@parts.size { @parts[at].0.strip == strip })
+    and every at in before.stops.size..@stops.size {
+      face = @stops[at].face
+      @faces.has(face) and turn(face.right, face.left) > 0
+    }
+}
