@@ -151,6 +151,7 @@ spec fn is_carried(parts: [(Beam, Size)], stops: [Stop], ray: Ray) -> Bool {
 spec fn Tracer.has_grown_from(self, before: Tracer, strip: Int) -> Bool {
   @faces == before.faces
     and @waiting == before.waiting
+    and @crossings == before.crossings
     and before.parts.is_prefix_of(@parts)
     and before.stops.is_prefix_of(@stops)
     and (every at in before.parts.size..@parts.size { @parts[at].0.strip == strip })
@@ -158,4 +159,83 @@ spec fn Tracer.has_grown_from(self, before: Tracer, strip: Int) -> Bool {
       face = @stops[at].face
       @faces.has(face) and turn(face.right, face.left) > 0
     }
+}
+
+// All that one trace looks at.
+spec data View { walls: [Segment], strips: Strips, eye: Point, heading: Heading }
+
+spec fn View.of(scene: Scene, place: Size, heading: Heading) -> View {
+  View {
+    walls: scene.walls,
+    strips: scene.filing(heading.axis).strips,
+    eye: scene.places[place].at,
+    heading,
+  }
+}
+
+// Where the ray ends, across the strips.
+spec fn View.end_of(self, ray: Ray) -> Int {
+  if @heading.axis is :x { Int(@eye.x) + ray.line.x } else { Int(@eye.y) + ray.line.y }
+}
+
+spec fn View.strip_of(self, ray: Ray) -> Int { @strips.number_of(@end_of(ray)) }
+
+// The ray ends ahead of the eye, and within the strips.
+spec fn View.spans(self, ray: Ray) -> Bool {
+  ray.reaches(@heading, 1) and @strips.span(@end_of(ray))
+}
+
+// A beam that has the ray in it has crossed the strip where it ends.
+spec fn View.is_reached(self, crossings: [Crossing], ray: Ray) -> Bool {
+  any crossing in crossings {
+    crossing.eye == @eye and crossing.beam.arc.has(ray) and crossing.beam.strip == @strip_of(ray)
+  }
+}
+
+spec fn View.is_hidden(self, ray: Ray) -> Bool {
+  any face: Face { @has_face(face) and face.blocks(ray) }
+}
+
+// The beam carries the ray, and hasn't yet gone past its end.
+spec fn View.is_bound_for(self, beam: Beam, stops: [Stop], ray: Ray) -> Bool {
+  beam.carries(stops, ray)
+    and if @heading.sign > 0 { beam.strip <= @strip_of(ray) } else { beam.strip >= @strip_of(ray) }
+}
+
+spec fn Tracer.accounts_for(self, view: View, ray: Ray) -> Bool {
+  view.is_reached(@crossings, ray)
+    or view.is_hidden(ray)
+    or any beam in @waiting { view.is_bound_for(beam, @stops, ray) }
+}
+
+// It's one of the walls, and faces the eye.
+spec fn View.has_face(self, face: Face) -> Bool {
+  face.faces(@eye) and (@walls.has(face.wall) or @walls.has(face.wall.reversed()))
+}
+
+spec fn View.has_stops(self, stops: [Stop]) -> Bool {
+  every stop in stops { @has_face(stop.face) }
+}
+
+spec fn View.has_faces(self, faces: [Face]) -> Bool {
+  every face in faces { @has_face(face) or turn(face.right, face.left) == 0 }
+}
+
+spec fn blocks_side(wall: Segment, line: Segment, is_left: Bool) -> Bool {
+  blocked = sight.blocked_sides(wall, line)
+  if is_left { blocked.left } else { blocked.right }
+}
+
+proof fn is_hidden_by_plain_rule(view: View, point: Point, is_left: Bool) {
+  spec ray = Ray { line: view.eye.offset_to(point), is_left }
+  spec line = Segment { from: view.eye, to: point }
+  claim if view.is_hidden(ray) {
+    any wall in view.walls { blocks_side(wall, line, is_left) }
+  }
+
+  prove every face: Face {
+    if face.faces(view.eye) and face.blocks(ray) {
+      blocks_side(face.wall, line, is_left) and blocks_side(face.wall.reversed(), line, is_left)
+    }
+  }
 }

@@ -10,7 +10,7 @@ import masks
 import ./geometry { Offset, Point, Segment, is_in_wedge, max_offset, side, turn }
 import ./scenes { Scene }
 import ./sight { Corner }
-import ./strips { Axis, WallTable, lanes, whole }
+import ./strips { Axis, Strips, WallTable, lanes, whole }
 
 // A quarter of the compass, counterclockwise from `start`. No two points are exactly in line with
 // a start, so a sight line is always strictly within one heading.
@@ -108,6 +108,7 @@ pub type Tracer {
   parts: List<(Beam, Size)> = [],
   faces: List<Face> = [],
   stops: List<Stop> = [],
+  crossings: ProofOnly<List<Crossing>> = proof_only([]),
 }
 
 pub fn Tracer.new() -> Tracer { Tracer {} }
@@ -134,10 +135,10 @@ pub inline fn Tracer.each_stop(self, beam: Beam, visit: fn(Face)) {
 pub inline fn Tracer.faces_met(self) -> [Face] { @faces }
 
 // Follows every direction of an arc that's within one heading.
-// - `crosses` is called as a beam crosses each strip.
+// If `wants_ends` is false, `crosses` is called as a beam crosses each strip. If it's true:
 // - `is_spent` says whether to give up on an arc that has no wall in it for so far ahead.
 // - `ends` is called with each beam that's followed no further, and how far ahead it was followed.
-//   These beams make up the whole arc, unless `wants_ends` is false.
+//   These beams make up the whole arc.
 pub inline fn Tracer.trace(
   edit self,
   scene: Scene,
@@ -149,6 +150,26 @@ pub inline fn Tracer.trace(
   is_spent: fn(Arc, Int) -> Bool,
   ends: fn(Tracer, Beam, Int),
 ) {
+  require place < scene.places.size
+
+  // A point that no beam gets to is out of sight: by the plain rule, one of the scene's walls
+  // blocks each side of its line that's in the arc.
+  claim every point: Point {
+    every is_left: Bool {
+      view = View.of(scene, place, heading)
+      ray = Ray { line: view.eye.offset_to(point), is_left }
+      if not wants_ends
+          and arc.has(ray)
+          and view.spans(ray)
+          and not view.is_reached(@crossings, ray) {
+        any wall in scene.walls {
+          blocks_side(wall, Segment { from: view.eye, to: point }, is_left)
+        }
+      }
+    }
+  }
+
+  spec view = View.of(scene, place, heading)
   filing = scene.filing(heading.axis)
   eye = scene.places[place].at
   (eye_across, eye_along) = heading.axis.split(eye.x, eye.y)
@@ -156,16 +177,25 @@ pub inline fn Tracer.trace(
   (step, far_edge) = (heading.sign, Int(heading.sign > 0))
   last_strip = far_edge * (filing.strips.count - 1)
   @stops.clear()
+  @crossings = proof_only([])
   @waiting.push(Beam { arc, strip: filing.strips.holding(eye_across), stop: none })
   while @waiting.pop() is some(waiting) {
-    invariant stops_face(@stops, eye)
+    invariant view.has_stops(@stops)
+    invariant every ray: Ray {
+      if not wants_ends and arc.has(ray) and view.spans(ray) { @accounts_for(view, ray) }
+    }
 
     var beam = waiting
     (right, left) = (slope(heading, beam.arc.right), slope(heading, beam.arc.left))
     (low, high) = if right < left { (right, left) } else { (left, right) }
     var behind = max((filing.strips.edge(beam.strip + 1 - far_edge) - eye_across) * step, 0)
     loop {
-      invariant stops_face(@stops, eye)
+      invariant view.has_stops(@stops)
+      invariant every ray: Ray {
+        if not wants_ends and arc.has(ray) and view.spans(ray) {
+          @accounts_for(view, ray) or view.is_bound_for(beam, @stops, ray)
+        }
+      }
 
       ahead = (filing.strips.edge(beam.strip + far_edge) - eye_across) * step
       lowest = low * F64(if low < 0.0 { ahead } else { behind })
@@ -174,14 +204,25 @@ pub inline fn Tracer.trace(
       last_cell = filing.strips.cell(beam.strip, eye_along + whole(highest) + 2)
       rows = filing.walls.rows(first_cell, last_cell)
       @find_faces(filing.walls, rows, eye, beam.arc, first_solid, wants_edge_on: wants_ends)
+      prove view.has_faces(@faces)
       if not wants_ends {
-        crosses(self, Crossing { eye, beam, heading, first_cell, last_cell })
+        crossing = Crossing { eye, beam, heading, first_cell, last_cell }
+        crosses(self, crossing)
+        @crossings = proof_only(@crossings + [crossing])
+      }
+
+      prove every ray: Ray {
+        if view.spans(ray) and (view.strip_of(ray) - beam.strip) * step > 0 {
+          ray.reaches(heading, ahead) and beam.strip != last_strip
+        }
+      } by {
+        cases heading
       }
 
       is_last = beam.strip == last_strip
       beam.strip += step
       if @faces.is_empty() & (beam.stop is none) {
-        if is_last or is_spent(beam.arc, ahead) {
+        if is_last or (wants_ends and is_spent(beam.arc, ahead)) {
           ends(self, beam, ahead)
           break
         }
@@ -192,12 +233,19 @@ pub inline fn Tracer.trace(
 
       @parts.push((beam, 0))
       while @parts.pop() is some((part, first_face)) {
-        invariant stops_face(@stops, eye), are_seen_from(@faces, eye)
+        invariant view.has_stops(@stops), view.has_faces(@faces)
+        invariant every ray: Ray {
+          if not wants_ends and arc.has(ray) and view.spans(ray) {
+            @accounts_for(view, ray) or any waiting_part in @parts {
+              waiting_part.0.strip == beam.strip and view.is_bound_for(waiting_part.0, @stops, ray)
+            }
+          }
+        }
 
         rest = @split(part, first_face, heading, if wants_ends { 0 } else { ahead }) else continue
         is_over = is_last
           or if rest.stop is none {
-            is_spent(rest.arc, ahead)
+            wants_ends and is_spent(rest.arc, ahead)
           } else {
             @is_stopped(rest, heading, ahead)
           }
@@ -207,6 +255,16 @@ pub inline fn Tracer.trace(
 
       break
     }
+  }
+
+  prove every point: Point {
+    every is_left: Bool {
+      if view.is_hidden(Ray { line: eye.offset_to(point), is_left }) {
+        any wall in scene.walls { blocks_side(wall, Segment { from: eye, to: point }, is_left) }
+      }
+    }
+  } by {
+    is_hidden_by_plain_rule(view, point, is_left)
   }
 }
 
@@ -225,14 +283,19 @@ inline fn Tracer.find_faces(
   first_solid: u32,
   wants_edge_on: Bool,
 ) {
-  claim are_seen_from(@faces, eye)
-  claim wants_edge_on or every face in @faces { face.faces(eye) }
+  claim every face in @faces {
+    (face.faces(eye) and walls.has_either_way(face.wall))
+      or (wants_edge_on and turn(face.right, face.left) == 0)
+  }
+
+  claim @stops == old @stops, @waiting == old @waiting, @crossings == old @crossings
 
   @faces.clear()
   var row = rows.0
   while row < rows.1 {
     invariant every face in @faces {
-      face.faces(eye) or (wants_edge_on and turn(face.right, face.left) == 0)
+      (face.faces(eye) and walls.has_either_way(face.wall))
+        or (wants_edge_on and turn(face.right, face.left) == 0)
     }
 
     (met, reversed) = lanes_met(walls, row, eye, arc, first_solid, wants_edge_on)
@@ -243,7 +306,8 @@ inline fn Tracer.find_faces(
       }
 
       invariant every face in @faces {
-        face.faces(eye) or (wants_edge_on and turn(face.right, face.left) == 0)
+        (face.faces(eye) and walls.has_either_way(face.wall))
+          or (wants_edge_on and turn(face.right, face.left) == 0)
       }
 
       lane = masks.first_set_bit(rest) & 7
@@ -305,11 +369,6 @@ inline fn lanes_met(
   }
 
   (met, reversed)
-}
-
-// Each one faces the eye, or is edge on to it.
-spec fn are_seen_from(faces: [Face], eye: Point) -> Bool {
-  every face in faces { face.faces(eye) or turn(face.right, face.left) == 0 }
 }
 
 // A mask of the first `count` lanes, or all of them.

@@ -22,6 +22,8 @@ pub type Scene {
   pub readonly is_enclosed: List<Bool>,
   filings: List<Filing>,
 }
+  claim @filings.size == Axis.all.size
+  claim every filing in @filings { filing.walls.holds_only(@walls) }
 
 pub fn Scene.of(plan: Plan) -> Scene {
   Scene(plan.floor.edges + plan.walls, plan.furniture, plan.exits.map(exit => exit.at))

@@ -26,6 +26,7 @@ pub type Strips {
   cell_shift: Shift,
   cells_each: Int,
 }
+  claim @count == ((@end - @start) >> @shift) + 1
 
 const walls_per_square = 2
 
@@ -52,6 +53,11 @@ pub fn Strips.new(axis: Axis, bounds: Bounds, wall_count: Int) -> Strips {
 }
 
 pub inline fn Strips.holding(self, across: Int) -> Int { (across - @start) >> @shift }
+
+// The same, for claims to use.
+pub spec fn Strips.number_of(self, across: Int) -> Int { (across - @start) >> @shift }
+
+pub spec fn Strips.span(self, across: Int) -> Bool { @start <= across <= @end }
 
 pub inline fn Strips.nearest(self, across: Int) -> Int { @holding(min(max(across, @start), @end)) }
 
@@ -120,7 +126,30 @@ pub type WallTable {
   pub readonly number: List<u32>,
 }
 
+// One of its rows has this wall, or has it reversed.
+pub spec fn WallTable.has_either_way(self, wall: Segment) -> Bool {
+  any row in 0..@from_x.size { @row_is(row, wall) or @row_is(row, wall.reversed()) }
+}
+
+spec fn WallTable.row_is(self, row: Int, wall: Segment) -> Bool {
+  @from_x.get(row) == wall.from.x
+    and @from_y.get(row) == wall.from.y
+    and @to_x.get(row) == wall.to.x
+    and @to_y.get(row) == wall.to.y
+}
+
+// Each row is one of these walls, or is spare and has no length.
+pub spec fn WallTable.holds_only(self, walls: [Segment]) -> Bool {
+  every row in 0..@from_x.size {
+    every wall: Segment {
+      if @row_is(row, wall) { wall.from == wall.to or walls.has(wall) }
+    }
+  }
+}
+
 pub fn WallTable.new(strips: Strips, walls: [Segment]) -> WallTable {
+  claim result.holds_only(walls)
+
   var starts = List.filled(strips.cell_count() + 1, u32(0))
   for wall in walls {
     strips.each_run(wall, (first, _) => { starts[first] += 1 })
@@ -140,7 +169,11 @@ pub fn WallTable.new(strips: Strips, walls: [Segment]) -> WallTable {
   }
 
   for number, wall in walls {
+    invariant filed.holds_only(walls)
+
     strips.each_run(wall, (first, last) => {
+      invariant filed.holds_only(walls)
+
       filed.starts[first] -= 1
       row = filed.starts[first]
       (filed.from_x[row], filed.from_y[row]) = (wall.from.x, wall.from.y)
