@@ -10,6 +10,9 @@ const squared_unit = ticks_per_unit * ticks_per_unit
 
 pub type Ticks = Int where it >= 0
 
+// No two points are farther apart than this.
+pub const max_leg = 1 << 42
+
 // The straight distance between two points, rounded up to a whole tick.
 pub fn between(from: Point, to: Point) -> Ticks {
   // It's never less than the true distance, and one tick fewer would be.
@@ -24,7 +27,7 @@ pub fn between(from: Point, to: Point) -> Ticks {
 
   // The float is only a first guess, which the loops correct.
   guess = (F64(squared_units).sqrt() * F64(ticks_per_unit)).ceil()
-  var ticks: Ticks = guess.to_int(0, 1 << 42) else panic("coordinates are within their limit")
+  var ticks: Ticks = guess.to_int(0, max_leg) else panic("coordinates are within their limit")
   while i128(ticks) * ticks < squared { ticks += 1 }
   while ticks > 0 and i128(ticks - 1) * (ticks - 1) >= squared { ticks -= 1 }
   proof has_one_root(squared, ticks)

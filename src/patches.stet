@@ -152,8 +152,13 @@ pub fn Patch.ranked(self, at: Int, rank: Int) -> Walk? {
   Walk { length, exit: u32(exit_in(tag)), via: u32(tag & 0x7fff_ffff) }
 }
 
+// Any leg can be added to a walk that's no longer than this.
+const max_onward = no_way - lengths.max_leg
+
 // Offers each point of a stencil the walk that goes straight to `corner`, and on from there.
 pub inline fn Patch.offer(edit self, area: Area, stencil: Stencil, corner: Point, onward: Walk) {
+  require onward.length <= max_onward
+
   // Whichever exit is closed, each of those points is left the shorter of that walk and its old
   // one. The other points keep theirs.
   claim every at in 0..patch_size {
@@ -246,7 +251,7 @@ inline fn Patch.offer_block(
   is_near: Bool,
 ) {
   require 0 <= row < patch_side, 0 <= column <= patch_side - lanes
-  proved require if is_near { area.is_near(corner) }
+  proved require onward.length <= max_onward, if is_near { area.is_near(corner) }
   claim every at in 0..patch_size {
     lane = at - (row * patch_side + column)
     if 0 <= lane < lanes and has_lane(wanted, lane) {
@@ -271,6 +276,8 @@ inline fn legs_to(corner: Point, x: [Coordinate], y: Coordinate, is_near: Bool) 
   }
 
   claim every lane in 0..lanes { result[lane] == lengths.leg(corner, Point { x: x[lane], y }) }
+
+  claim every leg in result { leg <= lengths.max_leg }
 
   var legs = [0; lanes]
   if is_near {
@@ -346,7 +353,7 @@ inline fn Patch.offer_lanes(
   tag: Int,
 ) {
   require 0 <= first <= patch_size - lanes
-  proved require rest >= 0, every leg in legs { leg >= 0 }
+  proved require 0 <= rest <= max_onward, every leg in legs { 0 <= leg <= lengths.max_leg }
 
   // Whichever exit is closed, a wanted point's walk is the shorter of its old one and the new.
   claim every lane in 0..lanes {
@@ -370,7 +377,7 @@ inline fn Patch.offer_lanes(
   }
 
   for lane in 0..lanes {
-    length = if (Int(wanted) & (1 << lane)) != 0 { legs[lane] + rest } else { no_way }
+    length = if (Int(wanted) & (1 << lane)) != 0 { legs[lane] +% rest } else { no_way }
     is_best = length < best[lane]
     is_backup = (length < backup[lane]) & (exit_in(best_tag[lane]) != exit_in(tag))
     (runner_up, its_tag) = if is_best { (best[lane], best_tag[lane]) } else { (length, tag) }
