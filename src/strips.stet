@@ -1,6 +1,6 @@
 // Cuts a plan into parallel strips, and sorts what's in each along its length. Whatever a narrow
 // beam can meet as it crosses a strip is then side by side in memory, ready for vector code.
-import ./geometry { Bounds, Coordinate, Point, Segment }
+import ./geometry { Bounds, Coordinate, Point, Segment, max_coordinate }
 
 pub const lanes = 8
 
@@ -13,18 +13,20 @@ pub inline fn Axis.split(self, x: Int, y: Int) -> (Int, Int) {
 }
 
 type Shift = Int where 0 <= it <= 33
+type Position = Int where -max_coordinate <= it <= max_coordinate
+type Count = Int where 1 <= it <= 2 * max_coordinate + 1
 
 // A strip is 2^shift units wide and includes its low edge. It's divided into cells, each a quarter
 // as long as it's wide.
 pub type Strips {
   pub readonly axis: Axis,
-  pub readonly count: Int,
-  start: Int,
-  end: Int,
-  side: Int,
+  pub readonly count: Count,
+  start: Position,
+  end: Position,
+  side: Position,
   shift: Shift,
   cell_shift: Shift,
-  cells_each: Int,
+  cells_each: Count,
 }
   claim @count == ((@end - @start) >> @shift) + 1
 
