@@ -1,25 +1,14 @@
 // Why nothing that's in sight is lost when a beam is split or stopped.
 part of beams
 
-// One side of a sight line, which is the line moved a hair to its left or its right.
-pub spec data Ray { line: Offset, is_left: Bool }
-
-pub spec fn Ray.is_between(self, right: Offset, left: Offset) -> Bool {
-  if @is_left {
-    turn(right, @line) >= 0 and turn(@line, left) > 0
-  } else {
-    turn(right, @line) > 0 and turn(@line, left) >= 0
-  }
-}
-
 // The arc is less than a half turn, and the ray is in it.
 pub spec fn Arc.has(self, ray: Ray) -> Bool {
   turn(@right, @left) > 0 and ray.is_between(@right, @left)
 }
 
 // The ray ends ahead of the eye, by at least this much.
-pub spec fn Ray.reaches(self, heading: Heading, distance: Int) -> Bool {
-  heading.split(@line).0 >= max(distance, 1)
+spec fn reaches(ray: Ray, heading: Heading, distance: Int) -> Bool {
+  heading.split(ray.line).0 >= max(distance, 1)
 }
 
 spec fn Face.covers(self, ray: Ray) -> Bool { Arc { right: @right, left: @left }.has(ray) }
@@ -54,18 +43,6 @@ proof fn stops_last(stops: [Stop], more: [Stop], first: Size?, ray: Ray) {
   }
 }
 
-// Any direction is a mix of two others, by these weights.
-proof fn mixes(a: Offset, b: Offset, c: Offset, d: Offset) {
-  claim turn(a, b) * turn(c, d) == turn(c, b) * turn(a, d) + turn(a, c) * turn(b, d)
-}
-
-proof fn has_sign_of_mix(weight: Int, value: Int, p: Int, x: Int, q: Int, y: Int) {
-  require weight > 0, weight * value == p * x + q * y
-  claim if p >= 0 and q >= 0 and x >= 0 and y >= 0 {
-    value >= 0 and (value > 0) == ((p > 0 and x > 0) or (q > 0 and y > 0))
-  }
-}
-
 // A face covers every ray of an arc that's between its ends.
 proof fn covers_arc(face: Face, arc: Arc, ray: Ray) {
   require turn(face.right, face.left) > 0, arc.has(ray)
@@ -91,7 +68,7 @@ proof fn covers_arc(face: Face, arc: Arc, ray: Ray) {
 // A face blocks a ray that it covers, if the ray goes farther ahead than both of its ends.
 proof fn blocks_past_ends(face: Face, heading: Heading, ray: Ray) {
   require face.covers(ray)
-  require ray.reaches(heading, max(heading.split(face.right).0, heading.split(face.left).0) + 1)
+  require reaches(ray, heading, max(heading.split(face.right).0, heading.split(face.left).0) + 1)
   claim face.blocks(ray)
 
   (d, from, to) = (ray.line, face.right, face.left)
@@ -115,7 +92,7 @@ spec fn Face.margin(self, heading: Heading, direction: Offset, ahead: Int) -> In
 // A face blocks a ray that it covers, if it's nearer than the ray's end along both edges of its
 // arc.
 proof fn blocks_past_edges(face: Face, heading: Heading, arc: Arc, ahead: Int, ray: Ray) {
-  require face.covers(ray), arc.has(ray), ray.reaches(heading, ahead)
+  require face.covers(ray), arc.has(ray), reaches(ray, heading, ahead)
   require face.margin(heading, arc.right, ahead) > 0, face.margin(heading, arc.left, ahead) > 0
   claim face.blocks(ray)
 
@@ -182,7 +159,7 @@ spec fn View.strip_of(self, ray: Ray) -> Int { @strips.number_of(@end_of(ray)) }
 
 // The ray ends ahead of the eye, and within the strips.
 spec fn View.spans(self, ray: Ray) -> Bool {
-  ray.reaches(@heading, 1) and @strips.span(@end_of(ray))
+  reaches(ray, @heading, 1) and @strips.span(@end_of(ray))
 }
 
 // A beam that has the ray in it has crossed the strip where it ends.
@@ -221,21 +198,17 @@ spec fn View.has_faces(self, faces: [Face]) -> Bool {
   every face in faces { @has_face(face) or turn(face.right, face.left) == 0 }
 }
 
-spec fn blocks_side(wall: Segment, line: Segment, is_left: Bool) -> Bool {
-  blocked = sight.blocked_sides(wall, line)
-  if is_left { blocked.left } else { blocked.right }
-}
-
 proof fn is_hidden_by_plain_rule(view: View, point: Point, is_left: Bool) {
   spec ray = Ray { line: view.eye.offset_to(point), is_left }
   spec line = Segment { from: view.eye, to: point }
   claim if view.is_hidden(ray) {
-    any wall in view.walls { blocks_side(wall, line, is_left) }
+    any wall in view.walls { blocked_sides(wall, line).has(is_left) }
   }
 
   prove every face: Face {
     if face.faces(view.eye) and face.blocks(ray) {
-      blocks_side(face.wall, line, is_left) and blocks_side(face.wall.reversed(), line, is_left)
+      blocked_sides(face.wall, line).has(is_left)
+        and blocked_sides(face.wall.reversed(), line).has(is_left)
     }
   }
 }

@@ -7,9 +7,11 @@
 part beam_proofs
 
 import masks
-import ./geometry { Offset, Point, Segment, is_in_wedge, max_offset, side, turn }
+import ./geometry {
+  Offset, Point, Segment, has_sign_of_mix, is_in_wedge, max_offset, mixes, side, turn,
+}
 import ./scenes { Scene }
-import ./sight { Corner }
+import ./sight { Corner, Ray, blocked_sides }
 import ./strips { Axis, Strips, WallTable, lanes, whole }
 
 // A quarter of the compass, counterclockwise from `start`. No two points are exactly in line with
@@ -163,7 +165,7 @@ pub inline fn Tracer.trace(
           and view.spans(ray)
           and not view.is_reached(@crossings, ray) {
         any wall in scene.walls {
-          blocks_side(wall, Segment { from: view.eye, to: point }, is_left)
+          blocked_sides(wall, Segment { from: view.eye, to: point }).has(is_left)
         }
       }
     }
@@ -213,7 +215,7 @@ pub inline fn Tracer.trace(
 
       prove every ray: Ray {
         if view.spans(ray) and (view.strip_of(ray) - beam.strip) * step > 0 {
-          ray.reaches(heading, ahead) and beam.strip != last_strip
+          reaches(ray, heading, ahead) and beam.strip != last_strip
         }
       } by {
         cases heading
@@ -260,7 +262,9 @@ pub inline fn Tracer.trace(
   prove every point: Point {
     every is_left: Bool {
       if view.is_hidden(Ray { line: eye.offset_to(point), is_left }) {
-        any wall in scene.walls { blocks_side(wall, Segment { from: eye, to: point }, is_left) }
+        any wall in scene.walls {
+          blocked_sides(wall, Segment { from: eye, to: point }).has(is_left)
+        }
       }
     }
   } by {
@@ -390,7 +394,7 @@ inline fn Tracer.split(
 
   // Each ray of the beam is in the middle or in a side, or else one of the faces blocks it.
   claim every ray: Ray {
-    if part.carries(old @stops, ray) and ray.reaches(heading, drop_before) {
+    if part.carries(old @stops, ray) and reaches(ray, heading, drop_before) {
       (result is some(rest) and rest.carries(@stops, ray))
         or is_carried(@parts[old @parts.size..], @stops, ray)
         or any face in @faces { face.blocks(ray) }
@@ -439,7 +443,7 @@ inline fn Tracer.split(
 
     if max(heading.split(face.right).0, heading.split(face.left).0) < drop_before {
       prove every ray: Ray {
-        if beam.arc.has(ray) and ray.reaches(heading, drop_before) { face.blocks(ray) }
+        if beam.arc.has(ray) and reaches(ray, heading, drop_before) { face.blocks(ray) }
       } by {
         blocks_past_ends(face, heading, ray)
       }
@@ -494,7 +498,7 @@ inline fn Tracer.is_stopped(self, beam: Beam, heading: Heading, ahead: Int) -> B
 
   // Each of its rays that goes that far is then blocked by one of the stops.
   claim every ray: Ray {
-    if result and beam.carries(@stops, ray) and ray.reaches(heading, ahead) {
+    if result and beam.carries(@stops, ray) and reaches(ray, heading, ahead) {
       any stop in @stops { stop.face.blocks(ray) }
     }
   }
@@ -509,7 +513,7 @@ inline fn Tracer.is_stopped(self, beam: Beam, heading: Heading, ahead: Int) -> B
     if face.is_nearer(heading, beam.arc.right, ahead)
         & face.is_nearer(heading, beam.arc.left, ahead) {
       prove every ray: Ray {
-        if face.covers(ray) and beam.arc.has(ray) and ray.reaches(heading, ahead) {
+        if face.covers(ray) and beam.arc.has(ray) and reaches(ray, heading, ahead) {
           face.blocks(ray)
         }
       } by {

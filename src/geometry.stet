@@ -122,3 +122,16 @@ pub inline fn turn(first: Offset, second: Offset) -> Int {
 pub inline fn is_in_wedge(direction: Offset, first: Offset, last: Offset) -> Bool {
   (turn(first, direction) >= 0) & (turn(direction, last) > 0)
 }
+
+// Any direction is a mix of two others, by these weights.
+pub proof fn mixes(a: Offset, b: Offset, c: Offset, d: Offset) {
+  claim turn(a, b) * turn(c, d) == turn(c, b) * turn(a, d) + turn(a, c) * turn(b, d)
+}
+
+// A mix with no negative parts is positive if any of them is.
+pub proof fn has_sign_of_mix(weight: Int, value: Int, p: Int, x: Int, q: Int, y: Int) {
+  require weight > 0, weight * value == p * x + q * y
+  claim if p >= 0 and q >= 0 and x >= 0 and y >= 0 {
+    value >= 0 and (value > 0) == ((p > 0 and x > 0) or (q > 0 and y > 0))
+  }
+}

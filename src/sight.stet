@@ -4,7 +4,9 @@
 // isn't enough to ask whether a line crosses a wall. Instead, picture the line moved a hair to its
 // left, and a hair to its right. A moved line never meets a wall's end, so it can't pass through a
 // joint. A sight line is clear if either of the moved lines is.
-import ./geometry { Point, Segment, side }
+part joints
+
+import ./geometry { Offset, Point, Segment, has_sign_of_mix, mixes, side, turn }
 
 // Which of the two moved lines something applies to.
 pub data Sides { left: Bool, right: Bool }
@@ -14,6 +16,21 @@ pub fn Sides.with_those_of(self, other: Sides) -> Sides {
 }
 
 pub fn Sides.are_both(self) -> Bool { @left and @right }
+
+pub spec fn Sides.has(self, is_left: Bool) -> Bool {
+  if is_left { @left } else { @right }
+}
+
+// One side of a sight line, which is the line moved a hair to its left or its right.
+pub spec data Ray { line: Offset, is_left: Bool }
+
+pub spec fn Ray.is_between(self, right: Offset, left: Offset) -> Bool {
+  if @is_left {
+    turn(right, @line) >= 0 and turn(@line, left) > 0
+  } else {
+    turn(right, @line) > 0 and turn(@line, left) >= 0
+  }
+}
 
 // The sides of a line that a wall blocks, between the line's ends. A wall that touches one of those
 // ends is left to `Corner.blocked_sides`.
@@ -52,8 +69,12 @@ pub fn Corner.in_the_open(at: Point) -> Corner { Corner { at, first: at, last: a
 // The corner that these walls make at a point. There's none if they leave no opening of more than
 // a half turn, as at a T or in a straight run, since no shortest route bends at such a place.
 pub fn Corner.among(walls: [Segment], at: Point) -> Corner? {
+  claim if result is some(corner) { corner.at == at and corner.is_among(walls) }
+
   var ends = List<Point>()
-  for wall in walls {
+  for done, wall in walls {
+    invariant every end: Point { ends.has(end) == is_spoke(walls[..done], at, end) }
+
     if not wall.has(at) { continue }
     if wall.from != at { ends.push(wall.from) }
     if wall.to != at { ends.push(wall.to) }
@@ -61,7 +82,30 @@ pub fn Corner.among(walls: [Segment], at: Point) -> Corner? {
 
   var first = try ends.first()
   var last = first
-  for end in ends {
+  for done, end in ends {
+    invariant ends.has(first), ends.has(last)
+    invariant every start: Offset {
+      if every other in ends { follows(start, at.offset_to(other)) } {
+        every i in 0..done { turn(at.offset_to(ends[i]), at.offset_to(last)) >= 0 }
+      }
+    }
+
+    spec (before, next) = (at.offset_to(last), at.offset_to(end))
+    prove side(at, last, end) == turn(before, next)
+    prove every start: Offset {
+      every other: Offset {
+        if follows(start, other)
+            and follows(start, before)
+            and follows(start, next)
+            and turn(other, before) >= 0
+            and turn(before, next) >= 0 {
+          turn(other, next) >= 0
+        }
+      }
+    } by {
+      comes_no_later(start, other, before, next)
+    }
+
     // Of two walls in line, the shorter is taken, so that their order doesn't matter.
     if side(at, first, end) < 0 or Segment { from: at, to: first }.has(end) { first = end }
     if side(at, last, end) > 0 or Segment { from: at, to: last }.has(end) { last = end }
@@ -73,8 +117,11 @@ pub fn Corner.among(walls: [Segment], at: Point) -> Corner? {
 
 // Whether `end` is less than a half turn counterclockwise from `first`, as seen from `at`.
 fn is_within_half_turn(at: Point, first: Point, end: Point) -> Bool {
-  turn = side(at, first, end)
-  turn > 0 or (turn == 0 and not Segment { from: first, to: end }.has(at))
+  proved require first != at, end != at
+  claim if result { follows(at.offset_to(first), at.offset_to(end)) }
+
+  bend = side(at, first, end)
+  bend > 0 or (bend == 0 and not Segment { from: first, to: end }.has(at))
 }
 
 // The sides of a line from this corner that start inside its wedge.
