@@ -1,7 +1,7 @@
 // The shortest routes from every corner to its two nearest exits.
 import masks
 import parallel
-import ./geometry { Coordinate, Point }
+import ./geometry { Coordinate, Difference, Point }
 import ./lengths { Ticks, ticks_per_unit }
 import ./scenes { Scene }
 import ./sight_lines { SightLines, each_bit, group_size }
@@ -36,10 +36,60 @@ type Targets {
 inline fn Targets.could_gain(self, at: Point, exit: ExitId, onward: F32) -> u16 {
   masks.bitmask_x16(lane => {
     (best, backup) = (@best[lane], @backup[lane])
-    spare = (if @best_exit[lane] == exit { best } else { backup }) - onward
-    (across, up) = (F32(@x[lane] - at.x), F32(@y[lane] - at.y))
-    (spare > 0.0) & (across * across + up * up < spare * spare)
+    to_beat = if @best_exit[lane] == exit { best } else { backup }
+    is_within(at, Point { x: @x[lane], y: @y[lane] }, to_beat - onward)
   })
+}
+
+inline fn is_within(from: Point, to: Point, spare: F32) -> Bool {
+  (across, up) = (F32(to.x - from.x), F32(to.y - from.y))
+  (spare > 0.0) & (across * across + up * up < spare * spare)
+}
+
+// The floats never rule out a walk that's as short as a known one, of a tick or more.
+pub proof fn no_gain_is_missed(from: Point, to: Point, onward: Ticks, known: Ticks) {
+  require 0 <= onward, 0 < known <= Int.max_value(), onward + lengths.leg(from, to) <= known
+  claim is_within(from, to, generous_units(known) - units(onward))
+
+  (leg, spare) = (lengths.leg(from, to), generous_units(known) - units(onward))
+  (across, up) = (Int(to.x) - from.x, Int(to.y) - from.y)
+  square = across * across + up * up
+  prove 0 <= leg < 1 << 42,
+    0 <= square <= 8_000_000_000_000_000_000,
+    square * 1_048_576 <= leg * leg
+  prove F64(spare) * 1024.0 >= F64(known - onward) + 1.5e-6 * F64(known)
+  prove F64(spare) * 1024.0 >= F64(leg) * 1.000001, 1e-9 <= spare <= 1e17
+  rough = F32(to.x - from.x) * F32(to.x - from.x) + F32(to.y - from.y) * F32(to.y - from.y)
+  is_roughly_squared(to.x - from.x)
+  is_roughly_squared(to.y - from.y)
+  is_roughly_added(
+    F32(to.x - from.x) * F32(to.x - from.x),
+    F32(to.y - from.y) * F32(to.y - from.y),
+    across * across,
+    up * up,
+  )
+  prove F64(square) * 1_048_576.0 <= F64(leg) * F64(leg) * 1.00000001
+  spares_enough(rough, spare, F64(square), F64(leg))
+}
+
+proof fn is_roughly_squared(side: Difference) {
+  claim 0.0 <= F64(F32(side) * F32(side)) <= F64(Int(side) * side) * 1.0000003 by {
+    cases side == 0, side > 0
+  }
+}
+
+proof fn is_roughly_added(first: F32, second: F32, exact_first: Int, exact_second: Int) {
+  require 0 <= exact_first <= 1 << 62, 0 <= exact_second < 1 << 62
+  require 0.0 <= F64(first) <= F64(exact_first) * 1.0000003
+  require 0.0 <= F64(second) <= F64(exact_second) * 1.0000003
+  claim 0.0 <= F64(first + second) <= F64(exact_first + exact_second) * 1.0000005
+}
+
+proof fn spares_enough(rough: F32, spare: F32, square: F64, leg: F64) {
+  require 0.0 <= rough <= 1e19, 1e-9 <= spare <= 1e17, 0.0 <= square <= 1e19, 0.0 <= leg <= 1e13
+  require F64(rough) <= square * 1.0000005, square * 1_048_576.0 <= leg * leg * 1.00000001
+  require F64(spare) * 1024.0 >= leg * 1.000001
+  claim rough < spare * spare
 }
 
 inline fn Targets.update(edit self, lane: Int, choices: Choices) {
