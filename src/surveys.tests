@@ -62,3 +62,42 @@ test "no walk is shorter or longer than one that never touches a wall" (seed: u3
     }
   }
 }
+
+// These are the conditions of `sight.no_route_slips_through`.
+fn expect_clear_route(walls: [Segment], route: [Point]) {
+  var from = Corner.in_the_open(route[0])
+  for at in route[1..route.size - 1] {
+    to = Corner.among(walls, at) else panic("it turns at {at}, which isn't a corner")
+    expect at != from.at and plain.is_clear(walls, from, to)
+    from = to
+  }
+
+  expect plain.is_clear(walls, from, Corner.in_the_open(route[route.size - 1]))
+}
+
+test "a point's route has only clear legs, turns only at corners, and is as long as it says" (
+  seed: u32,
+  scale: Scale,
+) {
+  set_time_limit(120s)
+  var rng = random.new(seed)
+  plan = if each(true, false) {
+    sketches.any_plan(edit rng, scale, 12)
+  } else {
+    sketches.any_open_plan(edit rng, scale)
+  }
+
+  survey = Survey(plan)
+  walls = plan.barriers()
+  for (index, choices) in samples.of(survey) {
+    for rank in 0..2 {
+      walk = choices.ranked(rank) else break
+      route = survey.routes.follow(survey.grid.point(index), walk)
+      expect_clear_route(walls, route)
+      expect route.last() == plan.exits[walk.exit].at
+
+      legs = List.filled_by(route.size - 1, i => lengths.between(route[i], route[i + 1]))
+      expect legs.sum() == walk.length
+    }
+  }
+}
