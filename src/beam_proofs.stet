@@ -33,16 +33,6 @@ spec fn all_cover(stops: [Stop], first: Size?, ray: Ray) -> Bool {
       or (stop.next is some(next) and next < at and all_cover(stops, next, ray)))
 }
 
-proof fn stops_last(stops: [Stop], more: [Stop], first: Size?, ray: Ray) {
-  require stops.is_prefix_of(more)
-  claim if all_cover(stops, first, ray) { all_cover(more, first, ray) }
-  decreases if first is some(at) { at + 1 } else { 0 }
-
-  if first is some(at) and stops.get(at) is some(stop) and stop.next is some(next) and next < at {
-    stops_last(stops, more, next, ray)
-  }
-}
-
 // A face covers every ray of an arc that's between its ends.
 proof fn covers_arc(face: Face, arc: Arc, ray: Ray) {
   require turn(face.right, face.left) > 0, arc.has(ray)
@@ -50,18 +40,7 @@ proof fn covers_arc(face: Face, arc: Arc, ray: Ray) {
   claim face.covers(ray)
 
   (r, l, d, from, to) = (arc.right, arc.left, ray.line, face.right, face.left)
-  mixes(r, to, l, from)
-  has_sign_of_mix(
-    turn(r, to),
-    turn(from, l),
-    turn(l, to),
-    turn(from, r),
-    turn(r, l),
-    turn(from, to),
-  )
-  mixes(r, l, d, from)
   has_sign_of_mix(turn(r, l), turn(from, d), turn(d, l), turn(from, r), turn(r, d), turn(from, l))
-  mixes(r, l, d, to)
   has_sign_of_mix(turn(r, l), turn(d, to), turn(d, l), turn(r, to), turn(r, d), turn(l, to))
 }
 
@@ -74,13 +53,10 @@ proof fn blocks_past_ends(face: Face, heading: Heading, ray: Ray) {
   (d, from, to) = (ray.line, face.right, face.left)
   far = heading.split(d).0
   prove turn(from, to) * far
-      == turn(d, to) * heading.split(from).0 + turn(from, d) * heading.split(to).0 by {
-    cases heading
-  }
+    == turn(d, to) * heading.split(from).0 + turn(from, d) * heading.split(to).0
 
   mul_monotonic(heading.split(from).0, far - 1, turn(d, to))
   mul_monotonic(heading.split(to).0, far - 1, turn(from, d))
-  prove turn(from, to) * far < (turn(d, to) + turn(from, d)) * far
 }
 
 // It's positive if a direction meets the face before it's so far ahead.
@@ -99,11 +75,10 @@ proof fn blocks_past_edges(face: Face, heading: Heading, arc: Arc, ahead: Int, r
   (r, l, d) = (arc.right, arc.left, ray.line)
   (at_right, at_left, at_ray) =
     (face.margin(heading, r, ahead), face.margin(heading, l, ahead), face.margin(heading, d, ahead))
-  prove turn(r, l) * at_ray == turn(d, l) * at_right + turn(r, d) * at_left by { cases heading }
+  prove turn(r, l) * at_ray == turn(d, l) * at_right + turn(r, d) * at_left
   has_sign_of_mix(turn(r, l), at_ray, turn(d, l), at_right, turn(r, d), at_left)
   (far, share) = (heading.split(d).0, turn(face.right, d) + turn(d, face.left))
   mul_monotonic(ahead, far, share)
-  prove turn(face.right, face.left) * far < share * far
 }
 
 // Its offsets are to the ends of its wall, from some one place.

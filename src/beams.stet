@@ -483,13 +483,6 @@ inline fn add_stop(edit stops: List<Stop>, edit beam: Beam, face: Face) {
   if next is some(at) and face.hides(stops[at].face) { next = stops[at].next }
   beam.stop = stops.size
   stops.push(Stop { face, next })
-  prove every ray: Ray {
-    every first: Size? {
-      if all_cover(old stops, first, ray) { all_cover(stops, first, ray) }
-    }
-  } by {
-    stops_last(old stops, stops, first, ray)
-  }
 }
 
 // Whether one face stops all of the beam before it's this far ahead.
@@ -517,8 +510,6 @@ inline fn Tracer.is_stopped(self, beam: Beam, heading: Heading, ahead: Int) -> B
           face.blocks(ray)
         }
       } by {
-        prove face.margin(heading, beam.arc.right, ahead) > 0
-        prove face.margin(heading, beam.arc.left, ahead) > 0
         blocks_past_edges(face, heading, beam.arc, ahead, ray)
       }
 

@@ -118,6 +118,8 @@ fn find_runs(listing: Listing, closed: ExitId?) -> List<Run> {
     longest = stretch.longest(closed)
     fault = fault_of(longest, limit) else continue
     run = Run { fault, first: stretch.first, end: stretch.end, longest }
+
+    // What's true of the stretch's longest walk is true of each of its points.
     prove is_true_of(run, listing.samples, listing.columns, closed, limit)
     add_run(edit runs, run, starts_row: stretch.first % listing.columns == 0)
   }

@@ -110,6 +110,8 @@ fn inspect_band(plan: Plan, survey: Survey, band: Size, is_drawn: Bool) -> (Tall
     invariant tally.bottom == band * patch_side
     invariant tally.has_reached(min(done * patch_side, survey.grid.columns.count))
 
+    // Patches come from left to right, with none left out.
+    prove area.left == done * patch_side, area.left < survey.grid.columns.count
     tally.add(area, patch)
     if is_drawn { shading.add(area, patch) }
     spec done += 1

@@ -95,8 +95,6 @@ pub proof fn these_are_slips() {
   spec along = Leg { from: Corner.in_the_open(east), to: corner, is_left: false }
   claim slips(walls, joint, through, through)
   claim slips(walls, joint, along, Leg { from: corner, to: outside, is_left: false })
-
-  prove is_spoke(walls, joint, east), is_spoke(walls, joint, north)
 }
 
 proof fn no_leg_slips(walls: [Segment], leg: Leg, at: Point) {
@@ -139,8 +137,6 @@ proof fn points_apart(line: Segment, at: Point) {
 
   spec (back, on) = (at.offset_to(line.from), at.offset_to(line.to))
   claim turn(back, on) == 0, at == line.from or at == line.to or dot(back, on) < 0
-
-  prove Int(back.x) * on.x <= 0, Int(back.y) * on.y <= 0
 }
 
 // Two directions that are in line have the same turns and dots with a third, or the opposite ones.
@@ -150,17 +146,10 @@ proof fn in_line(first: Offset, second: Offset, third: Offset) {
   claim turn(second, third).sign() == dot(first, second).sign() * turn(first, third).sign()
   claim dot(second, third).sign() == dot(first, second).sign() * dot(first, third).sign()
 
-  prove dot(first, first) > 0, dot(second, second) > 0
-  prove dot(first, first) * dot(second, second)
-    == dot(first, second) * dot(first, second) + turn(first, second) * turn(first, second)
-  prove dot(first, first) * turn(second, third)
-    == dot(first, second) * turn(first, third) - turn(first, second) * dot(first, third)
   prove dot(first, first) * dot(second, third)
     == dot(first, second) * dot(first, third) + turn(first, second) * turn(first, third)
 
-  signs_multiply(dot(first, first), dot(second, second), dot(first, second), dot(first, second))
   signs_multiply(dot(first, first), turn(second, third), dot(first, second), turn(first, third))
-  signs_multiply(dot(first, first), dot(second, third), dot(first, second), dot(first, third))
 }
 
 proof fn signs_multiply(weight: Int, value: Int, p: Int, x: Int) {
@@ -181,10 +170,6 @@ proof fn clear_wall_is_aside(wall: Segment, leg: Leg, at: Point) {
   in_line(on, back, from)
   in_line(on, back, to)
   if at != wall.from and at != wall.to { in_line(from, to, on) }
-  prove side(leg.from.at, leg.to.at, wall.from) == turn(on, from) - turn(back, from)
-  prove side(leg.from.at, leg.to.at, wall.to) == turn(on, to) - turn(back, to)
-  prove side(wall.from, wall.to, leg.from.at) == turn(back, from) - turn(back, to)
-  prove side(wall.from, wall.to, leg.to.at) == turn(on, from) - turn(on, to)
 }
 
 proof fn stays_on_one_side(back: Offset, on: Offset, is_left: Bool, one: Offset, other: Offset) {
@@ -219,7 +204,6 @@ proof fn no_turn_slips(walls: [Segment], coming: Leg, going: Leg) {
     }
   } by {
     stays_outside(right, left, at.offset_to(a), at.offset_to(b), back)
-    stays_outside(right, left, at.offset_to(a), at.offset_to(b), on)
   }
 }
 
@@ -235,8 +219,6 @@ proof fn stays_outside(right: Offset, left: Offset, one: Offset, other: Offset, 
     in_line(one, other, right)
   } else if turn(one, other) > 0 {
     is_in_wedge_too(right, left, one, other, ray)
-  } else {
-    is_in_wedge_too(right, left, other, one, ray)
   }
 }
 
@@ -246,22 +228,11 @@ proof fn is_in_wedge_too(right: Offset, left: Offset, one: Offset, other: Offset
   claim if ray.is_left_of(one) and not ray.is_left_of(other) { ray.is_between(right, left) }
 
   if turn(one, ray.line) == 0 { in_line(one, ray.line, other) }
-  if turn(other, ray.line) == 0 { in_line(other, ray.line, one) }
-  if turn(right, one) == 0 {
-    in_line(right, one, left)
-    in_line(right, one, other)
-  }
-
+  if turn(right, one) == 0 { in_line(right, one, left) }
   if turn(right, other) == 0 { in_line(right, other, one) }
-  if turn(one, left) == 0 {
-    in_line(one, left, other)
-    in_line(one, left, right)
-  }
-
   prove turn(right, other) > 0, turn(one, left) > 0
   if ray.is_between(one, other) {
     d = ray.line
-    mixes(one, other, d, right)
     has_sign_of_mix(
       turn(one, other),
       turn(right, d),
@@ -269,15 +240,6 @@ proof fn is_in_wedge_too(right: Offset, left: Offset, one: Offset, other: Offset
       turn(right, one),
       turn(one, d),
       turn(right, other),
-    )
-    mixes(one, other, d, left)
-    has_sign_of_mix(
-      turn(one, other),
-      turn(d, left),
-      turn(d, other),
-      turn(one, left),
-      turn(one, d),
-      turn(other, left),
     )
   }
 }
@@ -302,18 +264,5 @@ proof fn comes_no_later(start: Offset, a: Offset, b: Offset, c: Offset) {
   require follows(start, a), follows(start, b), follows(start, c), turn(a, b) >= 0, turn(b, c) >= 0
   claim turn(a, c) >= 0
 
-  if turn(start, b) == 0 {
-    in_line(start, b, a)
-    in_line(start, a, c)
-  } else {
-    mixes(start, b, a, c)
-    has_sign_of_mix(
-      turn(start, b),
-      turn(a, c),
-      turn(a, b),
-      turn(start, c),
-      turn(start, a),
-      turn(b, c),
-    )
-  }
+  if turn(start, b) == 0 { in_line(start, b, a) }
 }

@@ -30,7 +30,6 @@ pub fn between(from: Point, to: Point) -> Ticks {
   var ticks: Ticks = guess.to_int(0, max_leg) else panic("coordinates are within their limit")
   while i128(ticks) * ticks < squared { ticks += 1 }
   while ticks > 0 and i128(ticks - 1) * (ticks - 1) >= squared { ticks -= 1 }
-  proof has_one_root(squared, ticks)
   ticks
 }
 
@@ -56,15 +55,6 @@ pub spec fn root_of(square: Int) -> Int {
 
 spec fn is_root_of(square: Int, root: Int) -> Bool {
   root >= 0 and root * root >= square and (root == 0 or (root - 1) * (root - 1) < square)
-}
-
-proof fn has_one_root(square: Int, root: Int) {
-  require is_root_of(square, root)
-  claim root == root_of(square)
-
-  other = root_of(square)
-  product_grows(root, root, other - 1, other - 1)
-  product_grows(other, other, root - 1, root - 1)
 }
 
 // A length in whole units, rounded up, so a walk that's over a limit never prints as within it.

@@ -148,8 +148,6 @@ pub inline fn Listing.add_row(edit self, patch: Patch, row: Int, count: Int) {
   }
 
   for column in 0..count {
-    invariant @extends(old self, samples_in(patch, row, column))
-
     at = start + column
     @add_point(patch.best[at], patch.backup[at], exit_in(patch.best_tag[at]))
   }
@@ -160,7 +158,6 @@ inline fn Listing.add_point(edit self, best: Int, backup: Int, exit: Int) {
   claim @extends(old self, [Sample { best, backup, exit }])
 
   index = @end
-  proof is_in_one_row(@first, index, @columns)
   outcome = @limits.outcome(best, backup)
   if outcome != 0 {
     if @stretches.last() is some(last)
@@ -181,11 +178,6 @@ inline fn Listing.add_point(edit self, best: Int, backup: Int, exit: Int) {
   @sampled_count += Int(best != not_sampled)
   @end += 1
   @samples = proof_only(@samples + [Sample { best, backup, exit }])
-}
-
-proof fn is_in_one_row(first: Int, index: Int, columns: Int) {
-  require columns > 0, 0 <= first <= index < first + columns, first % columns == 0
-  claim index % columns == index - first
 }
 
 // Adds the points that come next in the grid.

@@ -113,11 +113,7 @@ pub inline fn Patch.reset(edit self, sampled: Stencil) {
   claim every at in 0..patch_size { @is_blank(at, sampled) }
 
   for row in 0..patch_side {
-    invariant every at in 0..row * patch_side { @is_blank(at, sampled) }
-
     for column in 0..patch_side {
-      invariant every done in 0..row * patch_side + column { @is_blank(done, sampled) }
-
       at = row * patch_side + column
       length = if (Int(sampled[row]) & (1 << column)) != 0 { no_way } else { not_sampled }
       (@best[at], @backup[at]) = (length, length)

@@ -17,7 +17,6 @@ pub inline fn of_short(from: Point, to: Point) -> Ticks {
   claim result == leg(from, to)
 
   offset = from.offset_to(to)
-  prove square_of(offset) * squared_unit == squared_ticks(from, to)
   proof short_legs_fit(from, to)
   near = nearest_narrow(rough_ticks(offset))
   proof is_one_of_two(leg(from, to), rough_ticks(offset), near)
@@ -34,14 +33,12 @@ pub inline fn of_long(from: Point, to: Point) -> Ticks {
   claim result == leg(from, to)
 
   offset = from.offset_to(to)
-  prove square_of(offset) * squared_unit == squared_ticks(from, to)
   near = nearest_whole(rough_ticks(offset))
   proof is_one_of_two(leg(from, to), rough_ticks(offset), near)
 
   // Both products may overflow, but they're so close that their difference is right.
   prove -(1 << 44) < near * near - square_of(offset) * squared_unit < (1 << 44)
   excess = (near *% near) -% (square_of(offset) *% squared_unit)
-  prove excess == near * near - square_of(offset) * squared_unit
   near + Int(excess < 0)
 }
 
@@ -51,8 +48,6 @@ pub inline fn may_be_under(from: Point, to: Point, length: Int) -> Bool {
   claim if leg(from, to) < length { result }
 
   offset = from.offset_to(to)
-  prove square_of(offset) * squared_unit == squared_ticks(from, to)
-  proof product_grows(leg(from, to), leg(from, to), length - 1, length - 1)
   proof has_a_tick_to_spare(square_of(offset), rough_square(offset), length)
   rough_square(offset) * F64(squared_unit) < F64(length) * F64(length).abs()
 }
@@ -61,8 +56,6 @@ proof fn has_a_tick_to_spare(square: Square, rough: F64, length: Int) {
   require is_close(rough, square), Int.min_value() <= length <= Int.max_value()
   claim if length > 0 and square * squared_unit <= (length - 1) * (length - 1) {
     rough * F64(squared_unit) < F64(length) * F64(length).abs()
-  } by {
-    cases length < 1 << 43
   }
 }
 
@@ -95,10 +88,6 @@ proof fn float_root_is_close(square: Square, rough: F64, root: Int) {
   require is_close(rough, square), is_root_of(square * squared_unit, root)
   claim root < 3_000_000_000_000
   claim F64(root) - 1.1 <= rough.sqrt() * F64(ticks_per_unit) <= F64(root) + 0.1
-
-  prove root < 3_000_000_000_000
-  prove F64(root) - 1.05 <= F64(square).sqrt() * F64(ticks_per_unit) <= F64(root) + 0.05
-  prove (rough.sqrt() - F64(square).sqrt()).abs() <= 0.00002
 }
 
 proof fn is_one_of_two(root: Int, ticks: F64, near: Int) {

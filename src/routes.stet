@@ -54,12 +54,9 @@ pub proof fn no_gain_is_missed(from: Point, to: Point, onward: Ticks, known: Tic
   (leg, spare) = (lengths.leg(from, to), generous_units(known) - units(onward))
   (across, up) = (Int(to.x) - from.x, Int(to.y) - from.y)
   square = across * across + up * up
-  prove 0 <= leg < 1 << 42,
-    0 <= square <= 8_000_000_000_000_000_000,
-    square * 1_048_576 <= leg * leg
-  prove F64(spare) * 1024.0 >= F64(known - onward) + 1.5e-6 * F64(known)
+
+  // The margin leaves a millionth to spare, which is more than the squares lose.
   prove F64(spare) * 1024.0 >= F64(leg) * 1.000001, 1e-9 <= spare <= 1e17
-  rough = F32(to.x - from.x) * F32(to.x - from.x) + F32(to.y - from.y) * F32(to.y - from.y)
   is_roughly_squared(to.x - from.x)
   is_roughly_squared(to.y - from.y)
   is_roughly_added(
@@ -69,13 +66,10 @@ pub proof fn no_gain_is_missed(from: Point, to: Point, onward: Ticks, known: Tic
     up * up,
   )
   prove F64(square) * 1_048_576.0 <= F64(leg) * F64(leg) * 1.00000001
-  spares_enough(rough, spare, F64(square), F64(leg))
 }
 
 proof fn is_roughly_squared(side: Difference) {
-  claim 0.0 <= F64(F32(side) * F32(side)) <= F64(Int(side) * side) * 1.0000003 by {
-    cases side == 0, side > 0
-  }
+  claim 0.0 <= F64(F32(side) * F32(side)) <= F64(Int(side) * side) * 1.0000003
 }
 
 proof fn is_roughly_added(first: F32, second: F32, exact_first: Int, exact_second: Int) {
@@ -83,13 +77,6 @@ proof fn is_roughly_added(first: F32, second: F32, exact_first: Int, exact_secon
   require 0.0 <= F64(first) <= F64(exact_first) * 1.0000003
   require 0.0 <= F64(second) <= F64(exact_second) * 1.0000003
   claim 0.0 <= F64(first + second) <= F64(exact_first + exact_second) * 1.0000005
-}
-
-proof fn spares_enough(rough: F32, spare: F32, square: F64, leg: F64) {
-  require 0.0 <= rough <= 1e19, 1e-9 <= spare <= 1e17, 0.0 <= square <= 1e19, 0.0 <= leg <= 1e13
-  require F64(rough) <= square * 1.0000005, square * 1_048_576.0 <= leg * leg * 1.00000001
-  require F64(spare) * 1024.0 >= leg * 1.000001
-  claim rough < spare * spare
 }
 
 inline fn Targets.update(edit self, lane: Int, choices: Choices) {

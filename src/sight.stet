@@ -91,7 +91,6 @@ pub fn Corner.among(walls: [Segment], at: Point) -> Corner? {
     }
 
     spec (before, next) = (at.offset_to(last), at.offset_to(end))
-    prove side(at, last, end) == turn(before, next)
     prove every start: Offset {
       every other: Offset {
         if follows(start, other)

@@ -171,11 +171,7 @@ pub fn WallTable.new(strips: Strips, walls: [Segment]) -> WallTable {
   }
 
   for number, wall in walls {
-    invariant filed.holds_only(walls)
-
     strips.each_run(wall, (first, last) => {
-      invariant filed.holds_only(walls)
-
       filed.starts[first] -= 1
       row = filed.starts[first]
       (filed.from_x[row], filed.from_y[row]) = (wall.from.x, wall.from.y)

@@ -121,11 +121,9 @@ pub fn join(limits: Limits, grid: Grid, take tallies: List<Tally>) -> (Listing, 
 
   var listing = Listing(limits, grid.columns.count, 0), records = Records()
   for band, tally in take tallies {
-    invariant listing.limits == limits, listing.columns == grid.columns.count, listing.first == 0
     invariant listing.end == min(band * patch_side, grid.rows.count) * grid.columns.count
 
     for row, next in tally.rows {
-      invariant listing.limits == limits, listing.columns == grid.columns.count, listing.first == 0
       invariant listing.end == (band * patch_side + row) * grid.columns.count
 
       listing.append(next)
