@@ -52,16 +52,35 @@ These times are for the full report, on four cores with AVX-512. Without it they
 The first floor's picture is 143 MB, and its extra time goes on writing that to the disk. A symmetrical floor can take up to about twice as long, since ties between equal walks are settled on one core. A grid of over 25 million points is refused unless you raise `--max-points`.
 
 ## What's proved
-- Each lane of the vector test gives the plain rule's answer for its corner, against a wall that faces the eye, at any coordinates.
-- By that rule, a line through the joint of two walls, one on each side of it, is blocked.
-- The length of a leg between two corners is the true length rounded up to 1/1024 of a unit, and a printed length is rounded up to a whole one.
-- Whichever exit is closed, the two walks kept for a corner give the shortest of all those that were offered to it. Closing an exit never shortens that walk, and it never leads to the closed exit.
-- The vector step that offers a walk to a sampled point keeps its two walks in order and to different exits, and leaves it the shorter of the new walk and its old one, whichever exit is closed.
-- Given the stretches of failing points that were found, a check's list has every point of those that are unreachable or over its limit, and no other.
+Each of these holds for any coordinates. Where a proof stops, the sentence after it says what's only tested.
+
+**Walls and joints** (src/joints.stet)
+- A route whose legs are clear by the plain rule, and that turns only at corners, crosses no wall. Nor does it slip between two walls that meet, whether it goes straight past their joint, runs along one of them or turns there. The corner that's made from the walls at a point is one that this holds for. That the program's routes are made of such legs and corners is only tested.
+
+**Sight lines** (src/beams.stet, src/sight_lines.stet)
+- Each lane of the vector test gives the plain rule's answer for its corner and its wall. It's only ever given a wall that faces the eye.
+- A corner that's ruled out in bulk is really out of sight. For any point of the plan in the directions that are traced, either a beam with that point's line in it crosses the point's strip, or one of the plan's walls blocks that line by the plain rule. That holds for each side of the line. Choosing the directions, finding the corners and walls that a beam has in a strip, and putting the lanes' answers together are only tested.
+
+**Lengths** (src/lengths.stet, src/quick_lengths.stet)
+- The length of a leg is the true length rounded up to 1/1024 of a unit, whether it's between two corners or from a sampled point. The length in whole units is rounded up again.
+
+**Shortest walks** (src/walks.stet, src/patches.stet, src/surveys.stet)
+- Whichever exit is closed, the two walks kept for a corner give the shortest of all those that were offered to it. The float test that the search makes first lets through any walk that's as short as a known one of more than zero length. That the search gives this test the right lengths, and offers every walk that matters, is only tested.
+- Whichever exit is closed, a sampled point gets the shortest walk by way of all the corners that are listed for it, and has none if there are none. The floats drop no better walk, and nothing is left over from another patch. That the list has only corners in sight, and every one that's of use, is only tested.
+- Closing an exit never shortens the walk of a corner or of a sampled point. No corner's walk, and none of a check's longest walks, leads to the closed exit.
+
+**Failing points and the verdict** (src/listings.stet, src/checks.stet, src/inspections.stet)
+
+These start from the walks that were found for each point.
+- Every point of the grid reaches the checks, once and in its own place. A check lists each sampled point that's unreachable or over its limit, once, with the right fault, and lists no other. A line of the list stays within one row, and none of its points has a longer walk than the line says.
+- There's one check with every exit open, by `limit`, and one with each exit closed, by `limit-closed`, which is `limit` if it was left out.
+- A plan passes exactly if something was sampled, and every sampled point is within the limit in every check. That's also exactly when nothing is listed. The verdict then says PASS, and otherwise FAIL.
+- The exit code is then 0, and otherwise 1, unless it's 3. It's always 3 if the output failed, and 2 if the plan couldn't be read or checked.
 
 ## What's only tested
-- That beams meet the right walls and reach every corner in sight, that only hidden or useless corners are skipped for a point, and that the shortest walks are found. On random plans full of joints and overlaps, sight lines and distances match a plain version exactly.
-- That a whole route never slips through a joint, as it turns at one or runs along a wall. Distances are compared with those of a walker who never touches a wall.
-- The length of a sampled point's first leg, which is worked out in floats, and matches the proved one.
-- Finding the stretches of failing points, and each check's longest walks.
-- Reading the plan, cutting doors, choosing the sampled points, giving each check its limit, the verdict, the printed report and the picture.
+- The program as a whole. On random plans full of joints and overlaps, its sight lines, distances and printed report match a plain version exactly. Each route is checked leg by leg, and distances are also compared with those of a walker who never touches a wall.
+- Reading the plan, cutting doors, choosing the sampled points, and that a plan which can be checked isn't refused.
+- That a check's longest walks are the longest, the table's totals, the printing of the lists, and the picture.
+
+## What's checked as it runs
+Overflow and indexes. Where one of those isn't proved safe, a test stops the program before it can give a wrong answer.
