@@ -29,6 +29,11 @@ expect_text out ' 225  FAIL'
 # A device can't be written in pieces, as a file is.
 expect_exit 1 "$PROGRAM" "$office" --svg /dev/null
 
+# The picture isn't saved over a plan that comes from standard input.
+cat "$office" > own.plan
+expect_exit 2 "$PROGRAM" --svg own.plan < own.plan
+cmp "$office" own.plan
+
 # With its cabinet moved, and more generous limits, the office passes.
 sed -e '/^furniture 600,3000/d' -e 's/^\(limit[a-z-]*\) .*/\1 60000/' "$office" > mended.plan
 expect_exit 0 "$PROGRAM" mended.plan --summary
