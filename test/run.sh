@@ -29,10 +29,29 @@ expect_text out ' 225  FAIL'
 # A device can't be written in pieces, as a file is.
 expect_exit 1 "$PROGRAM" "$office" --svg /dev/null
 
-# The picture isn't saved over a plan that comes from standard input.
-cat "$office" > own.plan
-expect_exit 2 "$PROGRAM" --svg own.plan < own.plan
-cmp "$office" own.plan
+# However a plan gets to the program, and whatever name --svg has for its file, the file is kept.
+lost=0
+for command in \
+  '"$PROGRAM" own.plan --svg "$1"' \
+  '"$PROGRAM" /dev/stdin --svg "$1" < own.plan' \
+  '"$PROGRAM" --svg "$1" < own.plan' \
+  '"$PROGRAM" --svg "$1" <> own.plan' \
+  'cat own.plan | "$PROGRAM" --svg "$1"' \
+  'sed "s/^grid .*/grid 500/" own.plan | "$PROGRAM" --svg "$1"'
+do
+  for name in own.plan "$PWD/own.plan" soft.svg hard.svg; do
+    cat "$office" > own.plan
+    ln -sf own.plan soft.svg
+    ln -f own.plan hard.svg
+    code=0
+    sh -c "$command" sh "$name" > out 2> err || code=$?
+    if [ "$code" != 2 ] || ! grep -q 'would overwrite' err || ! cmp -s "$office" "$name"; then
+      echo "$command, with $name: exit code $code: $(cat err)"
+      lost=$((lost + 1))
+    fi
+  done
+done
+[ "$lost" = 0 ] || { echo "the plan wasn't kept in $lost cases"; exit 1; }
 
 # With its cabinet moved, and more generous limits, the office passes.
 sed -e '/^furniture 600,3000/d' -e 's/^\(limit[a-z-]*\) .*/\1 60000/' "$office" > mended.plan
