@@ -22,4 +22,4 @@
 - A door must lie exactly along a wall, or have both ends on walls or furniture. It's always open, never cuts furniture, and can't be on the floor's outline.
 - An exit is on the floor's outline or inside it, and not where a wall joins another wall or the outline. No two exits share a name or a place.
 - An exit on an inner wall can be reached from both sides, but isn't a way through. Closing an exit only stops walks from ending there.
-- The picture has the longest walk to each open exit, and is never saved over the plan's file.
+- The picture has the longest walk to each open exit, and is never saved over a file that holds a plan, whether or not it's the one being checked.

@@ -29,13 +29,24 @@ Options is cli.Cli {
 }
 
 fn inspect(options: Options) -> Inspection {
-  if options.plan is some(plan)
-      and options.svg is some(svg)
-      and io.is_same_file(plan.path(), svg.path()) {
-    fail Mistake { line: none, message: "the picture would overwrite the plan" }
+  plan = read_plan(options.plan?.path())
+  if options.svg is some(svg) and holds_a_plan(svg.path()) {
+    fail Mistake { line: none, message: "the picture would overwrite a plan" }
   }
 
-  Inspection(read_plan(options.plan?.path()), options.max_points, is_drawn: options.svg is not none)
+  Inspection(plan, options.max_points, is_drawn: options.svg is not none)
+}
+
+// A plan that's piped in doesn't say which file it came from, so this goes by what's in the file.
+fn holds_a_plan(path: Path) -> Bool {
+  stat = io.stat(path) else return false
+  if stat.kind is not :file or stat.size == 0 { return false }
+
+  // An earlier picture may be very large.
+  if io.open(path).read_exact(0, 1) is some(start) and start[0] == '<' { return false }
+
+  _ = read_plan(path) catch Mistake(_) { return false }
+  true
 }
 
 fn read_plan(path: Path?) -> Plan {

@@ -1,5 +1,5 @@
 // These tests run the real main on a simulated machine.
-import server/scenarios { CommandResult, read_file, read_file_bytes, run_command }
+import server/scenarios { CommandResult, read_file, read_file_bytes, run_command, write_file }
 
 // A hall with a screen across most of it, and a closet that has no door.
 const hall = """
@@ -110,14 +110,23 @@ test "a plan that can't be checked is refused" with scenarios {
   })
 }
 
-test "the picture is saved, but never over the plan" with scenarios {
+test "the picture is saved, but never over a plan" with scenarios {
   with_tool(() => {
     expect run_command("hall --svg hall.svg") == run_command("hall")
     expect (read_file("hall.svg") else "").contains("West closed")
     expect read_file_bytes("hall.svg")
       == picture.draw(Inspection(plans.read(hall), 12, is_drawn: true))
-    expect run_command("hall --svg ./hall") == refusal("the picture would overwrite the plan")
+    expect run_command("hall --svg ./hall") == refusal("the picture would overwrite a plan")
+    expect run_command("--svg hall corridor") == refusal("the picture would overwrite a plan")
     expect read_file("hall") == hall
     expect run_command("corridor --svg missing/corridor.svg").exit_code == 3
+  })
+}
+
+test "the picture replaces a file that isn't a plan" with scenarios {
+  with_tool(() => {
+    write_file("old.svg", each("", "<svg/>", "# floor 0,0 4,2"))
+    expect run_command("corridor --svg old.svg") == run_command("corridor")
+    expect (read_file("old.svg") else "").contains("West closed")
   })
 }
