@@ -29,6 +29,16 @@ expect_text out ' 225  FAIL'
 # A device can't be written in pieces, as a file is.
 expect_exit 1 "$PROGRAM" "$office" --svg /dev/null
 
+# Another program can take the picture through a pipe.
+mkfifo pipe.svg
+timeout 60 cat pipe.svg > piped.svg &
+reader=$!
+trap 'kill "$reader" 2> /dev/null || true' EXIT
+expect_exit 1 "$PROGRAM" "$office" --svg pipe.svg
+wait "$reader"
+trap - EXIT
+cmp office.svg piped.svg
+
 # However a plan gets to the program, and whatever name --svg has for its file, the file is kept.
 lost=0
 for command in \
