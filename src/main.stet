@@ -68,9 +68,9 @@ fn save_picture(inspection: Inspection, path: Path) {
     )
 
     file.add(picture_end)
-  }) catch io.Error { reason: :invalid, .. } {
-    // A device, such as /dev/null, can only be saved to whole.
-    io.save(path, picture.draw(inspection))
+  }) catch io.Error { reason: :invalid | :not_file, .. } {
+    // A Writer can't write to a pipe, or to a device such as /dev/null.
+    io.save_or_print(path, add => add(picture.draw(inspection)))
   }
 }
 
