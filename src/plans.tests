@@ -63,6 +63,11 @@ test complaint_about {
   "wal 1,1 2,2"                => "5: \"wal\" isn't one of {keywords}"
 }
 
+test "an exit can't be where a wall joins a thick one that's drawn as furniture" {
+  expect complaint_about("exit Stair 6,4\nfurniture 4,0 6,8\nwall 6,4 10,4")
+    == "5: an exit can't be on a joint between walls: put it in the middle of its doorway"
+}
+
 test "a plan needs a floor, an exit, a limit and a grid" {
   keyword = each("floor", "exit", "limit", "grid")
   expect complaint(room.replace(keyword, "#")) == "0: the plan has no {keyword} line"
