@@ -20,6 +20,6 @@
 - Of two walks that are exactly as long, either may be shown, but a plan always gets the same one, on any number of cores.
 - An outline may not touch or cross itself. Walls and furniture may overlap each other and the floor's outline.
 - A door must lie exactly along a wall, or have both ends on walls or furniture. It's always open, never cuts furniture, and can't be on the floor's outline.
-- An exit is on the floor's outline or inside it, and not where a wall joins another wall or the outline. No two exits share a name or a place.
+- An exit is on the floor's outline or inside it, and not where a wall joins another wall or the outline. Nor is it on a joint with furniture that has open floor on more than one side. No two exits share a name or a place.
 - An exit on an inner wall can be reached from both sides, but isn't a way through. Closing an exit only stops walks from ending there.
 - The picture has the longest walk to each open exit, and is never saved over a file that holds a plan, whether or not it's the one being checked.

@@ -89,6 +89,11 @@ pub fn Segment.is_in_line_with(self, other: Segment) -> Bool {
   side(@from, @to, other.from) == 0 and side(@from, @to, other.to) == 0
 }
 
+// Whether two other points are in the same direction from `at`.
+pub fn is_same_way(at: Point, first: Point, second: Point) -> Bool {
+  side(at, first, second) == 0 and not Segment { from: first, to: second }.has(at)
+}
+
 // The edges of a closed outline.
 pub fn edges(outline: [Point]) -> List<Segment> {
   List.filled_by(outline.size, i => Segment {

@@ -1,5 +1,5 @@
 // Closed outlines, of the floor or of a piece of furniture.
-import ./geometry { Bounds, Point, Segment, side }
+import ./geometry { Bounds, Point, Segment, is_same_way, side }
 
 // An outline that has an inside, and never meets itself.
 pub type Outline {
@@ -55,6 +55,22 @@ fn meets_itself(edges: [Segment]) -> Bool {
 // Whether the point is inside the outline or on it.
 pub fn Outline.covers(self, point: Point) -> Bool {
   @edges.any(edge => edge.has(point)) or @edges.count(edge => passes_right_of(edge, point)) % 2 == 1
+}
+
+// Whether someone who sets off from `at` toward another point has the inside just to their left.
+pub fn Outline.covers_left_of(self, at: Point, toward: Point) -> Bool {
+  coming = @edges.first_where(edge => edge.has(at) and edge.from != at) else return @covers(at)
+  going = @edges.first_where(edge => edge.has(at) and edge.to != at) else panic("it's closed")
+
+  // The inside is counterclockwise from `first` to `last`.
+  (first, last) = if @is_clockwise { (coming.from, going.to) } else { (going.to, coming.from) }
+  is_past_first = side(at, first, toward) > 0 or is_same_way(at, first, toward)
+  is_past_last = side(at, last, toward) > 0 or is_same_way(at, last, toward)
+  if side(at, first, last) >= 0 {
+    is_past_first and not is_past_last
+  } else {
+    is_past_first or not is_past_last
+  }
 }
 
 // An edge includes its lower end and not its upper one, so a joint counts once.
