@@ -62,7 +62,11 @@ def check(name, lines):
     """Returns the exit code, and the limit, longest, over limit and unreachable of each check."""
     start = time.monotonic()
     run = subprocess.run(
-        [os.environ["PROGRAM"], "--summary"], input="\n".join(lines), capture_output=True, text=True
+        [os.environ["PROGRAM"], "--summary"],
+        input="\n".join(lines),
+        capture_output=True,
+        text=True,
+        timeout=30,
     )
     assert run.stderr == "", run.stderr
     output = run.stdout.splitlines()
@@ -99,6 +103,10 @@ if __name__ == "__main__":
     walk = math.hypot(step, 5e8) + 798 * math.hypot(step, 1e9) + math.hypot(step / 2, 15e8 - step / 2)
     assert code == 1 and 0 <= int(rows[0][1]) - walk < 2, (rows, walk)
     assert rows[1][1:] == ["-", "0", "640000"], rows
+
+    # A drawing often has a stray mark, far from the floor. It costs nothing, and changes nothing.
+    stray = "furniture 500000000,400000000 500001000,400001000"
+    assert check("a stray mark", floors.office(30) + [stray]) == check("none", floors.office(30))
 
     # These are what the program wrote before it was tuned, when it tested each point's lines singly.
     assert digests(floors.office(50)) == ["4d630673506a0751", "e8c1d4ae1a53345b"]
