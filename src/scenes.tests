@@ -28,6 +28,23 @@ test "a place is enclosed if it's in furniture, or on it and facing in" {
   expect scene.walls[scene.first_solid..].has(Segment { from: Point(7, 1), to: Point(1, 1) })
 }
 
+// A beam's work grows steeply with what's in a strip, so the strips mustn't be spread any wider.
+test "nothing beyond the floor and its exits is searched" (seed: u32, scale: Scale) {
+  var rng = random.new(seed)
+  plan = sketches.any_plan(edit rng, scale, 20)
+  Bounds { low, high } =
+    Bounds.around(plan.floor.edges.map(edge => edge.to) + plan.exits.map(exit => exit.at))
+  scene = Scene.of(plan)
+  (columns, rows) = (scene.filing(:x).strips, scene.filing(:y).strips)
+  expect Point(columns.edge(0), rows.edge(0)) == low
+  expect Point(columns.edge(columns.count), rows.edge(rows.count)) == high
+  for place in scene.places { expect Bounds { low, high }.has(place.at) }
+  for Segment { from, to } in scene.walls {
+    expect max(from.x, to.x) >= low.x and min(from.x, to.x) <= high.x
+    expect max(from.y, to.y) >= low.y and min(from.y, to.y) <= high.y
+  }
+}
+
 test "z order takes a bit from each coordinate in turn" (point: Point) {
   (x, y) = (point.x + max_coordinate, point.y + max_coordinate)
   var position = 0
