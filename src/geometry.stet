@@ -53,6 +53,15 @@ pub fn Bounds.has(self, point: Point) -> Bool {
   @low.x <= point.x <= @high.x and @low.y <= point.y <= @high.y
 }
 
+// Whether the segment is wholly beyond one of the four sides.
+pub fn Bounds.excludes(self, segment: Segment) -> Bool {
+  Segment { from, to } = segment
+  max(from.x, to.x) < @low.x
+    or min(from.x, to.x) > @high.x
+    or max(from.y, to.y) < @low.y
+    or min(from.y, to.y) > @high.y
+}
+
 // The four corners, counterclockwise.
 pub fn Bounds.corners(self) -> [Point; 4] {
   [@low, Point { x: @high.x, y: @low.y }, @high, Point { x: @low.x, y: @high.y }]

@@ -15,7 +15,7 @@ test "routes match a separate search for each exit" (
   var rng = random.new(seed)
   walls = sketches.any_walls(edit rng, scale, wall_count)
   exits = List.filled_by(exit_count, _ => sketches.any_point(edit rng, scale))
-  scene = Scene(walls, [], exits)
+  scene = Scene(sketches.extent(scale), walls, [], exits)
   routes = Routes(scene)
   searches = exits.map(exit => plain.corner_walks(walls, exit))
   for place in exit_count..routes.places.size {
@@ -34,9 +34,9 @@ test "routes match a separate search for each exit" (
 }
 
 test "an exit in a wall isn't a way through it" {
-  room = geometry.edges([Point(0, 0), Point(9, 0), Point(9, 9), Point(0, 9)])
-  walls = room + [wall(4, 0, 4, 9), wall(9, 5, 7, 5)]
-  scene = Scene(walls, [], [Point(0, 5), Point(4, 5)])
+  room = geometry.Bounds { low: Point(0, 0), high: Point(9, 9) }
+  walls = geometry.edges(room.corners()) + [wall(4, 0, 4, 9), wall(9, 5, 7, 5)]
+  scene = Scene(room, walls, [], [Point(0, 5), Point(4, 5)])
   routes = Routes(scene)
   tip = routes.places.find(Point(7, 5)) else panic("it's a corner")
   expect routes.choices[tip].shortest(none) == Walk { length: 3 * 1024, exit: 1, via: 1 }

@@ -26,26 +26,33 @@ pub type Scene {
   claim every filing in @filings { filing.walls.holds_only(@walls) }
 
 pub fn Scene.of(plan: Plan) -> Scene {
-  Scene(plan.floor.edges + plan.walls, plan.furniture, plan.exits.map(exit => exit.at))
+  exits = plan.exits.map(exit => exit.at)
+  Scene(plan.floor.bounds, plan.floor.edges + plan.walls, plan.furniture, exits)
 }
 
-pub fn Scene.new(take walls: List<Segment>, furniture: [Outline], exits: [Point]) -> Scene {
-  require not walls.is_empty()
-
+// No walk leaves the floor, so the walls and corners beyond its bounds are left out. Otherwise one
+// stray mark could make the strips so wide that the whole floor was in one of them.
+pub fn Scene.new(
+  floor: Bounds,
+  take walls: List<Segment>,
+  furniture: [Outline],
+  exits: [Point],
+) -> Scene {
+  bounds = Bounds.around([floor.low, floor.high] + exits)
+  walls.retain(wall => not bounds.excludes(wall))
   first_solid = walls.size
   walls.reserve_exact(furniture.sum(piece => piece.edges.size))
   for piece in furniture {
     for edge in piece.edges {
+      if bounds.excludes(edge) { continue }
       walls.push(if piece.is_clockwise { edge } else { edge.reversed() })
     }
   }
 
-  var bounds = Bounds.around([walls[0].from] + exits)
-  for wall in walls { bounds = bounds.including(wall.from).including(wall.to) }
   layouts = Axis.all.map(axis => Strips(axis, bounds, walls.size))
 
   var (ends, tables) = parallel.both_complete(
-    () => ends_in_z_order(walls, first_solid),
+    () => ends_in_z_order(walls, first_solid, bounds),
     () => parallel.map(layouts, layout => WallTable(layout, walls)),
   )
 
@@ -103,13 +110,19 @@ pub inline fn Scene.clearance(self, place: Size, enough: Int) -> Int {
   clearance
 }
 
-// The z order of each place where a wall ends, once each. So corners that are close on the plan are
-// close in the list. An edge of furniture ends where another starts.
-fn ends_in_z_order(walls: [Segment], first_solid: Size) -> List<Int> {
+// The z order of each place in bounds where a wall ends, once each. So corners that are close on
+// the plan are close in the list. An edge of furniture ends where another starts.
+fn ends_in_z_order(walls: [Segment], first_solid: Size, bounds: Bounds) -> List<Int> {
   var ends = List<Int>()
   ends.reserve_exact(walls.size + first_solid)
-  for wall in walls { ends.push(z_order(wall.from)) }
-  for wall in walls[..first_solid] { ends.push(z_order(wall.to)) }
+  for wall in walls {
+    if bounds.has(wall.from) { ends.push(z_order(wall.from)) }
+  }
+
+  for wall in walls[..first_solid] {
+    if bounds.has(wall.to) { ends.push(z_order(wall.to)) }
+  }
+
   numbers.sort_ints(edit ends)
   ends.dedup()
   ends
@@ -168,7 +181,7 @@ fn enclosed_places(furniture: [Outline], filing: Filing, exit_count: Size) -> Li
   var enclosed = List<u32>()
   for piece in furniture {
     Bounds { low, high } = piece.bounds
-    for strip in strips.holding(low.x)..=strips.holding(high.x) {
+    for strip in strips.nearest(low.x)..=strips.nearest(high.x) {
       (first, end) = places.rows(strips.cell(strip, low.y), strips.cell(strip, high.y))
       for row in first..end {
         (at, number) = (places.point(row), places.number[row])

@@ -9,16 +9,18 @@ test "every corner is found, once" (seed: u32, scale: Scale, count: WallCount) {
   furniture = List.filled_by(rng.below(4), _ => sketches.any_outline(edit rng, scale, 5))
   barriers = walls + furniture.flat_map(piece => copy piece.edges)
   ends = Set.of(barriers.flat_map(wall => copy [wall.from, wall.to][..])).keys()
-  expected = ends.filter_map(end => Corner.among(barriers, end))
-  corners = Scene(walls, furniture, []).places
+  bounds = each(sketches.extent(scale), sketches.any_outline(edit rng, scale, 2).bounds)
+  expected = ends.filter(end => bounds.has(end)).filter_map(end => Corner.among(barriers, end))
+  corners = Scene(bounds, walls, furniture, []).places
   expect corners.size == expected.size and expected.all(corner => corners.has(corner))
 }
 
 test "a place is enclosed if it's in furniture, or on it and facing in" {
-  room = geometry.edges([Point(0, 0), Point(9, 0), Point(9, 9), Point(0, 9)])
+  room = Bounds { low: Point(0, 0), high: Point(9, 9) }
   ell = [Point(1, 1), Point(7, 1), Point(7, 4), Point(4, 4), Point(4, 7), Point(1, 7)]
   piece = Outline.of(each(copy ell[..], ell.reversed())) else panic("it's an outline")
-  scene = Scene(room, [piece], [Point(2, 2), Point(7, 1), Point(6, 6)])
+  scene =
+    Scene(room, geometry.edges(room.corners()), [piece], [Point(2, 2), Point(7, 1), Point(6, 6)])
   var enclosed = List<Point>()
   for number, place in scene.places {
     if scene.is_enclosed[number] { enclosed.push(place.at) }

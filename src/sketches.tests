@@ -1,7 +1,7 @@
 // Random drawings for the tests. They're made on a small lattice, so that walls often meet,
 // overlap and line up.
 import random
-import ./geometry { Point, Segment, max_coordinate }
+import ./geometry { Bounds, Point, Segment, max_coordinate }
 import ./outlines { Outline }
 import ./plans { Exit, Plan }
 
@@ -29,11 +29,14 @@ fn scaled(step: Int, scale: Scale) -> Int {
   }
 }
 
+pub fn extent(scale: Scale) -> Bounds {
+  (low, high) = (scaled(0, scale), scaled(lattice, scale))
+  Bounds { low: Point(low, low), high: Point(high, high) }
+}
+
 // A square room with `count` walls in it, half of which go on from the one before.
 pub fn any_walls(edit rng: random.Rng, scale: Scale, count: Int) -> List<Segment> {
-  (low, high) = (scaled(0, scale), scaled(lattice, scale))
-  var walls =
-    geometry.edges(geometry.Bounds { low: Point(low, low), high: Point(high, high) }.corners())
+  var walls = geometry.edges(extent(scale).corners())
   while walls.size < 4 + count {
     from = if rng.chance(0.5) { walls[walls.size - 1].to } else { any_point(edit rng, scale) }
     var to = any_point(edit rng, scale)

@@ -86,11 +86,12 @@ fn Strips.cell_count(self) -> Int { @count * @cells_each }
 pub inline fn whole(position: F64) -> Int { position.to_int_clamped(-(1 << 40), 1 << 40) }
 
 // Visits runs of cells, by their first and last, that hold all of a wall between them. A long wall
-// is taken in short runs, or it would seem to be near everything that's beside it.
+// is taken in short runs, or it would seem to be near everything that's beside it. Any part that
+// sticks out of the strips goes in the nearest cells.
 inline fn Strips.each_run(self, wall: Segment, visit: fn(Int, Int)) {
   (from, to) = (@axis.split(wall.from.x, wall.from.y), @axis.split(wall.to.x, wall.to.y))
   (near, far) = if from.0 <= to.0 { (from, to) } else { (to, from) }
-  (first_strip, last_strip) = (@holding(near.0), @holding(far.0))
+  (first_strip, last_strip) = (@nearest(near.0), @nearest(far.0))
   var entering = near.1
   for strip in first_strip..=last_strip {
     leaving = if strip == last_strip {

@@ -7,7 +7,9 @@ test "a wall is filed in every cell that holds a point of it" (
   axis: Axis,
   wall_count: u8,
 ) {
-  strips = Strips(axis, bounds, wall_count)
+  // The wall may stick out of the smaller area.
+  area = each(bounds, Bounds { low: Point(-5, -3), high: Point(6, 4) })
+  strips = Strips(axis, area, wall_count)
   wall = Segment { from: Point(ends[0], ends[1]), to: Point(ends[2], ends[3]) }
   filed = WallTable(strips, [wall])
 
@@ -17,6 +19,8 @@ test "a wall is filed in every cell that holds a point of it" (
   for step in 0..=steps {
     x = ends[0] + (across * step).floor_div(steps)
     y = ends[1] + (up * step).floor_div(steps)
+    if not area.has(Point(x, y)) { continue }
+
     cell = strips.cell_holding(Point(x, y))
     (first, end) = filed.rows(cell, cell)
     expect first < end and filed.wall(first) == wall
