@@ -101,6 +101,10 @@ fn main() -> u8 {
   claim if inspect failed _ { result == 2 }
   claim if publish failed _ { result == 3 }
 
+  // It can't skip the report, or say that one was lost when it wasn't.
+  claim after inspect(_) returned _ { publish called }
+  claim if publish returned _ { result != 3 }
+
   options = cli.read<Options>("escape") catch e { return cli.report(e) }
   inspection = inspect(options) catch e {
     return match e {
