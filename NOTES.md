@@ -5,6 +5,10 @@
 - **How wide is a person?** A walker has no width, so any gap wider than zero is a way through, and a route may touch a wall. To allow for clearance, draw the furniture larger.
 - **Which limits apply?** There are two for the whole floor: one with every exit open, and one with an exit closed. If the second isn't given, the first applies to both. Rooms can't have limits of their own.
 - **May a floor have only one exit?** It's checked like any other, so closing that exit leaves every point unreachable, and the plan fails.
+- **Should a room with no sampled point fail?** Only the grid's points are checked, so a sealed room that's no wider than the spacing can pass unseen.
+- **How far apart must exits be?** Any two places will do, so two exits that are one unit apart stand in for each other, and a floor with one real way out can pass.
+- **Should a door or an exit that's of no use be refused?** It's accepted in silence. A door in a thick wall that's drawn as furniture, or across a bend in a wall, opens nothing, and an exit inside furniture serves nobody. These only make a plan look worse. But a door that's drawn too long opens every wall along it.
+- **May an exit's name look like a point?** It may, so `exit Front 0,1 0,9` is an exit at 0,9 that's called "Front 0,1", and not a doorway with two jambs.
 
 ## Rules that must always hold
 1. No route goes through a wall or a piece of furniture, or slips through a joint where two of them meet.
@@ -16,10 +20,11 @@
 
 ## Other rules
 - The grid starts half a step in from the floor's leftmost and lowest points. A point that's exactly on a wall, or in or on furniture, isn't sampled.
-- A walk of exactly the limit passes.
+- A walk of exactly the limit passes. Each leg is rounded up to 1/1024 of a unit, so a walk that's under the limit by less than that for each leg may be listed as over it.
+- A line ends with LF or CR LF. A lone CR is a space, so it doesn't end a comment.
 - Of two walks that are exactly as long, either may be shown, but a plan always gets the same one, on any number of cores.
 - An outline may not touch or cross itself. Walls and furniture may overlap each other and the floor's outline.
 - A door must lie exactly along a wall, or have both ends on walls or furniture. It's always open, never cuts furniture, and can't be on the floor's outline.
 - An exit is on the floor's outline or inside it, and not where a wall joins another wall or the outline. Nor is it on a joint with furniture that has open floor on more than one side. No two exits share a name or a place.
 - An exit on an inner wall can be reached from both sides, but isn't a way through. Closing an exit only stops walks from ending there.
-- The picture has the longest walk to each open exit, and is never saved over a file that holds a plan, whether or not it's the one being checked.
+- The picture has the longest walk to each open exit, and is never saved over a file that holds a plan, whether or not it's the one being checked. If the report is redirected to the picture's file, the picture replaces it.

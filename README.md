@@ -15,7 +15,7 @@ East stair closed  36000    33372           0          225  FAIL
 FAIL in 4 of 4 checks: 15,261 points sampled, 200 mm apart.
 ```
 
-Without `--summary`, it first prints each check's longest walk, corner by corner, and all of its failing points, with neighbors in a row on one line. With no file, it reads standard input. It exits with 0 if the plan passes, 1 if it fails, 2 if it can't be checked, and 3 if output was lost.
+Without `--summary`, it first prints each check's longest walk, corner by corner, and all of its failing points, with neighbors in a row on one line. With no file, it reads standard input. It exits with 0 if the plan passes, 1 if it fails, 2 if it can't be checked, and 3 if output couldn't be written. A closed pipe, as after `| head`, ends it quietly with 141.
 
 ## Writing a plan
 Lines may come in any order, and `#` starts a comment. A point is `x,y`, with y upward. All numbers are whole, in one unit of your choice, and a coordinate is within 1,000,000,000 of zero.
@@ -49,7 +49,7 @@ These times are for the full report, on four cores with AVX-512. Without it they
 | 2,500 furnished rooms, 100 exits | 50,000 | 5.9 million | 0.13 s, 32 MB | 0.23 s, 36 MB |
 | An open hall of desks, 36 exits | 14,000 | 2.1 million | 0.10 s, 23 MB | 0.11 s, 24 MB |
 
-The first floor's picture is 143 MB, and its extra time goes on writing that to the disk. A symmetrical floor can take up to about twice as long, since ties between equal walks are settled on one core. A grid of over 25 million points is refused unless you raise `--max-points`.
+The first floor's picture is 143 MB, and its extra time goes on writing that to the disk. A symmetrical floor can take up to about twice as long, since ties between equal walks are settled on one core. A floor whose corners are crowded into a small part of it, or are in lines of thousands, can take many seconds and gigabytes. What's drawn beyond the floor's bounding rectangle isn't searched. A grid of over 25 million points is refused unless you raise `--max-points`.
 
 ## What's proved
 Each of these holds for any coordinates. Where a proof stops, the sentence after it says what's only tested.
@@ -59,7 +59,7 @@ Each of these holds for any coordinates. Where a proof stops, the sentence after
 
 **Sight lines** (src/beams.stet, src/sight_lines.stet)
 - Each lane of the vector test gives the plain rule's answer for its corner and its wall. It's only ever given a wall that faces the eye.
-- A corner that's ruled out in bulk is really out of sight. For any point of the plan in the directions that are traced, either a beam with that point's line in it crosses the point's strip, or one of the plan's walls blocks that line by the plain rule. That holds for each side of the line. Choosing the directions, finding the corners and walls that a beam has in a strip, and putting the lanes' answers together are only tested.
+- A corner that's ruled out in bulk is really out of sight. The floor is cut into strips. For any point of those in the directions that are traced, either a beam with that point's line in it crosses the point's strip, or one of the plan's walls blocks that line by the plain rule. That holds for each side of the line. Making the strips cover the floor, leaving out only the walls beyond it, choosing the directions, finding the corners and walls that a beam has in a strip, and putting the lanes' answers together are only tested.
 
 **Lengths** (src/lengths.stet, src/quick_lengths.stet)
 - The length of a leg is the true length rounded up to 1/1024 of a unit, whether it's between two corners or from a sampled point. The length in whole units is rounded up again.
@@ -75,12 +75,12 @@ These start from the walks that were found for each point.
 - Every point of the grid reaches the checks, once and in its own place. A check lists each sampled point that's unreachable or over its limit, once, with the right fault, and lists no other. A line of the list stays within one row, and none of its points has a longer walk than the line says.
 - There's one check with every exit open, by `limit`, and one with each exit closed, by `limit-closed`, which is `limit` if it was left out.
 - A plan passes exactly if something was sampled, and every sampled point is within the limit in every check. That's also exactly when nothing is listed. The verdict then says PASS, and otherwise FAIL.
-- The exit code is then 0, and otherwise 1, unless it's 3. It's always 3 if the output failed, and 2 if the plan couldn't be read or checked.
+- A plan that has been checked always goes on to be reported. If that fails, the exit code is 3. If not, it's 0 for a plan that passes, and 1 for one that doesn't. It's 2 if the plan couldn't be read or checked.
 
 ## What's only tested
 - The program as a whole. On random plans full of joints and overlaps, its sight lines, distances and printed report match a plain version exactly. Each route is checked leg by leg, and distances are also compared with those of a walker who never touches a wall.
-- Reading the plan, cutting doors, choosing the sampled points, and that a plan which can be checked isn't refused.
-- That a check's longest walks are the longest, the table's totals, the printing of the lists, and the picture.
+- Reading the plan, cutting doors, refusing an exit on a joint, choosing the sampled points, and that a plan which can be checked isn't refused.
+- That a check's longest walks are the longest, the table's totals, the printing of the lists, the picture, and that it's never saved over a plan.
 
 ## What's checked as it runs
 Overflow and indexes. Where one of those isn't proved safe, a test stops the program before it can give a wrong answer.
