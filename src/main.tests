@@ -110,6 +110,41 @@ test "a plan that can't be checked is refused" with scenarios {
   })
 }
 
+test "an exit that's written like a door is refused" with scenarios {
+  hall_with_jambs = """
+    unit mm
+    floor 0,0 12000,8000
+    exit Front 0,1000 0,2800
+    exit Yard 12000,4000
+    limit 12500
+    grid 1000
+    """
+  point_first = "floor -5,0 8,4\nexit East 8,2\nlimit 20\ngrid 2\nexit -5,3 West door -5,1\n"
+  advice = "an exit has one point: give the middle of its doorway"
+  with_tool(() => {
+    mended = run_command("--summary", input: hall_with_jambs.replace("0,1000 0,2800", "0,1900"))
+    expect mended.exit_code == 1 and mended.stdout.contains("12792")
+    expect run_command("--summary", input: hall_with_jambs) == refusal("line 3: {advice}")
+    expect run_command("--summary", input: point_first) == refusal("line 5: {advice}")
+  })
+}
+
+test "an exit's name may have numbers and commas, and its comment a point" with scenarios {
+  text = "floor 0,0 8,4\nexit Stairs 1, 2 0,2 # was 0,3\nexit Gate 3,B 8,2\nlimit 10\ngrid 2\n"
+  expected = """
+    Check               Limit  Longest  Over limit  Unreachable  Result
+    All exits open         10        4           0            0  pass
+    Stairs 1, 2 closed     10        8           0            0  pass
+    Gate 3,B closed        10        8           0            0  pass
+
+    PASS: 8 points sampled, 2 units apart.
+
+    """
+  with_tool(() => {
+    expect run_command("--summary", input: text) == CommandResult { stdout: expected }
+  })
+}
+
 test "the picture is saved, but never over a plan" with scenarios {
   with_tool(() => {
     expect run_command("hall --svg hall.svg") == run_command("hall")
