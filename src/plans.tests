@@ -65,6 +65,38 @@ test complaint_about {
   "wal 1,1 2,2"                => "5: \"wal\" isn't one of {keywords}"
 }
 
+fn any_of(edit rng: random.Rng, choices: [Text]) -> Text { choices[rng.below(choices.size)] }
+
+// It may be too large for a coordinate, or even for an Int.
+fn any_whole_number(edit rng: random.Rng) -> Text {
+  sign = any_of(edit rng, ["", "-", "+"])
+  sign + any_of(edit rng, ["0", "7", "007", "1000", "1000000001", "9".repeat(30)])
+}
+
+test "an exit is accepted, with its whole name, exactly if its line has one point" (seed: u32) {
+  var rng = random.new(seed), words = List<Text>(), has_second_point = false
+  for _ in 0..rng.between(1, 4) {
+    (x, y) = (any_whole_number(edit rng), any_whole_number(edit rng))
+    if rng.chance(0.25) {
+      words.push("{x},{y}")
+      has_second_point = true
+    } else {
+      near_misses = [x, "{x},", ",{y}", "{x},B", "B{x},{y}", "{x},{y},1", "{x}.5,{y}", "-,{y}"]
+      words.push(any_of(edit rng, near_misses + ["Front", ",", "{x},-+1"]))
+    }
+  }
+
+  // A no-break space looks like any other, but is kept in a name.
+  space = any_of(edit rng, [" ", "\t", "\u{a0}"])
+  line = "exit {words.join(space)} 10,4" + any_of(edit rng, ["", " # was 10,5", "#1,2 3,4"])
+  if has_second_point {
+    expect complaint_about(line) == "5: an exit has one point: give the middle of its doorway"
+  } else {
+    name = words.join(space.replace("\t", " "))
+    expect read(room + line).exits[1..] == [Exit { name, at: Point(10, 4) }]
+  }
+}
+
 test "an exit can't be where a wall joins a thick one that's drawn as furniture" {
   expect complaint_about("exit Stair 6,4\nfurniture 4,0 6,8\nwall 6,4 10,4")
     == "5: an exit can't be on a joint between walls: put it in the middle of its doorway"
