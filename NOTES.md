@@ -8,7 +8,6 @@
 - **Should a room with no sampled point fail?** Only the grid's points are checked, so a sealed room that's no wider than the spacing can pass unseen.
 - **How far apart must exits be?** Any two places will do, so two exits that are one unit apart stand in for each other, and a floor with one real way out can pass.
 - **Should a door or an exit that's of no use be refused?** It's accepted in silence. A door in a thick wall that's drawn as furniture, or across a bend in a wall, opens nothing, and an exit inside furniture serves nobody. These only make a plan look worse. But a door that's drawn too long opens every wall along it.
-- **May an exit's name look like a point?** It may, so `exit Front 0,1 0,9` is an exit at 0,9 that's called "Front 0,1", and not a doorway with two jambs.
 
 ## Rules that must always hold
 1. No route goes through a wall or a piece of furniture, or slips through a joint where two of them meet.
@@ -17,6 +16,7 @@
 4. Closing an exit never shortens a walk, and nobody is sent to the exit that's closed.
 5. Every sampled point that is unreachable or over the limit is reported, and no other point is.
 6. A plan passes only if something was sampled, and nothing was reported.
+7. No exit is accepted with a second point in its line, outside a comment.
 
 ## Other rules
 - The grid starts half a step in from the floor's leftmost and lowest points. A point that's exactly on a wall, or in or on furniture, isn't sampled.
@@ -26,5 +26,6 @@
 - An outline may not touch or cross itself. Walls and furniture may overlap each other and the floor's outline.
 - A door must lie exactly along a wall, or have both ends on walls or furniture. It's always open, never cuts furniture, and can't be on the floor's outline.
 - An exit is on the floor's outline or inside it, and not where a wall joins another wall or the outline. Nor is it on a joint with furniture that has open floor on more than one side. No two exits share a name or a place.
+- A word in an exit's name counts as a point whatever the size of its two numbers, with or without a sign, and even if only a no-break space sets it apart. With anything else joined to it, as in `(0,1)` or `0,1,`, it doesn't.
 - An exit on an inner wall can be reached from both sides, but isn't a way through. Closing an exit only stops walks from ending there.
 - The picture has the longest walk to each open exit, and is never saved over a file that holds a plan, whether or not it's the one being checked. If the report is redirected to the picture's file, the picture replaces it.

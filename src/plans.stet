@@ -1,5 +1,6 @@
 // Reads a floor plan. README.md describes the format.
 import parallel
+import unicode
 import ./doors
 import ./geometry { Point, Segment, is_same_way, max_coordinate }
 import ./outlines { Outline }
@@ -162,7 +163,23 @@ fn Line.door(self) -> Segment {
 
 fn Line.exit(self) -> Exit {
   last = @words.last() else fail @mistake("exit needs a name and a point")
-  Exit { at: @point(last), name: @name(@words[..@words.size - 1]) }
+  exit = Exit { at: @point(last), name: @name(@words[..@words.size - 1]) }
+  if unicode.words(exit.name).any(is_written_like_a_point) {
+    fail @mistake("an exit has one point: give the middle of its doorway")
+  }
+
+  exit
+}
+
+fn is_written_like_a_point(word: Str) -> Bool {
+  (x, some(y)) = word.cut(',') else return false
+  is_whole_number(x) and is_whole_number(y)
+}
+
+// Unlike `to_int`, this accepts a number of any size.
+fn is_whole_number(text: Str) -> Bool {
+  digits = text.strip_prefix("-") else text.trim_prefix("+")
+  not digits.is_empty() and digits.bytes.all(byte => byte.is_digit())
 }
 
 // Lines may come in any order, so doors and exits keep their line numbers until all have been read.
