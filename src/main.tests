@@ -145,6 +145,33 @@ test "an exit's name may have numbers and commas, and its comment a point" with 
   })
 }
 
+test "a lone CR ends a line, so a wall after a comment is there" with scenarios {
+  text =
+    "floor 0,0 20,10\nexit A 0,5\r\nexit B 0,8\rlimit 40\ngrid 2\n# partition\rwall 10,0 10,10\r"
+  expected = """
+    Check           Limit  Longest  Over limit  Unreachable  Result
+    All exits open     40       10           0           25  FAIL
+    A closed           40       12           0           25  FAIL
+    B closed           40       10           0           25  FAIL
+
+    FAIL in 3 of 3 checks: 50 points sampled, 2 units apart.
+
+    """
+  with_tool(() => {
+    expect run_command("--summary", input: each(text.replace("\rlimit", "\nlimit"), text))
+      == CommandResult { exit_code: 1, stdout: expected }
+  })
+}
+
+test "each line ending counts once in a line number" with scenarios {
+  with_tool(() => {
+    expect run_command("", input: "floor 0,0 8,4\r\n\rexit A 0,2\n\r# note\rwal 1,1 2,2\n")
+      == refusal(
+        "line 6: \"wal\" isn't one of unit, floor, wall, furniture, door, exit, limit, limit-closed and grid"
+      )
+  })
+}
+
 test "the picture is saved, but never over a plan" with scenarios {
   with_tool(() => {
     expect run_command("hall --svg hall.svg") == run_command("hall")
