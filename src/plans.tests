@@ -155,3 +155,39 @@ test "the first mistake is the one that's reported, however far apart they are" 
   line = 5 + 2 * lines_per_batch
   expect complaint_about("{gap}{first}\n{gap}{second}").starts_with("{line}: ")
 }
+
+// Ends each line in any of the three ways, and the last one perhaps not at all.
+fn with_any_endings(edit rng: random.Rng, lines: [Text]) -> Text {
+  var text = any_of(edit rng, ["", "\u{feff}"])
+  for index, line in lines {
+    if index > 0 { add_any_ending(edit rng, edit text) }
+    text.add(line)
+  }
+
+  if rng.chance(0.5) { add_any_ending(edit rng, edit text) }
+  text
+}
+
+fn add_any_ending(edit rng: random.Rng, edit text: Text) {
+  // After a CR, an LF would be the rest of that ending, and not a new one.
+  endings: List<Text> = if text.ends_with("\r") { ["\r", "\r\n"] } else { ["\n", "\r", "\r\n"] }
+  text.add(any_of(edit rng, endings))
+}
+
+test "a plan and its line numbers are the same, however its lines end" (seed: u32) {
+  var rng = random.new(seed), lines = room.lines().map(line => "{line}")
+  for x in 1..rng.between(1, 10) { lines.push("wall {x},1 {x},7") }
+  for edit line in lines { line.add(any_of(edit rng, ["", " ", " # café", "#"])) }
+  for _ in 0..if rng.chance(0.1) { 2 * lines_per_batch } else { rng.below(12) } {
+    lines.push(any_of(edit rng, ["", "", " ", "# wall 1,1 2,2"]))
+  }
+
+  rng.shuffle(edit lines)
+  expect read(with_any_endings(edit rng, lines)) == read(lines.join("\n"))
+
+  // One of these is found as its line is read, and the others once the whole plan has been.
+  at = rng.below(lines.size + 1)
+  lines.insert(at, any_of(edit rng, ["wal 1,1 2,2", "exit East 11,4", "door 0,1 0,2"]))
+  message = complaint(with_any_endings(edit rng, lines))
+  expect message.starts_with("{at + 1}: ") and message == complaint(lines.join("\n"))
+}
