@@ -17,11 +17,12 @@
 5. Every sampled point that is unreachable or over the limit is reported, and no other point is.
 6. A plan passes only if something was sampled, and nothing was reported.
 7. No exit is accepted with a second point in its line, outside a comment.
+8. A plan gets the same answer, and a mistake the same line number, whether its lines end with LF, CR LF or a lone CR. A CR directly before an LF is one ending.
 
 ## Other rules
 - The grid starts half a step in from the floor's leftmost and lowest points. A point that's exactly on a wall, or in or on furniture, isn't sampled.
 - A walk of exactly the limit passes. Each leg is rounded up to 1/1024 of a unit, so a walk that's under the limit by less than that for each leg may be listed as over it.
-- A line ends with LF or CR LF. A lone CR is a space, so it doesn't end a comment.
+- Nothing but LF, CR LF and CR ends a line, so a comment runs on past a form feed or Unicode's line separator.
 - Of two walks that are exactly as long, either may be shown, but a plan always gets the same one, on any number of cores.
 - An outline may not touch or cross itself. Walls and furniture may overlap each other and the floor's outline.
 - A door must lie exactly along a wall, or have both ends on walls or furniture. It's always open, never cuts furniture, and can't be on the floor's outline.

@@ -18,7 +18,7 @@ FAIL in 4 of 4 checks: 15,261 points sampled, 200 mm apart.
 Without `--summary`, it first prints each check's longest walk, corner by corner, and all of its failing points, with neighbors in a row on one line. With no file, it reads standard input. It exits with 0 if the plan passes, 1 if it fails, 2 if it can't be checked, and 3 if output couldn't be written. A closed pipe, as after `| head`, ends it quietly with 141.
 
 ## Writing a plan
-Lines may come in any order, and `#` starts a comment. A point is `x,y`, with y upward. All numbers are whole, in one unit of your choice, and a coordinate is within 1,000,000,000 of zero.
+Lines may come in any order, and `#` starts a comment. A line ends at LF, CR LF or a lone CR, in any mixture. A point is `x,y`, with y upward. All numbers are whole, in one unit of your choice, and a coordinate is within 1,000,000,000 of zero.
 
 ```
 unit mm                             # only a label, and optional

@@ -38,7 +38,7 @@ const lines_per_batch = 512
 // Each line is understood by itself, side by side with the others, and then they're put together in
 // order.
 pub fn read(text: Str) -> Plan {
-  lines = text.trim_prefix("\u{feff}").lines()
+  lines = lines_of(text.trim_prefix("\u{feff}"))
   batches = parallel.filled_by(lines.size.ceil_div(lines_per_batch), batch => {
     statements_in(lines, batch * lines_per_batch)
   })
@@ -49,6 +49,16 @@ pub fn read(text: Str) -> Plan {
   }
 
   draft.finish()
+}
+
+// A line ends at LF, CR LF or a lone CR. `Str.lines` only knows the first two.
+fn lines_of(text: Str) -> List<Str> {
+  var lines = List<Str>()
+  for part in text.lines() {
+    for line in part.split('\r') { lines.push(line) }
+  }
+
+  lines
 }
 
 type Statement =
