@@ -16,6 +16,8 @@ const hall = """
 
 const corridor = "floor 0,0 10,2\nexit West 0,1\nexit East 10,1\nlimit 5\nlimit-closed 9\ngrid 2\n"
 
+const keywords = "unit, floor, wall, furniture, door, exit, limit, limit-closed and grid"
+
 fn with_tool(scene: fn()) {
   files = [("hall", hall), ("corridor", corridor)]
   scenarios.run(main, autostart: false, files: files.map(x => (x.0, x.1.bytes)), scene)
@@ -166,18 +168,19 @@ test "a lone CR ends a line, so a wall after a comment is there" with scenarios 
 test "each line ending counts once in a line number" with scenarios {
   with_tool(() => {
     expect run_command("", input: "floor 0,0 8,4\r\n\rexit A 0,2\n\r# note\rwal 1,1 2,2\n")
-      == refusal(
-        "line 6: \"wal\" isn't one of unit, floor, wall, furniture, door, exit, limit, limit-closed and grid"
-      )
+      == refusal("line 6: \"wal\" isn't one of {keywords}")
   })
+}
+
+fn picture_of(text: Str) -> List<u8> {
+  picture.draw(Inspection(plans.read(text), 12, is_drawn: true))
 }
 
 test "the picture is saved, but never over a plan" with scenarios {
   with_tool(() => {
     expect run_command("hall --svg hall.svg") == run_command("hall")
     expect (read_file("hall.svg") else "").contains("West closed")
-    expect read_file_bytes("hall.svg")
-      == picture.draw(Inspection(plans.read(hall), 12, is_drawn: true))
+    expect read_file_bytes("hall.svg") == picture_of(hall)
     expect run_command("hall --svg ./hall") == refusal("the picture would overwrite a plan")
     expect run_command("--svg hall corridor") == refusal("the picture would overwrite a plan")
     expect read_file("hall") == hall
@@ -190,5 +193,33 @@ test "the picture replaces a file that isn't a plan" with scenarios {
     write_file("old.svg", each("", "<svg/>", "# floor 0,0 4,2"))
     expect run_command("corridor --svg old.svg") == run_command("corridor")
     expect (read_file("old.svg") else "").contains("West closed")
+  })
+}
+
+const not_a_picture = "the picture would overwrite a file that isn't a picture"
+
+test "a draft with a mistake in it is kept, and an old picture is replaced" with scenarios {
+  good = "floor 0,0 4,4\nexit A 0,2\nexit B 4,2\nlimit 40\ngrid 2\n"
+  draft = good.replace("limit", "limt")
+  expected = """
+    Check           Limit  Longest  Over limit  Unreachable  Result
+    All exits open     40        2           0            0  pass
+    A closed           40        4           0            0  pass
+    B closed           40        4           0            0  pass
+
+    PASS: 4 points sampled, 2 units apart.
+
+    """
+  with_tool(() => {
+    write_file("good.plan", good)
+    write_file("draft.plan", draft)
+    outcome = run_command("--svg draft.plan good.plan")
+    expect read_file("draft.plan") == draft
+    expect outcome == refusal(not_a_picture)
+    expect run_command("draft.plan") == refusal("line 4: \"limt\" isn't one of {keywords}")
+
+    write_file("old.svg", "<svg/>\n")
+    expect run_command("--summary --svg old.svg good.plan") == CommandResult { stdout: expected }
+    expect read_file_bytes("old.svg") == picture_of(good)
   })
 }
