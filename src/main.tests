@@ -223,3 +223,20 @@ test "a draft with a mistake in it is kept, and an old picture is replaced" with
     expect read_file_bytes("old.svg") == picture_of(good)
   })
 }
+
+test "a file is replaced exactly if it's empty or begins with <svg" (rest: List<u8>)
+    with scenarios {
+  start = each("", "<svg", "<sv", "<SVG", " <svg", "\u{feff}<svg", "<?xml?><svg", corridor)
+  contents = concat([start, rest])
+  with_tool(() => {
+    write_file("existing", contents)
+    outcome = run_command("corridor --svg existing")
+    if contents.is_empty() or contents.starts_with("<svg") {
+      expect read_file_bytes("existing") == picture_of(corridor)
+      expect outcome == run_command("corridor")
+    } else {
+      expect read_file_bytes("existing") == contents
+      expect outcome == refusal(not_a_picture)
+    }
+  })
+}
