@@ -18,6 +18,7 @@
 6. A plan passes only if something was sampled, and nothing was reported.
 7. No exit is accepted with a second point in its line, outside a comment.
 8. A plan gets the same answer, and a mistake the same line number, whether its lines end with LF, CR LF or a lone CR. A CR directly before an LF is one ending.
+9. A file that has something in it, and doesn't begin with `<svg`, is never changed by the picture.
 
 ## Other rules
 - The grid starts half a step in from the floor's leftmost and lowest points. A point that's exactly on a wall, or in or on furniture, isn't sampled.
@@ -29,4 +30,5 @@
 - An exit is on the floor's outline or inside it, and not where a wall joins another wall or the outline. Nor is it on a joint with furniture that has open floor on more than one side. No two exits share a name or a place.
 - A word in an exit's name counts as a point whatever the size of its two numbers, with or without a sign, and even if only a no-break space sets it apart. With anything else joined to it, as in `(0,1)` or `0,1,`, it doesn't.
 - An exit on an inner wall can be reached from both sides, but isn't a way through. Closing an exit only stops walks from ending there.
-- The picture has the longest walk to each open exit, and is never saved over a file that holds a plan, whether or not it's the one being checked. If the report is redirected to the picture's file, the picture replaces it.
+- The picture has the longest walk to each open exit. If the report is redirected to the picture's file, the picture replaces it.
+- The rule for replacing a file also covers one that a link or a stream leads to, as in `--svg /dev/stdout >> notes`.

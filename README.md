@@ -17,6 +17,8 @@ FAIL in 4 of 4 checks: 15,261 points sampled, 200 mm apart.
 
 Without `--summary`, it first prints each check's longest walk, corner by corner, and all of its failing points, with neighbors in a row on one line. With no file, it reads standard input. It exits with 0 if the plan passes, 1 if it fails, 2 if it can't be checked, and 3 if output couldn't be written. A closed pipe, as after `| head`, ends it quietly with 141.
 
+The picture replaces an existing file only if that's empty or begins with `<svg`, as this program's pictures do. Any other file, such as a plan, is left untouched, and the program exits with 2 and prints no report. It can't tell who drew a picture, so anyone's that begins with `<svg` can be replaced. `--svg` may also name a new file, a pipe or a device.
+
 ## Writing a plan
 Lines may come in any order, and `#` starts a comment. A line ends at LF, CR LF or a lone CR, in any mixture. A point is `x,y`, with y upward. All numbers are whole, in one unit of your choice, and a coordinate is within 1,000,000,000 of zero.
 
@@ -81,7 +83,7 @@ These start from the walks that were found for each point.
 ## What's only tested
 - The program as a whole. On random plans full of joints and overlaps, its sight lines, distances and printed report match a plain version exactly. Each route is checked leg by leg, and distances are also compared with those of a walker who never touches a wall.
 - Reading the plan, cutting doors, refusing an exit on a joint, choosing the sampled points, and that a plan which can be checked isn't refused.
-- That a check's longest walks are the longest, the table's totals, the printing of the lists, the picture, and that it's never saved over a plan.
+- That a check's longest walks are the longest, the table's totals, the printing of the lists, the picture, and that it only replaces a file that's empty or begins with `<svg`.
 
 ## What's checked as it runs
 Overflow and indexes. Where one of those isn't proved safe, a test stops the program before it can give a wrong answer.

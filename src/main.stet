@@ -30,23 +30,21 @@ Options is cli.Cli {
 
 fn inspect(options: Options) -> Inspection {
   plan = read_plan(options.plan?.path())
-  if options.svg is some(svg) and holds_a_plan(svg.path()) {
-    fail Mistake { line: none, message: "the picture would overwrite a plan" }
+  if options.svg is some(svg) and not may_overwrite(svg.path()) {
+    fail Mistake { line: none, message: "the picture would overwrite a file that isn't a picture" }
   }
 
   Inspection(plan, options.max_points, is_drawn: options.svg is not none)
 }
 
-// A plan that's piped in doesn't say which file it came from, so this goes by what's in the file.
-fn holds_a_plan(path: Path) -> Bool {
-  stat = io.stat(path) else return false
-  if stat.kind is not :file or stat.size == 0 { return false }
+const picture_mark = "<svg"
 
-  // An earlier picture may be very large.
-  if io.open(path).read_exact(0, 1) is some(start) and start[0] == '<' { return false }
+// The picture replaces a file only if that's empty, or begins as a picture does.
+fn may_overwrite(path: Path) -> Bool {
+  stat = io.stat(path) else return true
+  if stat.kind is not :file or stat.size == 0 { return true }
 
-  _ = read_plan(path) catch Mistake(_) { return false }
-  true
+  io.open(path).read_exact(0, picture_mark.size) is some(start) and start == picture_mark.bytes
 }
 
 fn read_plan(path: Path?) -> Plan {

@@ -172,6 +172,8 @@ test "each line ending counts once in a line number" with scenarios {
   })
 }
 
+const not_a_picture = "the picture would overwrite a file that isn't a picture"
+
 fn picture_of(text: Str) -> List<u8> {
   picture.draw(Inspection(plans.read(text), 12, is_drawn: true))
 }
@@ -181,22 +183,26 @@ test "the picture is saved, but never over a plan" with scenarios {
     expect run_command("hall --svg hall.svg") == run_command("hall")
     expect (read_file("hall.svg") else "").contains("West closed")
     expect read_file_bytes("hall.svg") == picture_of(hall)
-    expect run_command("hall --svg ./hall") == refusal("the picture would overwrite a plan")
-    expect run_command("--svg hall corridor") == refusal("the picture would overwrite a plan")
+    expect run_command("hall --svg ./hall") == refusal(not_a_picture)
+    expect run_command("--svg hall corridor") == refusal(not_a_picture)
     expect read_file("hall") == hall
     expect run_command("corridor --svg missing/corridor.svg").exit_code == 3
   })
 }
 
-test "the picture replaces a file that isn't a plan" with scenarios {
+test "the picture replaces an empty file or a picture, but not other text" with scenarios {
   with_tool(() => {
-    write_file("old.svg", each("", "<svg/>", "# floor 0,0 4,2"))
+    write_file("old.svg", each("", "<svg/>"))
     expect run_command("corridor --svg old.svg") == run_command("corridor")
     expect (read_file("old.svg") else "").contains("West closed")
+    expect run_command("hall --svg old.svg") == run_command("hall")
+    expect read_file_bytes("old.svg") == picture_of(hall)
+
+    write_file("notes", "# floor 0,0 4,2")
+    expect run_command("corridor --svg notes") == refusal(not_a_picture)
+    expect read_file("notes") == "# floor 0,0 4,2"
   })
 }
-
-const not_a_picture = "the picture would overwrite a file that isn't a picture"
 
 test "a draft with a mistake in it is kept, and an old picture is replaced" with scenarios {
   good = "floor 0,0 4,4\nexit A 0,2\nexit B 4,2\nlimit 40\ngrid 2\n"

@@ -63,6 +63,12 @@ do
 done
 [ "$lost" = 0 ] || { echo "the plan wasn't kept in $lost cases"; exit 1; }
 
+# Nor is a file changed by way of a stream that leads to it.
+echo notes > notes
+expect_exit 2 sh -c '"$PROGRAM" "$1" --svg /dev/stdout >> notes' sh "$office"
+expect_text err "the picture would overwrite a file that isn't a picture"
+echo notes | cmp - notes
+
 # With its cabinet moved, and more generous limits, the office passes.
 sed -e '/^furniture 600,3000/d' -e 's/^\(limit[a-z-]*\) .*/\1 60000/' "$office" > mended.plan
 expect_exit 0 "$PROGRAM" mended.plan --summary
