@@ -1,4 +1,5 @@
 // These tests run the real main on a simulated machine.
+import system { FakeDisk }
 import server/scenarios { CommandResult, read_file, read_file_bytes, run_command, write_file }
 
 // A hall with a screen across most of it, and a closet that has no door.
@@ -245,4 +246,14 @@ test "a file is replaced exactly if it's empty or begins with <svg" (rest: List<
       expect outcome == refusal(not_a_picture)
     }
   })
+}
+
+test "a file that appears while the plan is being checked is kept"
+    with Fs, Disk, FileInfo, FileControl = FakeDisk.new() {
+  expect may_overwrite("draft")
+  inspection = Inspection(plans.read(corridor), 12, is_drawn: true)
+  io.save("draft", "floor 0,0")
+  expect save_picture(inspection, "draft") fails io.Error { reason: :changed, .. }
+  expect io.read_text("draft") == "floor 0,0"
+  expect io.list_names(".") == ["draft"]
 }
