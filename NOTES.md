@@ -32,3 +32,4 @@
 - An exit on an inner wall can be reached from both sides, but isn't a way through. Closing an exit only stops walks from ending there.
 - The picture has the longest walk to each open exit. If the report is redirected to the picture's file, the picture replaces it.
 - The rule for replacing a file also covers one that a link or a stream leads to, as in `--svg /dev/stdout >> notes`.
+- If another program writes something that isn't a picture to the picture's file while the plan is being checked, that's kept too. The picture then can't be saved, so the exit code is 3, with no report. The last look is just before the save, and a write in that moment isn't seen.

@@ -66,6 +66,9 @@ fn save_picture(inspection: Inspection, path: Path) {
     )
 
     file.add(picture_end)
+
+    // Another program may have written the file since `inspect` looked. It isn't replaced yet.
+    if not may_overwrite(path) { fail io.error(path, :changed) }
   }) catch io.Error { reason: :invalid | :not_file, .. } {
     // A Writer can't write to a pipe, or to a device such as /dev/null.
     io.save_or_print(path, add => add(picture.draw(inspection)))
