@@ -1,13 +1,7 @@
 # Notes
 
 ## Open questions about the spec
-- **Where does a walk end?** An exit is one point, the middle of its doorway. Measuring to the nearest jamb would give slightly shorter walks.
-- **How wide is a person?** A walker has no width, so any gap wider than zero is a way through, and a route may touch a wall. To allow for clearance, draw the furniture larger.
-- **Which limits apply?** There are two for the whole floor: one with every exit open, and one with an exit closed. If the second isn't given, the first applies to both. Rooms can't have limits of their own.
-- **May a floor have only one exit?** It's checked like any other, so closing that exit leaves every point unreachable, and the plan fails.
-- **Should a room with no sampled point fail?** Only the grid's points are checked, so a sealed room that's no wider than the spacing can pass unseen.
-- **How far apart must exits be?** Any two places will do, so two exits that are one unit apart stand in for each other, and a floor with one real way out can pass.
-- **Should a door or an exit that's of no use be refused?** It's accepted in silence. A door in a thick wall that's drawn as furniture, or across a bend in a wall, opens nothing, and an exit inside furniture serves nobody. These only make a plan look worse. But a door that's drawn too long opens every wall along it.
+- **Should a point with something joined to it count as an exit's second point?** Only a word that's exactly two whole numbers and a comma does. So `exit Front 0,1000, 0,2800` and `exit Front (0,1000) 0,2800` are accepted, as exits at 0,2800 with odd names.
 
 ## Rules that must always hold
 1. No route goes through a wall or a piece of furniture, or slips through a joint where two of them meet.
@@ -21,15 +15,23 @@
 9. A file that has something in it, and doesn't begin with `<svg`, is never changed by the picture.
 
 ## Other rules
+- A walk ends at the exit's one point, and not at the nearest jamb.
+- A walker has no width, so any gap wider than zero is a way through, and a route may touch a wall.
+- The two limits cover the whole floor. Rooms have none of their own.
+- A floor with one exit is checked like any other, and fails when that's closed.
+- Only the grid's points are checked, so a room with none doesn't fail, even if it's sealed.
+- Any two different places count as two exits, however close they are.
+- A door or an exit that's of no use is accepted, since an inspector has to be able to draw a blocked one.
 - The grid starts half a step in from the floor's leftmost and lowest points. A point that's exactly on a wall, or in or on furniture, isn't sampled.
 - A walk of exactly the limit passes. Each leg is rounded up to 1/1024 of a unit, so a walk that's under the limit by less than that for each leg may be listed as over it.
 - Nothing but LF, CR LF and CR ends a line, so a comment runs on past a form feed or Unicode's line separator.
 - Of two walks that are exactly as long, either may be shown, but a plan always gets the same one, on any number of cores.
 - An outline may not touch or cross itself. Walls and furniture may overlap each other and the floor's outline.
-- A door must lie exactly along a wall, or have both ends on walls or furniture. It's always open, never cuts furniture, and can't be on the floor's outline.
+- A door must lie exactly along a wall, or have both ends on walls or furniture. It's always open, opens all the wall that it lies along, never cuts furniture, and can't be on the floor's outline.
 - An exit is on the floor's outline or inside it, and not where a wall joins another wall or the outline. Nor is it on a joint with furniture that has open floor on more than one side. No two exits share a name or a place.
-- A word in an exit's name counts as a point whatever the size of its two numbers, with or without a sign, and even if only a no-break space sets it apart. With anything else joined to it, as in `(0,1)` or `0,1,`, it doesn't.
+- A word in an exit's name counts as a point whatever the size of its two numbers, with or without a sign, and even if only a no-break space sets it apart.
 - An exit on an inner wall can be reached from both sides, but isn't a way through. Closing an exit only stops walks from ending there.
-- The picture has the longest walk to each open exit. If the report is redirected to the picture's file, the picture replaces it.
+- The picture has a panel for each check, one below another, with the longest walk to each open exit. If the report is redirected to the picture's file, the picture replaces it.
 - The rule for replacing a file also covers one that a link or a stream leads to, as in `--svg /dev/stdout >> notes`.
 - If another program writes something that isn't a picture to the picture's file while the plan is being checked, that's kept too. The picture then can't be saved, so the exit code is 3, with no report. The last look is just before the save, and a write in that moment isn't seen.
+- The extreme plans that README.md describes may take many seconds and gigabytes. They needn't be faster or smaller.

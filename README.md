@@ -36,7 +36,7 @@ grid 250                            # the distance between sampled points
 ```
 
 - An exit has one point, where a door has two. It's refused if its name has a word that's written like a point, such as `0,1000` or `-5,3`. `Stairs 1, 2` and `Gate 3,B` are fine.
-- Walls have no thickness, so draw a thick wall, a column or a courtyard as furniture.
+- Walls have no thickness, so draw a thick wall, a column or a courtyard as furniture. A door doesn't open furniture, so draw a doorway in a thick wall as a gap between two pieces of furniture.
 - Any gap is a way through, however narrow. If a wall can't end exactly on a slanted one, run it a little past.
 - Only the grid's points are checked. The worst spot in a room may be between them, so choose a spacing that's well below the size of the smallest room.
 

@@ -84,6 +84,25 @@ test "a floor with one exit fails when that's closed" with scenarios {
   })
 }
 
+fn exit_code_with(lines: Str) -> Int {
+  run_command(
+    "",
+    input: "floor 0,0 12,4\nexit A 0,1\nexit B 0,2\nlimit 20\ngrid 2\n{lines}",
+  ).exit_code
+}
+
+test "a doorway in a thick wall is a gap, and a door there opens nothing" with scenarios {
+  with_tool(() => {
+    expect exit_code_with("furniture 4,0 6,1\nfurniture 4,2 6,4") == 0
+    expect exit_code_with("furniture 4,0 6,4\ndoor 4,1 4,2\ndoor 6,1 6,2") == 1
+  })
+}
+
+test "close exits, a blocked exit and a sealed room with no point all pass" with scenarios {
+  lines = each("", "furniture 6,0 8,2\nexit Blocked 7,1", "wall 4,0 4,1 5,1 5,0")
+  with_tool(() => { expect exit_code_with(lines) == 0 })
+}
+
 test "a plan with nothing to sample doesn't pass" with scenarios {
   text = each(
     corridor + "furniture 0,0 10,2",

@@ -69,6 +69,10 @@ expect_exit 2 sh -c '"$PROGRAM" "$1" --svg /dev/stdout >> notes' sh "$office"
 expect_text err "the picture would overwrite a file that isn't a picture"
 echo notes | cmp - notes
 
+# The picture replaces a report that's redirected to its own file.
+expect_exit 1 "$PROGRAM" "$office" --svg out
+cmp office.svg out
+
 # With its cabinet moved, and more generous limits, the office passes.
 sed -e '/^furniture 600,3000/d' -e 's/^\(limit[a-z-]*\) .*/\1 60000/' "$office" > mended.plan
 expect_exit 0 "$PROGRAM" mended.plan --summary
