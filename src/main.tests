@@ -17,7 +17,7 @@ const hall = """
 
 const corridor = "floor 0,0 10,2\nexit West 0,1\nexit East 10,1\nlimit 5\nlimit-closed 9\ngrid 2\n"
 
-const keywords = "unit, floor, wall, furniture, door, exit, limit, limit-closed and grid"
+const keywords = "unit, floor, wall, furniture, door, exit, room, limit, limit-closed and grid"
 
 fn with_tool(scene: fn()) {
   files = [("hall", hall), ("corridor", corridor)]
@@ -189,6 +189,16 @@ test "each line ending counts once in a line number" with scenarios {
   with_tool(() => {
     expect run_command("", input: "floor 0,0 8,4\r\n\rexit A 0,2\n\r# note\rwal 1,1 2,2\n")
       == refusal("line 6: \"wal\" isn't one of {keywords}")
+  })
+}
+
+test "a room with no colon, or with another's name, is refused" with scenarios {
+  floor = "floor 0,0 8,4\nexit A 0,2\nexit B 8,2\nlimit 20\ngrid 2\n"
+  with_tool(() => {
+    expect run_command("", input: floor + "room Store room: 0,0 4,4\nroom Store  room: 4,0 8,4\n")
+      == refusal("line 7: another room has the same name")
+    expect run_command("", input: floor + "room Store 0,0 4,4 limit 3\n")
+      == refusal("line 6: room needs a name, and then a colon")
   })
 }
 

@@ -10,6 +10,9 @@ pub type Distance = Int where 1 <= it <= 1_000_000_000_000
 
 pub data Exit { name: Text, at: Point }
 
+// A named part of the floor, which is no obstacle. A limit is none if the room doesn't give one.
+pub data Room { name: Text, line: Int, outline: Outline, limit: Distance?, limit_closed: Distance? }
+
 pub data Plan {
   unit: Text,
   floor: Outline,
@@ -17,6 +20,7 @@ pub data Plan {
   furniture: List<Outline>,
   doors: List<Segment>,
   exits: List<Exit>,
+  rooms: List<Room>,
   limit: Distance,
   limit_closed: Distance,
   spacing: Distance,
@@ -68,6 +72,7 @@ type Statement =
   | furniture(Outline)
   | door(Segment)
   | exit(Exit)
+  | room(Room)
   | limit(Distance)
   | limit_closed(Distance)
   | grid(Distance)
@@ -146,6 +151,7 @@ fn Line.each_statement(self, add: fn(take Statement)) {
     "furniture" => add(:furniture(@outline()))
     "door" => add(:door(@door()))
     "exit" => add(:exit(@exit()))
+    "room" => add(:room(@room()))
     "limit" => add(:limit(@distance()))
     "limit-closed" => add(:limit_closed(@distance()))
     "grid" => add(:grid(@distance()))
@@ -153,7 +159,7 @@ fn Line.each_statement(self, add: fn(take Statement)) {
   }
 }
 
-const keywords = "unit, floor, wall, furniture, door, exit, limit, limit-closed and grid"
+const keywords = "unit, floor, wall, furniture, door, exit, room, limit, limit-closed and grid"
 
 fn Line.wall_points(self) -> List<Point> {
   var points = @points()
@@ -192,6 +198,28 @@ fn is_whole_number(text: Str) -> Bool {
   not digits.is_empty() and digits.bytes.all(byte => byte.is_digit())
 }
 
+// Each part after the name is read as if it were a line of its own.
+fn Line.room(self) -> Room {
+  text = @words.join(" ")
+  (before, some(after)) = text.cut(':') else fail @mistake("room needs a name, and then a colon")
+  name = @name(before.words().list())
+  words = after.words().list()
+  first_limit = words.find_where(word => word is "limit" | "limit-closed") else words.size
+  outline = Line { number: @number, keyword: @keyword, words: words[..first_limit] }.outline()
+
+  var limit: Distance? = none, limit_closed: Distance? = none
+  for pair in words[first_limit..].chunks(2) {
+    part = Line { number: @number, keyword: pair[0], words: pair[1..] }
+    match part.keyword {
+      "limit" => set_once(edit limit, part.distance(), @number, part.keyword)
+      "limit-closed" => set_once(edit limit_closed, part.distance(), @number, part.keyword)
+      else => fail @mistake("expected limit or limit-closed, but found \"{part.keyword}\"")
+    }
+  }
+
+  Room { name, line: @number, outline, limit, limit_closed: limit_closed else limit }
+}
+
 // Lines may come in any order, so doors and exits keep their line numbers until all have been read.
 type Draft {
   unit: Text? = none,
@@ -200,6 +228,8 @@ type Draft {
   furniture: List<Outline> = [],
   doors: List<(Int, Segment)> = [],
   exits: List<(Int, Exit)> = [],
+  rooms: List<Room> = [],
+  room_names: Set<Text> = Set(),
   limit: Distance? = none,
   limit_closed: Distance? = none,
   spacing: Distance? = none,
@@ -213,6 +243,7 @@ fn Draft.add(edit self, line: Int, take statement: Statement) {
     :furniture(piece) => @furniture.push(piece)
     :door(door) => @doors.push((line, door))
     :exit(exit) => @add_exit(line, exit)
+    :room(room) => @add_room(room)
     :limit(limit) => set_once(edit @limit, limit, line, "limit")
     :limit_closed(limit) => set_once(edit @limit_closed, limit, line, "limit-closed")
     :grid(spacing) => set_once(edit @spacing, spacing, line, "grid")
@@ -234,6 +265,15 @@ fn Draft.add_exit(edit self, line: Int, take exit: Exit) {
   @exits.push((line, exit))
 }
 
+fn Draft.add_room(edit self, take room: Room) {
+  if @room_names.has(room.name) {
+    fail Mistake { line: room.line, message: "another room has the same name" }
+  }
+
+  @room_names.add(room.name)
+  @rooms.push(room)
+}
+
 fn missing(keyword: Str) -> Mistake {
   Mistake { line: none, message: "the plan has no {keyword} line" }
 }
@@ -252,6 +292,7 @@ fn Draft.finish(take self) -> Plan {
     furniture: @furniture.take(),
     doors: @doors.map(((_, door)) => door),
     exits: @exits.map(((_, exit)) => exit),
+    rooms: @rooms.take(),
     limit,
     limit_closed: @limit_closed else limit,
     spacing: @spacing else fail missing("grid"),

@@ -65,6 +65,54 @@ test complaint_about {
   "wal 1,1 2,2"                => "5: \"wal\" isn't one of {keywords}"
 }
 
+test "a room's name runs to the first colon" {
+  (line, name) = each(
+    ("room Boiler room: 0,0 4,4", "Boiler room"),
+    ("room  Boiler \t room :0,0 4,0 4,4 0,4 # was: 5,5", "Boiler room"),
+    ("room Tenant 1,2 limit 3:0,0 4,4", "Tenant 1,2 limit 3"),
+    ("room West: 0,0 4,4", "West"),
+  )
+
+  outline = Outline.of([Point(0, 0), Point(4, 4)]) else panic("it's a square")
+  expect read(room + line).rooms
+    == [Room { name, line: 5, outline, limit: none, limit_closed: none }]
+}
+
+fn room_limits(words: Str) -> (Distance?, Distance?) {
+  plan = read(room + "room Store: 0,0 4,4 {words}")
+  (plan.rooms[0].limit, plan.rooms[0].limit_closed)
+}
+
+test room_limits {
+  "limit 9"                  => (9, 9)
+  "limit-closed 12"          => (none, 12)
+  "limit 9 limit-closed 12"  => (9, 12)
+  "limit-closed 1 limit 900" => (900, 1)
+}
+
+fn complaint_about_room(words: Str) -> Text { complaint_about("room {words}") }
+
+test complaint_about_room {
+  ""                                  => "5: room needs a name, and then a colon"
+  "A 0,0 4,4 # note: B"               => "5: room needs a name, and then a colon"
+  ": 0,0 4,4"                         => "5: room needs a name"
+  "A\u{1b}[2J: 0,0 4,4"               => "5: a name can't have control characters"
+  "A:"                                => "5: an outline must enclose an area, and not touch or cross itself"
+  "A: limit 5 0,0 4,4"                => "5: an outline must enclose an area, and not touch or cross itself"
+  "A: 1,1 3,3 3,1 1,3"                => "5: an outline must enclose an area, and not touch or cross itself"
+  "A: B: 0,0 4,4"                     => "5: expected a point as two whole numbers, such as 1200,-350, but found \"B:\""
+  "A: 0,0 4,4 limt 5"                 => "5: expected a point as two whole numbers, such as 1200,-350, but found \"limt\""
+  "A: 0,0 4,4 limit"                  => "5: limit needs one whole number, from 1 to 1,000,000,000,000"
+  "A: 0,0 4,4 limit limit-closed 5"   => "5: limit needs one whole number, from 1 to 1,000,000,000,000"
+  "A: 0,0 4,4 limit 1000000000001"    => "5: limit needs one whole number, from 1 to 1,000,000,000,000"
+  "A: 0,0 4,4 limit-closed 0"         => "5: limit-closed needs one whole number, from 1 to 1,000,000,000,000"
+  "A: 0,0 4,4 limit 5 limit 5"        => "5: limit is given twice"
+  "A: 0,0 4,4 limit-closed 5 limit 5 limit-closed 6" => "5: limit-closed is given twice"
+  "A: 0,0 4,4 limit 5 0,4"            => "5: expected limit or limit-closed, but found \"0,4\""
+  "A: 0,0 4,4\nroom A : 4,4 8,8\nwal" => "6: another room has the same name"
+  "A: 0,0 4,4\nroom a: -9,-9 99,99"   => "no mistake"
+}
+
 fn any_of(edit rng: random.Rng, choices: [Text]) -> Text { choices[rng.below(choices.size)] }
 
 // It may be too large for a coordinate, or even for an Int.

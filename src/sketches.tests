@@ -74,6 +74,7 @@ pub fn any_plan(edit rng: random.Rng, scale: Scale, max_walls: Int) -> Plan {
       name: "E{i}",
       at: any_point(edit rng, scale),
     }),
+    rooms: [],
     limit: step * rng.between(1, 12),
     limit_closed: step * rng.between(1, 16),
     spacing: max(step * rng.between(1, 4) / 2, 1),
@@ -111,6 +112,7 @@ pub fn any_open_plan(edit rng: random.Rng, scale: Scale) -> Plan {
       name: "E{i}",
       at: Point(low + rng.below(steps + 1) * step, low + rng.below(steps + 1) * step),
     }),
+    rooms: [],
     limit: step * rng.between(1, steps),
     limit_closed: step * rng.between(1, steps),
     spacing: step * rng.between(3, 8),
