@@ -49,6 +49,19 @@ pub fn Grid.clearance(self, point: Point) -> F64 {
   if across + up == 0.0 { F64(@columns.spacing) } else { (across * across + up * up).sqrt() }
 }
 
+// The points of a row from the column `first` up to `end`. There may be none.
+pub data Span { row: Int, first: Int, end: Int }
+
+// Visits each 32 columns that have any of the points, by their position, with a bit for each point.
+pub inline fn Span.each_word(self, visit: fn(Int, u32)) {
+  var column = @first
+  while column < @end {
+    count = min(@end - column, 32 - column % 32)
+    visit(column / 32, u32(((1 << count) - 1) << (column % 32)))
+    column += count
+  }
+}
+
 // A set of the grid's points, with a bit for each. A row starts a new word.
 pub type PointSet { words_per_row: Int, words: List<u32> }
 
@@ -57,16 +70,12 @@ pub inline fn PointSet.word(self, column: Int, row: Int) -> u32 {
   @words[row * @words_per_row + column / 32]
 }
 
-// Adds or removes the points of a row from `first` up to `end`.
-fn PointSet.set(edit self, row: Int, first: Int, end: Int, value: Bool) {
-  var column = first
-  while column < end {
-    count = min(end - column, 32 - column % 32)
-    bits = u32(((1 << count) - 1) << (column % 32))
-    edit word = @words[row * @words_per_row + column / 32]
+// Adds or removes the points of a span.
+fn PointSet.set(edit self, span: Span, value: Bool) {
+  span.each_word((position, bits) => {
+    edit word = @words[span.row * @words_per_row + position]
     word = if value { word | bits } else { word & ~bits }
-    column += count
-  }
+  })
 }
 
 // The points where someone could stand: on the floor, and not in a wall or furniture.
@@ -87,13 +96,36 @@ pub fn Grid.standing_room(self, plan: Plan) -> PointSet {
   free
 }
 
-// Sets the points inside an outline. Those that are exactly on it may be set or not. `crossings` is
-// scratch space, for a row and a column in each number.
+// Sets the points inside an outline. Those that are exactly on it may be set or not.
 fn Grid.fill(self, edit free: PointSet, outline: Outline, value: Bool, edit crossings: List<Int>) {
+  @each_span_inside(outline, 0, @rows.count, edit crossings, span => free.set(span, value))
+}
+
+fn Grid.clear_along(self, edit free: PointSet, wall: Segment) {
+  @each_span_along(wall, 0, @rows.count, span => free.set(span, false))
+}
+
+// Visits the points that are inside an outline or on it, in the rows from `bottom` up to `top`. A
+// point may be in several spans.
+pub fn Grid.each_span_covered(self, outline: Outline, bottom: Int, top: Int, visit: fn(Span)) {
+  var crossings = List<Int>()
+  @each_span_inside(outline, bottom, top, edit crossings, visit)
+  for edge in outline.edges { @each_span_along(edge, bottom, top, visit) }
+}
+
+// `crossings` is scratch space, for a row and a column in each number.
+fn Grid.each_span_inside(
+  self,
+  outline: Outline,
+  bottom: Int,
+  top: Int,
+  edit crossings: List<Int>,
+  visit: fn(Span),
+) {
   crossings.clear()
   for edge in outline.edges {
     (low, high) = edge.ends_from_bottom()
-    for row in @rows.count_below(low.y)..@rows.count_below(high.y) {
+    for row in max(@rows.count_below(low.y), bottom)..min(@rows.count_below(high.y), top) {
       x = low.x + ((@rows.at(row) - low.y) * (high.x - low.x)).ceil_div(high.y - low.y)
       crossings.push((row << 32) | @columns.count_below(x))
     }
@@ -102,15 +134,15 @@ fn Grid.fill(self, edit free: PointSet, outline: Outline, value: Bool, edit cros
   // Each row goes in and out of the outline the same number of times.
   numbers.sort_ints(edit crossings)
   for pair in crossings.chunks(2) {
-    free.set(pair[0] >> 32, pair[0] & 0xffff_ffff, pair[1] & 0xffff_ffff, value)
+    visit(Span { row: pair[0] >> 32, first: pair[0] & 0xffff_ffff, end: pair[1] & 0xffff_ffff })
   }
 }
 
-fn Grid.clear_along(self, edit free: PointSet, wall: Segment) {
+fn Grid.each_span_along(self, wall: Segment, bottom: Int, top: Int, visit: fn(Span)) {
   (low, high) = wall.ends_from_bottom()
   if low.x == high.x and @columns.distance_from(low.x) > 0 { return }
 
-  for row in @rows.count_below(low.y)..@rows.count_below(high.y + 1) {
+  for row in max(@rows.count_below(low.y), bottom)..min(@rows.count_below(high.y + 1), top) {
     // If the wall meets this row between whole numbers, left ends up past right.
     (left, right) = if low.y == high.y {
       (Int(min(low.x, high.x)), Int(max(low.x, high.x)))
@@ -119,6 +151,6 @@ fn Grid.clear_along(self, edit free: PointSet, wall: Segment) {
       (low.x + scaled.ceil_div(high.y - low.y), low.x + scaled.floor_div(high.y - low.y))
     }
 
-    free.set(row, @columns.count_below(left), @columns.count_below(right + 1), false)
+    visit(Span { row, first: @columns.count_below(left), end: @columns.count_below(right + 1) })
   }
 }

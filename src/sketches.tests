@@ -3,7 +3,7 @@
 import random
 import ./geometry { Bounds, Point, Segment, max_coordinate }
 import ./outlines { Outline }
-import ./plans { Exit, Plan }
+import ./plans { Distance, Exit, Plan, Room }
 
 pub const lattice = 8
 
@@ -79,6 +79,29 @@ pub fn any_plan(edit rng: random.Rng, scale: Scale, max_walls: Int) -> Plan {
     limit_closed: step * rng.between(1, 16),
     spacing: max(step * rng.between(1, 4) / 2, 1),
   }
+}
+
+// The same with a few rooms, which may overlap each other, reach beyond the floor or have no
+// points.
+pub fn any_plan_with_rooms(edit rng: random.Rng, scale: Scale, max_walls: Int) -> Plan {
+  var plan = any_plan(edit rng, scale, max_walls)
+  for number in 0..rng.between(1, 4) {
+    limit = any_room_limit(edit rng, scale)
+    plan.rooms.push(Room {
+      name: "R{number}",
+      line: number + 1,
+      outline: any_outline(edit rng, scale, 6),
+      limit,
+      limit_closed: any_room_limit(edit rng, scale) else limit,
+    })
+  }
+
+  plan
+}
+
+fn any_room_limit(edit rng: random.Rng, scale: Scale) -> Distance? {
+  if rng.chance(0.4) { return none }
+  Distance((scaled(1, scale) - scaled(0, scale)) * rng.between(1, 16))
 }
 
 // Short walls and small desks on a finer lattice, so that there are many corners and long routes.
