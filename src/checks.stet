@@ -1,34 +1,26 @@
 // Judges the sampled points against the limits, with every exit open and then with each closed.
 import parallel
 import ./lengths { Ticks, ticks_per_unit }
-import ./listings { Limits, Listing, Sample, Stretch, is_in_stretch }
+import ./listings { Fault, Listing, Sample, Stretch, has_fault, is_in_stretch }
 import ./patches { no_way, patch_side }
-import ./plans { Distance }
 import ./tallies { Escape, Records, Tally }
 import ./walks { ExitId }
-
-pub type Fault = over_limit | unreachable
+import ./zonings { LimitRange }
 
 // Neighbors in one row of the grid that have the same fault, and the longest of their walks. `end`
 // is just past the last index.
 pub data Run { fault: Fault, first: Size, end: Size, longest: Ticks } where first < end
 
 // `longest` has the longest walk to each exit that any point uses, with the very longest first.
-pub data Check { closed: ExitId?, limit: Distance, runs: List<Run>, longest: List<Escape> }
+pub data Check { closed: ExitId?, limit: LimitRange, runs: List<Run>, longest: List<Escape> }
 
-// The runs list exactly the points that are unreachable or over the limit. `samples` has all of the
-// grid's points, in order.
-pub spec fn lists_exactly(
-  runs: [Run],
-  samples: [Sample],
-  columns: Int,
-  closed: ExitId?,
-  limit: Int,
-) -> Bool {
+// The runs list exactly the points that are unreachable or over their own limits. `samples` has all
+// of the grid's points, in order.
+pub spec fn lists_exactly(runs: [Run], samples: [Sample], columns: Int, closed: ExitId?) -> Bool {
   (every index, sample in samples {
-    sample.shortest(closed) <= limit * ticks_per_unit or is_listed(runs, index)
+    sample.shortest(closed) <= sample.allowed(closed) or is_listed(runs, index)
   })
-    and (every run in runs { is_true_of(run, samples, columns, closed, limit) })
+    and (every run in runs { is_true_of(run, samples, columns, closed) })
     and are_in_order(runs)
 }
 
@@ -37,19 +29,12 @@ pub spec fn is_listed(runs: [Run], index: Int) -> Bool {
 }
 
 // Each of its points has its fault, has a walk that's no longer than it says, and is in its row.
-spec fn is_true_of(run: Run, samples: [Sample], columns: Int, closed: ExitId?, limit: Int) -> Bool {
+spec fn is_true_of(run: Run, samples: [Sample], columns: Int, closed: ExitId?) -> Bool {
   columns > 0 and run.end <= samples.size and every index in run.first..run.end {
     length = samples[index].shortest(closed)
-    has_fault(length, limit, run.fault)
+    has_fault(length, samples[index].limits.while_closed(closed), run.fault)
       and length <= run.longest
       and (index == run.first or index % columns != 0)
-  }
-}
-
-spec fn has_fault(length: Int, limit: Int, fault: Fault) -> Bool {
-  match fault {
-    :unreachable => length == no_way
-    :over_limit => limit * ticks_per_unit < length < no_way
   }
 }
 
@@ -64,21 +49,17 @@ spec fn are_in_order(runs: [Run]) -> Bool {
 pub fn run_all(exit_count: Size, listing: Listing, records: Records) -> List<Check> {
   proved require listing.first == 0
   claim result.size == exit_count + 1
-  claim result[0].closed is none, result[0].limit == listing.limits.all_open
-  claim every exit in 0..exit_count {
-    result[exit + 1].closed is some(closed)
-      and closed == exit
-      and result[exit + 1].limit == listing.limits.one_closed
-  }
+  claim result[0].closed is none
+  claim every exit in 0..exit_count { result[exit + 1].closed is some(closed) and closed == exit }
 
   claim every check in result {
-    lists_exactly(check.runs, listing.samples, listing.columns, check.closed, check.limit)
+    lists_exactly(check.runs, listing.samples, listing.columns, check.closed)
       and every escape in check.longest { escape.walk.exit != check.closed }
   }
 
   parallel.filled_by(exit_count + 1, number => {
     closed: ExitId? = if number == 0 { none } else { u32(number - 1) }
-    limit = listing.limits.while_closed(closed)
+    limit = records.limits.while_closed(closed)
     Check { closed, limit, runs: find_runs(listing, closed), longest: records.longest(closed) }
   })
 }
@@ -89,38 +70,28 @@ pub fn Check.count(self, fault: Fault) -> Int {
   @runs.sum(run => if run.fault == fault { run.end - run.first } else { 0 })
 }
 
-pub fn fault_of(length: Ticks, limit: Distance) -> Fault? {
-  if length == no_way { return :unreachable }
-  if length > limit * ticks_per_unit { :over_limit } else { none }
+// Whether the point with this index fails the check.
+pub fn Check.lists(self, index: Size) -> Bool {
+  @runs.get(@runs.partition_point(run => run.end <= index)) is some(run) and run.first <= index
 }
 
 fn find_runs(listing: Listing, closed: ExitId?) -> List<Run> {
   proved require listing.first == 0
-  claim lists_exactly(
-    result,
-    listing.samples,
-    listing.columns,
-    closed,
-    listing.limits.while_closed(closed),
-  )
+  claim lists_exactly(result, listing.samples, listing.columns, closed)
 
-  limit = listing.limits.while_closed(closed)
   var runs = List<Run>()
   for index, stretch in listing.stretches {
-    invariant every done in listing.stretches[..index] { is_dealt_with(done, closed, limit, runs) }
-    invariant every run in runs {
-      is_true_of(run, listing.samples, listing.columns, closed, limit)
-    }
+    invariant every done in listing.stretches[..index] { is_dealt_with(done, closed, runs) }
+    invariant every run in runs { is_true_of(run, listing.samples, listing.columns, closed) }
 
     invariant are_in_order(runs)
     invariant every run in runs { index > 0 and run.end <= listing.stretches[index - 1].end }
 
-    longest = stretch.longest(closed)
-    fault = fault_of(longest, limit) else continue
-    run = Run { fault, first: stretch.first, end: stretch.end, longest }
+    fault = stretch.fault(closed) else continue
+    run = Run { fault, first: stretch.first, end: stretch.end, longest: stretch.longest(closed) }
 
-    // What's true of the stretch's longest walk is true of each of its points.
-    prove is_true_of(run, listing.samples, listing.columns, closed, limit)
+    // What's true of the stretch is true of each of its points.
+    prove is_true_of(run, listing.samples, listing.columns, closed)
     add_run(edit runs, run, starts_row: stretch.first % listing.columns == 0)
   }
 
@@ -143,7 +114,7 @@ fn add_run(edit runs: List<Run>, run: Run, starts_row: Bool) {
   }
 }
 
-spec fn is_dealt_with(stretch: Stretch, closed: ExitId?, limit: Int, runs: [Run]) -> Bool {
-  stretch.longest(closed) <= limit * ticks_per_unit
+spec fn is_dealt_with(stretch: Stretch, closed: ExitId?, runs: [Run]) -> Bool {
+  stretch.fault(closed) is none
     or every index in stretch.first..stretch.end { is_listed(runs, index) }
 }

@@ -8,6 +8,10 @@ import ./stencils { Stencil }
 // `room` is its position in the plan's list.
 pub data Footprint { room: Size, stencil: Stencil }
 
+pub inline fn Footprint.has(self, row: Int, column: Int) -> Bool {
+  (Int(@stencil[row]) & (1 << column)) != 0
+}
+
 // The footprints on each of a band's patches, from left to right.
 pub fn in_band(grid: Grid, rooms: [Room], band: Size) -> List<List<Footprint>> {
   var by_patch = List.filled(grid.columns.count.ceil_div(patch_side), List<Footprint>())

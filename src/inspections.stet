@@ -1,9 +1,10 @@
 // A whole inspection of one plan.
 import parallel
 import ./checks { Check, lists_exactly }
+import ./footprints
 import ./grids { Grid }
 import ./lengths { ticks_per_unit }
-import ./listings { Limits, Sample }
+import ./listings { Sample, have_own_limits }
 import ./patches { patch_side }
 import ./plans { Mistake, Plan }
 import ./routes { Routes }
@@ -12,6 +13,7 @@ import ./shades { Shading }
 import ./surveys { Survey }
 import ./tallies { Tally }
 import ./walks { ExitId }
+import ./zonings { Zoning }
 
 // The first check has every exit open, and each of the others has one closed. There's a shading for
 // each band of the grid, if the inspection is to be drawn.
@@ -28,17 +30,19 @@ pub type Inspection {
   claim @samples.size == @grid.rows.count * @grid.columns.count
   claim @sampled_count == @samples.count(sample => sample.is_sampled()), @sampled_count > 0
 
-  // Each check has the right closed exit, and the plan's limit for that.
+  // Each point is held to the limits that the plan gives it.
+  claim have_own_limits(@samples, @plan)
+
+  // Each check has the right closed exit.
   claim @checks.size == @plan.exits.size + 1
-  claim @checks[0].closed is none, @checks[0].limit == @plan.limit
+  claim @checks[0].closed is none
   claim every exit in 0..@plan.exits.size {
-    check = @checks[exit + 1]
-    check.closed is some(closed) and closed == exit and check.limit == @plan.limit_closed
+    @checks[exit + 1].closed is some(closed) and closed == exit
   }
 
   // Each check lists exactly the points that fail it.
   claim every check in @checks {
-    lists_exactly(check.runs, @samples, @grid.columns.count, check.closed, check.limit)
+    lists_exactly(check.runs, @samples, @grid.columns.count, check.closed)
   }
 
 pub fn Inspection.new(take plan: Plan, max_points: Int, is_drawn: Bool) -> Inspection {
@@ -64,13 +68,13 @@ pub fn Inspection.new(take plan: Plan, max_points: Int, is_drawn: Bool) -> Inspe
   var tallied = List<Tally>(), shadings = List<Shading>()
   for band, (tally, shading) in take bands {
     invariant tallied.size == band
-    invariant every done, each in tallied { each.is_whole(Limits.of(plan), survey.grid, done) }
+    invariant every done, each in tallied { each.is_whole(plan, survey.grid, done) }
 
     tallied.push(tally)
     if is_drawn { shadings.push(shading) }
   }
 
-  (listing, records) = tallies.join(Limits.of(plan), survey.grid, tallied)
+  (listing, records) = tallies.join(plan, survey.grid, tallied)
   if listing.sampled_count == 0 { fail nothing_sampled() }
 
   results = checks.run_all(plan.exits.size, listing, records)
@@ -101,19 +105,22 @@ fn nothing_sampled() -> Mistake {
 }
 
 fn inspect_band(plan: Plan, survey: Survey, band: Size, is_drawn: Bool) -> (Tally, Shading) {
-  claim result.0.is_whole(Limits.of(plan), survey.grid, band)
+  claim result.0.is_whole(plan, survey.grid, band)
 
-  var tally = Tally(Limits.of(plan), survey.grid, band), shading = Shading(plan)
+  var tally = Tally(survey.grid, band), shading = Shading()
+  var by_patch = footprints.in_band(survey.grid, plan.rooms, band)
   spec var done = 0
   survey.each_patch(band, (area, patch) => {
-    invariant tally.grid == survey.grid, tally.limits == Limits.of(plan)
+    invariant tally.grid == survey.grid,
+      every listing in tally.rows { have_own_limits(listing.samples, plan) }
     invariant tally.bottom == band * patch_side
     invariant tally.has_reached(min(done * patch_side, survey.grid.columns.count))
 
     // Patches come from left to right, with none left out.
     prove area.left == done * patch_side, area.left < survey.grid.columns.count
-    tally.add(area, patch)
-    if is_drawn { shading.add(area, patch) }
+    zoning = Zoning(plan, by_patch[area.left / patch_side].take())
+    tally.add(area, patch, zoning)
+    if is_drawn { shading.add(area, patch, zoning) }
     spec done += 1
   })
 
@@ -125,44 +132,36 @@ pub fn Inspection.passes(self) -> Bool {
   claim result == every check in @checks { check.runs.is_empty() }
   claim result == @is_safe()
 
-  prove every check in @checks {
-    check.runs.is_empty() == is_within(@samples, check.closed, check.limit)
-  } by {
+  prove every check in @checks { check.runs.is_empty() == is_within(@samples, check.closed) } by {
     if not check.runs.is_empty() {
-      prove @samples[check.runs[0].first].shortest(check.closed) > check.limit * ticks_per_unit
+      sample = @samples[check.runs[0].first]
+      prove sample.shortest(check.closed) > sample.allowed(check.closed)
     }
   }
 
   prove any sample in @samples { sample.is_sampled() }
   prove every check in @checks {
-    if check.closed is some(exit) {
-      exit < @plan.exits.size and check.limit == @plan.limit_closed
-    } else {
-      check.limit == @plan.limit
-    }
+    if check.closed is some(exit) { exit < @plan.exits.size }
   }
 
   prove every exit: ExitId {
-    if exit < @plan.exits.size {
-      @checks[exit + 1].closed == exit and @checks[exit + 1].limit == @plan.limit_closed
-    }
+    if exit < @plan.exits.size { @checks[exit + 1].closed == exit }
   }
 
   @checks.all(check => check.passes())
 }
 
-// Something was sampled, and every sampled point has a walk that's within the plan's limits, with
+// Something was sampled, and every sampled point has a walk that's within its own limits, with
 // all the exits open and with any one of them closed.
 pub spec fn Inspection.is_safe(self) -> Bool {
   (any sample in @samples { sample.is_sampled() })
-    and is_within(@samples, none, @plan.limit)
-    and every exit: ExitId {
-      exit >= @plan.exits.size or is_within(@samples, exit, @plan.limit_closed)
-    }
+    and have_own_limits(@samples, @plan)
+    and is_within(@samples, none)
+    and every exit: ExitId { exit >= @plan.exits.size or is_within(@samples, exit) }
 }
 
-spec fn is_within(samples: [Sample], closed: ExitId?, limit: Int) -> Bool {
-  every sample in samples { sample.shortest(closed) <= limit * ticks_per_unit }
+spec fn is_within(samples: [Sample], closed: ExitId?) -> Bool {
+  every sample in samples { sample.shortest(closed) <= sample.allowed(closed) }
 }
 
 pub fn Inspection.title(self, check: Check) -> Text {

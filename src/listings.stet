@@ -3,20 +3,13 @@ import ./lengths { Ticks, ticks_per_unit }
 import ./patches { Patch, exit_in, no_way, not_sampled, patch_side }
 import ./plans { Distance, Plan }
 import ./walks { ExitId }
+import ./zonings { Limits, Zoning, rooms_at }
 
-pub data Limits { all_open: Distance, one_closed: Distance }
+pub type Fault = over_limit | unreachable
 
-pub fn Limits.of(plan: Plan) -> Limits {
-  Limits { all_open: plan.limit, one_closed: plan.limit_closed }
-}
-
-pub fn Limits.while_closed(self, closed: ExitId?) -> Distance {
-  if closed is none { @all_open } else { @one_closed }
-}
-
-// What the survey found at a point: its two walks' lengths, and its nearest exit. Only proofs keep
-// these.
-pub spec data Sample { best: Int, backup: Int, exit: Int }
+// What was found at a point: its two walks' lengths, its nearest exit, its rooms and its own
+// limits. Only proofs keep these.
+pub spec data Sample { best: Int, backup: Int, exit: Int, rooms: [Size], limits: Limits }
 
 // The length of the point's walk while the given exit is closed.
 pub spec fn Sample.shortest(self, closed: ExitId?) -> Int {
@@ -25,59 +18,97 @@ pub spec fn Sample.shortest(self, closed: ExitId?) -> Int {
 
 pub spec fn Sample.is_sampled(self) -> Bool { @best != not_sampled }
 
-spec fn sample_at(patch: Patch, at: Int) -> Sample {
-  require 0 <= at < patch_side * patch_side
-  claim every closed: ExitId? { result.shortest(closed) == patch.shortest(at, closed) }
+// The length of the longest walk that the point may have while the given exit is closed.
+pub spec fn Sample.allowed(self, closed: ExitId?) -> Int {
+  @limits.while_closed(closed) * ticks_per_unit
+}
 
-  Sample { best: patch.best[at], backup: patch.backup[at], exit: exit_in(patch.best_tag[at]) }
+pub spec fn have_own_limits(samples: [Sample], plan: Plan) -> Bool {
+  every sample in samples { sample.limits.are_right_for(plan, sample.rooms) }
+}
+
+spec fn sample_at(patch: Patch, zoning: Zoning, row: Int, column: Int) -> Sample {
+  require 0 <= row < patch_side, 0 <= column < patch_side
+  claim every closed: ExitId? {
+    result.shortest(closed) == patch.shortest(row * patch_side + column, closed)
+  }
+
+  at = row * patch_side + column
+  Sample {
+    best: patch.best[at],
+    backup: patch.backup[at],
+    exit: exit_in(patch.best_tag[at]),
+    rooms: rooms_at(zoning.footprints, row, column),
+    limits: zoning.row(row).at(column),
+  }
 }
 
 // The first points of one of a patch's rows.
-pub spec fn samples_in(patch: Patch, row: Int, count: Int) -> [Sample] {
+pub spec fn samples_in(patch: Patch, zoning: Zoning, row: Int, count: Int) -> [Sample] {
   require 0 <= row < patch_side, 0 <= count <= patch_side
 
-  range_list(0, count).map(column => sample_at(patch, row * patch_side + column))
+  range_list(0, count).map(column => sample_at(patch, zoning, row, column))
+}
+
+// A number that's the same for two points if they fare alike in every check, and 0 if they pass. It
+// has a digit in base 4 for each case: every exit open, another than the nearest closed, and the
+// nearest closed.
+type Outcome = u8
+
+inline fn outcome_of(best: Int, backup: Int, limits: Limits) -> Outcome {
+  digit_for(best, limits.all_open)
+    + 4 * digit_for(best, limits.one_closed)
+    + 16 * digit_for(backup, limits.one_closed)
+}
+
+inline fn digit_for(length: Int, limit: Distance) -> u8 {
+  u8(length > limit * ticks_per_unit) + u8(length == no_way)
+}
+
+table fault_for(digit: u8) -> Fault? {
+  0    => none
+  1    => :over_limit
+  else => :unreachable
 }
 
 // Neighbors in one row of the grid that have the same nearest exit, and fare alike in every check.
 // `best` and `backup` are the longest of those walks, and `end` is just past the last index.
-pub data Stretch { first: Size, end: Size, exit: Int, best: Ticks, backup: Ticks } where first < end
+pub data Stretch { first: Size, end: Size, exit: i32, outcome: Outcome, best: Ticks, backup: Ticks }
+  where first < end
 
 pub fn Stretch.longest(self, closed: ExitId?) -> Ticks {
-  if closed is some(exit) and exit == @exit { @backup } else { @best }
+  if closed is some(exit) and Int(exit) == @exit { @backup } else { @best }
 }
 
-pub spec fn Stretch.stands_for(self, sample: Sample, limits: Limits) -> Bool {
+pub fn Stretch.fault(self, closed: ExitId?) -> Fault? {
+  exit = closed else return fault_for(@outcome % 4)
+  fault_for(if Int(exit) == @exit { @outcome / 16 } else { @outcome / 4 % 4 })
+}
+
+pub spec fn Stretch.stands_for(self, sample: Sample) -> Bool {
   sample.exit == @exit
     and sample.best <= @best
     and sample.backup <= @backup
-    and limits.band_of(sample.best, false) == limits.band_of(@best, false)
-    and limits.band_of(sample.best, true) == limits.band_of(@best, true)
-    and limits.band_of(sample.backup, true) == limits.band_of(@backup, true)
+    and has_fault(sample.best, sample.limits.all_open, fault_for(@outcome % 4))
+    and has_fault(sample.backup, sample.limits.one_closed, fault_for(@outcome / 16))
+    and has_fault(sample.best, sample.limits.one_closed, fault_for(@outcome / 4 % 4))
 }
 
-// It's 0 for a length that's within the limit, 1 for one that's over it, and 2 for no way out.
-pub spec fn Limits.band_of(self, length: Int, is_one_closed: Bool) -> Int {
-  limit = if is_one_closed { @one_closed } else { @all_open }
-  if length == no_way { 2 } else if length > limit * ticks_per_unit { 1 } else { 0 }
+pub spec fn has_fault(length: Int, limit: Int, fault: Fault?) -> Bool {
+  match fault {
+    some(:unreachable) => length == no_way
+    some(:over_limit) => limit * ticks_per_unit < length < no_way
+    none => length <= limit * ticks_per_unit
+  }
 }
 
-pub spec fn Sample.passes(self, limits: Limits) -> Bool {
-  @best <= limits.all_open * ticks_per_unit
-    and max(@best, @backup) <= limits.one_closed * ticks_per_unit
-}
-
-// A number that's the same for two points if they fare alike in every check, and 0 if they pass.
-inline fn Limits.outcome(self, best: Int, backup: Int) -> Int {
-  (open, closed) = (@all_open * ticks_per_unit, @one_closed * ticks_per_unit)
-  Int(best > open)
-    + 2 * (Int(best > closed) + Int(best == no_way))
-    + 8 * (Int(backup > closed) + Int(backup == no_way))
+pub spec fn Sample.passes(self) -> Bool {
+  @best <= @limits.all_open * ticks_per_unit
+    and max(@best, @backup) <= @limits.one_closed * ticks_per_unit
 }
 
 // The grid's points from the index `first` up to `end`. A row of the grid has `columns` of them.
 pub type Listing {
-  pub readonly limits: Limits,
   pub readonly columns: Size,
   pub readonly first: Size,
   pub readonly end: Size,
@@ -96,13 +127,13 @@ pub type Listing {
 
   // A point that fails any check is in a stretch.
   claim every index in @first..@end {
-    @samples[index - @first].passes(@limits) or is_in_stretch(@stretches, index)
+    @samples[index - @first].passes() or is_in_stretch(@stretches, index)
   }
 
   // Each point of a stretch fares as the stretch does, and is in the same row.
   claim every stretch in @stretches {
     every index in stretch.first..stretch.end {
-      stretch.stands_for(@samples[index - @first], @limits)
+      stretch.stands_for(@samples[index - @first])
         and (index == stretch.first or index % @columns != 0)
     }
   }
@@ -111,59 +142,81 @@ pub spec fn is_in_stretch(stretches: [Stretch], index: Int) -> Bool {
   any stretch in stretches { stretch.first <= index < stretch.end }
 }
 
-pub fn Listing.new(limits: Limits, columns: Size, first: Size) -> Listing {
+pub fn Listing.new(columns: Size, first: Size) -> Listing {
   require columns > 0
-  claim result.limits == limits, result.columns == columns
+  claim result.columns == columns
   claim result.first == first, result.end == first
 
-  Listing { limits, columns, first, end: first }
+  Listing { columns, first, end: first }
 }
 
 // It's the same listing, with these points after those that it had.
 pub spec fn Listing.extends(self, before: Listing, added: [Sample]) -> Bool {
-  @limits == before.limits
-    and @columns == before.columns
-    and @first == before.first
-    and @samples == before.samples + added
+  @columns == before.columns and @first == before.first and @samples == before.samples + added
 }
 
 // Adds the first points of one of a patch's rows, to a listing of one of the grid's.
-pub inline fn Listing.add_row(edit self, patch: Patch, row: Int, count: Int) {
+pub inline fn Listing.add_row(edit self, patch: Patch, zoning: Zoning, row: Int, count: Int) {
   require 0 <= row < patch_side, 0 <= count <= patch_side
   proved require @first % @columns == 0, @end + count <= @first + @columns
-  claim @extends(old self, samples_in(patch, row, count))
+  claim @extends(old self, samples_in(patch, zoning, row, count))
 
   start = row * patch_side
-  var best = not_sampled, backup = not_sampled
+  limits = zoning.row(row)
+
+  // A backup walk is never shorter than the best.
+  var excess = Int.min_value()
   for column in 0..patch_side {
-    best = max(best, patch.best[start + column])
-    backup = max(backup, patch.backup[start + column])
+    Limits { all_open, one_closed } = limits.at(column)
+    excess = max(excess, patch.best[start + column] - all_open * ticks_per_unit)
+    excess = max(excess, patch.backup[start + column] - one_closed * ticks_per_unit)
   }
 
-  if @limits.outcome(best, backup) == 0 {
+  if excess <= 0 {
     @sampled_count += patch.best[start..start + count].count(length => length != not_sampled)
     @end += count
-    @samples = proof_only(@samples + samples_in(patch, row, count))
+    @samples = proof_only(@samples + samples_in(patch, zoning, row, count))
     return
+  }
+
+  var outcomes = [Outcome(0); patch_side]
+  for column in 0..patch_side {
+    at = start + column
+    outcomes[column] = outcome_of(patch.best[at], patch.backup[at], limits.at(column))
   }
 
   for column in 0..count {
     at = start + column
-    @add_point(patch.best[at], patch.backup[at], exit_in(patch.best_tag[at]))
+    sample: ProofOnly<Sample> = proof_only(sample_at(patch, zoning, row, column))
+    @add_point(
+      patch.best[at],
+      patch.backup[at],
+      exit_in(patch.best_tag[at]),
+      outcomes[column],
+      sample,
+    )
   }
 }
 
-inline fn Listing.add_point(edit self, best: Int, backup: Int, exit: Int) {
+inline fn Listing.add_point(
+  edit self,
+  best: Int,
+  backup: Int,
+  exit: Int,
+  outcome: Outcome,
+  sample: ProofOnly<Sample>,
+) {
   proved require @first % @columns == 0, @end < @first + @columns
-  claim @extends(old self, [Sample { best, backup, exit }])
+  proved require sample.best == best, sample.backup == backup, sample.exit == exit
+  proved require outcome == outcome_of(best, backup, sample.limits)
+  claim @extends(old self, [sample])
 
   index = @end
-  outcome = @limits.outcome(best, backup)
   if outcome != 0 {
     if @stretches.last() is some(last)
         and last.end == index
         and last.exit == exit
-        and @limits.outcome(last.best, last.backup) == outcome {
+        and last.outcome == outcome {
       @stretches[@stretches.size - 1] = Stretch {
         ..last,
         end: index + 1,
@@ -171,18 +224,25 @@ inline fn Listing.add_point(edit self, best: Int, backup: Int, exit: Int) {
         backup: max(backup, last.backup),
       }
     } else {
-      @stretches.push(Stretch { first: index, end: index + 1, exit, best, backup })
+      @stretches.push(Stretch {
+        first: index,
+        end: index + 1,
+        exit: i32(exit),
+        outcome,
+        best,
+        backup,
+      })
     }
   }
 
   @sampled_count += Int(best != not_sampled)
   @end += 1
-  @samples = proof_only(@samples + [Sample { best, backup, exit }])
+  @samples = proof_only(@samples + [sample])
 }
 
 // Adds the points that come next in the grid.
 pub fn Listing.append(edit self, next: Listing) {
-  proved require next.first == @end, next.limits == @limits, next.columns == @columns
+  proved require next.first == @end, next.columns == @columns
   claim @extends(old self, next.samples)
 
   @stretches.extend(next.stretches)

@@ -199,12 +199,7 @@ fn longest_walks(inspection: Inspection, check: Check, frame: Frame) -> List<Htm
   for rank, escape in reverse check.longest {
     start = inspection.grid.point(escape.index)
     route = frame.path(inspection.routes.follow(start, escape.walk))
-    color = if checks.fault_of(escape.walk.length, check.limit) is none {
-      "#1554c0"
-    } else {
-      "#b3140a"
-    }
-
+    color = if check.lists(escape.index) { "#b3140a" } else { "#1554c0" }
     (width, label) = if rank == 0 {
       (4, length_label(escape.walk, inspection.plan))
     } else {

@@ -36,6 +36,19 @@ test "failing points are shaded where they are" {
   expect panels[1].contains("d='' stroke='{Shade.over_limit.color}'")
 }
 
+test "a walk's color and a panel's title go by the points' own limits" {
+  corridor = "floor 0,0 10,2\nexit West 0,1\nlimit 8\ngrid 2\n"
+  (room, limit, color) = each(
+    ("room End: 8,0 10,2 limit 9", "8-9", "#1554c0"),
+    ("room Start: 0,0 2,2 limit 9", "8-9", "#b3140a"),
+    ("room All: 0,0 10,2 limit 20", "20", "#1554c0"),
+  )
+
+  panel = panels_of(corridor + room)[0]
+  expect panel.contains(">limit {limit} units<")
+  expect panel.contains("stroke=\"{color}\" stroke-width=\"4\"")
+}
+
 test "any plan can be drawn" (seed: u32, scale: Scale) {
   var rng = random.new(seed)
   inspection = Inspection(sketches.any_plan(edit rng, scale, 8), 1000, is_drawn: true) catch _ {

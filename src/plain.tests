@@ -2,6 +2,7 @@
 import ./geometry { Point, Segment }
 import ./grids { Grid, PointSet }
 import ./lengths
+import ./plans { Plan }
 import ./sight { Corner }
 
 // Tests the line against every wall, one at a time.
@@ -50,6 +51,16 @@ pub fn shortest(by_exit: [Int?], closed: u32?) -> Int? {
   }
 
   open.min()
+}
+
+// The lowest limit that the point's rooms give for a check, or else the floor's.
+pub fn limit_at(plan: Plan, point: Point, closed: u32?) -> Int {
+  rooms = plan.rooms.filter(room => room.outline.covers(point))
+  if closed is none {
+    return rooms.filter_map(room => room.limit).min() else plan.limit
+  }
+
+  rooms.filter_map(room => room.limit_closed else room.limit).min() else plan.limit_closed
 }
 
 // No exit closed, and then each one in turn.

@@ -59,9 +59,10 @@ fn expect_plain_report(plan: Plan) {
   lines = summary(inspection).lines().map(line => line.words().list().join(" "))
   var failed = 0
   for number, closed in plain.closures(plan.exits.size) {
-    limit = if closed is none { plan.limit } else { plan.limit_closed }
-    var faults = List<Text>(), lengths = List<Int>()
+    var faults = List<Text>(), lengths = List<Int>(), limits = Set<Int>()
     for (point, by_exit) in walks {
+      limit = plain.limit_at(plan, point, closed)
+      limits.add(limit)
       if plain.shortest(by_exit, closed) is some(length) {
         lengths.push(length.ceil_div(1024))
         if length > limit * 1024 { faults.push("over limit {point}") }
@@ -74,6 +75,8 @@ fn expect_plain_report(plan: Plan) {
 
     title = if closed is some(exit) { "{plan.exits[exit].name} closed" } else { "All exits open" }
     longest = lengths.max().map(length => "{length}") else "-"
+    sorted = limits.keys().sorted()
+    limit = if sorted is [only] { "{only}" } else { "{sorted[0]}-{sorted[sorted.size - 1]}" }
     unreachable = walks.size - lengths.size
     outcome = if faults.is_empty() { "pass" } else { "FAIL" }
     expect lines[1 + number]
@@ -92,6 +95,12 @@ test "the report has the plain version's failing points, totals and verdict" (
   set_time_limit(120s)
   var rng = random.new(seed)
   expect_plain_report(sketches.any_plan(edit rng, scale, 6))
+}
+
+test "so it does with rooms" (seed: u32, scale: Scale) {
+  set_time_limit(120s)
+  var rng = random.new(seed)
+  expect_plain_report(sketches.any_plan_with_rooms(edit rng, scale, 6))
 }
 
 test "so it does across patches and bands, whichever limit is the greater" {

@@ -1,10 +1,11 @@
-// Shades each sampled point by its share of the limit, in every check at once.
+// Shades each sampled point by its share of its own limit, in every check at once.
 import masks
 import ./lengths { ticks_per_unit }
 import ./patches { Area, Patch, exit_in, no_way, not_sampled, patch_side }
-import ./plans { Distance, Plan }
+import ./plans { Distance }
 import ./sight_lines { each_bit }
 import ./walks { ExitId }
+import ./zonings { Zoning }
 
 // The color of a sampled point. The first four are quarters of the limit.
 pub table Shade  | color: Str | meaning: Str {
@@ -36,33 +37,26 @@ pub type Palette = all_open | undisturbed | closed(ExitId)
 type Change { column: u32, levels: u16, exit: i32 }
 
 // The shades of one band, and the exits that are the nearest to any of its points.
-pub type Shading {
-  limit: Distance,
-  limit_closed: Distance,
-  rows: List<List<Change>> = [],
-  pub readonly exits: Set<ExitId> = Set(),
-}
+pub type Shading { rows: List<List<Change>> = [], pub readonly exits: Set<ExitId> = Set() }
 
-pub fn Shading.new(plan: Plan) -> Shading {
-  Shading { limit: plan.limit, limit_closed: plan.limit_closed }
-}
+pub fn Shading.new() -> Shading { Shading {} }
 
 // Patches are added from left to right.
-pub simd fn Shading.add(edit self, area: Area, patch: Patch) {
+pub simd fn Shading.add(edit self, area: Area, patch: Patch, zoning: Zoning) {
   @rows.grow_to(area.rows, List<Change>())
-  (limit, limit_closed) = (@limit, @limit_closed)
 
   // A tone is a point's levels and its exit in one number. Each row's come after its last before.
   var tones = [0; patch_side * (patch_side + 1)]
   for row in 0..patch_side {
+    in_force = zoning.row(row)
     var found = [0; patch_side]
     for column in 0..patch_side {
       at = row * patch_side + column
-      (best, backup) = (patch.best[at], patch.backup[at])
+      (best, backup, limits) = (patch.best[at], patch.backup[at], in_force.at(column))
       found[column] = (exit_in(patch.best_tag[at]) << 9)
-        | level_of(best, limit)
-        | (level_of(best, limit_closed) << 3)
-        | (level_of(backup, limit_closed) << 6)
+        | level_of(best, limits.all_open)
+        | (level_of(best, limits.one_closed) << 3)
+        | (level_of(backup, limits.one_closed) << 6)
     }
 
     for column in 0..patch_side { tones[row * (patch_side + 1) + 1 + column] = found[column] }

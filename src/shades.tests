@@ -1,4 +1,5 @@
 import random
+import ./footprints
 import ./plain
 import ./samples
 import ./sketches { Scale }
@@ -17,14 +18,19 @@ test "a walk is shaded by its share of the limit" {
 }
 
 test "runs match the shade of each point" (seed: u32, scale: Scale) {
+  set_time_limit(120s)
   var rng = random.new(seed)
-  var plan = sketches.any_plan(edit rng, scale, 8)
+  var plan = sketches.any_plan_with_rooms(edit rng, scale, 8)
   plan.spacing = max(plan.spacing / rng.between(1, 4), 1)
   survey = Survey(plan)
   points = samples.of(survey)
   shadings = List.filled_by(survey.band_count(), band => {
-    var shading = Shading(plan)
-    survey.each_patch(band, (area, patch) => shading.add(area, patch))
+    var shading = Shading()
+    by_patch = footprints.in_band(survey.grid, plan.rooms, band)
+    survey.each_patch(band, (area, patch) => {
+      shading.add(area, patch, Zoning(plan, by_patch[area.left / patch_side]))
+    })
+
     shading
   })
 
@@ -32,9 +38,12 @@ test "runs match the shade of each point" (seed: u32, scale: Scale) {
   if columns == 0 { return }
   for closed in plain.closures(plan.exits.size) {
     palette: Palette = if closed is some(exit) { :closed(exit) } else { :all_open }
-    limit = if closed is none { plan.limit } else { plan.limit_closed }
     var shades = List<Shade?>.filled(survey.grid.count(), none)
-    for (index, choices) in points { shades[index] = plain_shade(choices.shortest(closed), limit) }
+    for (index, choices) in points {
+      limit = plain.limit_at(plan, survey.grid.point(index), closed)
+      shades[index] = plain_shade(choices.shortest(closed), limit)
+    }
+
     for row in 0..survey.grid.rows.count {
       var expected = List<(Shade, Int, Int)>(), found = List<(Shade, Int, Int)>(), column = 0
       for run in shades[row * columns..(row + 1) * columns].chunks_by(shade => shade) {

@@ -2,20 +2,22 @@
 import masks
 import ./grids { Grid }
 import ./lengths { Ticks }
-import ./listings { Limits, Listing, samples_in }
+import ./listings { Listing, have_own_limits, samples_in }
 import ./patches { Area, Patch, exit_in, no_way, not_sampled, patch_side, patch_size }
+import ./plans { Plan }
 import ./walks { ExitId, Walk }
+import ./zonings { LimitRanges, Zoning }
 
 // A sampled point's index, and its walk.
 pub data Escape { index: Size, walk: Walk }
 
 // The longest walk to each exit, and the longest to each from the points whose nearest is a certain
 // other one. The key is that other exit, and the walk's own. Of equal walks, the first point's is
-// kept.
-pub type Records { escapes: Map<(ExitId?, ExitId), Escape> }
+// kept. `limits` is what the sampled points are held to.
+pub type Records { escapes: Map<(ExitId?, ExitId), Escape>, pub readonly limits: LimitRanges }
   claim every key, escape in @escapes { escape.walk.exit == key.1 }
 
-pub fn Records.new() -> Records { Records { escapes: Map() } }
+pub fn Records.new() -> Records { Records { escapes: Map(), limits: LimitRanges {} } }
 
 fn Escape.beats(self, other: Escape) -> Bool {
   (@walk.length, other.index) > (other.walk.length, @index)
@@ -28,6 +30,7 @@ fn Records.add(edit self, closed: ExitId?, escape: Escape) {
 
 pub fn Records.add_all(edit self, other: Records) {
   for (closed, _), escape in other.escapes { @add(closed, escape) }
+  @limits.add_all(other.limits)
 }
 
 // The longest walk to each exit that any point uses, with the very longest first.
@@ -48,7 +51,6 @@ pub fn Records.longest(self, closed: ExitId?) -> List<Escape> {
 // What's kept about one band, which starts at the row `bottom`.
 pub type Tally {
   pub readonly grid: Grid,
-  pub readonly limits: Limits,
   pub readonly bottom: Int,
   pub readonly rows: List<Listing>,
   pub readonly records: Records,
@@ -56,8 +58,7 @@ pub type Tally {
   // There's a listing for each of its rows.
   claim @bottom >= 0, @rows.size == min(@grid.rows.count - @bottom, patch_side)
   claim every row, listing in @rows {
-    listing.limits == @limits
-      and listing.columns == @grid.columns.count
+    listing.columns == @grid.columns.count
       and listing.first == (@bottom + row) * @grid.columns.count
   }
 
@@ -66,17 +67,17 @@ pub spec fn Tally.has_reached(self, column: Int) -> Bool {
   every listing in @rows { listing.samples.size == column }
 }
 
-pub fn Tally.new(limits: Limits, grid: Grid, band: Size) -> Tally {
+pub fn Tally.new(grid: Grid, band: Size) -> Tally {
   require band * patch_side < grid.rows.count
-  claim result.grid == grid, result.limits == limits, result.bottom == band * patch_side
+  claim result.grid == grid, result.bottom == band * patch_side
   claim result.has_reached(0)
 
   bottom = band * patch_side
   rows = List.filled_by(min(grid.rows.count - bottom, patch_side), row => {
-    Listing(limits, grid.columns.count, grid.index(0, bottom + row))
+    Listing(grid.columns.count, grid.index(0, bottom + row))
   })
 
-  Tally { grid, limits, bottom, rows, records: Records() }
+  Tally { grid, bottom, rows, records: Records() }
 }
 
 // A number for a point's two nearest exits. It's 0 if it has none.
@@ -85,41 +86,41 @@ inline fn pair_at(patch: Patch, at: Int) -> Int {
 }
 
 // Patches are added from left to right.
-pub simd fn Tally.add(edit self, area: Area, patch: Patch) {
+pub simd fn Tally.add(edit self, area: Area, patch: Patch, zoning: Zoning) {
   // It's the next patch of this band.
   proved require area.bottom == @bottom, area.rows == @rows.size, @has_reached(area.left)
   proved require 0 <= area.columns <= patch_side, area.left + area.columns <= @grid.columns.count
 
   // Each of its points goes to the listing of its own row.
-  claim @grid == old @grid, @limits == old @limits, @bottom == old @bottom
+  claim @grid == old @grid, @bottom == old @bottom
   claim every row, listing in @rows {
-    listing.samples == (old @rows)[row].samples + samples_in(patch, row, area.columns)
+    listing.samples == (old @rows)[row].samples + samples_in(patch, zoning, row, area.columns)
   }
 
-  @records.add_patch(@grid, area, patch)
+  @records.add_patch(@grid, area, patch, zoning)
   for row in 0..area.rows {
     invariant @rows.size == old @rows.size
     invariant every other, listing in @rows {
       listing.extends(
         (old @rows)[other],
-        if other < row { samples_in(patch, other, area.columns) } else { [] },
+        if other < row { samples_in(patch, zoning, other, area.columns) } else { [] },
       )
     }
 
-    @rows[row].add_row(patch, row, area.columns)
+    @rows[row].add_row(patch, zoning, row, area.columns)
   }
 }
 
 // Puts together the tallies of all the grid's bands.
-pub fn join(limits: Limits, grid: Grid, take tallies: List<Tally>) -> (Listing, Records) {
+pub fn join(plan: Plan, grid: Grid, take tallies: List<Tally>) -> (Listing, Records) {
   proved require tallies.size == grid.rows.count.ceil_div(patch_side)
-  proved require every band, tally in tallies { tally.is_whole(limits, grid, band) }
+  proved require every band, tally in tallies { tally.is_whole(plan, grid, band) }
 
-  // The listing has every point of the grid.
-  claim result.0.limits == limits, result.0.columns == grid.columns.count
+  // The listing has every point of the grid, with its own limits.
+  claim have_own_limits(result.0.samples, plan), result.0.columns == grid.columns.count
   claim result.0.first == 0, result.0.end == grid.rows.count * grid.columns.count
 
-  var listing = Listing(limits, grid.columns.count, 0), records = Records()
+  var listing = Listing(grid.columns.count, 0), records = Records()
   for band, tally in take tallies {
     invariant listing.end == min(band * patch_side, grid.rows.count) * grid.columns.count
 
@@ -136,14 +137,16 @@ pub fn join(limits: Limits, grid: Grid, take tallies: List<Tally>) -> (Listing, 
 }
 
 // It has had every point of this band.
-pub spec fn Tally.is_whole(self, limits: Limits, grid: Grid, band: Int) -> Bool {
+pub spec fn Tally.is_whole(self, plan: Plan, grid: Grid, band: Int) -> Bool {
   @grid == grid
-    and @limits == limits
+    and (every listing in @rows { have_own_limits(listing.samples, plan) })
     and @bottom == band * patch_side
     and @has_reached(grid.columns.count)
 }
 
-inline fn Records.add_patch(edit self, grid: Grid, area: Area, patch: Patch) {
+inline fn Records.add_patch(edit self, grid: Grid, area: Area, patch: Patch, zoning: Zoning) {
+  @limits.add_patch(patch, zoning)
+
   // Each pass takes the points with one pair of exits, and finds the next pair down.
   var pair = 0
   for at in 0..patch_size { pair = max(pair, pair_at(patch, at)) }
