@@ -41,6 +41,9 @@ test "each faulty point is in one run, and no run leaves its row" (seed: u32, sc
   points = samples.of(survey)
   if points.is_empty() { return }
 
+  plan.rooms.retain(
+    room => points.any(((index, _)) => room.outline.covers(survey.grid.point(index)))
+  )
   checks = Inspection(plan, 1_000_000, is_drawn: false).checks
   expect checks.map(check => check.closed) == plain.closures(plan.exits.size)
   for check in checks {

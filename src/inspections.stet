@@ -7,6 +7,7 @@ import ./lengths { ticks_per_unit }
 import ./listings { Sample, have_own_limits }
 import ./patches { patch_side }
 import ./plans { Mistake, Plan }
+import ./room_tallies { RoomTally }
 import ./routes { Routes }
 import ./scenes { Scene }
 import ./shades { Shading }
@@ -66,16 +67,24 @@ pub fn Inspection.new(take plan: Plan, max_points: Int, is_drawn: Bool) -> Inspe
     parallel.filled_by(survey.band_count(), band => inspect_band(plan, survey, band, is_drawn))
 
   var tallied = List<Tally>(), shadings = List<Shading>()
-  for band, (tally, shading) in take bands {
+  var rooms = List.filled(plan.rooms.size, RoomTally())
+  for band, (tally, shading, in_band) in take bands {
     invariant tallied.size == band
     invariant every done, each in tallied { each.is_whole(plan, survey.grid, done) }
 
     tallied.push(tally)
     if is_drawn { shadings.push(shading) }
+    for room, part in in_band { rooms[room].add_all(part) }
   }
 
   (listing, records) = tallies.join(plan, survey.grid, tallied)
   if listing.sampled_count == 0 { fail nothing_sampled() }
+  if rooms.find_where(room => not room.has_points()) is some(room) {
+    fail Mistake {
+      line: plan.rooms[room].line,
+      message: "no point of the grid is on open floor in this room: space it closer",
+    }
+  }
 
   results = checks.run_all(plan.exits.size, listing, records)
   var routes = survey.into_routes()
@@ -104,10 +113,17 @@ fn nothing_sampled() -> Mistake {
   Mistake { line: none, message: "no point of the grid is on open floor: space it closer" }
 }
 
-fn inspect_band(plan: Plan, survey: Survey, band: Size, is_drawn: Bool) -> (Tally, Shading) {
+// The band's rooms are by their positions in the plan.
+fn inspect_band(
+  plan: Plan,
+  survey: Survey,
+  band: Size,
+  is_drawn: Bool,
+) -> (Tally, Shading, Map<Size, RoomTally>) {
   claim result.0.is_whole(plan, survey.grid, band)
 
   var tally = Tally(survey.grid, band), shading = Shading()
+  var rooms = Map<Size, RoomTally>()
   var by_patch = footprints.in_band(survey.grid, plan.rooms, band)
   spec var done = 0
   survey.each_patch(band, (area, patch) => {
@@ -121,11 +137,16 @@ fn inspect_band(plan: Plan, survey: Survey, band: Size, is_drawn: Bool) -> (Tall
     zoning = Zoning(plan, by_patch[area.left / patch_side].take())
     tally.add(area, patch, zoning)
     if is_drawn { shading.add(area, patch, zoning) }
+    for footprint in zoning.footprints {
+      edit room = rooms.get_or_insert(footprint.room, RoomTally())
+      room.add(survey.grid, area, patch, zoning, footprint)
+    }
+
     spec done += 1
   })
 
   shading.finish()
-  (tally, shading)
+  (tally, shading, rooms)
 }
 
 pub fn Inspection.passes(self) -> Bool {

@@ -71,6 +71,10 @@ table fault_for(digit: u8) -> Fault? {
   else => :unreachable
 }
 
+pub inline fn fault_of(length: Int, limit: Distance) -> Fault? {
+  fault_for(digit_for(length, limit))
+}
+
 // Neighbors in one row of the grid that have the same nearest exit, and fare alike in every check.
 // `best` and `backup` are the longest of those walks, and `end` is just past the last index.
 pub data Stretch { first: Size, end: Size, exit: i32, outcome: Outcome, best: Ticks, backup: Ticks }

@@ -202,6 +202,29 @@ test "a room with no colon, or with another's name, is refused" with scenarios {
   })
 }
 
+test "the first room with no sampled point is refused, unless the floor has none" with scenarios {
+  text = """
+    unit mm
+    floor 0,0 12000,8000
+    wall 600,0 600,3000 1400,3000 1400,0
+    exit Front 0,6000
+    exit Yard 12000,4000
+    room Hall: 0,0 12000,8000
+    room Cupboard: 600,0 1400,3000
+    limit 30000
+    grid 1000
+
+    """
+  with_tool(() => {
+    expect run_command(each("", "--svg new.svg"), input: text + each("", "room Away: -9,-9 -5,-5"))
+      == refusal("line 7: no point of the grid is on open floor in this room: space it closer")
+    expect read_file("new.svg") is none
+    expect run_command("", input: text + "furniture 0,0 12000,8000")
+      == refusal("no point of the grid is on open floor: space it closer")
+    expect run_command("", input: text.replace("grid 1000", "grid 500")).exit_code == 1
+  })
+}
+
 const not_a_picture = "the picture would overwrite a file that isn't a picture"
 
 fn picture_of(text: Str) -> List<u8> {

@@ -49,13 +49,27 @@ fn plain_walks(plan: Plan) -> List<(Point, List<Int?>)> {
   walks
 }
 
-fn expect_plain_report(plan: Plan) {
+fn refused_line(plan: Plan) -> Int? {
+  _ = Inspection(plan, 1_000_000, is_drawn: false) catch mistake { return mistake.line }
+  none
+}
+
+fn expect_plain_report(take given: Plan) {
+  var plan = given
   walks = plain_walks(plan)
-  inspection = Inspection(plan, 1_000_000, is_drawn: false) catch _ {
-    expect walks.is_empty()
+  if walks.is_empty() {
+    expect Inspection(plan, 1_000_000, is_drawn: false) fails Mistake { line: none, .. }
     return
   }
 
+  // The first room that has no point is refused, until there are none of those left.
+  while plan.rooms.find_where(room => not walks.any(((point, _)) => room.outline.covers(point)))
+      is some(empty) {
+    expect refused_line(plan) == plan.rooms[empty].line
+    _ = plan.rooms.remove(empty)
+  }
+
+  inspection = Inspection(plan, 1_000_000, is_drawn: false)
   lines = summary(inspection).lines().map(line => line.words().list().join(" "))
   var failed = 0
   for number, closed in plain.closures(plan.exits.size) {

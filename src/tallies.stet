@@ -19,7 +19,7 @@ pub type Records { escapes: Map<(ExitId?, ExitId), Escape>, pub readonly limits:
 
 pub fn Records.new() -> Records { Records { escapes: Map(), limits: LimitRanges {} } }
 
-fn Escape.beats(self, other: Escape) -> Bool {
+pub inline fn Escape.beats(self, other: Escape) -> Bool {
   (@walk.length, other.index) > (other.walk.length, @index)
 }
 
