@@ -7,6 +7,7 @@ import ./lengths { ticks_per_unit }
 import ./listings { Sample, have_own_limits }
 import ./patches { patch_side }
 import ./plans { Mistake, Plan }
+import ./room_checks { RoomCheck }
 import ./room_tallies { RoomTally }
 import ./routes { Routes }
 import ./scenes { Scene }
@@ -16,14 +17,16 @@ import ./tallies { Tally }
 import ./walks { ExitId }
 import ./zonings { Zoning }
 
-// The first check has every exit open, and each of the others has one closed. There's a shading for
-// each band of the grid, if the inspection is to be drawn.
+// The first check has every exit open, and each of the others has one closed. `rooms` has two
+// checks for each of the plan's rooms. There's a shading for each band of the grid, if the
+// inspection is to be drawn.
 pub type Inspection {
   pub readonly plan: Plan,
   pub readonly grid: Grid,
   pub readonly sampled_count: Int,
   pub readonly routes: Routes,
   pub readonly checks: List<Check>,
+  pub readonly rooms: List<[RoomCheck; 2]>,
   pub readonly shadings: List<Shading>,
   samples: ProofOnly<List<Sample>>,
 }
@@ -87,6 +90,7 @@ pub fn Inspection.new(take plan: Plan, max_points: Int, is_drawn: Bool) -> Inspe
   }
 
   results = checks.run_all(plan.exits.size, listing, records)
+  by_room = parallel.map(rooms, room => room_checks.of(room, plan.exits.size))
   var routes = survey.into_routes()
 
   // The report shows each check's longest walk, and the picture shows its longest to each exit.
@@ -103,6 +107,7 @@ pub fn Inspection.new(take plan: Plan, max_points: Int, is_drawn: Bool) -> Inspe
     sampled_count: listing.sampled_count,
     routes,
     checks: results,
+    rooms: by_room,
     shadings,
     samples: listing.samples,
   }
@@ -185,6 +190,6 @@ spec fn is_within(samples: [Sample], closed: ExitId?) -> Bool {
   every sample in samples { sample.shortest(closed) <= sample.allowed(closed) }
 }
 
-pub fn Inspection.title(self, check: Check) -> Text {
-  if check.closed is some(exit) { "{@plan.exits[exit].name} closed" } else { "All exits open" }
+pub fn Inspection.title(self, closed: ExitId?) -> Text {
+  if closed is some(exit) { "{@plan.exits[exit].name} closed" } else { "All exits open" }
 }

@@ -17,7 +17,7 @@ import ./report
 data Options {
   plan: cli.File?,
   svg: cli.File?,  // draw the longest walks in this file
-  summary: Bool,   // print only the table of results
+  summary: Bool,   // print only the tables of results
   // refuse a larger grid, which is usually a mistake in the spacing
   max_points: PointCount = 25_000_000,
 }
@@ -84,6 +84,7 @@ fn publish(inspection: Inspection, options: Options) {
       for check in inspection.checks { report.details(inspection, check, print) }
     }
 
+    print(report.room_table(inspection))
     print(report.summary(inspection))
   })
 }

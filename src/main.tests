@@ -225,6 +225,75 @@ test "the first room with no sampled point is refused, unless the floor has none
   })
 }
 
+test "a room's limit may be above the floor's, and may be for just one kind of check"
+    with scenarios {
+  text = """
+    floor 0,0 20,2
+    exit West 0,1
+    exit East 20,1
+    limit 5
+    limit-closed 14
+    grid 2
+    room Hall: 6,0 14,2 limit-closed 13 limit 9
+    room Porch: 0,0 6,2 limit-closed 19
+    room East: 14,0 20,2 limit 19
+    """
+  expected = """
+    Room   Check           Limit  Longest  Over limit  Unreachable  Result
+    Hall   All exits open      9        9           0            0  pass
+    Hall   West closed        13       13           0            0  pass
+    Porch  All exits open      5        5           0            0  pass
+    Porch  West closed        19       19           0            0  pass
+    East   All exits open     19        5           0            0  pass
+    East   East closed        19       19           0            0  pass
+
+    Check           Limit  Longest  Over limit  Unreachable  Result
+    All exits open   5-19        9           0            0  pass
+    West closed     13-19       19           0            0  pass
+    East closed     13-19       19           0            0  pass
+
+    PASS: 10 points sampled, 2 units apart.
+
+    """
+  with_tool(() => {
+    expect run_command("--summary", input: text) == CommandResult { stdout: expected }
+  })
+}
+
+test "rooms may overlap, and each has the points on its outline" with scenarios {
+  text = """
+    room Tenant 1,2: -5,-5 25,5
+    room Store: 6,0 14,2 limit 30
+    room  Gas   cage : 7,1 9,1 8,5 limit-closed 12 limit 7 # two points on its outline
+    floor 0,0 20,2
+    exit West 0,1
+    exit East 20,1
+    limit 5
+    limit-closed 19
+    grid 2
+    """
+  expected = """
+    Room        Check           Limit  Longest  Over limit  Unreachable  Result
+    Tenant 1,2  All exits open   5-30        9           1            0  FAIL
+    Tenant 1,2  West closed     12-30       19           1            0  FAIL
+    Store       All exits open   7-30        9           1            0  FAIL
+    Store       West closed     12-30       13           1            0  FAIL
+    Gas cage    All exits open      7        9           1            0  FAIL
+    Gas cage    West closed        12       13           1            0  FAIL
+
+    Check           Limit  Longest  Over limit  Unreachable  Result
+    All exits open   5-30        9           1            0  FAIL
+    West closed     12-30       19           1            0  FAIL
+    East closed     12-30       19           0            0  pass
+
+    FAIL in 2 of 3 checks: 10 points sampled, 2 units apart.
+
+    """
+  with_tool(() => {
+    expect run_command("--summary", input: text) == CommandResult { exit_code: 1, stdout: expected }
+  })
+}
+
 const not_a_picture = "the picture would overwrite a file that isn't a picture"
 
 fn picture_of(text: Str) -> List<u8> {

@@ -126,7 +126,7 @@ pub fn Picture.panel(self, number: Size) -> Panel {
   step = F64(columns.spacing) * frame.scale
   (left, bottom) = (frame.x(columns.at(0)) - step / 2.0, frame.y(rows.at(0)))
   under: Html = """
-    <g transform='translate(0 {F64(number) * frame.panel_height()})'><text x="{margin}" y="42" font-size="22" font-weight="bold">{inspection.title(check)}:
+    <g transform='translate(0 {F64(number) * frame.panel_height()})'><text x="{margin}" y="42" font-size="22" font-weight="bold">{inspection.title(check.closed)}:
     <tspan dx="8" fill="{color}">{verdict}</tspan>
     <tspan dx="12" font-size="15" font-weight="normal">limit {check.limit} {inspection.plan.unit}</tspan></text>
     <g clip-path="url(#floor)"><g transform="matrix({step} 0 0 {-step} {left} {bottom})" shape-rendering="crispEdges">

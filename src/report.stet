@@ -3,11 +3,13 @@ import unicode
 import ./checks { Check, Run }
 import ./inspections { Inspection }
 import ./lengths { whole_units }
+import ./room_tallies { Totals }
+import ./zonings { LimitRange }
 
 // The check's longest walk, and then all the points that fail it, a run on each line.
 pub fn details<E>(inspection: Inspection, check: Check, print: fn([u8]) fails E) {
   Inspection { plan, grid, routes, .. } = inspection
-  print("{inspection.title(check)}\n")
+  print("{inspection.title(check.closed)}\n")
   if check.longest.first() is some(escape) {
     route = routes.follow(grid.point(escape.index), escape.walk)
     length = whole_units(escape.walk.length)
@@ -30,22 +32,45 @@ fn run_line(inspection: Inspection, run: Run) -> Text {
   }
 }
 
+const headings: List<Text> = ["Check", "Limit", "Longest", "Over limit", "Unreachable", "Result"]
+
+fn cells(title: Str, limit: LimitRange, totals: Totals) -> List<Text> {
+  [
+    title,
+    "{limit}",
+    totals.longest.map(escape => "{whole_units(escape.walk.length)}") else "-",
+    "{totals.over_limit}",
+    "{totals.unreachable}",
+    if totals.passes() { "pass" } else { "FAIL" },
+  ]
+}
+
+// Two rows for each room, and a blank line. It's empty if there are no rooms.
+pub fn room_table(inspection: Inspection) -> Text {
+  if inspection.rooms.is_empty() { return "" }
+
+  var rows: List<List<Text>> = [["Room"] + headings]
+  for number, room in inspection.plan.rooms {
+    for check in inspection.rooms[number] {
+      rows.push([room.name] + cells(inspection.title(check.closed), check.limit, check.totals))
+    }
+  }
+
+  unicode.format_table(rows, [:left, :left, :right, :right, :right, :right]) + "\n"
+}
+
 // A row for each check, and the verdict.
 pub fn summary(inspection: Inspection) -> Text {
   Inspection { plan, checks, .. } = inspection
-  var rows: List<List<Text>> = [
-    ["Check", "Limit", "Longest", "Over limit", "Unreachable", "Result"],
-  ]
+  var rows: List<List<Text>> = [headings]
   for check in checks {
-    longest = check.longest.first().map(escape => "{whole_units(escape.walk.length)}")
-    rows.push([
-      inspection.title(check),
-      "{check.limit}",
-      longest else "-",
-      "{check.count(:over_limit)}",
-      "{check.count(:unreachable)}",
-      if check.passes() { "pass" } else { "FAIL" },
-    ])
+    totals = Totals {
+      over_limit: check.count(:over_limit),
+      unreachable: check.count(:unreachable),
+      longest: check.longest.first(),
+    }
+
+    rows.push(cells(inspection.title(check.closed), check.limit, totals))
   }
 
   sampled = inspection.sampled_count.with_noun("point", "points")

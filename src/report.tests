@@ -49,6 +49,49 @@ fn plain_walks(plan: Plan) -> List<(Point, List<Int?>)> {
   walks
 }
 
+// One check of some points, with a line for each that fails. `longest` is -1 if none has a walk.
+type PlainRow { text: Text, faults: List<Text>, unreachable: Int, over_limit: Int, longest: Int }
+
+fn plain_row(plan: Plan, walks: [(Point, List<Int?>)], closed: u32?) -> PlainRow {
+  var faults = List<Text>(), lengths = List<Int>(), limits = Set<Int>()
+  for (point, by_exit) in walks {
+    limit = plain.limit_at(plan, point, closed)
+    limits.add(limit)
+    if plain.shortest(by_exit, closed) is some(length) {
+      lengths.push(length.ceil_div(1024))
+      if length > limit * 1024 { faults.push("over limit {point}") }
+    } else {
+      faults.push("unreachable {point}")
+    }
+  }
+
+  title = if closed is some(exit) { "{plan.exits[exit].name} closed" } else { "All exits open" }
+  longest = lengths.max().map(length => "{length}") else "-"
+  sorted = limits.keys().sorted()
+  limit = if sorted is [only] { "{only}" } else { "{sorted[0]}-{sorted[sorted.size - 1]}" }
+  unreachable = walks.size - lengths.size
+  over_limit = faults.size - unreachable
+  outcome = if faults.is_empty() { "pass" } else { "FAIL" }
+  text = "{title} {limit} {longest} {over_limit} {unreachable} {outcome}"
+  PlainRow { text, faults, unreachable, over_limit, longest: lengths.max() else -1 }
+}
+
+fn lines_in(text: Str) -> List<Text> { text.lines().map(line => line.words().list().join(" ")) }
+
+fn expect_plain_rooms(inspection: Inspection, walks: [(Point, List<Int?>)]) {
+  plan = inspection.plan
+  lines = lines_in(room_table(inspection))
+  expect lines.size == if plan.rooms.is_empty() { 0 } else { 2 * plan.rooms.size + 2 }
+  for number, room in plan.rooms {
+    own = walks.filter(((point, _)) => room.outline.covers(point))
+    rows = plain.closures(plan.exits.size).map(closed => plain_row(plan, own, closed))
+    worst = rows[1..].sorted_by(row => (-row.unreachable, -row.over_limit, -row.longest))[0]
+    printed = lines[2 * number + 1..2 * number + 3]
+    expect printed == ["{room.name} {rows[0].text}", "{room.name} {worst.text}"]
+    expect printed.all(line => line.ends_with("pass")) == rows.all(row => row.faults.is_empty())
+  }
+}
+
 fn refused_line(plan: Plan) -> Int? {
   _ = Inspection(plan, 1_000_000, is_drawn: false) catch mistake { return mistake.line }
   none
@@ -70,33 +113,16 @@ fn expect_plain_report(take given: Plan) {
   }
 
   inspection = Inspection(plan, 1_000_000, is_drawn: false)
-  lines = summary(inspection).lines().map(line => line.words().list().join(" "))
+  lines = lines_in(summary(inspection))
   var failed = 0
   for number, closed in plain.closures(plan.exits.size) {
-    var faults = List<Text>(), lengths = List<Int>(), limits = Set<Int>()
-    for (point, by_exit) in walks {
-      limit = plain.limit_at(plan, point, closed)
-      limits.add(limit)
-      if plain.shortest(by_exit, closed) is some(length) {
-        lengths.push(length.ceil_div(1024))
-        if length > limit * 1024 { faults.push("over limit {point}") }
-      } else {
-        faults.push("unreachable {point}")
-      }
-    }
-
-    expect printed_faults(inspection, inspection.checks[number]) == faults
-
-    title = if closed is some(exit) { "{plan.exits[exit].name} closed" } else { "All exits open" }
-    longest = lengths.max().map(length => "{length}") else "-"
-    sorted = limits.keys().sorted()
-    limit = if sorted is [only] { "{only}" } else { "{sorted[0]}-{sorted[sorted.size - 1]}" }
-    unreachable = walks.size - lengths.size
-    outcome = if faults.is_empty() { "pass" } else { "FAIL" }
-    expect lines[1 + number]
-      == "{title} {limit} {longest} {faults.size - unreachable} {unreachable} {outcome}"
-    failed += Int(not faults.is_empty())
+    row = plain_row(plan, walks, closed)
+    expect printed_faults(inspection, inspection.checks[number]) == row.faults
+    expect lines[1 + number] == row.text
+    failed += Int(not row.faults.is_empty())
   }
+
+  expect_plain_rooms(inspection, walks)
 
   ending = if failed == 0 { "PASS" } else { "FAIL in {failed} of {plan.exits.size + 1} checks" }
   expect lines[lines.size - 1].starts_with("{ending}: {walks.size.with_commas()} point")
@@ -123,4 +149,27 @@ test "so it does across patches and bands, whichever limit is the greater" {
   floor = "floor 0,0 70,68\nwall 30,0 30,50\nexit A 0,10\nexit B 70,60\ngrid 2"
   closet = each("", "wall 60,0 60,10 70,10")
   expect_plain_report(plans.read("{floor}\n{closet}\nlimit {limit}\nlimit-closed {limit_closed}"))
+}
+
+test "so it does with rooms across patches and bands, in either order" {
+  set_time_limit(120s)
+  floor =
+    "floor 0,0 70,68\nwall 30,0 30,50\nwall 60,0 60,10 70,10\nlimit 40\nlimit-closed 70\ngrid 2"
+  lines = """
+    exit A 0,10
+    exit B 70,60
+    room All: -9,-9 99,99
+    room Wing: 21,1 69,67 21,67 limit 60
+    room Store: 50,50 70,68 limit 9 limit-closed 200
+    room Closet: 60,0 70,10 limit-closed 5
+    """.lines()
+  expect_plain_report(plans.read("{floor}\n{each(lines, lines.reversed()).join("\n")}"))
+}
+
+test "of closed exits whose longest walks are printed alike, the first is the worst" {
+  // The walk to Near is 9 units and a bit, and the walk to Far is 10.
+  exits = each("exit Near 0,2\nexit Far 19,1", "exit Far 19,1\nexit Near 0,2")
+  plan = plans.read("floor 0,0 19,2\n{exits}\nlimit 20\ngrid 2\nroom Desk: 8,0 10,2")
+  expect lines_in(room_table(Inspection(plan, 100, is_drawn: false)))[2]
+    == "Desk {plan.exits[0].name} closed 20 10 0 0 pass"
 }

@@ -1,0 +1,43 @@
+// Chooses the two checks that the report gives for each room.
+import ./lengths { whole_units }
+import ./room_tallies { RoomTally, Totals }
+import ./walks { ExitId }
+import ./zonings { LimitRange }
+
+// One check, of just a room's own points.
+pub data RoomCheck { closed: ExitId?, limit: LimitRange, totals: Totals }
+
+// The check with every exit open, and the worst of those with one closed.
+pub fn of(room: RoomTally, exit_count: Size) -> [RoomCheck; 2] {
+  require exit_count > 0
+
+  // Both pass exactly if the room passes every check.
+  claim (result[0].totals.passes() and result[1].totals.passes())
+    == (room.totals(none).passes()
+      and every exit in 0..exit_count { room.totals(u32(exit)).passes() })
+
+  [check(room, none), check(room, worst_exit(room, exit_count))]
+}
+
+fn check(room: RoomTally, closed: ExitId?) -> RoomCheck {
+  RoomCheck { closed, limit: room.limits.while_closed(closed), totals: room.totals(closed) }
+}
+
+// The exit whose closing is worst for the room. Of equals, it's the first.
+fn worst_exit(room: RoomTally, exit_count: Size) -> ExitId {
+  require exit_count > 0
+
+  var worst: ExitId = 0, its_severity = severity(room.totals(0))
+  for exit in 1..exit_count {
+    next = severity(room.totals(u32(exit)))
+    if next > its_severity { (worst, its_severity) = (u32(exit), next) }
+  }
+
+  worst
+}
+
+// Walks that are printed alike count as equal.
+fn severity(totals: Totals) -> (Int, Int, Int) {
+  longest = totals.longest.map(escape => whole_units(escape.walk.length)) else -1
+  (totals.unreachable, totals.over_limit, longest)
+}
