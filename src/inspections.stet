@@ -93,13 +93,12 @@ pub fn Inspection.new(take plan: Plan, max_points: Int, is_drawn: Bool) -> Inspe
   by_room = parallel.map(rooms, room => room_checks.of(room, plan.exits.size))
   var routes = survey.into_routes()
 
-  // The report shows each check's longest walk, and the picture shows its longest to each exit.
-  shown = if is_drawn { plan.exits.size } else { 1 }
-  if results.any(
-    check => check.longest.first_items(shown).any(escape => routes.pass_a_fork(escape.walk))
-  ) {
-    routes = Routes.exact(Scene.of(plan))
-  }
+  // The report shows each check's longest walk and those of the rooms that fail, and the picture
+  // shows each check's longest to each exit.
+  per_check = if is_drawn { plan.exits.size } else { 1 }
+  var shown = results.flat_map(check => copy check.longest.first_items(per_check))
+  for pair in by_room { shown.extend(pair.filter_map(check => check.walk_to_show())) }
+  if shown.any(escape => routes.pass_a_fork(escape.walk)) { routes = Routes.exact(Scene.of(plan)) }
 
   Inspection {
     plan,

@@ -82,6 +82,7 @@ fn publish(inspection: Inspection, options: Options) {
   io.with_stdout(print => {
     if not options.summary {
       for check in inspection.checks { report.details(inspection, check, print) }
+      report.room_walks(inspection, print)
     }
 
     print(report.room_table(inspection))

@@ -294,6 +294,161 @@ test "rooms may overlap, and each has the points on its outline" with scenarios 
   })
 }
 
+test "a room that fails by its own limit has its longest walk shown" with scenarios {
+  text = """
+    floor 0,0 12,4
+    wall 4,0 4,4
+    door 4,3 4,4
+    exit East 12,3
+    exit South 9,0
+    limit 20
+    grid 2
+    room Boiler room: 0,0 4,4 limit 9 limit-closed 12
+    room Office: 4,0 12,4
+    """
+  expected = """
+    All exits open
+      longest walk  10 units to South: 1,1 > 4,3 > 9,0
+      over limit    1,1, up to 10 units
+
+    East closed
+      longest walk  10 units to South: 1,1 > 4,3 > 9,0
+
+    South closed
+      longest walk  12 units to East: 1,1 > 4,3 > 12,3
+
+    Boiler room: All exits open
+      longest walk  10 units to South: 1,1 > 4,3 > 9,0
+
+    Room         Check           Limit  Longest  Over limit  Unreachable  Result
+    Boiler room  All exits open      9       10           1            0  FAIL
+    Boiler room  South closed       12       12           0            0  pass
+    Office       All exits open     20        5           0            0  pass
+    Office       South closed       20        8           0            0  pass
+
+    Check           Limit  Longest  Over limit  Unreachable  Result
+    All exits open   9-20       10           1            0  FAIL
+    East closed     12-20       10           0            0  pass
+    South closed    12-20       12           0            0  pass
+
+    FAIL in 1 of 3 checks: 12 points sampled, 2 units apart.
+
+    """
+  with_tool(() => {
+    expect run_command("", input: text) == CommandResult { exit_code: 1, stdout: expected }
+  })
+}
+
+test "a room's worst check has the most unreachable, and a sealed room has no walk" with scenarios {
+  text = """
+    floor 0,0 20,2
+    wall 4,0 4,2
+    wall 6,0 6,2
+    exit Front 20,1
+    exit Side 16,2
+    exit Yard 0,1
+    limit 15
+    limit-closed 10
+    grid 2
+    room Void: 4,0 6,2 limit 100
+    room Wing: 2,0 10,2
+    """
+  expected = """
+    All exits open
+      longest walk  10 units to Side: 7,1 > 16,2
+      unreachable   5,1
+
+    Front closed
+      longest walk  10 units to Side: 7,1 > 16,2
+      unreachable   5,1
+
+    Side closed
+      longest walk  13 units to Front: 7,1 > 20,1
+      unreachable   5,1
+      over limit    7,1 to 9,1 (2 points), up to 13 units
+
+    Yard closed
+      longest walk  10 units to Side: 7,1 > 16,2
+      unreachable   1,1 to 5,1 (3 points)
+
+    Wing: All exits open
+      longest walk  10 units to Side: 7,1 > 16,2
+
+    Wing: Yard closed
+      longest walk  10 units to Side: 7,1 > 16,2
+
+    Room  Check            Limit  Longest  Over limit  Unreachable  Result
+    Void  All exits open     100        -           0            1  FAIL
+    Void  Front closed       100        -           0            1  FAIL
+    Wing  All exits open  15-100       10           0            1  FAIL
+    Wing  Yard closed     10-100       10           0            2  FAIL
+
+    Check            Limit  Longest  Over limit  Unreachable  Result
+    All exits open  15-100       10           0            1  FAIL
+    Front closed    10-100       10           0            1  FAIL
+    Side closed     10-100       13           2            1  FAIL
+    Yard closed     10-100       10           0            3  FAIL
+
+    FAIL in 4 of 4 checks: 10 points sampled, 2 units apart.
+
+    """
+  with_tool(() => {
+    expect run_command("", input: text) == CommandResult { exit_code: 1, stdout: expected }
+  })
+}
+
+test "a line of failing points runs on across rooms" with scenarios {
+  text = """
+    unit m
+    floor 0,0 20,2
+    exit West 0,1
+    exit East 20,2
+    limit 6
+    limit-closed 20
+    grid 2
+    room Lab: 2,0 6,2 limit 4 limit-closed 16
+    room Desk: 8,0 10,2
+    """
+  expected = """
+    All exits open
+      longest walk  10 m to East: 11,1 > 20,2
+      over limit    5,1 to 13,1 (5 points), up to 10 m
+
+    West closed
+      longest walk  20 m to East: 1,1 > 20,2
+      over limit    3,1, up to 18 m
+
+    East closed
+      longest walk  19 m to West: 19,1 > 0,1
+
+    Lab: All exits open
+      longest walk  5 m to West: 5,1 > 0,1
+
+    Lab: West closed
+      longest walk  18 m to East: 3,1 > 20,2
+
+    Desk: All exits open
+      longest walk  9 m to West: 9,1 > 0,1
+
+    Room  Check           Limit  Longest  Over limit  Unreachable  Result
+    Lab   All exits open      4        5           1            0  FAIL
+    Lab   West closed        16       18           1            0  FAIL
+    Desk  All exits open      6        9           1            0  FAIL
+    Desk  West closed        20       12           0            0  pass
+
+    Check           Limit  Longest  Over limit  Unreachable  Result
+    All exits open    4-6       10           5            0  FAIL
+    West closed     16-20       20           1            0  FAIL
+    East closed     16-20       19           0            0  pass
+
+    FAIL in 2 of 3 checks: 10 points sampled, 2 m apart.
+
+    """
+  with_tool(() => {
+    expect run_command("", input: text) == CommandResult { exit_code: 1, stdout: expected }
+  })
+}
+
 const not_a_picture = "the picture would overwrite a file that isn't a picture"
 
 fn picture_of(text: Str) -> List<u8> {

@@ -4,21 +4,32 @@ import ./checks { Check, Run }
 import ./inspections { Inspection }
 import ./lengths { whole_units }
 import ./room_tallies { Totals }
+import ./tallies { Escape }
 import ./zonings { LimitRange }
 
 // The check's longest walk, and then all the points that fail it, a run on each line.
 pub fn details<E>(inspection: Inspection, check: Check, print: fn([u8]) fails E) {
-  Inspection { plan, grid, routes, .. } = inspection
   print("{inspection.title(check.closed)}\n")
-  if check.longest.first() is some(escape) {
-    route = routes.follow(grid.point(escape.index), escape.walk)
-    length = whole_units(escape.walk.length)
-    print("  longest walk  {length} {plan.unit} to {plan.exits[escape.walk.exit].name}: ")
-    print(route.map(point => "{point}").join(" > ") + "\n")
-  }
-
+  if check.longest.first() is some(escape) { print(walk_line(inspection, escape)) }
   for run in check.runs { print(run_line(inspection, run)) }
   print("\n")
+}
+
+// The longest walk for each of the rooms' rows that fails.
+pub fn room_walks<E>(inspection: Inspection, print: fn([u8]) fails E) {
+  for number, room in inspection.plan.rooms {
+    for check in inspection.rooms[number] {
+      escape = check.walk_to_show() else continue
+      print("{room.name}: {inspection.title(check.closed)}\n{walk_line(inspection, escape)}\n")
+    }
+  }
+}
+
+fn walk_line(inspection: Inspection, escape: Escape) -> Text {
+  Inspection { plan, grid, routes, .. } = inspection
+  route = routes.follow(grid.point(escape.index), escape.walk).map(point => "{point}").join(" > ")
+  length = whole_units(escape.walk.length)
+  "  longest walk  {length} {plan.unit} to {plan.exits[escape.walk.exit].name}: {route}\n"
 }
 
 fn run_line(inspection: Inspection, run: Run) -> Text {

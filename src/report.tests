@@ -2,6 +2,7 @@
 import random
 import ./geometry { Point }
 import ./grids { Grid }
+import ./lengths
 import ./plain
 import ./plans { Mistake, Plan }
 import ./sight { Corner }
@@ -50,7 +51,14 @@ fn plain_walks(plan: Plan) -> List<(Point, List<Int?>)> {
 }
 
 // One check of some points, with a line for each that fails. `longest` is -1 if none has a walk.
-type PlainRow { text: Text, faults: List<Text>, unreachable: Int, over_limit: Int, longest: Int }
+type PlainRow {
+  closed: u32?,
+  text: Text,
+  faults: List<Text>,
+  unreachable: Int,
+  over_limit: Int,
+  longest: Int,
+}
 
 fn plain_row(plan: Plan, walks: [(Point, List<Int?>)], closed: u32?) -> PlainRow {
   var faults = List<Text>(), lengths = List<Int>(), limits = Set<Int>()
@@ -73,7 +81,7 @@ fn plain_row(plan: Plan, walks: [(Point, List<Int?>)], closed: u32?) -> PlainRow
   over_limit = faults.size - unreachable
   outcome = if faults.is_empty() { "pass" } else { "FAIL" }
   text = "{title} {limit} {longest} {over_limit} {unreachable} {outcome}"
-  PlainRow { text, faults, unreachable, over_limit, longest: lengths.max() else -1 }
+  PlainRow { closed, text, faults, unreachable, over_limit, longest: lengths.max() else -1 }
 }
 
 fn lines_in(text: Str) -> List<Text> { text.lines().map(line => line.words().list().join(" ")) }
@@ -82,6 +90,9 @@ fn expect_plain_rooms(inspection: Inspection, walks: [(Point, List<Int?>)]) {
   plan = inspection.plan
   lines = lines_in(room_table(inspection))
   expect lines.size == if plan.rooms.is_empty() { 0 } else { 2 * plan.rooms.size + 2 }
+  var shown = List<u8>()
+  room_walks(inspection, piece => shown.extend(piece))
+  var unread = lines_in(shown.utf8_lossy())
   for number, room in plan.rooms {
     own = walks.filter(((point, _)) => room.outline.covers(point))
     rows = plain.closures(plan.exits.size).map(closed => plain_row(plan, own, closed))
@@ -89,7 +100,34 @@ fn expect_plain_rooms(inspection: Inspection, walks: [(Point, List<Int?>)]) {
     printed = lines[2 * number + 1..2 * number + 3]
     expect printed == ["{room.name} {rows[0].text}", "{room.name} {worst.text}"]
     expect printed.all(line => line.ends_with("pass")) == rows.all(row => row.faults.is_empty())
+    for row in [rows[0], worst] {
+      if row.faults.is_empty() or row.longest < 0 { continue }
+
+      expect unread[0] == "{room.name}: {inspection.title(row.closed)}" and unread[2] == ""
+      expect_longest_walk(unread[1], plan, own, row.closed)
+      unread.remove_range(0, 3)
+    }
   }
+
+  expect unread.is_empty()
+}
+
+// The line has a route to an open exit, from one of the points whose walk is the longest.
+fn expect_longest_walk(line: Str, plan: Plan, walks: [(Point, List<Int?>)], closed: u32?) {
+  longest = walks.filter_map(((_, by_exit)) => plain.shortest(by_exit, closed)).max() else -1
+  (heading, some(points)) = line.cut(':') else panic("it has a route")
+  route = points.split('>').map(word => point_in(word.trim()))
+  expect walks.any(
+    ((point, by_exit)) => point == route[0] and plain.shortest(by_exit, closed) == longest
+  )
+  expect List.filled_by(route.size - 1, i => lengths.between(route[i], route[i + 1])).sum()
+    == longest
+
+  exit = plan.exits.find_where(exit => {
+    heading == "longest walk {longest.ceil_div(1024)} units to {exit.name}"
+  }) else panic("it gives the length and an exit")
+
+  expect u32(exit) != closed and route.last() == plan.exits[exit].at
 }
 
 fn refused_line(plan: Plan) -> Int? {

@@ -1,11 +1,17 @@
 // Chooses the two checks that the report gives for each room.
 import ./lengths { whole_units }
 import ./room_tallies { RoomTally, Totals }
+import ./tallies { Escape }
 import ./walks { ExitId }
 import ./zonings { LimitRange }
 
 // One check, of just a room's own points.
 pub data RoomCheck { closed: ExitId?, limit: LimitRange, totals: Totals }
+
+// The report shows the longest walk of a check that fails, if anyone can get out.
+pub fn RoomCheck.walk_to_show(self) -> Escape? {
+  if @totals.passes() { none } else { @totals.longest }
+}
 
 // The check with every exit open, and the worst of those with one closed.
 pub fn of(room: RoomTally, exit_count: Size) -> [RoomCheck; 2] {
