@@ -1,13 +1,15 @@
 // Draws an inspection as SVG, with a panel for each check, one below another.
+part room_marks
+
 import markup
 import parallel
 import ./checks { Check }
 import ./geometry { Bounds, Point, Segment }
-import ./grids { Grid }
+import ./grids { Grid, Span }
 import ./inspections { Inspection }
 import ./lengths { whole_units }
 import ./outlines { Outline }
-import ./plans { Plan }
+import ./plans { Plan, Room }
 import ./shades { Shade }
 import ./strokes { Painter, Painting }
 import ./walks { Walk }
@@ -17,6 +19,7 @@ const page_width = 1200.0
 const max_plan_height = 900.0
 const margin = 50.0
 const header_height = 110.0
+const legend_step = 175.0
 
 // Where the plan is within a panel. `scale` is in pixels to the unit.
 type Frame { bounds: Bounds, scale: F64 }
@@ -97,19 +100,19 @@ pub fn Picture.new(inspection: Inspection) -> Picture {
   frame = Frame(plan.floor.bounds)
   (painter, start) = parallel.both_complete(
     () => Painter(grid, shadings, plan.exits.size),
-    () => opening(plan, frame, inspection.checks.size),
+    () => opening(plan, grid, frame, inspection.checks.size),
   )
 
   Picture { inspection, frame, painter, start }
 }
 
-fn opening(plan: Plan, frame: Frame, panel_count: Size) -> Text {
+fn opening(plan: Plan, grid: Grid, frame: Frame, panel_count: Size) -> Text {
   height = F64(panel_count) * frame.panel_height()
   svg: Html = """
     <svg xmlns="http://www.w3.org/2000/svg" width="{page_width}" height="{height}" viewBox="0 0 {page_width} {height}"
       font-family="sans-serif" font-size="14" stroke-linejoin="round">
     <rect width="100%" height="100%" fill="white"/>
-    <defs>{shared_parts(plan, frame)}</defs>
+    <defs>{shared_parts(plan, grid, frame)}</defs>
 
     """
   svg.xml()
@@ -168,11 +171,11 @@ pub fn draw(inspection: Inspection) -> List<u8> {
 }
 
 // What every panel shows.
-fn shared_parts(plan: Plan, frame: Frame) -> Html {
+fn shared_parts(plan: Plan, grid: Grid, frame: Frame) -> Html {
   furniture: List<Html> = plan.furniture.map(piece => path_element(frame.polygon(piece)))
   var legend = List<Html>()
   for shade in Shade.all {
-    left = margin + 175.0 * F64(Int(shade))
+    left = margin + legend_step * F64(Int(shade))
     legend.push("""
       <rect x="{left}" y="58" width="16" height="16" fill="{shade.color}" stroke="#889"/>
       <text x="{left + 22.0}" y="71" fill="#445">{shade.meaning}</text>
@@ -182,10 +185,10 @@ fn shared_parts(plan: Plan, frame: Frame) -> Html {
   """
     <clipPath id="floor">{path_element(frame.polygon(plan.floor))}</clipPath>
     <g id="plan">{legend}
-    <g fill="#cfd2d8" stroke="#6b7080" stroke-width="0.8">{furniture}</g>
+    <g fill="#cfd2d8" stroke="#6b7080" stroke-width="0.8">{furniture}</g>{room_outlines(plan, frame)}
     <path d="{frame.lines(plan.doors)}" stroke="#a06a2c" stroke-dasharray="2 3"/>
     <path d="{frame.lines(plan.walls)}" stroke="#222633" stroke-width="2" stroke-linecap="round"/>
-    <path d="{frame.polygon(plan.floor)}" fill="none" stroke="#222633" stroke-width="3"/>
+    <path d="{frame.polygon(plan.floor)}" fill="none" stroke="#222633" stroke-width="3"/>{room_names(plan, grid, frame)}
     </g>
     """
 }

@@ -49,6 +49,44 @@ test "a walk's color and a panel's title go by the points' own limits" {
   expect panel.contains("stroke=\"{color}\" stroke-width=\"4\"")
 }
 
+fn drawn_with(rooms: Str) -> Text {
+  drawn(Inspection(plans.read("{hall}\n{rooms}"), 1000, is_drawn: true))
+}
+
+test "a room is outlined with dashes and named, and a plan with none has neither" {
+  svg = drawn_with("room <Lab> & co: 1,1 3,3")
+  outline = svg.cut_text("stroke-dasharray=\"7 5\">\n").1 else ""
+  expect outline.starts_with(
+    "<path d='M150.00,410.00L350.00,410.00L350.00,210.00L150.00,210.00Z'/>"
+  )
+  expect svg.contains("<text x='250.00' y='310.00' dy='0.35em'>&lt;Lab&gt; &amp; co</text>")
+  expect not drawn_with("").contains(room_color)
+}
+
+test "a room that reaches beyond the floor stays in its panel" {
+  svg = drawn_with("room All: -1000000000,-1000000000 1000000000,1000000000")
+  for corner in ["38.00,98.00", "1162.00,98.00", "1162.00,522.00", "38.00,522.00"] {
+    expect svg.contains(corner)
+  }
+
+  expect svg.contains("<text x='650.00' y='310.00' dy='0.35em'>All</text>")
+}
+
+test "the names of rooms with the same middle are one below another" {
+  svg = drawn_with("room Wing: 0,0 4,4\nroom Lab: 1,1 3,3")
+  expect svg.contains("x='250.00' y='310.00' dy='0.35em'>Wing<")
+  expect svg.contains("x='250.00' y='324.00' dy='0.35em'>Lab<")
+}
+
+test "any room that has a point can be drawn, with its name inside it" (seed: u32, scale: Scale) {
+  var rng = random.new(seed)
+  var plan = sketches.any_plan_with_rooms(edit rng, scale, 2)
+  plan.rooms.truncate(1)
+  inspection = Inspection(plan, 1000, is_drawn: true) catch _ { return }
+  expect drawn(inspection).count(">R0</text>") == 1
+  expect plan.rooms[0].outline.covers(middle_of(plan.rooms[0].outline, inspection.grid))
+}
+
 test "any plan can be drawn" (seed: u32, scale: Scale) {
   var rng = random.new(seed)
   inspection = Inspection(sketches.any_plan(edit rng, scale, 8), 1000, is_drawn: true) catch _ {
