@@ -1,4 +1,4 @@
-"""Writes the two large floors that the program is timed on: python3 bench/floors.py FOLDER"""
+"""Writes the three large floors that the program is timed on: python3 bench/floors.py FOLDER"""
 import math
 import random
 import sys
@@ -41,7 +41,17 @@ def office(side, seed=1):
     return lines
 
 
+def rooms(side):
+    """A name for each room of the office, and shorter limits for one in seven."""
+    corners = [(x * 10000, y * 10000) for y in range(side) for x in range(side)]
+    return [
+        f"room Room {number + 1}: {x},{y} {x + 10000},{y + 10000}"
+        + (" limit 20000 limit-closed 45000" if number % 7 == 0 else "")
+        for number, (x, y) in enumerate(corners)
+    ]
+
+
 if __name__ == "__main__":
-    for name, lines in [("office", office(50)), ("hall", hall(30))]:
+    for name, lines in [("office", office(50)), ("named", office(50) + rooms(50)), ("hall", hall(30))]:
         with open(f"{sys.argv[1]}/{name}.plan", "w") as file:
             file.write("\n".join(lines) + "\n")

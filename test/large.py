@@ -74,6 +74,28 @@ def check(name, lines):
     return run.returncode, [row.split()[-5:-1] for row in output[1:-2]]
 
 
+def check_rooms(side):
+    """Names every room of the office floor, and compares their rows with the floor's."""
+    start = time.monotonic()
+    plan = "\n".join(floors.office(side) + floors.rooms(side))
+    run = subprocess.run([os.environ["PROGRAM"]], input=plan, capture_output=True, text=True, timeout=30)
+    print(f"{side * side} named rooms: {time.monotonic() - start:.2f} s")
+    assert (run.returncode, run.stderr) == (1, ""), run.stderr
+    *lists, by_room, by_check, _ = run.stdout.split("\n\n")
+    rooms, checks = ([row.split() for row in table.splitlines()[1:]] for table in (by_room, by_check))
+    assert [row[1] for row in rooms] == [str(row // 2 + 1) for row in range(2 * side * side)]
+    assert len(lists) == len(checks) + sum(row[-1] == "FAIL" and row[-4] != "-" for row in rooms)
+
+    # No point of the grid is on a room's outline, so each is in exactly one room.
+    assert checks[0][-5] == "20000-45000", checks[0]
+    assert int(checks[0][-4]) == max(int(row[-4]) for row in rooms[::2])
+    assert int(checks[0][-3]) == sum(int(row[-3]) for row in rooms[::2])
+
+    # The rooms change no walk.
+    _, unnamed = check("the same with no names", floors.office(side))
+    assert [(row[-4], row[-2]) for row in checks] == [(row[1], row[3]) for row in unnamed]
+
+
 def digests(lines):
     """Returns the start of the SHA-256 of the full report, and of the picture."""
     command, plan = [os.environ["PROGRAM"]], "\n".join(lines).encode()
@@ -107,6 +129,8 @@ if __name__ == "__main__":
     # A drawing often has a stray mark, far from the floor. It costs nothing, and changes nothing.
     stray = "furniture 500000000,400000000 500001000,400001000"
     assert check("a stray mark", floors.office(30) + [stray]) == check("none", floors.office(30))
+
+    check_rooms(50)
 
     # These are what the program wrote before it was tuned, when it tested each point's lines singly.
     assert digests(floors.office(50)) == ["4d630673506a0751", "e8c1d4ae1a53345b"]
