@@ -9,6 +9,8 @@ import ./stencils { Stencil }
 pub data Footprint { room: Size, stencil: Stencil }
 
 pub inline fn Footprint.has(self, row: Int, column: Int) -> Bool {
+  require 0 <= row < patch_side, 0 <= column < patch_side
+
   (Int(@stencil[row]) & (1 << column)) != 0
 }
 

@@ -37,6 +37,9 @@ pub type Inspection {
   // Each point is held to the limits that the plan gives it.
   claim have_own_limits(@samples, @plan)
 
+  // No room is left out.
+  claim @rooms.size == @plan.rooms.size
+
   // Each check has the right closed exit.
   claim @checks.size == @plan.exits.size + 1
   claim @checks[0].closed is none
@@ -69,6 +72,7 @@ pub fn Inspection.new(take plan: Plan, max_points: Int, is_drawn: Bool) -> Inspe
   bands =
     parallel.filled_by(survey.band_count(), band => inspect_band(plan, survey, band, is_drawn))
 
+  prove every band, each in bands { each.0.is_whole(plan, survey.grid, band) }
   var tallied = List<Tally>(), shadings = List<Shading>()
   var rooms = List.filled(plan.rooms.size, RoomTally())
   for band, (tally, shading, in_band) in take bands {

@@ -24,6 +24,8 @@ pub spec fn Sample.allowed(self, closed: ExitId?) -> Int {
 }
 
 pub spec fn have_own_limits(samples: [Sample], plan: Plan) -> Bool {
+  opaque
+
   every sample in samples { sample.limits.are_right_for(plan, sample.rooms) }
 }
 
@@ -171,6 +173,8 @@ pub inline fn Listing.add_row(edit self, patch: Patch, zoning: Zoning, row: Int,
   // A backup walk is never shorter than the best.
   var excess = Int.min_value()
   for column in 0..patch_side {
+    invariant every done in 0..column { excess > 0 or sample_at(patch, zoning, row, done).passes() }
+
     Limits { all_open, one_closed } = limits.at(column)
     excess = max(excess, patch.best[start + column] - all_open * ticks_per_unit)
     excess = max(excess, patch.backup[start + column] - one_closed * ticks_per_unit)
@@ -190,6 +194,8 @@ pub inline fn Listing.add_row(edit self, patch: Patch, zoning: Zoning, row: Int,
   }
 
   for column in 0..count {
+    invariant @extends(old self, samples_in(patch, zoning, row, column))
+
     at = start + column
     sample: ProofOnly<Sample> = proof_only(sample_at(patch, zoning, row, column))
     @add_point(

@@ -17,10 +17,12 @@ pub fn RoomCheck.walk_to_show(self) -> Escape? {
 pub fn of(room: RoomTally, exit_count: Size) -> [RoomCheck; 2] {
   require exit_count > 0
 
+  // A room with no points would pass unchecked.
+  proved require room.has_points()
+
   // Both pass exactly if the room passes every check.
   claim (result[0].totals.passes() and result[1].totals.passes())
-    == (room.totals(none).passes()
-      and every exit in 0..exit_count { room.totals(u32(exit)).passes() })
+    == (room.passes(none) and every exit: ExitId { exit >= exit_count or room.passes(exit) })
 
   [check(room, none), check(room, worst_exit(room, exit_count))]
 }
@@ -32,9 +34,19 @@ fn check(room: RoomTally, closed: ExitId?) -> RoomCheck {
 // The exit whose closing is worst for the room. Of equals, it's the first.
 fn worst_exit(room: RoomTally, exit_count: Size) -> ExitId {
   require exit_count > 0
+  claim result < exit_count
+  claim every exit: ExitId {
+    if exit < exit_count and room.passes(result) { room.passes(exit) }
+  }
 
   var worst: ExitId = 0, its_severity = severity(room.totals(0))
   for exit in 1..exit_count {
+    invariant worst < exit, room.passes(worst) == (its_severity.0 == 0 and its_severity.1 == 0)
+    invariant its_severity.0 >= 0, its_severity.1 >= 0
+    invariant every done: ExitId {
+      if done < exit and room.passes(worst) { room.passes(done) }
+    }
+
     next = severity(room.totals(u32(exit)))
     if next > its_severity { (worst, its_severity) = (u32(exit), next) }
   }

@@ -1,27 +1,29 @@
 // Adds up how each room's own points fare, in every check at once.
 import ./footprints { Footprint }
 import ./grids { Grid }
+import ./lengths { ticks_per_unit }
 import ./listings { fault_of }
-import ./patches { Area, Patch, exit_in, not_sampled, patch_side }
+import ./patches { Area, Patch, exit_in, is_in, not_sampled, patch_side, patch_size }
 import ./plans { Distance }
-import ./sight_lines { each_bit }
 import ./tallies { Escape }
 import ./walks { ExitId, Walk }
-import ./zonings { LimitRanges, Zoning }
+import ./zonings { LimitRanges, Limits, Zoning }
 
 // How some points fare in one check. `longest` is none if none of them has a way out.
 pub data Totals { over_limit: Size = 0, unreachable: Size = 0, longest: Escape? = none }
 
 pub fn Totals.passes(self) -> Bool { @over_limit == 0 and @unreachable == 0 }
 
-inline fn Totals.add(edit self, index: Size, walk: Walk?, limit: Distance) {
-  found = walk else {
-    @unreachable += 1
-    return
+inline fn Totals.add(edit self, index: Size, length: Int, walk: Walk?, limit: Distance) {
+  claim @passes() == ((old self).passes() and length <= limit * ticks_per_unit)
+
+  match fault_of(length, limit) {
+    some(:unreachable) => @unreachable += 1
+    some(:over_limit) => @over_limit += 1
+    none => {}
   }
 
-  @over_limit += Int(fault_of(found.length, limit) is not none)
-  @offer(Escape { index, walk: found })
+  if walk is some(found) { @offer(Escape { index, walk: found }) }
 }
 
 fn Totals.add_all(edit self, other: Totals) {
@@ -42,10 +44,25 @@ type Share {
   nearest_closed: Totals = Totals {},
 }
 
+fn Share.while_closed(self, nearest: Int, closed: ExitId?) -> Totals {
+  exit = closed else return @all_open
+  if exit == nearest { @nearest_closed } else { @other_closed }
+}
+
 // The key of a share is its nearest exit, or -1.
 pub type RoomTally { pub readonly limits: LimitRanges, shares: Map<Int, Share> }
 
-pub fn RoomTally.new() -> RoomTally { RoomTally { limits: LimitRanges {}, shares: Map() } }
+// None of its points fails the check with this exit closed.
+pub spec fn RoomTally.passes(self, closed: ExitId?) -> Bool {
+  every nearest, share in @shares { share.while_closed(nearest, closed).passes() }
+}
+
+pub fn RoomTally.new() -> RoomTally {
+  claim not result.has_points()
+  claim every closed: ExitId? { result.passes(closed) }
+
+  RoomTally { limits: LimitRanges {}, shares: Map() }
+}
 
 pub fn RoomTally.has_points(self) -> Bool { not @shares.is_empty() }
 
@@ -58,25 +75,88 @@ pub fn RoomTally.add(
   zoning: Zoning,
   footprint: Footprint,
 ) {
-  for row in 0..area.rows {
-    first = grid.index(area.left, area.bottom + row)
-    each_bit(footprint.stencil[row], column => {
-      at = row * patch_side + column
-      if patch.best[at] == not_sampled { return }
+  // It goes on passing a check exactly if each of those points is within its own limit there.
+  claim every closed: ExitId? {
+    @passes(closed)
+      == ((old self).passes(closed) and are_within(patch, zoning, footprint, patch_size, closed))
+  }
 
-      limits = zoning.row(row).at(column)
-      @limits.add(limits)
-      edit share = @shares.get_or_insert(exit_in(patch.best_tag[at]), Share {})
-      share.all_open.add(first + column, patch.ranked(at, 0), limits.all_open)
-      share.other_closed.add(first + column, patch.ranked(at, 0), limits.one_closed)
-      share.nearest_closed.add(first + column, patch.ranked(at, 1), limits.one_closed)
-    })
+  claim @has_points()
+    == ((old self).has_points() or any at in 0..patch_size { is_own(patch, footprint, at) })
+
+  for at in 0..patch_size {
+    invariant every closed: ExitId? {
+      @passes(closed)
+        == ((old self).passes(closed) and are_within(patch, zoning, footprint, at, closed))
+    }
+
+    invariant @has_points()
+      == ((old self).has_points() or any done in 0..at { is_own(patch, footprint, done) })
+
+    (row, column) = (at / patch_side, at % patch_side)
+    if footprint.has(row, column) and patch.best[at] != not_sampled {
+      @add_point(
+        grid.index(area.left + column, area.bottom + row),
+        patch,
+        at,
+        zoning.row(row).at(column),
+      )
+    }
   }
 }
 
+// Whether the point is sampled, and is in the room.
+spec fn is_own(patch: Patch, footprint: Footprint, at: Int) -> Bool {
+  0 <= at < patch_size and is_in(footprint.stencil, at) and patch.best[at] != not_sampled
+}
+
+// Whether the room's points before `end` are all within their own limits.
+spec fn are_within(
+  patch: Patch,
+  zoning: Zoning,
+  footprint: Footprint,
+  end: Int,
+  closed: ExitId?,
+) -> Bool {
+  every at in 0..end {
+    if is_own(patch, footprint, at) {
+      limits = zoning.row(at / patch_side).at(at % patch_side)
+      patch.shortest(at, closed) <= limits.while_closed(closed) * ticks_per_unit
+    }
+  }
+}
+
+inline fn RoomTally.add_point(edit self, index: Size, patch: Patch, at: Int, limits: Limits) {
+  require 0 <= at < patch_size
+  claim @has_points()
+  claim every closed: ExitId? {
+    @passes(closed)
+      == ((old self).passes(closed)
+        and patch.shortest(at, closed) <= limits.while_closed(closed) * ticks_per_unit)
+  }
+
+  @limits.add(limits)
+  edit share = @shares.get_or_insert(exit_in(patch.best_tag[at]), Share {})
+  share.all_open.add(index, patch.best[at], patch.ranked(at, 0), limits.all_open)
+  share.other_closed.add(index, patch.best[at], patch.ranked(at, 0), limits.one_closed)
+  share.nearest_closed.add(index, patch.backup[at], patch.ranked(at, 1), limits.one_closed)
+}
+
 pub fn RoomTally.add_all(edit self, other: RoomTally) {
+  claim @has_points() == ((old self).has_points() or other.has_points())
+  claim every closed: ExitId? {
+    @passes(closed) == ((old self).passes(closed) and other.passes(closed))
+  }
+
   @limits.add_all(other.limits)
   for nearest, added in other.shares {
+    invariant every closed: ExitId? {
+      @passes(closed)
+        == ((old self).passes(closed) and every done, share in other.shares {
+          _rest.has(done) or share.while_closed(done, closed).passes()
+        })
+    }
+
     edit share = @shares.get_or_insert(nearest, Share {})
     share.all_open.add_all(added.all_open)
     share.other_closed.add_all(added.other_closed)
@@ -86,14 +166,9 @@ pub fn RoomTally.add_all(edit self, other: RoomTally) {
 
 // How the room's points fare while the given exit is closed.
 pub fn RoomTally.totals(self, closed: ExitId?) -> Totals {
-  var totals = Totals {}
-  for nearest, share in @shares {
-    totals.add_all(match closed {
-      none => share.all_open
-      some(exit) if exit == nearest => share.nearest_closed
-      some(_) => share.other_closed
-    })
-  }
+  claim result.passes() == @passes(closed)
 
+  var totals = Totals {}
+  for nearest, share in @shares { totals.add_all(share.while_closed(nearest, closed)) }
   totals
 }

@@ -73,9 +73,10 @@ pub fn Tally.new(grid: Grid, band: Size) -> Tally {
   claim result.has_reached(0)
 
   bottom = band * patch_side
-  rows = List.filled_by(min(grid.rows.count - bottom, patch_side), row => {
-    Listing(grid.columns.count, grid.index(0, bottom + row))
-  })
+  var rows = List<Listing>()
+  for row in 0..min(grid.rows.count - bottom, patch_side) {
+    rows.push(Listing(grid.columns.count, grid.index(0, bottom + row)))
+  }
 
   Tally { grid, bottom, rows, records: Records() }
 }

@@ -38,6 +38,8 @@ spec fn given_by(plan: Plan, number: Int, is_one_closed: Bool) -> Distance? {
 pub data RowLimits { all_open: [Distance; patch_side], one_closed: [Distance; patch_side] }
 
 pub inline fn RowLimits.at(self, column: Int) -> Limits {
+  require 0 <= column < patch_side
+
   Limits { all_open: @all_open[column], one_closed: @one_closed[column] }
 }
 
@@ -51,6 +53,8 @@ pub type Zoning {
   claim @rows.size == 0 or @rows.size == patch_side
 
 pub inline fn Zoning.row(self, row: Int) -> read RowLimits {
+  require 0 <= row < patch_side
+
   if @rows.is_empty() { @floor } else { @rows[row] }
 }
 
@@ -86,6 +90,28 @@ pub simd fn Zoning.new(plan: Plan, take footprints: List<Footprint>) -> Zoning {
 // It's above any limit.
 const not_given = Int.max_value()
 
+spec fn is_lowest_given(
+  limit: Int,
+  plan: Plan,
+  footprints: [Footprint],
+  row: Int,
+  column: Int,
+  is_one_closed: Bool,
+) -> Bool {
+  require 0 <= row < patch_side, 0 <= column < patch_side
+
+  (every footprint in footprints {
+    if footprint.has(row, column) and given_by(plan, footprint.room, is_one_closed) is some(given) {
+      limit <= given
+    }
+  })
+    and (limit == not_given or any footprint in footprints {
+      footprint.has(row, column)
+        and given_by(plan, footprint.room, is_one_closed) is some(given)
+        and given == limit
+    })
+}
+
 inline fn own_limits(
   plan: Plan,
   footprints: [Footprint],
@@ -98,7 +124,11 @@ inline fn own_limits(
   }
 
   var lowest = [not_given; patch_side]
-  for footprint in footprints {
+  for done, footprint in footprints {
+    invariant every column in 0..patch_side {
+      is_lowest_given(lowest[column], plan, footprints[..done], row, column, is_one_closed)
+    }
+
     room = plan.rooms[footprint.room]
     given = (if is_one_closed { room.limit_closed } else { room.limit }) else continue
     for column in 0..patch_side {
