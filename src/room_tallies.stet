@@ -77,22 +77,13 @@ pub fn RoomTally.add(
 ) {
   // It goes on passing a check exactly if each of those points is within its own limit there.
   claim every closed: ExitId? {
-    @passes(closed)
-      == ((old self).passes(closed) and are_within(patch, zoning, footprint, patch_size, closed))
+    @passes(closed) == ((old self).passes(closed) and are_within(patch, zoning, footprint, closed))
   }
 
   claim @has_points()
     == ((old self).has_points() or any at in 0..patch_size { is_own(patch, footprint, at) })
 
   for at in 0..patch_size {
-    invariant every closed: ExitId? {
-      @passes(closed)
-        == ((old self).passes(closed) and are_within(patch, zoning, footprint, at, closed))
-    }
-
-    invariant @has_points()
-      == ((old self).has_points() or any done in 0..at { is_own(patch, footprint, done) })
-
     (row, column) = (at / patch_side, at % patch_side)
     if footprint.has(row, column) and patch.best[at] != not_sampled {
       @add_point(
@@ -110,15 +101,9 @@ spec fn is_own(patch: Patch, footprint: Footprint, at: Int) -> Bool {
   0 <= at < patch_size and is_in(footprint.stencil, at) and patch.best[at] != not_sampled
 }
 
-// Whether the room's points before `end` are all within their own limits.
-spec fn are_within(
-  patch: Patch,
-  zoning: Zoning,
-  footprint: Footprint,
-  end: Int,
-  closed: ExitId?,
-) -> Bool {
-  every at in 0..end {
+// Whether the room's points on the patch are all within their own limits.
+spec fn are_within(patch: Patch, zoning: Zoning, footprint: Footprint, closed: ExitId?) -> Bool {
+  every at in 0..patch_size {
     if is_own(patch, footprint, at) {
       limits = zoning.row(at / patch_side).at(at % patch_side)
       patch.shortest(at, closed) <= limits.while_closed(closed) * ticks_per_unit
