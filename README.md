@@ -126,7 +126,7 @@ These start from the walks and the rooms that were found for each point.
 ## What's only tested
 - The program as a whole. On random plans full of joints, overlaps and rooms, its sight lines, distances and printed report match a plain version exactly. Each route is checked leg by leg, and distances are also compared with those of a walker who never touches a wall.
 - Reading the plan, with any line endings, cutting doors, refusing an exit that has a second point or is on a joint, choosing the sampled points, and that a plan which can be checked isn't refused.
-- That a check's longest walks are the longest, that a room's second row is its worst, the tables' totals and limits, that rooms change no walk or sampled point, the printing of the lists, the picture, and that it only replaces a file that's empty or begins with `<svg`.
+- That a check's longest walks are the longest, that a room's second row is its worst, the tables' totals and limits, that rooms change no walk or sampled point, the printing of the lists and tables, the picture, and that it only replaces a file that's empty or begins with `<svg`.
 
 ## What's checked as it runs
 Overflow and indexes. Where one of those isn't proved safe, a test stops the program before it can give a wrong answer.

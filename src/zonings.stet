@@ -1,5 +1,4 @@
 // Works out the limits that each point of a patch is held to.
-import arrays
 import ./footprints { Footprint }
 import ./patches { Patch, is_in, not_sampled, patch_side, patch_size }
 import ./plans { Distance, Plan, Room }
@@ -137,8 +136,12 @@ inline fn own_limits(
     }
   }
 
-  floor = if is_one_closed { plan.limit_closed } else { plan.limit }
-  arrays.map(lowest, limit => Distance(if limit == not_given { floor } else { limit }))
+  var limits = [if is_one_closed { plan.limit_closed } else { plan.limit }; patch_side]
+  for column, limit in lowest {
+    limits[column] = if limit == not_given { limits[column] } else { Distance(limit) }
+  }
+
+  limits
 }
 
 // What some points are held to in one check. It's empty until it has had a point.
