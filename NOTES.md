@@ -1,7 +1,7 @@
 # Notes
 
 ## Open questions about the spec
-None.
+- Is it right that `--metres` rounds a walk up? The ticket says "rounded to one decimal place", and its cases fit rounding up as well as to the nearest. It rounds up, since rule 3 forbids the other: a walk of 18,020 mm would be written as 18.0, and fail a limit of 18.0. The cost is that a walk which passes can look over a limit that has more decimals, as 7,003 mm is written as 7.1 beside a limit of 7.005.
 
 ## Rules that must always hold
 1. No route goes through a wall or a piece of furniture, or slips through a joint where two of them meet.
@@ -15,13 +15,17 @@ None.
 9. A file that has something in it, and doesn't begin with `<svg`, is never changed by the picture.
 10. A room's two rows both pass exactly if none of its points fails any check.
 11. Rooms never change a walk, or which points are sampled. A plan without rooms has nothing about them in its report or picture, and is no slower for them.
+12. `--metres` changes only how lengths are written. The points listed, the counts, the routes, the shades, each room's worst check, each pass or FAIL, and the exit code of a plan that's checked are the same with it as without.
+13. Without `--metres`, lengths are written in the plan's own unit, and the report and the picture are no slower for the option.
 
 ## Other rules
 - A walk ends at the exit's one point, and not at the nearest jamb.
 - A walker has no width, so any gap wider than zero is a way through, and a route may touch a wall.
 - In each check, a point is held to the lowest limit that its rooms give for that check, even if that's above the floor's. If none gives one, it has the floor's. A room's `limit` is also its `limit-closed`, if that's left out.
 - A line of failing points runs on across rooms.
-- A room's worst check with an exit closed has the most points unreachable, then the most over the limit, then the longest walk as printed, then the exit that's first in the plan.
+- A room's worst check with an exit closed has the most points unreachable, then the most over the limit, then the longest walk in whole units of the plan, even with `--metres`, then the exit that's first in the plan.
+- With `--metres`, a walk is rounded up to a tenth of a metre, and limits and the grid's spacing are exact, with at least one decimal. Coordinates stay as the plan has them.
+- `--metres` is refused unless the plan's unit is exactly `mm` or `cm`, so also for `MM` and `m`. A mistake in reading the plan is reported before that, and any other refusal after it.
 - Limit, in both tables and in a panel's title, covers all of the row's sampled points, including those that are unreachable.
 - Two rooms have the same name only if it's spelled exactly alike, once its words are joined by single spaces. The later one is the mistake. A room may have an exit's name.
 - A floor with one exit is checked like any other, and fails when that's closed.
