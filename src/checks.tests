@@ -29,7 +29,7 @@ test "a point has its rooms' lowest limit, and a run goes on across rooms" {
   (wing, store) = ("room Wing: 4,0 10,2 limit 8\n", "room Store: 6,0 8,2 limit 6\n")
   check = checks_of(hall + each(wing + store, store + wing))[0]
   expect check.runs == [Run { fault: :over_limit, first: 3, end: 6, longest: 11 * 1024 }]
-  expect "{check.limit}" == "4-8"
+  expect check.limit == LimitRange { lowest: 4, highest: 8 }
 }
 
 test "each faulty point is in one run, and no run leaves its row" (seed: u32, scale: Scale) {

@@ -8,6 +8,7 @@ import file_changes
 import io
 import system
 import ./inspections { Inspection }
+import ./notations { Notation }
 import ./picture { Picture, picture_end }
 import ./plans { Mistake, Plan }
 import ./report
@@ -28,13 +29,14 @@ Options is cli.Cli {
   plan as "PLAN", svg as "--svg FILE", summary as "-s --summary", max_points as "--max-points N"
 }
 
-fn inspect(options: Options) -> Inspection {
+fn inspect(options: Options) -> (Inspection, Notation) {
   plan = read_plan(options.plan?.path())
+  notation = Notation(plan.unit)
   if options.svg is some(svg) and not may_overwrite(svg.path()) {
     fail Mistake { line: none, message: "the picture would overwrite a file that isn't a picture" }
   }
 
-  Inspection(plan, options.max_points, is_drawn: options.svg is not none)
+  (Inspection(plan, options.max_points, is_drawn: options.svg is not none), notation)
 }
 
 const picture_mark = "<svg"
@@ -52,8 +54,8 @@ fn read_plan(path: Path?) -> Plan {
   plans.read(bytes.utf8() else fail Mistake { line: none, message: "the plan isn't UTF-8 text" })
 }
 
-fn save_picture(inspection: Inspection, path: Path) {
-  drawing = Picture(inspection)
+fn save_picture(inspection: Inspection, notation: Notation, path: Path) {
+  drawing = Picture(inspection, notation)
   numbers = List.filled_by(inspection.checks.size, number => number)
   file_changes.save_by_writer(path, (edit file) => {
     file.add(drawing.start)
@@ -71,22 +73,22 @@ fn save_picture(inspection: Inspection, path: Path) {
     if not may_overwrite(path) { fail io.error(path, :changed) }
   }) catch io.Error { reason: :invalid | :not_file, .. } {
     // A Writer can't write to a pipe, or to a device such as /dev/null.
-    io.save_or_print(path, add => add(picture.draw(inspection)))
+    io.save_or_print(path, add => add(picture.draw(inspection, notation)))
   }
 }
 
-fn publish(inspection: Inspection, options: Options) {
+fn publish(inspection: Inspection, notation: Notation, options: Options) {
   // The picture comes first, so that it's saved even if the report is piped to `head`.
-  if options.svg is some(svg) { save_picture(inspection, svg.path()) }
+  if options.svg is some(svg) { save_picture(inspection, notation, svg.path()) }
 
   io.with_stdout(print => {
     if not options.summary {
-      for check in inspection.checks { report.details(inspection, check, print) }
-      report.room_walks(inspection, print)
+      for check in inspection.checks { report.details(inspection, check, notation, print) }
+      report.room_walks(inspection, notation, print)
     }
 
-    print(report.room_table(inspection))
-    print(report.summary(inspection))
+    print(report.room_table(inspection, notation))
+    print(report.summary(inspection, notation))
   })
 }
 
@@ -96,8 +98,8 @@ fn complain(exit_code: u8, message: Str) -> u8 {
 
 fn main() -> u8 {
   // Once a plan has been inspected, it exits with 0 only if that's safe, and 1 only if it isn't.
-  claim every inspect returned inspection {
-    result == 3 or result == if inspection.is_safe() { 0 } else { 1 }
+  claim every inspect returned inspected {
+    result == 3 or result == if inspected.0.is_safe() { 0 } else { 1 }
   }
 
   // It never exits with 0 for a plan that couldn't be checked, or whose report was lost.
@@ -109,7 +111,7 @@ fn main() -> u8 {
   claim if publish returned _ { result != 3 }
 
   options = cli.read<Options>("escape") catch e { return cli.report(e) }
-  inspection = inspect(options) catch e {
+  (inspection, notation) = inspect(options) catch e {
     return match e {
       Mistake { line: some(line), message } => complain(2, "line {line}: {message}")
       Mistake { line: none, message } => complain(2, message)
@@ -117,6 +119,6 @@ fn main() -> u8 {
     }
   }
 
-  publish(inspection, options) catch e { return complain(3, "output was lost: {e}") }
+  publish(inspection, notation, options) catch e { return complain(3, "output was lost: {e}") }
   if inspection.passes() { 0 } else { 1 }
 }

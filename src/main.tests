@@ -452,7 +452,8 @@ test "a line of failing points runs on across rooms" with scenarios {
 const not_a_picture = "the picture would overwrite a file that isn't a picture"
 
 fn picture_of(text: Str) -> List<u8> {
-  picture.draw(Inspection(plans.read(text), 12, is_drawn: true))
+  plan = plans.read(text)
+  picture.draw(Inspection(plan, 12, is_drawn: true), Notation(plan.unit))
 }
 
 test "the picture is saved, but never over a plan" with scenarios {
@@ -529,7 +530,11 @@ test "a file that appears while the plan is being checked is kept"
   expect may_overwrite("draft")
   inspection = Inspection(plans.read(corridor), 12, is_drawn: true)
   io.save("draft", "floor 0,0")
-  expect save_picture(inspection, "draft") fails io.Error { reason: :changed, .. }
+  expect save_picture(inspection, Notation("units"), "draft") fails io.Error {
+    reason: :changed,
+    ..,
+  }
+
   expect io.read_text("draft") == "floor 0,0"
   expect io.list_names(".") == ["draft"]
 }

@@ -7,7 +7,7 @@ import ./checks { Check }
 import ./geometry { Bounds, Point, Segment }
 import ./grids { Grid, Span }
 import ./inspections { Inspection }
-import ./lengths { whole_units }
+import ./notations { Notation }
 import ./outlines { Outline }
 import ./plans { Plan, Room }
 import ./shades { Shade }
@@ -88,6 +88,7 @@ fn Frame.polygon(self, outline: Outline) -> Text {
 // order, and then its end. The panels can be drawn side by side.
 pub type Picture {
   inspection: read Inspection,
+  notation: Notation,
   frame: Frame,
   painter: Painter,
   pub readonly start: Text,
@@ -95,7 +96,7 @@ pub type Picture {
 
 pub const picture_end = "</svg>\n"
 
-pub fn Picture.new(inspection: Inspection) -> Picture {
+pub fn Picture.new(inspection: Inspection, notation: Notation) -> Picture {
   Inspection { plan, grid, shadings, .. } = inspection
   frame = Frame(plan.floor.bounds)
   (painter, start) = parallel.both_complete(
@@ -103,7 +104,7 @@ pub fn Picture.new(inspection: Inspection) -> Picture {
     () => opening(plan, grid, frame, inspection.checks.size),
   )
 
-  Picture { inspection, frame, painter, start }
+  Picture { inspection, notation, frame, painter, start }
 }
 
 fn opening(plan: Plan, grid: Grid, frame: Frame, panel_count: Size) -> Text {
@@ -122,7 +123,7 @@ fn opening(plan: Plan, grid: Grid, frame: Frame, panel_count: Size) -> Text {
 pub type Panel { under: Text, painting: Painting, over: Text }
 
 pub fn Picture.panel(self, number: Size) -> Panel {
-  Picture { inspection, frame, .. } = self
+  Picture { inspection, notation, frame, .. } = self
   check = inspection.checks[number]
   (verdict, color) = if check.passes() { ("pass", "#157a3c") } else { ("FAIL", "#c4281c") }
   Grid { columns, rows } = inspection.grid
@@ -131,14 +132,14 @@ pub fn Picture.panel(self, number: Size) -> Panel {
   under: Html = """
     <g transform='translate(0 {F64(number) * frame.panel_height()})'><text x="{margin}" y="42" font-size="22" font-weight="bold">{inspection.title(check.closed)}:
     <tspan dx="8" fill="{color}">{verdict}</tspan>
-    <tspan dx="12" font-size="15" font-weight="normal">limit {check.limit} {inspection.plan.unit}</tspan></text>
+    <tspan dx="12" font-size="15" font-weight="normal">limit {notation.limits(check.limit)} {notation.unit}</tspan></text>
     <g clip-path="url(#floor)"><g transform="matrix({step} 0 0 {-step} {left} {bottom})" shape-rendering="crispEdges">
     """
   over: Html = """
     </g></g>
     <use href="#plan"/>
-    {longest_walks(inspection, check, frame)}
-    {exit_signs(inspection.plan, check, frame)}</g>
+    {longest_walks(inspection, check, frame, notation)}
+    {exit_signs(inspection.plan, check, frame, notation)}</g>
     """
   Panel {
     under: under.xml(),
@@ -159,8 +160,8 @@ pub fn Picture.write_panel<E>(self, panel: Panel, add: fn([u8]) fails E) {
 }
 
 // The whole picture at once, for an output that can't take it in pieces.
-pub fn draw(inspection: Inspection) -> List<u8> {
-  picture = Picture(inspection)
+pub fn draw(inspection: Inspection, notation: Notation) -> List<u8> {
+  picture = Picture(inspection, notation)
   var svg = copy picture.start.bytes
   for number in 0..inspection.checks.size {
     picture.write_panel(picture.panel(number), piece => svg.extend(piece))
@@ -197,17 +198,18 @@ fn path_element(path: Str) -> Html { "<path d='{path}'/>" }
 
 // The longest walk to each exit. The very longest is drawn last and heaviest. These walks often
 // start side by side, so only that one has a label at its start.
-fn longest_walks(inspection: Inspection, check: Check, frame: Frame) -> List<Html> {
+fn longest_walks(
+  inspection: Inspection,
+  check: Check,
+  frame: Frame,
+  notation: Notation,
+) -> List<Html> {
   var drawn = List<Html>()
   for rank, escape in reverse check.longest {
     start = inspection.grid.point(escape.index)
     route = frame.path(inspection.routes.follow(start, escape.walk))
     color = if check.lists(escape.index) { "#b3140a" } else { "#1554c0" }
-    (width, label) = if rank == 0 {
-      (4, length_label(escape.walk, inspection.plan))
-    } else {
-      (2, "")
-    }
+    (width, label) = if rank == 0 { (4, length_label(escape.walk, notation)) } else { (2, "") }
 
     drawn.push("""
       <path d="{route}" fill="none" stroke="{color}" stroke-width="{width}"/>
@@ -218,14 +220,14 @@ fn longest_walks(inspection: Inspection, check: Check, frame: Frame) -> List<Htm
   drawn
 }
 
-fn exit_signs(plan: Plan, check: Check, frame: Frame) -> List<Html> {
+fn exit_signs(plan: Plan, check: Check, frame: Frame, notation: Notation) -> List<Html> {
   var signs = List<Html>()
   for index, exit in plan.exits {
     if check.closed == u32(index) {
       signs.push(marker(exit.at, 8, "{exit.name} (closed)", "#222633", frame))
     } else {
       longest = check.longest.first_where(escape => escape.walk.exit == u32(index))
-      usage = longest.map(escape => "up to {length_label(escape.walk, plan)}") else "unused"
+      usage = longest.map(escape => "up to {length_label(escape.walk, notation)}") else "unused"
       signs.push(marker(exit.at, 8, "{exit.name} ({usage})", "#157a3c", frame))
     }
   }
@@ -233,7 +235,9 @@ fn exit_signs(plan: Plan, check: Check, frame: Frame) -> List<Html> {
   signs
 }
 
-fn length_label(walk: Walk, plan: Plan) -> Text { "{whole_units(walk.length)} {plan.unit}" }
+fn length_label(walk: Walk, notation: Notation) -> Text {
+  "{notation.walk(walk.length)} {notation.unit}"
+}
 
 // A dot, with a label on the side that has more of the page.
 fn marker(at: Point, radius: Int, label: Str, color: Str, frame: Frame) -> Html {

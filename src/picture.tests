@@ -13,7 +13,9 @@ const hall = """
   grid 1
   """
 
-fn drawn(inspection: Inspection) -> Text { draw(inspection).into_text() else panic("it's UTF-8") }
+fn drawn(inspection: Inspection) -> Text {
+  draw(inspection, Notation("units")).into_text() else panic("it's UTF-8")
+}
 
 fn panels_of(text: Str) -> List<Text> {
   svg = drawn(Inspection(plans.read(text), 1000, is_drawn: true))

@@ -1,55 +1,75 @@
 // The report that's printed.
 import unicode
 import ./checks { Check, Run }
+import ./grids { Grid }
 import ./inspections { Inspection }
-import ./lengths { whole_units }
+import ./notations { Notation }
 import ./room_tallies { Totals }
 import ./tallies { Escape }
 import ./zonings { LimitRange }
 
 // The check's longest walk, and then all the points that fail it, a run on each line.
-pub fn details<E>(inspection: Inspection, check: Check, print: fn([u8]) fails E) {
+pub fn details<E>(
+  inspection: Inspection,
+  check: Check,
+  notation: Notation,
+  print: fn([u8]) fails E,
+) {
   print("{inspection.title(check.closed)}\n")
-  if check.longest.first() is some(escape) { print(walk_line(inspection, escape)) }
-  for run in check.runs { print(run_line(inspection, run)) }
+  if check.longest.first() is some(escape) { print(walk_line(inspection, escape, notation)) }
+
+  // There can be millions of these lines, so they share one buffer.
+  var line = ""
+  for run in check.runs {
+    line.clear()
+    add_run(edit line, inspection.grid, run, notation)
+    print(line)
+  }
+
   print("\n")
 }
 
 // The longest walk for each of the rooms' rows that fails.
-pub fn room_walks<E>(inspection: Inspection, print: fn([u8]) fails E) {
+pub fn room_walks<E>(inspection: Inspection, notation: Notation, print: fn([u8]) fails E) {
   for number, room in inspection.plan.rooms {
     for check in inspection.rooms[number] {
       escape = check.walk_to_show() else continue
-      print("{room.name}: {inspection.title(check.closed)}\n{walk_line(inspection, escape)}\n")
+      walk = walk_line(inspection, escape, notation)
+      print("{room.name}: {inspection.title(check.closed)}\n{walk}\n")
     }
   }
 }
 
-fn walk_line(inspection: Inspection, escape: Escape) -> Text {
+fn walk_line(inspection: Inspection, escape: Escape, notation: Notation) -> Text {
   Inspection { plan, grid, routes, .. } = inspection
   route = routes.follow(grid.point(escape.index), escape.walk).map(point => "{point}").join(" > ")
-  length = whole_units(escape.walk.length)
-  "  longest walk  {length} {plan.unit} to {plan.exits[escape.walk.exit].name}: {route}\n"
+  length = notation.walk(escape.walk.length)
+  "  longest walk  {length} {notation.unit} to {plan.exits[escape.walk.exit].name}: {route}\n"
 }
 
-fn run_line(inspection: Inspection, run: Run) -> Text {
-  Inspection { plan, grid, .. } = inspection
+fn add_run(edit line: Text, grid: Grid, run: Run, notation: Notation) {
+  line.add(match run.fault {
+    :unreachable => "  unreachable   "
+    :over_limit => "  over limit    "
+  })
+
   count = run.end - run.first
-  (first, last) = (grid.point(run.first), grid.point(run.end - 1))
-  points = if count == 1 { "{first}" } else { "{first} to {last} ({count} points)" }
-  match run.fault {
-    :unreachable => "  unreachable   {points}\n"
-    :over_limit => "  over limit    {points}, up to {whole_units(run.longest)} {plan.unit}\n"
+  line.add("{grid.point(run.first)}")
+  if count > 1 { line.add(" to {grid.point(run.end - 1)} ({count} points)") }
+  if run.fault is :over_limit {
+    line.add(", up to {notation.walk(run.longest)} {notation.unit}")
   }
+
+  line.push('\n')
 }
 
 const headings: List<Text> = ["Check", "Limit", "Longest", "Over limit", "Unreachable", "Result"]
 
-fn cells(title: Str, limit: LimitRange, totals: Totals) -> List<Text> {
+fn cells(title: Str, limit: LimitRange, totals: Totals, notation: Notation) -> List<Text> {
   [
     title,
-    "{limit}",
-    totals.longest.map(escape => "{whole_units(escape.walk.length)}") else "-",
+    notation.limits(limit),
+    totals.longest.map(escape => notation.walk(escape.walk.length)) else "-",
     "{totals.over_limit}",
     "{totals.unreachable}",
     if totals.passes() { "pass" } else { "FAIL" },
@@ -57,13 +77,14 @@ fn cells(title: Str, limit: LimitRange, totals: Totals) -> List<Text> {
 }
 
 // Two rows for each room, and a blank line. It's empty if there are no rooms.
-pub fn room_table(inspection: Inspection) -> Text {
+pub fn room_table(inspection: Inspection, notation: Notation) -> Text {
   if inspection.rooms.is_empty() { return "" }
 
   var rows: List<List<Text>> = [["Room"] + headings]
   for number, room in inspection.plan.rooms {
     for check in inspection.rooms[number] {
-      rows.push([room.name] + cells(inspection.title(check.closed), check.limit, check.totals))
+      title = inspection.title(check.closed)
+      rows.push([room.name] + cells(title, check.limit, check.totals, notation))
     }
   }
 
@@ -71,7 +92,7 @@ pub fn room_table(inspection: Inspection) -> Text {
 }
 
 // A row for each check, and the verdict.
-pub fn summary(inspection: Inspection) -> Text {
+pub fn summary(inspection: Inspection, notation: Notation) -> Text {
   Inspection { plan, checks, .. } = inspection
   var rows: List<List<Text>> = [headings]
   for check in checks {
@@ -81,12 +102,13 @@ pub fn summary(inspection: Inspection) -> Text {
       longest: check.longest.first(),
     }
 
-    rows.push(cells(inspection.title(check.closed), check.limit, totals))
+    rows.push(cells(inspection.title(check.closed), check.limit, totals, notation))
   }
 
   sampled = inspection.sampled_count.with_noun("point", "points")
+  spacing = notation.exact(plan.spacing)
   results = unicode.format_table(rows, [:left, :right, :right, :right, :right])
-  "{results}\n{verdict(inspection)}: {sampled} sampled, {plan.spacing} {plan.unit} apart.\n"
+  "{results}\n{verdict(inspection)}: {sampled} sampled, {spacing} {notation.unit} apart.\n"
 }
 
 fn verdict(inspection: Inspection) -> Text {

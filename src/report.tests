@@ -1,12 +1,13 @@
 // Reads the printed report back, and compares it with the plain version's walks.
 import random
 import ./geometry { Point }
-import ./grids { Grid }
 import ./lengths
 import ./plain
 import ./plans { Mistake, Plan }
 import ./sight { Corner }
 import ./sketches { Scale }
+
+const in_units = Notation("units")
 
 fn point_in(word: Str) -> Point {
   numbers = word.split(',').filter_map(part => part.to_int())
@@ -16,7 +17,7 @@ fn point_in(word: Str) -> Point {
 // A line for each failing point that the check's details list.
 fn printed_faults(inspection: Inspection, check: Check) -> List<Text> {
   var printed = List<u8>(), faults = List<Text>()
-  details(inspection, check, piece => printed.extend(piece))
+  details(inspection, check, in_units, piece => printed.extend(piece))
   for line in printed.utf8_lossy().lines() {
     fault =
       ["over limit", "unreachable"].first_where(name => line.starts_with("  {name}")) else continue
@@ -88,10 +89,10 @@ fn lines_in(text: Str) -> List<Text> { text.lines().map(line => line.words().lis
 
 fn expect_plain_rooms(inspection: Inspection, walks: [(Point, List<Int?>)]) {
   plan = inspection.plan
-  lines = lines_in(room_table(inspection))
+  lines = lines_in(room_table(inspection, in_units))
   expect lines.size == if plan.rooms.is_empty() { 0 } else { 2 * plan.rooms.size + 2 }
   var shown = List<u8>()
-  room_walks(inspection, piece => shown.extend(piece))
+  room_walks(inspection, in_units, piece => shown.extend(piece))
   var unread = lines_in(shown.utf8_lossy())
   for number, room in plan.rooms {
     own = walks.filter(((point, _)) => room.outline.covers(point))
@@ -151,7 +152,7 @@ fn expect_plain_report(take given: Plan) {
   }
 
   inspection = Inspection(plan, 1_000_000, is_drawn: false)
-  lines = lines_in(summary(inspection))
+  lines = lines_in(summary(inspection, in_units))
   var failed = 0
   for number, closed in plain.closures(plan.exits.size) {
     row = plain_row(plan, walks, closed)
@@ -208,6 +209,6 @@ test "of closed exits whose longest walks are printed alike, the first is the wo
   // The walk to Near is 9 units and a bit, and the walk to Far is 10.
   exits = each("exit Near 0,2\nexit Far 19,1", "exit Far 19,1\nexit Near 0,2")
   plan = plans.read("floor 0,0 19,2\n{exits}\nlimit 20\ngrid 2\nroom Desk: 8,0 10,2")
-  expect lines_in(room_table(Inspection(plan, 100, is_drawn: false)))[2]
+  expect lines_in(room_table(Inspection(plan, 100, is_drawn: false), in_units))[2]
     == "Desk {plan.exits[0].name} closed 20 10 0 0 pass"
 }

@@ -147,12 +147,6 @@ inline fn own_limits(
 // What some points are held to in one check. It's empty until it has had a point.
 pub data LimitRange { lowest: Int = Int.max_value(), highest: Int = 0 }
 
-pub LimitRange is Shown {
-  fn text(self) -> Text {
-    if @lowest == @highest { "{@lowest}" } else { "{@lowest}-{@highest}" }
-  }
-}
-
 inline fn LimitRange.including(self, limit: Distance) -> LimitRange {
   @with_those_of(LimitRange { lowest: limit, highest: limit })
 }
