@@ -1,17 +1,49 @@
 // How lengths are written, in the report and the picture. Nothing that checks a plan knows of this.
-import ./lengths { Ticks, whole_units }
-import ./plans { Distance }
+import ./lengths { Ticks, ticks_per_unit, whole_units }
+import ./plans { Distance, Mistake }
 import ./zonings { LimitRange }
 
-pub type Notation { pub readonly unit: Text }
+// The units that a plan may be in, if its lengths are to be written in metres.
+table MetricUnit | millimetres: Int {
+  mm             | 1
+  cm             | 10
+}
 
-pub fn Notation.new(plan_unit: Str) -> Notation { Notation { unit: plan_unit } }
+type Metres = Decimal(3)
+type RoundedMetres = Decimal(1)
+
+// `converts_from` is none if lengths are written in the plan's own unit.
+pub type Notation { pub readonly unit: Text, converts_from: MetricUnit? }
+
+pub fn Notation.new(plan_unit: Str, in_metres: Bool = false) -> Notation {
+  if not in_metres { return Notation { unit: plan_unit, converts_from: none } }
+
+  unit = MetricUnit.from_name(plan_unit)
+    else fail Mistake { line: none, message: "--metres needs a plan whose unit is mm or cm" }
+  Notation { unit: "m", converts_from: unit }
+}
 
 // The length of a walk, rounded up.
-pub fn Notation.walk(self, length: Ticks) -> Text { "{whole_units(length)}" }
+pub fn Notation.walk(self, length: Ticks) -> Text {
+  unit = @converts_from else return "{whole_units(length)}"
+  rounded_metres(length, unit).text()
+}
 
-// A limit or the grid's spacing.
-pub fn Notation.exact(self, distance: Distance) -> Text { "{distance}" }
+// It's rounded up, so a walk that's over a limit never prints as within it.
+fn rounded_metres(length: Ticks, unit: MetricUnit) -> RoundedMetres {
+  RoundedMetres.units(length.ceil_div(100 / unit.millimetres * ticks_per_unit))
+}
+
+// A limit or the grid's spacing. In metres, it has as many decimals as it needs, and at least one.
+pub fn Notation.exact(self, distance: Distance) -> Text {
+  unit = @converts_from else return "{distance}"
+  digits = exact_metres(distance, unit).text().without_trailing_zeros()
+  if digits.has('.') { digits } else { "{digits}.0" }
+}
+
+fn exact_metres(distance: Distance, unit: MetricUnit) -> Metres {
+  Metres.units(distance * unit.millimetres)
+}
 
 pub fn Notation.limits(self, range: LimitRange) -> Text {
   LimitRange { lowest, highest } = range
