@@ -1,4 +1,4 @@
-// escape [PLAN] [--summary] [--svg FILE]
+// escape [PLAN] [--summary] [--metres] [--svg FILE]
 //
 // Exits with 0 if the plan passes, 1 if it fails, 2 if it can't be checked, and 3 if output was
 // lost.
@@ -19,6 +19,7 @@ data Options {
   plan: cli.File?,
   svg: cli.File?,  // draw the longest walks in this file
   summary: Bool,   // print only the tables of results
+  metres: Bool,    // give lengths in metres, for a plan whose unit is mm or cm
   // refuse a larger grid, which is usually a mistake in the spacing
   max_points: PointCount = 25_000_000,
 }
@@ -31,7 +32,7 @@ Options is cli.Cli {
 
 fn inspect(options: Options) -> (Inspection, Notation) {
   plan = read_plan(options.plan?.path())
-  notation = Notation(plan.unit)
+  notation = Notation(plan.unit, in_metres: options.metres)
   if options.svg is some(svg) and not may_overwrite(svg.path()) {
     fail Mistake { line: none, message: "the picture would overwrite a file that isn't a picture" }
   }

@@ -54,7 +54,7 @@ fn worst_exit(room: RoomTally, exit_count: Size) -> ExitId {
   worst
 }
 
-// Walks that are printed alike count as equal.
+// Walks count as equal if they are in whole units of the plan, however they're written.
 fn severity(totals: Totals) -> (Int, Int, Int) {
   longest = totals.longest.map(escape => whole_units(escape.walk.length)) else -1
   (totals.unreachable, totals.over_limit, longest)
