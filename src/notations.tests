@@ -1,3 +1,12 @@
+import random
+import ./geometry { Point }
+import ./grids { Grid }
+import ./inspections { Inspection }
+import ./picture
+import ./plain
+import ./report
+import ./sketches { Scale }
+
 test "a walk is rounded up to a tenth of a metre" {
   (unit, length, written) = each(
     ("mm", 0, "0.0"),
@@ -39,4 +48,81 @@ test "only mm and cm can be written as metres" {
   unit = each("m", "MM", "Cm", "dm", "mm.", "mm cm", "millimetres", "units")
   expect Notation(unit, in_metres: true) fails Mistake { line: none, .. }
   expect Notation(unit).unit == unit
+}
+
+// The words on each line of the full report, and then of the picture.
+fn words_written(inspection: Inspection, notation: Notation) -> List<List<Text>> {
+  var output = List<u8>()
+  for check in inspection.checks {
+    report.details(inspection, check, notation, piece => output.extend(piece))
+  }
+
+  report.room_walks(inspection, notation, piece => output.extend(piece))
+  output.extend(report.room_table(inspection, notation))
+  output.extend(report.summary(inspection, notation))
+  output.extend(picture.draw(inspection, notation))
+  spaced = output.utf8_lossy().replace("<", " <").replace(">", "> ").replace(")", " )")
+  spaced.lines().map(line => line.words().map(word => "{word}"))
+}
+
+fn plain_millimetres(number: Str, unit: Str) -> Int {
+  (number.to_int() else panic("it's a length")) * if unit == "cm" { 10 } else { 1 }
+}
+
+fn plain_walk(number: Str, unit: Str) -> Text {
+  if number == "-" { return "-" }
+
+  tenths = (plain_millimetres(number, unit) + 99) / 100
+  "{tenths / 10}.{tenths % 10}"
+}
+
+fn plain_limits(numbers: Str, unit: Str) -> Text {
+  numbers.split('-')
+    .map(number => {
+      millimetres = plain_millimetres(number, unit)
+      digits = "{millimetres / 1000}.{(millimetres % 1000).zero_pad(3)}"
+      "{digits.trim_suffix("0").trim_suffix("0")}"
+    })
+    .join("-")
+}
+
+// Converts a line as an inspector would by hand, and leaves its other words alone.
+fn plain_metres(line: [Text], unit: Str) -> List<Text> {
+  var words = copy line
+  if line is [.., limit, longest, _, _, "pass" | "FAIL"] {
+    words[line.size - 5] = plain_limits(limit, unit)
+    words[line.size - 4] = plain_walk(longest, unit)
+  }
+
+  if line.find_where(word => word == unit) is some(at) {
+    is_exact = line[at - 2] is "limit" | "sampled,"
+    number = line[at - 1]
+    words[at - 1] = if is_exact { plain_limits(number, unit) } else { plain_walk(number, unit) }
+    words[at] = "m"
+  }
+
+  words
+}
+
+test "metres change each length in the report and the picture, and nothing else" (
+  seed: u32,
+  scale: Scale,
+  unit: MetricUnit,
+) {
+  set_time_limit(120s)
+  var rng = random.new(seed)
+  var plan = sketches.any_plan_with_rooms(edit rng, scale, 4)
+  grid = Grid(plan.floor.bounds, plan.spacing)
+  var points = List<Point>()
+  for index, is_sampled in plain.members(grid.standing_room(plan), grid) {
+    if is_sampled { points.push(grid.point(index)) }
+  }
+
+  // A floor or a room that has no sampled point is refused, and has no report.
+  if points.is_empty() { return }
+  plan.rooms.retain(room => points.any(point => room.outline.covers(point)))
+
+  inspection = Inspection(plan, 1000, is_drawn: true)
+  expect words_written(inspection, Notation(unit.name, in_metres: true))
+    == words_written(inspection, Notation(unit.name)).map(line => plain_metres(line, unit.name))
 }

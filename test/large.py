@@ -3,6 +3,7 @@
 import hashlib
 import math
 import os
+import re
 import subprocess
 import sys
 import time
@@ -96,6 +97,37 @@ def check_rooms(side):
     assert [(row[-4], row[-2]) for row in checks] == [(row[1], row[3]) for row in unnamed]
 
 
+def check_metres(lines):
+    """Compares the report and the picture in metres with those in millimetres, converted here."""
+
+    def written(*options):
+        command = [os.environ["PROGRAM"], "--svg", "floor.svg", *options]
+        run = subprocess.run(command, input="\n".join(lines), capture_output=True, text=True, timeout=30)
+        assert (run.returncode, run.stderr) == (1, ""), run.stderr
+        with open("floor.svg", encoding="utf-8") as picture:
+            svg = picture.read()
+        os.remove("floor.svg")
+        return re.sub(" +", " ", run.stdout), svg
+
+    def walk(number):
+        return "-" if number == "-" else f"{math.ceil(int(number) / 100) / 10:.1f}"
+
+    def exact(numbers):
+        return "-".join(str(int(number) / 1000) for number in numbers.split("-"))
+
+    def convert(text):
+        *pieces, rest = text.split(" mm")
+        for index, piece in enumerate(pieces):
+            before, number = re.fullmatch(r"(.*[ >])([\d-]+)", piece, re.S).groups()
+            pieces[index] = before + (exact if before.endswith(("limit ", "sampled, ")) else walk)(number)
+        return " m".join(pieces + [rest])
+
+    report, svg = map(convert, written())
+    row = r"(\S+) (\S+)( \d+ \d+ (?:pass|FAIL)\n)"
+    report = re.sub(row, lambda cells: f"{exact(cells[1])} {walk(cells[2])}{cells[3]}", report)
+    assert written("--metres") == (report, svg)
+
+
 def digests(lines):
     """Returns the start of the SHA-256 of the full report, and of the picture."""
     command, plan = [os.environ["PROGRAM"]], "\n".join(lines).encode()
@@ -131,6 +163,7 @@ if __name__ == "__main__":
     assert check("a stray mark", floors.office(30) + [stray]) == check("none", floors.office(30))
 
     check_rooms(50)
+    check_metres(floors.office(50) + floors.rooms(50))
 
     # These are what the program wrote before it was tuned, when it tested each point's lines singly.
     assert digests(floors.office(50)) == ["4d630673506a0751", "e8c1d4ae1a53345b"]

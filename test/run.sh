@@ -47,6 +47,11 @@ wait "$reader"
 trap - EXIT
 cmp office.svg piped.svg
 
+# A picture that goes down a pipe is in metres too.
+"$PROGRAM" "$office" --metres --svg /dev/stdout | cat > out
+expect_text out '>limit 25.0 m<'
+expect_text out '>32.1 m<'
+
 # However a plan gets to the program, and whatever name --svg has for its file, the file is kept.
 lost=0
 for command in \
@@ -92,3 +97,4 @@ expect_text err "isn't UTF-8"
 
 expect_exit 0 "$PROGRAM" --help
 expect_text out usage
+expect_text out --metres
