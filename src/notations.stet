@@ -4,9 +4,16 @@ import ./plans { Distance, Mistake }
 import ./zonings { LimitRange }
 
 // The units that a plan may be in, if its lengths are to be written in metres.
-table MetricUnit | millimetres: Int {
-  mm             | 1
-  cm             | 10
+pub table MetricUnit | millimetres: Int {
+  mm                 | 1
+  cm                 | 10
+}
+
+spec fn MetricUnit.per_metre(self) -> Int {
+  match self {
+    :mm => 1000
+    :cm => 100
+  }
 }
 
 type Metres = Decimal(3)
@@ -16,6 +23,13 @@ type RoundedMetres = Decimal(1)
 pub type Notation { pub readonly unit: Text, converts_from: MetricUnit? }
 
 pub fn Notation.new(plan_unit: Str, in_metres: Bool = false) -> Notation {
+  claim fails == (in_metres and plan_unit != "mm" and plan_unit != "cm")
+  claim if succeeds and in_metres {
+    result.unit == "m" and result.converts_from == if plan_unit == "mm" { :mm } else { :cm }
+  }
+
+  claim if succeeds and not in_metres { result.unit == plan_unit and result.converts_from is none }
+
   if not in_metres { return Notation { unit: plan_unit, converts_from: none } }
 
   unit = MetricUnit.from_name(plan_unit)
@@ -29,8 +43,11 @@ pub fn Notation.walk(self, length: Ticks) -> Text {
   rounded_metres(length, unit).text()
 }
 
-// It's rounded up, so a walk that's over a limit never prints as within it.
 fn rounded_metres(length: Ticks, unit: MetricUnit) -> RoundedMetres {
+  // It's never shorter than the walk, and a tenth of a metre less would be.
+  claim result.units * unit.per_metre() * ticks_per_unit >= 10 * length
+  claim (result.units - 1) * unit.per_metre() * ticks_per_unit < 10 * length
+
   RoundedMetres.units(length.ceil_div(100 / unit.millimetres * ticks_per_unit))
 }
 
@@ -42,7 +59,19 @@ pub fn Notation.exact(self, distance: Distance) -> Text {
 }
 
 fn exact_metres(distance: Distance, unit: MetricUnit) -> Metres {
+  claim result.units * unit.per_metre() == 1000 * distance
+
   Metres.units(distance * unit.millimetres)
+}
+
+// A walk that's over its limit never looks within it. Nor does one that's within it look over, if
+// the limit has just one decimal.
+pub proof fn metres_never_hide_a_failure(length: Ticks, limit: Distance, unit: MetricUnit) {
+  spec looks_over = 100 * rounded_metres(length, unit).units > exact_metres(limit, unit).units
+  claim if length > limit * ticks_per_unit { looks_over }
+  claim if looks_over and exact_metres(limit, unit).units % 100 == 0 {
+    length > limit * ticks_per_unit
+  }
 }
 
 pub fn Notation.limits(self, range: LimitRange) -> Text {
