@@ -23,7 +23,7 @@ The picture replaces an existing file only if that's empty or begins with `<svg`
 Lines may come in any order, and `#` starts a comment. A line ends at LF, CR LF or a lone CR, in any mixture. A point is `x,y`, with y upward. All numbers are whole, in one unit of your choice, and a coordinate is within 1,000,000,000 of zero.
 
 ```
-unit mm                             # only a label, and optional
+unit mm                             # optional, and only a label without --metres
 floor 0,0 12000,8000                # the outline: two corners of a rectangle, or a polygon
 wall 5000,0 5000,6000 12000,6000    # two or more points, joined in order
 door 5000,1000 5000,1900            # an opening in the walls that it lies along
@@ -73,9 +73,29 @@ FAIL in 4 of 4 checks: 15,261 points sampled, 200 mm apart.
 - The name runs to the first colon, and no two rooms may share one. The outline is written as furniture's is. `limit` and `limit-closed` are each optional, in either order, and `limit` serves for both if it's alone.
 - A room is no obstacle, so draw its walls too. It may overlap other rooms and the floor's outline. Its points are the sampled points inside it or on its outline, and a plan is refused if a room has none.
 - In each check, a point is held to the lowest limit that its rooms give for that check, even if that's above the floor's. If none gives one, it has the floor's. Limit shows the lowest and highest that a row's points are held to.
-- A room's second row is its worst check with an exit closed. That's the one with the most points unreachable, then the most over the limit, then the longest walk as printed, and then the exit that's first in the plan.
+- A room's second row is its worst check with an exit closed. That's the one with the most points unreachable, then the most over the limit, then the longest walk in whole units of the plan, and then the exit that's first in the plan.
 - Without `--summary`, each failing row also has its longest walk printed, after the checks' lists, unless nobody in the room can get out.
 - The picture names each room, and outlines it with pink dashes. Shades and the color of a walk go by each point's own limit.
+
+## Lengths in metres
+If the plan's unit is exactly `mm` or `cm`, `--metres` gives the lengths in the report and the picture in metres. With any other unit, or none, the program exits with 2 and writes neither.
+
+    tmp/escape examples/office.plan --summary --metres
+
+```
+Check              Limit  Longest  Over limit  Unreachable  Result
+All exits open      25.0     32.1         308          225  FAIL
+West stair closed   36.0     32.1           0          225  FAIL
+Lobby closed        36.0     32.1           0          225  FAIL
+East stair closed   36.0     33.4           0          225  FAIL
+
+FAIL in 4 of 4 checks: 15,261 points sampled, 0.2 m apart.
+```
+
+- A walk is rounded up to one decimal place, so 32,009 mm is 32.1 m, and a walk that's over its limit never looks within it.
+- Limits and the grid's spacing are exact, as in `18.0` and `7.005`. So a walk of 7,003 mm is written as 7.1, though it passes a limit of 7.005.
+- Coordinates stay as the plan has them, and the plan's numbers are still read in its own unit.
+- Nothing else changes. The same points are listed, each room has the same worst check, and the exit code is the same.
 
 ## How it works
 1. Every line between two corners is decided, in exact integers. Beams go out from each corner and split at the walls in their way, and the corners that they reach are tested against those walls, eight at a time. Any other corner is behind a wall that stopped a beam. src/sight.stet has the rule, and src/beams.stet and src/sight_lines.stet the vector code.
@@ -106,6 +126,10 @@ Each of these holds for any coordinates. Where a proof stops, the sentence after
 **Lengths** (src/lengths.stet, src/quick_lengths.stet)
 - The length of a leg is the true length rounded up to 1/1024 of a unit, whether it's between two corners or from a sampled point. The length in whole units is rounded up again.
 
+**Metres** (src/notations.stet)
+- The number of metres that's worked out for a walk is its length rounded up to a tenth, and for a limit or the spacing it's exact. So a walk that's over its limit gets a greater number than the limit does. If the limit has just one decimal, no other walk does. Writing those numbers out, each in its place, is only tested.
+- A plan's unit is accepted for metres exactly if it's `mm` or `cm`. That the command then refuses any other, and writes nothing, is only tested.
+
 **Shortest walks** (src/walks.stet, src/patches.stet, src/surveys.stet)
 - Whichever exit is closed, the two walks kept for a corner give the shortest of all those that were offered to it. The float test that the search makes first lets through any walk that's as short as a known one of more than zero length. That the search gives this test the right lengths, and offers every walk that matters, is only tested.
 - Whichever exit is closed, a sampled point gets the shortest walk by way of all the corners that are listed for it, and has none if there are none. The floats drop no better walk, and nothing is left over from another patch. That the list has only corners in sight, and every one that's of use, is only tested.
@@ -127,6 +151,7 @@ These start from the walks and the rooms that were found for each point.
 - The program as a whole. On random plans full of joints, overlaps and rooms, its sight lines, distances and printed report match a plain version exactly. Each route is checked leg by leg, and distances are also compared with those of a walker who never touches a wall.
 - Reading the plan, with any line endings, cutting doors, refusing an exit that has a second point or is on a joint, choosing the sampled points, and that a plan which can be checked isn't refused.
 - That a check's longest walks are the longest, that a room's second row is its worst, the tables' totals and limits, that rooms change no walk or sampled point, the printing of the lists and tables, the picture, and that it only replaces a file that's empty or begins with `<svg`.
+- That `--metres` changes nothing but the lengths. On random plans and the large floor, the report and the picture match those without it, converted by a plain version.
 
 ## What's checked as it runs
 Overflow and indexes. Where one of those isn't proved safe, a test stops the program before it can give a wrong answer.
