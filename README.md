@@ -114,43 +114,48 @@ These times are for the full report, on four cores with AVX-512. Without it they
 The first floor's picture is 143 MB, and its extra time goes on writing that to the disk. A symmetrical floor can take up to about twice as long, since ties between equal walks are settled on one core. A floor whose corners are crowded into a small part of it, or are in lines of thousands, can take many seconds and gigabytes. A point is added up once for each room that it's in, so 100 rooms that each cover all of the first floor take 4 s. What's drawn beyond the floor's bounding rectangle isn't searched. A grid of over 25 million points is refused unless you raise `--max-points`.
 
 ## What's proved
-Each of these holds for any coordinates. Where a proof stops, the sentence after it says what's only tested.
+The rules below are proved for any coordinates, each for one part of the program. They don't add up to a proof that a distance in the report is the true shortest walk, which is only tested. So is all of the printing and drawing, apart from the verdict's PASS or FAIL.
 
 **Walls and joints** (src/joints.stet)
-- A route whose legs are clear by the plain rule, and that turns only at corners, crosses no wall. Nor does it slip between two walls that meet, whether it goes straight past their joint, runs along one of them or turns there. The corner that's made from the walls at a point is one that this holds for. That the program's routes are made of such legs and corners is only tested.
+- A route crosses no wall, and never slips between two walls that meet, if it turns only at corners and each leg passes the plain sight-line test in src/sight.stet. That holds whether it goes straight past the joint, runs along one of the walls or turns there. That the program's routes are all of this kind is only tested.
 
-**Sight lines** (src/beams.stet, src/sight_lines.stet)
-- Each lane of the vector test gives the plain rule's answer for its corner and its wall. It's only ever given a wall that faces the eye.
-- A corner that's ruled out in bulk is really out of sight. The floor is cut into strips. For any point of those in the directions that are traced, either a beam with that point's line in it crosses the point's strip, or one of the plan's walls blocks that line by the plain rule. That holds for each side of the line. Making the strips cover the floor, leaving out only the walls beyond it, choosing the directions, finding the corners and walls that a beam has in a strip, and putting the lanes' answers together are only tested.
+**Sight lines between corners** (src/beams.stet, src/sight_lines.stet)
+- For each corner and wall that it's given, the vector test has the plain test's answer.
+- A beam only stops short of a corner if a wall really is in the way.
+- That beams are sent in every direction that's needed, that they find all the corners and walls on their way, and that their answers are put together rightly, is only tested.
 
 **Lengths** (src/lengths.stet, src/quick_lengths.stet)
-- The length of a leg is the true length rounded up to 1/1024 of a unit, whether it's between two corners or from a sampled point. The length in whole units is rounded up again.
+- Each leg of a walk has its true length, rounded up to 1/1024 of a unit. A length in whole units is rounded up again.
 
 **Metres** (src/notations.stet)
-- The number of metres that's worked out for a walk is its length rounded up to a tenth, and for a limit or the spacing it's exact. So a walk that's over its limit gets a greater number than the limit does. If the limit has just one decimal, no other walk does. Writing those numbers out, each in its place, is only tested.
-- A plan's unit is accepted for metres exactly if it's `mm` or `cm`. That the command then refuses any other, and writes nothing, is only tested.
+- A walk is rounded up to a tenth of a metre, and a limit or the spacing is exact.
+- A walk that's over its limit never looks within it. One that's within its limit never looks over, if the limit has just one decimal.
+- Only `mm` and `cm` are accepted for metres. That the command then stops, and writes nothing, is only tested.
 
-**Shortest walks** (src/walks.stet, src/patches.stet, src/surveys.stet)
-- Whichever exit is closed, the two walks kept for a corner give the shortest of all those that were offered to it. The float test that the search makes first lets through any walk that's as short as a known one of more than zero length. That the search gives this test the right lengths, and offers every walk that matters, is only tested.
-- Whichever exit is closed, a sampled point gets the shortest walk by way of all the corners that are listed for it, and has none if there are none. The floats drop no better walk, and nothing is left over from another patch. That the list has only corners in sight, and every one that's of use, is only tested.
-- Closing an exit never shortens the walk of a corner or of a sampled point. No corner's walk, and none of a check's longest walks, leads to the closed exit.
+**Shortest walks** (src/walks.stet, src/routes.stet, src/patches.stet, src/surveys.stet)
+- Whichever exit is closed, a corner keeps the shortest of the walks that it's offered. That the search offers every walk that matters, and loses none when it settles a tie, is only tested.
+- The search's quick estimate in floating point never rules out a shorter walk. That it's given the right lengths to compare is only tested.
+- Whichever exit is closed, a sampled point gets the shortest walk by way of the corners that were found for it, and is unreachable if they give none. Finding those corners, so that all are in its sight and none that matters is missed, is only tested.
+- Closing an exit never shortens a walk.
+- No corner's walk, and none of a check's longest walks, leads to the closed exit. For the walk that's shown for a room, that's only tested.
 
-**Failing points and the verdict** (src/listings.stet, src/checks.stet, src/inspections.stet)
+**Failing points and the verdict** (src/listings.stet, src/checks.stet, src/inspections.stet, src/main.stet)
 
-These start from the walks and the rooms that were found for each point.
-- Every point of the grid reaches the checks, once and in its own place. A check lists each sampled point that's unreachable or over its own limit, once, with the right fault, and lists no other. A line of the list stays within one row, and none of its points has a longer walk than the line says.
-- There's one check with every exit open, by `limit`, and one with each exit closed, by `limit-closed`. A point's own limit is the lowest that its rooms give, or the floor's if none gives one. The floor's `limit-closed` is its `limit` if it was left out. That a room's is too, and finding which rooms a point is in, are only tested.
-- A plan passes exactly if something was sampled, and every sampled point is within its own limit in every check. That's also exactly when nothing is listed. The verdict then says PASS, and otherwise FAIL.
-- A plan that has been checked always goes on to be reported. If that fails, the exit code is 3. If not, it's 0 for a plan that passes, and 1 for one that doesn't. It's 2 if the plan couldn't be read or checked.
+These rules and those for rooms start from what was found for each point: whether it's sampled, its walks, and which rooms it's in.
+- There's one check with every exit open, by `limit`, and one with each exit closed, by `limit-closed`. No point of the grid is left out of any.
+- A point's own limit is the lowest that its rooms give, or the floor's if none gives one. The floor's `limit-closed` is its `limit` if it was left out. For a room's, that's only tested.
+- A check lists each sampled point that's unreachable or over its own limit, once and with the right fault, and lists no other. A line of the list stays within one row, and none of its points has a longer walk than the line says.
+- The verdict is PASS exactly if something was sampled, and every sampled point is within its own limit in every check. Nothing is listed then, and otherwise something is.
+- The exit code is 2 if the plan couldn't be read or checked. Otherwise the program goes on to write the report, and exits with 3 if that fails, 0 if the plan passes and 1 if it doesn't. A closed pipe ends it sooner.
 
 **Rooms** (src/room_tallies.stet, src/room_checks.stet)
-- A room's two rows both pass exactly if none of the points that were added up for it fails any check. Those are just the sampled points of its share of each patch. That every share goes to the right room is only tested.
-- Every room gets its two rows, and only if it has had a sampled point. That's checked on every run, and the plan is refused otherwise.
+- A room's two rows both pass exactly if none of the points that were counted for it fails any check. That all of its points are counted, and no others, is only tested.
+- Every room gets two rows. That it has a sampled point is checked on every run, and the plan is refused otherwise.
 
 ## What's only tested
 - The program as a whole. On random plans full of joints, overlaps and rooms, its sight lines, distances and printed report match a plain version exactly. Each route is checked leg by leg, and distances are also compared with those of a walker who never touches a wall.
 - Reading the plan, with any line endings, cutting doors, refusing an exit that has a second point or is on a joint, choosing the sampled points, and that a plan which can be checked isn't refused.
-- That a check's longest walks are the longest, that a room's second row is its worst, the tables' totals and limits, that rooms change no walk or sampled point, the printing of the lists and tables, the picture, and that it only replaces a file that's empty or begins with `<svg`.
+- That a check's longest walks are the longest, that a room's second row is its worst, the tables' totals and limits, each check's pass or FAIL in its row and its panel, that rooms change no walk or sampled point, the printing of the lists and tables, the picture, and that it only replaces a file that's empty or begins with `<svg`.
 - That `--metres` changes nothing but the lengths. On random plans and the large floor, the report and the picture match those without it, converted by a plain version.
 
 ## What's checked as it runs
