@@ -98,6 +98,46 @@ test "a doorway in a thick wall is a gap, and a door there opens nothing" with s
   })
 }
 
+const open_floor =
+  "floor 0,0 12000,8000\nexit A 0,4000\nexit B 12000,4000\nlimit 20000\ngrid 1000\n"
+
+test "a door with an end that's on nothing is refused, though it lies along a wall" with scenarios {
+  (lines, line) = each(
+    ("wall 0,3000 6000,3000 6000,0\nwall 3000,0 3000,3000\ndoor 1000,3000 19000,3000\n", 8),
+    ("door 3001,3000 2100,3000\nwall 0,3000 3000,3000 3000,0\n", 6),
+  )
+
+  with_tool(() => {
+    expect run_command("--summary", input: open_floor + lines)
+      == refusal("line {line}: a door must lie exactly along a wall, or span a gap between walls")
+  })
+}
+
+test "a door may end in another's opening, on the floor's outline or on furniture" with scenarios {
+  lines = """
+    wall 0,3000 3000,3000 3000,0
+    door 1000,3000 1900,3000
+    door 1400,3000 2300,3000
+    wall 9000,0 9000,3000 11500,3000
+    door 11100,3000 12000,3000
+    wall 0,6000 2000,6000
+    furniture 2400,5800 2800,8000
+    door 1500,6000 2400,6000
+    """
+  expected = """
+    Check           Limit  Longest  Over limit  Unreachable  Result
+    All exits open  20000     6698           0            0  pass
+    A closed        20000    12832           0            0  pass
+    B closed        20000    14114           0            0  pass
+
+    PASS: 94 points sampled, 1000 units apart.
+
+    """
+  with_tool(() => {
+    expect run_command("--summary", input: open_floor + lines) == CommandResult { stdout: expected }
+  })
+}
+
 test "close exits, a blocked exit and a sealed room with no point all pass" with scenarios {
   lines = each("", "furniture 6,0 8,2\nexit Blocked 7,1", "wall 4,0 4,1 5,1 5,0")
   with_tool(() => { expect exit_code_with(lines) == 0 })
