@@ -278,10 +278,24 @@ fn missing(keyword: Str) -> Mistake {
   Mistake { line: none, message: "the plan has no {keyword} line" }
 }
 
+// Whether the point is on a wall as it was drawn, or on the outline of the floor or of furniture.
+spec fn Draft.has_line_at(self, point: Point) -> Bool {
+  (any wall in @walls { wall.has(point) })
+    or (@floor is some(floor) and any edge in floor.edges { edge.has(point) })
+    or any piece in @furniture {
+      any edge in piece.edges { edge.has(point) }
+    }
+}
+
 fn Draft.finish(take self) -> Plan {
   // Each limit is the one that was given, and the first stands in for a missing second.
   claim if succeeds {
     @limit == result.limit and result.limit_closed == (@limit_closed else result.limit)
+  }
+
+  // No door has an end that's on nothing.
+  claim if succeeds {
+    every door in result.doors { @has_line_at(door.from) and @has_line_at(door.to) }
   }
 
   limit = @limit else fail missing("limit")

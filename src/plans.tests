@@ -1,6 +1,6 @@
 import random
 import ./plain { wall }
-import ./sketches
+import ./sketches { Scale }
 
 const room = "floor 0,0 10,8\nexit West 0,4\nlimit 20\ngrid 2\n"
 
@@ -63,6 +63,35 @@ test complaint_about {
   "limit 30"                   => "5: limit is given twice"
   "limit-closed 0"             => "5: limit-closed needs one whole number, from 1 to 1,000,000,000,000"
   "wal 1,1 2,2"                => "5: \"wal\" isn't one of {keywords}"
+}
+
+fn written(outline: Outline) -> Text { outline.edges.map(edge => "{edge.from}").join(" ") }
+
+test "doors are accepted exactly if all their ends are on something" (seed: u32, scale: Scale) {
+  var rng = random.new(seed)
+  plan = sketches.any_plan(edit rng, scale, 30)
+  var drawing = "floor {written(plan.floor)}\nlimit 1\ngrid 1\n"
+  for wall in plan.walls { drawing.add("wall {wall.from} {wall.to}\n") }
+  for piece in plan.furniture { drawing.add("furniture {written(piece)}\n") }
+
+  // This may be on a joint, but a mistake in a door is found first.
+  drawing.add("exit A {plan.floor.edges[0].from}\n")
+  barriers = plan.barriers()
+  var accepted = List<Text>()
+  for door in sketches.any_walls(edit rng, scale, 30)[4..] {
+    if plan.floor.edges.any(edge => doors.lies_along(door, edge)) { continue }
+
+    at = rng.below(accepted.size + 1)
+    accepted.insert(at, "door {door.from} {door.to}\n")
+    message = complaint(accepted.join("") + drawing)
+    if [door.from, door.to].all(end => barriers.any(barrier => barrier.has(end))) {
+      expect message == "no mistake" or message.contains("an exit can't be on a joint")
+    } else {
+      expect message
+        == "{at + 1}: a door must lie exactly along a wall, or span a gap between walls"
+      _ = accepted.remove(at)
+    }
+  }
 }
 
 test "a room's name runs to the first colon" {
