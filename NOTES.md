@@ -17,6 +17,7 @@
 11. Rooms never change a walk, or which points are sampled. A plan without rooms has nothing about them in its report or picture, and is no slower for them.
 12. `--metres` changes only how lengths are written. The points listed, the counts, the routes, the shades, each room's worst check, each pass or FAIL, and the exit code of a plan that's checked are the same with it as without.
 13. Without `--metres`, lengths are written in the plan's own unit, and the report and the picture are no slower for the option.
+14. No door is accepted with an end that's on nothing.
 
 ## Other rules
 - A walk ends at the exit's one point, and not at the nearest jamb.
@@ -37,7 +38,7 @@
 - Nothing but LF, CR LF and CR ends a line, so a comment runs on past a form feed or Unicode's line separator.
 - Of two walks that are exactly as long, either may be shown, but a plan always gets the same one, on any number of cores.
 - An outline may not touch or cross itself. Walls and furniture may overlap each other and the floor's outline.
-- A door must lie exactly along a wall, or have both ends on walls or furniture. It's always open, opens all the wall that it lies along, never cuts furniture, and can't be on the floor's outline.
+- A door is always open, opens all the wall that it lies along, never cuts furniture, and can't be on the floor's outline.
 - An exit is on the floor's outline or inside it, and not where a wall joins another wall or the outline. Nor is it on a joint with furniture that has open floor on more than one side. No two exits share a name or a place.
 - A word in an exit's name counts as a point whatever the size of its two numbers, with or without a sign, and even if only a no-break space sets it apart. A word with anything joined to it, such as `0,1000,` or `(0,1000)`, doesn't.
 - An exit on an inner wall can be reached from both sides, but isn't a way through. Closing an exit only stops walks from ending there.

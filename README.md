@@ -37,6 +37,7 @@ grid 250                            # the distance between sampled points
 ```
 
 - An exit has one point, where a door has two. It's refused if its name has a word that's written like a point, such as `0,1000` or `-5,3`. `Stairs 1, 2` and `Gate 3,B` are fine. Nor are `0,1000,` and `(0,1000)` taken for points, so `exit Front 0,1000, 0,2800` is accepted, as an exit at 0,2800.
+- Both ends of a door must be on a wall, a piece of furniture's outline or the floor's outline, as they're drawn before any door is cut. Otherwise the plan is refused.
 - Walls have no thickness, so draw a thick wall, a column or a courtyard as furniture. A door doesn't open furniture, so draw a doorway in a thick wall as a gap between two pieces of furniture.
 - Any gap is a way through, however narrow. If a wall can't end exactly on a slanted one, run it a little past.
 - Only the grid's points are checked. The worst spot in a room may be between them, so choose a spacing that's well below the size of the smallest room. A space that has no point goes unchecked, unless you name it as a room.
@@ -118,6 +119,9 @@ The rules below are proved for any coordinates, each for one part of the program
 
 **Walls and joints** (src/joints.stet)
 - A route crosses no wall, and never slips between two walls that meet, if it turns only at corners and each leg passes the plain sight-line test in src/sight.stet. That holds whether it goes straight past the joint, runs along one of the walls or turns there. That the program's routes are all of this kind is only tested.
+
+**Doors** (src/plans.stet, src/doors.stet)
+- A plan is only accepted if both ends of each door are on a wall as it was drawn, or on the outline of the floor or of furniture. That a door whose ends are on those isn't refused for them is only tested.
 
 **Sight lines between corners** (src/beams.stet, src/sight_lines.stet)
 - For each corner and wall that it's given, the vector test has the plain test's answer.

@@ -38,41 +38,67 @@ fn Span.of(wall: Segment, number: Size) -> Span {
 
 fn Span.overlaps(self, other: Span) -> Bool { (@start < other.end) & (other.start < @end) }
 
-type Straight { uncut: List<Span> = [], standing: List<Span> = [] }
-
 // Walls are filed by their line, so a door need only meet those on its own. A wall that's cut
 // becomes none, and what's left of it goes at the end.
-pub type Cutter { walls: List<Segment?>, straights: Map<Line, Straight> }
+pub type Cutter { walls: List<Segment?>, straights: Map<Line, List<Span>> }
 
 pub fn Cutter.new(walls: [Segment]) -> Cutter {
-  var straights = Map<Line, Straight>()
+  var straights = Map<Line, List<Span>>()
   for number, wall in walls {
-    edit straight = straights.get_or_insert(Line.of(wall), Straight {})
-    straight.uncut.push(Span.of(wall, number))
-    straight.standing.push(Span.of(wall, number))
+    straights.get_or_insert(Line.of(wall), []).push(Span.of(wall, number))
   }
 
   Cutter { walls: walls.map(wall => some(wall)), straights }
 }
 
-// Returns whether the door lies along a wall, even one that another door has already opened.
-pub fn Cutter.cut(edit self, door: Segment) -> Bool {
-  edit straight = @straights.get(Line.of(door)) else return false
+pub fn Cutter.cut(edit self, door: Segment) {
+  edit standing = @straights.get(Line.of(door)) else return
   gap = Span.of(door, 0)
   (door_start, door_end) = ends_in_order(door)
-  first_new = @walls.size
-  while straight.standing.find_where(span => span.overlaps(gap)) is some(at) {
-    wall = @walls[straight.standing.remove(at).number].take() else panic("it's still standing")
+  while standing.find_where(span => span.overlaps(gap)) is some(at) {
+    wall = @walls[standing.remove(at).number].take() else panic("it's still standing")
     (wall_start, wall_end) = ends_in_order(wall)
     for (from, to) in [(wall_start, door_start), (door_end, wall_end)] {
       if from < to {
-        straight.standing.push(Span.of(Segment { from, to }, @walls.size))
+        standing.push(Span.of(Segment { from, to }, @walls.size))
         @walls.push(Segment { from, to })
       }
     }
   }
-
-  @walls.size > first_new or straight.uncut.any(span => span.overlaps(gap))
 }
 
 pub fn Cutter.standing_walls(self) -> List<Segment> { @walls.filter_map(wall => wall) }
+
+// The ends of doors that are on none of the barriers.
+//
+// The ends are sorted by x and by y, so a barrier need only try those within its narrower extent.
+pub fn loose_ends(doors: [Segment], barriers: [Segment]) -> Set<Point> {
+  claim every door in doors {
+    every end in [door.from, door.to] {
+      result.has(end) or any barrier in barriers { barrier.has(end) }
+    }
+  }
+
+  ends = doors.map(door => door.from) + doors.map(door => door.to)
+  var loose = Set.of(ends), orders = [copy ends, copy ends]
+  for axis, edit order in orders { order.sort_by_int(end => position_along(axis, end)) }
+  for barrier in barriers {
+    if loose.is_empty() { break }
+
+    Segment { from, to } = barrier
+    axis = Int((to.x - from.x).abs() > (to.y - from.y).abs())
+    (one, other) = (position_along(axis, from), position_along(axis, to))
+    first = orders[axis].partition_point(end => position_along(axis, end) < min(one, other))
+    for end in orders[axis][first..] {
+      if position_along(axis, end) > max(one, other) { break }
+      if barrier.has(end) { loose.swap_remove(end) }
+    }
+  }
+
+  loose
+}
+
+// Sorts by x first if `axis` is 0, and otherwise by y first.
+fn position_along(axis: Int, point: Point) -> Int {
+  position(if axis == 0 { point } else { Point { x: point.y, y: point.x } })
+}

@@ -4,7 +4,7 @@ import ./sketches { Scale }
 
 fn after_cut(walls: [Segment], door: Segment) -> List<Segment> {
   var cutter = Cutter(walls)
-  _ = cutter.cut(door)
+  cutter.cut(door)
   cutter.standing_walls()
 }
 
@@ -24,7 +24,7 @@ test "many doors leave the same walls as the plain version" (seed: u32, scale: S
   walls = sketches.any_walls(edit rng, scale, 40)
   var cutter = Cutter(walls), expected = copy walls
   for door in sketches.any_walls(edit rng, scale, 40)[3..] {
-    expect cutter.cut(door) == walls.any(wall => lies_along(door, wall))
+    cutter.cut(door)
     plain_cut(edit expected, door)
   }
 

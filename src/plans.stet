@@ -29,9 +29,22 @@ pub data Plan {
 // Everything that a route can't cross. An exit doesn't open the wall that it's on, so no route
 // leaves by one exit and comes back by another.
 pub fn Plan.barriers(self) -> List<Segment> {
+  claim every barrier in result { @has_barrier(barrier) }
+
   var barriers = @floor.edges + @walls
-  for piece in @furniture { barriers.extend(piece.edges) }
+  for piece in @furniture {
+    invariant every barrier in barriers { @has_barrier(barrier) }
+
+    barriers.extend(piece.edges)
+  }
+
   barriers
+}
+
+spec fn Plan.has_barrier(self, barrier: Segment) -> Bool {
+  @floor.edges.has(barrier)
+    or @walls.has(barrier)
+    or any piece in @furniture { piece.edges.has(barrier) }
 }
 
 // `line` is none if the mistake is something that's missing.
@@ -324,7 +337,11 @@ fn Draft.finish(take self) -> Plan {
 
 // The walls that are left.
 fn Draft.cut_doors(self, uncut: Plan) -> List<Segment> {
-  var cutter = doors.Cutter(@walls), barriers = List<Segment>(), ends = Set<Point>()
+  var (cutter, loose_ends) = parallel.both_complete(
+    () => doors.Cutter(@walls),
+    () => doors.loose_ends(uncut.doors, uncut.barriers()),
+  )
+
   for (line, door) in @doors {
     if uncut.floor.edges.any(edge => doors.lies_along(door, edge)) {
       fail Mistake {
@@ -333,20 +350,14 @@ fn Draft.cut_doors(self, uncut: Plan) -> List<Segment> {
       }
     }
 
-    if cutter.cut(door) { continue }
-
-    // A gap is usually between the ends of two walls, which are quick to look up.
-    if barriers.is_empty() {
-      barriers = uncut.barriers()
-      for wall in @walls { ends.extend([wall.from, wall.to]) }
-    }
-
-    if not [door.from, door.to].all(end => ends.has(end) or barriers.any(wall => wall.has(end))) {
+    if loose_ends.has(door.from) or loose_ends.has(door.to) {
       fail Mistake {
         line,
         message: "a door must lie exactly along a wall, or span a gap between walls",
       }
     }
+
+    cutter.cut(door)
   }
 
   cutter.standing_walls()
