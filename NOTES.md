@@ -38,7 +38,7 @@
 - Nothing but LF, CR LF and CR ends a line, so a comment runs on past a form feed or Unicode's line separator.
 - Of two walks that are exactly as long, either may be shown, but a plan always gets the same one, on any number of cores.
 - An outline may not touch or cross itself. Walls and furniture may overlap each other and the floor's outline.
-- A door is always open, opens all the wall that it lies along, never cuts furniture, and can't be on the floor's outline.
+- A door is never shut. It opens all the wall that it lies along and no other, never cuts furniture, and can't be on the floor's outline.
 - An exit is on the floor's outline or inside it, and not where a wall joins another wall or the outline. Nor is it on a joint with furniture that has open floor on more than one side. No two exits share a name or a place.
 - A word in an exit's name counts as a point whatever the size of its two numbers, with or without a sign, and even if only a no-break space sets it apart. A word with anything joined to it, such as `0,1000,` or `(0,1000)`, doesn't.
 - An exit on an inner wall can be reached from both sides, but isn't a way through. Closing an exit only stops walks from ending there.

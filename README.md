@@ -37,7 +37,9 @@ grid 250                            # the distance between sampled points
 ```
 
 - An exit has one point, where a door has two. It's refused if its name has a word that's written like a point, such as `0,1000` or `-5,3`. `Stairs 1, 2` and `Gate 3,B` are fine. Nor are `0,1000,` and `(0,1000)` taken for points, so `exit Front 0,1000, 0,2800` is accepted, as an exit at 0,2800.
-- Both ends of a door must be on a wall, a piece of furniture's outline or the floor's outline, as they're drawn before any door is cut. Otherwise the plan is refused.
+- A number can't have a space in it, and in an exit that may go unnoticed: `exit B 12 000,4000` is an exit named "B 12", at 0,4000.
+- Both ends of a door must be on a wall, a piece of furniture's outline or the floor's outline, as they're drawn before any door is cut. Otherwise the plan is refused. A mistyped door whose ends still land on walls is accepted, and may open a room that has no door, so look over the doors in the picture.
+- A door only opens wall that it lies exactly along, so one across a bend in a wall is accepted, and opens nothing. To draw one in a curved wall, make its two ends points of the wall, with no other point between them, as in `wall 0,3000 1000,3000 2000,2950 3000,2800` and `door 1000,3000 2000,2950`. Or end the wall at one of them, and start another at the other.
 - Walls have no thickness, so draw a thick wall, a column or a courtyard as furniture. A door doesn't open furniture, so draw a doorway in a thick wall as a gap between two pieces of furniture.
 - Any gap is a way through, however narrow. If a wall can't end exactly on a slanted one, run it a little past.
 - Only the grid's points are checked. The worst spot in a room may be between them, so choose a spacing that's well below the size of the smallest room. A space that has no point goes unchecked, unless you name it as a room.

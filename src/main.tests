@@ -172,6 +172,32 @@ test "a plan that can't be checked is refused" with scenarios {
   })
 }
 
+// Nothing in the plan can show that these are mistakes, so README.md warns of them.
+test "a mistyped door whose ends are on walls is accepted" with scenarios {
+  rooms = open_floor + "wall 0,3000 6000,3000 6000,0\nwall 3000,0 3000,3000\n"
+  with_tool(() => {
+    expect run_command("", input: rooms + "door 1000,3000 1900,3000").exit_code == 1
+    expect run_command("", input: rooms + "door 1000,3000 4900,3000").exit_code == 0
+  })
+}
+
+test "a door across a bend opens nothing, until the wall is straight there" with scenarios {
+  curved = open_floor + "wall 0,3000 1000,3000 1500,2990 2000,2950 3000,2800 3000,0\n"
+  door = "door 1000,3000 2000,2950"
+  with_tool(() => {
+    expect run_command("", input: curved + door).exit_code == 1
+    expect run_command("", input: curved.replace("1500,2990", each("", "\nwall")) + door).exit_code
+      == 0
+  })
+}
+
+test "a space in an exit's x makes its first digits part of the name" with scenarios {
+  text = open_floor.replace("A 0,4000", "A 0,1000").replace("B 12000", "B 12 000")
+  with_tool(() => {
+    expect run_command("", input: text).stdout.contains("to B 12: 11500,500 > 0,4000\n")
+  })
+}
+
 test "an exit that's written like a door is refused" with scenarios {
   hall_with_jambs = """
     unit mm
