@@ -716,6 +716,48 @@ fn picture_of(text: Str) -> List<u8> {
   picture.draw(Inspection(plan, 12, is_drawn: true), Notation(plan.unit))
 }
 
+test "the building next door hides nothing in the picture" with scenarios {
+  text = """
+    unit mm
+    floor 0,0 12000,8000
+    exit A 0,4000
+    exit B 12000,4000
+    limit 5000
+    limit-closed 20000
+    grid 500
+
+    """
+  expected = """
+    Check           Limit  Longest  Over limit  Unreachable  Result
+    All exits open   5000     6865         100            0  FAIL
+    A closed        20000    12334           0            0  pass
+    B closed        20000    12334           0            0  pass
+
+    FAIL in 1 of 3 checks: 384 points sampled, 500 mm apart.
+
+    """
+
+  // The floor's top is 110 pixels down a panel, and the legend is above 75.
+  (line, path) = each(
+    (
+      "furniture 0,8000 12000,20000",
+      "<path d='M50.00,110.00L1150.00,110.00L1150.00,98.00L50.00,98.00Z'/>",
+    ),
+    ("wall 6000,8000 6000,14000", "M600.00,110.00L600.00,98.00"),
+  )
+
+  with_tool(() => {
+    expect run_command("--summary --svg out.svg", input: text + line)
+      == CommandResult { exit_code: 1, stdout: expected }
+    _ = run_command("--svg alone.svg", input: text)
+
+    // But for a stub of it, the three panels are those of the floor alone.
+    svg = read_file("out.svg") else ""
+    expect svg.contains(path) and svg.count("<use ") == 3
+    expect svg.replace(path, "") == read_file("alone.svg")
+  })
+}
+
 test "the picture is saved, but never over a plan" with scenarios {
   with_tool(() => {
     expect run_command("hall --svg hall.svg") == run_command("hall")
