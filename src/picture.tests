@@ -98,6 +98,135 @@ test "any plan can be drawn" (seed: u32, scale: Scale) {
   expect drawn(inspection).count("<use ") == inspection.checks.size
 }
 
+// The corners of each line or polygon in some SVG.
+fn shapes_in(svg: Str) -> List<List<Pixel>> {
+  var shapes = List<List<Pixel>>()
+  for rest in svg.replace("'", "\"").split_text("<path d=\"").list()[1..] {
+    for shape in rest.cut('"').0.split('M').list()[1..] {
+      shapes.push(shape.trim_suffix("Z").split('L').map(corner => {
+        numbers = corner.split(',').map(number => number.to_float() else panic("it's a number"))
+        [numbers[0], numbers[1]]
+      }))
+    }
+  }
+
+  shapes
+}
+
+fn shapes_of(plan: Plan) -> List<List<Pixel>> {
+  bounds = plan.floor.bounds
+  shapes_in(shared_parts(plan, Grid(bounds, plan.spacing), Frame(bounds)).xml())
+}
+
+fn Frame.true_place(self, point: Point) -> Pixel { [@x(point.x), @y(point.y)] }
+
+// How far a pixel is beyond the floor's bounding rectangle, across or down.
+fn Frame.excess(self, at: Pixel) -> F64 {
+  (first, last) = (@true_place(@bounds.corners()[3]), @true_place(@bounds.corners()[1]))
+  max(max(first[0] - at[0], at[0] - last[0]), max(first[1] - at[1], at[1] - last[1]))
+}
+
+fn distance(at: Pixel, from: Pixel, to: Pixel) -> F64 {
+  (across, down) = (to[0] - from[0], to[1] - from[1])
+  (x, y) = (at[0] - from[0], at[1] - from[1])
+  share = ((x * across + y * down) / max(across * across + down * down, 1e-30)).clamp(0.0, 1.0)
+  (x - share * across).hypot(y - share * down)
+}
+
+// Positions are written to a hundredth of a pixel.
+const rounding = 0.01
+
+test "walls, doors and furniture stay between a panel's legend and its end" (
+  seed: u32,
+  scale: Scale,
+  others: Scale,
+) {
+  var rng = random.new(seed)
+  var plan = sketches.any_plan(edit rng, scale, 8)
+  plan.walls.extend(sketches.any_walls(edit rng, others, 8))
+  plan.doors = sketches.any_walls(edit rng, each(scale, others), 8)
+  plan.furniture.push(sketches.any_outline(edit rng, others, 7))
+  frame = Frame(plan.floor.bounds)
+  for shape in shapes_of(plan) {
+    for corner in shape {
+      expect 80.0 < corner[1] < frame.panel_height() - 5.0
+      expect frame.excess(corner) <= overhang + rounding
+    }
+  }
+}
+
+// What's drawn for a plan, other than its floor, which comes first and last.
+fn shapes_on_floor(plan: Plan) -> List<List<Pixel>> {
+  shapes = shapes_of(plan)
+  copy shapes[1..shapes.size - 1]
+}
+
+fn bare_plan(edit rng: random.Rng, scale: Scale) -> Plan {
+  Plan { ..sketches.any_plan(edit rng, scale, 0), walls: [], furniture: [] }
+}
+
+test "a wall or a door is drawn where it is, all across the floor" (
+  seed: u32,
+  scale: Scale,
+  others: Scale,
+) {
+  var rng = random.new(seed)
+  plan = bare_plan(edit rng, scale)
+  frame = Frame(plan.floor.bounds)
+  is_door = each(false, true)
+  for line in sketches.any_walls(edit rng, others, 8) + sketches.any_walls(edit rng, scale, 8) {
+    shapes = shapes_on_floor(
+      if is_door { Plan { ..plan, doors: [line] } } else { Plan { ..plan, walls: [line] } }
+    )
+    if shapes.is_empty() {
+      expect not frame.bounds.has(line.from)
+      expect not geometry.edges(frame.bounds.corners()).any(edge => edge.touches(line))
+      continue
+    }
+
+    expect shapes.size == 1 and shapes[0].size == 2
+    ends = [frame.true_place(line.from), frame.true_place(line.to)]
+    for index, at in shapes[0] {
+      expect distance(at, ends[0], ends[1]) <= rounding
+      expect distance(at, ends[index], ends[index]) <= rounding
+        or frame.excess(at) >= overhang - rounding
+    }
+  }
+}
+
+fn encloses(shape: [Pixel], at: Pixel) -> Bool {
+  var is_inside = false
+  for index, from in shape {
+    to = shape[(index + 1) % shape.size]
+    if (from[1] <= at[1]) == (to[1] <= at[1]) { continue }
+    if at[0] < from[0] + (at[1] - from[1]) / (to[1] - from[1]) * (to[0] - from[0]) {
+      is_inside = not is_inside
+    }
+  }
+
+  is_inside
+}
+
+test "furniture is drawn on just the floor that it covers" (
+  seed: u32,
+  scale: Scale,
+  others: Scale,
+) {
+  var rng = random.new(seed)
+  piece = sketches.any_outline(edit rng, each(scale, others), 7)
+  plan = Plan { ..bare_plan(edit rng, scale), furniture: [piece] }
+  (frame, shapes) = (Frame(plan.floor.bounds), shapes_on_floor(plan))
+  Bounds { low, high } = frame.bounds
+  for _ in 0..50 {
+    point = Point(rng.between(low.x, high.x), rng.between(low.y, high.y))
+    at = frame.true_place(point)
+    is_on_edge = piece.edges.any(
+      edge => distance(at, frame.true_place(edge.from), frame.true_place(edge.to)) <= rounding
+    )
+    expect is_on_edge or shapes.any(shape => encloses(shape, at)) == piece.covers(point)
+  }
+}
+
 test "a position is written with two places" (float: F64, thousandths: i32) {
   pixels = each(float, F64(thousandths % 2_000_000) / 1000.0, 0.125, -0.001, 0.0)
   var text = ""
