@@ -18,6 +18,7 @@
 12. `--metres` changes only how lengths are written. The points listed, the counts, the routes, the shades, each room's worst check, each pass or FAIL, and the exit code of a plan that's checked are the same with it as without.
 13. Without `--metres`, lengths are written in the plan's own unit, and the report and the picture are no slower for the option.
 14. No door is accepted with an end that's on nothing.
+15. Wherever a plan's walls, doors and furniture lie, they never cover a title, a legend or another panel.
 
 ## Other rules
 - A walk ends at the exit's one point, and not at the nearest jamb.
@@ -44,7 +45,7 @@
 - An exit on an inner wall can be reached from both sides, but isn't a way through. Closing an exit only stops walks from ending there.
 - The picture has a panel for each check, one below another, with the longest walk to each open exit. If the report is redirected to the picture's file, the picture replaces it.
 - In the picture, a point's shade and the color of a walk from it go by that point's own limit. The walks that are drawn are the floor's, and not each room's.
-- A room's outline is dashed, in a color of its own, and is cut off just beyond the floor's bounding rectangle. Names are smaller on a floor that's crowded with them.
+- A room's outline is dashed, in a color of its own. Names are smaller on a floor that's crowded with them.
 - The rule for replacing a file also covers one that a link or a stream leads to, as in `--svg /dev/stdout >> notes`.
 - If another program writes something that isn't a picture to the picture's file while the plan is being checked, that's kept too. The picture then can't be saved, so the exit code is 3, with no report. The last look is just before the save, and a write in that moment isn't seen.
 - The extreme plans that README.md describes may take many seconds and gigabytes. They needn't be faster or smaller.

@@ -17,6 +17,8 @@ FAIL in 4 of 4 checks: 15,261 points sampled, 200 mm apart.
 
 Without `--summary`, it first prints each check's longest walk, corner by corner, and all of its failing points, with neighbors in a row on one line. With no file, it reads standard input. It exits with 0 if the plan passes, 1 if it fails, 2 if it can't be checked, and 3 if output couldn't be written. A closed pipe, as after `| head`, ends it quietly with 141.
 
+In the picture, walls, doors, furniture and rooms are cut off just beyond the floor's bounding rectangle, so each check's panel stays clear of the others.
+
 The picture replaces an existing file only if that's empty or begins with `<svg`, as this program's pictures do. Any other file, such as a plan, is left untouched, and the program exits with 2 and prints no report. It can't tell who drew a picture, so anyone's that begins with `<svg` can be replaced. `--svg` may also name a new file, a pipe or a device.
 
 ## Writing a plan

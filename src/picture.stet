@@ -1,5 +1,5 @@
 // Draws an inspection as SVG, with a panel for each check, one below another.
-part room_marks
+part cropping, room_marks
 
 import markup
 import parallel
@@ -37,10 +37,15 @@ fn Frame.x(self, x: Int) -> F64 { margin + F64(x - @bounds.low.x) * @scale }
 
 fn Frame.y(self, y: Int) -> F64 { header_height + F64(@bounds.high.y - y) * @scale }
 
-fn Frame.add_place(self, edit text: Text, point: Point) {
-  add_pixels(edit text, @x(point.x))
+// A position in a panel, across and then down.
+type Pixel = [F64; 2]
+
+fn Frame.pixel(self, point: Point) -> Pixel { [@x(point.x), @y(point.y)] }
+
+fn add_place(edit text: Text, at: Pixel) {
+  add_pixels(edit text, at[0])
   text.push(',')
-  add_pixels(edit text, @y(point.y))
+  add_pixels(edit text, at[1])
 }
 
 // This is `to_fixed(2)`, which is left to decide anything that's near a half.
@@ -57,31 +62,38 @@ fn add_pixels(edit text: Text, pixels: F64) {
 
 fn Frame.place(self, point: Point) -> Text {
   var text = ""
-  @add_place(edit text, point)
+  add_place(edit text, @pixel(point))
   text
 }
 
-fn Frame.add_path(self, edit text: Text, points: [Point]) {
-  for index, point in points {
+fn add_path(edit text: Text, corners: [Pixel]) {
+  for index, corner in corners {
     text.push(if index == 0 { 'M' } else { 'L' })
-    @add_place(edit text, point)
+    add_place(edit text, corner)
   }
 }
 
-fn Frame.path(self, points: [Point]) -> Text {
+// A route never leaves the floor, so it needn't be cropped.
+fn Frame.route(self, points: [Point]) -> Text {
   var text = ""
-  @add_path(edit text, points)
+  add_path(edit text, points.map(point => @pixel(point)))
   text
 }
 
 fn Frame.lines(self, segments: [Segment]) -> Text {
   var text = ""
-  for segment in segments { @add_path(edit text, [segment.from, segment.to]) }
+  for segment in segments {
+    if @crop_line(segment) is some(ends) { add_path(edit text, ends) }
+  }
+
   text
 }
 
 fn Frame.polygon(self, outline: Outline) -> Text {
-  @path(outline.edges.map(edge => edge.from)) + "Z"
+  var text = ""
+  add_path(edit text, @crop_outline(outline))
+  if not text.is_empty() { text.push('Z') }
+  text
 }
 
 // A large floor's picture is too big to hold whole. It's written as its start, then each panel in
@@ -207,7 +219,7 @@ fn longest_walks(
   var drawn = List<Html>()
   for rank, escape in reverse check.longest {
     start = inspection.grid.point(escape.index)
-    route = frame.path(inspection.routes.follow(start, escape.walk))
+    route = frame.route(inspection.routes.follow(start, escape.walk))
     color = if check.lists(escape.index) { "#b3140a" } else { "#1554c0" }
     (width, label) = if rank == 0 { (4, length_label(escape.walk, notation)) } else { (2, "") }
 

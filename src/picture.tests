@@ -118,11 +118,9 @@ fn shapes_of(plan: Plan) -> List<List<Pixel>> {
   shapes_in(shared_parts(plan, Grid(bounds, plan.spacing), Frame(bounds)).xml())
 }
 
-fn Frame.true_place(self, point: Point) -> Pixel { [@x(point.x), @y(point.y)] }
-
 // How far a pixel is beyond the floor's bounding rectangle, across or down.
 fn Frame.excess(self, at: Pixel) -> F64 {
-  (first, last) = (@true_place(@bounds.corners()[3]), @true_place(@bounds.corners()[1]))
+  (first, last) = (@pixel(@bounds.corners()[3]), @pixel(@bounds.corners()[1]))
   max(max(first[0] - at[0], at[0] - last[0]), max(first[1] - at[1], at[1] - last[1]))
 }
 
@@ -185,7 +183,7 @@ test "a wall or a door is drawn where it is, all across the floor" (
     }
 
     expect shapes.size == 1 and shapes[0].size == 2
-    ends = [frame.true_place(line.from), frame.true_place(line.to)]
+    ends = [frame.pixel(line.from), frame.pixel(line.to)]
     for index, at in shapes[0] {
       expect distance(at, ends[0], ends[1]) <= rounding
       expect distance(at, ends[index], ends[index]) <= rounding
@@ -219,9 +217,9 @@ test "furniture is drawn on just the floor that it covers" (
   Bounds { low, high } = frame.bounds
   for _ in 0..50 {
     point = Point(rng.between(low.x, high.x), rng.between(low.y, high.y))
-    at = frame.true_place(point)
+    at = frame.pixel(point)
     is_on_edge = piece.edges.any(
-      edge => distance(at, frame.true_place(edge.from), frame.true_place(edge.to)) <= rounding
+      edge => distance(at, frame.pixel(edge.from), frame.pixel(edge.to)) <= rounding
     )
     expect is_on_edge or shapes.any(shape => encloses(shape, at)) == piece.covers(point)
   }

@@ -3,52 +3,18 @@ part of picture
 
 const room_color = "#c2188f"
 
-// An outline is cut off this many pixels beyond the floor's bounds, to keep it in its own panel.
-const overhang = 12.0
-
 // The outlines go under the walls, and are wider, so that both show where they're in the same
 // place.
 fn room_outlines(plan: Plan, frame: Frame) -> Html {
   if plan.rooms.is_empty() { return "" }
 
-  paths: List<Html> = plan.rooms.map(room => path_element(frame.cropped(room.outline)))
+  paths: List<Html> = plan.rooms.map(room => path_element(frame.polygon(room.outline)))
   left = margin + legend_step * F64(Shade.all.size)
   """
     <g fill="none" stroke="{room_color}" stroke-opacity="0.6" stroke-width="5" stroke-dasharray="7 5">
     {paths}<path d="M{left},66h19"/></g>
     <text x="{left + 25.0}" y="71" fill="#445">room</text>
     """
-}
-
-// A position in a panel, across and then down.
-type Pixel = [F64; 2]
-
-fn Frame.cropped(self, outline: Outline) -> Text {
-  Bounds { low, high } = @bounds
-  var corners: List<Pixel> = outline.edges.map(edge => [@x(edge.from.x), @y(edge.from.y)])
-  for axis, (first, last) in [(@x(low.x), @x(high.x)), (@y(high.y), @y(low.y))] {
-    corners = cut_off(corners, axis, first - overhang, -1.0)
-    corners = cut_off(corners, axis, last + overhang, 1.0)
-  }
-
-  steps = corners.map(corner => "{corner[0].to_fixed(2)},{corner[1].to_fixed(2)}")
-  "M{steps.join("L")}Z"
-}
-
-// Cuts off what's past `end` along one axis, in the direction of `sign`.
-fn cut_off(corners: [Pixel], axis: Int, end: F64, sign: F64) -> List<Pixel> {
-  var kept = List<Pixel>()
-  for index, from in corners {
-    to = corners[(index + 1) % corners.size]
-    (from_excess, to_excess) = (sign * (from[axis] - end), sign * (to[axis] - end))
-    if from_excess <= 0.0 { kept.push(from) }
-    if (from_excess <= 0.0) != (to_excess <= 0.0) {
-      share = from_excess / (from_excess - to_excess)
-      kept.push([from[0] + share * (to[0] - from[0]), from[1] + share * (to[1] - from[1])])
-    }
-  }
-
-  kept
 }
 
 // A letter is about this wide, as a share of the font's size.
