@@ -8,6 +8,22 @@ import ./plans { Distance, Plan }
 pub type Axis { first: Int, pub readonly spacing: Distance, pub readonly count: Size }
 
 fn Axis.new(low: Int, high: Int, spacing: Distance) -> Axis {
+  spec before = result.first - low
+  spec after = high - (result.first + (result.count - 1) * spacing)
+
+  // Neither edge is favored by more than the odd unit, or is left with much over half a step.
+  claim if result.count > 0 {
+    0 < before <= after <= before + 1 and after <= spacing / 2 + 1
+  }
+
+  // There's no room for one more point, unless the spacing is too wide to have any.
+  claim result.spacing == spacing
+  claim if spacing < 2 * (high - low) {
+    result.count * spacing > high - low - 2
+  } else {
+    result.count == 0
+  }
+
   first = low + spacing / 2
   Axis { first, spacing, count: (high - first).floor_div(spacing) + 1 }
 }

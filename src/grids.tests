@@ -9,6 +9,36 @@ test "points are at the middles of the grid's squares" {
   expect Grid(Bounds { low: Point(0, 0), high: Point(4, 20) }, 10).count() == 0
 }
 
+type Length = Int where 1 <= it <= 60
+
+// Tries each number of points in turn, from the most.
+fn plain_axis(low: Int, high: Int, spacing: Int) -> List<Int> {
+  if spacing >= 2 * (high - low) { return [] }
+
+  for count in reverse 1..high - low {
+    for first in low + 1..high {
+      points = List.filled_by(count, position => first + position * spacing)
+      if high - points[count - 1] - (first - low) is 0 | 1 { return points }
+    }
+  }
+
+  []
+}
+
+test "as many columns and rows as fit are centred on the floor" (
+  x: i8,
+  y: i8,
+  width: Length,
+  height: Length,
+  spacing: Length,
+) {
+  Bounds { low, high } = Bounds { low: Point(x, y), high: Point(Int(x) + width, Int(y) + height) }
+  Grid { columns, rows } = Grid(Bounds { low, high }, spacing)
+  expect List.filled_by(columns.count, column => columns.at(column))
+    == plain_axis(low.x, high.x, spacing)
+  expect List.filled_by(rows.count, row => rows.at(row)) == plain_axis(low.y, high.y, spacing)
+}
+
 test "standing room matches a test of each point" (seed: u32, scale: Scale) {
   var rng = random.new(seed)
   plan = sketches.any_plan(edit rng, scale, 6)
