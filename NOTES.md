@@ -19,6 +19,8 @@
 13. Without `--metres`, lengths are written in the plan's own unit, and the report and the picture are no slower for the option.
 14. No door is accepted with an end that's on nothing.
 15. Wherever a plan's walls, doors and furniture lie, they never cover a title, a legend or another panel.
+16. The grid's left and right margins differ by at most one unit, and so do its bottom and top.
+17. Centring the grid changes nothing in the report of a floor whose width and height are multiples of the spacing, not even which of two equal walks is shown, and makes it no slower.
 
 ## Other rules
 - A walk ends at the exit's one point, and not at the nearest jamb.
@@ -34,7 +36,7 @@
 - Only the grid's points are checked, so a space with none doesn't fail, even if it's sealed, unless it's named as a room. The first room with none is refused, but a floor with none is refused before that.
 - Any two different places count as two exits, however close they are.
 - A door or an exit that's of no use is accepted, since an inspector has to be able to draw a blocked one.
-- The grid starts half a step in from the floor's leftmost and lowest points. A point that's exactly on a wall, or in or on furniture, isn't sampled.
+- `--max-points` counts all of the grid's points, whether or not they're sampled. A point that's exactly on a wall, or in or on furniture, isn't sampled.
 - A walk of exactly the limit passes. Each leg is rounded up to 1/1024 of a unit, so a walk that's under the limit by less than that for each leg may be listed as over it.
 - Nothing but LF, CR LF and CR ends a line, so a comment runs on past a form feed or Unicode's line separator.
 - Of two walks that are exactly as long, either may be shown, but a plan always gets the same one, on any number of cores.

@@ -44,6 +44,7 @@ grid 250                            # the distance between sampled points
 - A door only opens wall that it lies exactly along, so one across a bend in a wall is accepted, and opens nothing. To draw one in a curved wall, make its two ends points of the wall, with no other point between them, as in `wall 0,3000 1000,3000 2000,2950 3000,2800` and `door 1000,3000 2000,2950`. Or end the wall at one of them, and start another at the other.
 - Walls have no thickness, so draw a thick wall, a column or a courtyard as furniture. A door doesn't open furniture, so draw a doorway in a thick wall as a gap between two pieces of furniture.
 - Any gap is a way through, however narrow. If a wall can't end exactly on a slanted one, run it a little past.
+- The grid has as many columns, one spacing apart, as fit strictly between the floor's leftmost and rightmost points. They're centred, with any odd unit left over on the right. So are the rows, with any odd unit at the top. That odd unit can still put a floor's points one unit from its mirror image's. A spacing of at least twice the floor's width or height is refused, as having no point.
 - Only the grid's points are checked. The worst spot in a room may be between them, so choose a spacing that's well below the size of the smallest room. A space that has no point goes unchecked, unless you name it as a room.
 
 ## Rooms
@@ -126,6 +127,9 @@ The rules below are proved for any coordinates, each for one part of the program
 
 **Doors** (src/plans.stet, src/doors.stet)
 - A plan is only accepted if both ends of each door are on a wall as it was drawn, or on the outline of the floor or of furniture. That a door whose ends are on those isn't refused for them is only tested.
+
+**The grid** (src/grids.stet)
+- Between any two edges, as many points as fit strictly inside are one spacing apart. Their two margins are equal, or the far one is a unit more, and neither is over half a spacing and a unit. There are none if the spacing is at least twice the distance. That the columns and rows are given the floor's own edges is only tested.
 
 **Sight lines between corners** (src/beams.stet, src/sight_lines.stet)
 - For each corner and wall that it's given, the vector test has the plain test's answer.

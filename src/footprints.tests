@@ -35,5 +35,5 @@ test "a room's footprints have exactly the points inside it or on its outline" (
 test "a room that only touches a band's first or last row has a footprint there" {
   (outline, band, row) = each(("0,0 4,32", 1, 0), ("0,31 4,40", 0, 31))
   plan = plans.read("floor 0,0 4,70\nexit A 0,1\nlimit 9\ngrid 1\nroom Store: {outline}")
-  expect in_band(Grid(plan.floor.bounds, 1), plan.rooms, band)[0][0].stencil[row] == 0b11111
+  expect in_band(Grid.of(plan), plan.rooms, band)[0][0].stencil[row] == 0b11111
 }

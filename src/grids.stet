@@ -4,7 +4,7 @@ import ./geometry { Bounds, Point, Segment }
 import ./outlines { Outline }
 import ./plans { Distance, Plan }
 
-// Points along one axis. The first is half a step in from the edge of the floor.
+// Points along one axis, centred between the edges of the floor.
 pub type Axis { first: Int, pub readonly spacing: Distance, pub readonly count: Size }
 
 fn Axis.new(low: Int, high: Int, spacing: Distance) -> Axis {
@@ -24,9 +24,12 @@ fn Axis.new(low: Int, high: Int, spacing: Distance) -> Axis {
     result.count == 0
   }
 
-  first = low + spacing / 2
-  Axis { first, spacing, count: (high - first).floor_div(spacing) + 1 }
+  length = high - low
+  count = if spacing < 2 * length { (length - 2).floor_div(spacing) + 1 } else { 0 }
+  Axis { first: low + (length - (count - 1) * spacing) / 2, spacing, count }
 }
+
+fn Axis.with_ends(self) -> Axis { Axis { ..self, first: @first - @spacing, count: @count + 2 } }
 
 pub fn Axis.at(self, position: Int) -> Int { @first + position * @spacing }
 
@@ -49,6 +52,16 @@ pub fn Grid.new(bounds: Bounds, spacing: Distance) -> Grid {
     columns: Axis(bounds.low.x, bounds.high.x, spacing),
     rows: Axis(bounds.low.y, bounds.high.y, spacing),
   }
+}
+
+// The grid that a plan is surveyed on. At a spacing of 1 it has a rim on the floor's bounds, which
+// is never sampled. Where the patches start decides which of two equal walks is shown, and NOTES.md
+// has a rule that keeps those the same.
+pub fn Grid.of(plan: Plan) -> Grid {
+  grid = Grid(plan.floor.bounds, plan.spacing)
+  if plan.spacing > 1 { return grid }
+
+  Grid { columns: grid.columns.with_ends(), rows: grid.rows.with_ends() }
 }
 
 pub fn Grid.count(self) -> Int { @columns.count * @rows.count }

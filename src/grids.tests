@@ -2,10 +2,10 @@ import random
 import ./plain
 import ./sketches { Scale }
 
-test "points are at the middles of the grid's squares" {
+test "points are centred, and numbered a row at a time" {
   grid = Grid(Bounds { low: Point(-10, 0), high: Point(15, 20) }, 10)
   expect List.filled_by(grid.count(), index => "{grid.point(index)}").join(" ")
-    == "-5,5 5,5 15,5 -5,15 5,15 15,15"
+    == "-8,5 2,5 12,5 -8,15 2,15 12,15"
   expect Grid(Bounds { low: Point(0, 0), high: Point(4, 20) }, 10).count() == 0
 }
 
@@ -41,8 +41,9 @@ test "as many columns and rows as fit are centred on the floor" (
 
 test "standing room matches a test of each point" (seed: u32, scale: Scale) {
   var rng = random.new(seed)
-  plan = sketches.any_plan(edit rng, scale, 6)
-  grid = Grid(plan.floor.bounds, max(plan.spacing / each(1, 5), 1))
+  var plan = sketches.any_plan(edit rng, scale, 6)
+  plan.spacing = max(plan.spacing / each(1, 5), 1)
+  grid = Grid.of(plan)
   barriers = plan.barriers()
   expected = List.filled_by(grid.count(), index => {
     point = grid.point(index)

@@ -54,11 +54,10 @@ pub type Inspection {
 
 pub fn Inspection.new(take plan: Plan, max_points: Int, is_drawn: Bool) -> Inspection {
   claim if succeeds {
-    identical(result.plan, plan) and result.grid == Grid(plan.floor.bounds, plan.spacing)
+    identical(result.plan, plan) and result.grid == Grid.of(plan)
   }
 
-  grid = Grid(plan.floor.bounds, plan.spacing)
-  points = grid.count()
+  points = Grid(plan.floor.bounds, plan.spacing).count()
   if points > max_points {
     fail Mistake {
       line: none,
@@ -69,6 +68,7 @@ pub fn Inspection.new(take plan: Plan, max_points: Int, is_drawn: Bool) -> Inspe
   if points == 0 { fail nothing_sampled() }
 
   survey = Survey(plan)
+  grid = survey.grid
   bands =
     parallel.filled_by(survey.band_count(), band => inspect_band(plan, survey, band, is_drawn))
 

@@ -242,7 +242,7 @@ test "a plan that can't be checked is refused" with scenarios {
 
     widest = corridor.replace("0,0 10,2", "-1000000000,-1000000000 1000000000,1000000000")
     expect run_command("", input: widest.replace("grid 2", "grid 1")) == refusal(
-      "the grid has 4,000,000,004,000,000,001 points: space it wider, or raise --max-points"
+      "the grid has 3,999,999,996,000,000,001 points: space it wider, or raise --max-points"
     )
   })
 }
@@ -771,7 +771,7 @@ test "--metres is refused for any other unit, or none, and nothing is written" w
 }
 
 test "a walk that's just over its limit doesn't look within it in metres" with scenarios {
-  text = "unit mm\nfloor 0,0 19001,2000\nexit East 19001,1000\nlimit 18000\ngrid 2000\n"
+  text = "unit mm\nfloor 0,0 20000,2000\nexit East 19001,1000\nlimit 18000\ngrid 2000\n"
   with_tool(() => {
     outcome = run_command("--metres --svg floor.svg", input: text)
     expect outcome.stdout.contains("  over limit    1000,1000, up to 18.1 m\n")
