@@ -292,6 +292,13 @@ test "an exit that's written like a door is refused" with scenarios {
   })
 }
 
+test "a wall on the same line as the unit is refused" with scenarios {
+  with_tool(() => {
+    expect run_command("--summary", input: open_floor + "unit mm wall 0,3000 3000,3000 3000,0\n")
+      == refusal("line 6: a unit can't have a point in it")
+  })
+}
+
 test "an exit's name may have numbers and commas, and its comment a point" with scenarios {
   text = "floor 0,0 8,4\nexit Stairs 1, 2 0,2 # was 0,3\nexit Gate 3,B 8,2\nlimit 10\ngrid 2\n"
   expected = """
