@@ -150,18 +150,26 @@ fn any_whole_number(edit rng: random.Rng) -> Text {
   sign + any_of(edit rng, ["0", "7", "007", "1000", "1000000001", "9".repeat(30)])
 }
 
-test "an exit is accepted, with its whole name, exactly if its line has one point" (seed: u32) {
-  var rng = random.new(seed), words = List<Text>(), has_second_point = false
+// A few words, and whether any of them is written like a point.
+fn any_words(edit rng: random.Rng) -> (List<Text>, Bool) {
+  var words = List<Text>(), has_point = false
   for _ in 0..rng.between(1, 4) {
     (x, y) = (any_whole_number(edit rng), any_whole_number(edit rng))
     if rng.chance(0.25) {
       words.push("{x},{y}")
-      has_second_point = true
+      has_point = true
     } else {
       near_misses = [x, "{x},", ",{y}", "{x},B", "B{x},{y}", "{x},{y},1", "{x}.5,{y}", "-,{y}"]
       words.push(any_of(edit rng, near_misses + ["Front", ",", "{x},-+1"]))
     }
   }
+
+  (words, has_point)
+}
+
+test "an exit is accepted, with its whole name, exactly if its line has one point" (seed: u32) {
+  var rng = random.new(seed)
+  (words, has_second_point) = any_words(edit rng)
 
   // A no-break space looks like any other, but is kept in a name.
   space = any_of(edit rng, [" ", "\t", "\u{a0}"])
@@ -172,6 +180,39 @@ test "an exit is accepted, with its whole name, exactly if its line has one poin
     name = words.join(space.replace("\t", " "))
     expect read(room + line).exits[1..] == [Exit { name, at: Point(10, 4) }]
   }
+}
+
+test "a unit is accepted, whole, exactly if it has no point" (seed: u32) {
+  var rng = random.new(seed)
+  (words, has_point) = any_words(edit rng)
+  space = any_of(edit rng, [" ", "\t", "\u{a0}"])
+  line = "unit {words.join(space)}" + any_of(edit rng, ["", " # was 10,5", "#1,2 3,4"])
+  if has_point {
+    expect complaint_about(line) == "5: a unit can't have a point in it"
+  } else {
+    expect read(room + line).unit == words.join(space.replace("\t", " "))
+  }
+}
+
+test "no kind of line can swallow one that has a point" {
+  lines: List<Text> = [
+    "unit mm",
+    "limit 20",
+    "limit-closed 30",
+    "grid 2",
+    "floor 0,0 10,8",
+    "wall 5,0 5,6",
+    "door 5,2 5,4",
+    "furniture 1,1 2,3",
+    "exit West 0,4",
+    "room Store: 0,0 4,4",
+    "room Lab: 6,0 9,4 limit 9",
+  ]
+  expect complaint(lines.join("\n")) == "no mistake"
+
+  (first, second) = (each(0..lines.size), each(4..lines.size))
+  joined = lines[first] + each(" ", "\t", "\u{a0}", "\u{c}", "\u{2028}") + lines[second]
+  expect complaint(joined).starts_with("1: ")
 }
 
 test "an exit can't be where a wall joins a thick one that's drawn as furniture" {
