@@ -10,7 +10,7 @@
 4. Closing an exit never shortens a walk, and nobody is sent to the exit that's closed.
 5. A sampled point is reported exactly if it's unreachable or over its own limit, whatever the order of the plan's lines.
 6. A plan passes only if something was sampled, every room has a sampled point, and nothing was reported.
-7. No exit is accepted with a second point in its line, outside a comment.
+7. No exit is accepted with a second point in its line, and no unit with any, outside a comment.
 8. A plan gets the same answer, and a mistake the same line number, whether its lines end with LF, CR LF or a lone CR. A CR directly before an LF is one ending.
 9. A file that has something in it, and doesn't begin with `<svg`, is never changed by the picture.
 10. A room's two rows both pass exactly if none of its points fails any check.
@@ -43,7 +43,7 @@
 - An outline may not touch or cross itself. Walls and furniture may overlap each other and the floor's outline.
 - A door is never shut. It opens all the wall that it lies along and no other, never cuts furniture, and can't be on the floor's outline.
 - An exit is on the floor's outline or inside it, and not where a wall joins another wall or the outline. Nor is it on a joint with furniture that has open floor on more than one side. No two exits share a name or a place.
-- A word in an exit's name counts as a point whatever the size of its two numbers, with or without a sign, and even if only a no-break space sets it apart. A word with anything joined to it, such as `0,1000,` or `(0,1000)`, doesn't.
+- A word in an exit's name or a unit counts as a point whatever the size of its two numbers, with or without a sign, and even if only a no-break space sets it apart. A word with anything joined to it, such as `0,1000,` or `(0,1000)`, doesn't.
 - An exit on an inner wall can be reached from both sides, but isn't a way through. Closing an exit only stops walks from ending there.
 - The picture has a panel for each check, one below another, with the longest walk to each open exit. If the report is redirected to the picture's file, the picture replaces it.
 - In the picture, a point's shade and the color of a walk from it go by that point's own limit. The walks that are drawn are the floor's, and not each room's.

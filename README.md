@@ -40,6 +40,7 @@ grid 250                            # the distance between sampled points
 
 - An exit has one point, where a door has two. It's refused if its name has a word that's written like a point, such as `0,1000` or `-5,3`. `Stairs 1, 2` and `Gate 3,B` are fine. Nor are `0,1000,` and `(0,1000)` taken for points, so `exit Front 0,1000, 0,2800` is accepted, as an exit at 0,2800.
 - A number can't have a space in it, and in an exit that may go unnoticed: `exit B 12 000,4000` is an exit named "B 12", at 0,4000.
+- A unit is refused if it has a word that's written like a point, by the same rule as an exit's name, since that's a sign of two lines run together. Any other words are part of it, so `unit mm limit-closed 9000` sets no limit.
 - Both ends of a door must be on a wall, a piece of furniture's outline or the floor's outline, as they're drawn before any door is cut. Otherwise the plan is refused. A mistyped door whose ends still land on walls is accepted, and may open a room that has no door, so look over the doors in the picture.
 - A door only opens wall that it lies exactly along, so one across a bend in a wall is accepted, and opens nothing. To draw one in a curved wall, make its two ends points of the wall, with no other point between them, as in `wall 0,3000 1000,3000 2000,2950 3000,2800` and `door 1000,3000 2000,2950`. Or end the wall at one of them, and start another at the other.
 - Walls have no thickness, so draw a thick wall, a column or a courtyard as furniture. A door doesn't open furniture, so draw a doorway in a thick wall as a gap between two pieces of furniture.
@@ -166,7 +167,7 @@ These rules and those for rooms start from what was found for each point: whethe
 
 ## What's only tested
 - The program as a whole. On random plans full of joints, overlaps and rooms, its sight lines, distances and printed report match a plain version exactly. Each route is checked leg by leg, and distances are also compared with those of a walker who never touches a wall.
-- Reading the plan, with any line endings, cutting doors, refusing an exit that has a second point or is on a joint, choosing the sampled points, and that a plan which can be checked isn't refused.
+- Reading the plan, with any line endings, cutting doors, refusing an exit that has a second point or is on a joint, refusing a unit that has a point, choosing the sampled points, and that a plan which can be checked isn't refused.
 - That a check's longest walks are the longest, that a room's second row is its worst, the tables' totals and limits, each check's pass or FAIL in its row and its panel, that rooms change no walk or sampled point, the printing of the lists and tables, the picture, and that it only replaces a file that's empty or begins with `<svg`.
 - That `--metres` changes nothing but the lengths. On random plans and the large floor, the report and the picture match those without it, converted by a plain version.
 

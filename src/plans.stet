@@ -153,7 +153,7 @@ fn Line.name(self, words: [Str]) -> Text {
 
 fn Line.each_statement(self, add: fn(take Statement)) {
   match @keyword {
-    "unit" => add(:unit(@name(@words)))
+    "unit" => add(:unit(@unit()))
     "floor" => add(:floor(@outline()))
     "wall" => {
       points = @wall_points()
@@ -174,6 +174,13 @@ fn Line.each_statement(self, add: fn(take Statement)) {
 
 const keywords = "unit, floor, wall, furniture, door, exit, room, limit, limit-closed and grid"
 
+// A point here is a sign of another line that has been run into this one.
+fn Line.unit(self) -> Text {
+  unit = @name(@words)
+  if has_a_point(unit) { fail @mistake("a unit can't have a point in it") }
+  unit
+}
+
 fn Line.wall_points(self) -> List<Point> {
   var points = @points()
   points.dedup()
@@ -193,12 +200,14 @@ fn Line.door(self) -> Segment {
 fn Line.exit(self) -> Exit {
   last = @words.last() else fail @mistake("exit needs a name and a point")
   exit = Exit { at: @point(last), name: @name(@words[..@words.size - 1]) }
-  if unicode.words(exit.name).any(is_written_like_a_point) {
+  if has_a_point(exit.name) {
     fail @mistake("an exit has one point: give the middle of its doorway")
   }
 
   exit
 }
+
+fn has_a_point(name: Str) -> Bool { unicode.words(name).any(is_written_like_a_point) }
 
 fn is_written_like_a_point(word: Str) -> Bool {
   (x, some(y)) = word.cut(',') else return false
