@@ -34,6 +34,20 @@ expect_text named.svg '>Store room</text>'
 expect_text out 'Archive: All exits open'
 grep -q '^Store room  *All exits open .* 225  FAIL$' out
 
+# README.md's way to join a plan and its rooms loses no room, however the plan ends.
+join=$(grep '^    .*examples/office.rooms.*|' "$(dirname "$0")/../README.md")
+mkdir examples tmp
+ln -s "$PROGRAM" tmp/escape
+echo 'room Boiler: 5000,0 7000,2000 limit 3000' > examples/office.rooms
+floor='floor 0,0 12000,8000\nexit A 0,4000\nexit B 12000,4000\nlimit 20000\ngrid 1000'
+for comment in ' # last' '\n#' ''; do
+  for ending in '' '\n' '\r' '\r\n'; do
+    printf "$floor$comment$ending" > examples/office.plan
+    expect_exit 1 sh -c "$join"
+    expect_text out Boiler
+  done
+done
+
 # A device can't be written in pieces, as a file is.
 expect_exit 1 "$PROGRAM" "$office" --svg /dev/null
 
