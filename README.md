@@ -57,7 +57,7 @@ room Archive: 17000,12000 22000,20000
 room Canteen: 22000,0 36000,0 36000,4000 33000,4000 33000,10000 22000,10000 limit 18000 limit-closed 30000
 ```
 
-    cat examples/office.plan examples/office.rooms | tmp/escape --summary
+    { cat examples/office.plan; echo; cat examples/office.rooms; } | tmp/escape --summary
 
 ```
 Room        Check              Limit  Longest  Over limit  Unreachable  Result
@@ -76,6 +76,8 @@ East stair closed  30000-36000    33372           0          225  FAIL
 
 FAIL in 4 of 4 checks: 15,261 points sampled, 200 mm apart.
 ```
+
+The `echo` ends the plan's last line. Without it, a plan that ends in a comment with no line ending would take the first room into that comment. The room and its limits would be lost with no warning, since that looks just like a room that's commented out.
 
 - The name runs to the first colon, and no two rooms may share one. The outline is written as furniture's is. `limit` and `limit-closed` are each optional, in either order, and `limit` serves for both if it's alone.
 - A room is no obstacle, so draw its walls too. It may overlap other rooms and the floor's outline. Its points are the sampled points inside it or on its outline, and a plan is refused if a room has none.

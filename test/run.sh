@@ -27,7 +27,7 @@ expect_text out 'unreachable   100,100 to 2900,100 (15 points)'
 expect_text out ' 225  FAIL'
 
 # With its rooms named, the report says which ones fail, and the picture is still well formed.
-cat "$office" "$(dirname "$office")/office.rooms" > named.plan
+{ cat "$office"; echo; cat "$(dirname "$office")/office.rooms"; } > named.plan
 expect_exit 1 "$PROGRAM" named.plan --svg named.svg
 python3 -c 'import xml.dom.minidom as dom; dom.parse("named.svg")'
 expect_text named.svg '>Store room</text>'
