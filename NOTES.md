@@ -1,7 +1,7 @@
 # Notes
 
 ## Open questions about the spec
-- Is it right that `--metres` rounds a walk up? The ticket says "rounded to one decimal place", and its cases fit rounding up as well as to the nearest. It rounds up, since rule 3 forbids the other: a walk of 18,020 mm would be written as 18.0, and fail a limit of 18.0. The cost is that a walk which passes can look over a limit that has more decimals, as 7,003 mm is written as 7.1 beside a limit of 7.005.
+- Should a unit also be refused if it has a keyword in it? A line with no point can still be swallowed: `unit mm limit-closed 9000` is accepted as a unit, and the checks with an exit closed then go by `limit`. That can pass a floor wrongly, but only if `limit-closed` was the lower of the two. A swallowed `limit` or `grid` is refused as missing.
 
 ## Rules that must always hold
 1. No route goes through a wall or a piece of furniture, or slips through a joint where two of them meet.
@@ -28,7 +28,7 @@
 - In each check, a point is held to the lowest limit that its rooms give for that check, even if that's above the floor's. If none gives one, it has the floor's. A room's `limit` is also its `limit-closed`, if that's left out.
 - A line of failing points runs on across rooms.
 - A room's worst check with an exit closed has the most points unreachable, then the most over the limit, then the longest walk in whole units of the plan, even with `--metres`, then the exit that's first in the plan.
-- With `--metres`, a walk is rounded up to a tenth of a metre, and limits and the grid's spacing are exact, with at least one decimal. Coordinates stay as the plan has them.
+- With `--metres`, a walk is rounded up to a tenth of a metre, even if one that passes then looks over its limit. Limits and the grid's spacing are exact, with at least one decimal. Coordinates stay as the plan has them.
 - `--metres` is refused unless the plan's unit is exactly `mm` or `cm`, so also for `MM` and `m`. A mistake in reading the plan is reported before that, and any other refusal after it.
 - Limit, in both tables and in a panel's title, covers all of the row's sampled points, including those that are unreachable.
 - Two rooms have the same name only if it's spelled exactly alike, once its words are joined by single spaces. The later one is the mistake. A room may have an exit's name.
