@@ -32,12 +32,7 @@ pub fn Plan.barriers(self) -> List<Segment> {
   claim every barrier in result { @has_barrier(barrier) }
 
   var barriers = @floor.edges + @walls
-  for piece in @furniture {
-    invariant every barrier in barriers { @has_barrier(barrier) }
-
-    barriers.extend(piece.edges)
-  }
-
+  for piece in @furniture { barriers.extend(piece.edges) }
   barriers
 }
 
