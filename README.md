@@ -129,7 +129,7 @@ The rules below are proved for any coordinates, each for one part of the program
 - A route crosses no wall, and never slips between two walls that meet, if it turns only at corners and each leg passes the plain sight-line test in src/sight.stet. That holds whether it goes straight past the joint, runs along one of the walls or turns there. That the program's routes are all of this kind is only tested.
 
 **Doors** (src/plans.stet, src/doors.stet)
-- A plan is only accepted if both ends of each door are on a wall as it was drawn, or on the outline of the floor or of furniture. That a door whose ends are on those isn't refused for them is only tested.
+- A plan is only accepted if both ends of each door are on a wall as it was drawn, or on the outline of the floor or of furniture. That a door whose ends are on those isn't refused for them is only tested, and so is `Segment.has`, which says whether a point is on a line.
 
 **The grid** (src/grids.stet)
 - Between any two edges, as many points as fit strictly inside are one spacing apart. Their two margins are equal, or the far one is a unit more, and neither is over half a spacing and a unit. There are none if the spacing is at least twice the distance. That the columns and rows are given the floor's own edges is only tested.

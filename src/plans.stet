@@ -310,9 +310,10 @@ fn Draft.finish(take self) -> Plan {
     @limit == result.limit and result.limit_closed == (@limit_closed else result.limit)
   }
 
-  // No door has an end that's on nothing.
+  // Every door is kept, and none has an end that's on nothing.
   claim if succeeds {
-    every door in result.doors { @has_line_at(door.from) and @has_line_at(door.to) }
+    result.doors == @doors.map(((_, door)) => door)
+      and every door in result.doors { @has_line_at(door.from) and @has_line_at(door.to) }
   }
 
   limit = @limit else fail missing("limit")
