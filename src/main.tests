@@ -922,3 +922,166 @@ test "a file that appears while the plan is being checked is kept"
   expect io.read_text("draft") == "floor 0,0"
   expect io.list_names(".") == ["draft"]
 }
+
+test "on a grid of 1, --max-points counts only the points strictly inside the floor's bounds"
+    with scenarios {
+  text = "floor 0,0 64,10\nexit A 0,5\nexit B 64,5\nlimit 100\ngrid 1\n"
+  expected = """
+    All exits open
+      longest walk  33 units to B: 32,1 > 64,5
+
+    A closed
+      longest walk  64 units to B: 1,1 > 64,5
+
+    B closed
+      longest walk  64 units to A: 63,1 > 0,5
+
+    Check           Limit  Longest  Over limit  Unreachable  Result
+    All exits open    100       33           0            0  pass
+    A closed          100       64           0            0  pass
+    B closed          100       64           0            0  pass
+
+    PASS: 567 points sampled, 1 units apart.
+
+    """
+  with_tool(() => {
+    expect run_command("--max-points 567", input: text) == CommandResult { stdout: expected }
+    expect run_command("--max-points 566", input: text)
+      == refusal("the grid has 567 points: space it wider, or raise --max-points")
+  })
+}
+
+test "a room's limits hold on an L-shaped floor with slanted furniture" with scenarios {
+  text = """
+    unit mm
+    floor 0,0 12000,0 12000,4000 6000,4000 6000,8000 0,8000
+    furniture 2500,2200 4700,2600 3300,4400
+    wall 8000,0 8000,4000
+    door 8000,2700 8000,3600
+    exit Yard 12000,700
+    exit Stair 1300,8000
+    limit 8000
+    limit-closed 7500
+    grid 2000
+    room Plant: 8000,0 12000,4000 limit 3000 limit-closed 12000
+    """
+  expected = """
+    All exits open
+      longest walk  7921 mm to Yard: 5000,1000 > 8000,2700 > 12000,700
+      over limit    9000,1000, up to 3015 mm
+      over limit    9000,3000, up to 3781 mm
+
+    Yard closed
+      longest walk  12003 mm to Stair: 11000,1000 > 6000,4000 > 1300,8000
+      over limit    5000,1000 to 7000,1000 (2 points), up to 9028 mm
+      over limit    11000,1000, up to 12003 mm
+      over limit    7000,3000, up to 7583 mm
+
+    Stair closed
+      longest walk  12679 mm to Yard: 1000,7000 > 6000,4000 > 12000,700
+      over limit    1000,1000 to 5000,1000 (3 points), up to 11676 mm
+      over limit    1000,3000, up to 11695 mm
+      over limit    1000,5000 to 5000,5000 (3 points), up to 11848 mm
+      over limit    1000,7000 to 5000,7000 (3 points), up to 12679 mm
+
+    Plant: All exits open
+      longest walk  3781 mm to Yard: 9000,3000 > 12000,700
+
+    Plant: Yard closed
+      longest walk  12003 mm to Stair: 11000,1000 > 6000,4000 > 1300,8000
+
+    Room   Check           Limit  Longest  Over limit  Unreachable  Result
+    Plant  All exits open   3000     3781           2            0  FAIL
+    Plant  Yard closed     12000    12003           1            0  FAIL
+
+    Check                Limit  Longest  Over limit  Unreachable  Result
+    All exits open   3000-8000     7921           2            0  FAIL
+    Yard closed     7500-12000    12003           4            0  FAIL
+    Stair closed    7500-12000    12679          10            0  FAIL
+
+    FAIL in 3 of 3 checks: 17 points sampled, 2000 mm apart.
+
+    """
+  with_tool(() => {
+    expect run_command("", input: text) == CommandResult { exit_code: 1, stdout: expected }
+  })
+}
+
+test "there's no way between furniture that meets at a corner, or through doors on it"
+    with scenarios {
+  text = """
+    floor 0,0 12,8
+    furniture 4,0 6,4
+    furniture 6,4 8,8
+    door 4,1 4,3
+    door 6,1 6,3
+    exit A 0,2
+    exit B 0,7
+    limit 20
+    grid 2
+    """
+  expected = """
+    Check           Limit  Longest  Over limit  Unreachable  Result
+    All exits open     20        6           0           10  FAIL
+    A closed           20        7           0           10  FAIL
+    B closed           20        8           0           10  FAIL
+
+    FAIL in 3 of 3 checks: 20 points sampled, 2 units apart.
+
+    """
+  with_tool(() => {
+    expect run_command("-s", input: text) == CommandResult { exit_code: 1, stdout: expected }
+  })
+}
+
+test "a door on the floor's outline is reported before an earlier exit that's outside it"
+    with scenarios {
+  with_tool(() => {
+    expect run_command("", input: open_floor + "exit C 13000,4000\ndoor 11000,0 13000,0\n")
+      == refusal(
+        "line 7: a door can't be on the floor's outline: if it's a way out, make it an exit"
+      )
+  })
+}
+
+test "an exit where a wall meets furniture, with floor on both sides, is refused" with scenarios {
+  lines = "furniture 4000,0 6000,8000\nwall 6000,3000 12000,3000\nexit Stair 6000,3000\n"
+  with_tool(() => {
+    expect run_command("", input: open_floor + lines) == refusal(
+      "line 8: an exit can't be on a joint between walls: put it in the middle of its doorway"
+    )
+  })
+}
+
+test "an exit may have a cabinet beside it, or be in an inner wall" with scenarios {
+  lines = "furniture 0,4000 600,5800\nwall 6000,0 6000,8000\nexit Stair 6000,1000\n"
+  expected = """
+    Check           Limit  Longest  Over limit  Unreachable  Result
+    All exits open  20000     6520           0            0  pass
+    A closed        20000     8515           0            0  pass
+    B closed        20000     8515           0            0  pass
+    Stair closed    20000     6622           0            0  pass
+
+    PASS: 94 points sampled, 1000 units apart.
+
+    """
+  with_tool(() => {
+    expect run_command("--summary", input: open_floor + lines) == CommandResult { stdout: expected }
+  })
+}
+
+test "a keyword in a unit is part of the unit, and sets nothing" with scenarios {
+  expected = """
+    Check           Limit  Longest  Over limit  Unreachable  Result
+    All exits open  20000     6520           0            0  pass
+    A closed        20000    12021           0            0  pass
+    B closed        20000    12021           0            0  pass
+
+    PASS: 96 points sampled, 1000 mm limit-closed 9000 apart.
+
+    """
+  with_tool(() => {
+    expect run_command("--summary", input: "unit mm limit-closed 9000\n" + open_floor)
+      == CommandResult { stdout: expected }
+  })
+}
