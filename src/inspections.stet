@@ -5,8 +5,9 @@ import ./footprints
 import ./grids { Grid }
 import ./lengths { ticks_per_unit }
 import ./listings { Sample, have_own_limits }
+import ./mistakes { Mistake }
 import ./patches { patch_side }
-import ./plans { Mistake, Plan }
+import ./plans { Plan }
 import ./room_checks { RoomCheck }
 import ./room_tallies { RoomTally }
 import ./routes { Routes }

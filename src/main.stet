@@ -8,9 +8,10 @@ import file_changes
 import io
 import system
 import ./inspections { Inspection }
+import ./mistakes { Mistake }
 import ./notations { Notation }
 import ./picture { Picture, picture_end }
-import ./plans { Mistake, Plan }
+import ./plans { Plan }
 import ./report
 
 // Checks the walking distance to an exit from all over a floor plan, and again with each exit

@@ -1,6 +1,7 @@
 // How lengths are written, in the report and the picture. Nothing that checks a plan knows of this.
 import ./lengths { Ticks, ticks_per_unit, whole_units }
-import ./plans { Distance, Mistake }
+import ./mistakes { Mistake }
+import ./plans { Distance }
 import ./zonings { LimitRange }
 
 // The units that a plan may be in, if its lengths are to be written in metres.

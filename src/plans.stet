@@ -3,6 +3,7 @@ import parallel
 import unicode
 import ./doors
 import ./geometry { Point, Segment, is_same_way, max_coordinate }
+import ./mistakes { Mistake }
 import ./outlines { Outline }
 
 // A limit or the grid's spacing, in the plan's unit.
@@ -41,9 +42,6 @@ spec fn Plan.has_barrier(self, barrier: Segment) -> Bool {
     or @walls.has(barrier)
     or any piece in @furniture { piece.edges.has(barrier) }
 }
-
-// `line` is none if the mistake is something that's missing.
-pub data Mistake { line: Int?, message: Text }
 
 const lines_per_batch = 512
 

@@ -2,8 +2,9 @@
 import random
 import ./geometry { Point }
 import ./lengths
+import ./mistakes { Mistake }
 import ./plain
-import ./plans { Mistake, Plan }
+import ./plans { Plan }
 import ./sight { Corner }
 import ./sketches { Scale }
 
