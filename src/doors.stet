@@ -1,13 +1,66 @@
-// A door is an opening that's cut from the walls that it lies along.
+// A door is an opening that's cut from the walls that it lies along. This says where one may be,
+// and cuts it.
+import parallel
 import ./geometry { Point, Segment }
+import ./mistakes { Mistake }
+import ./outlines { Outline }
+
+// `line` is its line number in the plan.
+pub data Door { line: Int, opening: Segment }
+
+// Returns what's left of the walls, or fails at the first door that's out of place. Each door is
+// judged by the walls as they were drawn, so one may end in another's opening.
+pub fn cut_from(
+  walls: [Segment],
+  doors: [Door],
+  floor: Outline,
+  furniture: [Outline],
+) -> List<Segment> {
+  var (cutter, loose) = parallel.both_complete(
+    () => Cutter(walls),
+    () => loose_ends(doors.map(door => door.opening), drawn_edges(floor, walls, furniture)),
+  )
+
+  for Door { line, opening } in doors {
+    if floor.edges.any(edge => lies_along(opening, edge)) {
+      fail Mistake {
+        line,
+        message: "a door can't be on the floor's outline: if it's a way out, make it an exit",
+      }
+    }
+
+    if loose.has(opening.from) or loose.has(opening.to) {
+      fail Mistake {
+        line,
+        message: "a door must lie exactly along a wall, or span a gap between walls",
+      }
+    }
+
+    cutter.cut(opening)
+  }
+
+  cutter.standing_walls()
+}
+
+// Everything that a door may end on.
+fn drawn_edges(floor: Outline, walls: [Segment], furniture: [Outline]) -> List<Segment> {
+  claim every edge in result {
+    floor.edges.has(edge) or walls.has(edge) or any piece in furniture { piece.edges.has(edge) }
+  }
+
+  var edges = floor.edges + walls
+  for piece in furniture { edges.extend(piece.edges) }
+  edges
+}
 
 // Along any one line, the order of points is the order in which it passes them.
 fn ends_in_order(segment: Segment) -> (Point, Point) {
   if segment.from < segment.to { (segment.from, segment.to) } else { (segment.to, segment.from) }
 }
 
-// Whether the door and the wall share a stretch, and not just a point.
-pub fn lies_along(door: Segment, wall: Segment) -> Bool {
+// Whether the door and the wall share a stretch, and not just a point. The tests' plain version
+// of `Cutter` is built on this, so `Cutter` mustn't use it.
+fn lies_along(door: Segment, wall: Segment) -> Bool {
   if not wall.is_in_line_with(door) { return false }
 
   (door_start, door_end) = ends_in_order(door)
@@ -40,9 +93,9 @@ fn Span.overlaps(self, other: Span) -> Bool { (@start < other.end) & (other.star
 
 // Walls are filed by their line, so a door need only meet those on its own. A wall that's cut
 // becomes none, and what's left of it goes at the end.
-pub type Cutter { walls: List<Segment?>, straights: Map<Line, List<Span>> }
+type Cutter { walls: List<Segment?>, straights: Map<Line, List<Span>> }
 
-pub fn Cutter.new(walls: [Segment]) -> Cutter {
+fn Cutter.new(walls: [Segment]) -> Cutter {
   var straights = Map<Line, List<Span>>()
   for number, wall in walls {
     straights.get_or_insert(Line.of(wall), []).push(Span.of(wall, number))
@@ -51,7 +104,7 @@ pub fn Cutter.new(walls: [Segment]) -> Cutter {
   Cutter { walls: walls.map(wall => some(wall)), straights }
 }
 
-pub fn Cutter.cut(edit self, door: Segment) {
+fn Cutter.cut(edit self, door: Segment) {
   edit standing = @straights.get(Line.of(door)) else return
   gap = Span.of(door, 0)
   (door_start, door_end) = ends_in_order(door)
@@ -67,12 +120,12 @@ pub fn Cutter.cut(edit self, door: Segment) {
   }
 }
 
-pub fn Cutter.standing_walls(self) -> List<Segment> { @walls.filter_map(wall => wall) }
+fn Cutter.standing_walls(self) -> List<Segment> { @walls.filter_map(wall => wall) }
 
 // The ends of doors that are on none of the barriers.
 //
 // The ends are sorted by x and by y, so a barrier need only try those within its narrower extent.
-pub fn loose_ends(doors: [Segment], barriers: [Segment]) -> Set<Point> {
+fn loose_ends(doors: [Segment], barriers: [Segment]) -> Set<Point> {
   claim every door in doors {
     every end in [door.from, door.to] {
       result.has(end) or any barrier in barriers { barrier.has(end) }

@@ -1,5 +1,6 @@
 import random
 import ./plain { wall }
+import ./plans { bare_floor, complaint }
 import ./sketches { Scale }
 
 fn after_cut(walls: [Segment], door: Segment) -> List<Segment> {
@@ -41,4 +42,37 @@ test "a door opens every wall that it lies along" {
 test "a door leaves other walls whole" {
   other = each(wall(3, -1, 3, 1), wall(0, 1, 9, 1), wall(4, 0, 9, 0), wall(0, 0, 2, 0))
   expect after_cut([other], wall(2, 0, 4, 0)) == [other]
+}
+
+test "a door may span a gap that was left for it" {
+  expect plans.read(bare_floor + "wall 5,0 6,3\ndoor 6,3 7,8").walls == [wall(5, 0, 6, 3)]
+}
+
+fn written(outline: Outline) -> Text { outline.edges.map(edge => "{edge.from}").join(" ") }
+
+test "doors are accepted exactly if all their ends are on something" (seed: u32, scale: Scale) {
+  var rng = random.new(seed)
+  plan = sketches.any_plan(edit rng, scale, 30)
+  var drawing = "floor {written(plan.floor)}\nlimit 1\ngrid 1\n"
+  for wall in plan.walls { drawing.add("wall {wall.from} {wall.to}\n") }
+  for piece in plan.furniture { drawing.add("furniture {written(piece)}\n") }
+
+  // This may be on a joint, but a mistake in a door is found first.
+  drawing.add("exit A {plan.floor.edges[0].from}\n")
+  barriers = plain.barriers(plan)
+  var accepted = List<Text>()
+  for door in sketches.any_walls(edit rng, scale, 30)[4..] {
+    if plan.floor.edges.any(edge => lies_along(door, edge)) { continue }
+
+    at = rng.below(accepted.size + 1)
+    accepted.insert(at, "door {door.from} {door.to}\n")
+    message = complaint(accepted.join("") + drawing)
+    if [door.from, door.to].all(end => barriers.any(barrier => barrier.has(end))) {
+      expect message == "no mistake" or message.contains("an exit can't be on a joint")
+    } else {
+      expect message
+        == "{at + 1}: a door must lie exactly along a wall, or span a gap between walls"
+      _ = accepted.remove(at)
+    }
+  }
 }

@@ -1,5 +1,6 @@
 import random
 import ./geometry { Segment }
+import ./plain
 import ./plans { complaint_about }
 import ./sketches
 
@@ -35,7 +36,7 @@ test "an exit serves one room, or the two sides of a straight wall" (seed: u32) 
     plan.furniture.push(sketches.any_outline(edit rng, :roomy, 5))
   }
 
-  barriers = plan.barriers()
+  barriers = plain.barriers(plan)
   for at in Set.of(barriers.map(barrier => barrier.to)) {
     meeting = barriers.filter(barrier => barrier.has(at))
     is_straight = meeting.all(barrier => barrier.is_in_line_with(meeting[0]))

@@ -44,7 +44,7 @@ test "standing room matches a test of each point" (seed: u32, scale: Scale) {
   var plan = sketches.any_plan(edit rng, scale, 6)
   plan.spacing = max(plan.spacing / each(1, 5), 1)
   grid = Grid.of(plan)
-  barriers = plan.barriers()
+  barriers = plain.barriers(plan)
   expected = List.filled_by(grid.count(), index => {
     point = grid.point(index)
     plan.floor.covers(point)

@@ -20,6 +20,12 @@ pub fn wall(x1: Int, y1: Int, x2: Int, y2: Int) -> Segment {
   Segment { from: Point(x1, y1), to: Point(x2, y2) }
 }
 
+// Everything that a route can't cross. An exit doesn't open the wall that it's on, so no route
+// leaves by one exit and comes back by another.
+pub fn barriers(plan: Plan) -> List<Segment> {
+  plan.floor.edges + plan.walls + plan.furniture.flat_map(piece => copy piece.edges)
+}
+
 // Every corner from which one exit can be reached, with the length of its shortest walk there.
 pub fn corner_walks(walls: [Segment], exit: Point) -> List<(Corner, Int)> {
   ends = Set.of(walls.map(wall => wall.from) + walls.map(wall => wall.to)).keys()

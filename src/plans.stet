@@ -1,6 +1,6 @@
 // A floor plan, and how one is read.
 import parallel
-import ./doors
+import ./doors { Door }
 import ./exits
 import ./geometry { Point, Segment }
 import ./mistakes { Mistake }
@@ -28,22 +28,6 @@ pub data Plan {
   spacing: Distance,
 }
 
-// Everything that a route can't cross. An exit doesn't open the wall that it's on, so no route
-// leaves by one exit and comes back by another.
-pub fn Plan.barriers(self) -> List<Segment> {
-  claim every barrier in result { @has_barrier(barrier) }
-
-  var barriers = @floor.edges + @walls
-  for piece in @furniture { barriers.extend(piece.edges) }
-  barriers
-}
-
-spec fn Plan.has_barrier(self, barrier: Segment) -> Bool {
-  @floor.edges.has(barrier)
-    or @walls.has(barrier)
-    or any piece in @furniture { piece.edges.has(barrier) }
-}
-
 // README.md describes the format. It fails with the first mistake that it finds.
 pub fn read(text: Str) -> Plan {
   var draft = Draft {}
@@ -57,7 +41,7 @@ type Draft {
   floor: Outline? = none,
   walls: List<Segment> = [],
   furniture: List<Outline> = [],
-  doors: List<(Int, Segment)> = [],
+  doors: List<Door> = [],
   exits: List<(Int, Exit)> = [],
   rooms: List<Room> = [],
   room_names: Set<Text> = Set(),
@@ -72,7 +56,7 @@ fn Draft.add(edit self, line: Int, take statement: Statement) {
     :floor(outline) => set_once(edit @floor, outline, line, "floor")
     :wall(wall) => @walls.push(wall)
     :furniture(piece) => @furniture.push(piece)
-    :door(door) => @doors.push((line, door))
+    :door(opening) => @doors.push(Door { line, opening })
     :exit(exit) => @add_exit(line, exit)
     :room(room) => @add_room(room)
     :limit(limit) => set_once(edit @limit, limit, line, "limit")
@@ -121,58 +105,32 @@ fn Draft.finish(take self) -> Plan {
 
   // Every door is kept, and none has an end that's on nothing.
   claim if succeeds {
-    result.doors == @doors.map(((_, door)) => door)
+    result.doors == @doors.map(door => door.opening)
       and every door in result.doors { @has_line_at(door.from) and @has_line_at(door.to) }
   }
 
   limit = @limit else fail missing("limit")
-  var plan = Plan {
+  floor = @floor else fail missing("floor")
+  spacing = @spacing else fail missing("grid")
+  if @exits.is_empty() { fail missing("exit") }
+
+  walls = doors.cut_from(@walls, @doors, floor, @furniture)
+  plan = Plan {
     unit: @unit else "units",
-    floor: @floor else fail missing("floor"),
-    walls: @walls,
+    floor,
+    walls,
     furniture: @furniture.take(),
-    doors: @doors.map(((_, door)) => door),
+    doors: @doors.map(door => door.opening),
     exits: @exits.map(((_, exit)) => exit),
     rooms: @rooms.take(),
     limit,
     limit_closed: @limit_closed else limit,
-    spacing: @spacing else fail missing("grid"),
+    spacing,
   }
 
-  if plan.exits.is_empty() { fail missing("exit") }
-
-  plan.walls = @cut_doors(plan)
   for index, problem in parallel.map(plan.exits, exit => exits.problem_at(exit.at, plan)) {
     if problem is some(message) { fail Mistake { line: @exits[index].0, message } }
   }
 
   plan
-}
-
-// The walls that are left.
-fn Draft.cut_doors(self, uncut: Plan) -> List<Segment> {
-  var (cutter, loose_ends) = parallel.both_complete(
-    () => doors.Cutter(@walls),
-    () => doors.loose_ends(uncut.doors, uncut.barriers()),
-  )
-
-  for (line, door) in @doors {
-    if uncut.floor.edges.any(edge => doors.lies_along(door, edge)) {
-      fail Mistake {
-        line,
-        message: "a door can't be on the floor's outline: if it's a way out, make it an exit",
-      }
-    }
-
-    if loose_ends.has(door.from) or loose_ends.has(door.to) {
-      fail Mistake {
-        line,
-        message: "a door must lie exactly along a wall, or span a gap between walls",
-      }
-    }
-
-    cutter.cut(door)
-  }
-
-  cutter.standing_walls()
 }

@@ -1,6 +1,4 @@
-import random
 import ./plain { wall }
-import ./sketches { Scale }
 
 pub const bare_floor = "floor 0,0 10,8\nexit West 0,4\nlimit 20\ngrid 2\n"
 
@@ -21,7 +19,7 @@ test "a plan with every kind of line" {
     """)
   expect plan.unit == "ft"
   expect plan.walls == [wall(5, 6, 8, 6), wall(5, 0, 5, 2), wall(5, 4, 5, 6)]
-  expect plan.barriers().size == 4 + 3 + 4
+  expect plain.barriers(plan).size == 4 + 3 + 4
   expect plan.exits
     == [Exit { name: "Main hall", at: Point(0, 4) }, Exit { name: "Stair", at: Point(6, 6) }]
   expect (plan.limit, plan.limit_closed, plan.spacing) == (20, 30, 2)
@@ -30,10 +28,6 @@ test "a plan with every kind of line" {
 test "one limit serves for both, and a file from Windows is read too" {
   expect read(bare_floor).limit_closed == 20
   expect read("\u{feff}" + bare_floor.replace("\n", "\r\n")) == read(bare_floor)
-}
-
-test "a door may span a gap that was left for it" {
-  expect read(bare_floor + "wall 5,0 6,3\ndoor 6,3 7,8").walls == [wall(5, 0, 6, 3)]
 }
 
 pub fn complaint(text: Str) -> Text {
@@ -63,35 +57,6 @@ test complaint_about {
   "limit 30"                   => "5: limit is given twice"
   "limit-closed 0"             => "5: limit-closed needs one whole number, from 1 to 1,000,000,000,000"
   "wal 1,1 2,2"                => "5: \"wal\" isn't one of unit, floor, wall, furniture, door, exit, room, limit, limit-closed and grid"
-}
-
-fn written(outline: Outline) -> Text { outline.edges.map(edge => "{edge.from}").join(" ") }
-
-test "doors are accepted exactly if all their ends are on something" (seed: u32, scale: Scale) {
-  var rng = random.new(seed)
-  plan = sketches.any_plan(edit rng, scale, 30)
-  var drawing = "floor {written(plan.floor)}\nlimit 1\ngrid 1\n"
-  for wall in plan.walls { drawing.add("wall {wall.from} {wall.to}\n") }
-  for piece in plan.furniture { drawing.add("furniture {written(piece)}\n") }
-
-  // This may be on a joint, but a mistake in a door is found first.
-  drawing.add("exit A {plan.floor.edges[0].from}\n")
-  barriers = plan.barriers()
-  var accepted = List<Text>()
-  for door in sketches.any_walls(edit rng, scale, 30)[4..] {
-    if plan.floor.edges.any(edge => doors.lies_along(door, edge)) { continue }
-
-    at = rng.below(accepted.size + 1)
-    accepted.insert(at, "door {door.from} {door.to}\n")
-    message = complaint(accepted.join("") + drawing)
-    if [door.from, door.to].all(end => barriers.any(barrier => barrier.has(end))) {
-      expect message == "no mistake" or message.contains("an exit can't be on a joint")
-    } else {
-      expect message
-        == "{at + 1}: a door must lie exactly along a wall, or span a gap between walls"
-      _ = accepted.remove(at)
-    }
-  }
 }
 
 test "a plan needs a floor, an exit, a limit and a grid" {

@@ -39,7 +39,7 @@ fn printed_faults(inspection: Inspection, check: Check) -> List<Text> {
 
 // Each sampled point, and the length of its walk to each exit.
 fn plain_walks(plan: Plan) -> List<(Point, List<Int?>)> {
-  (grid, walls) = (Grid(plan.floor.bounds, plan.spacing), plan.barriers())
+  (grid, walls) = (Grid(plan.floor.bounds, plan.spacing), plain.barriers(plan))
   searches = plan.exits.map(exit => plain.corner_walks(walls, exit.at))
   var walks = List<(Point, List<Int?>)>()
   for index, is_sampled in plain.members(grid.standing_room(plan), grid) {

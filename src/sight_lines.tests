@@ -41,5 +41,5 @@ test "every pair matches the plain version" (seed: u32, scale: Scale, count: Wal
 test "so does every pair among many small obstacles" (seed: u32, scale: Scale) {
   var rng = random.new(seed)
   plan = sketches.any_open_plan(edit rng, scale)
-  expect_plain_sight_lines(Scene.of(plan), plan.barriers())
+  expect_plain_sight_lines(Scene.of(plan), plain.barriers(plan))
 }

@@ -7,7 +7,7 @@ import ./sketches { Scale }
 
 fn expect_plain_lengths(plan: Plan) {
   survey = Survey(plan)
-  walls = plan.barriers()
+  walls = plain.barriers(plan)
   searches = plan.exits.map(exit => plain.corner_walks(walls, exit.at))
   for (index, choices) in samples.of(survey) {
     start = Corner.in_the_open(survey.grid.point(index))
@@ -43,7 +43,7 @@ test "no walk is shorter or longer than one that never touches a wall" (seed: u3
   var rng = random.new(seed)
   plan = sketches.any_plan(edit rng, :roomy, 10)
   survey = Survey(plan)
-  walls = plan.barriers()
+  walls = plain.barriers(plan)
   walkers = plan.exits.map(exit => Walker(walls, exit.at))
   for (index, choices) in samples.of(survey) {
     by_exit = walkers.map(walker => walker.length_from(survey.grid.point(index)))
@@ -88,7 +88,7 @@ test "a point's route has only clear legs, turns only at corners, and is as long
   }
 
   survey = Survey(plan)
-  walls = plan.barriers()
+  walls = plain.barriers(plan)
   for (index, choices) in samples.of(survey) {
     for rank in 0..2 {
       walk = choices.ranked(rank) else break
