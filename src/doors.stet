@@ -68,52 +68,62 @@ fn lies_along(door: Segment, wall: Segment) -> Bool {
   door_start < wall_end and wall_start < door_end
 }
 
-// Every segment along one line has the same one of these.
-type Line { across: Int, up: Int, offset: Int }
+// An endless straight line. Every segment that's along it has the same one of these.
+type Alignment { across: Int, up: Int, offset: Int }
 
-fn Line.of(segment: Segment) -> Line {
+fn Alignment.of(segment: Segment) -> Alignment {
   (start, end) = ends_in_order(segment)
   (x, y) = (Int(end.x - start.x), Int(end.y - start.y))
   (across, up) = if x == 0 or y == 0 { (x.sign(), y.sign()) } else { (x / x.gcd(y), y / x.gcd(y)) }
-  Line { across, up, offset: across * start.y - up * start.x }
+  Alignment { across, up, offset: across * start.y - up * start.x }
 }
 
-// A number that sorts as its point does.
-fn position(point: Point) -> Int { Int(point.x) * (1 << 32) + point.y }
+// The two ways to sort points. `x_first` is their usual order.
+type Order = x_first | y_first
 
-// The positions of a wall's ends, and its place in a list.
-type Span { start: Int, end: Int, number: Size }
-
-fn Span.of(wall: Segment, number: Size) -> Span {
-  (start, end) = ends_in_order(wall)
-  Span { start: position(start), end: position(end), number }
+// A number that sorts as the point does in this order.
+fn Order.position(self, point: Point) -> Int {
+  (major, minor) = if self is :x_first { (point.x, point.y) } else { (point.y, point.x) }
+  Int(major) * (1 << 32) + minor
 }
 
-fn Span.overlaps(self, other: Span) -> Bool { (@start < other.end) & (other.start < @end) }
+// The part of its alignment that a wall or a door takes up, by the positions of its ends.
+type Extent { start: Int, end: Int }
 
-// Walls are filed by their line, so a door need only meet those on its own. A wall that's cut
+fn Extent.of(segment: Segment) -> Extent {
+  (start, end) = ends_in_order(segment)
+  Extent { start: Order.x_first.position(start), end: Order.x_first.position(end) }
+}
+
+fn Extent.overlaps(self, other: Extent) -> Bool { (@start < other.end) & (other.start < @end) }
+
+// `number` is the wall's place in the cutter's list.
+type FiledWall { extent: Extent, number: Size }
+
+// Walls are filed by their alignment, so a door need only meet those on its own. A wall that's cut
 // becomes none, and what's left of it goes at the end.
-type Cutter { walls: List<Segment?>, straights: Map<Line, List<Span>> }
+type Cutter { walls: List<Segment?>, by_alignment: Map<Alignment, List<FiledWall>> }
 
 fn Cutter.new(walls: [Segment]) -> Cutter {
-  var straights = Map<Line, List<Span>>()
+  var by_alignment = Map<Alignment, List<FiledWall>>()
   for number, wall in walls {
-    straights.get_or_insert(Line.of(wall), []).push(Span.of(wall, number))
+    edit filed = by_alignment.get_or_insert(Alignment.of(wall), [])
+    filed.push(FiledWall { extent: Extent.of(wall), number })
   }
 
-  Cutter { walls: walls.map(wall => some(wall)), straights }
+  Cutter { walls: walls.map(wall => some(wall)), by_alignment }
 }
 
 fn Cutter.cut(edit self, door: Segment) {
-  edit standing = @straights.get(Line.of(door)) else return
-  gap = Span.of(door, 0)
+  edit standing = @by_alignment.get(Alignment.of(door)) else return
+  gap = Extent.of(door)
   (door_start, door_end) = ends_in_order(door)
-  while standing.find_where(span => span.overlaps(gap)) is some(at) {
+  while standing.find_where(filed => filed.extent.overlaps(gap)) is some(at) {
     wall = @walls[standing.remove(at).number].take() else panic("it's still standing")
     (wall_start, wall_end) = ends_in_order(wall)
     for (from, to) in [(wall_start, door_start), (door_end, wall_end)] {
       if from < to {
-        standing.push(Span.of(Segment { from, to }, @walls.size))
+        standing.push(FiledWall { extent: Extent.of(Segment { from, to }), number: @walls.size })
         @walls.push(Segment { from, to })
       }
     }
@@ -133,25 +143,21 @@ fn loose_ends(doors: [Segment], barriers: [Segment]) -> Set<Point> {
   }
 
   ends = doors.map(door => door.from) + doors.map(door => door.to)
-  var loose = Set.of(ends), orders = [copy ends, copy ends]
-  for axis, edit order in orders { order.sort_by_int(end => position_along(axis, end)) }
+  var loose = Set.of(ends), sorted = [copy ends, copy ends]
+  for order in Order.all { sorted[Int(order)].sort_by_int(end => order.position(end)) }
   for barrier in barriers {
     if loose.is_empty() { break }
 
     Segment { from, to } = barrier
-    axis = Int((to.x - from.x).abs() > (to.y - from.y).abs())
-    (one, other) = (position_along(axis, from), position_along(axis, to))
-    first = orders[axis].partition_point(end => position_along(axis, end) < min(one, other))
-    for end in orders[axis][first..] {
-      if position_along(axis, end) > max(one, other) { break }
+    order: Order = if (to.x - from.x).abs() > (to.y - from.y).abs() { :y_first } else { :x_first }
+    (one, other) = (order.position(from), order.position(to))
+    in_order = sorted[Int(order)]
+    first = in_order.partition_point(end => order.position(end) < min(one, other))
+    for end in in_order[first..] {
+      if order.position(end) > max(one, other) { break }
       if barrier.has(end) { loose.swap_remove(end) }
     }
   }
 
   loose
-}
-
-// Sorts by x first if `axis` is 0, and otherwise by y first.
-fn position_along(axis: Int, point: Point) -> Int {
-  position(if axis == 0 { point } else { Point { x: point.y, y: point.x } })
 }
