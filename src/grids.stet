@@ -29,7 +29,8 @@ fn Axis.new(low: Int, high: Int, spacing: Distance) -> Axis {
   Axis { first: low + (length - (count - 1) * spacing) / 2, spacing, count }
 }
 
-fn Axis.with_ends(self) -> Axis { Axis { ..self, first: @first - @spacing, count: @count + 2 } }
+// One more point at each end.
+fn Axis.with_rim(self) -> Axis { Axis { ..self, first: @first - @spacing, count: @count + 2 } }
 
 pub fn Axis.at(self, position: Int) -> Int { @first + position * @spacing }
 
@@ -47,21 +48,26 @@ fn Axis.distance_from(self, coordinate: Int) -> Int {
 // Points are numbered a row at a time, from the bottom left.
 pub data Grid { columns: Axis, rows: Axis }
 
-pub fn Grid.new(bounds: Bounds, spacing: Distance) -> Grid {
+// The grid that the user is told of, whose points are all strictly within the bounds. It's the one
+// that `--max-points` counts. Nothing is surveyed or drawn on it.
+pub fn Grid.centred(bounds: Bounds, spacing: Distance) -> Grid {
   Grid {
     columns: Axis(bounds.low.x, bounds.high.x, spacing),
     rows: Axis(bounds.low.y, bounds.high.y, spacing),
   }
 }
 
-// The grid that a plan is surveyed on. At a spacing of 1 it has a rim on the floor's bounds, which
-// is never sampled. Where the patches start decides which of two equal walks is shown, and NOTES.md
-// has a rule that keeps those the same.
-pub fn Grid.of(plan: Plan) -> Grid {
-  grid = Grid(plan.floor.bounds, plan.spacing)
-  if plan.spacing > 1 { return grid }
+// The grid that a plan is surveyed and drawn on, and so the one that points' indexes refer to. It's
+// the centred grid, but at a spacing of 1 it also has a rim of points on the floor's bounds.
+//
+// No point of the rim is ever sampled. It's there to start the patches at the floor's edge, as
+// they're cut from the first column and row, and a point's patch decides which of two equal walks
+// is shown. Without it, some reports would show the other one.
+pub fn Grid.for_survey(plan: Plan) -> Grid {
+  centred = Grid.centred(plan.floor.bounds, plan.spacing)
+  if plan.spacing > 1 { return centred }
 
-  Grid { columns: grid.columns.with_ends(), rows: grid.rows.with_ends() }
+  Grid { columns: centred.columns.with_rim(), rows: centred.rows.with_rim() }
 }
 
 pub fn Grid.count(self) -> Int { @columns.count * @rows.count }

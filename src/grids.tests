@@ -3,10 +3,10 @@ import ./plain
 import ./sketches { Scale }
 
 test "points are centred, and numbered a row at a time" {
-  grid = Grid(Bounds { low: Point(-10, 0), high: Point(15, 20) }, 10)
+  grid = Grid.centred(Bounds { low: Point(-10, 0), high: Point(15, 20) }, 10)
   expect List.filled_by(grid.count(), index => "{grid.point(index)}").join(" ")
     == "-8,5 2,5 12,5 -8,15 2,15 12,15"
-  expect Grid(Bounds { low: Point(0, 0), high: Point(4, 20) }, 10).count() == 0
+  expect Grid.centred(Bounds { low: Point(0, 0), high: Point(4, 20) }, 10).count() == 0
 }
 
 type Length = Int where 1 <= it <= 60
@@ -33,7 +33,7 @@ test "as many columns and rows as fit are centred on the floor" (
   spacing: Length,
 ) {
   Bounds { low, high } = Bounds { low: Point(x, y), high: Point(Int(x) + width, Int(y) + height) }
-  Grid { columns, rows } = Grid(Bounds { low, high }, spacing)
+  Grid { columns, rows } = Grid.centred(Bounds { low, high }, spacing)
   expect List.filled_by(columns.count, column => columns.at(column))
     == plain_axis(low.x, high.x, spacing)
   expect List.filled_by(rows.count, row => rows.at(row)) == plain_axis(low.y, high.y, spacing)
@@ -43,7 +43,7 @@ test "standing room matches a test of each point" (seed: u32, scale: Scale) {
   var rng = random.new(seed)
   var plan = sketches.any_plan(edit rng, scale, 6)
   plan.spacing = max(plan.spacing / each(1, 5), 1)
-  grid = Grid.of(plan)
+  grid = Grid.for_survey(plan)
   barriers = plain.barriers(plan)
   expected = List.filled_by(grid.count(), index => {
     point = grid.point(index)
@@ -55,4 +55,26 @@ test "standing room matches a test of each point" (seed: u32, scale: Scale) {
   room = grid.standing_room(plan)
   expect plain.members(room, grid) == expected
   expect room.words.sum(word => word.count_ones()) == expected.count(is_free => is_free)
+}
+
+test "the survey's grid has a rim only at a spacing of 1, and no point of that is sampled" (
+  seed: u32,
+  scale: Scale,
+) {
+  var rng = random.new(seed)
+  var plan = sketches.any_plan(edit rng, scale, 6)
+  plan.spacing = max(plan.spacing / each(1, 5), 1)
+  (grid, bounds) = (Grid.for_survey(plan), plan.floor.bounds)
+  if plan.spacing == 1 {
+    expect grid.point(0) == bounds.low and grid.point(grid.count() - 1) == bounds.high
+  } else {
+    expect grid == Grid.centred(bounds, plan.spacing)
+  }
+
+  var sampled = List<Point>()
+  for index, is_sampled in plain.members(grid.standing_room(plan), grid) {
+    if is_sampled { sampled.push(grid.point(index)) }
+  }
+
+  expect sampled == plain.sampled_points(plan)
 }

@@ -55,19 +55,10 @@ pub type Inspection {
 
 pub fn Inspection.new(take plan: Plan, max_points: Int, is_drawn: Bool) -> Inspection {
   claim if succeeds {
-    identical(result.plan, plan) and result.grid == Grid.of(plan)
+    identical(result.plan, plan) and result.grid == Grid.for_survey(plan)
   }
 
-  points = Grid(plan.floor.bounds, plan.spacing).count()
-  if points > max_points {
-    fail Mistake {
-      line: none,
-      message: "the grid has {points.with_commas()} points: space it wider, or raise --max-points",
-    }
-  }
-
-  if points == 0 { fail nothing_sampled() }
-
+  check_grid_size(plan, max_points)
   survey = Survey(plan)
   grid = survey.grid
   bands =
@@ -115,6 +106,20 @@ pub fn Inspection.new(take plan: Plan, max_points: Int, is_drawn: Bool) -> Inspe
     shadings,
     samples: listing.samples,
   }
+}
+
+// This comes before the survey, which a mistake in the spacing could make far too long. It counts
+// the centred grid, since the survey's rim is none of the user's concern.
+fn check_grid_size(plan: Plan, max_points: Int) {
+  points = Grid.centred(plan.floor.bounds, plan.spacing).count()
+  if points > max_points {
+    fail Mistake {
+      line: none,
+      message: "the grid has {points.with_commas()} points: space it wider, or raise --max-points",
+    }
+  }
+
+  if points == 0 { fail nothing_sampled() }
 }
 
 // With no points to fail, any plan would pass.

@@ -1,6 +1,4 @@
 import random
-import ./geometry { Point }
-import ./grids { Grid }
 import ./inspections { Inspection }
 import ./picture
 import ./plain
@@ -112,11 +110,7 @@ test "metres change each length in the report and the picture, and nothing else"
   set_time_limit(120s)
   var rng = random.new(seed)
   var plan = sketches.any_plan_with_rooms(edit rng, scale, 4)
-  grid = Grid(plan.floor.bounds, plan.spacing)
-  var points = List<Point>()
-  for index, is_sampled in plain.members(grid.standing_room(plan), grid) {
-    if is_sampled { points.push(grid.point(index)) }
-  }
+  points = plain.sampled_points(plan)
 
   // A floor or a room that has no sampled point is refused, and has no report.
   if points.is_empty() { return }

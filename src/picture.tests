@@ -114,8 +114,7 @@ fn shapes_in(svg: Str) -> List<List<Pixel>> {
 }
 
 fn shapes_of(plan: Plan) -> List<List<Pixel>> {
-  bounds = plan.floor.bounds
-  shapes_in(shared_parts(plan, Grid(bounds, plan.spacing), Frame(bounds)).xml())
+  shapes_in(shared_parts(plan, Grid.for_survey(plan), Frame(plan.floor.bounds)).xml())
 }
 
 // How far a pixel is beyond the floor's bounding rectangle, across or down.

@@ -74,6 +74,17 @@ pub fn closures(exit_count: Size) -> List<u32?> {
   List.filled_by(exit_count + 1, index => if index == 0 { none } else { u32(index - 1) })
 }
 
+// They're taken from the centred grid, so that what's expected owes nothing to the survey's rim.
+pub fn sampled_points(plan: Plan) -> List<Point> {
+  grid = Grid.centred(plan.floor.bounds, plan.spacing)
+  var points = List<Point>()
+  for index, is_sampled in members(grid.standing_room(plan), grid) {
+    if is_sampled { points.push(grid.point(index)) }
+  }
+
+  points
+}
+
 // For each point of the grid, whether it's in the set.
 pub fn members(set: PointSet, grid: Grid) -> List<Bool> {
   List.filled_by(grid.count(), index => {

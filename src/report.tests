@@ -39,17 +39,12 @@ fn printed_faults(inspection: Inspection, check: Check) -> List<Text> {
 
 // Each sampled point, and the length of its walk to each exit.
 fn plain_walks(plan: Plan) -> List<(Point, List<Int?>)> {
-  (grid, walls) = (Grid(plan.floor.bounds, plan.spacing), plain.barriers(plan))
+  walls = plain.barriers(plan)
   searches = plan.exits.map(exit => plain.corner_walks(walls, exit.at))
-  var walks = List<(Point, List<Int?>)>()
-  for index, is_sampled in plain.members(grid.standing_room(plan), grid) {
-    if not is_sampled { continue }
-
-    start = Corner.in_the_open(grid.point(index))
-    walks.push((start.at, searches.map(reached => plain.walk_length(walls, reached, start))))
-  }
-
-  walks
+  plain.sampled_points(plan).map(point => {
+    start = Corner.in_the_open(point)
+    (point, searches.map(reached => plain.walk_length(walls, reached, start)))
+  })
 }
 
 // One check of some points, with a line for each that fails. `longest` is -1 if none has a walk.

@@ -5,14 +5,10 @@ import ./sketches { Scale }
 
 // A point is in the sector of every walk that's of use to it, and only of those that it can see.
 fn expect_right_sectors(plan: Plan) {
-  grid = Grid(plan.floor.bounds, plan.spacing)
   scene = Scene.of(plan)
   routes = Routes(scene)
-  batches = find(scene, routes, grid)
-  for index, is_sampled in plain.members(grid.standing_room(plan), grid) {
-    if not is_sampled { continue }
-
-    point = grid.point(index)
+  batches = find(scene, routes, Grid.for_survey(plan))
+  for point in plain.sampled_points(plan) {
     var covering = Set<Int>()
     for batch in batches {
       for fan in batch.fans {

@@ -2,11 +2,12 @@ import random
 import ./geometry { Bounds, max_coordinate, turn }
 import ./sketches { Scale }
 
+// Stencils don't depend on a plan, so any grid will do.
 test "a shape's stencils have exactly the points in its half-planes" (seed: u32, scale: Scale) {
   var rng = random.new(seed)
   bounds = Bounds.around(List.filled_by(4, _ => sketches.any_point(edit rng, scale)))
   longest = max(bounds.width(), bounds.height())
-  grid = Grid(bounds, max(longest / [1, 4, 8, 33, 64, 100][rng.below(6)], 1))
+  grid = Grid.centred(bounds, max(longest / [1, 4, 8, 33, 64, 100][rng.below(6)], 1))
   if grid.count() == 0 { return }
 
   // Lines through the grid's own points are the hardest to get right.

@@ -21,7 +21,7 @@ pub type Survey {
 }
 
 pub fn Survey.new(plan: Plan) -> Survey {
-  grid = Grid.of(plan)
+  grid = Grid.for_survey(plan)
   (scene, sampled) = parallel.both_complete(() => Scene.of(plan), () => grid.standing_room(plan))
   routes = Routes(scene)
   Survey { batches: sectors.find(scene, routes, grid), grid, sampled, routes, walls: scene.walls }
