@@ -2,6 +2,7 @@
 import ./lengths { Ticks, ticks_per_unit }
 import ./patches { Patch, exit_in, no_way, not_sampled, patch_side }
 import ./plans { Distance, Plan }
+import ./situations { Grade, Grades, Situation, pack_grades }
 import ./walks { ExitId }
 import ./zonings { Limits, Zoning, rooms_at }
 
@@ -52,52 +53,57 @@ pub spec fn samples_in(patch: Patch, zoning: Zoning, row: Int, count: Int) -> [S
   range_list(0, count).map(column => sample_at(patch, zoning, row, column))
 }
 
-// A number that's the same for two points if they fare alike in every check, and 0 if they pass. It
-// has a digit in base 4 for each case: every exit open, another than the nearest closed, and the
-// nearest closed.
-type Outcome = u8
-
-inline fn outcome_of(best: Int, backup: Int, limits: Limits) -> Outcome {
-  digit_for(best, limits.all_open)
-    + 4 * digit_for(best, limits.one_closed)
-    + 16 * digit_for(backup, limits.one_closed)
+// Two points have the same outcome if they fare alike in every check.
+inline fn outcome_of(best: Int, backup: Int, limits: Limits) -> Grades {
+  Grades(pack_grades(best, backup, limits, grade_of))
 }
 
-inline fn digit_for(length: Int, limit: Distance) -> u8 {
-  u8(length > limit * ticks_per_unit) + u8(length == no_way)
+// The outcome of a point that passes every check.
+const no_faults: Grades = 0
+
+inline fn grade_of(length: Int, limit: Distance) -> Grade {
+  Int(length > limit * ticks_per_unit) + Int(length == no_way)
 }
 
-table fault_for(digit: u8) -> Fault? {
+table fault_for(grade: Grade) -> Fault? {
   0    => none
   1    => :over_limit
   else => :unreachable
 }
 
 pub inline fn fault_of(length: Int, limit: Distance) -> Fault? {
-  fault_for(digit_for(length, limit))
+  fault_for(grade_of(length, limit))
 }
 
 // Neighbors in one row of the grid that have the same nearest exit, and fare alike in every check.
 // `best` and `backup` are the longest of those walks, and `end` is just past the last index.
-pub data Stretch { first: Size, end: Size, exit: i32, outcome: Outcome, best: Ticks, backup: Ticks }
+pub data Stretch { first: Size, end: Size, exit: i32, outcome: Grades, best: Ticks, backup: Ticks }
   where first < end
 
 pub fn Stretch.longest(self, closed: ExitId?) -> Ticks {
-  if closed is some(exit) and Int(exit) == @exit { @backup } else { @best }
+  if Situation.of(@exit, closed) is :nearest_closed { @backup } else { @best }
 }
 
 pub fn Stretch.fault(self, closed: ExitId?) -> Fault? {
-  exit = closed else return fault_for(@outcome % 4)
-  fault_for(if Int(exit) == @exit { @outcome / 16 } else { @outcome / 4 % 4 })
+  // This is run for every stretch in every check, and is quicker with each situation spelled out.
+  match Situation.of(@exit, closed) {
+    :all_open => @fault_in(:all_open)
+    :other_closed => @fault_in(:other_closed)
+    :nearest_closed => @fault_in(:nearest_closed)
+  }
+}
+
+inline fn Stretch.fault_in(self, situation: Situation) -> Fault? {
+  fault_for(situation.grade_in(@outcome))
 }
 
 pub spec fn Stretch.stands_for(self, sample: Sample) -> Bool {
   sample.exit == @exit
     and sample.best <= @best
     and sample.backup <= @backup
-    and has_fault(sample.best, sample.limits.all_open, fault_for(@outcome % 4))
-    and has_fault(sample.backup, sample.limits.one_closed, fault_for(@outcome / 16))
-    and has_fault(sample.best, sample.limits.one_closed, fault_for(@outcome / 4 % 4))
+    and has_fault(sample.best, sample.limits.all_open, @fault_in(:all_open))
+    and has_fault(sample.best, sample.limits.one_closed, @fault_in(:other_closed))
+    and has_fault(sample.backup, sample.limits.one_closed, @fault_in(:nearest_closed))
 }
 
 pub spec fn has_fault(length: Int, limit: Int, fault: Fault?) -> Bool {
@@ -187,7 +193,7 @@ pub inline fn Listing.add_row(edit self, patch: Patch, zoning: Zoning, row: Int,
     return
   }
 
-  var outcomes = [Outcome(0); patch_side]
+  var outcomes = [no_faults; patch_side]
   for column in 0..patch_side {
     at = start + column
     outcomes[column] = outcome_of(patch.best[at], patch.backup[at], limits.at(column))
@@ -213,7 +219,7 @@ inline fn Listing.add_point(
   best: Int,
   backup: Int,
   exit: Int,
-  outcome: Outcome,
+  outcome: Grades,
   sample: ProofOnly<Sample>,
 ) {
   proved require @first % @columns == 0, @end < @first + @columns
@@ -222,7 +228,7 @@ inline fn Listing.add_point(
   claim @extends(old self, [sample])
 
   index = @end
-  if outcome != 0 {
+  if outcome != no_faults {
     if @stretches.last() is some(last)
         and last.end == index
         and last.exit == exit

@@ -5,6 +5,7 @@ import ./lengths { ticks_per_unit }
 import ./listings { fault_of }
 import ./patches { Area, Patch, exit_in, is_in, not_sampled, patch_side, patch_size }
 import ./plans { Distance }
+import ./situations { Situation }
 import ./tallies { Escape }
 import ./walks { ExitId, Walk }
 import ./zonings { LimitRanges, Limits, Zoning }
@@ -37,7 +38,7 @@ inline fn Totals.offer(edit self, escape: Escape) {
   @longest = escape
 }
 
-// The points of a room that have the same nearest exit, or that have none.
+// The points of a room that have the same nearest exit, or that have none, in each situation.
 type Share {
   all_open: Totals = Totals {},
   other_closed: Totals = Totals {},
@@ -45,8 +46,11 @@ type Share {
 }
 
 fn Share.while_closed(self, nearest: Int, closed: ExitId?) -> Totals {
-  exit = closed else return @all_open
-  if exit == nearest { @nearest_closed } else { @other_closed }
+  match Situation.of(nearest, closed) {
+    :all_open => @all_open
+    :other_closed => @other_closed
+    :nearest_closed => @nearest_closed
+  }
 }
 
 // The key of a share is its nearest exit, or -1.

@@ -4,6 +4,7 @@ import ./lengths { ticks_per_unit }
 import ./patches { Area, Patch, exit_in, no_way, not_sampled, patch_side }
 import ./plans { Distance }
 import ./sight_lines { each_bit }
+import ./situations { Grade, Grades, Situation, grades_width, pack_grades }
 import ./walks { ExitId }
 import ./zonings { Zoning }
 
@@ -18,7 +19,7 @@ pub table Shade  | color: Str | meaning: Str {
 }
 
 // One more than the position of a walk's shade, or 0 for a point that isn't sampled.
-inline fn level_of(length: Int, limit: Distance) -> Int {
+inline fn level_of(length: Int, limit: Distance) -> Grade {
   quarter = limit * (ticks_per_unit / 4)
   Int(length != not_sampled)
     + Int(length > quarter)
@@ -28,13 +29,20 @@ inline fn level_of(length: Int, limit: Distance) -> Int {
     + Int(length == no_way)
 }
 
-// Which shades to draw: those with every exit open, those by the other limit if nobody's nearest
-// exit were closed, or those with one closed.
-pub type Palette = all_open | undisturbed | closed(ExitId)
+// Which shades to draw: those with every exit open, those with an exit closed that's nobody's
+// nearest, or those with a certain one closed.
+pub type Palette = all_open | other_closed | closed(ExitId)
 
-// From `column` on, points have these three levels, with three bits for each: for their best walk
-// with every exit open, and for their best and backup walks with one closed.
-type Change { column: u32, levels: u16, exit: i32 }
+// From `column` on, points have these levels and this nearest exit.
+type Change { column: u32, levels: Grades, exit: i32 }
+
+// A tone is a point's nearest exit and its levels in one number, so that vectors can compare them.
+inline fn tone_of(exit: Int, levels: Int) -> Int { (exit << grades_width) | levels }
+
+inline fn Change.new(column: Int, tone: Int) -> Change {
+  levels = Grades(tone & ((1 << grades_width) - 1))
+  Change { column: u32(column), levels, exit: i32(tone >> grades_width) }
+}
 
 // The shades of one band, and the exits that are the nearest to any of its points.
 pub type Shading { rows: List<List<Change>> = [], pub readonly exits: Set<ExitId> = Set() }
@@ -45,18 +53,15 @@ pub fn Shading.new() -> Shading { Shading {} }
 pub simd fn Shading.add(edit self, area: Area, patch: Patch, zoning: Zoning) {
   @rows.grow_to(area.rows, List<Change>())
 
-  // A tone is a point's levels and its exit in one number. Each row's come after its last before.
+  // Each row's tones come after the last one that it had before this patch.
   var tones = [0; patch_side * (patch_side + 1)]
   for row in 0..patch_side {
     in_force = zoning.row(row)
     var found = [0; patch_side]
     for column in 0..patch_side {
       at = row * patch_side + column
-      (best, backup, limits) = (patch.best[at], patch.backup[at], in_force.at(column))
-      found[column] = (exit_in(patch.best_tag[at]) << 9)
-        | level_of(best, limits.all_open)
-        | (level_of(best, limits.one_closed) << 3)
-        | (level_of(backup, limits.one_closed) << 6)
+      levels = pack_grades(patch.best[at], patch.backup[at], in_force.at(column), level_of)
+      found[column] = tone_of(exit_in(patch.best_tag[at]), levels)
     }
 
     for column in 0..patch_side { tones[row * (patch_side + 1) + 1 + column] = found[column] }
@@ -65,14 +70,9 @@ pub simd fn Shading.add(edit self, area: Area, patch: Patch, zoning: Zoning) {
   for row in 0..area.rows {
     edit changes = @rows[row]
     edit in_row = tones[row * (patch_side + 1)..(row + 1) * (patch_side + 1)]
-    in_row[0] = changes.last().map(last => (Int(last.exit) << 9) | last.levels) else -1
+    in_row[0] = changes.last().map(last => tone_of(last.exit, last.levels)) else -1
     each_bit(masks.bitmask_x32(column => in_row[column + 1] != in_row[column]), column => {
-      tone = in_row[column + 1]
-      changes.push(Change {
-        column: u32(area.left + column),
-        levels: u16(tone & 511),
-        exit: i32(tone >> 9),
-      })
+      changes.push(Change(area.left + column, in_row[column + 1]))
     })
   }
 }
@@ -101,10 +101,11 @@ pub inline fn Shading.each_run(
   visit: fn(Shade, Int, Int),
 ) {
   closed = if palette is :closed(exit) { Int(exit) } else { Int.max_value() }
-  usual_shift = if palette is :all_open { 0 } else { 3 }
+  usual: Situation = if palette is :all_open { :all_open } else { :other_closed }
   var level = 0, start = 0
   for change in @rows[row] {
-    next = (Int(change.levels) >> if change.exit == closed { 6 } else { usual_shift }) & 7
+    situation = if change.exit == closed { Situation.nearest_closed } else { usual }
+    next = situation.grade_in(change.levels)
     if next == level { continue }
 
     if level > 0 { visit(Shade.all[level - 1], start, change.column - start) }

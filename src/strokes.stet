@@ -42,7 +42,7 @@ fn Sheet.new(grid: Grid, shadings: [Shading], palette: Palette) -> Sheet {
 pub type Painter {
   grid: Grid,
   all_open: Strokes,
-  undisturbed: Sheet,
+  other_closed: Sheet,
   bands_by_exit: List<(Int, Int)>,
 }
 
@@ -55,7 +55,7 @@ pub fn Painter.new(grid: Grid, shadings: [Shading], exit_count: Size) -> Painter
   }
 
   all_open = Sheet(grid, shadings, :all_open).strokes
-  Painter { grid, all_open, undisturbed: Sheet(grid, shadings, :undisturbed), bands_by_exit }
+  Painter { grid, all_open, other_closed: Sheet(grid, shadings, :other_closed), bands_by_exit }
 }
 
 // What's different about one check.
@@ -73,10 +73,10 @@ pub fn Painter.write<E>(self, painting: Painting, shade: Shade, add: fn([u8]) fa
     :all_open => add(@all_open.paths[Int(shade)])
     :closed(exit, strokes) => {
       (first, end) = @bands_by_exit[exit]
-      path = @undisturbed.strokes.paths[Int(shade)]
-      add(path[..@undisturbed.starts[first][Int(shade)]])
+      path = @other_closed.strokes.paths[Int(shade)]
+      add(path[..@other_closed.starts[first][Int(shade)]])
       add(strokes.paths[Int(shade)])
-      add(path[@undisturbed.starts[end][Int(shade)]..])
+      add(path[@other_closed.starts[end][Int(shade)]..])
     }
   }
 }
