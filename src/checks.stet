@@ -3,6 +3,7 @@ import parallel
 import ./lengths { Ticks, ticks_per_unit }
 import ./listings { Fault, Listing, Sample, Stretch, has_fault, is_in_stretch }
 import ./patches { no_way, patch_side }
+import ./table_rows { TableRow, Totals }
 import ./tallies { Escape, Records, Tally }
 import ./walks { ExitId }
 import ./zonings { LimitRange }
@@ -66,8 +67,18 @@ pub fn run_all(exit_count: Size, listing: Listing, records: Records) -> List<Che
 
 pub fn Check.passes(self) -> Bool { @runs.is_empty() }
 
-pub fn Check.count(self, fault: Fault) -> Int {
+fn Check.count(self, fault: Fault) -> Int {
   @runs.sum(run => if run.fault == fault { run.end - run.first } else { 0 })
+}
+
+pub fn Check.row(self) -> TableRow {
+  totals = Totals {
+    over_limit: @count(:over_limit),
+    unreachable: @count(:unreachable),
+    longest: @longest.first(),
+  }
+
+  TableRow { closed: @closed, limit: @limit, totals }
 }
 
 // Whether the point with this index fails the check.

@@ -8,18 +8,19 @@ import ./listings { Sample, have_own_limits }
 import ./mistakes { Mistake }
 import ./patches { patch_side }
 import ./plans { Plan }
-import ./room_checks { RoomCheck }
+import ./room_checks
 import ./room_tallies { RoomTally }
 import ./routes { Routes }
 import ./scenes { Scene }
 import ./shades { Shading }
 import ./surveys { Survey }
+import ./table_rows { TableRow }
 import ./tallies { Tally }
 import ./walks { ExitId }
 import ./zonings { Zoning }
 
 // The first check has every exit open, and each of the others has one closed. `rooms` has two
-// checks for each of the plan's rooms. There's a shading for each band of the grid, if the
+// rows for each of the plan's rooms. There's a shading for each band of the grid, if the
 // inspection is to be drawn.
 pub type Inspection {
   pub readonly plan: Plan,
@@ -27,7 +28,7 @@ pub type Inspection {
   pub readonly sampled_count: Int,
   pub readonly routes: Routes,
   pub readonly checks: List<Check>,
-  pub readonly rooms: List<[RoomCheck; 2]>,
+  pub readonly rooms: List<[TableRow; 2]>,
   pub readonly shadings: List<Shading>,
   samples: ProofOnly<List<Sample>>,
 }
@@ -93,7 +94,7 @@ pub fn Inspection.new(take plan: Plan, max_points: Int, is_drawn: Bool) -> Inspe
   // shows each check's longest to each exit.
   per_check = if is_drawn { plan.exits.size } else { 1 }
   var shown = results.flat_map(check => copy check.longest.first_items(per_check))
-  for pair in by_room { shown.extend(pair.filter_map(check => check.walk_to_show())) }
+  for pair in by_room { shown.extend(pair.filter_map(row => row.walk_to_show())) }
   if shown.any(escape => routes.pass_a_fork(escape.walk)) { routes = Routes.exact(Scene.of(plan)) }
 
   Inspection {

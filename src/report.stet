@@ -4,9 +4,8 @@ import ./checks { Check, Run }
 import ./grids { Grid }
 import ./inspections { Inspection }
 import ./notations { Notation }
-import ./room_tallies { Totals }
+import ./table_rows { TableRow }
 import ./tallies { Escape }
-import ./zonings { LimitRange }
 
 // The check's longest walk, and then all the points that fail it, a run on each line.
 pub fn details<E>(
@@ -32,10 +31,10 @@ pub fn details<E>(
 // The longest walk for each of the rooms' rows that fails.
 pub fn room_walks<E>(inspection: Inspection, notation: Notation, print: fn([u8]) fails E) {
   for number, room in inspection.plan.rooms {
-    for check in inspection.rooms[number] {
-      escape = check.walk_to_show() else continue
+    for row in inspection.rooms[number] {
+      escape = row.walk_to_show() else continue
       walk = walk_line(inspection, escape, notation)
-      print("{room.name}: {inspection.title(check.closed)}\n{walk}\n")
+      print("{room.name}: {inspection.title(row.closed)}\n{walk}\n")
     }
   }
 }
@@ -65,9 +64,10 @@ fn add_run(edit line: Text, grid: Grid, run: Run, notation: Notation) {
 
 const headings: List<Text> = ["Check", "Limit", "Longest", "Over limit", "Unreachable", "Result"]
 
-fn cells(title: Str, limit: LimitRange, totals: Totals, notation: Notation) -> List<Text> {
+fn cells(inspection: Inspection, row: TableRow, notation: Notation) -> List<Text> {
+  TableRow { closed, limit, totals } = row
   [
-    title,
+    inspection.title(closed),
     notation.limits(limit),
     totals.longest.map(escape => notation.walk(escape.walk.length)) else "-",
     "{totals.over_limit}",
@@ -82,9 +82,8 @@ pub fn room_table(inspection: Inspection, notation: Notation) -> Text {
 
   var rows: List<List<Text>> = [["Room"] + headings]
   for number, room in inspection.plan.rooms {
-    for check in inspection.rooms[number] {
-      title = inspection.title(check.closed)
-      rows.push([room.name] + cells(title, check.limit, check.totals, notation))
+    for row in inspection.rooms[number] {
+      rows.push([room.name] + cells(inspection, row, notation))
     }
   }
 
@@ -95,15 +94,7 @@ pub fn room_table(inspection: Inspection, notation: Notation) -> Text {
 pub fn summary(inspection: Inspection, notation: Notation) -> Text {
   Inspection { plan, checks, .. } = inspection
   var rows: List<List<Text>> = [headings]
-  for check in checks {
-    totals = Totals {
-      over_limit: check.count(:over_limit),
-      unreachable: check.count(:unreachable),
-      longest: check.longest.first(),
-    }
-
-    rows.push(cells(inspection.title(check.closed), check.limit, totals, notation))
-  }
+  for check in checks { rows.push(cells(inspection, check.row(), notation)) }
 
   sampled = inspection.sampled_count.with_noun("point", "points")
   spacing = notation.exact(plan.spacing)

@@ -1,20 +1,11 @@
-// Chooses the two checks that the report gives for each room.
+// Chooses the two checks that each room has a row for.
 import ./lengths { whole_units }
-import ./room_tallies { RoomTally, Totals }
-import ./tallies { Escape }
+import ./room_tallies { RoomTally }
+import ./table_rows { TableRow, Totals }
 import ./walks { ExitId }
-import ./zonings { LimitRange }
-
-// One check, of just a room's own points.
-pub data RoomCheck { closed: ExitId?, limit: LimitRange, totals: Totals }
-
-// The report shows the longest walk of a check that fails, if anyone can get out.
-pub fn RoomCheck.walk_to_show(self) -> Escape? {
-  if @totals.passes() { none } else { @totals.longest }
-}
 
 // The check with every exit open, and the worst of those with one closed.
-pub fn of(room: RoomTally, exit_count: Size) -> [RoomCheck; 2] {
+pub fn of(room: RoomTally, exit_count: Size) -> [TableRow; 2] {
   require exit_count > 0
 
   // A room with no points would pass unchecked.
@@ -24,11 +15,11 @@ pub fn of(room: RoomTally, exit_count: Size) -> [RoomCheck; 2] {
   claim (result[0].totals.passes() and result[1].totals.passes())
     == (room.passes(none) and every exit: ExitId { exit >= exit_count or room.passes(exit) })
 
-  [check(room, none), check(room, worst_exit(room, exit_count))]
+  [row(room, none), row(room, worst_exit(room, exit_count))]
 }
 
-fn check(room: RoomTally, closed: ExitId?) -> RoomCheck {
-  RoomCheck { closed, limit: room.limits.while_closed(closed), totals: room.totals(closed) }
+fn row(room: RoomTally, closed: ExitId?) -> TableRow {
+  TableRow { closed, limit: room.limits.while_closed(closed), totals: room.totals(closed) }
 }
 
 // The exit whose closing is worst for the room. Of equals, it's the first.

@@ -2,41 +2,11 @@
 import ./footprints { Footprint }
 import ./grids { Grid }
 import ./lengths { ticks_per_unit }
-import ./listings { fault_of }
 import ./patches { Area, Patch, exit_in, is_in, not_sampled, patch_side, patch_size }
-import ./plans { Distance }
 import ./situations { Situation }
-import ./tallies { Escape }
-import ./walks { ExitId, Walk }
+import ./table_rows { Totals }
+import ./walks { ExitId }
 import ./zonings { LimitRanges, Limits, Zoning }
-
-// How some points fare in one check. `longest` is none if none of them has a way out.
-pub data Totals { over_limit: Size = 0, unreachable: Size = 0, longest: Escape? = none }
-
-pub fn Totals.passes(self) -> Bool { @over_limit == 0 and @unreachable == 0 }
-
-inline fn Totals.add(edit self, index: Size, length: Int, walk: Walk?, limit: Distance) {
-  claim @passes() == ((old self).passes() and length <= limit * ticks_per_unit)
-
-  match fault_of(length, limit) {
-    some(:unreachable) => @unreachable += 1
-    some(:over_limit) => @over_limit += 1
-    none => {}
-  }
-
-  if walk is some(found) { @offer(Escape { index, walk: found }) }
-}
-
-fn Totals.add_all(edit self, other: Totals) {
-  @over_limit += other.over_limit
-  @unreachable += other.unreachable
-  if other.longest is some(escape) { @offer(escape) }
-}
-
-inline fn Totals.offer(edit self, escape: Escape) {
-  if @longest is some(known) and not escape.beats(known) { return }
-  @longest = escape
-}
 
 // The points of a room that have the same nearest exit, or that have none, in each situation.
 type Share {

@@ -4,6 +4,7 @@ import ./plain
 import ./samples
 import ./sketches { Scale }
 import ./surveys { Survey }
+import ./tallies { Escape }
 
 test "a room's totals are those of its own sampled points, in every check" (
   seed: u32,
