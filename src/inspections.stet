@@ -1,12 +1,11 @@
 // A whole inspection of one plan.
 import parallel
 import ./checks { Check, lists_exactly }
-import ./footprints
+import ./findings { Findings }
 import ./grids { Grid }
 import ./lengths { ticks_per_unit }
-import ./listings { Sample, have_own_limits }
+import ./listings { Listing, Sample, have_own_limits }
 import ./mistakes { Mistake }
-import ./patches { patch_side }
 import ./plans { Plan }
 import ./room_checks
 import ./room_tallies { RoomTally }
@@ -15,9 +14,7 @@ import ./scenes { Scene }
 import ./shades { Shading }
 import ./surveys { Survey }
 import ./table_rows { TableRow }
-import ./tallies { Tally }
-import ./walks { ExitId }
-import ./zonings { Zoning }
+import ./walks { ExitId, Walk }
 
 // The first check has every exit open, and each of the others has one closed. `rooms` has two
 // rows for each of the plan's rooms. There's a shading for each band of the grid, if the
@@ -62,41 +59,12 @@ pub fn Inspection.new(take plan: Plan, max_points: Int, is_drawn: Bool) -> Inspe
   check_grid_size(plan, max_points)
   survey = Survey(plan)
   grid = survey.grid
-  bands =
-    parallel.filled_by(survey.band_count(), band => inspect_band(plan, survey, band, is_drawn))
-
-  prove every band, each in bands { each.0.is_whole(plan, survey.grid, band) }
-  var tallied = List<Tally>(), shadings = List<Shading>()
-  var rooms = List.filled(plan.rooms.size, RoomTally())
-  for band, (tally, shading, in_band) in take bands {
-    invariant tallied.size == band
-    invariant every done, each in tallied { each.is_whole(plan, survey.grid, done) }
-
-    tallied.push(tally)
-    if is_drawn { shadings.push(shading) }
-    for room, part in in_band { rooms[room].add_all(part) }
-  }
-
-  (listing, records) = tallies.join(plan, survey.grid, tallied)
-  if listing.sampled_count == 0 { fail nothing_sampled() }
-  if rooms.find_where(room => not room.has_points()) is some(room) {
-    fail Mistake {
-      line: plan.rooms[room].line,
-      message: "no point of the grid is on open floor in this room: space it closer",
-    }
-  }
+  Findings { listing, records, rooms, shadings } = take Findings.of(plan, survey, is_drawn)
+  check_all_are_sampled(plan, listing, rooms)
 
   results = checks.run_all(plan.exits.size, listing, records)
   by_room = parallel.map(rooms, room => room_checks.of(room, plan.exits.size))
-  var routes = survey.into_routes()
-
-  // The report shows each check's longest walk and those of the rooms that fail, and the picture
-  // shows each check's longest to each exit.
-  per_check = if is_drawn { plan.exits.size } else { 1 }
-  var shown = results.flat_map(check => copy check.longest.first_items(per_check))
-  for pair in by_room { shown.extend(pair.filter_map(row => row.walk_to_show())) }
-  if shown.any(escape => routes.pass_a_fork(escape.walk)) { routes = Routes.exact(Scene.of(plan)) }
-
+  routes = settled_routes(plan, survey.into_routes(), shown_walks(results, by_room, is_drawn))
   Inspection {
     plan,
     grid,
@@ -123,45 +91,42 @@ fn check_grid_size(plan: Plan, max_points: Int) {
   if points == 0 { fail nothing_sampled() }
 }
 
+// The floor is refused before any of its rooms.
+fn check_all_are_sampled(plan: Plan, listing: Listing, rooms: [RoomTally]) {
+  if listing.sampled_count == 0 { fail nothing_sampled() }
+  if rooms.find_where(room => not room.has_points()) is some(room) {
+    fail Mistake {
+      line: plan.rooms[room].line,
+      message: "no point of the grid is on open floor in this room: space it closer",
+    }
+  }
+}
+
 // With no points to fail, any plan would pass.
 fn nothing_sampled() -> Mistake {
   Mistake { line: none, message: "no point of the grid is on open floor: space it closer" }
 }
 
-// The band's rooms are by their positions in the plan.
-fn inspect_band(
-  plan: Plan,
-  survey: Survey,
-  band: Size,
-  is_drawn: Bool,
-) -> (Tally, Shading, Map<Size, RoomTally>) {
-  claim result.0.is_whole(plan, survey.grid, band)
-
-  var tally = Tally(survey.grid, band), shading = Shading()
-  var rooms = Map<Size, RoomTally>()
-  var by_patch = footprints.in_band(survey.grid, plan.rooms, band)
-  spec var done = 0
-  survey.each_patch(band, (area, patch) => {
-    invariant tally.grid == survey.grid,
-      every listing in tally.rows { have_own_limits(listing.samples, plan) }
-    invariant tally.bottom == band * patch_side
-    invariant tally.has_reached(min(done * patch_side, survey.grid.columns.count))
-
-    // Patches come from left to right, with none left out.
-    prove area.left == done * patch_side, area.left < survey.grid.columns.count
-    zoning = Zoning(plan, by_patch[area.left / patch_side].take())
-    tally.add(area, patch, zoning)
-    if is_drawn { shading.add(area, patch, zoning) }
-    for footprint in zoning.footprints {
-      edit room = rooms.get_or_insert(footprint.room, RoomTally())
-      room.add(survey.grid, area, patch, zoning, footprint)
-    }
-
-    spec done += 1
+// The report shows each check's longest walk and those of the rooms that fail, and the picture
+// shows each check's longest to each exit.
+fn shown_walks(results: [Check], by_room: [[TableRow; 2]], is_drawn: Bool) -> List<Walk> {
+  var shown = results.flat_map(check => {
+    copy check.longest.first_items(if is_drawn { check.longest.size } else { 1 })
   })
 
-  shading.finish()
-  (tally, shading, rooms)
+  for rows in by_room { shown.extend(rows.filter_map(row => row.walk_to_show())) }
+  shown.map(escape => escape.walk)
+}
+
+// The survey's routes were found by regions, which is quick and gets every length and exit right.
+// But at a fork, where two ways on are equally short, it may not turn as a single search would, and
+// that's the way to show. So the slow, single search is run only if a walk that's shown needs it.
+fn settled_routes(plan: Plan, take routes: Routes, shown: [Walk]) -> Routes {
+  if shown.any(walk => routes.pass_a_fork(walk)) {
+    Routes.by_single_search(Scene.of(plan))
+  } else {
+    routes
+  }
 }
 
 pub fn Inspection.passes(self) -> Bool {

@@ -9,7 +9,7 @@ import ./walks { Choices, ExitId, Walk }
 
 // The places are the exits, in the plan's order, and then the corners. Each has its own choices,
 // and a count of the other places that it can see. `forks` has the places and lengths of walks that
-// might make for another corner in `Routes.exact`.
+// might make for another corner in `Routes.by_single_search`.
 pub type Routes {
   pub readonly places: List<Point>,
   pub readonly choices: List<Choices>,
@@ -101,8 +101,10 @@ const places_per_region = 1024
 // have the same lengths and exits as its, and the same turns wherever they don't `pass_a_fork`.
 pub fn Routes.new(scene: Scene) -> Routes { Routes.by_regions(scene, places_per_region) }
 
-// The routes of a single search, which have no forks.
-pub fn Routes.exact(scene: Scene) -> Routes { Routes.by_regions(scene, scene.places.size) }
+// Slower, and no shorter, but these routes have no forks.
+pub fn Routes.by_single_search(scene: Scene) -> Routes {
+  Routes.by_regions(scene, scene.places.size)
+}
 
 fn Routes.by_regions(scene: Scene, region_size: Int) -> Routes {
   lines = SightLines(scene)

@@ -71,8 +71,8 @@ fn plain_choices(scene: Scene) -> List<Choices> {
 
 fn expect_plain_routes(scene: Scene) {
   expected = plain_choices(scene)
-  exact = Routes.exact(scene)
-  expect exact.choices == expected and exact.forks.is_empty()
+  single = Routes.by_single_search(scene)
+  expect single.choices == expected and single.forks.is_empty()
 
   // A search by regions may only differ in where it turns at a fork.
   routes = Routes.by_regions(scene, group_size)
@@ -83,7 +83,7 @@ fn expect_plain_routes(scene: Scene) {
 
       walk = Walk { ..(found else break), via: u32(place) }
       start = routes.places[place]
-      expect routes.pass_a_fork(walk) or routes.follow(start, walk) == exact.follow(start, walk)
+      expect routes.pass_a_fork(walk) or routes.follow(start, walk) == single.follow(start, walk)
     }
   }
 }
