@@ -3,14 +3,13 @@
 // Exits with 0 if the plan passes, 1 if it fails, 2 if it can't be checked, and 3 if output was
 // lost.
 import cli
-import cores
 import file_changes
 import io
 import system
 import ./inspections { Inspection }
 import ./mistakes { Mistake }
 import ./notations { Notation }
-import ./picture { Picture, picture_end }
+import ./picture
 import ./plans { Plan }
 import ./report
 
@@ -57,19 +56,8 @@ fn read_plan(path: Path?) -> Plan {
 }
 
 fn save_picture(inspection: Inspection, notation: Notation, path: Path) {
-  drawing = Picture(inspection, notation)
-  numbers = List.filled_by(inspection.checks.size, number => number)
   file_changes.save_by_writer(path, (edit file) => {
-    file.add(drawing.start)
-    file = cores.fold(
-      numbers,
-      :in_order,
-      file.take(),
-      number => drawing.panel(number),
-      (edit out, take panel) => drawing.write_panel(panel, piece => out.add(piece)),
-    )
-
-    file.add(picture_end)
+    file = picture.write(inspection, notation, file.take(), (edit out, piece) => out.add(piece))
 
     // Another program may have written the file since `inspect` looked. It isn't replaced yet.
     if not may_overwrite(path) { fail io.error(path, :changed) }
@@ -83,15 +71,7 @@ fn publish(inspection: Inspection, notation: Notation, options: Options) {
   // The picture comes first, so that it's saved even if the report is piped to `head`.
   if options.svg is some(svg) { save_picture(inspection, notation, svg.path()) }
 
-  io.with_stdout(print => {
-    if not options.summary {
-      for check in inspection.checks { report.details(inspection, check, notation, print) }
-      report.room_walks(inspection, notation, print)
-    }
-
-    print(report.room_table(inspection, notation))
-    print(report.summary(inspection, notation))
-  })
+  io.with_stdout(print => report.write(inspection, notation, options.summary, print))
 }
 
 fn complain(exit_code: u8, message: Str) -> u8 {

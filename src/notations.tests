@@ -51,13 +51,7 @@ test "only mm and cm can be written as metres" {
 // The words on each line of the full report, and then of the picture.
 fn words_written(inspection: Inspection, notation: Notation) -> List<List<Text>> {
   var output = List<u8>()
-  for check in inspection.checks {
-    report.details(inspection, check, notation, piece => output.extend(piece))
-  }
-
-  report.room_walks(inspection, notation, piece => output.extend(piece))
-  output.extend(report.room_table(inspection, notation))
-  output.extend(report.summary(inspection, notation))
+  report.write(inspection, notation, is_summary: false, piece => output.extend(piece))
   output.extend(picture.draw(inspection, notation))
   spaced = output.utf8_lossy().replace("<", " <").replace(">", "> ").replace(")", " )")
   spaced.lines().map(line => line.words().map(word => "{word}"))

@@ -1,6 +1,7 @@
 // Draws an inspection as SVG, with a panel for each check, one below another.
 part cropping, room_marks
 
+import cores
 import markup
 import parallel
 import ./checks { Check }
@@ -96,19 +97,43 @@ fn Frame.polygon(self, outline: Outline) -> Text {
   text
 }
 
-// A large floor's picture is too big to hold whole. It's written as its start, then each panel in
-// order, and then its end. The panels can be drawn side by side.
-pub type Picture {
+// A large floor's picture is too big to hold whole, so it's added to `out` a piece at a time. The
+// panels are drawn side by side, and added in order. Returns `out`.
+pub fn write<Out: Owned, E: Copy>(
+  inspection: Inspection,
+  notation: Notation,
+  take out: Out,
+  add: concurrent fn(edit Out, [u8]) fails E,
+) -> Out {
+  picture = Picture(inspection, notation)
+  add(edit out, picture.start)
+  out = cores.fold(
+    List.filled_by(inspection.checks.size, number => number),
+    :in_order,
+    out,
+    number => picture.panel(number),
+    (edit so_far, take panel) => picture.write_panel(panel, piece => add(edit so_far, piece)),
+  )
+
+  add(edit out, "</svg>\n")
+  out
+}
+
+// The whole picture at once, for an output that can't take it in pieces.
+pub fn draw(inspection: Inspection, notation: Notation) -> List<u8> {
+  write(inspection, notation, List<u8>(), (edit svg, piece) => svg.extend(piece))
+}
+
+// What the panels share. `start` is all that comes before the first one.
+type Picture {
   inspection: read Inspection,
   notation: Notation,
   frame: Frame,
   painter: Painter,
-  pub readonly start: Text,
+  start: Text,
 }
 
-pub const picture_end = "</svg>\n"
-
-pub fn Picture.new(inspection: Inspection, notation: Notation) -> Picture {
+fn Picture.new(inspection: Inspection, notation: Notation) -> Picture {
   Inspection { plan, grid, shadings, .. } = inspection
   frame = Frame(plan.floor.bounds)
   (painter, start) = parallel.both_complete(
@@ -132,9 +157,9 @@ fn opening(plan: Plan, grid: Grid, frame: Frame, panel_count: Size) -> Text {
 }
 
 // The shaded floor goes between what's `under` it and what's `over` it.
-pub type Panel { under: Text, painting: Painting, over: Text }
+type Panel { under: Text, painting: Painting, over: Text }
 
-pub fn Picture.panel(self, number: Size) -> Panel {
+fn Picture.panel(self, number: Size) -> Panel {
   Picture { inspection, notation, frame, .. } = self
   check = inspection.checks[number]
   (verdict, color) = if check.passes() { ("pass", "#157a3c") } else { ("FAIL", "#c4281c") }
@@ -160,7 +185,7 @@ pub fn Picture.panel(self, number: Size) -> Panel {
   }
 }
 
-pub fn Picture.write_panel<E>(self, panel: Panel, add: fn([u8]) fails E) {
+fn Picture.write_panel<E>(self, panel: Panel, add: fn([u8]) fails E) {
   add(panel.under)
   for shade in Shade.all {
     add("<path d='")
@@ -169,18 +194,6 @@ pub fn Picture.write_panel<E>(self, panel: Panel, add: fn([u8]) fails E) {
   }
 
   add(panel.over)
-}
-
-// The whole picture at once, for an output that can't take it in pieces.
-pub fn draw(inspection: Inspection, notation: Notation) -> List<u8> {
-  picture = Picture(inspection, notation)
-  var svg = copy picture.start.bytes
-  for number in 0..inspection.checks.size {
-    picture.write_panel(picture.panel(number), piece => svg.extend(piece))
-  }
-
-  svg.extend(picture_end)
-  svg
 }
 
 // What every panel shows.

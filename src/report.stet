@@ -7,13 +7,24 @@ import ./notations { Notation }
 import ./table_rows { TableRow }
 import ./tallies { Escape }
 
-// The check's longest walk, and then all the points that fail it, a run on each line.
-pub fn details<E>(
+// The lists, unless only a summary is wanted, and then the tables.
+pub fn write<E>(
   inspection: Inspection,
-  check: Check,
   notation: Notation,
+  is_summary: Bool,
   print: fn([u8]) fails E,
 ) {
+  if not is_summary {
+    for check in inspection.checks { details(inspection, check, notation, print) }
+    room_walks(inspection, notation, print)
+  }
+
+  print(room_table(inspection, notation))
+  print(summary(inspection, notation))
+}
+
+// The check's longest walk, and then all the points that fail it, a run on each line.
+fn details<E>(inspection: Inspection, check: Check, notation: Notation, print: fn([u8]) fails E) {
   print("{inspection.title(check.closed)}\n")
   if check.longest.first() is some(escape) { print(walk_line(inspection, escape, notation)) }
 
@@ -29,7 +40,7 @@ pub fn details<E>(
 }
 
 // The longest walk for each of the rooms' rows that fails.
-pub fn room_walks<E>(inspection: Inspection, notation: Notation, print: fn([u8]) fails E) {
+fn room_walks<E>(inspection: Inspection, notation: Notation, print: fn([u8]) fails E) {
   for number, room in inspection.plan.rooms {
     for row in inspection.rooms[number] {
       escape = row.walk_to_show() else continue
@@ -77,7 +88,7 @@ fn cells(inspection: Inspection, row: TableRow, notation: Notation) -> List<Text
 }
 
 // Two rows for each room, and a blank line. It's empty if there are no rooms.
-pub fn room_table(inspection: Inspection, notation: Notation) -> Text {
+fn room_table(inspection: Inspection, notation: Notation) -> Text {
   if inspection.rooms.is_empty() { return "" }
 
   var rows: List<List<Text>> = [["Room"] + headings]
@@ -91,7 +102,7 @@ pub fn room_table(inspection: Inspection, notation: Notation) -> Text {
 }
 
 // A row for each check, and the verdict.
-pub fn summary(inspection: Inspection, notation: Notation) -> Text {
+fn summary(inspection: Inspection, notation: Notation) -> Text {
   Inspection { plan, checks, .. } = inspection
   var rows: List<List<Text>> = [headings]
   for check in checks { rows.push(cells(inspection, check.row(), notation)) }
