@@ -1,9 +1,10 @@
-// These tests run the real main on a simulated machine.
+// These tests run the real main on a simulated machine. Those in command/ do too, with a file for
+// each subject, and share the floors and helpers here.
 import system { FakeDisk }
 import server/scenarios { CommandResult, read_file, read_file_bytes, run_command, write_file }
 
 // A hall with a screen across most of it, and a closet that has no door.
-const hall = """
+pub const hall = """
   unit m
   floor 0,0 12,4
   wall 4,0 4,3
@@ -15,17 +16,30 @@ const hall = """
   grid 2
   """
 
-const corridor = "floor 0,0 10,2\nexit West 0,1\nexit East 10,1\nlimit 5\nlimit-closed 9\ngrid 2\n"
+pub const corridor =
+  "floor 0,0 10,2\nexit West 0,1\nexit East 10,1\nlimit 5\nlimit-closed 9\ngrid 2\n"
 
-const keywords = "unit, floor, wall, furniture, door, exit, room, limit, limit-closed and grid"
+// 12 m by 8 m, with nothing in it. It passes, and a line that's added to it is line 6.
+pub const open_floor =
+  "floor 0,0 12000,8000\nexit A 0,4000\nexit B 12000,4000\nlimit 20000\ngrid 1000\n"
 
-fn with_tool(scene: fn()) {
+pub const keywords = "unit, floor, wall, furniture, door, exit, room, limit, limit-closed and grid"
+
+pub fn with_tool(scene: fn()) {
   files = [("hall", hall), ("corridor", corridor)]
   scenarios.run(main, autostart: false, files: files.map(x => (x.0, x.1.bytes)), scene)
 }
 
-fn refusal(message: Str) -> CommandResult {
+pub fn refusal(message: Str) -> CommandResult {
   CommandResult { exit_code: 2, stderr: "escape: {message}\n" }
+}
+
+// For a small floor with these lines added. Its two exits are side by side at its west end.
+pub fn exit_code_with(lines: Str) -> Int {
+  run_command(
+    "",
+    input: "floor 0,0 12,4\nexit A 0,1\nexit B 0,2\nlimit 20\ngrid 2\n{lines}",
+  ).exit_code
 }
 
 test "a plan that fails has every failing point listed" with scenarios {
@@ -73,74 +87,6 @@ test "a plan that passes, from a file or from standard input" with scenarios {
     expect run_command("corridor --summary") == CommandResult { stdout: expected }
     expect run_command("-s", input: corridor) == CommandResult { stdout: expected }
   })
-}
-
-test "a floor with one exit fails when that's closed" with scenarios {
-  with_tool(() => {
-    outcome = run_command("", input: "floor 0,0 4,2\nexit Front 0,1\nlimit 5\ngrid 2\n")
-    expect outcome.exit_code == 1
-    expect outcome.stdout.contains("Front closed\n  unreachable   1,1 to 3,1 (2 points)\n")
-    expect outcome.stdout.ends_with("FAIL in 1 of 2 checks: 2 points sampled, 2 units apart.\n")
-  })
-}
-
-fn exit_code_with(lines: Str) -> Int {
-  run_command(
-    "",
-    input: "floor 0,0 12,4\nexit A 0,1\nexit B 0,2\nlimit 20\ngrid 2\n{lines}",
-  ).exit_code
-}
-
-test "a doorway in a thick wall is a gap, and a door there opens nothing" with scenarios {
-  with_tool(() => {
-    expect exit_code_with("furniture 4,0 6,1\nfurniture 4,2 6,4") == 0
-    expect exit_code_with("furniture 4,0 6,4\ndoor 4,1 4,2\ndoor 6,1 6,2") == 1
-  })
-}
-
-const open_floor =
-  "floor 0,0 12000,8000\nexit A 0,4000\nexit B 12000,4000\nlimit 20000\ngrid 1000\n"
-
-test "a door with an end that's on nothing is refused, though it lies along a wall" with scenarios {
-  (lines, line) = each(
-    ("wall 0,3000 6000,3000 6000,0\nwall 3000,0 3000,3000\ndoor 1000,3000 19000,3000\n", 8),
-    ("door 3001,3000 2100,3000\nwall 0,3000 3000,3000 3000,0\n", 6),
-  )
-
-  with_tool(() => {
-    expect run_command("--summary", input: open_floor + lines)
-      == refusal("line {line}: a door must lie exactly along a wall, or span a gap between walls")
-  })
-}
-
-test "a door may end in another's opening, on the floor's outline or on furniture" with scenarios {
-  lines = """
-    wall 0,3000 3000,3000 3000,0
-    door 1000,3000 1900,3000
-    door 1400,3000 2300,3000
-    wall 9000,0 9000,3000 11500,3000
-    door 11100,3000 12000,3000
-    wall 0,6000 2000,6000
-    furniture 2400,5800 2800,8000
-    door 1500,6000 2400,6000
-    """
-  expected = """
-    Check           Limit  Longest  Over limit  Unreachable  Result
-    All exits open  20000     6698           0            0  pass
-    A closed        20000    12832           0            0  pass
-    B closed        20000    14114           0            0  pass
-
-    PASS: 94 points sampled, 1000 units apart.
-
-    """
-  with_tool(() => {
-    expect run_command("--summary", input: open_floor + lines) == CommandResult { stdout: expected }
-  })
-}
-
-test "close exits, a blocked exit and a sealed room with no point all pass" with scenarios {
-  lines = each("", "furniture 6,0 8,2\nexit Blocked 7,1", "wall 4,0 4,1 5,1 5,0")
-  with_tool(() => { expect exit_code_with(lines) == 0 })
 }
 
 test "a plan with nothing to sample doesn't pass" with scenarios {
@@ -244,99 +190,6 @@ test "a plan that can't be checked is refused" with scenarios {
     expect run_command("", input: widest.replace("grid 2", "grid 1")) == refusal(
       "the grid has 3,999,999,996,000,000,001 points: space it wider, or raise --max-points"
     )
-  })
-}
-
-// Nothing in the plan can show that these are mistakes, so README.md warns of them.
-test "a mistyped door whose ends are on walls is accepted" with scenarios {
-  rooms = open_floor + "wall 0,3000 6000,3000 6000,0\nwall 3000,0 3000,3000\n"
-  with_tool(() => {
-    expect run_command("", input: rooms + "door 1000,3000 1900,3000").exit_code == 1
-    expect run_command("", input: rooms + "door 1000,3000 4900,3000").exit_code == 0
-  })
-}
-
-test "a door across a bend opens nothing, until the wall is straight there" with scenarios {
-  curved = open_floor + "wall 0,3000 1000,3000 1500,2990 2000,2950 3000,2800 3000,0\n"
-  door = "door 1000,3000 2000,2950"
-  with_tool(() => {
-    expect run_command("", input: curved + door).exit_code == 1
-    expect run_command("", input: curved.replace("1500,2990", each("", "\nwall")) + door).exit_code
-      == 0
-  })
-}
-
-test "a space in an exit's x makes its first digits part of the name" with scenarios {
-  text = open_floor.replace("A 0,4000", "A 0,1000").replace("B 12000", "B 12 000")
-  with_tool(() => {
-    expect run_command("", input: text).stdout.contains("to B 12: 11500,500 > 0,4000\n")
-  })
-}
-
-test "an exit that's written like a door is refused" with scenarios {
-  hall_with_jambs = """
-    unit mm
-    floor 0,0 12000,8000
-    exit Front 0,1000 0,2800
-    exit Yard 12000,4000
-    limit 12500
-    grid 1000
-    """
-  point_first = "floor -5,0 8,4\nexit East 8,2\nlimit 20\ngrid 2\nexit -5,3 West door -5,1\n"
-  advice = "an exit has one point: give the middle of its doorway"
-  with_tool(() => {
-    mended = run_command("--summary", input: hall_with_jambs.replace("0,1000 0,2800", "0,1900"))
-    expect mended.exit_code == 1 and mended.stdout.contains("12792")
-    expect run_command("--summary", input: hall_with_jambs) == refusal("line 3: {advice}")
-    expect run_command("--summary", input: point_first) == refusal("line 5: {advice}")
-  })
-}
-
-test "a wall on the same line as the unit is refused" with scenarios {
-  with_tool(() => {
-    expect run_command("--summary", input: open_floor + "unit mm wall 0,3000 3000,3000 3000,0\n")
-      == refusal("line 6: a unit can't have a point in it")
-  })
-}
-
-test "an exit's name may have numbers and commas, and its comment a point" with scenarios {
-  text = "floor 0,0 8,4\nexit Stairs 1, 2 0,2 # was 0,3\nexit Gate 3,B 8,2\nlimit 10\ngrid 2\n"
-  expected = """
-    Check               Limit  Longest  Over limit  Unreachable  Result
-    All exits open         10        4           0            0  pass
-    Stairs 1, 2 closed     10        8           0            0  pass
-    Gate 3,B closed        10        8           0            0  pass
-
-    PASS: 8 points sampled, 2 units apart.
-
-    """
-  with_tool(() => {
-    expect run_command("--summary", input: text) == CommandResult { stdout: expected }
-  })
-}
-
-test "a lone CR ends a line, so a wall after a comment is there" with scenarios {
-  text =
-    "floor 0,0 20,10\nexit A 0,5\r\nexit B 0,8\rlimit 40\ngrid 2\n# partition\rwall 10,0 10,10\r"
-  expected = """
-    Check           Limit  Longest  Over limit  Unreachable  Result
-    All exits open     40       10           0           25  FAIL
-    A closed           40       12           0           25  FAIL
-    B closed           40       10           0           25  FAIL
-
-    FAIL in 3 of 3 checks: 50 points sampled, 2 units apart.
-
-    """
-  with_tool(() => {
-    expect run_command("--summary", input: each(text.replace("\rlimit", "\nlimit"), text))
-      == CommandResult { exit_code: 1, stdout: expected }
-  })
-}
-
-test "each line ending counts once in a line number" with scenarios {
-  with_tool(() => {
-    expect run_command("", input: "floor 0,0 8,4\r\n\rexit A 0,2\n\r# note\rwal 1,1 2,2\n")
-      == refusal("line 6: \"wal\" isn't one of {keywords}")
   })
 }
 
@@ -1004,84 +857,5 @@ test "a room's limits hold on an L-shaped floor with slanted furniture" with sce
     """
   with_tool(() => {
     expect run_command("", input: text) == CommandResult { exit_code: 1, stdout: expected }
-  })
-}
-
-test "there's no way between furniture that meets at a corner, or through doors on it"
-    with scenarios {
-  text = """
-    floor 0,0 12,8
-    furniture 4,0 6,4
-    furniture 6,4 8,8
-    door 4,1 4,3
-    door 6,1 6,3
-    exit A 0,2
-    exit B 0,7
-    limit 20
-    grid 2
-    """
-  expected = """
-    Check           Limit  Longest  Over limit  Unreachable  Result
-    All exits open     20        6           0           10  FAIL
-    A closed           20        7           0           10  FAIL
-    B closed           20        8           0           10  FAIL
-
-    FAIL in 3 of 3 checks: 20 points sampled, 2 units apart.
-
-    """
-  with_tool(() => {
-    expect run_command("-s", input: text) == CommandResult { exit_code: 1, stdout: expected }
-  })
-}
-
-test "a door on the floor's outline is reported before an earlier exit that's outside it"
-    with scenarios {
-  with_tool(() => {
-    expect run_command("", input: open_floor + "exit C 13000,4000\ndoor 11000,0 13000,0\n")
-      == refusal(
-        "line 7: a door can't be on the floor's outline: if it's a way out, make it an exit"
-      )
-  })
-}
-
-test "an exit where a wall meets furniture, with floor on both sides, is refused" with scenarios {
-  lines = "furniture 4000,0 6000,8000\nwall 6000,3000 12000,3000\nexit Stair 6000,3000\n"
-  with_tool(() => {
-    expect run_command("", input: open_floor + lines) == refusal(
-      "line 8: an exit can't be on a joint between walls: put it in the middle of its doorway"
-    )
-  })
-}
-
-test "an exit may have a cabinet beside it, or be in an inner wall" with scenarios {
-  lines = "furniture 0,4000 600,5800\nwall 6000,0 6000,8000\nexit Stair 6000,1000\n"
-  expected = """
-    Check           Limit  Longest  Over limit  Unreachable  Result
-    All exits open  20000     6520           0            0  pass
-    A closed        20000     8515           0            0  pass
-    B closed        20000     8515           0            0  pass
-    Stair closed    20000     6622           0            0  pass
-
-    PASS: 94 points sampled, 1000 units apart.
-
-    """
-  with_tool(() => {
-    expect run_command("--summary", input: open_floor + lines) == CommandResult { stdout: expected }
-  })
-}
-
-test "a keyword in a unit is part of the unit, and sets nothing" with scenarios {
-  expected = """
-    Check           Limit  Longest  Over limit  Unreachable  Result
-    All exits open  20000     6520           0            0  pass
-    A closed        20000    12021           0            0  pass
-    B closed        20000    12021           0            0  pass
-
-    PASS: 96 points sampled, 1000 mm limit-closed 9000 apart.
-
-    """
-  with_tool(() => {
-    expect run_command("--summary", input: "unit mm limit-closed 9000\n" + open_floor)
-      == CommandResult { stdout: expected }
   })
 }
