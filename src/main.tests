@@ -19,6 +19,16 @@ pub const hall = """
 pub const corridor =
   "floor 0,0 10,2\nexit West 0,1\nexit East 10,1\nlimit 5\nlimit-closed 9\ngrid 2\n"
 
+pub const corridor_summary = """
+  Check           Limit  Longest  Over limit  Unreachable  Result
+  All exits open      5        5           0            0  pass
+  West closed         9        9           0            0  pass
+  East closed         9        9           0            0  pass
+
+  PASS: 5 points sampled, 2 units apart.
+
+  """
+
 // 12 m by 8 m, with nothing in it. It passes, and a line that's added to it is line 6.
 pub const open_floor =
   "floor 0,0 12000,8000\nexit A 0,4000\nexit B 12000,4000\nlimit 20000\ngrid 1000\n"
@@ -74,18 +84,9 @@ test "a plan that fails has every failing point listed" with scenarios {
 }
 
 test "a plan that passes, from a file or from standard input" with scenarios {
-  expected = """
-    Check           Limit  Longest  Over limit  Unreachable  Result
-    All exits open      5        5           0            0  pass
-    West closed         9        9           0            0  pass
-    East closed         9        9           0            0  pass
-
-    PASS: 5 points sampled, 2 units apart.
-
-    """
   with_tool(() => {
-    expect run_command("corridor --summary") == CommandResult { stdout: expected }
-    expect run_command("-s", input: corridor) == CommandResult { stdout: expected }
+    expect run_command("corridor --summary") == CommandResult { stdout: corridor_summary }
+    expect run_command("-s", input: corridor) == CommandResult { stdout: corridor_summary }
   })
 }
 

@@ -77,9 +77,11 @@ test "a spacing of twice the floor's height has no point, and one just under tha
   })
 }
 
+// Its middle column is equally far from both exits, and is where two patches meet.
+const two_patches_wide = "floor 0,0 64,10\nexit A 0,5\nexit B 64,5\nlimit 100\ngrid 1\n"
+
 test "on a grid of 1, --max-points counts only the points strictly inside the floor's bounds"
     with scenarios {
-  text = "floor 0,0 64,10\nexit A 0,5\nexit B 64,5\nlimit 100\ngrid 1\n"
   expected = """
     All exits open
       longest walk  33 units to B: 32,1 > 64,5
@@ -99,21 +101,22 @@ test "on a grid of 1, --max-points counts only the points strictly inside the fl
 
     """
   with_tool(() => {
-    expect run_command("--max-points 567", input: text) == CommandResult { stdout: expected }
-    expect run_command("--max-points 566", input: text)
+    expect run_command("--max-points 567", input: two_patches_wide)
+      == CommandResult { stdout: expected }
+    expect run_command("--max-points 566", input: two_patches_wide)
       == refusal("the grid has 567 points: space it wider, or raise --max-points")
   })
 }
 
-// Which of the two is shown goes by where the grid's patches start.
+// Which of the two is shown goes by where the grid's patches start, so by `Grid.for_survey`'s rim.
 test "of two equal walks on a grid of 1, the report keeps to the same one" with scenarios {
   (text, walk) = each(
-    ("floor 0,0 64,10\nexit A 0,5\nexit B 64,5\n", "33 units to B: 32,1 > 64,5"),
-    ("floor 0,0 10,64\nexit A 5,0\nexit B 5,64\n", "33 units to B: 1,32 > 5,64"),
+    (two_patches_wide, "33 units to B: 32,1 > 64,5"),
+    ("floor 0,0 10,64\nexit A 5,0\nexit B 5,64\nlimit 100\ngrid 1\n", "33 units to B: 1,32 > 5,64"),
   )
 
   with_tool(() => {
-    expect run_command("", input: text + "limit 100\ngrid 1").stdout
+    expect run_command("", input: text).stdout
       .starts_with("All exits open\n  longest walk  {walk}\n")
   })
 }

@@ -1,6 +1,6 @@
 // What --metres changes.
 import server/scenarios { CommandResult, read_file, run_command, write_file }
-import ../main { refusal, with_tool }
+import ../main { open_floor, refusal, with_tool }
 
 test "--metres converts each walk, limit and spacing, and no coordinate" with scenarios {
   text = """
@@ -171,8 +171,7 @@ test "a room keeps its worst check, though its walks are alike in metres" with s
 }
 
 test "--metres is refused for any other unit, or none, and nothing is written" with scenarios {
-  text = each("unit ft\n", "", "unit m\n", "unit MM\n")
-    + "floor 0,0 80,40\nexit A 0,20\nexit B 80,20\nlimit 200\ngrid 20\n"
+  text = each("unit ft\n", "", "unit m\n", "unit MM\n") + open_floor
   options = each("", "--summary", "--svg new.svg", "--svg old.svg")
   with_tool(() => {
     write_file("old.svg", "<svg/>")

@@ -1,13 +1,16 @@
 // What the command says of named rooms.
 import server/scenarios { CommandResult, read_file, run_command }
-import ../main { refusal, with_tool }
+import ../main { open_floor, refusal, with_tool }
+
+const long_corridor = "floor 0,0 20,2\nexit West 0,1\nexit East 20,1\nlimit 5\ngrid 2\n"
 
 test "a room with no colon, or with another's name, is refused" with scenarios {
-  floor = "floor 0,0 8,4\nexit A 0,2\nexit B 8,2\nlimit 20\ngrid 2\n"
   with_tool(() => {
-    expect run_command("", input: floor + "room Store room: 0,0 4,4\nroom Store  room: 4,0 8,4\n")
-      == refusal("line 7: another room has the same name")
-    expect run_command("", input: floor + "room Store 0,0 4,4 limit 3\n")
+    expect run_command(
+      "",
+      input: open_floor + "room Store room: 0,0 4,4\nroom Store  room: 4,0 8,4\n",
+    ) == refusal("line 7: another room has the same name")
+    expect run_command("", input: open_floor + "room Store 0,0 4,4 limit 3\n")
       == refusal("line 6: room needs a name, and then a colon")
   })
 }
@@ -37,13 +40,8 @@ test "the first room with no sampled point is refused, unless the floor has none
 
 test "a room's limit may be above the floor's, and may be for just one kind of check"
     with scenarios {
-  text = """
-    floor 0,0 20,2
-    exit West 0,1
-    exit East 20,1
-    limit 5
+  text = long_corridor + """
     limit-closed 14
-    grid 2
     room Hall: 6,0 14,2 limit-closed 13 limit 9
     room Porch: 0,0 6,2 limit-closed 19
     room East: 14,0 20,2 limit 19
@@ -75,13 +73,10 @@ test "rooms may overlap, and each has the points on its outline" with scenarios 
     room Tenant 1,2: -5,-5 25,5
     room Store: 6,0 14,2 limit 30
     room  Gas   cage : 7,1 9,1 8,5 limit-closed 12 limit 7 # two points on its outline
-    floor 0,0 20,2
-    exit West 0,1
-    exit East 20,1
-    limit 5
     limit-closed 19
-    grid 2
+
     """
+    + long_corridor
   expected = """
     Room        Check           Limit  Longest  Over limit  Unreachable  Result
     Tenant 1,2  All exits open   5-30        9           1            0  FAIL

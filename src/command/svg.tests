@@ -1,7 +1,7 @@
 // What --svg saves, and which files it may replace.
 import server/scenarios { CommandResult, read_file, read_file_bytes, run_command, write_file }
 import ../inspections { Inspection }
-import ../main { corridor, hall, keywords, refusal, with_tool }
+import ../main { corridor, corridor_summary, hall, keywords, open_floor, refusal, with_tool }
 import ../notations { Notation }
 import ../picture
 import ../plans
@@ -14,16 +14,8 @@ fn picture_of(text: Str) -> List<u8> {
 }
 
 test "the building next door hides nothing in the picture" with scenarios {
-  text = """
-    unit mm
-    floor 0,0 12000,8000
-    exit A 0,4000
-    exit B 12000,4000
-    limit 5000
-    limit-closed 20000
-    grid 500
-
-    """
+  text = "unit mm\n"
+    + open_floor.replace("limit 20000\ngrid 1000", "limit 5000\nlimit-closed 20000\ngrid 500")
   expected = """
     Check           Limit  Longest  Over limit  Unreachable  Result
     All exits open   5000     6865         100            0  FAIL
@@ -82,28 +74,18 @@ test "the picture replaces an empty file or a picture, but not other text" with 
 }
 
 test "a draft with a mistake in it is kept, and an old picture is replaced" with scenarios {
-  good = "floor 0,0 4,4\nexit A 0,2\nexit B 4,2\nlimit 40\ngrid 2\n"
-  draft = good.replace("limit", "limt")
-  expected = """
-    Check           Limit  Longest  Over limit  Unreachable  Result
-    All exits open     40        2           0            0  pass
-    A closed           40        4           0            0  pass
-    B closed           40        4           0            0  pass
-
-    PASS: 4 points sampled, 2 units apart.
-
-    """
+  draft = corridor.replace("limit", "limt")
   with_tool(() => {
-    write_file("good.plan", good)
     write_file("draft.plan", draft)
-    outcome = run_command("--svg draft.plan good.plan")
+    outcome = run_command("--svg draft.plan corridor")
     expect read_file("draft.plan") == draft
     expect outcome == refusal(not_a_picture)
     expect run_command("draft.plan") == refusal("line 4: \"limt\" isn't one of {keywords}")
 
     write_file("old.svg", "<svg/>\n")
-    expect run_command("--summary --svg old.svg good.plan") == CommandResult { stdout: expected }
-    expect read_file_bytes("old.svg") == picture_of(good)
+    expect run_command("--summary --svg old.svg corridor")
+      == CommandResult { stdout: corridor_summary }
+    expect read_file_bytes("old.svg") == picture_of(corridor)
   })
 }
 
