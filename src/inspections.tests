@@ -20,7 +20,7 @@ test "a route that's shown never passes a fork, so it's the one that a single se
   expect not inspection.routes.pass_a_fork(walk)
 }
 
-test "nor does a room's, when the floor's longest walk is elsewhere" {
+test "a room's route that's shown passes no fork, when the floor's longest walk is elsewhere" {
   var maze = ""
   for x in 300..700 by 100 {
     maze.add("wall {x},10 {x},300\nwall {x + 50},0 {x + 50},290\n")

@@ -172,13 +172,13 @@ test "the report has the plain version's failing points, totals and verdict" (
   expect_plain_report(sketches.any_plan(edit rng, scale, 6))
 }
 
-test "so it does with rooms" (seed: u32, scale: Scale) {
+test "the report of a plan with rooms matches the plain version's" (seed: u32, scale: Scale) {
   set_time_limit(120s)
   var rng = random.new(seed)
   expect_plain_report(sketches.any_plan_with_rooms(edit rng, scale, 6))
 }
 
-test "so it does across patches and bands, whichever limit is the greater" {
+test "the report matches the plain version's across bands, whichever limit is the greater" {
   set_time_limit(120s)
   (limit, limit_closed) = each((40, 70), (70, 40), (200, 200))
   floor = "floor 0,0 70,68\nwall 30,0 30,50\nexit A 0,10\nexit B 70,60\ngrid 2"
@@ -186,7 +186,7 @@ test "so it does across patches and bands, whichever limit is the greater" {
   expect_plain_report(plans.read("{floor}\n{closet}\nlimit {limit}\nlimit-closed {limit_closed}"))
 }
 
-test "so it does with rooms across patches and bands, in either order" {
+test "the report matches the plain version's for rooms that span bands, in either order" {
   set_time_limit(120s)
   floor =
     "floor 0,0 70,68\nwall 30,0 30,50\nwall 60,0 60,10 70,10\nlimit 40\nlimit-closed 70\ngrid 2"

@@ -93,7 +93,7 @@ test "both searches keep the very same walks as the plain one" (seed: u32, scale
   expect_plain_routes(Scene.of(sketches.any_open_plan(edit rng, scale)))
 }
 
-test "so they do on a symmetrical floor, which is full of ties" {
+test "both searches keep the plain one's walks on a symmetrical floor, which is full of ties" {
   desks = List.filled_by(
     25,
     i => "furniture {2 + i % 5 * 6},{2 + i / 5 * 6} {4 + i % 5 * 6},{4 + i / 5 * 6}",

@@ -53,7 +53,10 @@ test "sectors have all the useful walks, and only visible ones" (seed: u32, scal
   expect_right_sectors(sketches.any_plan(edit rng, scale, 16))
 }
 
-test "so they do among many small obstacles" (seed: u32, scale: Scale) {
+test "among many small obstacles, sectors have all the useful walks, and only visible ones" (
+  seed: u32,
+  scale: Scale,
+) {
   set_time_limit(120s)
   var rng = random.new(seed)
   expect_right_sectors(sketches.any_open_plan(edit rng, scale))
@@ -64,7 +67,7 @@ test "a corner on the edge of a strip doesn't end a beam that's inside its wedge
   expect_right_sectors(sketches.any_plan(edit rng, :in_a_far_corner, 16))
 }
 
-test "nor does one that's on the other side of a wall that's seen edge on" {
+test "a corner on the other side of a wall that's seen edge on doesn't end a beam" {
   var rng = random.new(16_711_685)
   expect_right_sectors(sketches.any_plan(edit rng, :roomy, 16))
 }

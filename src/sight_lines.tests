@@ -24,7 +24,12 @@ fn expect_plain_sight_lines(scene: Scene, barriers: [Segment]) {
   }
 }
 
-test "every pair matches the plain version" (seed: u32, scale: Scale, count: WallCount, extra: u8) {
+test "every sight line matches the plain version" (
+  seed: u32,
+  scale: Scale,
+  count: WallCount,
+  extra: u8,
+) {
   var rng = random.new(seed)
   walls = sketches.any_walls(edit rng, scale, count)
   furniture = List.filled_by(rng.below(4), _ => sketches.any_outline(edit rng, scale, 5))
@@ -38,7 +43,10 @@ test "every pair matches the plain version" (seed: u32, scale: Scale, count: Wal
   expect_plain_sight_lines(Scene(floor, walls, furniture, inside), barriers)
 }
 
-test "so does every pair among many small obstacles" (seed: u32, scale: Scale) {
+test "every sight line among many small obstacles matches the plain version" (
+  seed: u32,
+  scale: Scale,
+) {
   var rng = random.new(seed)
   plan = sketches.any_open_plan(edit rng, scale)
   expect_plain_sight_lines(Scene.of(plan), plain.barriers(plan))

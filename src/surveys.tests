@@ -23,7 +23,7 @@ test "every point's walk matches the plain version exactly" (seed: u32, scale: S
   expect_plain_lengths(sketches.any_plan(edit rng, scale, 10))
 }
 
-test "so does a grid of several patches" (seed: u32) {
+test "every point's walk matches the plain version on a grid of several patches" (seed: u32) {
   set_time_limit(120s)
   var rng = random.new(seed)
   var plan = sketches.any_plan(edit rng, :vast, 5)
@@ -33,7 +33,7 @@ test "so does a grid of several patches" (seed: u32) {
 
 const office: Str = embed "../examples/office.plan"
 
-test "so does the example office" {
+test "every point's walk matches the plain version in the example office" {
   set_time_limit(120s)
   expect_plain_lengths(plans.read(office.replace("grid 200", "grid 500")))
 }
