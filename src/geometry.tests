@@ -1,6 +1,4 @@
-fn segment(x1: Int, y1: Int, x2: Int, y2: Int) -> Segment {
-  Segment { from: Point(x1, y1), to: Point(x2, y2) }
-}
+import ./plain { wall }
 
 test "a point is left of a line, right of it or on it" {
   expect side(Point(0, 0), Point(4, 0), Point(2, 1)) > 0
@@ -15,11 +13,11 @@ test "the narrowest miss is seen across the whole range of coordinates" {
 }
 
 test "segments that only touch don't cross" {
-  wall = segment(0, 0, 4, 0)
-  expect wall.crosses(segment(2, -1, 2, 1))
-  touching = each(segment(2, 0, 2, 1), segment(4, -1, 4, 1), segment(3, 0, 9, 0))
-  expect wall.touches(touching) and not wall.crosses(touching)
-  expect not wall.touches(each(segment(5, 0, 9, 0), segment(5, -1, 5, 1), segment(0, 1, 4, 1)))
+  level = wall(0, 0, 4, 0)
+  expect level.crosses(wall(2, -1, 2, 1))
+  touching = each(wall(2, 0, 2, 1), wall(4, -1, 4, 1), wall(3, 0, 9, 0))
+  expect level.touches(touching) and not level.crosses(touching)
+  expect not level.touches(each(wall(5, 0, 9, 0), wall(5, -1, 5, 1), wall(0, 1, 4, 1)))
 }
 
 test "bounds hold every point" {

@@ -49,6 +49,11 @@ pub fn walk_length(walls: [Segment], reached: [(Corner, Int)], from: Corner) -> 
   visible.map(((corner, length)) => length + lengths.between(from.at, corner.at)).min()
 }
 
+// The lengths of a route's legs, added up.
+pub fn route_length(route: [Point]) -> Int {
+  List.filled_by(route.size - 1, i => lengths.between(route[i], route[i + 1])).sum()
+}
+
 // The shortest of the walks to each exit, leaving out the one that's closed.
 pub fn shortest(by_exit: [Int?], closed: u32?) -> Int? {
   var open = List<Int>()

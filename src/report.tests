@@ -1,7 +1,6 @@
 // Reads the printed report back, and compares it with the plain version's walks.
 import random
 import ./geometry { Point }
-import ./lengths
 import ./mistakes { Mistake }
 import ./plain
 import ./plans { Plan }
@@ -117,8 +116,7 @@ fn expect_longest_walk(line: Str, plan: Plan, walks: [(Point, List<Int?>)], clos
   expect walks.any(
     ((point, by_exit)) => point == route[0] and plain.shortest(by_exit, closed) == longest
   )
-  expect List.filled_by(route.size - 1, i => lengths.between(route[i], route[i + 1])).sum()
-    == longest
+  expect plain.route_length(route) == longest
 
   exit = plan.exits.find_where(exit => {
     heading == "longest walk {longest.ceil_div(1024)} units to {exit.name}"

@@ -27,8 +27,7 @@ test "routes match a separate search for each exit" (
 
       walk = found else continue
       points = routes.follow(corner.at, walk)
-      legs = List.filled_by(points.size - 1, i => lengths.between(points[i], points[i + 1]))
-      expect points.last() == exits[walk.exit] and legs.sum() == walk.length
+      expect points.last() == exits[walk.exit] and plain.route_length(points) == walk.length
     }
   }
 }

@@ -95,9 +95,7 @@ test "a point's route has only clear legs, turns only at corners, and is as long
       route = survey.routes.follow(survey.grid.point(index), walk)
       expect_clear_route(walls, route)
       expect route.last() == plan.exits[walk.exit].at
-
-      legs = List.filled_by(route.size - 1, i => lengths.between(route[i], route[i + 1]))
-      expect legs.sum() == walk.length
+      expect plain.route_length(route) == walk.length
     }
   }
 }
