@@ -1,5 +1,7 @@
 #!/usr/bin/env python3
-"""Runs the built program, $PROGRAM, on large plans whose answers are known."""
+"""Runs the built program, $PROGRAM, on large plans whose answers are known.
+
+The plans that it's timed on come from bench/floors.py, and the others are made here."""
 import hashlib
 import math
 import os
@@ -13,7 +15,7 @@ sys.path.insert(0, os.path.join(os.path.dirname(os.path.abspath(__file__)), ".."
 import floors
 
 
-def offices(side):
+def block_with_sealed_room(side):
     """A block of side × side rooms, each 10 m square, with two doors and four desks.
 
     One room in the top row has no doors."""
@@ -37,7 +39,7 @@ def offices(side):
     return lines
 
 
-def hall(side):
+def colonnade(side):
     """An open hall with side × side columns, where most corners can see each other."""
     size = side * 5000
     lines = [f"floor 0,0 {size},{size}", "limit 900000", "grid 200"]
@@ -59,30 +61,35 @@ def switchback(count):
     return lines
 
 
+def run(lines, *options, is_drawn=False):
+    """Runs the program on a plan that it can check, and returns its exit code, report and picture."""
+    command = [os.environ["PROGRAM"], *options] + (["--svg", "floor.svg"] if is_drawn else [])
+    done = subprocess.run(command, input="\n".join(lines).encode(), capture_output=True, timeout=30)
+    assert done.stderr == b"", done.stderr
+    svg = None
+    if is_drawn:
+        with open("floor.svg", "rb") as picture:
+            svg = picture.read().decode()
+        os.remove("floor.svg")
+    return done.returncode, done.stdout.decode(), svg
+
+
 def check(name, lines):
     """Returns the exit code, and the limit, longest, over limit and unreachable of each check."""
     start = time.monotonic()
-    run = subprocess.run(
-        [os.environ["PROGRAM"], "--summary"],
-        input="\n".join(lines),
-        capture_output=True,
-        text=True,
-        timeout=30,
-    )
-    assert run.stderr == "", run.stderr
-    output = run.stdout.splitlines()
+    code, report, _ = run(lines, "--summary")
+    output = report.splitlines()
     print(f"{name}: {time.monotonic() - start:.2f} s. {output[-1]}")
-    return run.returncode, [row.split()[-5:-1] for row in output[1:-2]]
+    return code, [row.split()[-5:-1] for row in output[1:-2]]
 
 
 def check_rooms(side):
     """Names every room of the office floor, and compares their rows with the floor's."""
     start = time.monotonic()
-    plan = "\n".join(floors.office(side) + floors.rooms(side))
-    run = subprocess.run([os.environ["PROGRAM"]], input=plan, capture_output=True, text=True, timeout=30)
+    code, report, _ = run(floors.office(side) + floors.rooms(side))
     print(f"{side * side} named rooms: {time.monotonic() - start:.2f} s")
-    assert (run.returncode, run.stderr) == (1, ""), run.stderr
-    *lists, by_room, by_check, _ = run.stdout.split("\n\n")
+    assert code == 1, code
+    *lists, by_room, by_check, _ = report.split("\n\n")
     rooms, checks = ([row.split() for row in table.splitlines()[1:]] for table in (by_room, by_check))
     assert [row[1] for row in rooms] == [str(row // 2 + 1) for row in range(2 * side * side)]
     assert len(lists) == len(checks) + sum(row[-1] == "FAIL" and row[-4] != "-" for row in rooms)
@@ -101,13 +108,9 @@ def check_metres(lines):
     """Compares the report and the picture in metres with those in millimetres, converted here."""
 
     def written(*options):
-        command = [os.environ["PROGRAM"], "--svg", "floor.svg", *options]
-        run = subprocess.run(command, input="\n".join(lines), capture_output=True, text=True, timeout=30)
-        assert (run.returncode, run.stderr) == (1, ""), run.stderr
-        with open("floor.svg", encoding="utf-8") as picture:
-            svg = picture.read()
-        os.remove("floor.svg")
-        return re.sub(" +", " ", run.stdout), svg
+        code, report, svg = run(lines, *options, is_drawn=True)
+        assert code == 1, code
+        return re.sub(" +", " ", report), svg
 
     def walk(number):
         return "-" if number == "-" else f"{math.ceil(int(number) / 100) / 10:.1f}"
@@ -130,24 +133,18 @@ def check_metres(lines):
 
 def digests(lines):
     """Returns the start of the SHA-256 of the full report, and of the picture."""
-    command, plan = [os.environ["PROGRAM"]], "\n".join(lines).encode()
-    plain = subprocess.run(command, input=plan, capture_output=True)
-    drawn = subprocess.run(command + ["--svg", "floor.svg"], input=plan, capture_output=True)
-    assert (plain.returncode, plain.stderr) == (drawn.returncode, drawn.stderr) == (1, b"")
-    assert plain.stdout == drawn.stdout
-    with open("floor.svg", "rb") as picture:
-        outputs = [plain.stdout, picture.read()]
-    os.remove("floor.svg")
-    return [hashlib.sha256(output).hexdigest()[:16] for output in outputs]
+    code, report, svg = run(lines, is_drawn=True)
+    assert code == 1 and run(lines) == (code, report, None)
+    return [hashlib.sha256(output.encode()).hexdigest()[:16] for output in (report, svg)]
 
 
 if __name__ == "__main__":
-    code, rows = check("900 rooms", offices(30))
+    code, rows = check("900 rooms", block_with_sealed_room(30))
     assert code == 1 and [row[2:] for row in rows] == [["0", "2500"]] * 5, rows
     assert all(int(row[1]) >= int(rows[0][1]) for row in rows), rows
 
     # With one exit closed, the longest walk is the hall's diagonal, and a little for the columns.
-    code, rows = check("900 columns", hall(30))
+    code, rows = check("900 columns", colonnade(30))
     diagonal = math.hypot(149900, 149800)
     assert code == 0 and all(diagonal <= int(row[1]) <= diagonal + 100 for row in rows[1:]), rows
 
