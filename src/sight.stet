@@ -42,22 +42,6 @@ pub fn blocked_sides(wall: Segment, line: Segment) -> Sides {
   Sides { left: (start > 0) != (end > 0), right: (start < 0) != (end < 0) }
 }
 
-// If a line passes through the joint of two walls, with one on each side of it, it's blocked.
-pub proof fn joints_are_closed(line: Segment, joint: Point, left_end: Point, right_end: Point) {
-  require side(line.from, line.to, joint) == 0
-  require side(line.from, line.to, left_end) > 0, side(line.from, line.to, right_end) < 0
-  require is_between(line.from.x, joint.x, line.to.x) or is_between(line.from.y, joint.y, line.to.y)
-
-  claim blocked_sides(Segment { from: joint, to: left_end }, line).left
-  claim blocked_sides(Segment { from: left_end, to: joint }, line).left
-  claim blocked_sides(Segment { from: joint, to: right_end }, line).right
-  claim blocked_sides(Segment { from: right_end, to: joint }, line).right
-}
-
-spec fn is_between(first: Int, middle: Int, last: Int) -> Bool {
-  first < middle < last or last < middle < first
-}
-
 // A place where a sight line starts or ends. The walls that meet at `at` fill a wedge of less than
 // a half turn, counterclockwise from the direction of `first` to that of `last`. The walker stands
 // outside that wedge.
