@@ -7,9 +7,7 @@
 part beam_proofs
 
 import masks
-import ./geometry {
-  Offset, Point, Segment, has_sign_of_mix, is_in_wedge, max_offset, mixes, side, turn,
-}
+import ./geometry { Offset, Point, Segment, has_sign_of_mix, is_in_wedge, max_offset, side, turn }
 import ./scenes { Scene }
 import ./sight { Corner, Ray, blocked_sides }
 import ./strips { Axis, Strips, WallTable, lanes, whole }

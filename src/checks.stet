@@ -1,10 +1,9 @@
 // Judges the sampled points against the limits, with every exit open and then with each closed.
 import parallel
-import ./lengths { Ticks, ticks_per_unit }
-import ./listings { Fault, Listing, Sample, Stretch, has_fault, is_in_stretch }
-import ./patches { no_way, patch_side }
+import ./lengths { Ticks }
+import ./listings { Fault, Listing, Sample, Stretch, has_fault }
 import ./table_rows { TableRow, Totals }
-import ./tallies { Escape, Records, Tally }
+import ./tallies { Escape, Records }
 import ./walks { ExitId }
 import ./zonings { LimitRange }
 

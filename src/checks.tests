@@ -1,10 +1,11 @@
 import random
 import ./inspections { Inspection }
+import ./patches { no_way }
 import ./plain
-import ./samples
-import ./surveys { Survey }
-import ./sketches { Scale }
 import ./plans
+import ./samples
+import ./sketches { Scale }
+import ./surveys { Survey }
 
 fn checks_of(text: Str) -> List<Check> {
   plan = plans.read(text)

@@ -3,7 +3,6 @@ import parallel
 import ./checks { Check, lists_exactly }
 import ./findings { Findings }
 import ./grids { Grid }
-import ./lengths { ticks_per_unit }
 import ./listings { Listing, Sample, have_own_limits }
 import ./mistakes { Mistake }
 import ./plans { Plan }

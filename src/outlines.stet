@@ -1,4 +1,4 @@
-// Closed outlines, of the floor or of a piece of furniture.
+// Closed outlines, of the floor, a piece of furniture or a room.
 import ./geometry { Bounds, Point, Segment, is_same_way, side }
 
 // An outline that has an inside, and never meets itself.

@@ -5,7 +5,7 @@ import ./grids { Grid }
 import ./lengths
 import ./stencils { Stencil }
 import ./strips { lanes }
-import ./walks { Choices, ExitId, Walk }
+import ./walks { ExitId, Walk }
 
 pub const patch_side = 32
 pub const patch_size = patch_side * patch_side

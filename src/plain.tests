@@ -13,7 +13,7 @@ pub fn is_clear(walls: [Segment], from: Corner, to: Corner) -> Bool {
     blocked = blocked.with_those_of(sight.blocked_sides(wall, line))
   }
 
-  not blocked.are_both()
+  not (blocked.left and blocked.right)
 }
 
 pub fn wall(x1: Int, y1: Int, x2: Int, y2: Int) -> Segment {

@@ -6,7 +6,7 @@
 // joint. A sight line is clear if either of the moved lines is.
 part joints
 
-import ./geometry { Offset, Point, Segment, has_sign_of_mix, mixes, side, turn }
+import ./geometry { Offset, Point, Segment, has_sign_of_mix, side, turn }
 
 // Which of the two moved lines something applies to.
 pub data Sides { left: Bool, right: Bool }
@@ -14,8 +14,6 @@ pub data Sides { left: Bool, right: Bool }
 pub fn Sides.with_those_of(self, other: Sides) -> Sides {
   Sides { left: @left or other.left, right: @right or other.right }
 }
-
-pub fn Sides.are_both(self) -> Bool { @left and @right }
 
 pub spec fn Sides.has(self, is_left: Bool) -> Bool {
   if is_left { @left } else { @right }

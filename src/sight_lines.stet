@@ -2,10 +2,10 @@
 // walls in that beam, eight at a time, and all the others are behind the walls that stopped it.
 import masks
 import parallel
-import ./beams { Arc, Beam, Crossing, Face, Heading, Tracer, first_lanes }
+import ./beams { Arc, Crossing, Face, Tracer, first_lanes }
 import ./geometry { Coordinate, Point, Segment, side, turn }
 import ./scenes { Scene }
-import ./sight { Corner, Sides }
+import ./sight { Sides }
 import ./strips { lanes }
 
 // Places are taken in groups that are next to each other in the list, and so usually on the plan.

@@ -1,5 +1,5 @@
 import random
-import ./geometry { Bounds, max_coordinate, turn }
+import ./geometry { Bounds, turn }
 import ./sketches { Scale }
 
 // Stencils don't depend on a plan, so any grid will do.

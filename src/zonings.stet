@@ -1,8 +1,7 @@
 // Works out the limits that each point of a patch is held to.
 import ./footprints { Footprint }
-import ./patches { Patch, is_in, not_sampled, patch_side, patch_size }
-import ./plans { Distance, Plan, Room }
-import ./stencils { Stencil }
+import ./patches { Patch, not_sampled, patch_side, patch_size }
+import ./plans { Distance, Plan }
 import ./walks { ExitId }
 
 pub data Limits { all_open: Distance, one_closed: Distance }
