@@ -132,12 +132,7 @@ pub fn Inspection.passes(self) -> Bool {
   claim result == every check in @checks { check.runs.is_empty() }
   claim result == @is_safe()
 
-  prove every check in @checks { check.runs.is_empty() == is_within(@samples, check.closed) } by {
-    if not check.runs.is_empty() {
-      sample = @samples[check.runs[0].first]
-      prove sample.shortest(check.closed) > sample.allowed(check.closed)
-    }
-  }
+  prove every check in @checks { check.runs.is_empty() == is_within(@samples, check.closed) }
 
   prove any sample in @samples { sample.is_sampled() }
   prove every check in @checks {

@@ -228,7 +228,6 @@ proof fn is_in_wedge_too(right: Offset, left: Offset, one: Offset, other: Offset
   claim if ray.is_left_of(one) and not ray.is_left_of(other) { ray.is_between(right, left) }
 
   if turn(one, ray.line) == 0 { in_line(one, ray.line, other) }
-  if turn(right, one) == 0 { in_line(right, one, left) }
   if turn(right, other) == 0 { in_line(right, other, one) }
   prove turn(right, other) > 0, turn(one, left) > 0
   if ray.is_between(one, other) {

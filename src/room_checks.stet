@@ -34,9 +34,6 @@ fn worst_exit(room: RoomTally, exit_count: Size) -> ExitId {
   for exit in 1..exit_count {
     invariant worst < exit, room.passes(worst) == (its_severity.0 == 0 and its_severity.1 == 0)
     invariant its_severity.0 >= 0, its_severity.1 >= 0
-    invariant every done: ExitId {
-      if done < exit and room.passes(worst) { room.passes(done) }
-    }
 
     next = severity(room.totals(u32(exit)))
     if next > its_severity { (worst, its_severity) = (u32(exit), next) }

@@ -117,7 +117,6 @@ inline fn Survey.fill(
     (onward.length + lengths.between(corner, middle), index)
   })
 
-  prove every i in 0..listed.size { order[i].1 == listed[i] }
   order.sort_by_int(((promise, _)) => promise)
   prove every entry in order { listed.has(entry.1) }
   prove every index in listed {
